@@ -1,4 +1,6 @@
 // A small car pool that the tests of the rules share.
+import time
+import ./pool { Journey, Leg, Pool }
 import ./roster {
   Activity, ActivityId, Booster, BoosterId, Car, CarId, Child, ChildId, Driver, DriverId, Family,
   FamilyId, FreeTime, Roster,
@@ -67,3 +69,11 @@ pub fn small_roster() -> Roster {
   made.activities[chess] = activity("Chess", "Elm School", [:thursday], hours(1510, 1600), [ben])
   made
 }
+
+pub fn small_pool() -> Pool {
+  Pool(small_roster(), time.Date { year: 2027, month: 1, day: 4 })
+}
+
+pub fn there(day: Day, to: ActivityId) -> Leg { Leg { day, activity: to, direction: :there } }
+pub fn back(day: Day, from: ActivityId) -> Leg { Leg { day, activity: from, direction: :back } }
+pub fn journey(child: ChildId, leg: Leg) -> Journey { Journey { leg, child } }

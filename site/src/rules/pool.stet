@@ -1,0 +1,129 @@
+// One week's plan: the rides, and how each child travels. This file keeps the rule about seats.
+import json { Json }
+import time
+import ./roster { ActivityId, BoosterId, CarId, ChildId, DriverId, Roster, Spot }
+import ./week { Day }
+
+pub type Direction = there | back
+pub Direction is Json
+
+// One direction of one day's activity. Each leg is planned separately, and may take several cars.
+pub data Leg is Json { day: Day, activity: ActivityId, direction: Direction }
+
+// One child on one leg.
+pub data Journey is Json { leg: Leg, child: ChildId }
+
+pub type RideId = distinct Int
+pub data Ride is Json { leg: Leg, driver: DriverId, car: CarId }
+
+// The booster that a child is meant to sit on. boosters.stet works out whether it's really there.
+pub data Loan is Json {
+  booster: BoosterId,
+  // Otherwise it gets out with the child.
+  stays_in_car: Bool = false,
+  // Where the driver has agreed to go and get it beforehand.
+  fetched_from: Spot? = none,
+}
+
+pub type Way = seat(ride: RideId, loan: Loan?) | own_parent | stays_home
+pub Way is Json
+
+pub fn Way.ride(self) -> RideId? {
+  if self is :seat(ride, _) { ride } else { none }
+}
+
+pub fn Way.loan(self) -> Loan? {
+  if self is :seat(_, loan) { loan } else { none }
+}
+
+pub type Refusal = gone | full | too_small(ride: RideId)
+
+// A journey has one way at most, so no child is ever in two cars on the same leg.
+pub type Pool {
+  pub readonly roster: Roster,
+  pub monday: time.Date,
+  pub readonly rides: Map<RideId, Ride> = Map(),
+  pub readonly ways: Map<Journey, Way> = Map(),
+  last_ride: Int = 0,
+}
+  // No car has more riders than seats.
+  // allow(slow-guard): a pool holds one week, which has some dozens of rides.
+  claim every id, ride in @rides { count_riders(@ways, id) <= seats_in(@roster, ride.car) }
+  // Every seat is in a ride that exists and goes the child's way, so no rider is left uncounted.
+  claim every journey, way in @ways {
+    if way.ride() is some(id) { @rides.get(id)?.leg == journey.leg }
+  }
+  claim every id, _ in @rides { Int(id) <= @last_ride }
+
+pub Pool is Json
+
+// Every child takes one seat, whoever is driving.
+fn count_riders(ways: Map<Journey, Way>, ride: RideId) -> Int {
+  ways.values().count(way => way.ride() == ride)
+}
+
+fn seats_in(roster: Roster, car: CarId) -> Int { roster.cars.get(car)?.seats else 0 }
+
+pub fn Pool.new(take roster: Roster, monday: time.Date) -> Pool { Pool { roster, monday } }
+
+pub fn Pool.free_seats(self, id: RideId) -> Int {
+  ride = @rides.get(id) else return 0
+  seats_in(@roster, ride.car) - count_riders(@ways, id)
+}
+
+pub fn Pool.riders(self, id: RideId) -> List<ChildId> {
+  @ways.filter_map((journey, way) => if way.ride() == id { journey.child } else { none })
+}
+
+pub fn Pool.rides_on(self, leg: Leg) -> List<RideId> {
+  @rides.filter((_, ride) => ride.leg == leg).keys()
+}
+
+pub fn Pool.add_ride(edit self, ride: Ride) -> RideId {
+  @last_ride += 1
+  @rides[RideId(@last_ride)] = ride
+  RideId(@last_ride)
+}
+
+pub fn Pool.remove_ride(edit self, id: RideId) {
+  @ways.retain((_, way) => way.ride() != id)
+  @rides.retain((other, _) => other != id)
+}
+
+// Gives a ride another driver or car, and keeps its riders.
+pub fn Pool.hand_over(edit self, id: RideId, driver: DriverId, car: CarId) {
+  claim if fails { identical(self, old self) }
+
+  leg = @rides.get(id)?.leg else fail Refusal.gone
+  if count_riders(@ways, id) > seats_in(@roster, car) { fail Refusal.too_small(id) }
+  @rides[id] = Ride { leg, driver, car }
+}
+
+pub fn Pool.set_way(edit self, journey: Journey, way: Way) {
+  // The last seat can be taken, and a child who's in the car already doesn't need another.
+  claim if way.ride() is some(id) and old @rides.get(id)?.leg == journey.leg {
+    succeeds == (old @free_seats(id) > 0 or old @ways.get(journey)?.ride() == id)
+  }
+
+  claim if fails { identical(self, old self) } else { @ways.get(journey) == way }
+
+  if way.ride() is some(id) {
+    if @rides.get(id)?.leg != journey.leg { fail Refusal.gone }
+    if @ways.get(journey)?.ride() != id and @free_seats(id) == 0 { fail Refusal.full }
+  }
+
+  @ways[journey] = way
+}
+
+pub fn Pool.clear_way(edit self, journey: Journey) { @ways.retain((other, _) => other != journey) }
+
+// Nobody is put out of a car unasked, so a car can't be made too small for one of its rides.
+pub fn Pool.set_roster(edit self, take roster: Roster) {
+  claim if fails { identical(self, old self) }
+
+  for id, ride in @rides {
+    if count_riders(@ways, id) > seats_in(roster, ride.car) { fail Refusal.too_small(id) }
+  }
+
+  @roster = roster
+}
