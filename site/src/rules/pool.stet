@@ -25,6 +25,7 @@ pub data Loan is Json {
   fetched_from: Spot? = none,
 }
 
+// Only a child who would just be coming along with their parent stays home. Others have an Absence.
 pub type Way = seat(ride: RideId, loan: Loan?) | own_parent | stays_home
 pub Way is Json
 
@@ -36,6 +37,13 @@ pub fn Way.loan(self) -> Loan? {
   if self is :seat(_, loan) { loan } else { none }
 }
 
+// A child who isn't going to one of their activities on one day.
+pub data Absence is Json { day: Day, activity: ActivityId, child: ChildId }
+
+pub fn Journey.absence(self) -> Absence {
+  Absence { day: @leg.day, activity: @leg.activity, child: @child }
+}
+
 pub type Refusal = gone | full | too_small(ride: RideId)
 
 // A journey has one way at most, so no child is ever in two cars on the same leg.
@@ -44,6 +52,7 @@ pub type Pool {
   pub monday: time.Date,
   pub readonly rides: Map<RideId, Ride> = Map(),
   pub readonly ways: Map<Journey, Way> = Map(),
+  pub absences: List<Absence> = [],
   last_ride: Int = 0,
 }
   // No car has more riders than seats.

@@ -1,0 +1,33 @@
+// The timetable: what's on each day, and when each leg is on the road.
+import ./pool { Direction, Leg }
+import ./roster { Activity, ActivityId, Roster }
+import ./week { Day, Span }
+
+// An activity on one of its days.
+pub data Outing { day: Day, key id: ActivityId, activity: Activity }
+
+pub fn Outing.leg(self, direction: Direction) -> Leg { Leg { day: @day, activity: @id, direction } }
+
+pub fn on_day(roster: Roster, day: Day) -> List<Outing> {
+  all = roster.activities.map((id, activity) => Outing { day, id, activity })
+  all.filter(outing => outing.activity.days.has(day)).sorted_by(outing => outing.activity.span.from)
+}
+
+pub fn has_leg(roster: Roster, leg: Leg) -> Bool {
+  roster.activities.get(leg.activity)?.days.has(leg.day) else false
+}
+
+// A ride there arrives as the activity starts, and a ride back leaves as it ends.
+pub fn on_the_road(roster: Roster, leg: Leg) -> Span {
+  activity = roster.activities[leg.activity]
+  match leg.direction {
+    :there => Span { from: activity.span.from - activity.drive, to: activity.span.from }
+    :back => Span { from: activity.span.to, to: activity.span.to + activity.drive }
+  }
+}
+
+// A day's legs, in the order in which they leave.
+pub fn legs(roster: Roster, day: Day) -> List<Leg> {
+  both_ways = on_day(roster, day).flat_map(outing => [outing.leg(:there), outing.leg(:back)])
+  both_ways.sorted_by(leg => on_the_road(roster, leg).from)
+}
