@@ -1,0 +1,59 @@
+// Who has to travel on a leg, and from where to where.
+import ./outings
+import ./pool { Journey, Leg, Pool, Way }
+import ./roster { ChildId, DriverId, Spot }
+import ./visits { Visit }
+
+pub data Trip {
+  key journey: Journey,
+  from: Spot,
+  to: Spot,
+  // The parent that this child comes along with, if they aren't going to the activity themselves.
+  along_with: DriverId? = none,
+}
+
+// Returns none if the child doesn't travel on that leg.
+pub fn find(pool: Pool, journey: Journey) -> Trip? {
+  child = try pool.roster.children.get(journey.child)
+  if not outings.has_leg(pool.roster, journey.leg) { return none }
+  home = Spot.home(child.family)
+  route = visits.of_child(pool, journey.child, journey.leg.day)
+  if on_route(journey, route, home) is some(trip) { return trip }
+
+  parent = try child.comes_with
+  is_driving = pool.rides.any((_, ride) => ride.leg == journey.leg and ride.driver == parent)
+  if not is_driving or route.any(visit => is_away_for(pool, visit, journey.leg)) { return none }
+  Trip { journey, from: home, to: home, along_with: parent }
+}
+
+fn on_route(journey: Journey, route: [Visit], home: Spot) -> Trip? {
+  from = route.first_where(visit => visit.way_out == journey.leg).map(it => Spot.place(it.place))
+  to = route.first_where(visit => visit.way_in == journey.leg).map(it => Spot.place(it.place))
+  if from is none and to is none { return none }
+  Trip { journey, from: from else home, to: to else home }
+}
+
+// A child who's away when the car leaves can't be in it.
+fn is_away_for(pool: Pool, visit: Visit, leg: Leg) -> Bool {
+  sets_off = outings.on_the_road(pool.roster, visit.way_in).from
+  returns = outings.on_the_road(pool.roster, visit.way_out).to
+  sets_off <= outings.on_the_road(pool.roster, leg).from < returns
+}
+
+pub fn on_leg(pool: Pool, leg: Leg) -> List<Trip> {
+  pool.roster.children.filter_map((child, _) => find(pool, Journey { leg, child }))
+}
+
+// The trips on a leg that nothing has been planned for yet.
+pub fn waiting(pool: Pool, leg: Leg) -> List<Trip> {
+  on_leg(pool, leg).filter(trip => not pool.ways.has(trip.journey))
+}
+
+// A child who's only coming along rides with their own parent or stays home.
+pub fn Trip.allows(self, pool: Pool, way: Way) -> Bool {
+  match way {
+    :seat(ride, _) => @along_with is none or @along_with == pool.rides.get(ride)?.driver
+    :own_parent => @along_with is none
+    :stays_home => @along_with is not none
+  }
+}
