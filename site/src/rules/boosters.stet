@@ -1,0 +1,90 @@
+// Turns the week's plan into a trail for each booster, and finds a booster for a child's seat.
+import ./outings
+import ./pool { Journey, Loan, Pool, RideId }
+import ./roster { BoosterId, Spot }
+import ./trail { Request, Step }
+import ./trips
+import ./week { Day }
+
+pub fn steps(pool: Pool, booster: BoosterId) -> List<Step> {
+  requests = pool.ways.filter_map((journey, way) => match way {
+    :seat(ride, some(loan)) if loan.booster == booster => request_for(pool, journey, ride, loan)
+    else => none
+  })
+
+  trail.follow(pool.roster.boosters[booster].starts_at, requests.sorted_by(it => it.leaves))
+}
+
+fn request_for(pool: Pool, journey: Journey, id: RideId, loan: Loan) -> Request? {
+  trip = try trips.find(pool, journey)
+  ride = pool.rides[id]
+  drive = outings.on_the_road(pool.roster, journey.leg)
+  Request {
+    journey,
+    ride: id,
+    leaves: journey.leg.day.at(drive.from),
+    arrives: journey.leg.day.at(drive.to),
+    // The family's other car isn't on the way, since that's just where a booster gets forgotten.
+    on_the_way: [:car(ride.car), :home(pool.roster.drivers[ride.driver].family), trip.from],
+    fetched_from: loan.fetched_from,
+    left_at: if loan.stays_in_car { :car(ride.car) } else { trip.to },
+  }
+}
+
+pub fn at_end_of(pool: Pool, booster: BoosterId, day: Day) -> Spot {
+  so_far = steps(pool, booster).filter(step => Int(step.request.journey.leg.day) <= Int(day))
+  trail.last_left(pool.roster.boosters[booster].starts_at, so_far)
+}
+
+// What becomes of the booster that's planned for a seat, if one is.
+pub fn step_for(pool: Pool, journey: Journey) -> Step? {
+  loan = try pool.ways.get(journey)?.loan()
+  steps(pool, loan.booster).first_where(step => step.request.journey == journey)
+}
+
+// Whether a child is in a car without the booster that they need.
+pub fn is_lacking(pool: Pool, journey: Journey) -> Bool {
+  pool.ways.get(journey) is some(:seat(_, _))
+    and pool.roster.children[journey.child].needs_booster
+    and not (step_for(pool, journey)?.is_carried() else false)
+}
+
+// What would happen if a seat were given a booster.
+pub data Offer { loan: Loan, step: Step, deprives_another: Bool }
+
+pub fn offers(pool: Pool, journey: Journey) -> List<Offer> {
+  pool.roster.boosters.filter_map((booster, _) => offer(pool, journey, booster))
+}
+
+fn offer(pool: Pool, journey: Journey, booster: BoosterId) -> Offer? {
+  ride = try pool.ways.get(journey)?.ride()
+  loan = Loan { booster, stays_in_car: is_drivers_spare(pool, journey, ride, booster) }
+  var trial = copy pool
+  trial.set_way(journey, :seat(ride, loan)) catch _ { panic("the child has this seat already") }
+  after = steps(trial, booster)
+  deprives_another =
+    served(steps(pool, booster)).any(other => { other != journey and not served(after).has(other) })
+  Offer { loan, step: try after.first_where(it => it.request.journey == journey), deprives_another }
+}
+
+fn served(taken: [Step]) -> List<Journey> {
+  taken.filter(step => step.is_carried()).map(step => step.request.journey)
+}
+
+// A booster that a driver lends to another family's child usually stays in the driver's car.
+fn is_drivers_spare(pool: Pool, journey: Journey, ride: RideId, booster: BoosterId) -> Bool {
+  owner = pool.roster.boosters[booster].family
+  pool.roster.drivers[pool.rides[ride].driver].family == owner
+    and pool.roster.children[journey.child].family != owner
+}
+
+// Picks a booster that's at hand and that no other seat is counting on. One that's waiting with the
+// child comes first, so that it isn't left behind, and then the child's own.
+pub fn choose(pool: Pool, journey: Journey) -> Loan? {
+  pickup = try trips.find(pool, journey)?.from
+  family = pool.roster.children[journey.child].family
+  usable = offers(pool, journey).filter(it => it.step.is_carried() and not it.deprives_another)
+  usable.min_by(it => {
+    (it.step.found_at != pickup, pool.roster.boosters[it.loan.booster].family != family)
+  })?.loan
+}
