@@ -1,0 +1,177 @@
+// Everything that a parent can do to the week's plan.
+import ./boosters
+import ./outings
+import ./pool { Journey, Leg, Loan, Pool, Refusal, Ride, RideId, Way }
+import ./roster { CarId, DriverId, Roster }
+import ./trips { Trip }
+import ./turns
+import ./week { Day }
+
+pub type Change =
+  | add_driver(leg: Leg, driver: DriverId)
+  | swap_driver(ride: RideId, driver: DriverId)
+  | swap_car(ride: RideId, car: CarId)
+  | remove_ride(ride: RideId)
+  | seat(journey: Journey, ride: RideId)
+  | own_parent(journey: Journey)
+  | not_going(journey: Journey)
+  | start_over(journey: Journey)
+  | lend(journey: Journey, loan: Loan?)
+  | fill_car(ride: RideId)
+  | fill_day(day: Day)
+
+// Returns a new pool, so a change that's refused partway leaves nothing half done.
+pub fn apply(take pool: Pool, change: Change) -> Pool {
+  match change {
+    :add_driver(leg, driver) => add_driver(edit pool, leg, driver)
+    :swap_driver(ride, driver) => swap_driver(edit pool, ride, driver)
+    :swap_car(ride, car) => swap_car(edit pool, ride, car)
+    :remove_ride(ride) => pool.remove_ride(ride)
+    :seat(journey, ride) => seat(edit pool, journey, ride)
+    :own_parent(journey) => send(edit pool, journey, :own_parent)
+    :not_going(journey) => keep_back(edit pool, journey)
+    :start_over(journey) => start_over(edit pool, journey)
+    :lend(journey, loan) => lend(edit pool, journey, loan)
+    :fill_car(ride) => fill_car(edit pool, ride)
+    :fill_day(day) => for leg in outings.legs(pool.roster, day) { fill_leg(edit pool, leg) }
+  }
+
+  drop_stale_ways(edit pool)
+  pool
+}
+
+// Brings in an edited roster, and drops the plans that were for whatever has gone from it.
+pub fn with_roster(take pool: Pool, roster: Roster) -> Pool {
+  for id, ride in copy pool.rides {
+    has_crew = roster.drivers.has(ride.driver) and roster.cars.has(ride.car)
+    if not has_crew or not outings.has_leg(roster, ride.leg) { pool.remove_ride(id) }
+  }
+
+  pool.set_roster(roster)
+  pool.absences.retain(absence => {
+    roster.activities.get(absence.activity) is some(activity)
+      and activity.days.has(absence.day)
+      and activity.children.has(absence.child)
+  })
+
+  drop_stale_ways(edit pool)
+  pool
+}
+
+// A child who no longer travels on a leg mustn't go on holding a seat in it.
+fn drop_stale_ways(edit pool: Pool) {
+  for journey, way in copy pool.ways {
+    if not (trips.find(pool, journey)?.allows(pool, way) else false) { pool.clear_way(journey) }
+  }
+}
+
+fn ride_at(pool: Pool, id: RideId) -> Ride { pool.rides.get(id) else fail Refusal.gone }
+
+fn car_for(pool: Pool, driver: DriverId, leg: Leg, replacing: RideId?) -> CarId {
+  if not pool.roster.drivers.has(driver) or not outings.has_leg(pool.roster, leg) {
+    fail Refusal.gone
+  }
+
+  :ready(car) =
+    turns.standing(pool, driver, leg, replacing: replacing) else fail Refusal.cannot_drive
+  car
+}
+
+fn add_driver(edit pool: Pool, leg: Leg, driver: DriverId) {
+  car = car_for(pool, driver, leg, none)
+  id = pool.add_ride(Ride { leg, driver, car })
+  seat_own_children(edit pool, id)
+}
+
+fn swap_driver(edit pool: Pool, id: RideId, driver: DriverId) {
+  ride = ride_at(pool, id)
+  car = car_for(pool, driver, ride.leg, id)
+  for trip in trips.on_leg(pool, ride.leg) {
+    if trip.along_with == ride.driver { pool.clear_way(trip.journey) }
+  }
+
+  pool.hand_over(id, driver, car)
+  seat_own_children(edit pool, id)
+}
+
+fn swap_car(edit pool: Pool, id: RideId, car: CarId) {
+  ride = ride_at(pool, id)
+  if not turns.spare_cars(pool, ride.driver, ride.leg, id).has(car) { fail Refusal.cannot_drive }
+  pool.hand_over(id, ride.driver, car)
+}
+
+fn send(edit pool: Pool, journey: Journey, way: Way) {
+  trip = trips.find(pool, journey) else fail Refusal.gone
+  if not trip.allows(pool, way) { fail Refusal.not_own_parent }
+  pool.set_way(journey, way)
+}
+
+fn seat(edit pool: Pool, journey: Journey, ride: RideId) {
+  send(edit pool, journey, :seat(ride, none))
+  if pool.roster.children[journey.child].needs_booster {
+    loan = boosters.choose(pool, journey)
+    lend(edit pool, journey, loan)
+  }
+}
+
+fn lend(edit pool: Pool, journey: Journey, loan: Loan?) {
+  ride = pool.ways.get(journey)?.ride() else fail Refusal.gone
+  if loan is some(lent) and not pool.roster.boosters.has(lent.booster) { fail Refusal.gone }
+  pool.set_way(journey, :seat(ride, loan))
+}
+
+// A child can only drop out on the way there. Once they've been taken, they have to be collected.
+fn keep_back(edit pool: Pool, journey: Journey) {
+  if trips.find(pool, journey)?.along_with is not none { return pool.set_way(journey, :stays_home) }
+  if journey.leg.direction == :back { fail Refusal.gone }
+  pool.absences.push_unique(journey.absence())
+}
+
+fn start_over(edit pool: Pool, journey: Journey) {
+  if pool.ways.has(journey) { return pool.clear_way(journey) }
+  pool.absences.retain(absence => absence != journey.absence())
+}
+
+// Those who are waiting and may use this car. A child who has to come along is first.
+pub fn line_for(pool: Pool, id: RideId) -> List<Trip> {
+  leg = pool.rides.get(id)?.leg else return []
+  allowed = trips.waiting(pool, leg).filter(trip => trip.allows(pool, :seat(id, none)))
+  allowed.sorted_by(trip => (trip.along_with is none, not is_drivers_own(pool, id, trip)))
+}
+
+fn is_drivers_own(pool: Pool, id: RideId, trip: Trip) -> Bool {
+  pool.roster.children[trip.journey.child].family
+    == pool.roster.drivers[pool.rides[id].driver].family
+}
+
+fn seat_own_children(edit pool: Pool, id: RideId) {
+  own = line_for(pool, id).filter(trip => is_drivers_own(pool, id, trip))
+  seat_those_who_fit(edit pool, id, own)
+}
+
+fn fill_car(edit pool: Pool, id: RideId) {
+  line = line_for(pool, id)
+  seat_those_who_fit(edit pool, id, line)
+}
+
+fn seat_those_who_fit(edit pool: Pool, id: RideId, line: [Trip]) {
+  for trip in line {
+    if pool.free_seats(id) > 0 { seat(edit pool, trip.journey, id) }
+  }
+}
+
+// All the drivers are found before any car is filled, so that each takes their own children.
+fn fill_leg(edit pool: Pool, leg: Leg) {
+  while seats_short(pool, leg) > 0 {
+    driver = turns.propose(pool, leg) else break
+    add_driver(edit pool, leg, driver)
+  }
+
+  for id in pool.rides_on(leg) { seat_own_children(edit pool, id) }
+  for id in pool.rides_on(leg) { fill_car(edit pool, id) }
+}
+
+// How many more seats a leg needs, for everyone who's waiting to have one.
+pub fn seats_short(pool: Pool, leg: Leg) -> Int {
+  max(0, trips.waiting(pool, leg).size - pool.rides_on(leg).sum(id => pool.free_seats(id)))
+}

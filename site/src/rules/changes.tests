@@ -1,0 +1,56 @@
+import ./fixture {
+  amy, ann, baby, back, ben, bob, cal, cat, journey, red, school, small_pool, soccer, there,
+}
+import ./visits
+
+const to_school = there(:monday, school)
+const first = RideId(1)
+
+fn after(steps: [Change]) -> Pool {
+  var pool = small_pool()
+  for change in steps { pool = apply(pool, change) }
+  pool
+}
+
+test "a driver's own children get in first, and filling stops at the last seat" {
+  expect after([:add_driver(to_school, cat)]).riders(first) == [baby, cal]
+  pool = after([:add_driver(to_school, cat), :fill_car(first)])
+  expect pool.riders(first) == [baby, cal, amy] and seats_short(pool, to_school) == 1
+  expect pool.ways[journey(amy, to_school)].loan()?.booster == red
+  expect apply(pool, :seat(journey(ben, to_school), first)) fails Refusal.full
+}
+
+test "the baby gets out when someone else takes over the ride" {
+  pool = after([:add_driver(to_school, cat), :fill_car(first), :swap_driver(first, bob)])
+  expect pool.riders(first) == [cal, amy]
+}
+
+test "a driver can't be added twice" {
+  expect after([
+    :add_driver(to_school, cat),
+    :add_driver(to_school, cat),
+  ]) fails Refusal.cannot_drive
+}
+
+test "a child who isn't going gives up both seats, but can't drop out of just the way home" {
+  pool = after([:fill_day(:monday)])
+  expect apply(pool, :not_going(journey(amy, back(:monday, school)))) fails Refusal.gone
+  off = apply(pool, :not_going(journey(amy, to_school)))
+  expect off.ways.all((held, _) => held.child != amy)
+  expect trips.waiting(apply(off, :start_over(journey(amy, to_school))), to_school).size == 1
+}
+
+test "filling a day leaves what was planned, and gets everyone home" {
+  pool = after([:own_parent(journey(cal, there(:tuesday, school))), :fill_day(:tuesday)])
+  expect pool.ways[journey(cal, there(:tuesday, school))] == :own_parent
+  expect outings.legs(pool.roster, :tuesday).all(leg => trips.waiting(pool, leg).is_empty())
+  expect visits.strandings(pool, :tuesday).is_empty()
+  expect apply(pool, :fill_day(:tuesday)) == pool
+}
+
+test "removing a driver strands the children that they were bringing home" {
+  pool = after([:own_parent(journey(amy, to_school)), :add_driver(back(:monday, school), ann)])
+  var fewer = copy pool.roster
+  fewer.remove_driver(ann)
+  expect visits.strandings(with_roster(pool, fewer), :monday).map(it => it.child) == [amy]
+}
