@@ -1,0 +1,19 @@
+// What the page's tests share. They start from the sample, which is in rules/sample.stet.
+import test_tabs { BrowserTab, css }
+
+pub const to_school = `[aria-label="Rides to School"]`
+pub const from_school = `[aria-label="Rides home from School"]`
+
+pub fn car_of(lane: Str, driver: Str) -> Text { "{lane} [aria-label=\"{driver}'s car\"]" }
+
+pub fn drivers(tab: BrowserTab, lane: Str) -> List<Text> {
+  tab.texts(css("{lane} .caption strong"))
+}
+
+pub fn waiting(tab: BrowserTab, lane: Str) -> List<Text> { tab.texts(css("{lane} .curb .kid")) }
+
+pub fn riders(tab: BrowserTab, lane: Str, driver: Str) -> List<Text> {
+  tab.texts(css("{car_of(lane, driver)} .kid"))
+}
+
+pub fn show_day(tab: BrowserTab, day: Str) { tab.click(css(".days [role=tab]", showing: day)) }

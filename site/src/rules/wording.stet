@@ -1,0 +1,42 @@
+// Phrases that the board and the pickup lists share.
+import ./outings
+import ./pool { Leg }
+import ./roster { CarId, ChildId, Roster, Spot }
+import ./week
+
+pub fn list(items: [Text]) -> Text {
+  last = items.last() else return ""
+  if items.size == 1 { last } else { "{items[..items.size - 1].join(", ")} and {last}" }
+}
+
+pub fn children(roster: Roster, ids: [ChildId]) -> Text {
+  list(ids.map(id => roster.children[id].name))
+}
+
+pub fn car(roster: Roster, id: CarId) -> Text {
+  "{roster.families[roster.cars[id].family].name} {roster.cars[id].name}"
+}
+
+pub fn spot(roster: Roster, location: Spot) -> Text {
+  match location {
+    :home(family) => "the {roster.families[family].name} home"
+    :car(id) => "the {car(roster, id)}"
+    :place(name) => name
+  }
+}
+
+pub fn at_spot(roster: Roster, location: Spot) -> Text {
+  "{if location is :car(_) { "in" } else { "at" }} {spot(roster, location)}"
+}
+
+// Such as "to School" or "home from Soccer".
+pub fn heading(roster: Roster, leg: Leg) -> Text {
+  name = roster.activities[leg.activity].name
+  if leg.direction == :there { "to {name}" } else { "home from {name}" }
+}
+
+pub fn leaves(roster: Roster, leg: Leg) -> Text {
+  week.clock(outings.on_the_road(roster, leg).from)
+}
+
+expect list([]) == "" and list(["a"]) == "a" and list(["a", "b", "c"]) == "a, b and c"

@@ -1,0 +1,52 @@
+// One day's outings, each with its way there and its way back.
+import icons { Icon }
+import widgets/tabs
+import ../focus
+import ../plan
+import ../rules/outings { Outing }
+import ../rules/week { Day }
+import ./lane { Lane }
+
+pub view Board() {
+  live todays = outings.on_day(plan.roster, focus.day)
+
+  <div class="board">
+    <div class="stack">
+      <tabs.Tabs
+        id="days"
+        class="days"
+        aria-label="Days"
+        items={focus.days}
+        selected={focus.day}
+        on.select={focus.show_day(value)}
+      >
+        view label(day) { <DayLabel day={day}/> }
+      </tabs.Tabs>
+      <tabs.Panel id="days" class="stack outings">
+        if @todays.is_empty() { <p class="empty">"Nothing is on this {focus.day.title}."</p> }
+        for outing in @todays key (outing.day, outing.id) { <OutingCard outing={outing}/> }
+      </tabs.Panel>
+    </div>
+  </div>
+}
+
+view DayLabel(day: Day) {
+  <span class="day-name">
+    {day.short}
+    if day.date(plan.pool.monday) is some(date) { <span class="date">" {date.day}"</span> }
+  </span>
+}
+
+view OutingCard(outing: Outing) {
+  <section class="outing panel">
+    <header>
+      <h2>{outing.activity.name}</h2>
+      <span class="muted"><Icon name={icons.map_pin}/>{outing.activity.place}</span>
+      <span class="muted"><Icon name={icons.clock}/>{outing.activity.span.text()}</span>
+    </header>
+    <div class="lanes">
+      <Lane leg={outing.leg(:there)}/>
+      <Lane leg={outing.leg(:back)}/>
+    </div>
+  </section>
+}
