@@ -46,6 +46,13 @@ body { background: var(--paper) }
 
 .masthead h1 { display: flex; align-items: center; gap: 0.75rem; margin: 0; font-size: 1.3rem }
 
+.tools { display: flex; gap: 0.15rem; margin-inline-start: auto }
+.tools > button { color: white }
+.tools > button:is(:hover, [aria-expanded="true"]) { background: rgb(255 255 255 / 0.16) }
+
+/* The bottom of the window is for the child who's picked. */
+.toasts { --toasts-inset: 4.5rem 1rem auto auto }
+
 .logo {
   display: grid;
   place-items: center;

@@ -1,14 +1,34 @@
-import icons { Icon }
+import widgets/shortcuts { Command }
+import widgets/toasts
+import widgets/tooltips
+import ./focus
 import ./plan
-import ./rules/week
 import ./views/board { Board }
+import ./views/masthead { Masthead }
+
+type Shortcut = undo | redo | put_down
+
+const commands = [
+  Command { id: Shortcut.undo, label: "Undo", keys: "mod+z" },
+  Command { id: Shortcut.redo, label: "Redo", keys: "mod+shift+z" },
+  Command { id: Shortcut.put_down, label: "Let go of the picked child", keys: "escape" },
+]
 
 view Page() {
-  <div class="page">
-    <header class="masthead">
-      <h1><span class="logo"><Icon name={icons.arrow_right_left}/></span>"There and Back"</h1>
-      <span class="week">"Week of {week.date_text(plan.pool.monday)}"</span>
-    </header>
+  var listener = shortcuts.Listener()
+
+  <div class="page" on.keydown={if @listener.press(event, commands) is some(id) { run(id) }}>
+    <Masthead/>
     <main><Board/></main>
+    <toasts.ToastList/>
+    <tooltips.Tooltips/>
   </div>
+}
+
+fn run(shortcut: Shortcut) {
+  match shortcut {
+    :undo => plan.step_back()
+    :redo => plan.step_forward()
+    :put_down => focus.put_down()
+  }
 }

@@ -1,9 +1,14 @@
 // What the person is looking at. None of it is saved.
 import ./plan
+import ./rules/changes { Change }
 import ./rules/outings
+import ./rules/pool { Journey }
 import ./rules/week { Day }
 
 var chosen_day = Day.monday
+
+// The child who has been tapped, and on which leg.
+pub var picked: Journey? = none
 
 // The weekend shows only if something is on.
 pub live days =
@@ -11,4 +16,18 @@ pub live days =
 
 pub live day = if @days.has(@chosen_day) { @chosen_day } else { Day.monday }
 
-pub fn show_day(wanted: Day) { @chosen_day = wanted }
+pub fn show_day(wanted: Day) {
+  @chosen_day = wanted
+  put_down()
+}
+
+pub fn pick(journey: Journey) {
+  @picked = if @picked == journey { none } else { journey }
+}
+
+pub fn put_down() { @picked = none }
+
+// Makes a change for the child who's picked, and is done with them unless it's refused.
+pub fn settle(change: Change) {
+  if plan.apply(change) { put_down() }
+}

@@ -17,3 +17,10 @@ pub fn riders(tab: BrowserTab, lane: Str, driver: Str) -> List<Text> {
 }
 
 pub fn show_day(tab: BrowserTab, day: Str) { tab.click(css(".days [role=tab]", showing: day)) }
+
+pub fn pick(tab: BrowserTab, lane: Str, child: Str) { tab.click(css("{lane} .kid", text: child)) }
+
+pub fn choose(tab: BrowserTab, lane: Str, child: Str, choice: Str) {
+  pick(tab, lane, child)
+  tab.click(choice)
+}

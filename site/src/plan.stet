@@ -1,12 +1,69 @@
-// The page's one car pool.
+// The page's one car pool, which is saved in the browser. Every change to it comes through here.
+import json { Json }
 import locale
+import storage
 import time
+import extra/undo
+import widgets/toasts
+import ./rules/changes { Change }
+import ./rules/pool { Pool, Refusal }
 import ./rules/sample
+import ./rules/wording
+
+data Saved is Json { pool: Pool, is_sample: Bool = false }
 
 var today = locale.local_date(Clock.now()) else time.date(Clock.now())
+pub var history = undo.History<Saved>.new(max_steps: 200)
 
-pub live pool = sample.half_planned(week_to_plan(@today))
+live fresh_sample = Saved { pool: sample.half_planned(week_to_plan(@today)), is_sample: true }
+
+// Undo would erase what another tab has saved, so its history ends there.
+live saved = storage.slot(
+  "car-pool",
+  @fresh_sample,
+  from_text: read_saved,
+  area: :unsent,
+  on.outside_change: @history.clear(),
+)
+
+pub live pool = @saved.value.pool
 pub live roster = @pool.roster
 
 // At the weekend, it's the coming week that needs planning.
 fn week_to_plan(date: time.Date) -> time.Date { (date.plus_days(2) else date).monday() }
+
+fn read_saved(text: Str) -> Saved? {
+  found = try json.try_decode<Saved>(text)
+  if changes.is_whole(found.pool) { found } else { none }
+}
+
+fn keep(take next: Saved) {
+  if next == @saved.value { return }
+  @history.record(@saved.value)
+  @saved.set(next)
+}
+
+// Returns why the change was refused, if it was.
+fn try_to(make: fn(Pool) -> Pool fails Refusal) -> Text? {
+  @saved.read_again()
+  next = make(@pool) catch refusal { return wording.refusal(@pool, refusal) }
+  keep(Saved { ..@saved.value, pool: next })
+  none
+}
+
+// Returns false, and tells the person why, if the change is refused.
+pub fn apply(change: Change) -> ignorable Bool {
+  reason = try_to(before => changes.apply(before, change)) else return true
+  toasts.show(reason, kind: :warning)
+  false
+}
+
+pub fn step_back() {
+  var version = copy @saved.value
+  if @history.undo(edit version) { @saved.set(version) }
+}
+
+pub fn step_forward() {
+  var version = copy @saved.value
+  if @history.redo(edit version) { @saved.set(version) }
+}

@@ -132,6 +132,15 @@ fn start_over(edit pool: Pool, journey: Journey) {
   pool.absences.retain(absence => absence != journey.absence())
 }
 
+// The cars that a child could move to.
+pub fn open_rides(pool: Pool, journey: Journey) -> List<RideId> {
+  trip = trips.find(pool, journey) else return []
+  current = pool.ways.get(journey)?.ride()
+  pool.rides_on(journey.leg).filter(id => {
+    id != current and pool.free_seats(id) > 0 and trip.allows(pool, :seat(id, none))
+  })
+}
+
 // Those who are waiting and may use this car. A child who has to come along is first.
 pub fn line_for(pool: Pool, id: RideId) -> List<Trip> {
   leg = pool.rides.get(id)?.leg else return []
@@ -174,4 +183,11 @@ fn fill_leg(edit pool: Pool, leg: Leg) {
 // How many more seats a leg needs, for everyone who's waiting to have one.
 pub fn seats_short(pool: Pool, leg: Leg) -> Int {
   max(0, trips.waiting(pool, leg).size - pool.rides_on(leg).sum(id => pool.free_seats(id)))
+}
+
+// Whether nothing in a pool refers to something that's missing, which is so after every change.
+pub fn is_whole(pool: Pool) -> Bool {
+  if not pool.roster.is_whole() { return false }
+  tidied = with_roster(pool, pool.roster) catch _ { return false }
+  tidied == pool
 }

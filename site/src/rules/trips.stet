@@ -57,3 +57,29 @@ pub fn Trip.allows(self, pool: Pool, way: Way) -> Bool {
     :stays_home => @along_with is not none
   }
 }
+
+// Why a child who might be expected on a leg needs no seat in it.
+pub table Excuse | label: Str {
+  own_parent     | "With their own parent"
+  stays_home     | "Staying home"
+  not_going      | "Not going"
+  already_there  | "Already there"
+  goes_on        | "Going on to their next activity"
+}
+
+pub fn excuse(pool: Pool, journey: Journey) -> Excuse? {
+  match pool.ways.get(journey) {
+    some(:own_parent) => return :own_parent
+    some(:stays_home) => return :stays_home
+    else => if find(pool, journey) is not none { return none }
+  }
+
+  activity = try pool.roster.activities.get(journey.leg.activity)
+  if not activity.children.has(journey.child) { return none }
+  if pool.absences.has(journey.absence()) { return :not_going }
+  if journey.leg.direction == :there { :already_there } else { :goes_on }
+}
+
+pub fn excused(pool: Pool, leg: Leg, why: Excuse) -> List<ChildId> {
+  pool.roster.children.keys().filter(child => excuse(pool, Journey { leg, child }) == why)
+}

@@ -1,6 +1,6 @@
 // Phrases that the board and the pickup lists share.
 import ./outings
-import ./pool { Leg }
+import ./pool { Leg, Pool, Refusal }
 import ./roster { CarId, ChildId, Roster, Spot }
 import ./week
 
@@ -37,6 +37,20 @@ pub fn heading(roster: Roster, leg: Leg) -> Text {
 
 pub fn leaves(roster: Roster, leg: Leg) -> Text {
   week.clock(outings.on_the_road(roster, leg).from)
+}
+
+pub fn refusal(pool: Pool, why: Refusal) -> Text {
+  match why {
+    :gone => "That's no longer on the board."
+    :full => "That car is full."
+    :not_own_parent => "A child who's only coming along rides with their own parent."
+    :cannot_drive => "That driver or car isn't free then."
+    :too_small(id) => {
+      leg = pool.rides[id].leg
+      riders = pool.riders(id).size.with_noun("rider", "riders")
+      "That's too few seats. {leg.day.title}'s ride {heading(pool.roster, leg)} has {riders}."
+    }
+  }
 }
 
 expect list([]) == "" and list(["a"]) == "a" and list(["a", "b", "c"]) == "a, b and c"

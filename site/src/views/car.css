@@ -66,3 +66,9 @@
   color: var(--muted-foreground);
   font-size: 0.8rem;
 }
+
+.free-seat.open { border: 2px solid var(--ring); color: var(--primary-text); background: var(--selected); font-weight: 600 }
+
+/* A car with few seats is drawn shorter. */
+.car.short { width: 76% }
+.car.short .seats { grid-template-columns: repeat(2, minmax(0, 1fr)) }

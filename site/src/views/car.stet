@@ -1,5 +1,7 @@
 // A ride, drawn as a car from above with a place for each of its seats.
+import ../focus
 import ../plan
+import ../rules/changes
 import ../rules/pool { Journey, RideId }
 import ../rules/wording
 import ./chip { Chip }
@@ -7,6 +9,7 @@ import ./colors
 
 pub view Car(id: RideId) {
   live riders = plan.pool.riders(id)
+  live next = next_to_board(id)
 
   ride = plan.pool.rides.get(id) else return
   driver = plan.roster.drivers[ride.driver].name
@@ -22,12 +25,37 @@ pub view Car(id: RideId) {
       <span class="muted">{wording.car(plan.roster, ride.car)}</span>
       <span class="seat-count end">"{@riders.size} of {seats.with_noun("seat", "seats")}"</span>
     </div>
-    <div class="car">
+    <div class="car" class.short={seats <= 4}>
       <div class="seats">
         for child in @riders { <Chip journey={Journey { leg: ride.leg, child }}/> }
-        for number in @riders.size..seats { <span class="free-seat">"Free"</span> }
+        for number in @riders.size..seats { <FreeSeat ride={id} next={@next}/> }
       </div>
       <div class="hood"></div>
     </div>
   </div>
+}
+
+// A tap on a free seat is for the child who's picked on that leg, or else for the first in line.
+fn next_to_board(id: RideId) -> Journey? {
+  if focus.picked is some(picked) and plan.pool.rides.get(id)?.leg == picked.leg {
+    return if changes.open_rides(plan.pool, picked).has(id) { picked } else { none }
+  }
+
+  changes.line_for(plan.pool, id).first()?.journey
+}
+
+view FreeSeat(ride: RideId, next: Journey?) {
+  if next is some(journey) {
+    name = plan.roster.children[journey.child].name
+    <button
+      class="plain free-seat"
+      class.open={focus.picked == journey}
+      aria-label="Free seat for {name}"
+      on.click={focus.settle(:seat(journey, ride))}
+    >
+      if focus.picked == journey { "Sit here" } else { "Free" }
+    </button>
+  } else {
+    <span class="free-seat">"Free"</span>
+  }
 }

@@ -14,3 +14,6 @@
   font-weight: 600;
   line-height: 1.1;
 }
+
+.kid:hover { filter: brightness(0.96) }
+.kid[aria-pressed="true"] { box-shadow: 0 0 0 3px var(--foreground) }

@@ -19,3 +19,5 @@
 
 /* It keeps its height when it empties, so that the cars don't jump under a finger. */
 .curb { display: flex; flex-wrap: wrap; align-items: center; gap: 0.4rem; min-height: 2.25rem }
+
+.excused { display: flex; flex-wrap: wrap; align-items: center; gap: 0.4rem; font-size: 0.85rem }

@@ -1,17 +1,23 @@
 // One leg: the children who are waiting at the curb, and the cars.
 import icons { Icon }
+import ../focus
 import ../plan
 import ../rules/outings
-import ../rules/pool { Leg }
-import ../rules/trips
+import ../rules/pool { Journey, Leg }
+import ../rules/trips { Excuse }
 import ../rules/wording
 import ./car { Car }
+import ./child_bar { ChildBar }
 import ./chip { Chip }
 
 pub view Lane(leg: Leg) {
   live waiting = trips.waiting(plan.pool, leg)
 
-  <section class="lane {leg.direction.name}" aria-label="Rides {wording.heading(plan.roster, leg)}">
+  <section
+    tabindex="-1"
+    class="lane {leg.direction.name}"
+    aria-label="Rides {wording.heading(plan.roster, leg)}"
+  >
     <header>
       <h3 class="sign">
         match leg.direction {
@@ -26,5 +32,21 @@ pub view Lane(leg: Leg) {
       for trip in @waiting { <Chip journey={trip.journey}/> }
     </div>
     for id in plan.pool.rides_on(leg) { <Car id={id}/> }
+    for why in Excuse.all { <Excused leg={leg} why={why}/> }
+    if focus.picked is some(journey) and journey.leg == leg { <ChildBar journey={journey}/> }
   </section>
+}
+
+view Excused(leg: Leg, why: Excuse) {
+  live children = trips.excused(plan.pool, leg, why)
+
+  if @children.is_empty() { return }
+  <div class="excused {why.name}">
+    <span class="muted">"{why.label}: "</span>
+    if why == :goes_on {
+      {wording.children(plan.roster, @children)}
+    } else {
+      for child in @children { <Chip journey={Journey { leg, child }}/> }
+    }
+  </div>
 }

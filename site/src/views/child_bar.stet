@@ -1,0 +1,81 @@
+// What can be done with the child who's picked. It floats at the bottom of the window.
+import icons { Icon }
+import ../focus
+import ../plan
+import ../rules/changes
+import ../rules/pool { Journey }
+import ../rules/trips { Trip }
+import ../rules/wording
+import ./colors
+
+pub view ChildBar(journey: Journey) {
+  live trip = trips.find(plan.pool, journey)
+  live excuse = trips.excuse(plan.pool, journey)
+
+  if @trip is none and @excuse is none { return }
+
+  name = plan.roster.children[journey.child].name
+
+  <div
+    class="child-bar {colors.of_child(journey.child)}"
+    role="group"
+    aria-label="Choices for {name}"
+  >
+    <header>
+      <p><strong>{name}</strong>" " <span class="muted">{route_text(journey, @trip)}</span></p>
+      <button class="ghost icon small" aria-label="Done" on.click={focus.put_down()}>
+        <Icon name={icons.x}/>
+      </button>
+    </header>
+    <div class="row choices">
+      if @trip is some(trip) {
+        <Ways trip={trip}/>
+      } else if @excuse == :not_going {
+        <button on.click={focus.settle(:start_over(journey))}>"Going after all"</button>
+      } else if @excuse == :already_there {
+        <button on.click={focus.settle(:not_going(journey))}>"Not going today"</button>
+      }
+    </div>
+  </div>
+}
+
+fn route_text(journey: Journey, found: Trip?) -> Text {
+  trip = found else return "needs no ride {wording.heading(plan.roster, journey.leg)}"
+  if trip.along_with is some(parent) {
+    return "comes along with {plan.roster.drivers[parent].name}"
+  }
+
+  "from {wording.spot(plan.roster, trip.from)} to {wording.spot(plan.roster, trip.to)}"
+}
+
+view Ways(trip: Trip) {
+  journey = trip.journey
+  way = plan.pool.ways.get(journey)
+
+  for id in changes.open_rides(plan.pool, journey) {
+    <button class="primary" on.click={focus.settle(:seat(journey, id))}>
+      "Ride with {plan.roster.drivers[plan.pool.rides[id].driver].name}"
+    </button>
+  }
+  if trip.along_with is not none {
+    if way != :stays_home {
+      <button on.click={focus.settle(:not_going(journey))}>"Stays home this time"</button>
+    }
+  } else {
+    if way != :own_parent {
+      <button on.click={focus.settle(:own_parent(journey))}>
+        if journey.leg.direction == :there {
+          "Own parent takes them"
+        } else {
+          "Own parent picks up"
+        }
+      </button>
+    }
+    if journey.leg.direction == :there {
+      <button on.click={focus.settle(:not_going(journey))}>"Not going today"</button>
+    }
+  }
+  if way is not none {
+    <button on.click={focus.settle(:start_over(journey))}>"Back to waiting"</button>
+  }
+}

@@ -1,0 +1,31 @@
+// The bar along the top of the page.
+import icons { Icon }
+import ../plan
+import ../rules/week
+
+pub view Masthead() {
+  <header class="masthead">
+    <h1><span class="logo"><Icon name={icons.arrow_right_left}/></span>"There and Back"</h1>
+    <span class="week">"Week of {week.date_text(plan.pool.monday)}"</span>
+    <div class="tools">
+      <button
+        class="ghost icon"
+        aria-label="Undo"
+        data-tip="Undo"
+        disabled={not plan.history.can_undo()}
+        on.click={plan.step_back()}
+      >
+        <Icon name={icons.undo_2}/>
+      </button>
+      <button
+        class="ghost icon"
+        aria-label="Redo"
+        data-tip="Redo"
+        disabled={not plan.history.can_redo()}
+        on.click={plan.step_forward()}
+      >
+        <Icon name={icons.redo_2}/>
+      </button>
+    </div>
+  </header>
+}
