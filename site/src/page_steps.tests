@@ -24,3 +24,10 @@ pub fn choose(tab: BrowserTab, lane: Str, child: Str, choice: Str) {
   pick(tab, lane, child)
   tab.click(choice)
 }
+
+pub fn menu_item(words: Str) -> Text { css("[role=menuitem]", showing: words) }
+
+pub fn change_ride(tab: BrowserTab, lane: Str, driver: Str, choice: Str) {
+  tab.click(css("{car_of(lane, driver)} [aria-haspopup]"))
+  tab.click(menu_item(choice))
+}

@@ -3,6 +3,7 @@ import ./outings
 import ./pool { Journey, Leg, Pool, Way }
 import ./roster { ChildId, DriverId, Spot }
 import ./visits { Visit }
+import ./week { Day }
 
 pub data Trip {
   key journey: Journey,
@@ -47,6 +48,10 @@ pub fn on_leg(pool: Pool, leg: Leg) -> List<Trip> {
 // The trips on a leg that nothing has been planned for yet.
 pub fn waiting(pool: Pool, leg: Leg) -> List<Trip> {
   on_leg(pool, leg).filter(trip => not pool.ways.has(trip.journey))
+}
+
+pub fn count_waiting(pool: Pool, day: Day) -> Int {
+  outings.legs(pool.roster, day).sum(leg => waiting(pool, leg).size)
 }
 
 // A child who's only coming along rides with their own parent or stays home.

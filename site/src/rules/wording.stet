@@ -17,6 +17,8 @@ pub fn car(roster: Roster, id: CarId) -> Text {
   "{roster.families[roster.cars[id].family].name} {roster.cars[id].name}"
 }
 
+pub fn seats(roster: Roster, id: CarId) -> Text { roster.cars[id].seats.with_noun("seat", "seats") }
+
 pub fn spot(roster: Roster, location: Spot) -> Text {
   match location {
     :home(family) => "the {roster.families[family].name} home"

@@ -1,9 +1,11 @@
 // One day's outings, each with its way there and its way back.
 import icons { Icon }
 import widgets/tabs
+import widgets/toasts
 import ../focus
 import ../plan
 import ../rules/outings { Outing }
+import ../rules/trips
 import ../rules/week { Day }
 import ./lane { Lane }
 
@@ -23,7 +25,11 @@ pub view Board() {
         view label(day) { <DayLabel day={day}/> }
       </tabs.Tabs>
       <tabs.Panel id="days" class="stack outings">
-        if @todays.is_empty() { <p class="empty">"Nothing is on this {focus.day.title}."</p> }
+        if @todays.is_empty() {
+          <p class="empty">"Nothing is on this {focus.day.title}."</p>
+        } else {
+          <DayTools/>
+        }
         for outing in @todays key (outing.day, outing.id) { <OutingCard outing={outing}/> }
       </tabs.Panel>
     </div>
@@ -35,6 +41,27 @@ view DayLabel(day: Day) {
     {day.short}
     if day.date(plan.pool.monday) is some(date) { <span class="date">" {date.day}"</span> }
   </span>
+}
+
+view DayTools() {
+  <div class="row">
+    <span class="muted">"Tap a child, and then a free seat."</span>
+    <button
+      class="primary end"
+      disabled={trips.count_waiting(plan.pool, focus.day) == 0}
+      on.click={fill_day()}
+    >
+      <Icon name={icons.wand_sparkles}/>"Fill in {focus.day.title}"
+    </button>
+  </div>
+}
+
+fn fill_day() {
+  focus.settle(:fill_day(focus.day))
+  left = trips.count_waiting(plan.pool, focus.day)
+  if left > 0 {
+    toasts.show("The free drivers ran out, with {left.with_noun("seat", "seats")} still to find.")
+  }
 }
 
 view OutingCard(outing: Outing) {

@@ -6,6 +6,7 @@ import ../rules/pool { Journey, RideId }
 import ../rules/wording
 import ./chip { Chip }
 import ./colors
+import ./driver_picker { RideMenu }
 
 pub view Car(id: RideId) {
   live riders = plan.pool.riders(id)
@@ -23,7 +24,17 @@ pub view Car(id: RideId) {
     <div class="caption">
       <strong>{driver}</strong>
       <span class="muted">{wording.car(plan.roster, ride.car)}</span>
-      <span class="seat-count end">"{@riders.size} of {seats.with_noun("seat", "seats")}"</span>
+      <span class="seat-count end">"{@riders.size} of {wording.seats(plan.roster, ride.car)}"</span>
+      if @riders.size < seats and not changes.line_for(plan.pool, id).is_empty() {
+        <button
+          class="small"
+          aria-label="Fill {driver}'s car"
+          on.click={focus.settle(:fill_car(id))}
+        >
+          "Fill"
+        </button>
+      }
+      <RideMenu id={id} ride={ride}/>
     </div>
     <div class="car" class.short={seats <= 4}>
       <div class="seats">

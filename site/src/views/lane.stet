@@ -9,6 +9,7 @@ import ../rules/wording
 import ./car { Car }
 import ./child_bar { ChildBar }
 import ./chip { Chip }
+import ./driver_picker { AddCar }
 
 pub view Lane(leg: Leg) {
   live waiting = trips.waiting(plan.pool, leg)
@@ -32,6 +33,7 @@ pub view Lane(leg: Leg) {
       for trip in @waiting { <Chip journey={trip.journey}/> }
     </div>
     for id in plan.pool.rides_on(leg) { <Car id={id}/> }
+    <AddCar leg={leg}/>
     for why in Excuse.all { <Excused leg={leg} why={why}/> }
     if focus.picked is some(journey) and journey.leg == leg { <ChildBar journey={journey}/> }
   </section>

@@ -1,0 +1,73 @@
+import test_tabs { css, open_tab }
+import ./page_steps {
+  change_ride, choose, drivers, from_school, menu_item, riders, show_day, to_school, waiting,
+}
+
+with test_tabs
+
+// After Monday, Marco has done 5 drives, Ada, Freja, Priya and Sean 6, and the others 7.
+test "the driver who has done the least is proposed, until there are enough seats" {
+  tab = open_tab("/")
+  show_day(tab, "Fri")
+  expect tab.texts(css("{to_school} .add-car p"))
+    == ["8 more seats needed. Marco has done 5 drives, and nobody free has done fewer."]
+  tab.click(css("{to_school} .proposal"))
+  expect riders(tab, to_school, "Marco") == ["Sofia", "Mateo"]
+  tab.click("Fill Marco's car")
+  expect waiting(tab, to_school) == ["Nils", "Lily", "Arjun", "Orla"]
+
+  // Freja's four seats would be enough, but Pip has to come too.
+  tab.click(css("{to_school} .proposal", text: "Add Freja"))
+  expect riders(tab, to_school, "Freja") == ["Pip", "Nils"]
+  expect tab.has_text(css("{to_school} .add-car p"), "1 more seat needed.")
+  tab.click(css("{to_school} .proposal", text: "Add Priya"))
+  expect tab.count(css("{to_school} .proposal")) == 0
+}
+
+test "the list of drivers says why each one can't" {
+  tab = open_tab("/")
+  tab.click(css("{from_school} .add-car [aria-haspopup]"))
+  expect tab.texts(css("[role=menuitem]")) == [
+    "Marco not free then",
+    "Freja already driving",
+    "Priya already driving",
+    "Sean 6 drives · 4 seats",
+    "Ada not free then",
+    "Wei not free then",
+    "Lucia 7 drives · 4 seats",
+    "Emeka 7 drives · 6 seats",
+  ]
+  expect tab.is_disabled(menu_item("Marco"))
+  tab.click(menu_item("Sean"))
+  expect riders(tab, from_school, "Sean") == ["Orla"]
+}
+
+test "another driver takes over a ride only if its riders fit" {
+  tab = open_tab("/")
+  change_ride(tab, to_school, "Ada", "Another driver")
+  tab.click(menu_item("Wei"))
+  expect tab.is_visible("That's too few seats. Monday's ride to School has 6 riders.")
+  change_ride(tab, to_school, "Marco", "Another driver")
+  tab.click(menu_item("Wei"))
+  expect drivers(tab, to_school) == ["Ada", "Wei"]
+  expect riders(tab, to_school, "Wei") == ["Sofia", "Mateo"]
+}
+
+test "a driver can take the family's other car" {
+  tab = open_tab("/")
+  change_ride(tab, to_school, "Marco", "Take the hatchback")
+  expect tab.texts(css("{to_school} .seat-count")) == ["6 of 6 seats", "2 of 3 seats"]
+}
+
+test "a removed ride's children wait again, except the one who was only coming along" {
+  tab = open_tab("/")
+  change_ride(tab, from_school, "Freja", "Remove this ride")
+  expect waiting(tab, from_school) == ["Zuri", "Kofi", "Nils", "Orla"]
+}
+
+test "a whole day is filled in with one press" {
+  tab = open_tab("/")
+  show_day(tab, "Tue")
+  tab.click("Fill in Tuesday")
+  expect tab.count(css(".curb .kid")) == 0 and tab.is_disabled("Fill in Tuesday")
+}
