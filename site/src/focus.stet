@@ -1,8 +1,10 @@
 // What the person is looking at. None of it is saved.
 import ./plan
 import ./rules/changes { Change }
+import ./rules/flags { Flag }
 import ./rules/outings
-import ./rules/pool { Journey }
+import ./rules/pool { Journey, Leg }
+import ./rules/roster { ChildId }
 import ./rules/week { Day }
 
 var chosen_day = Day.monday
@@ -30,4 +32,21 @@ pub fn put_down() { @picked = none }
 // Makes a change for the child who's picked, and is done with them unless it's refused.
 pub fn settle(change: Change) {
   if plan.apply(change) { put_down() }
+}
+
+pub fn lane_id(leg: Leg) -> HtmlName { "lane-{Int(leg.activity)}-{leg.direction.name}" }
+
+// Goes to a leg, and picks the child there who needs something.
+pub action show_leg(leg: Leg, child: ChildId?) {
+  restart if running
+
+  show_day(leg.day)
+  @picked = child.map(it => Journey { leg, child: it })
+  await next_draw()
+  Window.focus(lane_id(leg))
+  Window.scroll_to(lane_id(leg))
+}
+
+pub fn show_flag(flag: Flag) {
+  show_leg(flag.leg, if flag.kind == :driver_clash { none } else { flag.children.first() })
 }

@@ -31,3 +31,5 @@ pub fn change_ride(tab: BrowserTab, lane: Str, driver: Str, choice: Str) {
   tab.click(css("{car_of(lane, driver)} [aria-haspopup]"))
   tab.click(menu_item(choice))
 }
+
+pub fn flags(tab: BrowserTab) -> List<Text> { tab.texts(css(".flag .what")) }

@@ -6,6 +6,7 @@ import time
 import extra/undo
 import widgets/toasts
 import ./rules/changes { Change }
+import ./rules/flags
 import ./rules/pool { Pool, Refusal }
 import ./rules/sample
 import ./rules/wording
@@ -28,6 +29,7 @@ live saved = storage.slot(
 
 pub live pool = @saved.value.pool
 pub live roster = @pool.roster
+pub live flagged = flags.of_week(@pool)
 
 // At the weekend, it's the coming week that needs planning.
 fn week_to_plan(date: time.Date) -> time.Date { (date.plus_days(2) else date).monday() }

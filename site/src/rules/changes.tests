@@ -1,16 +1,10 @@
 import ./fixture {
-  amy, ann, baby, back, ben, bob, cal, cat, journey, red, school, small_pool, soccer, there,
+  after, amy, ann, baby, back, ben, bob, cal, cat, journey, red, school, soccer, there,
 }
 import ./visits
 
 const to_school = there(:monday, school)
 const first = RideId(1)
-
-fn after(steps: [Change]) -> Pool {
-  var pool = small_pool()
-  for change in steps { pool = apply(pool, change) }
-  pool
-}
 
 test "a driver's own children get in first, and filling stops at the last seat" {
   expect after([:add_driver(to_school, cat)]).riders(first) == [baby, cal]

@@ -1,5 +1,6 @@
 // A small car pool that the tests of the rules share.
 import time
+import ./changes { Change }
 import ./pool { Journey, Leg, Pool }
 import ./roster {
   Activity, ActivityId, Booster, BoosterId, Car, CarId, Child, ChildId, Driver, DriverId, Family,
@@ -77,3 +78,9 @@ pub fn small_pool() -> Pool {
 pub fn there(day: Day, to: ActivityId) -> Leg { Leg { day, activity: to, direction: :there } }
 pub fn back(day: Day, from: ActivityId) -> Leg { Leg { day, activity: from, direction: :back } }
 pub fn journey(child: ChildId, leg: Leg) -> Journey { Journey { leg, child } }
+
+pub fn after(steps: [Change]) -> Pool {
+  var pool = small_pool()
+  for change in steps { pool = changes.apply(pool, change) }
+  pool
+}

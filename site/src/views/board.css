@@ -19,6 +19,8 @@
 .days :global([aria-selected="true"]) { border-color: var(--ring); box-shadow: 0 0 0 2px var(--ring) }
 .day-name { font-size: 1rem; font-weight: 700 }
 .date { color: var(--muted-foreground); font-weight: 400 }
+.verdict { font-size: clamp(0.68rem, 2.6vw, 0.8rem); font-weight: 400 }
+.verdict:not(.muted) { font-weight: 700 }
 
 .outings { padding: 0 }
 .outing > header { display: flex; flex-wrap: wrap; align-items: center; gap: 0.2rem 1rem; margin-bottom: 0.75rem }

@@ -4,9 +4,11 @@ import widgets/tabs
 import widgets/toasts
 import ../focus
 import ../plan
+import ../rules/flags
 import ../rules/outings { Outing }
 import ../rules/trips
 import ../rules/week { Day }
+import ./flag_list { FlagList }
 import ./lane { Lane }
 
 pub view Board() {
@@ -33,6 +35,9 @@ pub view Board() {
         for outing in @todays key (outing.day, outing.id) { <OutingCard outing={outing}/> }
       </tabs.Panel>
     </div>
+    <aside class="stack">
+      <FlagList/>
+    </aside>
   </div>
 }
 
@@ -41,6 +46,13 @@ view DayLabel(day: Day) {
     {day.short}
     if day.date(plan.pool.monday) is some(date) { <span class="date">" {date.day}"</span> }
   </span>
+  match flags.verdict(plan.pool, plan.flagged, day) {
+    :stranded(count) => <span class="verdict danger">"{count} stranded"</span>
+    :to_fix(count) => <span class="verdict warning">"{count} to fix"</span>
+    :to_plan(count) => <span class="verdict muted">"{count} to plan"</span>
+    :all_set => <span class="verdict success">"All set"</span>
+    :nothing_on => <span class="verdict muted">"Nothing on"</span>
+  }
 }
 
 view DayTools() {

@@ -1,4 +1,5 @@
 .lane { display: flex; flex-direction: column; gap: 0.75rem; padding: 0.75rem; border-radius: 12px; background: var(--road) }
+.lane { scroll-margin-top: 4.5rem }
 .lane > header { display: flex; align-items: center; gap: 0.6rem }
 
 .sign {

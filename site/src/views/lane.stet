@@ -15,6 +15,7 @@ pub view Lane(leg: Leg) {
   live waiting = trips.waiting(plan.pool, leg)
 
   <section
+    id={focus.lane_id(leg)}
     tabindex="-1"
     class="lane {leg.direction.name}"
     aria-label="Rides {wording.heading(plan.roster, leg)}"

@@ -1,0 +1,46 @@
+import test_tabs { css, open_tab }
+import ./page_steps { change_ride, choose, flags, from_school, pick, show_day, to_school }
+
+with test_tabs
+
+const orla = "Orla is left at Maple Elementary with no way home."
+const lily = "Lily has no booster in Priya's car. Yellow booster was left in the Okafor minivan."
+
+test "the sample opens with its two mistakes flagged, and each day summed up" {
+  tab = open_tab("/")
+  expect flags(tab) == [orla, lily]
+  expect tab.texts(css(".stuck")) == ["Orla"] and tab.texts(css(".lacks-booster")) == ["Lily"]
+
+  // Tuesday is 8 to school, 4 home from it, and 4 each way for soccer.
+  expect tab.texts(css(".verdict"))
+    == ["1 stranded", "20 to plan", "22 to plan", "20 to plan", "16 to plan"]
+}
+
+test "a flag shows from another day, leads to its child, and goes once they have a way home" {
+  tab = open_tab("/")
+  show_day(tab, "Fri")
+  tab.click(css(".flag", showing: "Orla"))
+  tab.click(each("Ride with Priya", "Own parent picks up"))
+  expect flags(tab) == [lily] and tab.texts(css(".verdict"))[0] == "1 to fix"
+  choose(tab, from_school, "Orla", "Back to waiting")
+  expect flags(tab) == [orla, lily]
+}
+
+test "a child can drop out on the way there, but not on the way back" {
+  tab = open_tab("/")
+  pick(tab, from_school, "Orla")
+  expect not tab.is_visible("Not going today")
+  choose(tab, to_school, "Orla", "Not going today")
+  expect flags(tab) == [lily] and tab.texts(css("{to_school} .seat-count"))[0] == "5 of 6 seats"
+}
+
+test "removing a ride home strands everyone who was in it" {
+  tab = open_tab("/")
+  change_ride(tab, from_school, "Priya", "Remove this ride")
+  expect flags(tab) == [
+    "Sofia, Mateo, Lily, Arjun and Orla are left at Maple Elementary with no way home.",
+    "Sofia has no booster in Ada's car. Green booster was left at Maple Elementary.",
+    "Sofia has no booster in Wei's car. Green booster was left at Maple Elementary.",
+  ]
+  expect tab.texts(css(".verdict"))[0] == "5 stranded"
+}

@@ -1,0 +1,112 @@
+// Everything in the plan that somebody has to put right, in words.
+import ./boosters
+import ./outings
+import ./pool { Journey, Leg, Pool, RideId }
+import ./roster { ChildId, DriverId }
+import ./trips
+import ./turns
+import ./visits { Stranding }
+import ./week { Day }
+import ./wording
+
+// The gravest comes first.
+pub type Kind = stranded | left_alone | no_booster | driver_clash
+
+pub data Flag {
+  kind: Kind,
+  leg: Leg,
+  children: List<ChildId>,
+  driver: DriverId? = none,
+  text: Text,
+}
+
+pub fn of_week(pool: Pool) -> List<Flag> {
+  Day.all.flat_map(day => of_day(pool, day)).sorted_by(flag => Int(flag.kind))
+}
+
+fn of_day(pool: Pool, day: Day) -> List<Flag> {
+  together = visits.strandings(pool, day).group_by(it => (it.visit.way_out, it.visit.place))
+  rides = outings.legs(pool.roster, day).flat_map(leg => pool.rides_on(leg))
+  together.map((_, group) => stranded(pool, group))
+    + rides.flat_map(id => left_alone(pool, id) + without_boosters(pool, id) + clashes(pool, id))
+}
+
+fn stranded(pool: Pool, group: [Stranding]) -> Flag {
+  visit = group[0].visit
+  children = group.map(it => it.child)
+  who = "{wording.children(pool.roster, children)} {if children.size == 1 { "is" } else { "are" }}"
+  missing = match visit.way_out.direction {
+    :back => "no way home"
+    :there => "no ride on {wording.heading(pool.roster, visit.way_out)}"
+  }
+
+  Flag {
+    kind: :stranded,
+    leg: visit.way_out,
+    children,
+    text: "{who} left at {visit.place} with {missing}.",
+  }
+}
+
+fn left_alone(pool: Pool, id: RideId) -> List<Flag> {
+  ride = pool.rides[id]
+  trips.waiting(pool, ride.leg).filter(trip => trip.along_with == ride.driver).map(trip => {
+    child = pool.roster.children[trip.journey.child].name
+    text =
+      "{child} has to come along with {pool.roster.drivers[ride.driver].name}, and has no seat."
+    about_ride(pool, id, :left_alone, [trip.journey.child], text)
+  })
+}
+
+fn without_boosters(pool: Pool, id: RideId) -> List<Flag> {
+  ride = pool.rides[id]
+  journeys = pool.riders(id).map(child => Journey { leg: ride.leg, child })
+  journeys.filter(journey => boosters.is_lacking(pool, journey)).map(journey => {
+    child = pool.roster.children[journey.child].name
+    text = "{child} has no booster in {pool.roster.drivers[ride.driver].name}'s car."
+    about_ride(pool, id, :no_booster, [journey.child], text + why_missing(pool, journey))
+  })
+}
+
+fn why_missing(pool: Pool, journey: Journey) -> Text {
+  loan = pool.ways.get(journey)?.loan() else return ""
+  step = boosters.step_for(pool, journey) else return ""
+  name = pool.roster.boosters[loan.booster].name
+  if step.outcome == :in_use { return " {name} is under another child then." }
+  " {name} was left {wording.at_spot(pool.roster, step.found_at)}."
+}
+
+// A ride can't be made with a clash, but gets one if its times or its driver's change afterward.
+fn clashes(pool: Pool, id: RideId) -> List<Flag> {
+  ride = pool.rides[id]
+  name = pool.roster.drivers[ride.driver].name
+  others = turns.rides_during(pool, ride.leg, id)
+  text = if not turns.is_free(pool, ride.driver, ride.leg) {
+    "{name} isn't free to drive then."
+  } else if others.any(other => other.driver == ride.driver) {
+    "{name} is down for another ride at the same time."
+  } else if others.any(other => other.car == ride.car) {
+    "The {wording.car(pool.roster, ride.car)} is down for another ride at the same time."
+  } else {
+    return []
+  }
+
+  [about_ride(pool, id, :driver_clash, pool.riders(id), text)]
+}
+
+fn about_ride(pool: Pool, id: RideId, kind: Kind, children: [ChildId], text: Str) -> Flag {
+  Flag { kind, leg: pool.rides[id].leg, children, driver: pool.rides[id].driver, text }
+}
+
+pub type Verdict = nothing_on | stranded(Int) | to_fix(Int) | to_plan(Int) | all_set
+
+// The one thing to say about a day, given the week's flags.
+pub fn verdict(pool: Pool, flags: [Flag], day: Day) -> Verdict {
+  todays = flags.filter(flag => flag.leg.day == day)
+  stuck = Set.of(todays.filter(flag => flag.kind == :stranded).flat_map(flag => flag.children))
+  if stuck.size > 0 { return :stranded(stuck.size) }
+  if todays.size > 0 { return :to_fix(todays.size) }
+  waiting = trips.count_waiting(pool, day)
+  if waiting > 0 { return :to_plan(waiting) }
+  if outings.on_day(pool.roster, day).is_empty() { :nothing_on } else { :all_set }
+}

@@ -1,0 +1,21 @@
+.flags { --gap: 0.5rem }
+
+.flag, .all-clear {
+  display: grid;
+  grid-template-columns: auto 1fr;
+  align-items: start;
+  gap: 0.55rem;
+  margin: 0;
+  padding: 0.6rem 0.7rem;
+  border-radius: 10px;
+  text-align: start;
+  white-space: normal;
+}
+
+.flags :global(svg) { margin-top: 0.15rem }
+.all-clear { color: var(--success); background: var(--success-soft) }
+.flag { color: var(--warning); background: var(--warning-soft) }
+.flag:is(.stranded, .left_alone) { color: var(--destructive); background: var(--destructive-soft) }
+.flag:hover { box-shadow: 0 0 0 1.5px currentColor }
+.what { font-weight: 600 }
+.flag small { display: block; color: var(--muted-foreground) }
