@@ -34,9 +34,12 @@ pub live flagged = flags.of_week(@pool)
 // At the weekend, it's the coming week that needs planning.
 fn week_to_plan(date: time.Date) -> time.Date { (date.plus_days(2) else date).monday() }
 
+// A plan for something that's missing is dropped, which is better than losing the whole pool.
 fn read_saved(text: Str) -> Saved? {
   found = try json.try_decode<Saved>(text)
-  if changes.is_whole(found.pool) { found } else { none }
+  if not found.pool.roster.is_whole() { return none }
+  tidied = changes.with_roster(found.pool, found.pool.roster) catch _ { return none }
+  Saved { ..found, pool: tidied }
 }
 
 fn keep(take next: Saved) {

@@ -1,7 +1,7 @@
 // Everything that a parent can do to the week's plan.
 import ./boosters
 import ./outings
-import ./pool { Journey, Leg, Loan, Pool, Refusal, Ride, RideId, Way }
+import ./pool { Absence, Journey, Leg, Loan, Pool, Refusal, Ride, RideId, Way }
 import ./roster { CarId, DriverId, Roster }
 import ./trips { Trip }
 import ./turns
@@ -48,13 +48,10 @@ pub fn with_roster(take pool: Pool, roster: Roster) -> Pool {
   }
 
   pool.set_roster(roster)
-  pool.absences.retain(absence => {
-    roster.activities.get(absence.activity) is some(activity)
-      and activity.days.has(absence.day)
-      and activity.children.has(absence.child)
-  })
+  pool.absences.retain(absence => is_expected(roster, absence))
 
   drop_stale_ways(edit pool)
+  drop_stale_loans(edit pool)
   pool
 }
 
@@ -63,6 +60,24 @@ fn drop_stale_ways(edit pool: Pool) {
   for journey, way in copy pool.ways {
     if not (trips.find(pool, journey)?.allows(pool, way) else false) { pool.clear_way(journey) }
   }
+}
+
+fn drop_stale_loans(edit pool: Pool) {
+  for journey, way in copy pool.ways {
+    if way.loan() is some(loan) and not can_lend(pool.roster, journey, loan) {
+      lend(edit pool, journey, none)
+    }
+  }
+}
+
+fn can_lend(roster: Roster, journey: Journey, loan: Loan) -> Bool {
+  roster.children[journey.child].needs_booster and roster.boosters.has(loan.booster)
+}
+
+// Whether the child would otherwise be going.
+fn is_expected(roster: Roster, absence: Absence) -> Bool {
+  activity = roster.activities.get(absence.activity) else return false
+  activity.days.has(absence.day) and activity.children.has(absence.child)
 }
 
 fn ride_at(pool: Pool, id: RideId) -> Ride { pool.rides.get(id) else fail Refusal.gone }
@@ -116,14 +131,17 @@ fn seat(edit pool: Pool, journey: Journey, ride: RideId) {
 
 fn lend(edit pool: Pool, journey: Journey, loan: Loan?) {
   ride = pool.ways.get(journey)?.ride() else fail Refusal.gone
-  if loan is some(lent) and not pool.roster.boosters.has(lent.booster) { fail Refusal.gone }
+  if loan is some(lent) and not can_lend(pool.roster, journey, lent) { fail Refusal.gone }
   pool.set_way(journey, :seat(ride, loan))
 }
 
 // A child can only drop out on the way there. Once they've been taken, they have to be collected.
 fn keep_back(edit pool: Pool, journey: Journey) {
   if trips.find(pool, journey)?.along_with is not none { return pool.set_way(journey, :stays_home) }
-  if journey.leg.direction == :back { fail Refusal.gone }
+  if journey.leg.direction == :back or not is_expected(pool.roster, journey.absence()) {
+    fail Refusal.gone
+  }
+
   pool.absences.push_unique(journey.absence())
 }
 
@@ -183,11 +201,4 @@ fn fill_leg(edit pool: Pool, leg: Leg) {
 // How many more seats a leg needs, for everyone who's waiting to have one.
 pub fn seats_short(pool: Pool, leg: Leg) -> Int {
   max(0, trips.waiting(pool, leg).size - pool.rides_on(leg).sum(id => pool.free_seats(id)))
-}
-
-// Whether nothing in a pool refers to something that's missing, which is so after every change.
-pub fn is_whole(pool: Pool) -> Bool {
-  if not pool.roster.is_whole() { return false }
-  tidied = with_roster(pool, pool.roster) catch _ { return false }
-  tidied == pool
 }

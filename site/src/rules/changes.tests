@@ -48,3 +48,24 @@ test "removing a driver strands the children that they were bringing home" {
   fewer.remove_driver(ann)
   expect visits.strandings(with_roster(pool, fewer), :monday).map(it => it.child) == [amy]
 }
+
+test "a booster that's removed or outgrown is no longer carried about" {
+  pool = after([:fill_day(:monday)])
+  var edited = copy pool.roster
+  if each(true, false) {
+    edited.remove_booster(red)
+  } else {
+    edited.children[amy].needs_booster = false
+  }
+
+  expect with_roster(pool, edited).ways.all((_, way) => way.loan() is none)
+}
+
+test "a child can't drop out of an activity that isn't theirs" {
+  expect after([:not_going(journey(baby, to_school))]) fails Refusal.gone
+}
+
+test "a booster isn't lent to a child who doesn't need one" {
+  loan = Loan { booster: red }
+  expect after([:fill_day(:monday), :lend(journey(ben, to_school), loan)]) fails Refusal.gone
+}
