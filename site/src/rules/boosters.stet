@@ -88,3 +88,13 @@ pub fn choose(pool: Pool, journey: Journey) -> Loan? {
     (it.step.found_at != pickup, pool.roster.boosters[it.loan.booster].family != family)
   })?.loan
 }
+
+// If a seat's booster was left in the car that brought it to the very place where it's needed, this
+// is the seat on that earlier ride. Taking the booster out there mends this one.
+pub fn forgotten_on(pool: Pool, journey: Journey) -> Journey? {
+  loan = try pool.ways.get(journey)?.loan()
+  taken = steps(pool, loan.booster)
+  at = try taken.find_where(step => step.request.journey == journey and step.outcome == :elsewhere)
+  earlier = try taken[..at].last_where(step => step.is_carried())?.request.journey
+  if trips.find(pool, earlier)?.to == trips.find(pool, journey)?.from { earlier } else { none }
+}

@@ -6,10 +6,12 @@ import ../rules/changes
 import ../rules/pool { Journey }
 import ../rules/trips { Trip }
 import ../rules/wording
+import ./booster_choices { BoosterChoices }
 import ./colors
 
 pub view ChildBar(journey: Journey) {
   live trip = trips.find(plan.pool, journey)
+  live is_seated = plan.pool.ways.get(journey) is some(:seat(_, _))
   live excuse = trips.excuse(plan.pool, journey)
 
   if @trip is none and @excuse is none { return }
@@ -36,6 +38,9 @@ pub view ChildBar(journey: Journey) {
         <button on.click={focus.settle(:not_going(journey))}>"Not going today"</button>
       }
     </div>
+    if plan.roster.children[journey.child].needs_booster and @is_seated {
+      <BoosterChoices journey={journey}/>
+    }
   </div>
 }
 

@@ -1,0 +1,43 @@
+import test_tabs { css, open_tab }
+import ./page_steps { choose, flags, from_school, pick, to_school }
+
+with test_tabs
+
+const outcome = css(".booster-choices p")
+
+test "a booster that was left in the wrong car is taken out in time" {
+  tab = open_tab("/")
+  choose(tab, from_school, "Orla", "Ride with Priya")
+  tab.click(css(".flag", showing: "Lily"))
+  expect tab.texts(outcome) == ["It was left in the Okafor minivan, so it isn't on this ride."]
+  tab.click("Take it out at the drop-off")
+  expect tab.texts(outcome) == ["It starts at Maple Elementary, and ends up at the Chen home."]
+  expect flags(tab).is_empty() and tab.texts(css(".verdict"))[0] == "All set"
+}
+
+test "a plan to fetch a booster fails if it's then left somewhere else" {
+  tab = open_tab("/")
+  choose(tab, from_school, "Lily", "Priya fetches it first")
+  expect flags(tab).size == 1
+  choose(tab, to_school, "Lily", "Ride with Marco")
+  choose(tab, to_school, "Lily", "Stays in the car")
+  expect flags(tab)[1]
+    == "Lily has no booster in Priya's car. Yellow booster was left in the Reyes SUV."
+}
+
+test "the list of boosters says where each one is, and one that's elsewhere doesn't count" {
+  tab = open_tab("/")
+  pick(tab, from_school, "Lily")
+  tab.click(css(".booster-select"))
+  expect tab.texts(css("[role=option]")) == [
+    "Red booster in use then", "Green booster in use then", "Yellow booster in the Okafor minivan",
+    "Spare booster at the Murphy home", "None yet",
+  ]
+  tab.click(css("[role=option]", showing: "Spare"))
+  expect tab.texts(css(".lacks-booster")) == ["Lily"]
+    and not tab.is_visible("Take it out at the drop-off")
+  tab.click("Priya fetches it first")
+  tab.click("Stays in the car")
+  expect tab.texts(outcome)
+    == ["It's at the Murphy home, and Priya fetches it first. It ends up in the Patel van."]
+}
