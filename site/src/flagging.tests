@@ -44,3 +44,23 @@ test "removing a ride home strands everyone who was in it" {
   ]
   expect tab.texts(css(".verdict"))[0] == "5 stranded"
 }
+
+test "the side panels say where each child and booster ends up" {
+  tab = open_tab("/")
+  expect tab.texts(css(".ending")) == List<Text>.filled(8, "Home") + ["Maple Elementary"]
+  expect tab.texts(css(".tonight li")) == [
+    "Red booster at the Okafor home", "Green booster at the Reyes home",
+    "Yellow booster in the Okafor minivan", "Spare booster at the Murphy home",
+  ]
+  expect tab.texts(css(".tonight .warning")) == ["in the Okafor minivan"]
+
+  // Orla's red stretch runs from 3 pm to the end of the axis.
+  expect tab.texts(css(".axis span")) == ["7:00 am", "7:00 pm"]
+  expect tab.attribute(css("rect.stranded"), "x") == "900"
+  expect tab.attribute(css("rect.stranded"), "width") == "240"
+  expect tab.count(css("rect.riding")) == 8 + 7 + 3 + 3
+
+  show_day(tab, "Fri")
+  expect tab.texts(css(".ending")).count(ending => ending == "To plan") == 8
+  expect tab.count(css("rect.riding")) == 0
+}

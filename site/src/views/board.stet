@@ -8,6 +8,7 @@ import ../rules/flags
 import ../rules/outings { Outing }
 import ../rules/trips
 import ../rules/week { Day }
+import ./ends_up { BoostersEndUp, ChildrenEndUp }
 import ./flag_list { FlagList }
 import ./lane { Lane }
 
@@ -37,6 +38,8 @@ pub view Board() {
     </div>
     <aside class="stack">
       <FlagList/>
+      <ChildrenEndUp/>
+      <BoostersEndUp/>
     </aside>
   </div>
 }
