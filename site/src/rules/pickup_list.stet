@@ -1,0 +1,182 @@
+// What one family needs to know, in words that can be pasted into a message.
+import ./boosters
+import ./flags { Flag }
+import ./outings
+import ./pool { Journey, Leg, Pool, RideId }
+import ./roster { ChildId, FamilyId, Spot }
+import ./trail { Step }
+import ./trips { Trip }
+import ./week { Day }
+import ./wording
+
+pub data Entry { text: Text, details: List<Text> = [], is_warning: Bool = false }
+pub data Section { key title: Text, entries: List<Entry> }
+
+// The plan, as one family sees it.
+type Reader { pool: read Pool, family: FamilyId }
+
+// Covers one day, or else the whole week.
+pub fn sections(pool: Pool, flagged: [Flag], family: FamilyId, only: Day?) -> List<Section> {
+  reader = Reader { pool, family }
+  days = Day.all.filter(day => only is none or only == day)
+  all = days.map(day => reader.day(day, flagged)) + [reader.borrowed(only)]
+  all.filter(section => not section.entries.is_empty())
+}
+
+pub fn as_text(family_name: Str, list: [Section]) -> Text {
+  var text = "Car pool: {family_name} family\n"
+  if list.is_empty() { text += "\nNo rides.\n" }
+  for section in list {
+    text += "\n{section.title}\n"
+    for entry in section.entries {
+      text += "{if entry.is_warning { "⚠" } else { "•" }} {entry.text}\n"
+      for detail in entry.details { text += "   {detail}\n" }
+    }
+  }
+
+  text
+}
+
+fn Reader.day(self, day: Day, flagged: [Flag]) -> Section {
+  date = day.date(@pool.monday).map(it => ", {week.date_text(it)}") else ""
+  entries = outings.legs(@pool.roster, day).flat_map(leg => @leg(leg, flagged))
+  Section { title: "{day.title}{date}", entries }
+}
+
+fn Reader.leg(self, leg: Leg, flagged: [Flag]) -> List<Entry> {
+  warnings = flagged.filter(flag => flag.leg == leg and @is_concerned(flag))
+  entries = @pool.rides_on(leg).flat_map(id => @ride(id))
+    + @outside_the_pool(leg, warnings)
+    + warnings.map(flag => Entry { text: flag.text, is_warning: true })
+  entries.map(it => Entry { ..it, text: "{wording.leaves(@pool.roster, leg)}: {it.text}" })
+}
+
+fn Reader.is_ours(self, child: ChildId) -> Bool { @pool.roster.children[child].family == @family }
+
+fn Reader.is_concerned(self, flag: Flag) -> Bool {
+  flag.children.any(child => @is_ours(child))
+    or flag.driver.map(id => @pool.roster.drivers[id].family) == @family
+}
+
+fn Reader.ride(self, id: RideId) -> List<Entry> {
+  if @pool.roster.drivers[@pool.rides[id].driver].family == @family { return [@our_drive(id)] }
+  @lift(id) + @handovers(id)
+}
+
+fn Reader.our_drive(self, id: RideId) -> Entry {
+  (ride, people) = (@pool.rides[id], @pool.roster)
+  aboard = trips.on_leg(@pool, ride.leg).filter(trip => @pool.ways.get(trip.journey)?.ride() == id)
+  car = "{people.cars[ride.car].name}, {aboard.size} of {wording.seats(people, ride.car)}"
+  driver = people.drivers[ride.driver].name
+  starts = week.clock(people.activities[ride.leg.activity].span.from)
+  due = if ride.leg.direction == :there { " for {starts}" } else { "" }
+  Entry {
+    text: "{driver} drives {wording.heading(people, ride.leg)}{due} ({car}).",
+    details: @stops(aboard) + @boosters_on(id).map(((name, step)) => @booster_note(name, step)),
+  }
+}
+
+// The driver's own home is the first stop, and the last.
+fn Reader.stops(self, aboard: [Trip]) -> List<Text> {
+  pickups = aboard.sorted_by(trip => trip.from != :home(@family)).group_by(trip => trip.from)
+  drop_offs = aboard.sorted_by(trip => trip.to == :home(@family)).group_by(trip => trip.to)
+  pickups.map((spot, group) => @stop("Pick up", group, spot))
+    + drop_offs.map((spot, group) => @stop("Drop off", group, spot))
+}
+
+fn Reader.stop(self, verb: Str, group: [Trip], spot: Spot) -> Text {
+  names = wording.children(@pool.roster, group.map(trip => trip.journey.child))
+  address = match spot {
+    :home(other) if other != @family => in_brackets(@pool.roster.families[other].address)
+    else => ""
+  }
+
+  "{verb} {names} {wording.at_spot(@pool.roster, spot)}{address}."
+}
+
+fn in_brackets(text: Str) -> Text {
+  if text.is_empty() { "" } else { " ({text})" }
+}
+
+// The boosters that really travel on a ride, each with its name.
+fn Reader.boosters_on(self, id: RideId) -> List<(Text, Step)> {
+  @pool.riders(id).filter_map(child => {
+    journey = Journey { leg: @pool.rides[id].leg, child }
+    loan = try @pool.ways[journey].loan()
+    step = try boosters.step_for(@pool, journey)
+    if step.is_carried() { (@pool.roster.boosters[loan.booster].name, step) } else { none }
+  })
+}
+
+fn Reader.booster_note(self, name: Str, step: Step) -> Text {
+  child = @pool.roster.children[step.request.journey.child].name
+  start = match step.outcome {
+    :fetched => "fetch it first from {wording.spot(@pool.roster, step.found_at)}"
+    else => "it's {wording.at_spot(@pool.roster, step.found_at)}"
+  }
+
+  "{name} for {child}: {start}. Leave it {wording.at_spot(@pool.roster, step.ends_at())}."
+}
+
+// The family's children in another family's car.
+fn Reader.lift(self, id: RideId) -> List<Entry> {
+  (ride, people) = (@pool.rides[id], @pool.roster)
+  ours = @pool.riders(id).filter(child => @is_ours(child))
+  if ours.is_empty() { return [] }
+  driver = people.drivers[ride.driver]
+  verb = if ride.leg.direction == :there { "takes" } else { "brings" }
+  who = "{driver.name}{in_brackets(people.families[driver.family].phone)}"
+  [
+    Entry {
+      text: "{who} {verb} {wording.children(people, ours)} {wording.heading(people, ride.leg)}.",
+    },
+  ]
+}
+
+// The boosters that the family has, and that another family's driver is coming for.
+fn Reader.handovers(self, id: RideId) -> List<Entry> {
+  driver = @pool.roster.drivers[@pool.rides[id].driver].name
+  held = @boosters_on(id).filter(((_, step)) => @pool.roster.keeper(step.found_at) == @family)
+  held.map(((name, step)) => {
+    Entry {
+      text: "{driver} needs {name}, which is {wording.at_spot(@pool.roster, step.found_at)}.",
+    }
+  })
+}
+
+// The family's children who travel with their own parent, or who have no ride yet.
+fn Reader.outside_the_pool(self, leg: Leg, warnings: [Flag]) -> List<Entry> {
+  ours = trips.on_leg(@pool, leg).map(trip => trip.journey.child).filter(child => @is_ours(child))
+  with_us = ours.filter(child => @pool.ways.get(Journey { leg, child }) == :own_parent)
+  unplanned = ours.filter(child => {
+    not @pool.ways.has(Journey { leg, child }) and not warnings.any(it => it.children.has(child))
+  })
+
+  heading = wording.heading(@pool.roster, leg)
+  var entries = List<Entry>()
+  if not with_us.is_empty() {
+    entries.push(Entry { text: "You take {wording.children(@pool.roster, with_us)} {heading}." })
+  }
+
+  if not unplanned.is_empty() {
+    text = "No ride yet {heading} for {wording.children(@pool.roster, unplanned)}."
+    entries.push(Entry { text, is_warning: true })
+  }
+
+  entries
+}
+
+// The boosters that the family has lent or borrowed, once the list's last day is over.
+fn Reader.borrowed(self, only: Day?) -> Section {
+  entries = @pool.roster.boosters.filter_map((id, booster) => {
+    spot = boosters.at_end_of(@pool, id, only else :sunday)
+    if (booster.family == @family) == (@pool.roster.keeper(spot) == @family) { return none }
+    owner = @pool.roster.families[booster.family].name
+    Entry { text: "{booster.name} ({owner}) is {wording.at_spot(@pool.roster, spot)}." }
+  })
+
+  Section {
+    title: "Boosters at the end of the {if only is none { "week" } else { "day" }}",
+    entries,
+  }
+}
