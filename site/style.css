@@ -46,6 +46,30 @@ body { background: var(--paper) }
 
 .masthead h1 { display: flex; align-items: center; gap: 0.75rem; margin: 0; font-size: 1.3rem }
 
+.screens { gap: 0.15rem; border: 0; box-shadow: none }
+
+.screens [role="tab"] {
+  display: flex;
+  align-items: center;
+  gap: 0.4rem;
+  height: auto;
+  margin: 0;
+  padding: 0.4rem 0.75rem;
+  border: 0;
+  border-radius: 9px;
+  color: white;
+  box-shadow: none;
+}
+
+.screens [role="tab"]:hover { background: rgb(255 255 255 / 0.16) }
+.screens [role="tab"][aria-selected="true"] { color: var(--sign); background: white }
+.masthead :is([role="tab"], .tools > button):focus-visible { outline: 2px solid var(--line); outline-offset: -2px }
+
+/* On a narrow screen, the tabs get a row of their own. */
+@media (max-width: 76rem) {
+  .screens { order: 1; flex-basis: 100% }
+}
+
 .tools { display: flex; gap: 0.15rem; margin-inline-start: auto }
 .tools > button { color: white }
 .tools > button:is(:hover, [aria-expanded="true"]) { background: rgb(255 255 255 / 0.16) }
@@ -78,7 +102,36 @@ body { background: var(--paper) }
 
 .panel h2 { margin: 0; font-size: 1.1rem }
 
+.screen-title { display: flex; flex-wrap: wrap; align-items: center; justify-content: space-between; gap: 0.75rem }
+.screen-title h2 { margin: 0; font-size: 1.4rem }
+.screen-title p { margin: 0; color: var(--muted-foreground) }
+
+.cards { display: grid; grid-template-columns: repeat(auto-fill, minmax(min(22rem, 100%), 1fr)); gap: 1rem }
+
+.panel.family-card { padding: 0 1rem 1rem; overflow: clip; break-inside: avoid }
+
+.family-card > header {
+  display: flex;
+  align-items: center;
+  justify-content: space-between;
+  gap: 0.5rem;
+  margin-inline: -1rem;
+  padding: 0.65rem 1rem;
+  color: var(--ink);
+  background: var(--tint);
+}
+
+.family-card > header h3 { margin: 0; font-size: 1.1rem }
+.family-card > header button { flex: none; background: var(--card) }
+
 @media (max-width: 40rem) {
   .page { --margin: 0.6rem }
   .panel { padding: 0.7rem }
+  .screens { gap: 0 }
+  .screens [role="tab"] { flex: 1; flex-direction: column; gap: 0.1rem; padding-inline: 0.2rem; font-size: 0.72rem }
+  .screens svg { width: 1.1rem; height: 1.1rem }
+}
+
+@media print {
+  .masthead, .screen-title, .family-card button { display: none }
 }

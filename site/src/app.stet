@@ -1,10 +1,12 @@
 import widgets/shortcuts { Command }
+import widgets/tabs
 import widgets/toasts
 import widgets/tooltips
 import ./focus
 import ./plan
 import ./views/board { Board }
 import ./views/masthead { Masthead }
+import ./views/pickup_lists { PickupLists }
 
 type Shortcut = undo | redo | put_down
 
@@ -19,7 +21,14 @@ view Page() {
 
   <div class="page" on.keydown={if @listener.press(event, commands) is some(id) { run(id) }}>
     <Masthead/>
-    <main><Board/></main>
+    <main>
+      <tabs.Panel id="screens">
+        match focus.screen {
+          :board => <Board/>
+          :lists => <PickupLists/>
+        }
+      </tabs.Panel>
+    </main>
     <toasts.ToastList/>
     <tooltips.Tooltips/>
   </div>

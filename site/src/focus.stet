@@ -7,6 +7,12 @@ import ./rules/pool { Journey, Leg }
 import ./rules/roster { ChildId }
 import ./rules/week { Day }
 
+pub table Screen | title: Str {
+  board          | "Board"
+  lists          | "Lists"
+}
+
+pub var screen = Screen.board
 var chosen_day = Day.monday
 
 // The child who has been tapped, and on which leg.
@@ -17,6 +23,11 @@ pub live days =
   Day.all.filter(it => week.school_days.has(it) or not outings.on_day(plan.roster, it).is_empty())
 
 pub live day = if @days.has(@chosen_day) { @chosen_day } else { Day.monday }
+
+pub fn show_screen(wanted: Screen) {
+  @screen = wanted
+  put_down()
+}
 
 pub fn show_day(wanted: Day) {
   @chosen_day = wanted
@@ -40,6 +51,7 @@ pub fn lane_id(leg: Leg) -> HtmlName { "lane-{Int(leg.activity)}-{leg.direction.
 pub action show_leg(leg: Leg, child: ChildId?) {
   restart if running
 
+  show_screen(:board)
   show_day(leg.day)
   @picked = child.map(it => Journey { leg, child: it })
   await next_draw()

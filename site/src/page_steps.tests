@@ -33,3 +33,7 @@ pub fn change_ride(tab: BrowserTab, lane: Str, driver: Str, choice: Str) {
 }
 
 pub fn flags(tab: BrowserTab) -> List<Text> { tab.texts(css(".flag .what")) }
+
+pub fn show(tab: BrowserTab, screen: Str) { tab.click(css(".screens [role=tab]", text: screen)) }
+
+pub fn card(name: Str) -> Text { "article[aria-label=\"{name}\"]" }

@@ -1,13 +1,25 @@
 // The bar along the top of the page.
 import icons { Icon }
+import widgets/tabs
+import ../focus { Screen }
 import ../plan
 import ../rules/week
 
 pub view Masthead() {
   <header class="masthead">
     <h1><span class="logo"><Icon name={icons.arrow_right_left}/></span>"There and Back"</h1>
-    <span class="week">"Week of {week.date_text(plan.pool.monday)}"</span>
+    <tabs.Tabs
+      id="screens"
+      class="screens"
+      aria-label="Screens"
+      items={Screen.all}
+      selected={focus.screen}
+      on.select={focus.show_screen(value)}
+    >
+      view label(screen) { <ScreenIcon screen={screen}/> {screen.title} }
+    </tabs.Tabs>
     <div class="tools">
+      <span class="week">"Week of {week.date_text(plan.pool.monday)}"</span>
       <button
         class="ghost icon"
         aria-label="Undo"
@@ -28,4 +40,11 @@ pub view Masthead() {
       </button>
     </div>
   </header>
+}
+
+view ScreenIcon(screen: Screen) {
+  match screen {
+    :board => <Icon name={icons.car}/>
+    :lists => <Icon name={icons.clipboard_list}/>
+  }
 }

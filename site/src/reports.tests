@@ -1,0 +1,28 @@
+import test_tabs { css, open_tab }
+import ./page_steps { card, choose, from_school, show }
+
+with test_tabs
+
+test "a family's list is copied as it shows, for the chosen day" {
+  tab = open_tab("/")
+  show(tab, "Lists")
+  expect tab.count(css("{card("Murphy")} h4")) == 5
+  tab.type("Days to list", "Monday")
+  taken = "7:55 am: Ada (555-0101) takes Orla to School."
+  left = "3:00 pm: Orla is left at Maple Elementary with no way home."
+  expect tab.texts(css("{card("Murphy")} .entry")) == [taken, left]
+  tab.click("Copy the Murphy list")
+  expect tab.copied() == "Car pool: Murphy family\n\nMonday, Mar 1\n• {taken}\n⚠ {left}\n"
+  expect tab.is_visible("Copied the Murphy family's list.")
+}
+
+test "the lists follow the board" {
+  tab = open_tab("/")
+  choose(tab, from_school, "Orla", "Ride with Priya")
+  show(tab, "Lists")
+  expect tab.has_text(
+    css(card("Murphy")),
+    "3:00 pm: Priya (555-0105) brings Orla home from School.",
+  )
+  expect tab.has_text(css(card("Patel")), "Drop off Orla at the Murphy home (40 Ferry Way).")
+}
