@@ -5,8 +5,10 @@ import widgets/tooltips
 import ./focus
 import ./plan
 import ./views/board { Board }
+import ./views/booster_trails { BoosterTrails }
 import ./views/masthead { Masthead }
 import ./views/pickup_lists { PickupLists }
+import ./views/tally { Tally }
 
 type Shortcut = undo | redo | put_down
 
@@ -26,6 +28,8 @@ view Page() {
         match focus.screen {
           :board => <Board/>
           :lists => <PickupLists/>
+          :boosters => <BoosterTrails/>
+          :turns => <Tally/>
         }
       </tabs.Panel>
     </main>

@@ -10,6 +10,8 @@ import ./rules/week { Day }
 pub table Screen | title: Str {
   board          | "Board"
   lists          | "Lists"
+  boosters       | "Boosters"
+  turns          | "Turns"
 }
 
 pub var screen = Screen.board

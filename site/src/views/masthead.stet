@@ -46,5 +46,7 @@ view ScreenIcon(screen: Screen) {
   match screen {
     :board => <Icon name={icons.car}/>
     :lists => <Icon name={icons.clipboard_list}/>
+    :boosters => <Icon name={icons.armchair}/>
+    :turns => <Icon name={icons.scale}/>
   }
 }
