@@ -1,0 +1,46 @@
+import ./fixture { amy, ash, ben, birch, hours, small_roster }
+
+fn refusal(entry: Entry) -> Text? {
+  _ = save(small_roster(), entry) catch invalid { return invalid.reason }
+  none
+}
+
+fn choir(from: Int, place: Str = "Town Hall") -> Entry {
+  :activity(none, Activity {
+    name: "Choir",
+    place,
+    days: [:monday],
+    span: hours(from, 1600),
+    drive: 10,
+    children: [ben],
+  })
+}
+
+test "two children can't share a name, but a child can keep their own" {
+  child = Child { name: "AMY", family: ash }
+  expect refusal(:child(none, child))
+    == "“AMY” is taken. Add an initial or a word to tell them apart."
+  expect refusal(:child(amy, child)) is none
+  expect refusal(:child(amy, Child { ..child, name: " " })) == "Enter a name."
+}
+
+test "two families can each have a van" {
+  expect refusal(:car(none, Car { name: "van", family: birch, seats: 5 })) is none
+  expect refusal(:car(none, Car { name: "van", family: ash, seats: 5 })) is not none
+}
+
+test "a child can't be at two activities at once" {
+  expect refusal(choir(1459)) == "Ben is at School then (8:30 am – 3:00 pm)."
+  expect refusal(choir(1500)) is none
+}
+
+test "a place that's typed in other capitals is the same place" {
+  saved = save(small_roster(), choir(1500, place: "elm school"))
+  expect saved.activities.values().last()?.place == "Elm School"
+}
+
+test "a form for something that has gone is refused" {
+  expect refusal(:family(FamilyId(99), Family { name: "Dale" })) == removed_meanwhile.reason
+  expect refusal(:child(none, Child { name: "Di", family: FamilyId(99) }))
+    == removed_meanwhile.reason
+}
