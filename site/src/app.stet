@@ -1,11 +1,14 @@
+import widgets/dialog
 import widgets/shortcuts { Command }
 import widgets/tabs
 import widgets/toasts
 import widgets/tooltips
 import ./focus
+import ./forms/open_form { OpenForm }
 import ./plan
 import ./views/board { Board }
 import ./views/booster_trails { BoosterTrails }
+import ./views/families { Families }
 import ./views/masthead { Masthead }
 import ./views/pickup_lists { PickupLists }
 import ./views/tally { Tally }
@@ -30,9 +33,12 @@ view Page() {
           :lists => <PickupLists/>
           :boosters => <BoosterTrails/>
           :turns => <Tally/>
+          :families => <Families/>
         }
       </tabs.Panel>
     </main>
+    <OpenForm/>
+    <dialog.ConfirmDialog/>
     <toasts.ToastList/>
     <tooltips.Tooltips/>
   </div>

@@ -12,6 +12,7 @@ pub table Screen | title: Str {
   lists          | "Lists"
   boosters       | "Boosters"
   turns          | "Turns"
+  families       | "Families"
 }
 
 pub var screen = Screen.board

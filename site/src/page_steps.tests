@@ -37,3 +37,16 @@ pub fn flags(tab: BrowserTab) -> List<Text> { tab.texts(css(".flag .what")) }
 pub fn show(tab: BrowserTab, screen: Str) { tab.click(css(".screens [role=tab]", text: screen)) }
 
 pub fn card(name: Str) -> Text { "article[aria-label=\"{name}\"]" }
+
+pub fn edit_member(tab: BrowserTab, name: Str) {
+  show(tab, "Families")
+  tab.click(css(".member strong", text: name))
+}
+
+pub fn add_member(tab: BrowserTab, family: Str, noun: Str, name: Str) {
+  show(tab, "Families")
+  tab.click(css("{card(family)} footer button", text: noun))
+  tab.type("Name", name)
+}
+
+pub fn form_problems(tab: BrowserTab) -> List<Text> { tab.texts(css("form .alert")) }

@@ -6,6 +6,7 @@ import time
 import extra/undo
 import widgets/toasts
 import ./rules/changes { Change }
+import ./rules/entries { Entry, Invalid, Record }
 import ./rules/flags
 import ./rules/pool { Pool, Refusal }
 import ./rules/sample
@@ -49,9 +50,15 @@ fn keep(take next: Saved) {
 }
 
 // Returns why the change was refused, if it was.
-fn try_to(make: fn(Pool) -> Pool fails Refusal) -> Text? {
+fn try_to(make: fn(Pool) -> Pool fails Refusal | Invalid) -> Text? {
   @saved.read_again()
-  next = make(@pool) catch refusal { return wording.refusal(@pool, refusal) }
+  next = make(@pool) catch problem {
+    return match problem {
+      Refusal(refusal) => wording.refusal(@pool, refusal)
+      Invalid(invalid) => invalid.reason
+    }
+  }
+
   keep(Saved { ..@saved.value, pool: next })
   none
 }
@@ -61,6 +68,17 @@ pub fn apply(change: Change) -> ignorable Bool {
   reason = try_to(before => changes.apply(before, change)) else return true
   toasts.show(reason, kind: :warning)
   false
+}
+
+// Returns what's wrong with the entry, if it can't be saved.
+pub fn save(entry: Entry) -> Text? {
+  try_to(before => changes.with_roster(before, entries.save(before.roster, entry)))
+}
+
+pub fn remove(record: Record) {
+  reason =
+    try_to(before => changes.with_roster(before, entries.remove(before.roster, record))) else return
+  toasts.show(reason, kind: :warning)
 }
 
 pub fn step_back() {

@@ -48,5 +48,6 @@ view ScreenIcon(screen: Screen) {
     :lists => <Icon name={icons.clipboard_list}/>
     :boosters => <Icon name={icons.armchair}/>
     :turns => <Icon name={icons.scale}/>
+    :families => <Icon name={icons.users}/>
   }
 }

@@ -1,0 +1,68 @@
+import test_tabs { css, open_tab }
+import ./page_steps {
+  add_member, card, choose, drivers, edit_member, flags, form_problems, from_school, show,
+  to_school,
+}
+
+with test_tabs
+
+test "a car's seats can't go below its riders, and the form stays open to say so" {
+  tab = open_tab("/")
+  edit_member(tab, "minivan")
+  tab.type("Seats for children", "5")
+  tab.click("Save")
+  expect form_problems(tab) == ["That's too few seats. Monday's ride to School has 6 riders."]
+  tab.type("Seats for children", "")
+  tab.click("Save")
+  expect form_problems(tab) == ["Enter the number of seats."]
+  tab.type("Seats for children", "7")
+  tab.click("Save")
+  show(tab, "Board")
+  expect tab.texts(css("{to_school} .seat-count"))[0] == "6 of 7 seats"
+}
+
+test "a new baby is flagged on the rides that her parent already has, and takes a seat" {
+  tab = open_tab("/")
+  add_member(tab, "Patel", "Child", " Mira ")
+  tab.type("Comes along with", "Priya")
+  tab.click("Save")
+  show(tab, "Board")
+  expect flags(tab)[1] == "Mira has to come along with Priya, and has no seat."
+  choose(tab, from_school, "Mira", "Ride with Priya")
+  expect flags(tab).size == 2 and tab.texts(css("{from_school} .seat-count"))[1] == "5 of 5 seats"
+}
+
+test "a form that's canceled changes nothing, and starts afresh" {
+  tab = open_tab("/")
+  show(tab, "Families")
+  tab.click("Add a family")
+  tab.click("Save")
+  expect form_problems(tab) == ["Enter a name."]
+  tab.type("Family name", "Novak")
+  tab.press("escape")
+  expect tab.count(css("article")) == 6 and tab.is_disabled("Undo")
+  tab.click("Add a family")
+  expect tab.value("Family name") == "" and form_problems(tab).is_empty()
+}
+
+test "removing a family takes its rides, strands their riders, and can be undone" {
+  tab = open_tab("/")
+  show(tab, "Families")
+  tab.click("Edit the Lind family")
+  tab.click("Remove…")
+  tab.click("Remove")
+  show(tab, "Board")
+  expect flags(tab)[0] == "Zuri, Kofi and Orla are left at Maple Elementary with no way home."
+  tab.click("Undo")
+  expect drivers(tab, from_school) == ["Freja", "Priya"]
+}
+
+test "a form can't bring back a child that another tab has removed" {
+  (first, second) = (open_tab("/"), open_tab("/"))
+  edit_member(first, "Kofi")
+  edit_member(second, "Kofi")
+  second.click("Remove…")
+  second.click("Remove")
+  first.click("Save")
+  expect form_problems(first) == ["Something that this form is about has been removed."]
+}
