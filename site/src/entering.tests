@@ -66,3 +66,35 @@ test "a form can't bring back a child that another tab has removed" {
   first.click("Save")
   expect form_problems(first) == ["Something that this form is about has been removed."]
 }
+
+test "shortening a driver's free time flags the ride that falls outside it" {
+  tab = open_tab("/")
+  edit_member(tab, "Marco")
+  expect tab.value("From") == "07:00" and tab.value("Until") == "09:00"
+  tab.type("Until", "06:00")
+  tab.click("Save")
+  expect form_problems(tab) == ["Each free time has to end after it starts."]
+  tab.type("Until", "08:14")
+  tab.click("Save")
+  show(tab, "Board")
+  expect flags(tab).last() == "Marco isn't free to drive then."
+}
+
+test "deleting the first free time keeps the second" {
+  tab = open_tab("/")
+  edit_member(tab, "Ada")
+  tab.click("Delete free time 1")
+  tab.click("Tue")
+  tab.click("Save")
+  expect tab.texts(css("{card("Okafor")} .member"))[0] == "Ada Mon, Wed, Thu, Fri 4:30 pm – 8:00 pm"
+}
+
+test "a booster that starts the week in the wrong car misses its rides" {
+  tab = open_tab("/")
+  edit_member(tab, "Red booster")
+  tab.type("Starts this week", "in the Murphy jeep")
+  tab.click("Save")
+  show(tab, "Board")
+  expect flags(tab)[1]
+    == "Zuri has no booster in Ada's car. Red booster was left in the Murphy jeep."
+}

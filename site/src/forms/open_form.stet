@@ -1,7 +1,9 @@
 // Which form is open. Each has the id of what it edits, if that isn't new, and its first values.
 import ../rules/entries { Entry }
+import ./booster_form { BoosterForm }
 import ./car_form { CarForm }
 import ./child_form { ChildForm }
+import ./driver_form { DriverForm }
 import ./family_form { FamilyForm }
 
 var current: Entry? = none
@@ -13,8 +15,10 @@ pub view OpenForm() {
 
   match entry {
     :family(id, family) => <FamilyForm id={id} family={family} on.close={@current = none}/>
+    :driver(id, driver) => <DriverForm id={id} driver={driver} on.close={@current = none}/>
     :car(id, car) => <CarForm id={id} car={car} on.close={@current = none}/>
     :child(id, child) => <ChildForm id={id} child={child} on.close={@current = none}/>
+    :booster(id, booster) => <BoosterForm id={id} booster={booster} on.close={@current = none}/>
     else => {}
   }
 }

@@ -1,10 +1,12 @@
 // The families, each with its drivers, cars, children and boosters.
 import icons { Icon }
+import ../forms/driver_form
 import ../forms/family_form
 import ../forms/open_form { open }
 import ../plan
 import ../rules/entries { Entry }
-import ../rules/roster { Car, Child, ChildId, Family, FamilyId }
+import ../rules/roster { Booster, Car, Child, ChildId, Driver, Family, FamilyId }
+import ../rules/week
 import ../rules/wording
 import ./colors
 
@@ -45,14 +47,24 @@ view FamilyCard(id: FamilyId, family: Family) {
     </header>
     <Members family={id}/>
     <footer>
+      <Add noun="Driver" entry={:driver(none, driver_form.blank(id))}/>
       <Add noun="Car" entry={:car(none, Car { name: "", family: id, seats: 4 })}/>
       <Add noun="Child" entry={:child(none, Child { name: "", family: id })}/>
+      <Add
+        noun="Booster"
+        entry={:booster(none, Booster { name: "", family: id, starts_at: :home(id) })}
+      />
     </footer>
   </article>
 }
 
 view Members(family: FamilyId) {
   <ul>
+    for id, driver in plan.roster.drivers.filter((_, it) => it.family == family) {
+      <Member name={driver.name} note={driver_note(driver)} entry={:driver(id, driver)}>
+        <Icon name={icons.key_round}/>
+      </Member>
+    }
     for id, car in plan.roster.cars.filter((_, it) => it.family == family) {
       <Member
         name={car.name}
@@ -65,6 +77,12 @@ view Members(family: FamilyId) {
     for id, child in plan.roster.children.filter((_, it) => it.family == family) {
       <Member name={child.name} note={child_note(id, child)} entry={:child(id, child)}>
         <Icon name={icons.smile}/>
+      </Member>
+    }
+    for id, booster in plan.roster.boosters.filter((_, it) => it.family == family) {
+      note = "Starts the week {wording.at_spot(plan.roster, booster.starts_at)}"
+      <Member name={booster.name} note={note} entry={:booster(id, booster)}>
+        <Icon name={icons.armchair}/>
       </Member>
     }
   </ul>
@@ -83,6 +101,11 @@ view Add(noun: Str, entry: Entry) {
   <button class="small" aria-label="Add a {noun.lower_ascii()}" on.click={open(entry)}>
     <Icon name={icons.plus}/>{noun}
   </button>
+}
+
+fn driver_note(driver: Driver) -> Text {
+  if driver.free_times.is_empty() { return "Never free to drive" }
+  driver.free_times.map(free => "{week.days_text(free.days)} {free.span.text()}").join("\n")
 }
 
 fn child_note(id: ChildId, child: Child) -> Text {
