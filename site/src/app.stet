@@ -6,6 +6,7 @@ import widgets/tooltips
 import ./focus
 import ./forms/open_form { OpenForm }
 import ./plan
+import ./views/activities { Activities }
 import ./views/board { Board }
 import ./views/booster_trails { BoosterTrails }
 import ./views/families { Families }
@@ -34,6 +35,7 @@ view Page() {
           :boosters => <BoosterTrails/>
           :turns => <Tally/>
           :families => <Families/>
+          :activities => <Activities/>
         }
       </tabs.Panel>
     </main>

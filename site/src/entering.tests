@@ -1,7 +1,7 @@
 import test_tabs { css, open_tab }
 import ./page_steps {
   add_member, card, choose, drivers, edit_member, flags, form_problems, from_school, show,
-  to_school,
+  to_school, waiting,
 }
 
 with test_tabs
@@ -97,4 +97,40 @@ test "a booster that starts the week in the wrong car misses its rides" {
   show(tab, "Board")
   expect flags(tab)[1]
     == "Zuri has no booster in Ada's car. Red booster was left in the Murphy jeep."
+}
+
+test "a club after school takes a child off the ride home, and flags him until he has another" {
+  tab = open_tab("/")
+  show(tab, "Activities")
+  tab.click("Add an activity")
+  tab.type("Name", "Chess")
+  tab.type("Place", "map")
+  tab.click(css("[role=option]", text: "Maple Elementary"))
+  tab.type("Who goes", "ko")
+  tab.click(css("[role=option]", text: "Kofi"))
+  tab.type("From", "14:30")
+  tab.click("Save")
+  expect form_problems(tab) == ["Choose at least one day."]
+  tab.click("Mon")
+  tab.click("Save")
+  expect form_problems(tab) == ["Kofi is at School then (8:15 am – 3:00 pm)."]
+  tab.type("From", "15:00")
+  tab.click("Save")
+  expect tab.texts(css("{card("Chess")} p"))
+    == ["Mon, 3:00 pm – 5:00 pm", "Maple Elementary, 15 min each way"]
+
+  show(tab, "Board")
+  expect tab.texts(css(".already_there .kid")) == ["Kofi"]
+  expect tab.texts(css("{from_school} .seat-count"))[0] == "3 of 4 seats"
+  expect waiting(tab, `[aria-label="Rides home from Chess"]`) == ["Kofi"]
+  expect flags(tab).has("Kofi is left at Maple Elementary with no way home.")
+}
+
+test "an activity whose ride home would pass midnight is refused" {
+  tab = open_tab("/")
+  show(tab, "Activities")
+  tab.click("Edit Swimming")
+  tab.type("Until", "23:45")
+  tab.click("Save")
+  expect form_problems(tab) == ["Neither drive can run past midnight."]
 }

@@ -13,6 +13,7 @@ pub table Screen | title: Str {
   boosters       | "Boosters"
   turns          | "Turns"
   families       | "Families"
+  activities     | "Activities"
 }
 
 pub var screen = Screen.board

@@ -1,5 +1,6 @@
 // Which form is open. Each has the id of what it edits, if that isn't new, and its first values.
 import ../rules/entries { Entry }
+import ./activity_form { ActivityForm }
 import ./booster_form { BoosterForm }
 import ./car_form { CarForm }
 import ./child_form { ChildForm }
@@ -10,15 +11,17 @@ var current: Entry? = none
 
 pub fn open(entry: Entry) { @current = entry }
 
+fn close() { @current = none }
+
 pub view OpenForm() {
   entry = @current else return
 
   match entry {
-    :family(id, family) => <FamilyForm id={id} family={family} on.close={@current = none}/>
-    :driver(id, driver) => <DriverForm id={id} driver={driver} on.close={@current = none}/>
-    :car(id, car) => <CarForm id={id} car={car} on.close={@current = none}/>
-    :child(id, child) => <ChildForm id={id} child={child} on.close={@current = none}/>
-    :booster(id, booster) => <BoosterForm id={id} booster={booster} on.close={@current = none}/>
-    else => {}
+    :family(id, family) => <FamilyForm id={id} family={family} on.close={close()}/>
+    :driver(id, driver) => <DriverForm id={id} driver={driver} on.close={close()}/>
+    :car(id, car) => <CarForm id={id} car={car} on.close={close()}/>
+    :child(id, child) => <ChildForm id={id} child={child} on.close={close()}/>
+    :booster(id, booster) => <BoosterForm id={id} booster={booster} on.close={close()}/>
+    :activity(id, activity) => <ActivityForm id={id} activity={activity} on.close={close()}/>
   }
 }

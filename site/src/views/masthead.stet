@@ -49,5 +49,6 @@ view ScreenIcon(screen: Screen) {
     :boosters => <Icon name={icons.armchair}/>
     :turns => <Icon name={icons.scale}/>
     :families => <Icon name={icons.users}/>
+    :activities => <Icon name={icons.calendar}/>
   }
 }

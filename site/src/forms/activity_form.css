@@ -1,0 +1,1 @@
+.children-field { --gap: 0.25rem }
