@@ -50,3 +50,8 @@ pub fn add_member(tab: BrowserTab, family: Str, noun: Str, name: Str) {
 }
 
 pub fn form_problems(tab: BrowserTab) -> List<Text> { tab.texts(css("form .alert")) }
+
+pub fn from_pool_menu(tab: BrowserTab, words: Str) {
+  tab.click(css("#pool-menu"))
+  tab.click(menu_item(words))
+}

@@ -8,6 +8,7 @@ import widgets/toasts
 import ./rules/changes { Change }
 import ./rules/entries { Entry, Invalid, Record }
 import ./rules/flags
+import ./rules/next_week
 import ./rules/pool { Pool, Refusal }
 import ./rules/sample
 import ./rules/wording
@@ -79,6 +80,18 @@ pub fn remove(record: Record) {
   reason =
     try_to(before => changes.with_roster(before, entries.remove(before.roster, record))) else return
   toasts.show(reason, kind: :warning)
+}
+
+pub fn begin_week(choices: next_week.Choices) -> Text? {
+  try_to(before => next_week.begin(before, choices))
+}
+
+pub fn move_week(monday: time.Date) -> Text? {
+  try_to(before => {
+    var moved = copy before
+    moved.monday = monday
+    moved
+  })
 }
 
 pub fn step_back() {

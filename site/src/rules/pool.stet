@@ -44,7 +44,7 @@ pub fn Journey.absence(self) -> Absence {
   Absence { day: @leg.day, activity: @leg.activity, child: @child }
 }
 
-pub type Refusal = gone | full | too_small(ride: RideId) | not_own_parent | cannot_drive
+pub type Refusal = gone | full | too_small(ride: RideId) | not_own_parent | cannot_drive | stranded
 
 // A journey has one way at most, so no child is ever in two cars on the same leg.
 pub type Pool {

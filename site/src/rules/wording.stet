@@ -47,6 +47,7 @@ pub fn refusal(pool: Pool, why: Refusal) -> Text {
     :full => "That car is full."
     :not_own_parent => "A child who's only coming along rides with their own parent."
     :cannot_drive => "That driver or car isn't free then."
+    :stranded => "A child still has no way home this week. Give them a ride or a pickup first."
     :too_small(id) => {
       leg = pool.rides[id].leg
       riders = pool.riders(id).size.with_noun("rider", "riders")

@@ -3,7 +3,7 @@ import icons { Icon }
 import widgets/tabs
 import ../focus { Screen }
 import ../plan
-import ../rules/week
+import ./pool_menu { PoolMenu }
 
 pub view Masthead() {
   <header class="masthead">
@@ -19,7 +19,7 @@ pub view Masthead() {
       view label(screen) { <ScreenIcon screen={screen}/> {screen.title} }
     </tabs.Tabs>
     <div class="tools">
-      <span class="week">"Week of {week.date_text(plan.pool.monday)}"</span>
+      <PoolMenu/>
       <button
         class="ghost icon"
         aria-label="Undo"

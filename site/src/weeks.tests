@@ -1,0 +1,57 @@
+import test_tabs { BrowserTab, css, open_tab }
+import ./page_steps {
+  choose, drivers, flags, form_problems, from_pool_menu, from_school, show, to_school, waiting,
+}
+
+with test_tabs
+
+fn ready_for_next_week() -> BrowserTab {
+  tab = open_tab("/")
+  choose(tab, to_school, "Orla", "Not going today")
+  from_pool_menu(tab, "Start the next week")
+  tab
+}
+
+test "the week can't end while a child is stranded" {
+  tab = open_tab("/")
+  from_pool_menu(tab, "Start the next week")
+  tab.click("Start the week")
+  expect form_problems(tab)
+    == ["A child still has no way home this week. Give them a ride or a pickup first."]
+  tab.click("Cancel")
+  expect tab.is_visible("Week of Mar 1")
+}
+
+test "a new week keeps the tally, and a booster stays in the car where it was left" {
+  tab = ready_for_next_week()
+  tab.click("Start the week")
+  expect tab.is_visible("Week of Mar 8") and waiting(tab, to_school).size == 8
+  expect tab.texts(css(".tonight li"))[2] == "Yellow booster in the Okafor minivan"
+  show(tab, "Turns")
+  expect tab.texts(css(".total")) == ["5", "6", "6", "6", "6", "7", "7", "7"]
+}
+
+test "boosters can be handed back between weeks" {
+  tab = ready_for_next_week()
+  tab.click("Borrowed boosters have been handed back")
+  tab.click("Start the week")
+  expect tab.texts(css(".tonight li"))[2] == "Yellow booster at the Chen home"
+}
+
+test "rides can repeat, but a day off doesn't" {
+  tab = ready_for_next_week()
+  tab.click("Repeat this week's rides")
+  tab.click("Start the week")
+  expect drivers(tab, from_school) == ["Freja", "Priya"] and waiting(tab, to_school) == ["Orla"]
+  show(tab, "Turns")
+  expect tab.texts(css(".total")) == ["6", "6", "7", "7", "7", "7", "8", "8"]
+}
+
+test "any day of a week can date it, and its flags stay" {
+  tab = open_tab("/")
+  from_pool_menu(tab, "Change this week's dates")
+  tab.type("Week of", "2027-04-04")
+  tab.click("Save")
+  expect tab.texts(css(".day-name")) == ["Mon 29", "Tue 30", "Wed 31", "Thu 1", "Fri 2"]
+  expect flags(tab).size == 2
+}
