@@ -11,6 +11,7 @@ import ./views/board { Board }
 import ./views/booster_trails { BoosterTrails }
 import ./views/families { Families }
 import ./views/masthead { Masthead }
+import ./views/notices { FirstSteps, Notices }
 import ./views/pickup_lists { PickupLists }
 import ./views/tally { Tally }
 
@@ -28,9 +29,10 @@ view Page() {
   <div class="page" on.keydown={if @listener.press(event, commands) is some(id) { run(id) }}>
     <Masthead/>
     <main>
+      <Notices/>
       <tabs.Panel id="screens">
         match focus.screen {
-          :board => <Board/>
+          :board => if plan.roster.activities.is_empty() { <FirstSteps/> } else { <Board/> }
           :lists => <PickupLists/>
           :boosters => <BoosterTrails/>
           :turns => <Tally/>

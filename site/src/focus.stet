@@ -17,7 +17,13 @@ pub table Screen | title: Str {
 }
 
 pub var screen = Screen.board
-var chosen_day = Day.monday
+
+// The board opens on today, but the sample's story is on Monday.
+var chosen_day = if plan.is_sample {
+  Day.monday
+} else {
+  Day.all.get(plan.days_into_week) else Day.monday
+}
 
 // The child who has been tapped, and on which leg.
 pub var picked: Journey? = none

@@ -10,6 +10,7 @@ import ./rules/entries { Entry, Invalid, Record }
 import ./rules/flags
 import ./rules/next_week
 import ./rules/pool { Pool, Refusal }
+import ./rules/roster { Roster }
 import ./rules/sample
 import ./rules/wording
 
@@ -32,6 +33,10 @@ live saved = storage.slot(
 pub live pool = @saved.value.pool
 pub live roster = @pool.roster
 pub live flagged = flags.of_week(@pool)
+pub live is_sample = @saved.value.is_sample
+pub live is_unreadable = @saved.is_unreadable
+pub live days_into_week = time.days_between(@pool.monday, @today)
+pub live is_week_over = @days_into_week >= 7
 
 // At the weekend, it's the coming week that needs planning.
 fn week_to_plan(date: time.Date) -> time.Date { (date.plus_days(2) else date).monday() }
@@ -92,6 +97,18 @@ pub fn move_week(monday: time.Date) -> Text? {
     moved.monday = monday
     moved
   })
+}
+
+pub fn start_empty() { keep(Saved { pool: Pool(Roster {}, week_to_plan(@today)) }) }
+
+pub fn load_sample() { keep(@fresh_sample) }
+
+pub fn backup() -> Text { json.encode(@saved.value) }
+
+// Returns false if the text isn't a backup.
+pub fn restore(text: Str) -> Bool {
+  keep(read_saved(text) else return false)
+  true
 }
 
 pub fn step_back() {

@@ -1,0 +1,84 @@
+import test_tabs { BrowserTab, css, open_tab, wait }
+import ./page_steps { add_member, choose, flags, from_pool_menu, from_school, show, to_school }
+
+with test_tabs
+
+fn empty_pool() -> BrowserTab {
+  tab = open_tab("/")
+  tab.click("Start your own")
+  tab.click("Replace")
+  tab
+}
+
+fn one_family() -> BrowserTab {
+  tab = empty_pool()
+  tab.click("Add the families and their children")
+  tab.click("Add a family")
+  tab.type("Family name", "Novak")
+  tab.click("Save")
+  for (noun, name) in [("Driver", "Eva"), ("Car", "van"), ("Child", "Jan")] {
+    add_member(tab, "Novak", noun, name)
+    tab.click("Save")
+  }
+
+  show(tab, "Activities")
+  tab.click("Add an activity")
+  tab.type("Name", "School")
+  tab.type("Place", "Hill School")
+  for button in ["Mon", "Wed", "Everyone", "Save"] { tab.click(button) }
+  show(tab, "Board")
+  tab
+}
+
+test "a pool is set up from nothing, and its first child gets there and back" {
+  tab = one_family()
+  tab.click(css("{to_school} .proposal"))
+  expect flags(tab) == ["Jan is left at Hill School with no way home."]
+  tab.click(css("{from_school} .proposal"))
+  expect tab.texts(css(".verdict"))
+    == ["All set", "Nothing on", "2 to plan", "Nothing on", "Nothing on"]
+}
+
+test "every screen of an empty pool says what's missing" {
+  tab = empty_pool()
+  for screen in ["Lists", "Boosters", "Families", "Activities"] {
+    show(tab, screen)
+    expect tab.count(css(".empty")) == 1
+  }
+
+  show(tab, "Turns")
+  expect tab.is_visible("There are no drivers yet.")
+}
+
+test "the board opens on today, and says when its week is over" {
+  tab = one_family()
+  wait(48h)
+  tab.reload()
+  expect tab.is_visible("Fill in Wednesday") and not tab.is_visible("This week is over.")
+  wait(120h)
+  tab.reload()
+  expect tab.is_visible("This week is over.")
+}
+
+test "a backup opens in another browser, and any other file is refused" {
+  tab = open_tab("/")
+  choose(tab, from_school, "Orla", "Own parent picks up")
+  from_pool_menu(tab, "Backup")
+  tab.click("Download")
+
+  other = open_tab("/", browser: "phone")
+  other.add_file("pool.json", "application/json", tab.downloads()[0].body)
+  other.add_file("notes.json", "application/json", "[]".bytes)
+  from_pool_menu(other, "Backup")
+  other.type(css("input[type=file]"), "notes.json")
+  expect other.is_visible("That file isn't a backup of a car pool.")
+  other.type(css("input[type=file]"), "pool.json")
+  expect other.texts(css(".own_parent .kid")) == ["Orla"]
+}
+
+test "saved text that can't be read is owned up to" {
+  tab = open_tab("/")
+  tab.store(:unsent, "car-pool", "nonsense")
+  tab.reload()
+  expect tab.has_text(css(".alert"), "can't be read")
+}
