@@ -11,7 +11,7 @@
   --line: #f6c445;
 }
 
-body { background: var(--paper) }
+html, body { background: var(--paper) }
 
 /* A family's class sets its hue, and the shades follow from that. */
 .family-0 { --hue: 255 }
@@ -127,6 +127,10 @@ body { background: var(--paper) }
 @media (max-width: 40rem) {
   .page { --margin: 0.6rem }
   .panel { padding: 0.7rem }
+  .masthead { column-gap: 0 }
+  .masthead h1 { gap: 0.55rem; font-size: 1.05rem }
+  .logo { width: 1.5rem; height: 1.5rem; font-size: 0.8rem }
+  .tools { gap: 0 }
   .screens { gap: 0 }
   .screens [role="tab"] { flex: 1; flex-direction: column; gap: 0.1rem; padding-inline: 0.2rem; font-size: 0.72rem }
   .screens svg { width: 1.1rem; height: 1.1rem }

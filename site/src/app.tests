@@ -1,5 +1,5 @@
 import test_tabs { css, open_tab }
-import ./page_steps { drivers, from_school, riders, show_day, to_school, waiting }
+import ./page_steps { drivers, from_school, riders, show, show_day, to_school, waiting }
 
 with test_tabs
 
@@ -20,4 +20,16 @@ test "on Tuesday, the soccer players aren't waiting for a ride home from school"
   show_day(tab, "Tue")
   expect tab.texts(css(".outing h2")) == ["School", "Soccer"]
   expect waiting(tab, from_school) == ["Nils", "Sofia", "Lily", "Arjun"]
+}
+
+test "every screen fits a phone, where the flags are summed up at the top" {
+  set_time_limit(2m)
+  tab = open_tab("/")
+  tab.resize(360, 740)
+  expect tab.texts(css(".summary"))
+    == ["2 flags: Orla is left at Maple Elementary with no way home."]
+  for screen in ["Board", "Lists", "Boosters", "Turns", "Families", "Activities"] {
+    show(tab, screen)
+    expect not tab.overflows_horizontally(css("html"))
+  }
 }

@@ -91,12 +91,12 @@ test "deleting the first free time keeps the second" {
 
 test "a booster that starts the week in the wrong car misses its rides" {
   tab = open_tab("/")
-  edit_member(tab, "Red booster")
+  edit_member(tab, "Blue booster")
   tab.type("Starts this week", "in the Murphy jeep")
   tab.click("Save")
   show(tab, "Board")
   expect flags(tab)[1]
-    == "Zuri has no booster in Ada's car. Red booster was left in the Murphy jeep."
+    == "Zuri has no booster in Ada's car. Blue booster was left in the Murphy jeep."
 }
 
 test "a club after school takes a child off the ride home, and flags him until he has another" {

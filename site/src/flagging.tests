@@ -4,7 +4,7 @@ import ./page_steps { change_ride, choose, flags, from_school, pick, show_day, t
 with test_tabs
 
 const orla = "Orla is left at Maple Elementary with no way home."
-const lily = "Lily has no booster in Priya's car. Yellow booster was left in the Okafor minivan."
+const lily = "Lily has no booster in Priya's car. Purple booster was left in the Okafor minivan."
 
 test "the sample opens with its two mistakes flagged, and each day summed up" {
   tab = open_tab("/")
@@ -39,8 +39,8 @@ test "removing a ride home strands everyone who was in it" {
   change_ride(tab, from_school, "Priya", "Remove this ride")
   expect flags(tab) == [
     "Sofia, Mateo, Lily, Arjun and Orla are left at Maple Elementary with no way home.",
-    "Sofia has no booster in Ada's car. Green booster was left at Maple Elementary.",
-    "Sofia has no booster in Wei's car. Green booster was left at Maple Elementary.",
+    "Sofia has no booster in Ada's car. Orange booster was left at Maple Elementary.",
+    "Sofia has no booster in Wei's car. Orange booster was left at Maple Elementary.",
   ]
   expect tab.texts(css(".verdict"))[0] == "5 stranded"
 }
@@ -49,8 +49,8 @@ test "the side panels say where each child and booster ends up" {
   tab = open_tab("/")
   expect tab.texts(css(".ending")) == List<Text>.filled(8, "Home") + ["Maple Elementary"]
   expect tab.texts(css(".tonight li")) == [
-    "Red booster at the Okafor home", "Green booster at the Reyes home",
-    "Yellow booster in the Okafor minivan", "Spare booster at the Murphy home",
+    "Blue booster at the Okafor home", "Orange booster at the Reyes home",
+    "Purple booster in the Okafor minivan", "Spare booster at the Murphy home",
   ]
   expect tab.texts(css(".tonight .warning")) == ["in the Okafor minivan"]
 

@@ -22,7 +22,7 @@ test "a plan to fetch a booster fails if it's then left somewhere else" {
   choose(tab, to_school, "Lily", "Ride with Marco")
   choose(tab, to_school, "Lily", "Stays in the car")
   expect flags(tab)[1]
-    == "Lily has no booster in Priya's car. Yellow booster was left in the Reyes SUV."
+    == "Lily has no booster in Priya's car. Purple booster was left in the Reyes SUV."
 }
 
 test "the list of boosters says where each one is, and one that's elsewhere doesn't count" {
@@ -30,8 +30,11 @@ test "the list of boosters says where each one is, and one that's elsewhere does
   pick(tab, from_school, "Lily")
   tab.click(css(".booster-select"))
   expect tab.texts(css("[role=option]")) == [
-    "Red booster in use then", "Green booster in use then", "Yellow booster in the Okafor minivan",
-    "Spare booster at the Murphy home", "None yet",
+    "Blue booster in use then",
+    "Orange booster in use then",
+    "Purple booster in the Okafor minivan",
+    "Spare booster at the Murphy home",
+    "None yet",
   ]
   tab.click(css("[role=option]", showing: "Spare"))
   expect tab.texts(css(".lacks-booster")) == ["Lily"]

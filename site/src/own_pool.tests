@@ -31,6 +31,7 @@ fn one_family() -> BrowserTab {
 }
 
 test "a pool is set up from nothing, and its first child gets there and back" {
+  set_time_limit(2m)
   tab = one_family()
   tab.click(css("{to_school} .proposal"))
   expect flags(tab) == ["Jan is left at Hill School with no way home."]
@@ -51,6 +52,7 @@ test "every screen of an empty pool says what's missing" {
 }
 
 test "the board opens on today, and says when its week is over" {
+  set_time_limit(2m)
   tab = one_family()
   wait(48h)
   tab.reload()

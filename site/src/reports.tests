@@ -30,7 +30,7 @@ test "the lists follow the board" {
 test "a booster's trail shows where it breaks, and leads back to that seat" {
   tab = open_tab("/")
   show(tab, "Boosters")
-  expect tab.texts(css("{card("Yellow booster")} li")) == [
+  expect tab.texts(css("{card("Purple booster")} li")) == [
     "Starts the week at the Chen home",
     "Mon 7:55 am, Lily with Ada Left in the Okafor minivan",
     "Mon 3:00 pm, Lily with Priya Misses the ride, as it's in the Okafor minivan",

@@ -26,7 +26,7 @@ test "a new week keeps the tally, and a booster stays in the car where it was le
   tab = ready_for_next_week()
   tab.click("Start the week")
   expect tab.is_visible("Week of Mar 8") and waiting(tab, to_school).size == 8
-  expect tab.texts(css(".tonight li"))[2] == "Yellow booster in the Okafor minivan"
+  expect tab.texts(css(".tonight li"))[2] == "Purple booster in the Okafor minivan"
   show(tab, "Turns")
   expect tab.texts(css(".total")) == ["5", "6", "6", "6", "6", "7", "7", "7"]
 }
@@ -35,7 +35,7 @@ test "boosters can be handed back between weeks" {
   tab = ready_for_next_week()
   tab.click("Borrowed boosters have been handed back")
   tab.click("Start the week")
-  expect tab.texts(css(".tonight li"))[2] == "Yellow booster at the Chen home"
+  expect tab.texts(css(".tonight li"))[2] == "Purple booster at the Chen home"
 }
 
 test "rides can repeat, but a day off doesn't" {

@@ -42,7 +42,7 @@ fn six_families() -> Roster {
   add_car(edit people, okafor, "minivan", 6)
   add_child(edit people, Child { name: "Zuri", family: okafor, needs_booster: true })
   add_child(edit people, Child { name: "Kofi", family: okafor })
-  add_booster(edit people, okafor, "Red booster")
+  add_booster(edit people, okafor, "Blue booster")
 
   lind = add_family(edit people, "Lind", "3 Birch Court")
   freja = add_driver(edit people, lind, "Freja", [daytime], 5)
@@ -57,13 +57,13 @@ fn six_families() -> Roster {
   add_car(edit people, reyes, "hatchback", 3)
   add_child(edit people, Child { name: "Sofia", family: reyes, needs_booster: true })
   add_child(edit people, Child { name: "Mateo", family: reyes })
-  add_booster(edit people, reyes, "Green booster")
+  add_booster(edit people, reyes, "Orange booster")
 
   chen = add_family(edit people, "Chen", "21 Dover Lane")
   add_driver(edit people, chen, "Wei", [mornings, evenings], 6)
   add_car(edit people, chen, "sedan", 3)
   add_child(edit people, Child { name: "Lily", family: chen, needs_booster: true })
-  add_booster(edit people, chen, "Yellow booster")
+  add_booster(edit people, chen, "Purple booster")
 
   patel = add_family(edit people, "Patel", "5 Elm Terrace")
   add_driver(edit people, patel, "Priya", [daytime], 5)

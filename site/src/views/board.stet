@@ -9,7 +9,7 @@ import ../rules/outings { Outing }
 import ../rules/trips
 import ../rules/week { Day }
 import ./ends_up { BoostersEndUp, ChildrenEndUp }
-import ./flag_list { FlagList }
+import ./flag_list { FlagList, FlagSummary }
 import ./lane { Lane }
 
 pub view Board() {
@@ -17,6 +17,7 @@ pub view Board() {
 
   <div class="board">
     <div class="stack">
+      <FlagSummary/>
       <tabs.Tabs
         id="days"
         class="days"

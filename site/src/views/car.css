@@ -1,4 +1,5 @@
 .caption { display: flex; align-items: center; gap: 0.5rem; min-height: 1.9rem; margin-bottom: 0.45rem }
+.fill { background: var(--card) }
 .seat-count { white-space: nowrap; font-size: 0.85rem; font-variant-numeric: tabular-nums }
 
 .car {

@@ -27,7 +27,7 @@ pub view Car(id: RideId) {
       <span class="seat-count end">"{@riders.size} of {wording.seats(plan.roster, ride.car)}"</span>
       if @riders.size < seats and not changes.line_for(plan.pool, id).is_empty() {
         <button
-          class="small"
+          class="small fill"
           aria-label="Fill {driver}'s car"
           on.click={focus.settle(:fill_car(id))}
         >

@@ -1,4 +1,5 @@
 .kid {
+  position: relative;
   display: inline-flex;
   align-items: center;
   justify-content: center;
@@ -19,7 +20,19 @@
 .kid[aria-pressed="true"] { box-shadow: 0 0 0 3px var(--foreground) }
 .kid.stuck { border-color: var(--destructive-fill); color: var(--destructive-foreground); background: var(--destructive-fill) }
 
-.booster-mark { display: inline-flex; flex: none; font-size: 0.8em }
+/* The mark sits on the corner, so that the name has the whole seat. */
+.booster-mark {
+  position: absolute;
+  inset: -0.4rem -0.25rem auto auto;
+  display: inline-flex;
+  align-items: center;
+  padding: 2px 3px;
+  border-radius: 1rem;
+  color: var(--tint);
+  background: var(--ink);
+  font-size: 0.68rem;
+}
+
 .lacks-booster { border: 2px dashed var(--warning-mark) }
-.lacks-booster .booster-mark { padding: 0.2rem 0.3rem; border-radius: 6px; color: #3b2a00; background: var(--line) }
-.lacks-booster .booster-mark::after { content: "?"; margin-inline-start: 0.1rem; align-self: center }
+.lacks-booster .booster-mark { padding-inline: 5px; color: #3b2a00; background: var(--line) }
+.lacks-booster .booster-mark::after { content: "?"; margin-inline-start: 2px }

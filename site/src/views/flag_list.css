@@ -1,6 +1,6 @@
 .flags { --gap: 0.5rem }
 
-.flag, .all-clear {
+.flag, .summary, .all-clear {
   display: grid;
   grid-template-columns: auto 1fr;
   align-items: start;
@@ -12,10 +12,16 @@
   white-space: normal;
 }
 
-.flags :global(svg) { margin-top: 0.15rem }
+.flags :global(svg), .summary :global(svg) { margin-top: 0.15rem }
 .all-clear { color: var(--success); background: var(--success-soft) }
-.flag { color: var(--warning); background: var(--warning-soft) }
-.flag:is(.stranded, .left_alone) { color: var(--destructive); background: var(--destructive-soft) }
+.no_booster, .driver_clash { color: var(--warning); background: var(--warning-soft) }
+.stranded, .left_alone { color: var(--destructive); background: var(--destructive-soft) }
 .flag:hover { box-shadow: 0 0 0 1.5px currentColor }
 .what { font-weight: 600 }
 .flag small { display: block; color: var(--muted-foreground) }
+
+.summary span { overflow: hidden; text-overflow: ellipsis; white-space: nowrap }
+
+@media (min-width: 68.01rem) {
+  .summary { display: none }
+}

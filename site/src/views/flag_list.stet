@@ -2,20 +2,20 @@
 import icons { Icon }
 import ../focus
 import ../plan
-import ../rules/flags { Kind }
+import ../rules/flags { Flag }
 import ../rules/wording
 
 pub view FlagList() {
-  <section class="panel stack flags" aria-label="Flags">
+  <section id="flags" class="panel stack flags" aria-label="Flags">
     <h2>"Needs attention"</h2>
     if plan.flagged.is_empty() {
       <p class="all-clear">
-        <Icon name={icons.circle_check}/>"Nobody is stranded, and no booster is missing."
+        <Icon name={icons.circle_check}/>"Nobody is stranded, and no seat is missing its booster."
       </p>
     }
     for i, flag in plan.flagged key i {
       <button class="plain flag {flag.kind.name}" on.click={focus.show_flag(flag)}>
-        <FlagIcon kind={flag.kind}/>
+        <FlagIcon flag={flag}/>
         <span>
           <span class="what">{flag.text}</span>
           <small>
@@ -27,8 +27,21 @@ pub view FlagList() {
   </section>
 }
 
-view FlagIcon(kind: Kind) {
-  match kind {
+// On a narrow screen the list is below the rides, and this leads to it. It's always one line high,
+// so the cars don't move as flags come and go.
+pub view FlagSummary() {
+  if plan.flagged.first() is some(gravest) {
+    <button class="plain summary {gravest.kind.name}" on.click={Window.scroll_to("flags")}>
+      <FlagIcon flag={gravest}/>
+      <span><strong>"{plan.flagged.size.with_noun("flag", "flags")}: "</strong>{gravest.text}</span>
+    </button>
+  } else {
+    <p class="summary all-clear"><Icon name={icons.circle_check}/>"No flags this week."</p>
+  }
+}
+
+view FlagIcon(flag: Flag) {
+  match flag.kind {
     :stranded | :left_alone => <Icon name={icons.triangle_alert}/>
     :no_booster => <Icon name={icons.armchair}/>
     :driver_clash => <Icon name={icons.clock}/>

@@ -22,3 +22,4 @@
 .curb { display: flex; flex-wrap: wrap; align-items: center; gap: 0.4rem; min-height: 2.25rem }
 
 .excused { display: flex; flex-wrap: wrap; align-items: center; gap: 0.4rem; font-size: 0.85rem }
+.settled { display: inline-flex; align-items: center; gap: 0.35rem }

@@ -30,7 +30,9 @@ pub view Lane(leg: Leg) {
       <span class="muted">{outings.on_the_road(plan.roster, leg).text()}</span>
     </header>
     <div class="curb">
-      if @waiting.is_empty() { <span class="muted">"Nobody is waiting."</span> }
+      if @waiting.is_empty() {
+        <span class="muted settled"><Icon name={icons.check}/>"Nobody is waiting"</span>
+      }
       for trip in @waiting { <Chip journey={trip.journey}/> }
     </div>
     for id in plan.pool.rides_on(leg) { <Car id={id}/> }

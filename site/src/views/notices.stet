@@ -14,7 +14,7 @@ pub view Notices() {
     <div class="notice hint">
       <span>
         <strong>"This is a sample pool."</strong>
-        " Try anything: tap a flag to mend it, or plan another day."
+        " Mend its Monday, or plan another day."
       </span>
       <button class="small" on.click={pool_menu.start_empty()}>"Start your own"</button>
     </div>

@@ -17,7 +17,9 @@ pub view PoolMenu() {
 
   <menus.Menu id="pool-menu" class="ghost">
     view label() {
-      "Week of {week.date_text(plan.pool.monday)}" <Icon name={icons.chevron_down}/>
+      <span><span class="wide-only">"Week of "</span>{week.date_text(plan.pool.monday)}</span> <Icon
+        name={icons.chevron_down}
+      />
     }
     <menus.MenuItem on.click={change_week(:begin_next)}>"Start the next week…"</menus.MenuItem>
     <menus.MenuItem on.click={change_week(:correct_dates)}>
