@@ -1,5 +1,5 @@
 import test_tabs { css, open_tab }
-import ./page_steps { choose, flags, from_school, pick, to_school }
+import ./page_steps { card, choose, flags, from_school, pick, show, to_school }
 
 with test_tabs
 
@@ -43,4 +43,19 @@ test "the list of boosters says where each one is, and one that's elsewhere does
   tab.click("Stays in the car")
   expect tab.texts(outcome)
     == ["It's at the Murphy home, and Priya fetches it first. It ends up in the Patel van."]
+}
+
+test "a parent's own pickup brings the booster home too, unless they leave it" {
+  tab = open_tab("/")
+  choose(tab, from_school, "Zuri", "Own parent picks up")
+  expect tab.texts(css(".tonight li"))[0] == "Blue booster at the Okafor home"
+  show(tab, "Lists")
+  note = "Blue booster for Zuri: it's at Maple Elementary. Leave it at the Okafor home."
+  expect tab.has_text(css(card("Okafor")), note)
+
+  show(tab, "Board")
+  pick(tab, from_school, "Zuri")
+  tab.click(css(".booster-select"))
+  tab.click("None yet")
+  expect tab.texts(css(".tonight li"))[0] == "Blue booster at Maple Elementary"
 }

@@ -1,34 +1,38 @@
 // Turns the week's plan into a trail for each booster, and finds a booster for a child's seat.
 import ./outings
-import ./pool { Journey, Loan, Pool, RideId }
+import ./pool { Journey, Loan, Pool }
 import ./roster { BoosterId, Spot }
 import ./trail { Request, Step }
 import ./trips
 import ./week { Day }
 
 pub fn steps(pool: Pool, booster: BoosterId) -> List<Step> {
-  requests = pool.ways.filter_map((journey, way) => match way {
-    :seat(ride, some(loan)) if loan.booster == booster => request_for(pool, journey, ride, loan)
-    else => none
-  })
-
+  lent = pool.ways.filter((_, way) => way.loan()?.booster == booster)
+  requests = lent.filter_map((journey, way) => request_for(pool, journey, try way.loan()))
   trail.follow(pool.roster.boosters[booster].starts_at, requests.sorted_by(it => it.leaves))
 }
 
-fn request_for(pool: Pool, journey: Journey, id: RideId, loan: Loan) -> Request? {
+fn request_for(pool: Pool, journey: Journey, loan: Loan) -> Request? {
   trip = try trips.find(pool, journey)
-  ride = pool.rides[id]
   drive = outings.on_the_road(pool.roster, journey.leg)
   Request {
     journey,
-    ride: id,
     leaves: journey.leg.day.at(drive.from),
     arrives: journey.leg.day.at(drive.to),
-    // The family's other car isn't on the way, since that's just where a booster gets forgotten.
-    on_the_way: [:car(ride.car), :home(pool.roster.drivers[ride.driver].family), trip.from],
+    on_the_way: where_driver_starts(pool, journey) + [trip.from],
     fetched_from: loan.fetched_from,
-    left_at: if loan.stays_in_car { :car(ride.car) } else { trip.to },
+    left_at: if loan.stays_in_car and pool.ride_of(journey) is some(ride) {
+      :car(ride.car)
+    } else {
+      trip.to
+    },
   }
+}
+
+// The family's other car is left out, since that's just where a booster gets forgotten.
+fn where_driver_starts(pool: Pool, journey: Journey) -> List<Spot> {
+  ride = pool.ride_of(journey) else return [:home(pool.roster.children[journey.child].family)]
+  [:car(ride.car), :home(pool.roster.drivers[ride.driver].family)]
 }
 
 pub fn at_end_of(pool: Pool, booster: BoosterId, day: Day) -> Spot {
@@ -42,7 +46,7 @@ pub fn step_for(pool: Pool, journey: Journey) -> Step? {
   steps(pool, loan.booster).first_where(step => step.request.journey == journey)
 }
 
-// Whether a child is in a car without the booster that they need.
+// Whether a child is in one of the pool's rides without the booster that they need.
 pub fn is_lacking(pool: Pool, journey: Journey) -> Bool {
   pool.ways.get(journey) is some(:seat(_, _))
     and pool.roster.children[journey.child].needs_booster
@@ -57,10 +61,10 @@ pub fn offers(pool: Pool, journey: Journey) -> List<Offer> {
 }
 
 fn offer(pool: Pool, journey: Journey, booster: BoosterId) -> Offer? {
-  ride = try pool.ways.get(journey)?.ride()
-  loan = Loan { booster, stays_in_car: is_drivers_spare(pool, journey, ride, booster) }
+  way = try pool.ways.get(journey)
+  loan = Loan { booster, stays_in_car: is_drivers_spare(pool, journey, booster) }
   var trial = copy pool
-  trial.set_way(journey, :seat(ride, loan)) catch _ { panic("the child has this seat already") }
+  trial.set_way(journey, way.with_loan(loan)) catch _ { panic("a loan takes no seat") }
   after = steps(trial, booster)
   deprives_another =
     served(steps(pool, booster)).any(other => { other != journey and not served(after).has(other) })
@@ -72,9 +76,10 @@ fn served(taken: [Step]) -> List<Journey> {
 }
 
 // A booster that a driver lends to another family's child usually stays in the driver's car.
-fn is_drivers_spare(pool: Pool, journey: Journey, ride: RideId, booster: BoosterId) -> Bool {
+fn is_drivers_spare(pool: Pool, journey: Journey, booster: BoosterId) -> Bool {
+  ride = pool.ride_of(journey) else return false
   owner = pool.roster.boosters[booster].family
-  pool.roster.drivers[pool.rides[ride].driver].family == owner
+  pool.roster.drivers[ride.driver].family == owner
     and pool.roster.children[journey.child].family != owner
 }
 

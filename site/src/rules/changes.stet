@@ -27,8 +27,8 @@ pub fn apply(take pool: Pool, change: Change) -> Pool {
     :swap_driver(ride, driver) => swap_driver(edit pool, ride, driver)
     :swap_car(ride, car) => swap_car(edit pool, ride, car)
     :remove_ride(ride) => pool.remove_ride(ride)
-    :seat(journey, ride) => seat(edit pool, journey, ride)
-    :own_parent(journey) => send(edit pool, journey, :own_parent)
+    :seat(journey, ride) => send(edit pool, journey, :seat(ride, none))
+    :own_parent(journey) => send(edit pool, journey, :own_parent(none))
     :not_going(journey) => keep_back(edit pool, journey)
     :start_over(journey) => start_over(edit pool, journey)
     :lend(journey, loan) => lend(edit pool, journey, loan)
@@ -119,10 +119,6 @@ fn send(edit pool: Pool, journey: Journey, way: Way) {
   trip = trips.find(pool, journey) else fail Refusal.gone
   if not trip.allows(pool, way) { fail Refusal.not_own_parent }
   pool.set_way(journey, way)
-}
-
-fn seat(edit pool: Pool, journey: Journey, ride: RideId) {
-  send(edit pool, journey, :seat(ride, none))
   if pool.roster.children[journey.child].needs_booster {
     loan = boosters.choose(pool, journey)
     lend(edit pool, journey, loan)
@@ -130,9 +126,9 @@ fn seat(edit pool: Pool, journey: Journey, ride: RideId) {
 }
 
 fn lend(edit pool: Pool, journey: Journey, loan: Loan?) {
-  ride = pool.ways.get(journey)?.ride() else fail Refusal.gone
+  way = pool.ways.get(journey)?.with_loan(loan) else fail Refusal.gone
   if loan is some(lent) and not can_lend(pool.roster, journey, lent) { fail Refusal.gone }
-  pool.set_way(journey, :seat(ride, loan))
+  pool.set_way(journey, way)
 }
 
 // A child can only drop out on the way there. Once they've been taken, they have to be collected.
@@ -183,7 +179,7 @@ fn fill_car(edit pool: Pool, id: RideId) {
 
 fn seat_those_who_fit(edit pool: Pool, id: RideId, line: [Trip]) {
   for trip in line {
-    if pool.free_seats(id) > 0 { seat(edit pool, trip.journey, id) }
+    if pool.free_seats(id) > 0 { send(edit pool, trip.journey, :seat(id, none)) }
   }
 }
 

@@ -36,7 +36,7 @@ test "a child who isn't going gives up both seats, but can't drop out of just th
 
 test "filling a day leaves what was planned, and gets everyone home" {
   pool = after([:own_parent(journey(cal, there(:tuesday, school))), :fill_day(:tuesday)])
-  expect pool.ways[journey(cal, there(:tuesday, school))] == :own_parent
+  expect pool.ways[journey(cal, there(:tuesday, school))] == :own_parent(none)
   expect outings.legs(pool.roster, :tuesday).all(leg => trips.waiting(pool, leg).is_empty())
   expect visits.strandings(pool, :tuesday).is_empty()
   expect apply(pool, :fill_day(:tuesday)) == pool

@@ -72,7 +72,7 @@ fn Reader.our_drive(self, id: RideId) -> Entry {
   due = if ride.leg.direction == :there { " for {starts}" } else { "" }
   Entry {
     text: "{driver} drives {wording.heading(people, ride.leg)}{due} ({car}).",
-    details: @stops(aboard) + @boosters_on(id).map(((name, step)) => @booster_note(name, step)),
+    details: @stops(aboard) + @booster_notes(ride.leg, @pool.riders(id)),
   }
 }
 
@@ -98,14 +98,18 @@ fn in_brackets(text: Str) -> Text {
   if text.is_empty() { "" } else { " ({text})" }
 }
 
-// The boosters that really travel on a ride, each with its name.
-fn Reader.boosters_on(self, id: RideId) -> List<(Text, Step)> {
-  @pool.riders(id).filter_map(child => {
-    journey = Journey { leg: @pool.rides[id].leg, child }
+// The boosters that really travel with some children, each with its name.
+fn Reader.boosters_with(self, leg: Leg, children: [ChildId]) -> List<(Text, Step)> {
+  children.filter_map(child => {
+    journey = Journey { leg, child }
     loan = try @pool.ways[journey].loan()
     step = try boosters.step_for(@pool, journey)
     if step.is_carried() { (@pool.roster.boosters[loan.booster].name, step) } else { none }
   })
+}
+
+fn Reader.booster_notes(self, leg: Leg, children: [ChildId]) -> List<Text> {
+  @boosters_with(leg, children).map(((name, step)) => @booster_note(name, step))
 }
 
 fn Reader.booster_note(self, name: Str, step: Step) -> Text {
@@ -136,7 +140,8 @@ fn Reader.lift(self, id: RideId) -> List<Entry> {
 // The boosters that the family has, and that another family's driver is coming for.
 fn Reader.handovers(self, id: RideId) -> List<Entry> {
   driver = @pool.roster.drivers[@pool.rides[id].driver].name
-  held = @boosters_on(id).filter(((_, step)) => @pool.roster.keeper(step.found_at) == @family)
+  aboard = @boosters_with(@pool.rides[id].leg, @pool.riders(id))
+  held = aboard.filter(((_, step)) => @pool.roster.keeper(step.found_at) == @family)
   held.map(((name, step)) => {
     Entry {
       text: "{driver} needs {name}, which is {wording.at_spot(@pool.roster, step.found_at)}.",
@@ -147,7 +152,7 @@ fn Reader.handovers(self, id: RideId) -> List<Entry> {
 // The family's children who travel with their own parent, or who have no ride yet.
 fn Reader.outside_the_pool(self, leg: Leg, warnings: [Flag]) -> List<Entry> {
   ours = trips.on_leg(@pool, leg).map(trip => trip.journey.child).filter(child => @is_ours(child))
-  with_us = ours.filter(child => @pool.ways.get(Journey { leg, child }) == :own_parent)
+  with_us = ours.filter(child => @pool.ways.get(Journey { leg, child }) is some(:own_parent(_)))
   unplanned = ours.filter(child => {
     not @pool.ways.has(Journey { leg, child }) and not warnings.any(it => it.children.has(child))
   })
@@ -155,7 +160,8 @@ fn Reader.outside_the_pool(self, leg: Leg, warnings: [Flag]) -> List<Entry> {
   heading = wording.heading(@pool.roster, leg)
   var entries = List<Entry>()
   if not with_us.is_empty() {
-    entries.push(Entry { text: "You take {wording.children(@pool.roster, with_us)} {heading}." })
+    text = "You take {wording.children(@pool.roster, with_us)} {heading}."
+    entries.push(Entry { text, details: @booster_notes(leg, with_us) })
   }
 
   if not unplanned.is_empty() {

@@ -26,7 +26,7 @@ pub data Loan is Json {
 }
 
 // Only a child who would just be coming along with their parent stays home. Others have an Absence.
-pub type Way = seat(ride: RideId, loan: Loan?) | own_parent | stays_home
+pub type Way = seat(ride: RideId, loan: Loan?) | own_parent(loan: Loan?) | stays_home
 pub Way is Json
 
 pub fn Way.ride(self) -> RideId? {
@@ -34,7 +34,15 @@ pub fn Way.ride(self) -> RideId? {
 }
 
 pub fn Way.loan(self) -> Loan? {
-  if self is :seat(_, loan) { loan } else { none }
+  if self is :seat(_, loan) | :own_parent(loan) { loan } else { none }
+}
+
+pub fn Way.with_loan(self, loan: Loan?) -> Way {
+  match self {
+    :seat(ride, _) => :seat(ride, loan)
+    :own_parent(_) => :own_parent(loan)
+    :stays_home => :stays_home
+  }
 }
 
 // A child who isn't going to one of their activities on one day.
@@ -83,6 +91,8 @@ pub fn Pool.free_seats(self, id: RideId) -> Int {
 pub fn Pool.riders(self, id: RideId) -> List<ChildId> {
   @ways.filter_map((journey, way) => if way.ride() == id { journey.child } else { none })
 }
+
+pub fn Pool.ride_of(self, journey: Journey) -> Ride? { @rides.get(try @ways.get(journey)?.ride()) }
 
 pub fn Pool.rides_on(self, leg: Leg) -> List<RideId> {
   @rides.filter((_, ride) => ride.leg == leg).keys()

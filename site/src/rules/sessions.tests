@@ -1,7 +1,7 @@
 // Makes changes at random, and after each one compares the rules with plain models of them.
 import ./boosters
 import ./changes { Change }
-import ./fixture { after, amy, red }
+import ./fixture { after, amy, ash, red }
 import ./flags
 import ./outings
 import ./pool { Journey, Leg, Loan, Pool }
@@ -115,9 +115,14 @@ fn check_booster(pool: Pool) {
   var spot = copy (pool.roster.boosters.get(red)?.starts_at else return)
   for leg in all_legs(pool) {
     journey = Journey { leg, child: amy }
-    some(:seat(id, some(loan))) = pool.ways.get(journey) else continue
+    loan = pool.ways.get(journey)?.loan() else continue
     if not pool.roster.children[amy].needs_booster { continue }
     trip = trips.find(pool, journey) else panic("a child with a seat is traveling")
+    :seat(id, _) = pool.ways[journey] else {
+      if spot == :home(ash) or spot == trip.from or spot == loan.fetched_from { spot = trip.to }
+      continue
+    }
+
     car = Spot.car(pool.rides[id].car)
     drivers_home = Spot.home(pool.roster.drivers[pool.rides[id].driver].family)
     is_there = spot == car or spot == drivers_home or spot == trip.from or spot == loan.fetched_from

@@ -1,12 +1,11 @@
 // Follows one booster through the week. This file keeps the rule that a booster can only leave from
 // where it was last left.
-import ./pool { Journey, RideId }
+import ./pool { Journey }
 import ./roster { Spot }
 
 // A seat that's counting on the booster. Its times are minutes from the start of the week.
 pub data Request {
   journey: Journey,
-  ride: RideId,
   leaves: Int,
   arrives: Int,
   on_the_way: List<Spot>,

@@ -58,7 +58,7 @@ pub fn count_waiting(pool: Pool, day: Day) -> Int {
 pub fn Trip.allows(self, pool: Pool, way: Way) -> Bool {
   match way {
     :seat(ride, _) => @along_with is none or @along_with == pool.rides.get(ride)?.driver
-    :own_parent => @along_with is none
+    :own_parent(_) => @along_with is none
     :stays_home => @along_with is not none
   }
 }
@@ -74,7 +74,7 @@ pub table Excuse | label: Str {
 
 pub fn excuse(pool: Pool, journey: Journey) -> Excuse? {
   match pool.ways.get(journey) {
-    some(:own_parent) => return :own_parent
+    some(:own_parent(_)) => return :own_parent
     some(:stays_home) => return :stays_home
     else => if find(pool, journey) is not none { return none }
   }

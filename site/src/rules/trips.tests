@@ -26,7 +26,7 @@ test "the baby needs a seat only when her own parent drives, and only in that ca
   trip = find(pool, journey(baby, leg)) else panic("the baby should come along")
   expect trip.from == :home(cedar) and trip.to == :home(cedar)
   expect trip.allows(pool, :seat(with_cat, none)) and trip.allows(pool, :stays_home)
-  expect not trip.allows(pool, :seat(with_ann, none)) and not trip.allows(pool, :own_parent)
+  expect not trip.allows(pool, :seat(with_ann, none)) and not trip.allows(pool, :own_parent(none))
 }
 
 test "a child who's at school can't be said to stay home" {

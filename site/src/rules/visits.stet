@@ -70,7 +70,7 @@ fn lone_visit(outing: Outing) -> Visit {
 pub fn is_arranged(pool: Pool, child: ChildId, leg: Leg) -> Bool {
   // Nothing counts but a parent's own trip, or a seat in a ride that exists on this very leg.
   claim result == match pool.ways.get(Journey { leg, child }) {
-    some(:own_parent) => true
+    some(:own_parent(_)) => true
     some(:seat(ride, _)) => pool.rides.get(ride)?.leg == leg
     else => false
   }

@@ -14,21 +14,21 @@ fn ways(pool: Pool, child: ChildId, day: Day) -> List<(Leg, Leg)> {
 test "a child is flagged from being taken until there's a way home" {
   var pool = small_pool()
   expect stranded_at(pool, :monday).is_empty()
-  pool.set_way(journey(amy, there(:monday, school)), :own_parent)
+  pool.set_way(journey(amy, there(:monday, school)), :own_parent(none))
   ride = pool.add_ride(Ride { leg: back(:monday, school), driver: ann, car: van })
   expect stranded_at(pool, :monday) == ["Elm School"]
   pool.set_way(journey(amy, back(:monday, school)), :seat(ride, none))
   expect stranded_at(pool, :monday).is_empty()
   pool.remove_ride(ride)
   expect stranded_at(pool, :monday) == ["Elm School"]
-  pool.set_way(journey(amy, back(:monday, school)), :own_parent)
+  pool.set_way(journey(amy, back(:monday, school)), :own_parent(none))
   expect stranded_at(pool, :monday).is_empty()
 }
 
 test "a way home from another place or on another day doesn't help" {
   var pool = small_pool()
   for leg in [there(:wednesday, school), back(:wednesday, swim), back(:thursday, school)] {
-    pool.set_way(journey(amy, leg), :own_parent)
+    pool.set_way(journey(amy, leg), :own_parent(none))
   }
 
   expect stranded_at(pool, :wednesday) == ["Elm School"]
@@ -36,11 +36,11 @@ test "a way home from another place or on another day doesn't help" {
 
 test "the flag follows a child who goes straight on" {
   var pool = small_pool()
-  pool.set_way(journey(amy, there(:tuesday, school)), :own_parent)
+  pool.set_way(journey(amy, there(:tuesday, school)), :own_parent(none))
   expect stranded_at(pool, :tuesday) == ["Elm School"]
-  pool.set_way(journey(amy, there(:tuesday, soccer)), :own_parent)
+  pool.set_way(journey(amy, there(:tuesday, soccer)), :own_parent(none))
   expect stranded_at(pool, :tuesday) == ["Town Park"]
-  pool.set_way(journey(amy, back(:tuesday, soccer)), :own_parent)
+  pool.set_way(journey(amy, back(:tuesday, soccer)), :own_parent(none))
   expect stranded_at(pool, :tuesday).is_empty()
 
   // Without soccer, she needs a way home from school after all.

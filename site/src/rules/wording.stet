@@ -1,6 +1,6 @@
 // Phrases that the board and the pickup lists share.
 import ./outings
-import ./pool { Leg, Pool, Refusal }
+import ./pool { Journey, Leg, Pool, Refusal }
 import ./roster { CarId, ChildId, Roster, Spot }
 import ./week
 
@@ -11,6 +11,11 @@ pub fn list(items: [Text]) -> Text {
 
 pub fn children(roster: Roster, ids: [ChildId]) -> Text {
   list(ids.map(id => roster.children[id].name))
+}
+
+pub fn driver_of(pool: Pool, journey: Journey) -> Text {
+  ride = pool.ride_of(journey) else return "{pool.roster.children[journey.child].name}'s parent"
+  pool.roster.drivers[ride.driver].name
 }
 
 pub fn car(roster: Roster, id: CarId) -> Text {

@@ -17,7 +17,9 @@ pub view BoosterChoices(journey: Journey) {
     } else {
       <div class="row">
         <BoosterSelect journey={journey} loan={@loan}/>
-        if @loan is some(loan) { <Afterward journey={journey} loan={loan}/> }
+        if @loan is some(loan) and plan.pool.ride_of(journey) is not none {
+          <Afterward journey={journey} loan={loan}/>
+        }
       </div>
     }
     if @loan is some(loan) and @step is some(step) { <Outcome loan={loan} step={step}/> }
@@ -77,7 +79,7 @@ view Afterward(journey: Journey, loan: Loan) {
 
 view Outcome(loan: Loan, step: Step) {
   journey = step.request.journey
-  driver = plan.roster.drivers[plan.pool.rides[step.request.ride].driver].name
+  driver = wording.driver_of(plan.pool, journey)
   found = wording.at_spot(plan.roster, step.found_at)
   left = wording.at_spot(plan.roster, step.ends_at())
 

@@ -45,7 +45,7 @@ view Trail(id: BoosterId, booster: Booster) {
 
 view Stop(step: Step) {
   (leg, child) = (step.request.journey.leg, step.request.journey.child)
-  driver = plan.roster.drivers[plan.pool.rides[step.request.ride].driver].name
+  driver = wording.driver_of(plan.pool, step.request.journey)
   rider = "{plan.roster.children[child].name} with {driver}"
   left = wording.at_spot(plan.roster, step.ends_at())
 

@@ -5,13 +5,14 @@ import ../plan
 import ../rules/changes
 import ../rules/pool { Journey }
 import ../rules/trips { Trip }
+import ../rules/visits
 import ../rules/wording
 import ./booster_choices { BoosterChoices }
 import ./colors
 
 pub view ChildBar(journey: Journey) {
   live trip = trips.find(plan.pool, journey)
-  live is_seated = plan.pool.ways.get(journey) is some(:seat(_, _))
+  live is_arranged = visits.is_arranged(plan.pool, journey.child, journey.leg)
   live excuse = trips.excuse(plan.pool, journey)
 
   if @trip is none and @excuse is none { return }
@@ -38,7 +39,7 @@ pub view ChildBar(journey: Journey) {
         <button on.click={focus.settle(:not_going(journey))}>"Not going today"</button>
       }
     </div>
-    if plan.roster.children[journey.child].needs_booster and @is_seated {
+    if plan.roster.children[journey.child].needs_booster and @is_arranged {
       <BoosterChoices journey={journey}/>
     }
   </div>
@@ -67,7 +68,7 @@ view Ways(trip: Trip) {
       <button on.click={focus.settle(:not_going(journey))}>"Stays home this time"</button>
     }
   } else {
-    if way != :own_parent {
+    if way is not some(:own_parent(_)) {
       <button on.click={focus.settle(:own_parent(journey))}>
         if journey.leg.direction == :there {
           "Own parent takes them"
