@@ -64,3 +64,16 @@ test "the side panels say where each child and booster ends up" {
   expect tab.texts(css(".ending")).count(ending => ending == "To plan") == 8
   expect tab.count(css("rect.riding")) == 0
 }
+
+test "calling off soccer strands its players at school, and removes its rides" {
+  tab = open_tab("/")
+  show_day(tab, "Tue")
+  tab.click("Fill in Tuesday")
+  tab.click("Call off Soccer")
+  tab.click("Call it off")
+  expect tab.is_visible("Nobody is going this Tuesday.")
+  stuck = "Zuri, Kofi, Mateo and Orla are left at Maple Elementary"
+  expect flags(tab)[1] == "{stuck} with no way home."
+  tab.click("Put it back on")
+  expect flags(tab)[1] == "{stuck} with no ride on to Soccer."
+}

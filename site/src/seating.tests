@@ -44,6 +44,7 @@ test "a child who skips soccer needs a ride home from school" {
   choose(tab, to_soccer, "Kofi", "Not going today")
   expect waiting(tab, from_school).has("Kofi")
   expect tab.texts(css(".goes_on")) == ["Going on to their next activity: Zuri, Mateo and Orla"]
+  expect tab.texts(css(".picked-up")) == ["Straight from Maple Elementary: Zuri, Mateo and Orla"]
   choose(tab, to_soccer, "Kofi", "Going after all")
   expect not waiting(tab, from_school).has("Kofi")
 }

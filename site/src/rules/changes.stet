@@ -2,7 +2,7 @@
 import ./boosters
 import ./outings
 import ./pool { Absence, Journey, Leg, Loan, Pool, Refusal, Ride, RideId, Way }
-import ./roster { CarId, DriverId, Roster }
+import ./roster { ActivityId, CarId, DriverId, Roster }
 import ./trips { Trip }
 import ./turns
 import ./week { Day }
@@ -19,6 +19,8 @@ pub type Change =
   | lend(journey: Journey, loan: Loan?)
   | fill_car(ride: RideId)
   | fill_day(day: Day)
+  | call_off(day: Day, activity: ActivityId)
+  | put_back_on(day: Day, activity: ActivityId)
 
 // Returns a new pool, so a change that's refused partway leaves nothing half done.
 pub fn apply(take pool: Pool, change: Change) -> Pool {
@@ -34,6 +36,9 @@ pub fn apply(take pool: Pool, change: Change) -> Pool {
     :lend(journey, loan) => lend(edit pool, journey, loan)
     :fill_car(ride) => fill_car(edit pool, ride)
     :fill_day(day) => for leg in outings.legs(pool.roster, day) { fill_leg(edit pool, leg) }
+    :call_off(day, activity) => call_off(edit pool, day, activity)
+    :put_back_on(day, activity) =>
+      pool.absences.retain(it => it.day != day or it.activity != activity)
   }
 
   drop_stale_ways(edit pool)
@@ -139,6 +144,18 @@ fn keep_back(edit pool: Pool, journey: Journey) {
   }
 
   pool.absences.push_unique(journey.absence())
+}
+
+// The rides go too, so that nobody is credited with a drive that didn't happen.
+fn call_off(edit pool: Pool, day: Day, activity: ActivityId) {
+  for id, ride in copy pool.rides {
+    if ride.leg.day == day and ride.leg.activity == activity { pool.remove_ride(id) }
+  }
+
+  for child in pool.roster.children.keys() {
+    absence = Absence { day, activity, child }
+    if is_expected(pool.roster, absence) { pool.absences.push_unique(absence) }
+  }
 }
 
 fn start_over(edit pool: Pool, journey: Journey) {

@@ -25,6 +25,7 @@ type Move =
   | leave_in_car
   | fetch
   | fill_day
+  | call_off
   | edit_roster(Edit)
 
 type Edit =
@@ -63,6 +64,7 @@ fn play(pool: Pool, turn: Turn) -> Pool {
     :leave_in_car => :lend(with_booster, Loan { booster: red, stays_in_car: true })
     :fetch => :lend(with_booster, Loan { booster: red, fetched_from: :car(CarId(turn.number)) })
     :fill_day => :fill_day(leg.day)
+    :call_off => :call_off(leg.day, leg.activity)
     :edit_roster(how) => return changes.with_roster(pool, edited(pool.roster, how, turn))
   }
 

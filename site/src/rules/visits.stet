@@ -22,6 +22,11 @@ fn goes_to(pool: Pool, child: ChildId, outing: Outing) -> Bool {
   outing.activity.children.has(child) and not pool.absences.has(absence)
 }
 
+pub fn is_called_off(pool: Pool, outing: Outing) -> Bool {
+  expected = outing.activity.children
+  not expected.is_empty() and not expected.any(child => goes_to(pool, child, outing))
+}
+
 fn follows_straight_on(earlier: Activity, later: Activity) -> Bool {
   (later.span.from - later.drive) - (earlier.span.to + earlier.drive) < shortest_stop_at_home
 }

@@ -1,5 +1,6 @@
 // One day's outings, each with its way there and its way back.
 import icons { Icon }
+import widgets/dialog
 import widgets/tabs
 import widgets/toasts
 import ../focus
@@ -7,6 +8,7 @@ import ../plan
 import ../rules/flags
 import ../rules/outings { Outing }
 import ../rules/trips
+import ../rules/visits
 import ../rules/week { Day }
 import ./ends_up { BoostersEndUp, ChildrenEndUp }
 import ./flag_list { FlagList, FlagSummary }
@@ -81,15 +83,44 @@ fn fill_day() {
 }
 
 view OutingCard(outing: Outing) {
+  live is_off = visits.is_called_off(plan.pool, outing)
+
   <section class="outing panel">
     <header>
       <h2>{outing.activity.name}</h2>
       <span class="muted"><Icon name={icons.map_pin}/>{outing.activity.place}</span>
       <span class="muted"><Icon name={icons.clock}/>{outing.activity.span.text()}</span>
+      if @is_off {
+        <button class="small" on.click={focus.settle(:put_back_on(outing.day, outing.id))}>
+          "Put it back on"
+        </button>
+      } else {
+        <button
+          class="ghost small"
+          aria-label="Call off {outing.activity.name}"
+          on.click={call_off(outing)}
+        >
+          "Call off"
+        </button>
+      }
     </header>
-    <div class="lanes">
-      <Lane leg={outing.leg(:there)}/>
-      <Lane leg={outing.leg(:back)}/>
-    </div>
+    if @is_off {
+      <p class="muted">"Nobody is going this {outing.day.title}."</p>
+    } else {
+      <div class="lanes">
+        <Lane leg={outing.leg(:there)}/>
+        <Lane leg={outing.leg(:back)}/>
+      </div>
+    }
   </section>
+}
+
+action call_off(outing: Outing) {
+  skip if running
+
+  question = "Call off {outing.activity.name} this {outing.day.title}?"
+  detail = "Nobody goes, and its rides there and back are removed."
+  if await dialog.confirm(question, detail: detail, accept: "Call it off") {
+    focus.settle(:call_off(outing.day, outing.id))
+  }
 }

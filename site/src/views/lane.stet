@@ -35,11 +35,24 @@ pub view Lane(leg: Leg) {
       }
       for trip in @waiting { <Chip journey={trip.journey}/> }
     </div>
+    <PickedUpAway leg={leg}/>
     for id in plan.pool.rides_on(leg) { <Car id={id}/> }
     <AddCar leg={leg}/>
     for why in Excuse.all { <Excused leg={leg} why={why}/> }
     if focus.picked is some(journey) and journey.leg == leg { <ChildBar journey={journey}/> }
   </section>
+}
+
+// A ride there picks children up at home, except for those who come straight from somewhere else.
+view PickedUpAway(leg: Leg) {
+  if leg.direction == :back { return }
+  for spot, group in trips.on_leg(plan.pool, leg).group_by(trip => trip.from) {
+    :place(place) = spot else continue
+    <div class="excused picked-up">
+      <span class="muted">"Straight from {place}: "</span>
+      {wording.children(plan.roster, group.map(trip => trip.journey.child))}
+    </div>
+  }
 }
 
 view Excused(leg: Leg, why: Excuse) {
