@@ -33,3 +33,10 @@ test "every screen fits a phone, where the flags are summed up at the top" {
     expect not tab.overflows_horizontally(css("html"))
   }
 }
+
+test "clicking and typing at random never breaks the page" {
+  set_time_limit(5m)
+  tab = open_tab("/")
+  show(tab, each("Board", "Families"))
+  tab.run_random_steps(60)
+}

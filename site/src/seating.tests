@@ -1,5 +1,7 @@
 import test_tabs { css, open_tab }
-import ./page_steps { car_of, choose, from_school, pick, riders, show_day, to_school, waiting }
+import ./page_steps {
+  car_of, choose, edit_member, from_school, pick, riders, show_day, to_school, waiting,
+}
 
 with test_tabs
 
@@ -78,4 +80,17 @@ test "two tabs share one board, and neither can undo the other's work" {
   choose(second, from_school, "Orla", "Ride with Priya")
   expect not first.is_visible("Ride with Priya") and first.is_disabled("Undo")
   expect riders(second, to_school, "Marco").has("Kofi")
+}
+
+test "a picked child can vanish in another tab" {
+  set_time_limit(3m)
+  (first, second) = (open_tab("/"), open_tab("/"))
+  pick(first, from_school, "Lily")
+  edit_member(second, each("Lily", "Priya", "Purple booster", "minivan"))
+  second.click("Remove…")
+  second.click("Remove")
+  expect riders(first, to_school, "Marco") == ["Sofia", "Mateo"]
+  second.click("Start your own")
+  second.click("Replace")
+  expect first.is_visible("Set up your car pool")
 }
