@@ -69,3 +69,13 @@ test "a booster isn't lent to a child who doesn't need one" {
   loan = Loan { booster: red }
   expect after([:fill_day(:monday), :lend(journey(ben, to_school), loan)]) fails Refusal.gone
 }
+
+test "filling a day puts a child in their own parent's car, even if another comes first" {
+  pool = after([
+    :add_driver(to_school, ann),
+    :add_driver(to_school, bob),
+    :start_over(journey(ben, to_school)),
+    :fill_day(:monday),
+  ])
+  expect pool.riders(first) == [amy, cal] and pool.riders(RideId(2)) == [ben]
+}

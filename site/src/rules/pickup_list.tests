@@ -83,3 +83,9 @@ test "a week's list leaves out the days with nothing on, and says what isn't pla
     "5:00 pm: No ride yet home from Soccer for Amy.",
   ]
 }
+
+test "a driver is warned that another family's child has no booster" {
+  pool = after([:add_driver(from_school, bob), :fill_car(RideId(1))])
+  list = as_text("Birch", sections(pool, flags.of_week(pool), birch, :monday))
+  expect list.contains("⚠ 3:00 pm: Amy has no booster in Bob's car.\n")
+}
