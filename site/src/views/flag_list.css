@@ -5,6 +5,7 @@
   grid-template-columns: auto 1fr;
   align-items: start;
   gap: 0.55rem;
+  width: 100%;
   margin: 0;
   padding: 0.6rem 0.7rem;
   border-radius: 10px;

@@ -14,7 +14,7 @@
 
 .first-steps { --gap: 0.6rem; max-width: 30rem; margin: 2rem auto }
 .first-steps p { margin: 0 }
-.step { justify-content: start; min-height: 2.75rem }
+.step { width: 100%; justify-content: start; min-height: 2.75rem }
 .done { color: var(--success); background: var(--success-soft) }
 
 @media print {
