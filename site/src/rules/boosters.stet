@@ -66,9 +66,26 @@ fn offer(pool: Pool, journey: Journey, booster: BoosterId) -> Offer? {
   var trial = copy pool
   trial.set_way(journey, way.with_loan(loan)) catch _ { panic("a loan takes no seat") }
   after = steps(trial, booster)
-  deprives_another =
-    served(steps(pool, booster)).any(other => { other != journey and not served(after).has(other) })
-  Offer { loan, step: try after.first_where(it => it.request.journey == journey), deprives_another }
+  at = try after.find_where(step => step.request.journey == journey)
+
+  // The child's own later seats don't count, since the booster will travel on with them.
+  breaks_a_plan = served(steps(pool, booster)).any(other => {
+    other.child != journey.child and not served(after).has(other)
+  })
+
+  Offer {
+    loan,
+    step: after[at],
+    deprives_another: breaks_a_plan or came_with_another(after[..at], journey),
+  }
+}
+
+// Another child who brought the booster to a place that day will want it for their ride home.
+fn came_with_another(earlier: [Step], journey: Journey) -> Bool {
+  brought = earlier.last_where(step => step.is_carried())?.request else return false
+  brought.left_at is :place(_)
+    and brought.journey.leg.day == journey.leg.day
+    and brought.journey.child != journey.child
 }
 
 fn served(taken: [Step]) -> List<Journey> {

@@ -66,12 +66,21 @@ test "two children in one car can't share a booster" {
   expect outcomes(pool) == [:at_hand, :in_use]
 }
 
-test "a booster isn't chosen if it's out of reach, or if a later ride would lose it" {
+test "a booster isn't chosen if it's out of reach, or if another child's ride would lose it" {
   var pool = small_pool()
   take_amy(edit pool, there(:monday, school), bob, coupe, none)
   take_amy(edit pool, back(:monday, school), bob, coupe, none)
   expect choose(pool, journey(amy, there(:monday, school))) == goes_with_child
   expect choose(pool, journey(amy, back(:monday, school))) is none
-  take_amy(edit pool, there(:tuesday, school), cat, wagon, goes_with_child)
+  ride = pool.add_ride(Ride { leg: there(:tuesday, school), driver: ann, car: van })
+  pool.set_way(journey(ben, there(:tuesday, school)), :seat(ride, goes_with_child))
   expect choose(pool, journey(amy, there(:monday, school))) is none
+}
+
+test "a booster that one child brought to school isn't chosen for another's ride home" {
+  var pool = small_pool()
+  take_amy(edit pool, there(:monday, school), ann, van, goes_with_child)
+  ride = pool.add_ride(Ride { leg: back(:monday, school), driver: bob, car: coupe })
+  pool.set_way(journey(ben, back(:monday, school)), :seat(ride, none))
+  expect choose(pool, journey(ben, back(:monday, school))) is none
 }

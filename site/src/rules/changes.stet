@@ -124,9 +124,19 @@ fn send(edit pool: Pool, journey: Journey, way: Way) {
   trip = trips.find(pool, journey) else fail Refusal.gone
   if not trip.allows(pool, way) { fail Refusal.not_own_parent }
   pool.set_way(journey, way)
-  if pool.roster.children[journey.child].needs_booster {
-    loan = boosters.choose(pool, journey)
-    lend(edit pool, journey, loan)
+  if pool.roster.children[journey.child].needs_booster { find_boosters_from(edit pool, journey) }
+}
+
+// The ride home may have been planned first, and can only now get the booster that this one brings.
+fn find_boosters_from(edit pool: Pool, start: Journey) {
+  legs = outings.legs(pool.roster, start.leg.day)
+  position = legs.find(start.leg) else panic("the child has a trip on this leg")
+  for leg in legs[position..] {
+    next = Journey { leg, child: start.child }
+    if pool.ways.get(next) is some(:seat(_, none) | :own_parent(none)) {
+      loan = boosters.choose(pool, next)
+      lend(edit pool, next, loan)
+    }
   }
 }
 

@@ -79,3 +79,15 @@ test "filling a day puts a child in their own parent's car, even if another come
   ])
   expect pool.riders(first) == [amy, cal] and pool.riders(RideId(2)) == [ben]
 }
+
+test "a child gets her booster whichever day is planned first" {
+  pool = after([:fill_day(:friday), :fill_day(:tuesday), :fill_day(:wednesday)])
+  expect pool.ways.all((held, _) => not boosters.is_lacking(pool, held))
+}
+
+test "a ride home that was planned first gets the booster once it's brought to school" {
+  homeward = journey(amy, back(:monday, school))
+  pool = after([:add_driver(homeward.leg, bob), :seat(homeward, first)])
+  expect boosters.is_lacking(pool, homeward)
+  expect not boosters.is_lacking(apply(pool, :add_driver(to_school, ann)), homeward)
+}
