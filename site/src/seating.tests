@@ -94,3 +94,15 @@ test "a picked child can vanish in another tab" {
   second.click("Replace")
   expect first.is_visible("Set up your car pool")
 }
+
+test "a child who's off school but has to come along keeps a seat, and can go after all" {
+  tab = open_tab("/")
+  edit_member(tab, "Kofi")
+  tab.type("Comes along with", "Ada")
+  tab.click("Save")
+  tab.click("Board")
+  choose(tab, to_school, "Kofi", "Not going today")
+  expect riders(tab, to_school, "Ada").has("Kofi") and waiting(tab, from_school) == ["Orla"]
+  choose(tab, to_school, "Kofi", "Going after all")
+  expect waiting(tab, from_school) == ["Kofi", "Orla"]
+}

@@ -15,6 +15,7 @@ pub type Change =
   | seat(journey: Journey, ride: RideId)
   | own_parent(journey: Journey)
   | not_going(journey: Journey)
+  | going_after_all(journey: Journey)
   | start_over(journey: Journey)
   | lend(journey: Journey, loan: Loan?)
   | fill_car(ride: RideId)
@@ -32,7 +33,8 @@ pub fn apply(take pool: Pool, change: Change) -> Pool {
     :seat(journey, ride) => send(edit pool, journey, :seat(ride, none))
     :own_parent(journey) => send(edit pool, journey, :own_parent(none))
     :not_going(journey) => keep_back(edit pool, journey)
-    :start_over(journey) => start_over(edit pool, journey)
+    :going_after_all(journey) => pool.absences.retain(it => it != journey.absence())
+    :start_over(journey) => pool.clear_way(journey)
     :lend(journey, loan) => lend(edit pool, journey, loan)
     :fill_car(ride) => fill_car(edit pool, ride)
     :fill_day(day) => for leg in outings.legs(pool.roster, day) { fill_leg(edit pool, leg) }
@@ -166,11 +168,6 @@ fn call_off(edit pool: Pool, day: Day, activity: ActivityId) {
     absence = Absence { day, activity, child }
     if is_expected(pool.roster, absence) { pool.absences.push_unique(absence) }
   }
-}
-
-fn start_over(edit pool: Pool, journey: Journey) {
-  if pool.ways.has(journey) { return pool.clear_way(journey) }
-  pool.absences.retain(absence => absence != journey.absence())
 }
 
 // The cars that a child could move to.

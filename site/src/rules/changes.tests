@@ -31,7 +31,7 @@ test "a child who isn't going gives up both seats, but can't drop out of just th
   expect apply(pool, :not_going(journey(amy, back(:monday, school)))) fails Refusal.gone
   off = apply(pool, :not_going(journey(amy, to_school)))
   expect off.ways.all((held, _) => held.child != amy)
-  expect trips.waiting(apply(off, :start_over(journey(amy, to_school))), to_school).size == 1
+  expect trips.waiting(apply(off, :going_after_all(journey(amy, to_school))), to_school).size == 1
 }
 
 test "filling a day leaves what was planned, and gets everyone home" {

@@ -20,6 +20,7 @@ type Move =
   | seat
   | own_parent
   | not_going
+  | going_after_all
   | start_over
   | lend
   | leave_in_car
@@ -59,6 +60,7 @@ fn play(pool: Pool, turn: Turn) -> Pool {
     :seat => :seat(journey, ride else return pool)
     :own_parent => :own_parent(journey)
     :not_going => :not_going(journey)
+    :going_after_all => :going_after_all(journey)
     :start_over => :start_over(journey)
     :lend => :lend(with_booster, Loan { booster: red })
     :leave_in_car => :lend(with_booster, Loan { booster: red, stays_in_car: true })

@@ -33,10 +33,11 @@ pub view ChildBar(journey: Journey) {
     <div class="row choices">
       if @trip is some(trip) {
         <Ways trip={trip}/>
-      } else if @excuse == :not_going {
-        <button on.click={focus.settle(:start_over(journey))}>"Going after all"</button>
       } else if @excuse == :already_there {
         <button on.click={focus.settle(:not_going(journey))}>"Not going today"</button>
+      }
+      if plan.pool.absences.has(journey.absence()) {
+        <button on.click={focus.settle(:going_after_all(journey))}>"Going after all"</button>
       }
     </div>
     if plan.roster.children[journey.child].needs_booster and @is_arranged {
