@@ -71,3 +71,15 @@ test "a whole day is filled in with one press" {
   tab.click("Fill in Tuesday")
   expect tab.count(css(".curb .kid")) == 0 and tab.is_disabled("Fill in Tuesday")
 }
+
+test "a whole week can be filled in any order, with nothing left to fix" {
+  set_time_limit(2m)
+  tab = open_tab("/")
+  choose(tab, from_school, "Lily", "Take it out at the drop-off")
+  for day in ["Fri", "Tue", "Thu", "Mon", "Wed"] {
+    show_day(tab, day)
+    tab.click(css("button.primary", showing: "Fill in"))
+  }
+
+  expect tab.texts(css(".verdict")) == List<Text>.filled(5, "All set")
+}
