@@ -34,7 +34,11 @@ spec fn can_reach(request: Request, spot: Spot) -> Bool {
 // Takes the requests in the order in which they leave.
 pub fn follow(start: Spot, requests: [Request]) -> List<Step> {
   claim result.map(step => step.request) == requests
-  claim every i in 0..result.size { result[i].found_at == last_left(start, result[..i]) }
+
+  // Each ride finds it where the one before left it.
+  claim every i in 0..result.size {
+    result[i].found_at == if i == 0 { start } else { result[i - 1].ends_at() }
+  }
 
   // It goes on a ride just when that ride can reach it, and it has finished its earlier rides. So
   // it's never under two children at once.
