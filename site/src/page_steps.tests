@@ -3,6 +3,7 @@ import test_tabs { BrowserTab, css }
 
 pub const to_school = `[aria-label="Rides to School"]`
 pub const from_school = `[aria-label="Rides home from School"]`
+pub const to_soccer = `[aria-label="Rides to Soccer"]`
 
 pub fn car_of(lane: Str, driver: Str) -> Text { "{lane} [aria-label=\"{driver}'s car\"]" }
 
@@ -34,9 +35,21 @@ pub fn change_ride(tab: BrowserTab, lane: Str, driver: Str, choice: Str) {
 
 pub fn flags(tab: BrowserTab) -> List<Text> { tab.texts(css(".flag .what")) }
 
+pub fn verdicts(tab: BrowserTab) -> List<Text> { tab.texts(css(".verdict")) }
+
 pub fn show(tab: BrowserTab, screen: Str) { tab.click(css(".screens [role=tab]", text: screen)) }
 
 pub fn card(name: Str) -> Text { "article[aria-label=\"{name}\"]" }
+
+// The warnings on a family's pickup list, which has to be showing.
+pub fn warnings(tab: BrowserTab, family: Str) -> List<Text> {
+  tab.texts(css("{card(family)} .danger .entry"))
+}
+
+pub fn show_lists(tab: BrowserTab, day: Str) {
+  show(tab, "Lists")
+  tab.type("Days to list", day)
+}
 
 pub fn edit_member(tab: BrowserTab, name: Str) {
   show(tab, "Families")
