@@ -20,7 +20,31 @@ pub data Flag {
   text: Text,
 }
 
+spec fn drives_during(pool: Pool, driver: DriverId, leg: Leg) -> Bool {
+  any _, ride in pool.rides {
+    ride.driver == driver
+      and ride.leg.day == leg.day
+      and outings.has_leg(pool.roster, ride.leg)
+      and outings.has_leg(pool.roster, leg)
+      and outings.on_the_road(pool.roster, ride.leg).meets(outings.on_the_road(pool.roster, leg))
+  }
+}
+
+spec fn is_flagged(flags: [Flag], child: ChildId, leg: Leg) -> Bool {
+  any flag in flags { flag.leg == leg and flag.children.has(child) }
+}
+
 pub fn of_week(pool: Pool) -> List<Flag> {
+  // A child who's down for their own parent is flagged while all the family's drivers are driving.
+  claim every journey, way in pool.ways {
+    if way is :own_parent(_) and pool.roster.children.get(journey.child) is some(child) {
+      parents = pool.roster.drivers_of(child.family)
+      if not parents.is_empty() and parents.all(it => drives_during(pool, it, journey.leg)) {
+        is_flagged(result, journey.child, journey.leg)
+      }
+    }
+  }
+
   Day.all.flat_map(day => of_day(pool, day)).sorted_by(flag => Int(flag.kind))
 }
 

@@ -1,0 +1,132 @@
+// Draws a crowded Tuesday afternoon and plans it at random. After each change, it asks plain models
+// whether the families could do what their lists say.
+import ./changes { Change }
+import ./fixture { chess, small_pool, small_roster, soccer, swim }
+import ./flags { Flag }
+import ./outings
+import ./pickup_list
+import ./pool { Journey, Leg, Pool }
+import ./roster { Activity, ChildId, DriverId, FamilyId, Roster }
+import ./week { Span }
+
+// The fixture has up to four of each thing, numbered from 1.
+type Number = Int where 1 <= it <= 4
+type Position = Int where 0 <= it < 8
+
+// Times are drawn from a few, so that they often touch, or miss by one minute.
+const minutes = [1, 5, 10, 14, 15, 16, 30, 60]
+
+data Club { gap: Position?, length: Position, drive: Position, is_at_school: Bool, out: Number? }
+
+type Move = add_driver | remove_ride | own_parent | not_going | start_over | fill_day | drop_driver
+
+data Turn { move: Move, number: Number, position: Position }
+
+// The clubs follow school, one after another.
+fn timetable(clubs: [Club; 3]) -> Roster {
+  var people = small_roster(), now = 15 * 60
+  for i, id in [soccer, swim, chess] {
+    club = clubs[i]
+    from = now + (club.gap.map(gap => minutes[gap]) else 0)
+    now = from + minutes[club.length]
+    people.activities[id] = Activity {
+      name: people.activities[id].name,
+      place: if club.is_at_school { "Elm School" } else { "Town Park" },
+      days: [:tuesday],
+      span: Span { from, to: now },
+      drive: minutes[club.drive],
+      children: people.children.keys().filter(child => Int(child) != club.out),
+    }
+  }
+
+  people
+}
+
+fn play(pool: Pool, turn: Turn) -> Pool {
+  leg = outings.legs(pool.roster, :tuesday)[turn.position]
+  journey = Journey { leg, child: ChildId(turn.number) }
+  change: Change = match turn.move {
+    :add_driver => :add_driver(leg, DriverId(turn.number))
+    :remove_ride => :remove_ride(pool.rides_on(leg).last() else return pool)
+    :own_parent => :own_parent(journey)
+    :not_going => :not_going(journey)
+    :start_over => :start_over(journey)
+    :fill_day => :fill_day(:tuesday)
+    :drop_driver => return edited(pool, people => people.remove_driver(DriverId(turn.number)))
+  }
+
+  changes.apply(pool, change)
+}
+
+fn edited(pool: Pool, change: fn(edit Roster)) -> Pool {
+  var people = copy pool.roster
+  change(edit people)
+  changes.with_roster(pool, people)
+}
+
+// The first and the last minute of a leg.
+fn driving_time(pool: Pool, leg: Leg) -> (Int, Int) {
+  Activity { span, drive, .. } = pool.roster.activities[leg.activity]
+  if leg.direction == :there { (span.from - drive, span.from) } else { (span.to, span.to + drive) }
+}
+
+// A flag that a model expects, and the families that are to be told.
+data Warning { leg: Leg, text: Text, families: List<FamilyId> }
+
+// Of the warnings that have some words in them, the board and the lists have just those expected.
+fn check_warnings(pool: Pool, flagged: [Flag], words: Str, expected: [Warning]) {
+  on_board = flagged.filter(flag => flag.text.contains(words)).map(flag => (flag.leg, flag.text))
+  expect on_board.size == expected.size and expected.all(it => on_board.has((it.leg, it.text)))
+  for family, _ in pool.roster.families {
+    entries = pickup_list.sections(pool, flagged, family, :tuesday).flat_map(it => it.entries)
+    listed = entries.filter(it => it.is_warning and it.text.contains(words)).map(it => it.text)
+    due = expected.filter(it => it.families.has(family))
+    expect listed.sorted()
+      == due.map(it => "{week.clock(driving_time(pool, it.leg).0)}: {it.text}").sorted()
+  }
+}
+
+fn is_at_the_wheel(pool: Pool, driver: DriverId, minute: Int) -> Bool {
+  pool.rides.any((_, ride) => {
+    (first, last) = driving_time(pool, ride.leg)
+    ride.driver == driver and ride.leg.day == :tuesday and first <= minute <= last
+  })
+}
+
+// Looks minute by minute for a parent who could make each trip.
+fn trips_without_a_parent(pool: Pool) -> List<Warning> {
+  var found = List<Warning>()
+  for journey, way in pool.ways {
+    child = pool.roster.children[journey.child]
+    parents = pool.roster.drivers.filter((_, driver) => driver.family == child.family).keys()
+    if way is not :own_parent(_) or parents.is_empty() { continue }
+    (first, last) = driving_time(pool, journey.leg)
+    can_go = any parent in parents {
+      every minute in first..=last { not is_at_the_wheel(pool, parent, minute) }
+    }
+
+    if can_go { continue }
+    text = "{child.name} is down to go with their own parent, who is driving for the pool then."
+    found.push(Warning { leg: journey.leg, text, families: [child.family] })
+  }
+
+  found
+}
+
+fn check(pool: Pool) {
+  flagged = flags.of_week(pool)
+  check_warnings(pool, flagged, "own parent", trips_without_a_parent(pool))
+}
+
+test "no plan that can't happen goes out without a warning" (clubs: [Club; 3], turns: List<Turn>) {
+  set_time_limit(2m)
+  var pool = changes.with_roster(small_pool(), timetable(clubs))
+
+  // Monday's rides are there to be mistaken for Tuesday's.
+  pool = changes.apply(changes.apply(pool, :fill_day(:monday)), :fill_day(:tuesday))
+  check(pool)
+  for turn in turns {
+    pool = play(pool, turn) catch _ { continue }
+    check(pool)
+  }
+}
