@@ -31,7 +31,9 @@ The rules are in site/src/rules, which has no vars or views.
 
 **The driver who has done the least is proposed** (turns.stet). It's proved that if anyone can drive, someone is proposed, and nobody who could drive has done fewer. The proof takes for granted that its lookups don't panic. Counting the drives, and deciding who's free and has a car, are only tested.
 
-Everything else is only tested, including the pickup lists, the forms, saving and all that's drawn. One test makes random changes, and checks children and boosters against plain models after each (sessions.tests).
+**A child who's down for their own parent is flagged while all their family's drivers are driving for the pool** (flags.stet). It's proved that the week's flags have one for that child on that trip, if the family has a driver and each of them has a ride during some of the trip, or touching it. Working out a trip's times, what the flag says, and that nobody else gets it are only tested.
+
+Everything else is only tested, including the pickup lists, the forms, saving and all that's drawn. One test makes random changes, and checks children and boosters against plain models after each (sessions.tests). Another does that for the plans that can't happen, on timetables drawn at random (afternoons.tests).
 
 ## What was decided, where the brief is silent
 
@@ -43,7 +45,8 @@ Everything else is only tested, including the pickup lists, the forms, saving an
 - A missing booster is flagged, and the seat isn't refused. On a parent's own trip a booster is followed, but its lack isn't flagged.
 - Each direction of a planned ride counts as one drive, and a parent's own trip as none. A tie goes to the driver whose family has done less.
 - A driver is busy only for the ride's own minutes, and not for getting to its start or home again.
-- Drivers, children and boosters each need names that differ, since the board shows only those.
+- Free times and cars play no part in flagging a parent's own trip. So there's no flag if the parent who isn't driving for the pool isn't free then, or has no car left, or if the family has no drivers. The flag counts as "to fix", and doesn't stop the next week.
+ boosters each need names that differ, since the board shows only those.
 
 ## Stet's parts
 

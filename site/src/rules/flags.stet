@@ -10,7 +10,7 @@ import ./week { Day }
 import ./wording
 
 // The gravest comes first.
-pub type Kind = stranded | left_alone | no_booster | driver_clash
+pub type Kind = stranded | left_alone | no_booster | driver_clash | parent_driving
 
 pub data Flag {
   kind: Kind,
@@ -20,39 +20,40 @@ pub data Flag {
   text: Text,
 }
 
-spec fn drives_during(pool: Pool, driver: DriverId, leg: Leg) -> Bool {
-  any _, ride in pool.rides {
-    ride.driver == driver
-      and ride.leg.day == leg.day
-      and outings.has_leg(pool.roster, ride.leg)
-      and outings.has_leg(pool.roster, leg)
-      and outings.on_the_road(pool.roster, ride.leg).meets(outings.on_the_road(pool.roster, leg))
-  }
+spec fn is_left_to_busy_parents(pool: Pool, journey: Journey) -> Bool {
+  child = pool.roster.children.get(journey.child) else return false
+  parents = pool.roster.drivers_of(child.family)
+  pool.ways.get(journey) is some(:own_parent(_))
+    and not parents.is_empty()
+    and every parent in parents { turns.drives_during(pool, parent, journey.leg) }
 }
 
-spec fn is_flagged(flags: [Flag], child: ChildId, leg: Leg) -> Bool {
-  any flag in flags { flag.leg == leg and flag.children.has(child) }
+spec fn is_flagged(flags: [Flag], journey: Journey) -> Bool {
+  any flag in flags { flag.leg == journey.leg and flag.children.has(journey.child) }
 }
 
 pub fn of_week(pool: Pool) -> List<Flag> {
   // A child who's down for their own parent is flagged while all the family's drivers are driving.
-  claim every journey, way in pool.ways {
-    if way is :own_parent(_) and pool.roster.children.get(journey.child) is some(child) {
-      parents = pool.roster.drivers_of(child.family)
-      if not parents.is_empty() and parents.all(it => drives_during(pool, it, journey.leg)) {
-        is_flagged(result, journey.child, journey.leg)
-      }
-    }
+  claim every journey: Journey {
+    if is_left_to_busy_parents(pool, journey) { is_flagged(result, journey) }
   }
 
   Day.all.flat_map(day => of_day(pool, day)).sorted_by(flag => Int(flag.kind))
 }
 
 fn of_day(pool: Pool, day: Day) -> List<Flag> {
+  claim every journey: Journey {
+    if journey.leg.day == day and is_left_to_busy_parents(pool, journey) {
+      is_flagged(result, journey)
+    }
+  }
+
   together = visits.strandings(pool, day).group_by(it => (it.visit.way_out, it.visit.place))
-  rides = outings.legs(pool.roster, day).flat_map(leg => pool.rides_on(leg))
+  legs = outings.legs(pool.roster, day)
+  rides = legs.flat_map(leg => pool.rides_on(leg))
   together.map((_, group) => stranded(pool, group))
     + rides.flat_map(id => left_alone(pool, id) + without_boosters(pool, id) + clashes(pool, id))
+    + legs.flat_map(leg => without_parents(pool, leg))
 }
 
 fn stranded(pool: Pool, group: [Stranding]) -> Flag {
@@ -120,6 +121,19 @@ fn clashes(pool: Pool, id: RideId) -> List<Flag> {
 
 fn about_ride(pool: Pool, id: RideId, kind: Kind, children: [ChildId], text: Str) -> Flag {
   Flag { kind, leg: pool.rides[id].leg, children, driver: pool.rides[id].driver, text }
+}
+
+fn without_parents(pool: Pool, leg: Leg) -> List<Flag> {
+  claim every journey: Journey {
+    if journey.leg == leg and is_left_to_busy_parents(pool, journey) { is_flagged(result, journey) }
+  }
+
+  pool.roster.children.filter_map((id, child) => {
+    if pool.ways.get(Journey { leg, child: id }) is not some(:own_parent(_)) { return none }
+    if not turns.are_all_driving(pool, child.family, leg) { return none }
+    text = "{child.name} is down to go with their own parent, who is driving for the pool then."
+    Flag { kind: :parent_driving, leg, children: [id], text }
+  })
 }
 
 pub type Verdict = nothing_on | stranded(Int) | to_fix(Int) | to_plan(Int) | all_set

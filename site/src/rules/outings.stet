@@ -9,6 +9,10 @@ pub data Outing { day: Day, key id: ActivityId, activity: Activity }
 pub fn Outing.leg(self, direction: Direction) -> Leg { Leg { day: @day, activity: @id, direction } }
 
 pub fn on_day(roster: Roster, day: Day) -> List<Outing> {
+  claim every id, activity in roster.activities {
+    if activity.days.has(day) { result.has(Outing { day, id, activity }) }
+  }
+
   all = roster.activities.map((id, activity) => Outing { day, id, activity })
   all.filter(outing => outing.activity.days.has(day)).sorted_by(outing => outing.activity.span.from)
 }
@@ -28,6 +32,10 @@ pub fn on_the_road(roster: Roster, leg: Leg) -> Span {
 
 // A day's legs, in the order in which they leave.
 pub fn legs(roster: Roster, day: Day) -> List<Leg> {
+  claim every leg: Leg {
+    if leg.day == day and has_leg(roster, leg) { result.has(leg) }
+  }
+
   both_ways = on_day(roster, day).flat_map(outing => [outing.leg(:there), outing.leg(:back)])
   both_ways.sorted_by(leg => on_the_road(roster, leg).from)
 }

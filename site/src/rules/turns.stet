@@ -1,7 +1,7 @@
 // Who can drive a leg, and whose turn it is.
 import ./outings
 import ./pool { Leg, Pool, Ride, RideId }
-import ./roster { CarId, DriverId, FamilyId }
+import ./roster { CarId, DriverId, FamilyId, Roster }
 
 pub type Standing = ready(CarId) | not_free | driving | no_car
 
@@ -18,16 +18,41 @@ pub fn family_drives(pool: Pool, family: FamilyId) -> Int {
   pool.roster.drivers_of(family).sum(driver => drives(pool, driver))
 }
 
+spec fn share_a_minute(roster: Roster, one: Leg, other: Leg) -> Bool {
+  if not outings.has_leg(roster, one) or not outings.has_leg(roster, other) { return false }
+  (first, second) = (outings.on_the_road(roster, one), outings.on_the_road(roster, other))
+  one.day == other.day and max(first.from, second.from) <= min(first.to, second.to)
+}
+
 // The rides that are on the road at the same time as a leg, leaving out the one being looked at.
 pub fn rides_during(pool: Pool, leg: Leg, apart_from: RideId?) -> List<Ride> {
+  claim every id, ride in pool.rides {
+    if id != apart_from and share_a_minute(pool.roster, ride.leg, leg) { result.has(ride) }
+  }
+
   span = outings.on_the_road(pool.roster, leg)
-  pool.rides
-    .filter((id, ride) => {
-      id != apart_from
-        and ride.leg.day == leg.day
-        and outings.on_the_road(pool.roster, ride.leg).meets(span)
-    })
-    .values()
+  pool.rides.filter_map((id, ride) => {
+    if id == apart_from or ride.leg.day != leg.day { return none }
+    if outings.on_the_road(pool.roster, ride.leg).meets(span) { ride } else { none }
+  })
+}
+
+pub spec fn drives_during(pool: Pool, driver: DriverId, leg: Leg) -> Bool {
+  any _, ride in pool.rides {
+    ride.driver == driver and share_a_minute(pool.roster, ride.leg, leg)
+  }
+}
+
+// A family that has entered no drivers makes its trips in ways that the pool knows nothing about.
+pub fn are_all_driving(pool: Pool, family: FamilyId, leg: Leg) -> Bool {
+  spec parents = pool.roster.drivers_of(family)
+  claim if not parents.is_empty() and every parent in parents { drives_during(pool, parent, leg) } {
+    result
+  }
+
+  drivers = pool.roster.drivers_of(family)
+  rides = rides_during(pool, leg, none)
+  not drivers.is_empty() and drivers.all(driver => rides.any(ride => ride.driver == driver))
 }
 
 pub fn is_free(pool: Pool, driver: DriverId, leg: Leg) -> Bool {
