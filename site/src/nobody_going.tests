@@ -1,0 +1,84 @@
+import json
+import test_tabs { BrowserTab, css, open_tab }
+import time
+import ./page_steps { choose, from_pool_menu, riders, show, show_lists, waiting }
+import ./rules/pool { Absence }
+import ./rules/sample
+
+with test_tabs
+
+const to_swimming = `[aria-label="Rides to Swimming"]`
+const from_swimming = `[aria-label="Rides home from Swimming"]`
+
+fn only_arjun_swims() -> BrowserTab {
+  tab = open_tab("/")
+  for child in ["Nils", "Sofia"] { choose(tab, to_swimming, child, "Not going today") }
+  tab
+}
+
+// Ada drives to Monday's Swimming, and Wei back.
+fn drives_of_ada_and_wei(tab: BrowserTab) -> List<Text> {
+  show(tab, "Turns")
+  (names, totals) = (tab.texts(css("tbody tr > :nth-child(1)")), tab.texts(css(".total")))
+  ["Ada", "Wei"].map(name => totals[names.find(name) else panic("every driver has a row")])
+}
+
+fn lists_mention_swimming(tab: BrowserTab) -> Bool {
+  show_lists(tab, "Monday")
+  tab.has_text(css(".cards"), "Swimming")
+}
+
+test "the rides go with the last child who drops out, and one Undo brings back both" {
+  tab = only_arjun_swims()
+  expect drives_of_ada_and_wei(tab) == ["6", "7"] and lists_mention_swimming(tab)
+  show(tab, "Board")
+  choose(tab, to_swimming, "Arjun", "Not going today")
+  expect tab.is_visible("Nobody is going this Monday.")
+  expect drives_of_ada_and_wei(tab) == ["5", "6"] and not lists_mention_swimming(tab)
+
+  show(tab, "Board")
+  tab.click("Undo")
+  expect riders(tab, to_swimming, "Ada") == ["Arjun"]
+  expect riders(tab, from_swimming, "Wei") == ["Arjun"]
+  expect drives_of_ada_and_wei(tab) == ["6", "7"]
+}
+
+test "the rides go when the last child who's going is taken out of the activity" {
+  tab = only_arjun_swims()
+  show(tab, "Activities")
+  tab.click("Edit Swimming")
+  tab.click("Remove: Arjun")
+  tab.click("Save")
+  expect drives_of_ada_and_wei(tab) == ["5", "6"]
+
+  show(tab, "Board")
+  tab.click("Put it back on")
+  for lane in [to_swimming, from_swimming] {
+    expect waiting(tab, lane) == ["Nils", "Sofia"] and tab.count(css("{lane} .ride")) == 0
+  }
+}
+
+fn saved_with_rides_for_nobody() -> Text {
+  var pool = sample.half_planned(time.Date { year: 2027, month: 3, day: 1 })
+  swimming = pool.roster.activities.key_at(2)
+  pool.absences = pool.roster.activities[swimming].children.map(child => {
+    Absence { day: :monday, activity: swimming, child }
+  })
+
+  "\{\"pool\":{json.encode(pool)},\"is_sample\":true}"
+}
+
+test "a saved pool or a backup with rides for nobody opens without them" {
+  tab = open_tab("/")
+  if each(true, false) {
+    tab.store(:unsent, "car-pool", saved_with_rides_for_nobody())
+    tab.reload()
+  } else {
+    tab.add_file("pool.json", "application/json", saved_with_rides_for_nobody().bytes)
+    from_pool_menu(tab, "Backup")
+    tab.type(css("input[type=file]"), "pool.json")
+  }
+
+  expect tab.is_visible("Nobody is going this Monday.")
+  expect drives_of_ada_and_wei(tab) == ["5", "6"] and not lists_mention_swimming(tab)
+}
