@@ -5,7 +5,7 @@ import ./fixture { chess, small_pool, small_roster, soccer, swim }
 import ./flags { Flag }
 import ./outings
 import ./pickup_list
-import ./pool { Journey, Leg, Pool }
+import ./pool { Absence, Journey, Leg, Pool }
 import ./roster { Activity, ChildId, DriverId, FamilyId, Roster }
 import ./week { Span }
 
@@ -16,9 +16,25 @@ type Position = Int where 0 <= it < 8
 // Times are drawn from a few, so that they often touch, or miss by one minute.
 const minutes = [1, 5, 10, 14, 15, 16, 30, 60]
 
-data Club { gap: Position?, length: Position, drive: Position, is_at_school: Bool, out: Number? }
+data Club {
+  gap: Position?,
+  length: Position,
+  drive: Position,
+  is_at_school: Bool,
+  left_out: List<Number>,
+}
 
-type Move = add_driver | remove_ride | own_parent | not_going | start_over | fill_day | drop_driver
+type Move =
+  | add_driver
+  | remove_ride
+  | own_parent
+  | not_going
+  | start_over
+  | fill_day
+  | put_back_on
+  | leave_activity
+  | drop_child
+  | drop_driver
 
 data Turn { move: Move, number: Number, position: Position }
 
@@ -35,7 +51,7 @@ fn timetable(clubs: [Club; 3]) -> Roster {
       days: [:tuesday],
       span: Span { from, to: now },
       drive: minutes[club.drive],
-      children: people.children.keys().filter(child => Int(child) != club.out),
+      children: people.children.keys().filter(child => not club.left_out.has(Int(child))),
     }
   }
 
@@ -52,6 +68,11 @@ fn play(pool: Pool, turn: Turn) -> Pool {
     :not_going => :not_going(journey)
     :start_over => :start_over(journey)
     :fill_day => :fill_day(:tuesday)
+    :put_back_on => :put_back_on(:tuesday, leg.activity)
+    :leave_activity => return edited(pool, people => {
+      people.activities[leg.activity].children.retain(child => child != journey.child)
+    })
+    :drop_child => return edited(pool, people => people.remove_child(journey.child))
     :drop_driver => return edited(pool, people => people.remove_driver(DriverId(turn.number)))
   }
 
@@ -113,7 +134,24 @@ fn trips_without_a_parent(pool: Pool) -> List<Warning> {
   found
 }
 
+fn has_all_dropped_out(pool: Pool, leg: Leg) -> Bool {
+  children = pool.roster.activities[leg.activity].children
+  absent = children.count(child => pool.absences.has(Absence {
+    day: leg.day,
+    activity: leg.activity,
+    child,
+  }))
+
+  absent > 0 and absent == children.size
+}
+
+// A change to who's going takes away the rides that are for nobody, and no others.
+fn check_rides_kept(before: Pool, pool: Pool) {
+  expect pool.rides == before.rides.filter((_, ride) => not has_all_dropped_out(pool, ride.leg))
+}
+
 fn check(pool: Pool) {
+  expect not pool.rides.any((_, ride) => has_all_dropped_out(pool, ride.leg))
   flagged = flags.of_week(pool)
   check_warnings(pool, flagged, "own parent", trips_without_a_parent(pool))
 }
@@ -126,7 +164,12 @@ test "no plan that can't happen goes out without a warning" (clubs: [Club; 3], t
   pool = changes.apply(changes.apply(pool, :fill_day(:monday)), :fill_day(:tuesday))
   check(pool)
   for turn in turns {
+    before = copy pool
     pool = play(pool, turn) catch _ { continue }
+    if turn.move is :not_going | :put_back_on | :leave_activity | :drop_child {
+      check_rides_kept(before, pool)
+    }
+
     check(pool)
   }
 }

@@ -5,6 +5,7 @@ import ./pool { Absence, Journey, Leg, Loan, Pool, Refusal, Ride, RideId, Way }
 import ./roster { ActivityId, CarId, DriverId, Roster }
 import ./trips { Trip }
 import ./turns
+import ./visits
 import ./week { Day }
 
 pub type Change =
@@ -25,6 +26,8 @@ pub type Change =
 
 // Returns a new pool, so a change that's refused partway leaves nothing half done.
 pub fn apply(take pool: Pool, change: Change) -> Pool {
+  claim if succeeds { visits.has_no_rides_for_nobody(result) }
+
   match change {
     :add_driver(leg, driver) => add_driver(edit pool, leg, driver)
     :swap_driver(ride, driver) => swap_driver(edit pool, ride, driver)
@@ -49,6 +52,8 @@ pub fn apply(take pool: Pool, change: Change) -> Pool {
 
 // Brings in an edited roster, and drops the plans that were for whatever has gone from it.
 pub fn with_roster(take pool: Pool, roster: Roster) -> Pool {
+  claim if succeeds { visits.has_no_rides_for_nobody(result) }
+
   for id, ride in copy pool.rides {
     has_crew = roster.drivers.has(ride.driver) and roster.cars.has(ride.car)
     if not has_crew or not outings.has_leg(roster, ride.leg) { pool.remove_ride(id) }

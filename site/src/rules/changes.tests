@@ -1,7 +1,6 @@
 import ./fixture {
   after, amy, ann, baby, back, ben, bob, cal, cat, journey, red, school, soccer, there,
 }
-import ./visits
 
 const to_school = there(:monday, school)
 const first = RideId(1)

@@ -16,6 +16,8 @@ pub fn begin(pool: Pool, choices: Choices) -> Pool {
     every day: Day { visits.strandings(pool, day).is_empty() }
   }
 
+  claim if succeeds { visits.has_no_rides_for_nobody(result) }
+
   if Day.all.any(day => not visits.strandings(pool, day).is_empty()) { fail Refusal.stranded }
   roster = carried_over(pool, choices.returns_boosters)
   if not choices.repeats_rides { return Pool(roster, choices.monday) }

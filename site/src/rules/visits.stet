@@ -27,6 +27,15 @@ pub fn is_called_off(pool: Pool, outing: Outing) -> Bool {
   not expected.is_empty() and not expected.any(child => goes_to(pool, child, outing))
 }
 
+// The lists, the tally and who's busy all go by the pool's rides, even those that the board hides.
+pub spec fn has_no_rides_for_nobody(pool: Pool) -> Bool {
+  every _, ride in pool.rides {
+    if pool.roster.activities.get(ride.leg.activity) is some(activity) {
+      not is_called_off(pool, Outing { day: ride.leg.day, id: ride.leg.activity, activity })
+    }
+  }
+}
+
 fn follows_straight_on(earlier: Activity, later: Activity) -> Bool {
   (later.span.from - later.drive) - (earlier.span.to + earlier.drive) < shortest_stop_at_home
 }
