@@ -33,6 +33,8 @@ The rules are in site/src/rules, which has no vars or views.
 
 **A child who's down for their own parent is flagged while all their family's drivers are driving for the pool** (flags.stet). It's proved that the week's flags have one for that child on that trip, if the family has a driver and each of them has a ride during some of the trip, or touching it. Working out a trip's times, what the flag says, and that nobody else gets it are only tested.
 
+**Nobody is told to drive, or credited with driving, for an outing that the board says nobody is going to** (changes.stet). It's proved that no change to the plan or the roster, and no new week, leaves a ride there or back for such an outing. A saved pool or a backup is tidied in the same way as it's opened. That, working out that nobody is going, and that the other rides stay are only tested.
+
 Everything else is only tested, including the pickup lists, the forms, saving and all that's drawn. One test makes random changes, and checks children and boosters against plain models after each (sessions.tests). Another does that for the plans that can't happen, on timetables drawn at random (afternoons.tests).
 
 ## What was decided, where the brief is silent
@@ -40,7 +42,8 @@ Everything else is only tested, including the pickup lists, the forms, saving an
 - The board holds one week. The next one replaces it, and keeps the tally and where each booster was left.
 - A child who'd have under 15 minutes at home goes straight on to their next activity, and needs no ride if that's at the same place. A child's activities can't overlap.
 - A child can be marked as not going only on the way there. That cancels their being taken, so it clears their flag, as does calling off or removing the activity.
-- A driver's own children get in first. One who "comes along with" a parent is flagged until they have a seat in that car, or are marked as staying home.
+- The board says that nobody is going once all of an activity's children are marked as not going. An activity with no children at all still shows its cars, and keeps them.
+ in first. One who "comes along with" a parent is flagged until they have a seat in that car, or are marked as staying home.
 - A ride can take a booster from its own car, the driver's home, or where that child is picked up. From anywhere else the driver has to fetch it, which goes on the lists. The time that takes isn't checked.
 - A missing booster is flagged, and the seat isn't refused. On a parent's own trip a booster is followed, but its lack isn't flagged.
 - Each direction of a planned ride counts as one drive, and a parent's own trip as none. A tie goes to the driver whose family has done less.

@@ -46,6 +46,7 @@ pub fn apply(take pool: Pool, change: Change) -> Pool {
       pool.absences.retain(it => it.day != day or it.activity != activity)
   }
 
+  drop_rides_for_nobody(edit pool)
   drop_stale_ways(edit pool)
   pool
 }
@@ -62,9 +63,23 @@ pub fn with_roster(take pool: Pool, roster: Roster) -> Pool {
   pool.set_roster(roster)
   pool.absences.retain(absence => is_expected(roster, absence))
 
+  drop_rides_for_nobody(edit pool)
   drop_stale_ways(edit pool)
   drop_stale_loans(edit pool)
   pool
+}
+
+fn drop_rides_for_nobody(edit pool: Pool) {
+  claim visits.has_no_rides_for_nobody(pool)
+
+  planned = copy pool.rides
+  for id, ride in planned {
+    invariant every other, kept in pool.rides {
+      _rest.get(other) == kept or not visits.is_for_nobody(pool, kept.leg)
+    }
+
+    if visits.is_for_nobody(pool, ride.leg) { pool.remove_ride(id) }
+  }
 }
 
 // A child who no longer travels on a leg mustn't go on holding a seat in it.

@@ -1,5 +1,5 @@
 import ./fixture {
-  after, amy, ann, baby, back, ben, bob, cal, cat, journey, red, school, soccer, there,
+  after, amy, ann, baby, back, ben, bob, cal, cat, chess, journey, red, school, soccer, there,
 }
 
 const to_school = there(:monday, school)
@@ -89,4 +89,22 @@ test "a ride home that was planned first gets the booster once it's brought to s
   pool = after([:add_driver(homeward.leg, bob), :seat(homeward, first)])
   expect boosters.is_lacking(pool, homeward)
   expect not boosters.is_lacking(apply(pool, :add_driver(to_school, ann)), homeward)
+}
+
+test "a baby who's only coming along doesn't keep a ride for nobody, or its driver busy" {
+  to_chess = there(:thursday, chess)
+  var pool = after([:add_driver(to_chess, cat)])
+  if each(true, false) { pool = apply(pool, :not_going(journey(baby, to_chess))) }
+  expect turns.standing(pool, cat, back(:thursday, school)) == :driving and pool.ways.size == 1
+  off = apply(pool, :not_going(journey(ben, to_chess)))
+  expect off.rides.is_empty() and off.ways.is_empty()
+  expect turns.standing(off, cat, back(:thursday, school)) is :ready(_)
+}
+
+test "an activity that has no children keeps its cars on the board, until it's called off" {
+  pool = after([:add_driver(to_school, bob)])
+  var emptied = copy pool.roster
+  emptied.activities[school].children.clear()
+  kept = with_roster(pool, emptied)
+  expect kept.rides == pool.rides and apply(kept, :call_off(:monday, school)).rides.is_empty()
 }

@@ -27,13 +27,14 @@ pub fn is_called_off(pool: Pool, outing: Outing) -> Bool {
   not expected.is_empty() and not expected.any(child => goes_to(pool, child, outing))
 }
 
+pub fn is_for_nobody(pool: Pool, leg: Leg) -> Bool {
+  activity = pool.roster.activities.get(leg.activity) else return false
+  is_called_off(pool, Outing { day: leg.day, id: leg.activity, activity })
+}
+
 // The lists, the tally and who's busy all go by the pool's rides, even those that the board hides.
 pub spec fn has_no_rides_for_nobody(pool: Pool) -> Bool {
-  every _, ride in pool.rides {
-    if pool.roster.activities.get(ride.leg.activity) is some(activity) {
-      not is_called_off(pool, Outing { day: ride.leg.day, id: ride.leg.activity, activity })
-    }
-  }
+  every _, ride in pool.rides { not is_for_nobody(pool, ride.leg) }
 }
 
 fn follows_straight_on(earlier: Activity, later: Activity) -> Bool {
