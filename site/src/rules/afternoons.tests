@@ -1,7 +1,7 @@
 // Draws a crowded Tuesday afternoon and plans it at random. After each change, it asks plain models
 // whether the families could do what their lists say.
 import ./changes { Change }
-import ./fixture { chess, small_pool, small_roster, soccer, swim }
+import ./fixture { chess, school, small_pool, small_roster, soccer, swim, there }
 import ./flags { Flag }
 import ./outings
 import ./pickup_list
@@ -134,6 +134,37 @@ fn trips_without_a_parent(pool: Pool) -> List<Warning> {
   found
 }
 
+// Each time that a child has to leave one activity early, to be at the next on time.
+fn hurried(pool: Pool) -> List<(Journey, Activity)> {
+  var found = List<(Journey, Activity)>()
+  for child, _ in pool.roster.children {
+    attended = [school, soccer, swim, chess].filter(activity => {
+      pool.roster.activities[activity].children.has(child)
+        and not pool.absences.has(Absence { day: :tuesday, activity, child })
+    })
+
+    for i in 1..attended.size {
+      (at, next) = (pool.roster.activities[attended[i - 1]], pool.roster.activities[attended[i]])
+      if at.place != next.place and next.span.from - at.span.to < next.drive {
+        found.push((Journey { leg: there(:tuesday, attended[i]), child }, at))
+      }
+    }
+  }
+
+  found
+}
+
+fn early_pickups(pool: Pool) -> List<Warning> {
+  hurried(pool).filter(((journey, _)) => pool.ways.has(journey)).map(((journey, at)) => {
+    (child, next) =
+      (pool.roster.children[journey.child], pool.roster.activities[journey.leg.activity])
+    (ends, leaves) = (week.clock(at.span.to), week.clock(next.span.from - next.drive))
+    text = "{child.name} is at {at.name} until {ends}, but leaves for {next.name} at {leaves}."
+    drivers_family = pool.ride_of(journey).map(ride => pool.roster.drivers[ride.driver].family)
+    Warning { leg: journey.leg, text, families: [child.family, drivers_family else child.family] }
+  })
+}
+
 fn has_all_dropped_out(pool: Pool, leg: Leg) -> Bool {
   children = pool.roster.activities[leg.activity].children
   absent = children.count(child => pool.absences.has(Absence {
@@ -154,6 +185,8 @@ fn check(pool: Pool) {
   expect not pool.rides.any((_, ride) => has_all_dropped_out(pool, ride.leg))
   flagged = flags.of_week(pool)
   check_warnings(pool, flagged, "own parent", trips_without_a_parent(pool))
+  check_warnings(pool, flagged, "but leaves", early_pickups(pool))
+  expect hurried(pool).is_empty() or flags.verdict(pool, flagged, :tuesday) != :all_set
 }
 
 test "no plan that can't happen goes out without a warning" (clubs: [Club; 3], turns: List<Turn>) {

@@ -28,14 +28,27 @@ spec fn is_left_to_busy_parents(pool: Pool, journey: Journey) -> Bool {
     and every parent in parents { turns.drives_during(pool, parent, journey.leg) }
 }
 
+spec fn is_taken_away_early(pool: Pool, journey: Journey) -> Bool {
+  pool.roster.children.has(journey.child)
+    and outings.has_leg(pool.roster, journey.leg)
+    and pool.ways.get(journey) is some(:seat(_, _) | :own_parent(_))
+    and any visit in visits.of_child(pool, journey.child, journey.leg.day) {
+      visit.way_out == journey.leg
+        and outings.on_the_road(pool.roster, journey.leg).from < visit.until
+    }
+}
+
+spec fn cannot_happen(pool: Pool, journey: Journey) -> Bool {
+  is_left_to_busy_parents(pool, journey) or is_taken_away_early(pool, journey)
+}
+
 spec fn is_flagged(flags: [Flag], journey: Journey) -> Bool {
   any flag in flags { flag.leg == journey.leg and flag.children.has(journey.child) }
 }
 
 pub fn of_week(pool: Pool) -> List<Flag> {
-  // A child who's down for their own parent is flagged while all the family's drivers are driving.
   claim every journey: Journey {
-    if is_left_to_busy_parents(pool, journey) { is_flagged(result, journey) }
+    if cannot_happen(pool, journey) { is_flagged(result, journey) }
   }
 
   Day.all.flat_map(day => of_day(pool, day)).sorted_by(flag => Int(flag.kind))
@@ -140,6 +153,10 @@ pub type Verdict = nothing_on | stranded(Int) | to_fix(Int) | to_plan(Int) | all
 
 // The one thing to say about a day, given the week's flags.
 pub fn verdict(pool: Pool, flags: [Flag], day: Day) -> Verdict {
+  claim if result == :all_set {
+    every flag in flags { flag.leg.day != day }
+  }
+
   todays = flags.filter(flag => flag.leg.day == day)
   stuck = Set.of(todays.filter(flag => flag.kind == :stranded).flat_map(flag => flag.children))
   if stuck.size > 0 { return :stranded(stuck.size) }
