@@ -35,6 +35,8 @@ The rules are in site/src/rules, which has no vars or views.
 
 **Nobody is told to drive, or credited with driving, for an outing that the board says nobody is going to** (changes.stet). It's proved that no change to the plan or the roster, and no new week, leaves a ride there or back for such an outing. A saved pool or a backup is tidied in the same way as it's opened. That, working out that nobody is going, and that the other rides stay are only tested.
 
+**A day isn't "All set" while a child is due to leave an activity before it ends** (flags.stet). It's proved that the week's flags have one for each child whose seat or parent's trip leaves one of their stops before it's over, and that a day with a flag isn't all set. Leaving in the very minute that it ends is fine. Finding the stops and the times, what the flag says, and that nobody else gets it are only tested. So is a child with nothing planned for that trip, who has no such flag, but keeps the day from being all set by waiting.
+
 Everything else is only tested, including the pickup lists, the forms, saving and all that's drawn. One test makes random changes, and checks children and boosters against plain models after each (sessions.tests). Another does that for the plans that can't happen, on timetables drawn at random (afternoons.tests).
 
 ## What was decided, where the brief is silent
@@ -48,7 +50,9 @@ Everything else is only tested, including the pickup lists, the forms, saving an
 - A missing booster is flagged, and the seat isn't refused. On a parent's own trip a booster is followed, but its lack isn't flagged.
 - Each direction of a planned ride counts as one drive, and a parent's own trip as none. A tie goes to the driver whose family has done less.
 - A driver is busy only for the ride's own minutes, and not for getting to its start or home again.
-- Free times and cars play no part in flagging a parent's own trip. So there's no flag if the parent who isn't driving for the pool isn't free then, or has no car left, or if the family has no drivers. The flag counts as "to fix", and doesn't stop the next week.
+- Free times and cars play no part in flagging a parent's own trip. So there's no flag if the parent who isn't driving for the pool isn't free then, or has no car left, or if the family has no drivers.
+- If a child leaves early from several activities in a row at one place, they get one flag, which names the last of them.
+- A parent who's driving for the pool, and a child who leaves early, count as "to fix". Neither plan is refused, or stops the next week.
  boosters each need names that differ, since the board shows only those.
 
 ## Stet's parts

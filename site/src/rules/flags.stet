@@ -10,7 +10,7 @@ import ./week { Day }
 import ./wording
 
 // The gravest comes first.
-pub type Kind = stranded | left_alone | no_booster | driver_clash | parent_driving
+pub type Kind = stranded | left_alone | no_booster | driver_clash | parent_driving | leaves_early
 
 pub data Flag {
   kind: Kind,
@@ -56,17 +56,14 @@ pub fn of_week(pool: Pool) -> List<Flag> {
 
 fn of_day(pool: Pool, day: Day) -> List<Flag> {
   claim every journey: Journey {
-    if journey.leg.day == day and is_left_to_busy_parents(pool, journey) {
-      is_flagged(result, journey)
-    }
+    if journey.leg.day == day and cannot_happen(pool, journey) { is_flagged(result, journey) }
   }
 
   together = visits.strandings(pool, day).group_by(it => (it.visit.way_out, it.visit.place))
-  legs = outings.legs(pool.roster, day)
-  rides = legs.flat_map(leg => pool.rides_on(leg))
+  rides = outings.legs(pool.roster, day).flat_map(leg => pool.rides_on(leg))
   together.map((_, group) => stranded(pool, group))
     + rides.flat_map(id => left_alone(pool, id) + without_boosters(pool, id) + clashes(pool, id))
-    + legs.flat_map(leg => without_parents(pool, leg))
+    + impossible_trips(pool, day)
 }
 
 fn stranded(pool: Pool, group: [Stranding]) -> Flag {
@@ -136,6 +133,15 @@ fn about_ride(pool: Pool, id: RideId, kind: Kind, children: [ChildId], text: Str
   Flag { kind, leg: pool.rides[id].leg, children, driver: pool.rides[id].driver, text }
 }
 
+fn impossible_trips(pool: Pool, day: Day) -> List<Flag> {
+  claim every journey: Journey {
+    if journey.leg.day == day and cannot_happen(pool, journey) { is_flagged(result, journey) }
+  }
+
+  outings.legs(pool.roster, day)
+    .flat_map(leg => without_parents(pool, leg) + leaving_early(pool, leg))
+}
+
 fn without_parents(pool: Pool, leg: Leg) -> List<Flag> {
   claim every journey: Journey {
     if journey.leg == leg and is_left_to_busy_parents(pool, journey) { is_flagged(result, journey) }
@@ -146,6 +152,28 @@ fn without_parents(pool: Pool, leg: Leg) -> List<Flag> {
     if not turns.are_all_driving(pool, child.family, leg) { return none }
     text = "{child.name} is down to go with their own parent, who is driving for the pool then."
     Flag { kind: :parent_driving, leg, children: [id], text }
+  })
+}
+
+fn leaving_early(pool: Pool, leg: Leg) -> List<Flag> {
+  claim every journey: Journey {
+    if journey.leg == leg and is_taken_away_early(pool, journey) { is_flagged(result, journey) }
+  }
+
+  leaves = outings.on_the_road(pool.roster, leg).from
+  pool.roster.children.filter_map((id, child) => {
+    if not visits.is_arranged(pool, id, leg) { return none }
+    route = visits.of_child(pool, id, leg.day)
+    visit = try route.first_where(it => it.way_out == leg and leaves < it.until)
+    stay = "{pool.roster.activities[visit.last_activity].name} until {week.clock(visit.until)}"
+    next = "{pool.roster.activities[leg.activity].name} at {week.clock(leaves)}"
+    Flag {
+      kind: :leaves_early,
+      leg,
+      children: [id],
+      driver: pool.ride_of(Journey { leg, child: id })?.driver,
+      text: "{child.name} is at {stay}, but leaves for {next}.",
+    }
   })
 }
 

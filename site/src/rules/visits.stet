@@ -2,14 +2,21 @@
 // flagged until they have a way home.
 import ./outings { Outing }
 import ./pool { Absence, Journey, Leg, Pool }
-import ./roster { Activity, ChildId }
+import ./roster { Activity, ActivityId, ChildId }
 import ./week { Day, Minute }
 
 // A child who would have fewer minutes than this at home goes straight on to their next activity.
 const shortest_stop_at_home = 15
 
 // A child's time at one place, which may take in several activities.
-pub data Visit { place: Text, from: Minute, until: Minute, way_in: Leg, way_out: Leg }
+pub data Visit {
+  place: Text,
+  from: Minute,
+  until: Minute,
+  last_activity: ActivityId,
+  way_in: Leg,
+  way_out: Leg,
+}
 
 pub data Stranding { child: ChildId, day: Day, visit: Visit }
 
@@ -59,6 +66,7 @@ fn join_up(attended: [Outing]) -> List<Visit> {
       edit previous = visits[visits.size - 1]
       if previous.place == visit.place {
         previous.until = visit.until
+        previous.last_activity = visit.last_activity
         previous.way_out = visit.way_out
         continue
       }
@@ -77,6 +85,7 @@ fn lone_visit(outing: Outing) -> Visit {
     place: outing.activity.place,
     from: outing.activity.span.from,
     until: outing.activity.span.to,
+    last_activity: outing.id,
     way_in: outing.leg(:there),
     way_out: outing.leg(:back),
   }
