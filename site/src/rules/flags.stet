@@ -47,6 +47,7 @@ spec fn is_flagged(flags: [Flag], journey: Journey) -> Bool {
 }
 
 pub fn of_week(pool: Pool) -> List<Flag> {
+  // A child is flagged on any trip that has no parent to make it, or that takes them away too soon.
   claim every journey: Journey {
     if cannot_happen(pool, journey) { is_flagged(result, journey) }
   }

@@ -1,6 +1,7 @@
 import ./changes
 import ./fixture {
-  after, amy, ann, art, baby, back, ben, cat, hours, journey, school, soccer, swim, there,
+  after, amy, ann, art, baby, back, ben, bob, cat, chess, coupe, hours, journey, school, soccer,
+  swim, there,
 }
 
 fn texts(pool: Pool) -> List<Text> { of_week(pool).map(flag => flag.text) }
@@ -32,4 +33,44 @@ test "moving an activity shows up the rides that no longer work" {
   var moved = copy pool.roster
   moved.activities[swim].span = span
   expect texts(changes.with_roster(pool, moved)).has(text)
+}
+
+test "an own trip is flagged once each parent has a ride that at least touches it" {
+  (swim_starts, touches) = each((1530, true), (1531, false))
+  homeward = back(:wednesday, school)
+  pool = after([
+    :not_going(journey(amy, there(:wednesday, swim))),
+    :own_parent(journey(amy, homeward)),
+    :add_driver(homeward, ann),
+    :add_driver(there(:wednesday, swim), art),
+  ])
+  var moved = copy pool.roster
+  moved.activities[swim].span = hours(swim_starts, 1900)
+  flag = "Amy is down to go with their own parent, who is driving for the pool then."
+  expect texts(changes.with_roster(pool, moved)).has(flag) == touches
+}
+
+test "an own trip isn't flagged for a family with no driver, no free time or no car" {
+  pool = after([:own_parent(journey(ben, back(:monday, school)))])
+  var edited = copy pool.roster
+  match each("driver", "free time", "car") {
+    "driver" => edited.remove_driver(bob)
+    "free time" => edited.drivers[bob].free_times.clear()
+    else => edited.remove_car(coupe)
+  }
+
+  expect texts(changes.with_roster(pool, edited)).is_empty()
+}
+
+test "a child who leaves a club at school early is flagged once, when that trip is planned" {
+  var crowded = copy after([]).roster
+  crowded.activities[chess].days = [:tuesday]
+  crowded.activities[chess].span = hours(1500, 1510)
+  crowded.activities[soccer].drive = 31
+  pool = changes.with_roster(after([]), crowded)
+  expect texts(pool).is_empty()
+  expect texts(changes.apply(pool, :own_parent(journey(ben, there(:tuesday, soccer))))) == [
+    "Ben is left at Town Park with no way home.",
+    "Ben is at Chess until 3:10 pm, but leaves for Soccer at 2:59 pm.",
+  ]
 }
