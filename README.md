@@ -31,9 +31,9 @@ The rules are in site/src/rules, which has no vars or views.
 
 **The driver who has done the least is proposed** (turns.stet). It's proved that if anyone can drive, someone is proposed, and nobody who could drive has done fewer. The proof takes for granted that its lookups don't panic. Counting the drives, and deciding who's free and has a car, are only tested.
 
-**A child who's down for their own parent is flagged while all their family's drivers are driving for the pool** (flags.stet). It's proved that the week's flags have one for that child on that trip, if the family has a driver and each of them has a ride during some of the trip, or touching it. Working out a trip's times, what the flag says, and that nobody else gets it are only tested.
+**A child who's down for their own parent is flagged while all their family's drivers are driving for the pool** (flags.stet). It's proved that the week's flags have one for that child on that trip, if the family has a driver and each of them has a ride during some of the trip, or touching it. Finding a family's drivers and a trip's times, what the flag says, and that nobody else gets it are only tested.
 
-**Nobody is told to drive, or credited with driving, for an outing that the board says nobody is going to** (changes.stet). It's proved that no change to the plan or the roster, and no new week, leaves a ride there or back for such an outing. A saved pool or a backup is tidied in the same way as it's opened. That, working out that nobody is going, and that the other rides stay are only tested.
+**Nobody is told to drive, or credited with driving, for an outing that the board says nobody is going to** (changes.stet). It's proved that no change to the plan or the roster, and no new week, leaves a ride there or back for such an outing. Working out that nobody is going, keeping the other rides, and opening a saved pool or a backup without such rides are only tested.
 
 **A day isn't "All set" while a child is due to leave an activity before it ends** (flags.stet). It's proved that the week's flags have one for each child whose seat or parent's trip leaves one of their stops before it's over, and that a day with a flag isn't all set. Leaving in the very minute that it ends is fine. Finding the stops and the times, what the flag says, and that nobody else gets it are only tested. So is a child with nothing planned for that trip, who has no such flag, but keeps the day from being all set by waiting.
 
