@@ -45,7 +45,7 @@ Everything else is only tested, including the pickup lists, the forms, saving an
 - A child who'd have under 15 minutes at home goes straight on to their next activity, and needs no ride if that's at the same place. A child's activities can't overlap.
 - A child can be marked as not going only on the way there. That cancels their being taken, so it clears their flag, as does calling off or removing the activity.
 - The board says that nobody is going once all of an activity's children are marked as not going. An activity with no children at all still shows its cars, and keeps them.
- in first. One who "comes along with" a parent is flagged until they have a seat in that car, or are marked as staying home.
+- A driver's own children get in first. One who "comes along with" a parent is flagged until they have a seat in that car, or are marked as staying home.
 - A ride can take a booster from its own car, the driver's home, or where that child is picked up. From anywhere else the driver has to fetch it, which goes on the lists. The time that takes isn't checked.
 - A missing booster is flagged, and the seat isn't refused. On a parent's own trip a booster is followed, but its lack isn't flagged.
 - Each direction of a planned ride counts as one drive, and a parent's own trip as none. A tie goes to the driver whose family has done less.
@@ -53,7 +53,7 @@ Everything else is only tested, including the pickup lists, the forms, saving an
 - Free times and cars play no part in flagging a parent's own trip. So there's no flag if the parent who isn't driving for the pool isn't free then, or has no car left, or if the family has no drivers.
 - If a child leaves early from several activities in a row at one place, they get one flag, which names the last of them.
 - A parent who's driving for the pool, and a child who leaves early, count as "to fix". Neither plan is refused, or stops the next week.
- boosters each need names that differ, since the board shows only those.
+- Drivers, children and boosters each need names that differ, since the board shows only those.
 
 ## Stet's parts
 
