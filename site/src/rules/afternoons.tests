@@ -3,6 +3,7 @@
 import ./changes { Change }
 import ./fixture { chess, school, small_pool, small_roster, soccer, swim, there }
 import ./flags { Flag }
+import ./model { driving_time }
 import ./outings
 import ./pickup_list
 import ./pool { Absence, Journey, Leg, Pool }
@@ -83,12 +84,6 @@ fn edited(pool: Pool, change: fn(edit Roster)) -> Pool {
   var people = copy pool.roster
   change(edit people)
   changes.with_roster(pool, people)
-}
-
-// The first and the last minute of a leg.
-fn driving_time(pool: Pool, leg: Leg) -> (Int, Int) {
-  Activity { span, drive, .. } = pool.roster.activities[leg.activity]
-  if leg.direction == :there { (span.from - drive, span.from) } else { (span.to, span.to + drive) }
 }
 
 // A flag that a model expects, and the families that are to be told.

@@ -2,12 +2,14 @@
 import ./boosters
 import ./changes { Change }
 import ./fixture { after, amy, ash, red }
-import ./flags
+import ./flags { Flag, Kind }
+import ./model
 import ./outings
 import ./pool { Journey, Leg, Loan, Pool }
 import ./roster { ActivityId, CarId, ChildId, DriverId, FamilyId, Roster, Spot }
-import ./trips
+import ./trips { Trip }
 import ./week { Day }
+import ./whereabouts
 
 // The fixture has up to four of each thing, numbered from 1.
 type Number = Int where 1 <= it <= 4
@@ -34,6 +36,7 @@ type Edit =
   | later
   | outgrow
   | join
+  | comes_with
   | drop_driver
   | drop_car
   | drop_child
@@ -86,6 +89,9 @@ fn edited(take people: Roster, how: Edit, turn: Turn) -> Roster {
     :join => if edit people.activities.get(ActivityId(number)) is some(activity) {
       activity.children = people.children.keys()
     }
+    :comes_with => if edit people.children.get(ChildId(number)) is some(child) {
+      child.comes_with = people.drivers.filter((_, it) => it.family == child.family).keys().first()
+    }
     :drop_driver => people.remove_driver(DriverId(number))
     :drop_car => people.remove_car(CarId(number))
     :drop_child => people.remove_child(ChildId(number))
@@ -97,31 +103,69 @@ fn edited(take people: Roster, how: Edit, turn: Turn) -> Roster {
   people
 }
 
-// Counts out and back in: a child whose last trip of the day was outward has to be flagged.
-fn check_children(pool: Pool) {
-  stranded = flags.of_week(pool).filter(flag => flag.kind == :stranded)
-  for day in days {
-    legs = outings.legs(pool.roster, day)
+// The board has a flag of this kind for each of these trips, and for no other.
+fn check_flags(flagged: [Flag], kind: Kind, due: [Trip]) {
+  named = flagged
+    .filter(flag => flag.kind == kind)
+    .flat_map(flag => { flag.children.map(child => Journey { leg: flag.leg, child }) })
+
+  expect named.size == due.size and Set.of(named) == Set.of(due.map(trip => trip.journey))
+}
+
+// The board has just the model's trips, and nothing is planned for any other.
+fn check_trips(pool: Pool, needed: [Trip]) {
+  found =
+    Day.all.flat_map(day => outings.legs(pool.roster, day)).flat_map(leg => trips.on_leg(pool, leg))
+  expect found.size == needed.size and needed.all(trip => found.has(trip))
+  expect pool.ways.all((journey, _) => needed.any(trip => trip.journey == journey))
+}
+
+fn check_children(pool: Pool, needed: [Trip], flagged: [Flag]) {
+  var stranded = List<Trip>()
+  for day in Day.all {
     for child, _ in pool.roster.children {
-      own = legs.filter(
-        leg => trips.find(pool, Journey { leg, child }) is some(trip) and trip.along_with is none
+      missed = model.uncollected(pool, child, day)
+      stranded += missed
+      expect (whereabouts.ending(pool, child, day) is :stranded(_)) == not missed.is_empty()
+
+      // Counts out and back in: a child whose last trip of the day was outward has to be flagged.
+      own = needed.filter(
+        it => it.journey.child == child and it.journey.leg.day == day and it.along_with is none
       )
-      made = own.filter(leg => pool.ways.has(Journey { leg, child }))
-      is_flagged = stranded.any(flag => flag.leg.day == day and flag.children.has(child))
-      if made.last()?.direction == :there { expect is_flagged }
+      made = own.filter(trip => pool.ways.has(trip.journey))
+      is_flagged =
+        flagged.any(it => it.kind == :stranded and it.leg.day == day and it.children.has(child))
+      if made.last()?.journey.leg.direction == :there { expect is_flagged }
       if made.is_empty() or made == own { expect not is_flagged }
+    }
+  }
+
+  check_flags(flagged, :stranded, stranded)
+}
+
+// A child who has to come along is in their parent's car, is staying home, or is flagged.
+fn check_coming_along(pool: Pool, needed: [Trip], flagged: [Flag]) {
+  along = needed.filter(trip => trip.along_with is not none)
+  check_flags(flagged, :left_alone, along.filter(trip => not pool.ways.has(trip.journey)))
+  for trip in needed {
+    way = pool.ways.get(trip.journey) else continue
+    if trip.along_with is none {
+      expect way != :stays_home
+    } else {
+      expect way == :stays_home or model.ride_taken(pool, trip.journey)?.driver == trip.along_with
     }
   }
 }
 
 // Carries the booster round by hand, one leg after another.
-fn check_booster(pool: Pool) {
+fn check_booster(pool: Pool, needed: [Trip]) {
   var spot = copy (pool.roster.boosters.get(red)?.starts_at else return)
   for leg in all_legs(pool) {
     journey = Journey { leg, child: amy }
     loan = pool.ways.get(journey)?.loan() else continue
     if not pool.roster.children[amy].needs_booster { continue }
-    trip = trips.find(pool, journey) else panic("a child with a seat is traveling")
+    trip =
+      needed.first_where(it => it.journey == journey) else panic("a child with a seat is traveling")
     :seat(id, _) = pool.ways[journey] else {
       if spot == :home(ash) or spot == trip.from or spot == loan.fetched_from { spot = trip.to }
       continue
@@ -146,7 +190,10 @@ test "the rules hold after any run of changes" (turns: List<Turn>) {
     pool = play(pool, turn) catch _ { continue }
     expect pool.roster.is_whole() and changes.with_roster(pool, pool.roster) == pool
     expect pool.rides.all((id, ride) => pool.riders(id).size <= pool.roster.cars[ride.car].seats)
-    check_children(pool)
-    check_booster(pool)
+    (needed, flagged) = (model.week_trips(pool), flags.of_week(pool))
+    check_trips(pool, needed)
+    check_children(pool, needed, flagged)
+    check_coming_along(pool, needed, flagged)
+    check_booster(pool, needed)
   }
 }

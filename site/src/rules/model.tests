@@ -1,0 +1,95 @@
+// A slow, plain account of who goes where, written from README.md. It reads the pool's records and
+// calls none of the rules, so a slip in one of those can't be in both.
+import ./pool { Absence, Journey, Leg, Pool, Ride }
+import ./roster { Activity, ActivityId, ChildId, DriverId, Spot }
+import ./trips { Trip }
+import ./week { Day }
+
+// The first and the last minute of a leg.
+pub fn driving_time(pool: Pool, leg: Leg) -> (Int, Int) {
+  Activity { span, drive, .. } = pool.roster.activities[leg.activity]
+  if leg.direction == :there { (span.from - drive, span.from) } else { (span.to, span.to + drive) }
+}
+
+pub fn ride_taken(pool: Pool, journey: Journey) -> Ride? {
+  if pool.ways.get(journey) is some(:seat(id, _)) { pool.rides[id] } else { none }
+}
+
+fn attended(pool: Pool, child: ChildId, day: Day) -> List<ActivityId> {
+  all = pool.roster.activities
+  going = all.keys().filter(activity => {
+    all[activity].days.has(day)
+      and all[activity].children.has(child)
+      and not pool.absences.has(Absence { day, activity, child })
+  })
+
+  going.sorted_by(activity => all[activity].span.from)
+}
+
+// Walks a child through their day, from home and back to it.
+fn own_trips(pool: Pool, child: ChildId, day: Day) -> List<Trip> {
+  home = Spot.home(pool.roster.children[child].family)
+  ids = attended(pool, child, day)
+  var walked = List<Trip>()
+  for i, id in ids {
+    activity = pool.roster.activities[id]
+    (from, place) = (walked.last()?.to else home, Spot.place(activity.place))
+    leg = Leg { day, activity: id, direction: :there }
+    if from != place {
+      walked.push(Trip { journey: Journey { leg, child }, from, to: place })
+    }
+
+    gets_home = activity.span.to + activity.drive
+    next = ids.get(i + 1).map(it => pool.roster.activities[it])
+    if next is some(later) and later.span.from - later.drive < gets_home + 15 { continue }
+    journey = Journey { leg: Leg { ..leg, direction: :back }, child }
+    walked.push(Trip { journey, from: place, to: home })
+  }
+
+  walked
+}
+
+// Each trip that takes a child to a place, with the one that takes them away again.
+fn stays(walked: [Trip]) -> List<(Trip, Trip)> {
+  var found = List<(Trip, Trip)>()
+  for i, trip in walked {
+    if trip.to is :place(_) { found.push((trip, walked[i + 1])) }
+  }
+
+  found
+}
+
+// A child who can't be left comes on each of their parent's rides that leaves while they're home.
+fn trips_along(pool: Pool, child: ChildId) -> List<Trip> {
+  parent = pool.roster.children[child].comes_with else return []
+  home = Spot.home(pool.roster.children[child].family)
+  pool.rides.filter_map((_, ride) => {
+    walked = own_trips(pool, child, ride.leg.day)
+    if ride.driver != parent or walked.any(trip => trip.journey.leg == ride.leg) { return none }
+    (leaves, _) = driving_time(pool, ride.leg)
+    is_out = stays(walked).any(((out, away)) => {
+      driving_time(pool, out.journey.leg).0 <= leaves < driving_time(pool, away.journey.leg).1
+    })
+
+    if is_out { return none }
+    Trip { journey: Journey { leg: ride.leg, child }, from: home, to: home, along_with: parent }
+  })
+}
+
+// Every trip that has to be made in the week, child by child.
+pub fn week_trips(pool: Pool) -> List<Trip> {
+  pool.roster.children.keys().flat_map(child => {
+    Day.all.flat_map(day => own_trips(pool, child, day)) + trips_along(pool, child)
+  })
+}
+
+// The trips that nobody is making, for a child who's been taken to where they start.
+pub fn uncollected(pool: Pool, child: ChildId, day: Day) -> List<Trip> {
+  stays(own_trips(pool, child, day)).filter_map(((out, away)) => {
+    if is_made(pool, out) and not is_made(pool, away) { away } else { none }
+  })
+}
+
+fn is_made(pool: Pool, trip: Trip) -> Bool {
+  pool.ways.get(trip.journey) is some(:seat(_, _) | :own_parent(_))
+}
