@@ -1,7 +1,7 @@
 // A slow, plain account of who goes where, written from README.md. It reads the pool's records and
 // calls none of the rules, so a slip in one of those can't be in both.
 import ./pool { Absence, Journey, Leg, Pool, Ride }
-import ./roster { Activity, ActivityId, ChildId, DriverId, Spot }
+import ./roster { Activity, ActivityId, BoosterId, ChildId, DriverId, Spot }
 import ./trips { Trip }
 import ./week { Day }
 
@@ -92,4 +92,40 @@ pub fn uncollected(pool: Pool, child: ChildId, day: Day) -> List<Trip> {
 
 fn is_made(pool: Pool, trip: Trip) -> Bool {
   pool.ways.get(trip.journey) is some(:seat(_, _) | :own_parent(_))
+}
+
+// A booster's journey under a child.
+pub data Carry { journey: Journey, from: Spot, to: Spot, is_fetched: Bool }
+
+// Carries a booster round by hand. Of seats that leave together, the one planned first gets it.
+pub fn carries(pool: Pool, needed: [Trip], booster: BoosterId) -> List<Carry> {
+  var done = List<Carry>(), free_at = (0, 0)
+  in_order = pool.ways.keys().sorted_by(it => (Int(it.leg.day), driving_time(pool, it.leg).0))
+  for journey in in_order {
+    :seat(_, some(loan)) | :own_parent(some(loan)) = pool.ways[journey] else continue
+    (leaves, arrives) = driving_time(pool, journey.leg)
+    if loan.booster != booster or (Int(journey.leg.day), leaves) < free_at { continue }
+
+    trip = needed.first_where(it => it.journey == journey) else panic("a seated child is traveling")
+    from = done.last()?.to else pool.roster.boosters[booster].starts_at
+    var to = copy trip.to, is_at_hand = from == trip.from
+    if ride_taken(pool, journey) is some(ride) {
+      if from == :car(ride.car) { is_at_hand = true }
+      if from == :home(pool.roster.drivers[ride.driver].family) { is_at_hand = true }
+      if loan.stays_in_car { to = :car(ride.car) }
+    } else if from == :home(pool.roster.children[journey.child].family) {
+      is_at_hand = true
+    }
+
+    if not is_at_hand and loan.fetched_from != from { continue }
+    done.push(Carry { journey, from, to, is_fetched: not is_at_hand })
+    free_at = (Int(journey.leg.day), arrives)
+  }
+
+  done
+}
+
+pub fn booster_at_night(pool: Pool, booster: BoosterId, carried: [Carry], day: Day) -> Spot {
+  carried.last_where(it => Int(it.journey.leg.day) <= Int(day))?.to
+    else pool.roster.boosters[booster].starts_at
 }

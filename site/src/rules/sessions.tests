@@ -1,12 +1,14 @@
 // Makes changes at random, and after each one compares the rules with plain models of them.
 import ./boosters
 import ./changes { Change }
-import ./fixture { after, amy, ash, red }
+import ./fixture { ash, baby, ben, birch, cal, cat, cedar, hours, small_pool, small_roster, wagon }
 import ./flags { Flag, Kind }
 import ./model
 import ./outings
 import ./pool { Journey, Leg, Loan, Pool }
-import ./roster { ActivityId, CarId, ChildId, DriverId, FamilyId, Roster, Spot }
+import ./roster {
+  Activity, ActivityId, Booster, BoosterId, Car, CarId, ChildId, DriverId, FamilyId, Roster, Spot,
+}
 import ./trips { Trip }
 import ./week { Day }
 import ./whereabouts
@@ -14,10 +16,12 @@ import ./whereabouts
 // The fixture has up to four of each thing, numbered from 1.
 type Number = Int where 1 <= it <= 4
 type Position = Int where 0 <= it < 24
+type BoosterNumber = Int where 0 <= it < 3
 
 type Move =
   | add_driver
   | swap_driver
+  | swap_car
   | remove_ride
   | seat
   | own_parent
@@ -27,6 +31,9 @@ type Move =
   | lend
   | leave_in_car
   | fetch
+  | fetch_from_where_it_is
+  | take_back
+  | fill_car
   | fill_day
   | call_off
   | edit_roster(Edit)
@@ -44,30 +51,80 @@ type Edit =
   | drop_activity
   | drop_family
 
-data Turn { move: Move, number: Number, position: Position }
+data Turn { move: Move, number: Number, position: Position, booster: BoosterNumber }
 
 const days: List<Day> = [:tuesday, :wednesday, :thursday]
 
+// Three children need boosters, and the Birches have none, so Ben always borrows. The Cedars keep
+// a spare in their car, the Ashes have two cars, and both Cedar children come along with Cat. The
+// baby gets home from playgroup just as school ends.
+fn borrowing_roster() -> Roster {
+  var people = small_roster()
+  people.children[ben].needs_booster = true
+  people.children[baby].needs_booster = true
+  people.children[cal].comes_with = cat
+  people.cars[CarId(4)] = Car { name: "mini", family: ash, seats: 2 }
+  people.boosters[BoosterId(2)] = Booster {
+    name: "blue booster",
+    family: cedar,
+    starts_at: :home(cedar),
+  }
+
+  people.boosters[BoosterId(3)] = Booster {
+    name: "spare booster",
+    family: cedar,
+    starts_at: :car(wagon),
+  }
+
+  people.activities[ActivityId(5)] = Activity {
+    name: "Playgroup",
+    place: "Town Hall",
+    days: [:wednesday],
+    span: hours(825, 1450),
+    drive: 10,
+    children: [baby],
+  }
+
+  people
+}
+
 fn all_legs(pool: Pool) -> List<Leg> { days.flat_map(day => outings.legs(pool.roster, day)) }
 
+fn one_of<T: Copy + Owned>(items: [T], number: Int) -> T? { items.get(number % max(1, items.size)) }
+
+fn booster_of(people: Roster, turn: Turn) -> BoosterId {
+  one_of(people.boosters.keys(), turn.booster) else BoosterId(1)
+}
+
 fn play(pool: Pool, turn: Turn) -> Pool {
-  legs = all_legs(pool)
-  leg = legs.get(turn.position % max(1, legs.size)) else return pool
+  leg = one_of(all_legs(pool), turn.position) else return pool
   journey = Journey { leg, child: ChildId(turn.number) }
-  with_booster = Journey { leg, child: amy }
+  small = pool.roster.children.filter((_, child) => child.needs_booster).keys()
+  with_booster = Journey { leg, child: one_of(small, turn.number) else journey.child }
+  booster = booster_of(pool.roster, turn)
   ride = pool.rides_on(leg).last()
   change: Change = match turn.move {
     :add_driver => :add_driver(leg, DriverId(turn.number))
     :swap_driver => :swap_driver(ride else return pool, DriverId(turn.number))
+    :swap_car => :swap_car(ride else return pool, CarId(turn.number))
     :remove_ride => :remove_ride(ride else return pool)
     :seat => :seat(journey, ride else return pool)
     :own_parent => :own_parent(journey)
     :not_going => :not_going(journey)
     :going_after_all => :going_after_all(journey)
     :start_over => :start_over(journey)
-    :lend => :lend(with_booster, Loan { booster: red })
-    :leave_in_car => :lend(with_booster, Loan { booster: red, stays_in_car: true })
-    :fetch => :lend(with_booster, Loan { booster: red, fetched_from: :car(CarId(turn.number)) })
+    :lend => :lend(with_booster, Loan { booster })
+    :leave_in_car => :lend(with_booster, Loan { booster, stays_in_car: true })
+    :fetch => :lend(with_booster, Loan { booster, fetched_from: :car(CarId(turn.number)) })
+    :fetch_from_where_it_is => {
+      loan = pool.ways.get(with_booster)?.loan() else return pool
+      :lend(with_booster, Loan {
+        ..loan,
+        fetched_from: boosters.step_for(pool, with_booster)?.found_at,
+      })
+    }
+    :take_back => :lend(with_booster, none)
+    :fill_car => :fill_car(ride else return pool)
     :fill_day => :fill_day(leg.day)
     :call_off => :call_off(leg.day, leg.activity)
     :edit_roster(how) => return changes.with_roster(pool, edited(pool.roster, how, turn))
@@ -85,7 +142,9 @@ fn edited(take people: Roster, how: Edit, turn: Turn) -> Roster {
     :later => if edit people.activities.get(ActivityId(number)) is some(activity) {
       activity.span.from = min(activity.span.from + turn.position, activity.span.to - 1)
     }
-    :outgrow => if edit people.children.get(amy) is some(child) { child.needs_booster = false }
+    :outgrow => if edit people.children.get(ChildId(number)) is some(child) {
+      child.needs_booster = false
+    }
     :join => if edit people.activities.get(ActivityId(number)) is some(activity) {
       activity.children = people.children.keys()
     }
@@ -95,7 +154,7 @@ fn edited(take people: Roster, how: Edit, turn: Turn) -> Roster {
     :drop_driver => people.remove_driver(DriverId(number))
     :drop_car => people.remove_car(CarId(number))
     :drop_child => people.remove_child(ChildId(number))
-    :drop_booster => people.remove_booster(red)
+    :drop_booster => people.remove_booster(booster_of(people, turn))
     :drop_activity => people.remove_activity(ActivityId(number))
     :drop_family => people.remove_family(FamilyId(number))
   }
@@ -157,43 +216,63 @@ fn check_coming_along(pool: Pool, needed: [Trip], flagged: [Flag]) {
   }
 }
 
-// Carries the booster round by hand, one leg after another.
-fn check_booster(pool: Pool, needed: [Trip]) {
-  var spot = copy (pool.roster.boosters.get(red)?.starts_at else return)
-  for leg in all_legs(pool) {
-    journey = Journey { leg, child: amy }
-    loan = pool.ways.get(journey)?.loan() else continue
-    if not pool.roster.children[amy].needs_booster { continue }
-    trip =
-      needed.first_where(it => it.journey == journey) else panic("a child with a seat is traveling")
-    :seat(id, _) = pool.ways[journey] else {
-      if spot == :home(ash) or spot == trip.from or spot == loan.fetched_from { spot = trip.to }
-      continue
+fn check_boosters(pool: Pool, needed: [Trip], flagged: [Flag]) {
+  var served = List<Journey>()
+  for booster, _ in pool.roster.boosters {
+    carried = model.carries(pool, needed, booster)
+    moves = boosters.steps(pool, booster).filter(step => step.is_carried())
+    expect moves.map(it => (it.request.journey, it.found_at, it.ends_at(), it.outcome == :fetched))
+      == carried.map(it => (it.journey, it.from, it.to, it.is_fetched))
+    for day in Day.all {
+      expect boosters.at_end_of(pool, booster, day)
+        == model.booster_at_night(pool, booster, carried, day)
     }
 
-    car = Spot.car(pool.rides[id].car)
-    drivers_home = Spot.home(pool.roster.drivers[pool.rides[id].driver].family)
-    is_there = spot == car or spot == drivers_home or spot == trip.from or spot == loan.fetched_from
-    expect boosters.is_lacking(pool, journey) == not is_there
-    if is_there {
-      spot = if loan.stays_in_car { car } else { trip.to }
-    }
+    served += carried.map(it => it.journey)
   }
 
-  expect boosters.at_end_of(pool, red, :sunday) == spot
+  lacking = needed.filter(trip => {
+    pool.roster.children[trip.journey.child].needs_booster
+      and model.ride_taken(pool, trip.journey) is not none
+      and not served.has(trip.journey)
+  })
+
+  expect needed.filter(trip => boosters.is_lacking(pool, trip.journey)) == lacking
+  check_flags(flagged, :no_booster, lacking)
+}
+
+fn check(pool: Pool) {
+  expect pool.roster.is_whole() and changes.with_roster(pool, pool.roster) == pool
+  expect pool.rides.all((id, ride) => pool.riders(id).size <= pool.roster.cars[ride.car].seats)
+  (needed, flagged) = (model.week_trips(pool), flags.of_week(pool))
+  check_trips(pool, needed)
+  check_children(pool, needed, flagged)
+  check_coming_along(pool, needed, flagged)
+  check_boosters(pool, needed, flagged)
+}
+
+fn run_session(people: Roster, turns: [Turn]) {
+  var pool = changes.with_roster(small_pool(), people)
+  for day in days { pool = changes.apply(pool, :fill_day(day)) }
+  check(pool)
+  for turn in turns {
+    pool = play(pool, turn) catch _ { continue }
+    check(pool)
+  }
 }
 
 test "the rules hold after any run of changes" (turns: List<Turn>) {
   set_time_limit(2m)
-  var pool = after(days.map(day => Change.fill_day(day)))
-  for turn in turns {
-    pool = play(pool, turn) catch _ { continue }
-    expect pool.roster.is_whole() and changes.with_roster(pool, pool.roster) == pool
-    expect pool.rides.all((id, ride) => pool.riders(id).size <= pool.roster.cars[ride.car].seats)
-    (needed, flagged) = (model.week_trips(pool), flags.of_week(pool))
-    check_trips(pool, needed)
-    check_children(pool, needed, flagged)
-    check_coming_along(pool, needed, flagged)
-    check_booster(pool, needed)
-  }
+  run_session(small_roster(), turns)
+}
+
+test "the rules hold while families borrow each other's boosters" (turns: List<Turn>) {
+  set_time_limit(2m)
+  run_session(borrowing_roster(), turns)
+}
+
+test "the borrowing pool does lend a booster to another family" {
+  pool = changes.apply(changes.with_roster(small_pool(), borrowing_roster()), :fill_day(:tuesday))
+  carried = model.carries(pool, model.week_trips(pool), BoosterId(3))
+  expect carried.any(it => it.journey.child == ben)
 }
