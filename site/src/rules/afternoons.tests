@@ -8,6 +8,7 @@ import ./outings
 import ./pickup_list
 import ./pool { Absence, Journey, Leg, Pool }
 import ./roster { Activity, ChildId, DriverId, FamilyId, Roster }
+import ./sessions
 import ./week { Span }
 
 // The fixture has up to four of each thing, numbered from 1.
@@ -177,6 +178,7 @@ fn check_rides_kept(before: Pool, pool: Pool) {
 }
 
 fn check(pool: Pool) {
+  sessions.check(pool)
   expect not pool.rides.any((_, ride) => has_all_dropped_out(pool, ride.leg))
   flagged = flags.of_week(pool)
   check_warnings(pool, flagged, "own parent", trips_without_a_parent(pool))

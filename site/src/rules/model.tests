@@ -1,6 +1,6 @@
 // A slow, plain account of who goes where, written from README.md. It reads the pool's records and
 // calls none of the rules, so a slip in one of those can't be in both.
-import ./pool { Absence, Journey, Leg, Pool, Ride }
+import ./pool { Absence, Direction, Journey, Leg, Pool, Ride }
 import ./roster { Activity, ActivityId, BoosterId, ChildId, DriverId, Spot }
 import ./trips { Trip }
 import ./week { Day }
@@ -9,6 +9,16 @@ import ./week { Day }
 pub fn driving_time(pool: Pool, leg: Leg) -> (Int, Int) {
   Activity { span, drive, .. } = pool.roster.activities[leg.activity]
   if leg.direction == :there { (span.from - drive, span.from) } else { (span.to, span.to + drive) }
+}
+
+// A day's legs, by when they leave, and then by when their activities start.
+pub fn legs(pool: Pool, day: Day) -> List<Leg> {
+  all = pool.roster.activities
+  both_ways = all.keys().filter(activity => all[activity].days.has(day)).flat_map(activity => {
+    Direction.all.map(direction => Leg { day, activity, direction })
+  })
+
+  both_ways.sorted_by(leg => (driving_time(pool, leg).0, all[leg.activity].span.from))
 }
 
 pub fn ride_taken(pool: Pool, journey: Journey) -> Ride? {

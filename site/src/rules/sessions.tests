@@ -4,6 +4,7 @@ import ./changes { Change }
 import ./fixture { ash, baby, ben, birch, cal, cat, cedar, hours, small_pool, small_roster, wagon }
 import ./flags { Flag, Kind }
 import ./model
+import ./model_lists
 import ./outings
 import ./pool { Journey, Leg, Loan, Pool }
 import ./roster {
@@ -241,7 +242,7 @@ fn check_boosters(pool: Pool, needed: [Trip], flagged: [Flag]) {
   check_flags(flagged, :no_booster, lacking)
 }
 
-fn check(pool: Pool) {
+pub fn check(pool: Pool) {
   expect pool.roster.is_whole() and changes.with_roster(pool, pool.roster) == pool
   expect pool.rides.all((id, ride) => pool.riders(id).size <= pool.roster.cars[ride.car].seats)
   (needed, flagged) = (model.week_trips(pool), flags.of_week(pool))
@@ -249,6 +250,7 @@ fn check(pool: Pool) {
   check_children(pool, needed, flagged)
   check_coming_along(pool, needed, flagged)
   check_boosters(pool, needed, flagged)
+  model_lists.check(pool, needed, flagged)
 }
 
 fn run_session(people: Roster, turns: [Turn]) {

@@ -1,0 +1,160 @@
+// Writes out each family's list from the model's trips, and compares the real list with it.
+import ./flags { Flag }
+import ./model { Carry, driving_time }
+import ./pickup_list { Entry }
+import ./pool { Leg, Pool, RideId }
+import ./roster { FamilyId, Spot }
+import ./trips { Trip }
+import ./week { Day }
+import ./wording
+
+// What the model says happens on one leg, for one family. Each carry comes with its booster's name.
+type Scene {
+  pool: read Pool,
+  family: FamilyId,
+  leg: Leg,
+  travelers: List<Trip>,
+  carried: List<(Text, Carry)>,
+}
+
+fn Scene.names(self, group: [Trip]) -> Text {
+  wording.list(group.map(trip => @pool.roster.children[trip.journey.child].name))
+}
+
+fn Scene.ours(self, group: [Trip]) -> List<Trip> {
+  group.filter(trip => @pool.roster.children[trip.journey.child].family == @family)
+}
+
+fn Scene.heading(self) -> Text { wording.heading(@pool.roster, @leg) }
+
+fn Scene.at(self, spot: Spot) -> Text { wording.at_spot(@pool.roster, spot) }
+
+fn Scene.stop(self, spot: Spot) -> Text {
+  address = if spot is :home(other) and other != @family {
+    @pool.roster.families[other].address
+  } else {
+    ""
+  }
+
+  if address == "" { @at(spot) } else { "{@at(spot)} ({address})" }
+}
+
+fn Scene.boosters_under(self, group: [Trip]) -> List<(Text, Carry)> {
+  @carried.filter(((_, carry)) => group.any(trip => trip.journey == carry.journey))
+}
+
+fn Scene.booster_notes(self, group: [Trip]) -> List<Text> {
+  @boosters_under(group).map(((name, carry)) => {
+    child = @pool.roster.children[carry.journey.child].name
+    errand = "fetch it first from {wording.spot(@pool.roster, carry.from)}"
+    start = if carry.is_fetched { errand } else { "it's {@at(carry.from)}" }
+    "{name} for {child}: {start}. Leave it {@at(carry.to)}."
+  })
+}
+
+fn Scene.drive(self, id: RideId, aboard: [Trip]) -> Entry {
+  var details = @booster_notes(aboard)
+  for trip in aboard {
+    details.push_unique(
+      "Pick up {@names(aboard.filter(it => it.from == trip.from))} {@stop(trip.from)}."
+    )
+    details.push_unique(
+      "Drop off {@names(aboard.filter(it => it.to == trip.to))} {@stop(trip.to)}."
+    )
+  }
+
+  (driver, car) =
+    (@pool.roster.drivers[@pool.rides[id].driver], @pool.roster.cars[@pool.rides[id].car])
+  due = if @leg.direction == :there { " for {week.clock(driving_time(@pool, @leg).1)}" } else { "" }
+  load = "{car.name}, {aboard.size} of {car.seats.with_noun("seat", "seats")}"
+  Entry { text: "{driver.name} drives {@heading()}{due} ({load}).", details }
+}
+
+fn Scene.ride(self, id: RideId) -> List<Entry> {
+  driver = @pool.roster.drivers[@pool.rides[id].driver]
+  aboard =
+    @travelers.filter(it => @pool.ways.get(it.journey) is some(:seat(ride, _)) and ride == id)
+  if driver.family == @family { return [@drive(id, aboard)] }
+
+  var entries = List<Entry>()
+  ours = @ours(aboard).sorted_by(trip => @pool.ways.keys().find(trip.journey) else 0)
+  if not ours.is_empty() {
+    phone = @pool.roster.families[driver.family].phone
+    who = if phone == "" { driver.name } else { "{driver.name} ({phone})" }
+    verb = if @leg.direction == :there { "takes" } else { "brings" }
+    entries.push(Entry { text: "{who} {verb} {@names(ours)} {@heading()}." })
+  }
+
+  for (name, carry) in @boosters_under(aboard) {
+    is_in_our_car = carry.from is :car(car) and @pool.roster.cars[car].family == @family
+    if carry.from == :home(@family) or is_in_our_car {
+      entries.push(Entry { text: "{driver.name} needs {name}, which is {@at(carry.from)}." })
+    }
+  }
+
+  entries
+}
+
+fn Scene.own_trips(self) -> List<Entry> {
+  taken = @ours(@travelers).filter(trip => @pool.ways.get(trip.journey) is some(:own_parent(_)))
+  if taken.is_empty() { return [] }
+  [Entry { text: "You take {@names(taken)} {@heading()}.", details: @booster_notes(taken) }]
+}
+
+// A child with no ride is named once: by a flag if they have one, and otherwise by a reminder.
+fn Scene.warnings(self, flagged: [Flag]) -> List<Entry> {
+  told = flagged.filter(flag => {
+    is_our_driver = flag.driver is some(id) and @pool.roster.drivers[id].family == @family
+    is_our_child = flag.children.any(child => @pool.roster.children[child].family == @family)
+    flag.leg == @leg and (is_our_driver or is_our_child)
+  })
+
+  var texts = told.map(flag => flag.text)
+  waiting = @ours(@travelers).filter(trip => {
+    not @pool.ways.has(trip.journey) and not told.any(flag => flag.children.has(trip.journey.child))
+  })
+
+  if not waiting.is_empty() {
+    texts.insert(0, "No ride yet {@heading()} for {@names(waiting)}.")
+  }
+
+  texts.map(text => Entry { text, is_warning: true })
+}
+
+fn Scene.entries(self, flagged: [Flag]) -> List<Entry> {
+  rides = @pool.rides.keys().filter(id => @pool.rides[id].leg == @leg)
+  all = rides.flat_map(id => @ride(id)) + @own_trips() + @warnings(flagged)
+  all.map(it => Entry { ..it, text: "{week.clock(driving_time(@pool, @leg).0)}: {it.text}" })
+}
+
+// The order of a driver's stops is left to pickup_list.tests.
+fn with_details_sorted(entries: [Entry]) -> List<Entry> {
+  entries.map(entry => Entry { ..entry, details: entry.details.sorted() })
+}
+
+// Each list has all its family's drives, pickups, boosters and warnings in order, and no others.
+pub fn check(pool: Pool, needed: [Trip], flagged: [Flag]) {
+  carried = pool.roster.boosters.keys().flat_map(id => {
+    model.carries(pool, needed, id).map(carry => (pool.roster.boosters[id].name, carry))
+  })
+
+  for family, _ in pool.roster.families {
+    sections = pickup_list.sections(pool, flagged, family, none)
+    for day in Day.all {
+      expected = model.legs(pool, day).flat_map(leg => {
+        scene = Scene {
+          pool,
+          family,
+          leg,
+          travelers: needed.filter(trip => trip.journey.leg == leg),
+          carried: carried.filter(((_, carry)) => carry.journey.leg == leg),
+        }
+
+        scene.entries(flagged)
+      })
+
+      listed = sections.filter(it => it.title.starts_with(day.title)).flat_map(it => it.entries)
+      expect with_details_sorted(listed) == with_details_sorted(expected)
+    }
+  }
+}
