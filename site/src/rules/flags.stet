@@ -38,26 +38,39 @@ spec fn is_taken_away_early(pool: Pool, journey: Journey) -> Bool {
     }
 }
 
-spec fn cannot_happen(pool: Pool, journey: Journey) -> Bool {
-  is_left_to_busy_parents(pool, journey) or is_taken_away_early(pool, journey)
+// A flag of one kind never stands in for one of another.
+spec fn is_due(pool: Pool, kind: Kind, journey: Journey) -> Bool {
+  match kind {
+    :parent_driving => is_left_to_busy_parents(pool, journey)
+    :leaves_early => is_taken_away_early(pool, journey)
+    else => false
+  }
 }
 
-spec fn is_flagged(flags: [Flag], journey: Journey) -> Bool {
-  any flag in flags { flag.leg == journey.leg and flag.children.has(journey.child) }
+spec fn is_flagged(flags: [Flag], kind: Kind, journey: Journey) -> Bool {
+  any flag in flags {
+    flag.kind == kind and flag.leg == journey.leg and flag.children.has(journey.child)
+  }
 }
 
 pub fn of_week(pool: Pool) -> List<Flag> {
-  // A child is flagged on any trip that has no parent to make it, or that takes them away too soon.
-  claim every journey: Journey {
-    if cannot_happen(pool, journey) { is_flagged(result, journey) }
+  // Whatever is wrong with a child's trip, it has a flag of that kind, which names the child.
+  claim every kind: Kind {
+    every journey: Journey {
+      if is_due(pool, kind, journey) { is_flagged(result, kind, journey) }
+    }
   }
 
   Day.all.flat_map(day => of_day(pool, day)).sorted_by(flag => Int(flag.kind))
 }
 
 fn of_day(pool: Pool, day: Day) -> List<Flag> {
-  claim every journey: Journey {
-    if journey.leg.day == day and cannot_happen(pool, journey) { is_flagged(result, journey) }
+  claim every kind: Kind {
+    every journey: Journey {
+      if journey.leg.day == day and is_due(pool, kind, journey) {
+        is_flagged(result, kind, journey)
+      }
+    }
   }
 
   together = visits.strandings(pool, day).group_by(it => (it.visit.way_out, it.visit.place))
@@ -135,8 +148,12 @@ fn about_ride(pool: Pool, id: RideId, kind: Kind, children: [ChildId], text: Str
 }
 
 fn impossible_trips(pool: Pool, day: Day) -> List<Flag> {
-  claim every journey: Journey {
-    if journey.leg.day == day and cannot_happen(pool, journey) { is_flagged(result, journey) }
+  claim every kind: Kind {
+    every journey: Journey {
+      if journey.leg.day == day and is_due(pool, kind, journey) {
+        is_flagged(result, kind, journey)
+      }
+    }
   }
 
   outings.legs(pool.roster, day)
@@ -145,7 +162,9 @@ fn impossible_trips(pool: Pool, day: Day) -> List<Flag> {
 
 fn without_parents(pool: Pool, leg: Leg) -> List<Flag> {
   claim every journey: Journey {
-    if journey.leg == leg and is_left_to_busy_parents(pool, journey) { is_flagged(result, journey) }
+    if journey.leg == leg and is_left_to_busy_parents(pool, journey) {
+      is_flagged(result, :parent_driving, journey)
+    }
   }
 
   pool.roster.children.filter_map((id, child) => {
@@ -158,7 +177,9 @@ fn without_parents(pool: Pool, leg: Leg) -> List<Flag> {
 
 fn leaving_early(pool: Pool, leg: Leg) -> List<Flag> {
   claim every journey: Journey {
-    if journey.leg == leg and is_taken_away_early(pool, journey) { is_flagged(result, journey) }
+    if journey.leg == leg and is_taken_away_early(pool, journey) {
+      is_flagged(result, :leaves_early, journey)
+    }
   }
 
   leaves = outings.on_the_road(pool.roster, leg).from
