@@ -20,8 +20,83 @@ pub data Visit {
 
 pub data Stranding { child: ChildId, day: Day, visit: Visit }
 
+// The activity is on that day, the child is down for it, and they aren't marked as not going.
+pub spec fn attends(pool: Pool, child: ChildId, outing: Outing) -> Bool {
+  pool.roster.activities.get(outing.id) == outing.activity
+    and outing.activity.days.has(outing.day)
+    and outing.activity.children.has(child)
+    and not pool.absences.has(Absence { day: outing.day, activity: outing.id, child })
+}
+
+// Going home before outing i would leave the child less than a quarter of an hour there.
+spec fn comes_straight(attended: [Outing], i: Int) -> Bool {
+  if i <= 0 or i >= attended.size { return false }
+  (earlier, later) = (attended[i - 1].activity, attended[i].activity)
+  earlier.span.to + earlier.drive + 15 + later.drive > later.span.from
+}
+
+spec fn is_already_there(attended: [Outing], i: Int) -> Bool {
+  comes_straight(attended, i) and attended[i - 1].activity.place == attended[i].activity.place
+}
+
+spec fn begins_with(visit: Visit, attended: [Outing], i: Int) -> Bool {
+  not is_already_there(attended, i)
+    and visit.place == attended[i].activity.place
+    and visit.from == attended[i].activity.span.from
+    and visit.way_in == attended[i].leg(:there)
+}
+
+spec fn ends_with(visit: Visit, attended: [Outing], i: Int) -> Bool {
+  way_out = if comes_straight(attended, i + 1) {
+    attended[i + 1].leg(:there)
+  } else {
+    attended[i].leg(:back)
+  }
+
+  not is_already_there(attended, i + 1)
+    and visit.place == attended[i].activity.place
+    and visit.until == attended[i].activity.span.to
+    and visit.last_activity == attended[i].id
+    and visit.way_out == way_out
+}
+
+// How many trips to a place the child's first few outings take.
+spec fn arrivals(attended: [Outing], count: Int) -> Int {
+  claim result >= if count > 0 { 1 } else { 0 }
+
+  if count <= 0 { return 0 }
+  arrivals(attended, count - 1) + if is_already_there(attended, count - 1) { 0 } else { 1 }
+}
+
+// There's a visit for each trip to a place, in order, and it lasts until the child has to move on.
+spec fn are_stops_of(visits: [Visit], attended: [Outing]) -> Bool {
+  visits.size == arrivals(attended, attended.size) and every i in 0..attended.size {
+    visits.get(arrivals(attended, i + 1) - 1) is some(visit)
+      and (is_already_there(attended, i) or begins_with(visit, attended, i))
+      and (is_already_there(attended, i + 1) or ends_with(visit, attended, i))
+  }
+}
+
 pub fn of_child(pool: Pool, child: ChildId, day: Day) -> List<Visit> {
-  join_up(outings.on_day(pool.roster, day).filter(outing => goes_to(pool, child, outing)))
+  claim are_stops_of(result, agenda(pool, child, day))
+  claim every visit in result { visit.way_out.day == day }
+
+  join_up(agenda(pool, child, day))
+}
+
+// What a child goes to on a day, earliest first.
+pub fn agenda(pool: Pool, child: ChildId, day: Day) -> List<Outing> {
+  claim every outing: Outing {
+    result.has(outing) == (outing.day == day and attends(pool, child, outing))
+  }
+
+  claim every later in 0..result.size {
+    every earlier in 0..later {
+      result[earlier].activity.span.from <= result[later].activity.span.from
+    }
+  }
+
+  outings.on_day(pool.roster, day).filter(outing => goes_to(pool, child, outing))
 }
 
 fn goes_to(pool: Pool, child: ChildId, outing: Outing) -> Bool {
@@ -58,9 +133,33 @@ spec fn is_joined_up(visits: [Visit]) -> Bool {
 
 fn join_up(attended: [Outing]) -> List<Visit> {
   claim is_joined_up(result)
+  claim are_stops_of(result, attended)
+  claim every visit in result {
+    any outing in attended { visit.way_out.day == outing.day }
+  }
 
   var visits = List<Visit>()
   for i, outing in attended {
+    invariant visits.size == arrivals(attended, i)
+    invariant every k in 0..i { arrivals(attended, k + 1) <= visits.size }
+    invariant every k in 0..i {
+      is_already_there(attended, k)
+        or begins_with(visits[arrivals(attended, k + 1) - 1], attended, k)
+    }
+
+    invariant every k in 0..i - 1 {
+      is_already_there(attended, k + 1)
+        or (arrivals(attended, k + 1) < visits.size
+          and ends_with(visits[arrivals(attended, k + 1) - 1], attended, k))
+    }
+
+    invariant if visits.last() is some(last) {
+      last.place == attended[i - 1].activity.place
+        and last.until == attended[i - 1].activity.span.to
+        and last.last_activity == attended[i - 1].id
+        and last.way_out == attended[i - 1].leg(:back)
+    }
+
     visit = lone_visit(outing)
     if i > 0 and follows_straight_on(attended[i - 1].activity, outing.activity) {
       edit previous = visits[visits.size - 1]
