@@ -1,6 +1,6 @@
 // Everything in the plan that somebody has to put right, in words.
 import ./boosters
-import ./outings
+import ./outings { Outing }
 import ./pool { Journey, Leg, Pool, RideId }
 import ./roster { ChildId, DriverId }
 import ./trips
@@ -41,6 +41,7 @@ spec fn is_taken_away_early(pool: Pool, journey: Journey) -> Bool {
 // A flag of one kind never stands in for one of another.
 spec fn is_due(pool: Pool, kind: Kind, journey: Journey) -> Bool {
   match kind {
+    :stranded => visits.is_uncollected(pool, journey)
     :parent_driving => is_left_to_busy_parents(pool, journey)
     :leaves_early => is_taken_away_early(pool, journey)
     else => false
@@ -53,6 +54,12 @@ spec fn is_flagged(flags: [Flag], kind: Kind, journey: Journey) -> Bool {
   }
 }
 
+// Nobody is called stranded who isn't.
+spec fn is_deserved(pool: Pool, flag: Flag) -> Bool {
+  flag.kind != :stranded
+    or every child in flag.children { is_due(pool, flag.kind, Journey { leg: flag.leg, child }) }
+}
+
 pub fn of_week(pool: Pool) -> List<Flag> {
   // Whatever is wrong with a child's trip, it has a flag of that kind, which names the child.
   claim every kind: Kind {
@@ -61,26 +68,70 @@ pub fn of_week(pool: Pool) -> List<Flag> {
     }
   }
 
+  claim every flag in result { is_deserved(pool, flag) }
+
   Day.all.flat_map(day => of_day(pool, day)).sorted_by(flag => Int(flag.kind))
 }
 
-fn of_day(pool: Pool, day: Day) -> List<Flag> {
-  claim every kind: Kind {
-    every journey: Journey {
-      if journey.leg.day == day and is_due(pool, kind, journey) {
-        is_flagged(result, kind, journey)
-      }
-    }
+// From the activities to the flags that the page shows: a child who's taken to one of theirs is
+// flagged as stranded, or else is brought home from it or from a later one.
+pub proof fn flagged_or_brought_home(pool: Pool, child: ChildId, day: Day, at: Int) {
+  spec attended = visits.agenda(pool, child, day)
+
+  require pool.roster.children.has(child) and 0 <= at < attended.size
+  require not visits.is_already_there(attended, at)
+  require visits.has_way(pool, child, Leg { day, activity: attended[at].id, direction: :there })
+  require every flag in of_week(pool) {
+    not (flag.kind == :stranded and flag.leg.day == day and flag.children.has(child))
   }
 
-  together = visits.strandings(pool, day).group_by(it => (it.visit.way_out, it.visit.place))
-  rides = outings.legs(pool.roster, day).flat_map(leg => pool.rides_on(leg))
-  together.map((_, group) => stranded(pool, group))
-    + rides.flat_map(id => left_alone(pool, id) + without_boosters(pool, id) + clashes(pool, id))
-    + impossible_trips(pool, day)
+  claim any last in at..attended.size {
+    visits.has_way(pool, child, Leg { day, activity: attended[last].id, direction: :back })
+  }
+
+  prove every leg: Leg {
+    if leg.day == day { not is_due(pool, :stranded, Journey { leg, child }) }
+  }
+
+  visits.brought_home(pool, child, day, at)
+}
+
+spec fn has_all(flags: [Flag], pool: Pool, kind: Kind, day: Day) -> Bool {
+  every journey: Journey {
+    if journey.leg.day == day and is_due(pool, kind, journey) { is_flagged(flags, kind, journey) }
+  }
+}
+
+fn of_day(pool: Pool, day: Day) -> List<Flag> {
+  claim every kind: Kind { has_all(result, pool, kind, day) }
+  claim every flag in result { is_deserved(pool, flag) }
+
+  stranded_groups(pool, day) + faulty_rides(pool, day) + impossible_trips(pool, day)
+}
+
+fn stranded_groups(pool: Pool, day: Day) -> List<Flag> {
+  claim has_all(result, pool, :stranded, day)
+  claim every flag in result { is_deserved(pool, flag) }
+
+  stuck = visits.strandings(pool, day)
+  together = stuck.group_by(it => (it.visit.way_out, it.visit.place))
+  found = together.map((_, group) => stranded(pool, group))
+  prove every one in stuck {
+    is_flagged(found, :stranded, Journey { leg: one.visit.way_out, child: one.child })
+  } by {
+    spec group = together[(one.visit.way_out, one.visit.place)]
+    prove group.has(one)
+    prove group[0].visit.way_out == one.visit.way_out
+    prove found.has(stranded(pool, group))
+  }
+
+  found
 }
 
 fn stranded(pool: Pool, group: [Stranding]) -> Flag {
+  claim result.kind == :stranded and result.leg == group[0].visit.way_out
+  claim result.children == group.map(it => it.child)
+
   visit = group[0].visit
   children = group.map(it => it.child)
   who = "{wording.children(pool.roster, children)} {if children.size == 1 { "is" } else { "are" }}"
@@ -95,6 +146,13 @@ fn stranded(pool: Pool, group: [Stranding]) -> Flag {
     children,
     text: "{who} left at {visit.place} with {missing}.",
   }
+}
+
+fn faulty_rides(pool: Pool, day: Day) -> List<Flag> {
+  claim every flag in result { flag.kind != :stranded }
+
+  rides = outings.legs(pool.roster, day).flat_map(leg => pool.rides_on(leg))
+  rides.flat_map(id => left_alone(pool, id) + without_boosters(pool, id) + clashes(pool, id))
 }
 
 fn left_alone(pool: Pool, id: RideId) -> List<Flag> {
@@ -148,16 +206,31 @@ fn about_ride(pool: Pool, id: RideId, kind: Kind, children: [ChildId], text: Str
 }
 
 fn impossible_trips(pool: Pool, day: Day) -> List<Flag> {
-  claim every kind: Kind {
-    every journey: Journey {
-      if journey.leg.day == day and is_due(pool, kind, journey) {
-        is_flagged(result, kind, journey)
+  claim has_all(result, pool, :parent_driving, day)
+  claim has_all(result, pool, :leaves_early, day)
+  claim every flag in result { flag.kind != :stranded }
+
+  legs = outings.legs(pool.roster, day)
+  found = legs.flat_map(leg => without_parents(pool, leg) + leaving_early(pool, leg))
+  prove every leg in legs {
+    every kind: Kind {
+      every journey: Journey {
+        if is_flagged(without_parents(pool, leg), kind, journey)
+            or is_flagged(leaving_early(pool, leg), kind, journey) {
+          is_flagged(found, kind, journey)
+        }
       }
     }
   }
 
-  outings.legs(pool.roster, day)
-    .flat_map(leg => without_parents(pool, leg) + leaving_early(pool, leg))
+  prove every journey: Journey {
+    if journey.leg.day == day
+        and (is_left_to_busy_parents(pool, journey) or is_taken_away_early(pool, journey)) {
+      legs.has(journey.leg)
+    }
+  }
+
+  found
 }
 
 fn without_parents(pool: Pool, leg: Leg) -> List<Flag> {
@@ -166,6 +239,8 @@ fn without_parents(pool: Pool, leg: Leg) -> List<Flag> {
       is_flagged(result, :parent_driving, journey)
     }
   }
+
+  claim every flag in result { flag.kind == :parent_driving }
 
   pool.roster.children.filter_map((id, child) => {
     if pool.ways.get(Journey { leg, child: id }) is not some(:own_parent(_)) { return none }
@@ -181,6 +256,8 @@ fn leaving_early(pool: Pool, leg: Leg) -> List<Flag> {
       is_flagged(result, :leaves_early, journey)
     }
   }
+
+  claim every flag in result { flag.kind == :leaves_early }
 
   leaves = outings.on_the_road(pool.roster, leg).from
   pool.roster.children.filter_map((id, child) => {

@@ -35,7 +35,7 @@ spec fn comes_straight(attended: [Outing], i: Int) -> Bool {
   earlier.span.to + earlier.drive + 15 + later.drive > later.span.from
 }
 
-spec fn is_already_there(attended: [Outing], i: Int) -> Bool {
+pub spec fn is_already_there(attended: [Outing], i: Int) -> Bool {
   comes_straight(attended, i) and attended[i - 1].activity.place == attended[i].activity.place
 }
 
@@ -190,18 +190,33 @@ fn lone_visit(outing: Outing) -> Visit {
   }
 }
 
-pub fn is_arranged(pool: Pool, child: ChildId, leg: Leg) -> Bool {
-  // Nothing counts but a parent's own trip, or a seat in a ride that exists on this very leg.
-  claim result == match pool.ways.get(Journey { leg, child }) {
+// Nothing counts but a parent's own trip, or a seat in a ride that exists on this very leg.
+pub spec fn has_way(pool: Pool, child: ChildId, leg: Leg) -> Bool {
+  match pool.ways.get(Journey { leg, child }) {
     some(:own_parent(_)) => true
     some(:seat(ride, _)) => pool.rides.get(ride)?.leg == leg
     else => false
   }
+}
+
+// The child is taken to a stop that they're to leave by this trip, and nobody is making it.
+pub spec fn is_uncollected(pool: Pool, journey: Journey) -> Bool {
+  pool.roster.children.has(journey.child)
+    and not has_way(pool, journey.child, journey.leg)
+    and any visit in of_child(pool, journey.child, journey.leg.day) {
+      visit.way_out == journey.leg and has_way(pool, journey.child, visit.way_in)
+    }
+}
+
+pub fn is_arranged(pool: Pool, child: ChildId, leg: Leg) -> Bool {
+  claim result == has_way(pool, child, leg)
 
   pool.ways.get(Journey { leg, child }) is some(way) and way is not :stays_home
 }
 
 pub fn is_stranded(pool: Pool, child: ChildId, visit: Visit) -> Bool {
+  claim result == (has_way(pool, child, visit.way_in) and not has_way(pool, child, visit.way_out))
+
   is_arranged(pool, child, visit.way_in) and not is_arranged(pool, child, visit.way_out)
 }
 
@@ -213,6 +228,9 @@ pub fn strandings(pool: Pool, day: Day) -> List<Stranding> {
   }
 
   claim every flagged in result { is_stranded(pool, flagged.child, flagged.visit) }
+  claim every flagged in result {
+    is_uncollected(pool, Journey { leg: flagged.visit.way_out, child: flagged.child })
+  }
 
   var found = List<Stranding>()
   for child, _ in pool.roster.children {
@@ -239,4 +257,25 @@ pub proof fn flagged_until_home(pool: Pool, child: ChildId, day: Day, stop: Int)
   decreases route.size - stop
 
   if route[stop].way_out.direction != :back { flagged_until_home(pool, child, day, stop + 1) }
+}
+
+// Follows a child who's never left uncollected from one activity to the next, until they go home.
+pub proof fn brought_home(pool: Pool, child: ChildId, day: Day, at: Int) {
+  spec attended = agenda(pool, child, day)
+  spec route = of_child(pool, child, day)
+
+  require pool.roster.children.has(child) and 0 <= at < attended.size
+  require every leg: Leg {
+    if leg.day == day { not is_uncollected(pool, Journey { leg, child }) }
+  }
+
+  require has_way(pool, child, route[arrivals(attended, at + 1) - 1].way_in)
+
+  claim any last in at..attended.size {
+    has_way(pool, child, Leg { day, activity: attended[last].id, direction: :back })
+  }
+
+  decreases attended.size - at
+
+  if comes_straight(attended, at + 1) { brought_home(pool, child, day, at + 1) }
 }
