@@ -1,7 +1,7 @@
 // Everything in the plan that somebody has to put right, in words.
 import ./boosters
 import ./outings { Outing }
-import ./pool { Journey, Leg, Pool, RideId }
+import ./pool { Journey, Leg, Pool, Ride, RideId }
 import ./roster { ChildId, DriverId }
 import ./trips
 import ./turns
@@ -42,6 +42,7 @@ spec fn is_taken_away_early(pool: Pool, journey: Journey) -> Bool {
 spec fn is_due(pool: Pool, kind: Kind, journey: Journey) -> Bool {
   match kind {
     :stranded => visits.is_uncollected(pool, journey)
+    :left_alone => trips.has_to_come_along(pool, journey) and not pool.ways.has(journey)
     :parent_driving => is_left_to_busy_parents(pool, journey)
     :leaves_early => is_taken_away_early(pool, journey)
     else => false
@@ -149,13 +150,48 @@ fn stranded(pool: Pool, group: [Stranding]) -> Flag {
 }
 
 fn faulty_rides(pool: Pool, day: Day) -> List<Flag> {
+  claim has_all(result, pool, :left_alone, day)
   claim every flag in result { flag.kind != :stranded }
 
   rides = outings.legs(pool.roster, day).flat_map(leg => pool.rides_on(leg))
-  rides.flat_map(id => left_alone(pool, id) + without_boosters(pool, id) + clashes(pool, id))
+  found = rides.flat_map(id => of_ride(pool, id))
+  prove every id, ride in pool.rides {
+    if ride.leg.day == day and outings.has_leg(pool.roster, ride.leg) {
+      covers_ride(found, pool, id)
+    }
+  } by {
+    prove rides.has(id)
+    prove every flag in of_ride(pool, id) { found.has(flag) }
+  }
+
+  found
+}
+
+// The flags name each child who has to come along on this ride, and has no seat.
+spec fn covers_left_alone(flags: [Flag], pool: Pool, ride: Ride) -> Bool {
+  every id, child in pool.roster.children {
+    journey = Journey { leg: ride.leg, child: id }
+    if child.comes_with == ride.driver and is_due(pool, :left_alone, journey) {
+      is_flagged(flags, :left_alone, journey)
+    }
+  }
+}
+
+spec fn covers_ride(flags: [Flag], pool: Pool, id: RideId) -> Bool {
+  covers_left_alone(flags, pool, pool.rides[id])
+}
+
+fn of_ride(pool: Pool, id: RideId) -> List<Flag> {
+  claim covers_ride(result, pool, id)
+  claim every flag in result { flag.kind != :stranded }
+
+  left_alone(pool, id) + without_boosters(pool, id) + clashes(pool, id)
 }
 
 fn left_alone(pool: Pool, id: RideId) -> List<Flag> {
+  claim covers_left_alone(result, pool, pool.rides[id])
+  claim every flag in result { flag.kind == :left_alone }
+
   ride = pool.rides[id]
   trips.waiting(pool, ride.leg).filter(trip => trip.along_with == ride.driver).map(trip => {
     child = pool.roster.children[trip.journey.child].name
@@ -166,6 +202,8 @@ fn left_alone(pool: Pool, id: RideId) -> List<Flag> {
 }
 
 fn without_boosters(pool: Pool, id: RideId) -> List<Flag> {
+  claim every flag in result { flag.kind == :no_booster }
+
   ride = pool.rides[id]
   journeys = pool.riders(id).map(child => Journey { leg: ride.leg, child })
   journeys.filter(journey => boosters.is_lacking(pool, journey)).map(journey => {
@@ -185,6 +223,8 @@ fn why_missing(pool: Pool, journey: Journey) -> Text {
 
 // A ride can't be made with a clash, but gets one if its times or its driver's change afterward.
 fn clashes(pool: Pool, id: RideId) -> List<Flag> {
+  claim every flag in result { flag.kind == :driver_clash }
+
   ride = pool.rides[id]
   name = pool.roster.drivers[ride.driver].name
   others = turns.rides_during(pool, ride.leg, id)

@@ -23,6 +23,14 @@ pub fn has_leg(roster: Roster, leg: Leg) -> Bool {
 
 // A ride there arrives as the activity starts, and a ride back leaves as it ends.
 pub fn on_the_road(roster: Roster, leg: Leg) -> Span {
+  spec outing = roster.activities[leg.activity]
+  claim result.to - result.from == outing.drive
+  claim if leg.direction == :there {
+    result.to == outing.span.from
+  } else {
+    result.from == outing.span.to
+  }
+
   activity = roster.activities[leg.activity]
   match leg.direction {
     :there => Span { from: activity.span.from - activity.drive, to: activity.span.from }

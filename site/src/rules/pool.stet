@@ -95,6 +95,8 @@ pub fn Pool.riders(self, id: RideId) -> List<ChildId> {
 pub fn Pool.ride_of(self, journey: Journey) -> Ride? { @rides.get(try @ways.get(journey)?.ride()) }
 
 pub fn Pool.rides_on(self, leg: Leg) -> List<RideId> {
+  claim every id: RideId { result.has(id) == (@rides.get(id)?.leg == leg) }
+
   @rides.filter((_, ride) => ride.leg == leg).keys()
 }
 

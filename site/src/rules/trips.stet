@@ -13,8 +13,55 @@ pub data Trip {
   along_with: DriverId? = none,
 }
 
+// The leg takes the child to one of their own stops, or away from one.
+spec fn is_own_trip(pool: Pool, journey: Journey) -> Bool {
+  any visit in visits.of_child(pool, journey.child, journey.leg.day) {
+    visit.way_in == journey.leg or visit.way_out == journey.leg
+  }
+}
+
+// The parent that the child comes with is driving this leg, and the child is home as it leaves.
+pub spec fn has_to_come_along(pool: Pool, journey: Journey) -> Bool {
+  parent = pool.roster.children.get(journey.child)?.comes_with else return false
+  if not outings.has_leg(pool.roster, journey.leg) or is_own_trip(pool, journey) { return false }
+  leaves = outings.on_the_road(pool.roster, journey.leg).from
+  is_driving = any _, ride in pool.rides { ride.leg == journey.leg and ride.driver == parent }
+  is_driving and every visit in visits.of_child(pool, journey.child, journey.leg.day) {
+    leaves < outings.on_the_road(pool.roster, visit.way_in).from
+      or outings.on_the_road(pool.roster, visit.way_out).to <= leaves
+  }
+}
+
+pub spec fn is_needed(pool: Pool, journey: Journey) -> Bool {
+  pool.roster.children.has(journey.child)
+    and outings.has_leg(pool.roster, journey.leg)
+    and (is_own_trip(pool, journey) or has_to_come_along(pool, journey))
+}
+
+// A trip starts at the stop that it leaves and ends at the one that it reaches, or else at home.
+spec fn has_its_ends(pool: Pool, trip: Trip) -> Bool {
+  Journey { leg, child } = trip.journey
+  route = visits.of_child(pool, child, leg.day)
+  home = Spot.home(pool.roster.children[child].family)
+  left = route.first_where(visit => visit.way_out == leg)
+  reached = route.first_where(visit => visit.way_in == leg)
+  trip.from == (if left is some(stop) { Spot.place(stop.place) } else { home })
+    and trip.to == (if reached is some(stop) { Spot.place(stop.place) } else { home })
+}
+
 // Returns none if the child doesn't travel on that leg.
 pub fn find(pool: Pool, journey: Journey) -> Trip? {
+  claim (result is not none) == is_needed(pool, journey)
+  claim if result is some(trip) { trip.journey == journey and has_its_ends(pool, trip) }
+  claim if result is some(trip) {
+    trip.along_with
+      == if has_to_come_along(pool, journey) {
+        pool.roster.children[journey.child].comes_with
+      } else {
+        none
+      }
+  }
+
   child = try pool.roster.children.get(journey.child)
   if not outings.has_leg(pool.roster, journey.leg) { return none }
   home = Spot.home(child.family)
@@ -47,6 +94,12 @@ pub fn on_leg(pool: Pool, leg: Leg) -> List<Trip> {
 
 // The trips on a leg that nothing has been planned for yet.
 pub fn waiting(pool: Pool, leg: Leg) -> List<Trip> {
+  claim every child, _ in pool.roster.children {
+    if find(pool, Journey { leg, child }) is some(trip) and not pool.ways.has(trip.journey) {
+      result.has(trip)
+    }
+  }
+
   on_leg(pool, leg).filter(trip => not pool.ways.has(trip.journey))
 }
 
