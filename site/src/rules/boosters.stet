@@ -6,13 +6,97 @@ import ./trail { Request, Step }
 import ./trips
 import ./week { Day }
 
+spec fn counts_on(pool: Pool, journey: Journey, booster: BoosterId) -> Bool {
+  pool.ways.get(journey) is some(:seat(_, some(loan)) | :own_parent(some(loan)))
+    and loan.booster == booster
+    and trips.is_needed(pool, journey)
+}
+
+// The request has the times of its trip, the spots that the trip reaches, and where it leaves the
+// booster. A ride reaches its own car, its driver's home, and where the child is picked up.
+spec fn is_as_planned(pool: Pool, request: Request) -> Bool {
+  Journey { leg, child } = request.journey
+  trip = trips.find(pool, request.journey) else return false
+  way = pool.ways.get(request.journey) else return false
+  :seat(_, some(loan)) | :own_parent(some(loan)) = way else return false
+  (midnight, drive) = (Int(leg.day) * 24 * 60, outings.on_the_road(pool.roster, leg))
+  if request.leaves != midnight + drive.from or request.arrives != midnight + drive.to {
+    return false
+  }
+
+  if request.fetched_from != loan.fetched_from { return false }
+  if way is :seat(id, _) {
+    ride = pool.rides.get(id) else return false
+    driver = pool.roster.drivers.get(ride.driver) else return false
+    request.on_the_way == [:car(ride.car), :home(driver.family), trip.from]
+      and request.left_at == if loan.stays_in_car { Spot.car(ride.car) } else { trip.to }
+  } else {
+    request.on_the_way == [:home(pool.roster.children[child].family), trip.from]
+      and request.left_at == trip.to
+  }
+}
+
 pub fn steps(pool: Pool, booster: BoosterId) -> List<Step> {
-  lent = pool.ways.filter((_, way) => way.loan()?.booster == booster)
-  requests = lent.filter_map((journey, way) => request_for(pool, journey, try way.loan()))
-  trail.follow(pool.roster.boosters[booster].starts_at, requests.sorted_by(it => it.leaves))
+  // Each trip that counts on the booster has a step, and no other does.
+  claim every journey, _ in pool.ways {
+    if counts_on(pool, journey, booster) {
+      any step in result { step.request.journey == journey }
+    }
+  }
+
+  claim every step in result {
+    counts_on(pool, step.request.journey, booster) and is_as_planned(pool, step.request)
+  }
+
+  claim every later in 0..result.size {
+    every earlier in 0..later {
+      result[earlier].request.leaves <= result[later].request.leaves
+    }
+  }
+
+  claim trail.is_unbroken(pool.roster.boosters[booster].starts_at, result)
+  claim trail.goes_when_it_can(result)
+
+  in_order = requests(pool, booster).sorted_by(it => it.leaves)
+  trail.follow(pool.roster.boosters[booster].starts_at, in_order)
+}
+
+fn requests(pool: Pool, booster: BoosterId) -> List<Request> {
+  claim every journey, _ in pool.ways {
+    if counts_on(pool, journey, booster) {
+      any request in result { request.journey == journey }
+    }
+  }
+
+  claim every request in result {
+    counts_on(pool, request.journey, booster) and is_as_planned(pool, request)
+  }
+
+  var found = List<Request>()
+  for journey, way in pool.ways {
+    invariant every other, _ in pool.ways {
+      if not _rest.has(other) and counts_on(pool, other, booster) {
+        any request in found { request.journey == other }
+      }
+    }
+
+    invariant every request in found {
+      counts_on(pool, request.journey, booster) and is_as_planned(pool, request)
+    }
+
+    loan = way.loan() else continue
+    if loan.booster == booster { found.push(request_for(pool, journey, loan) else continue) }
+  }
+
+  found
 }
 
 fn request_for(pool: Pool, journey: Journey, loan: Loan) -> Request? {
+  claim result?.journey == if trips.is_needed(pool, journey) { some(journey) } else { none }
+  claim if result is some(request) and pool.ways.get(journey)?.loan() == loan {
+    is_as_planned(pool, request)
+  }
+
   trip = try trips.find(pool, journey)
   drive = outings.on_the_road(pool.roster, journey.leg)
   Request {
@@ -36,6 +120,10 @@ fn where_driver_starts(pool: Pool, journey: Journey) -> List<Spot> {
 }
 
 pub fn at_end_of(pool: Pool, booster: BoosterId, day: Day) -> Spot {
+  spec latest =
+    steps(pool, booster).last_where(step => Int(step.request.journey.leg.day) <= Int(day))
+  claim result == (latest?.ends_at() else pool.roster.boosters[booster].starts_at)
+
   so_far = steps(pool, booster).filter(step => Int(step.request.journey.leg.day) <= Int(day))
   trail.last_left(pool.roster.boosters[booster].starts_at, so_far)
 }
@@ -46,8 +134,20 @@ pub fn step_for(pool: Pool, journey: Journey) -> Step? {
   steps(pool, loan.booster).first_where(step => step.request.journey == journey)
 }
 
+// The child needs a booster, and none goes with their seat in one of the pool's rides.
+pub spec fn rides_without(pool: Pool, journey: Journey) -> Bool {
+  some(:seat(_, lent)) = pool.ways.get(journey) else return false
+  if pool.roster.children.get(journey.child)?.needs_booster != true { return false }
+  loan = lent else return true
+  every step in steps(pool, loan.booster) {
+    step.request.journey != journey or not step.is_carried()
+  }
+}
+
 // Whether a child is in one of the pool's rides without the booster that they need.
 pub fn is_lacking(pool: Pool, journey: Journey) -> Bool {
+  claim if rides_without(pool, journey) { result }
+
   pool.ways.get(journey) is some(:seat(_, _))
     and pool.roster.children[journey.child].needs_booster
     and not (step_for(pool, journey)?.is_carried() else false)

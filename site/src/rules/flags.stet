@@ -43,6 +43,8 @@ spec fn is_due(pool: Pool, kind: Kind, journey: Journey) -> Bool {
   match kind {
     :stranded => visits.is_uncollected(pool, journey)
     :left_alone => trips.has_to_come_along(pool, journey) and not pool.ways.has(journey)
+    :no_booster =>
+      outings.has_leg(pool.roster, journey.leg) and boosters.rides_without(pool, journey)
     :parent_driving => is_left_to_busy_parents(pool, journey)
     :leaves_early => is_taken_away_early(pool, journey)
     else => false
@@ -151,6 +153,7 @@ fn stranded(pool: Pool, group: [Stranding]) -> Flag {
 
 fn faulty_rides(pool: Pool, day: Day) -> List<Flag> {
   claim has_all(result, pool, :left_alone, day)
+  claim has_all(result, pool, :no_booster, day)
   claim every flag in result { flag.kind != :stranded }
 
   rides = outings.legs(pool.roster, day).flat_map(leg => pool.rides_on(leg))
@@ -177,8 +180,16 @@ spec fn covers_left_alone(flags: [Flag], pool: Pool, ride: Ride) -> Bool {
   }
 }
 
+spec fn covers_boosters(flags: [Flag], pool: Pool, id: RideId) -> Bool {
+  every journey, way in pool.ways {
+    if way.ride() == id and is_due(pool, :no_booster, journey) {
+      is_flagged(flags, :no_booster, journey)
+    }
+  }
+}
+
 spec fn covers_ride(flags: [Flag], pool: Pool, id: RideId) -> Bool {
-  covers_left_alone(flags, pool, pool.rides[id])
+  covers_left_alone(flags, pool, pool.rides[id]) and covers_boosters(flags, pool, id)
 }
 
 fn of_ride(pool: Pool, id: RideId) -> List<Flag> {
@@ -193,15 +204,24 @@ fn left_alone(pool: Pool, id: RideId) -> List<Flag> {
   claim every flag in result { flag.kind == :left_alone }
 
   ride = pool.rides[id]
-  trips.waiting(pool, ride.leg).filter(trip => trip.along_with == ride.driver).map(trip => {
+  unseated = trips.waiting(pool, ride.leg).filter(trip => trip.along_with == ride.driver)
+  found = unseated.map(trip => {
     child = pool.roster.children[trip.journey.child].name
     text =
       "{child} has to come along with {pool.roster.drivers[ride.driver].name}, and has no seat."
     about_ride(pool, id, :left_alone, [trip.journey.child], text)
   })
+
+  // This step isn't needed, but it keeps the search short.
+  prove every trip in unseated {
+    is_flagged(found, :left_alone, Journey { leg: ride.leg, child: trip.journey.child })
+  }
+
+  found
 }
 
 fn without_boosters(pool: Pool, id: RideId) -> List<Flag> {
+  claim covers_boosters(result, pool, id)
   claim every flag in result { flag.kind == :no_booster }
 
   ride = pool.rides[id]

@@ -89,6 +89,10 @@ pub fn Pool.free_seats(self, id: RideId) -> Int {
 }
 
 pub fn Pool.riders(self, id: RideId) -> List<ChildId> {
+  claim every journey, way in @ways {
+    if way is :seat(ride, _) and ride == id { result.has(journey.child) }
+  }
+
   @ways.filter_map((journey, way) => if way.ride() == id { journey.child } else { none })
 }
 

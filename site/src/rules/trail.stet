@@ -31,23 +31,29 @@ spec fn can_reach(request: Request, spot: Spot) -> Bool {
   request.on_the_way.has(spot) or request.fetched_from == spot
 }
 
+// Each ride finds it where the one before left it.
+pub spec fn is_unbroken(start: Spot, steps: [Step]) -> Bool {
+  every i in 0..steps.size {
+    steps[i].found_at == if i == 0 { start } else { steps[i - 1].ends_at() }
+  }
+}
+
+// It goes on a ride just when that ride can reach it, and it has finished its earlier rides. So
+// it's never under two children at once.
+pub spec fn goes_when_it_can(steps: [Step]) -> Bool {
+  every i in 0..steps.size {
+    steps[i].is_carried()
+      == (can_reach(steps[i].request, steps[i].found_at) and every j in 0..i {
+        if steps[j].is_carried() { steps[j].request.arrives <= steps[i].request.leaves }
+      })
+  }
+}
+
 // Takes the requests in the order in which they leave.
 pub fn follow(start: Spot, requests: [Request]) -> List<Step> {
   claim result.map(step => step.request) == requests
-
-  // Each ride finds it where the one before left it.
-  claim every i in 0..result.size {
-    result[i].found_at == if i == 0 { start } else { result[i - 1].ends_at() }
-  }
-
-  // It goes on a ride just when that ride can reach it, and it has finished its earlier rides. So
-  // it's never under two children at once.
-  claim every i in 0..result.size {
-    result[i].is_carried()
-      == (can_reach(requests[i], result[i].found_at) and every j in 0..i {
-        if result[j].is_carried() { requests[j].arrives <= requests[i].leaves }
-      })
-  }
+  claim is_unbroken(start, result)
+  claim goes_when_it_can(result)
 
   var steps = List<Step>()
   for request in requests {
