@@ -22,14 +22,21 @@ pub fn has_leg(roster: Roster, leg: Leg) -> Bool {
 }
 
 // A ride there arrives as the activity starts, and a ride back leaves as it ends.
-pub fn on_the_road(roster: Roster, leg: Leg) -> Span {
-  spec outing = roster.activities[leg.activity]
-  claim result.to - result.from == outing.drive
-  claim if leg.direction == :there {
-    result.to == outing.span.from
+pub spec fn first_and_last_minute(roster: Roster, leg: Leg) -> (Int, Int)? {
+  activity = try roster.activities.get(leg.activity)
+  first: Int = if leg.direction == :back {
+    activity.span.to
   } else {
-    result.from == outing.span.to
+    activity.span.from - activity.drive
   }
+
+  (first, first + activity.drive)
+}
+
+pub fn on_the_road(roster: Roster, leg: Leg) -> Span {
+  claim first_and_last_minute(roster, leg) is some((first, last))
+    and result.from == first
+    and result.to == last
 
   activity = roster.activities[leg.activity]
   match leg.direction {

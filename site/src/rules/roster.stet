@@ -81,10 +81,14 @@ pub fn Driver.is_free(self, day: Day, span: Span) -> Bool {
 }
 
 pub fn Roster.drivers_of(self, family: FamilyId) -> List<DriverId> {
+  claim every id: DriverId { result.has(id) == (@drivers.get(id)?.family == family) }
+
   @drivers.filter((_, driver) => driver.family == family).keys()
 }
 
 pub fn Roster.cars_of(self, family: FamilyId) -> List<CarId> {
+  claim every id: CarId { result.has(id) == (@cars.get(id)?.family == family) }
+
   @cars.filter((_, car) => car.family == family).keys()
 }
 
