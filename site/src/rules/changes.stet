@@ -72,10 +72,21 @@ pub fn with_roster(take pool: Pool, roster: Roster) -> Pool {
 fn drop_rides_for_nobody(edit pool: Pool) {
   claim visits.has_no_rides_for_nobody(pool)
 
+  // Every other ride is kept.
+  claim every id, ride in old pool.rides {
+    visits.has_nobody_going(old pool, ride.leg) or pool.rides.get(id) == ride
+  }
+
   planned = copy pool.rides
   for id, ride in planned {
     invariant every other, kept in pool.rides {
-      _rest.get(other) == kept or not visits.is_for_nobody(pool, kept.leg)
+      _rest.get(other) == kept or not visits.has_nobody_going(pool, kept.leg)
+    }
+
+    invariant identical(pool.roster, old pool.roster)
+      and identical(pool.absences, old pool.absences)
+    invariant every other, needed in planned {
+      visits.has_nobody_going(pool, needed.leg) or pool.rides.get(other) == needed
     }
 
     if visits.is_for_nobody(pool, ride.leg) { pool.remove_ride(id) }

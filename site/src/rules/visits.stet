@@ -104,19 +104,35 @@ fn goes_to(pool: Pool, child: ChildId, outing: Outing) -> Bool {
   outing.activity.children.has(child) and not pool.absences.has(absence)
 }
 
+// The activity has children, and each of them is marked as not going that day.
+spec fn have_all_dropped_out(pool: Pool, day: Day, id: ActivityId, activity: Activity) -> Bool {
+  activity.children.size > 0
+    and every child in activity.children { pool.absences.has(Absence { day, activity: id, child }) }
+}
+
+pub spec fn has_nobody_going(pool: Pool, leg: Leg) -> Bool {
+  pool.roster.activities.get(leg.activity) is some(activity)
+    and have_all_dropped_out(pool, leg.day, leg.activity, activity)
+}
+
+// Whether the board says that nobody is going.
 pub fn is_called_off(pool: Pool, outing: Outing) -> Bool {
+  claim result == have_all_dropped_out(pool, outing.day, outing.id, outing.activity)
+
   expected = outing.activity.children
   not expected.is_empty() and not expected.any(child => goes_to(pool, child, outing))
 }
 
 pub fn is_for_nobody(pool: Pool, leg: Leg) -> Bool {
+  claim result == has_nobody_going(pool, leg)
+
   activity = pool.roster.activities.get(leg.activity) else return false
   is_called_off(pool, Outing { day: leg.day, id: leg.activity, activity })
 }
 
 // The lists, the tally and who's busy all go by the pool's rides, even those that the board hides.
 pub spec fn has_no_rides_for_nobody(pool: Pool) -> Bool {
-  every _, ride in pool.rides { not is_for_nobody(pool, ride.leg) }
+  every _, ride in pool.rides { not has_nobody_going(pool, ride.leg) }
 }
 
 fn follows_straight_on(earlier: Activity, later: Activity) -> Bool {
