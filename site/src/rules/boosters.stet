@@ -19,10 +19,9 @@ spec fn is_as_planned(pool: Pool, request: Request) -> Bool {
   trip = trips.find(pool, request.journey) else return false
   way = pool.ways.get(request.journey) else return false
   :seat(_, some(loan)) | :own_parent(some(loan)) = way else return false
-  (midnight, drive) = (Int(leg.day) * 24 * 60, outings.on_the_road(pool.roster, leg))
-  if request.leaves != midnight + drive.from or request.arrives != midnight + drive.to {
-    return false
-  }
+  (first, last) = outings.first_and_last_minute(pool.roster, leg) else return false
+  midnight = Int(leg.day) * 24 * 60
+  if request.leaves != midnight + first or request.arrives != midnight + last { return false }
 
   if request.fetched_from != loan.fetched_from { return false }
   if way is :seat(id, _) {

@@ -29,12 +29,12 @@ spec fn is_left_to_busy_parents(pool: Pool, journey: Journey) -> Bool {
 }
 
 spec fn is_taken_away_early(pool: Pool, journey: Journey) -> Bool {
+  (leaves, _) = outings.first_and_last_minute(pool.roster, journey.leg) else return false
   pool.roster.children.has(journey.child)
     and outings.has_leg(pool.roster, journey.leg)
     and pool.ways.get(journey) is some(:seat(_, _) | :own_parent(_))
     and any visit in visits.of_child(pool, journey.child, journey.leg.day) {
-      visit.way_out == journey.leg
-        and outings.on_the_road(pool.roster, journey.leg).from < visit.until
+      visit.way_out == journey.leg and leaves < visit.until
     }
 }
 

@@ -20,15 +20,20 @@ spec fn is_own_trip(pool: Pool, journey: Journey) -> Bool {
   }
 }
 
+spec fn is_out_at(pool: Pool, visit: Visit, minute: Int) -> Bool {
+  (sets_off, _) = outings.first_and_last_minute(pool.roster, visit.way_in) else return false
+  (_, gets_back) = outings.first_and_last_minute(pool.roster, visit.way_out) else return false
+  sets_off <= minute < gets_back
+}
+
 // The parent that the child comes with is driving this leg, and the child is home as it leaves.
 pub spec fn has_to_come_along(pool: Pool, journey: Journey) -> Bool {
   parent = pool.roster.children.get(journey.child)?.comes_with else return false
   if not outings.has_leg(pool.roster, journey.leg) or is_own_trip(pool, journey) { return false }
-  leaves = outings.on_the_road(pool.roster, journey.leg).from
+  (leaves, _) = outings.first_and_last_minute(pool.roster, journey.leg) else return false
   is_driving = any _, ride in pool.rides { ride.leg == journey.leg and ride.driver == parent }
   is_driving and every visit in visits.of_child(pool, journey.child, journey.leg.day) {
-    leaves < outings.on_the_road(pool.roster, visit.way_in).from
-      or outings.on_the_road(pool.roster, visit.way_out).to <= leaves
+    not is_out_at(pool, visit, leaves)
   }
 }
 
