@@ -27,6 +27,7 @@ pub type Change =
 // Returns a new pool, so a change that's refused partway leaves nothing half done.
 pub fn apply(take pool: Pool, change: Change) -> Pool {
   claim if succeeds { visits.has_no_rides_for_nobody(result) }
+  claim if succeeds { trips.all_ways_suit(result) }
 
   match change {
     :add_driver(leg, driver) => add_driver(edit pool, leg, driver)
@@ -54,6 +55,7 @@ pub fn apply(take pool: Pool, change: Change) -> Pool {
 // Brings in an edited roster, and drops the plans that were for whatever has gone from it.
 pub fn with_roster(take pool: Pool, roster: Roster) -> Pool {
   claim if succeeds { visits.has_no_rides_for_nobody(result) }
+  claim if succeeds { trips.all_ways_suit(result) }
 
   for id, ride in copy pool.rides {
     has_crew = roster.drivers.has(ride.driver) and roster.cars.has(ride.car)
@@ -93,15 +95,38 @@ fn drop_rides_for_nobody(edit pool: Pool) {
   }
 }
 
+spec fn has_same_outings(one: Pool, other: Pool) -> Bool {
+  identical(one.roster, other.roster)
+    and identical(one.rides, other.rides)
+    and identical(one.absences, other.absences)
+}
+
 // A child who no longer travels on a leg mustn't go on holding a seat in it.
 fn drop_stale_ways(edit pool: Pool) {
-  for journey, way in copy pool.ways {
+  claim trips.all_ways_suit(pool)
+  claim has_same_outings(pool, old pool)
+
+  planned = copy pool.ways
+  for journey, way in planned {
+    invariant has_same_outings(pool, old pool)
+    invariant every other, kept in pool.ways {
+      _rest.get(other) == kept or trips.suits(old pool, other, kept)
+    }
+
     if not (trips.find(pool, journey)?.allows(pool, way) else false) { pool.clear_way(journey) }
   }
 }
 
 fn drop_stale_loans(edit pool: Pool) {
+  proved require trips.all_ways_suit(pool)
+  claim if succeeds {
+    trips.all_ways_suit(pool) and has_same_outings(pool, old pool)
+  }
+
   for journey, way in copy pool.ways {
+    invariant has_same_outings(pool, old pool)
+    invariant every other, kept in pool.ways { trips.suits(old pool, other, kept) }
+
     if way.loan() is some(loan) and not can_lend(pool.roster, journey, loan) {
       lend(edit pool, journey, none)
     }

@@ -4,6 +4,7 @@ import ./boosters
 import ./changes
 import ./pool { Pool, Refusal }
 import ./roster { Roster }
+import ./trips
 import ./turns
 import ./visits
 import ./week { Day }
@@ -17,6 +18,7 @@ pub fn begin(pool: Pool, choices: Choices) -> Pool {
   }
 
   claim if succeeds { visits.has_no_rides_for_nobody(result) }
+  claim if succeeds { trips.all_ways_suit(result) }
 
   if Day.all.any(day => not visits.strandings(pool, day).is_empty()) { fail Refusal.stranded }
   roster = carried_over(pool, choices.returns_boosters)

@@ -112,6 +112,19 @@ pub fn count_waiting(pool: Pool, day: Day) -> Int {
   outings.legs(pool.roster, day).sum(leg => waiting(pool, leg).size)
 }
 
+// The child does travel on that leg. One who's only coming along is in their own parent's car or
+// stays home, and nobody else is said to stay home.
+pub spec fn suits(pool: Pool, journey: Journey, way: Way) -> Bool {
+  if not is_needed(pool, journey) { return false }
+  if not has_to_come_along(pool, journey) { return way != :stays_home }
+  parent = pool.roster.children[journey.child].comes_with
+  way == :stays_home or (way is :seat(ride, _) and pool.rides.get(ride)?.driver == parent)
+}
+
+pub spec fn all_ways_suit(pool: Pool) -> Bool {
+  every journey, way in pool.ways { suits(pool, journey, way) }
+}
+
 // A child who's only coming along rides with their own parent or stays home.
 pub fn Trip.allows(self, pool: Pool, way: Way) -> Bool {
   match way {
