@@ -235,11 +235,39 @@ pub fn open_rides(pool: Pool, journey: Journey) -> List<RideId> {
   })
 }
 
+spec fn is_of_drivers_family(pool: Pool, id: RideId, trip: Trip) -> Bool {
+  ride = pool.rides.get(id) else return false
+  driver = pool.roster.drivers.get(ride.driver) else return false
+  pool.roster.children.get(trip.journey.child)?.family == driver.family
+}
+
+// A child who has to come along goes ahead of the rest, and the driver's own ahead of other
+// people's.
+spec fn may_go_ahead(pool: Pool, id: RideId, one: Trip, other: Trip) -> Bool {
+  if (one.along_with is none) != (other.along_with is none) { return other.along_with is none }
+  is_of_drivers_family(pool, id, one) or not is_of_drivers_family(pool, id, other)
+}
+
 // Those who are waiting and may use this car. A child who has to come along is first.
 pub fn line_for(pool: Pool, id: RideId) -> List<Trip> {
+  claim every later in 0..result.size {
+    every earlier in 0..later { may_go_ahead(pool, id, result[earlier], result[later]) }
+  }
+
   leg = pool.rides.get(id)?.leg else return []
   allowed = trips.waiting(pool, leg).filter(trip => trip.allows(pool, :seat(id, none)))
-  allowed.sorted_by(trip => (trip.along_with is none, not is_drivers_own(pool, id, trip)))
+  ranked =
+    allowed.map(trip => (trip, (trip.along_with is none, not is_drivers_own(pool, id, trip))))
+  prove every entry in ranked {
+    entry.1 == (entry.0.along_with is none, not is_of_drivers_family(pool, id, entry.0))
+  }
+
+  in_order = ranked.sorted_by(((_, rank)) => rank)
+  prove every entry in in_order {
+    entry.1 == (entry.0.along_with is none, not is_of_drivers_family(pool, id, entry.0))
+  }
+
+  in_order.map(((trip, _)) => trip)
 }
 
 fn is_drivers_own(pool: Pool, id: RideId, trip: Trip) -> Bool {

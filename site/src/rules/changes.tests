@@ -1,5 +1,6 @@
 import ./fixture {
   after, amy, ann, baby, back, ben, bob, cal, cat, chess, journey, red, school, soccer, there,
+  wagon,
 }
 
 const to_school = there(:monday, school)
@@ -107,4 +108,19 @@ test "an activity that has no children keeps its cars on the board, until it's c
   emptied.activities[school].children.clear()
   kept = with_roster(pool, emptied)
   expect kept.rides == pool.rides and apply(kept, :call_off(:monday, school)).rides.is_empty()
+}
+
+test "a car's only seat goes to the child who can't be left, and a second to the driver's other" {
+  seats = each(1, 2)
+  var smaller = copy after([]).roster
+  smaller.cars[wagon].seats = seats
+  var pool = apply(with_roster(after([]), smaller), :add_driver(to_school, cat))
+  expect pool.riders(first) == [baby, cal][..seats]
+  for child in [baby, cal] { pool = apply(pool, :start_over(journey(child, to_school))) }
+  expect apply(pool, each(Change.fill_car(first), Change.fill_day(:monday))).riders(first)
+    == [baby, cal][..seats]
+}
+
+test "a driver who takes over a ride takes their own waiting child" {
+  expect after([:add_driver(to_school, bob), :swap_driver(first, ann)]).riders(first) == [ben, amy]
 }

@@ -242,6 +242,27 @@ fn check_boosters(pool: Pool, needed: [Trip], flagged: [Flag]) {
   check_flags(flagged, :no_booster, lacking)
 }
 
+// When the board fills a car, none of the driver's own children is passed over for another child.
+fn check_own_first(before: Pool, pool: Pool) {
+  waited = model.week_trips(pool).filter(trip => not before.ways.has(trip.journey))
+  for id, ride in pool.rides {
+    family = pool.roster.drivers[ride.driver].family
+    line = waited.filter(
+      it => it.journey.leg == ride.leg and (it.along_with else ride.driver) == ride.driver
+    )
+    own = line.filter(trip => pool.roster.children[trip.journey.child].family == family)
+    seated = line.filter(trip => pool.ways.get(trip.journey)?.ride() == id)
+    is_new_driver = before.rides.get(id)?.driver != ride.driver
+    for trip in own {
+      taken_by =
+        model.ride_taken(pool, trip.journey).map(it => pool.roster.drivers[it.driver].family)
+      if taken_by == family or (seated.is_empty() and not is_new_driver) { continue }
+      expect pool.riders(id).size == pool.roster.cars[ride.car].seats
+        and seated.all(it => own.has(it))
+    }
+  }
+}
+
 pub fn check(pool: Pool) {
   expect pool.roster.is_whole() and changes.with_roster(pool, pool.roster) == pool
   expect pool.rides.all((id, ride) => pool.riders(id).size <= pool.roster.cars[ride.car].seats)
@@ -258,7 +279,12 @@ fn run_session(people: Roster, turns: [Turn]) {
   for day in days { pool = changes.apply(pool, :fill_day(day)) }
   check(pool)
   for turn in turns {
+    before = copy pool
     pool = play(pool, turn) catch _ { continue }
+    if turn.move is :add_driver | :swap_driver | :fill_car | :fill_day {
+      check_own_first(before, pool)
+    }
+
     check(pool)
   }
 }
