@@ -26,7 +26,50 @@ pub data Invalid { reason: Text }
 
 const removed_meanwhile = Invalid { reason: "Something that this form is about has been removed." }
 
+spec fn can_be_told_apart(name: Str, other: Str) -> Bool {
+  unicode.name_key(name) != unicode.name_key(other)
+}
+
+spec fn names_differ(roster: Roster) -> Bool {
+  for_drivers = every id, one in roster.drivers {
+    every other_id, other in roster.drivers {
+      id == other_id or can_be_told_apart(one.name, other.name)
+    }
+  }
+
+  for_children = every id, one in roster.children {
+    every other_id, other in roster.children {
+      id == other_id or can_be_told_apart(one.name, other.name)
+    }
+  }
+
+  for_boosters = every id, one in roster.boosters {
+    every other_id, other in roster.boosters {
+      id == other_id or can_be_told_apart(one.name, other.name)
+    }
+  }
+
+  for_drivers and for_children and for_boosters
+}
+
+spec fn need_a_child_at_once(one: Activity, other: Activity) -> Bool {
+  max(one.span.from, other.span.from) < min(one.span.to, other.span.to)
+    and (any day in one.days { other.days.has(day) })
+    and (any child in one.children { other.children.has(child) })
+}
+
+spec fn has_no_overlaps(roster: Roster) -> Bool {
+  every id, one in roster.activities {
+    every other_id, other in roster.activities {
+      id == other_id or not need_a_child_at_once(one, other)
+    }
+  }
+}
+
 pub fn save(take roster: Roster, entry: Entry) -> Roster {
+  claim if succeeds and names_differ(old roster) { names_differ(result) }
+  claim if succeeds and has_no_overlaps(old roster) { has_no_overlaps(result) }
+
   match entry {
     :family(id, family) => {
       check_name(family.name, others(roster.families, id).map(it => it.name))
@@ -92,13 +135,28 @@ fn check_name(name: Str, taken: [Text]) {
 
 fn is_same_name(a: Str, b: Str) -> Bool { unicode.name_key(a) == unicode.name_key(b) }
 
+spec fn lists_known_children(roster: Roster) -> Bool {
+  every _, activity in roster.activities {
+    every child in activity.children { roster.children.has(child) }
+  }
+}
+
 fn save_activity(edit roster: Roster, id: ActivityId?, take activity: Activity) {
+  claim if succeeds and has_no_overlaps(old roster) and lists_known_children(roster) {
+    has_no_overlaps(roster)
+  }
+
   rest = others(roster.activities, id)
   same_days = rest.filter(other => other.days.any(day => activity.days.has(day)))
   check_name(activity.name, same_days.map(it => it.name))
   if unicode.trim(activity.place).is_empty() { fail Invalid { reason: "Enter a place." } }
   if activity.days.is_empty() { fail Invalid { reason: "Choose at least one day." } }
   for other in same_days { check_apart(roster, activity, other) }
+  prove every other_id, other in roster.activities {
+    if other_id != id and need_a_child_at_once(activity, other) { same_days.has(other) }
+  } by {
+    prove rest.has(other)
+  }
 
   // Places are compared exactly, so one that's known keeps its spelling.
   if rest.first_where(other => is_same_name(other.place, activity.place)) is some(neighbor) {
@@ -110,8 +168,17 @@ fn save_activity(edit roster: Roster, id: ActivityId?, take activity: Activity) 
 }
 
 fn check_apart(roster: Roster, activity: Activity, other: Activity) {
+  proved require any day in activity.days { other.days.has(day) }
+  claim if every child in activity.children { roster.children.has(child) } {
+    fails == need_a_child_at_once(activity, other)
+  }
+
   if activity.span.to <= other.span.from or other.span.to <= activity.span.from { return }
   for id, child in roster.children {
+    invariant every both in activity.children {
+      if roster.children.has(both) and other.children.has(both) { _rest.has(both) }
+    }
+
     if activity.children.has(id) and other.children.has(id) {
       fail Invalid { reason: "{child.name} is at {other.name} then ({other.span.text()})." }
     }

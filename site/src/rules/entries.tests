@@ -1,4 +1,4 @@
-import ./fixture { amy, ash, ben, birch, hours, small_roster }
+import ./fixture { amy, ann, ash, ben, birch, bob, hours, red, small_roster }
 
 fn refusal(entry: Entry) -> Text? {
   _ = save(small_roster(), entry) catch invalid { return invalid.reason }
@@ -22,6 +22,17 @@ test "two children can't share a name, but a child can keep their own" {
     == "“AMY” is taken. Add an initial or a word to tell them apart."
   expect refusal(:child(amy, child)) is none
   expect refusal(:child(amy, Child { ..child, name: " " })) == "Enter a name."
+}
+
+test "two drivers can't share a name, even in different families, and nor can two boosters" {
+  driver = Driver { name: "ann ", family: birch, free_times: [] }
+  expect refusal(:driver(none, driver)) is not none and refusal(:driver(bob, driver)) is not none
+  expect refusal(:driver(ann, driver)) is none
+  expect refusal(:driver(none, Driver { ..driver, name: "Ann B" })) is none
+
+  booster = Booster { name: "Red Booster", family: birch, starts_at: :home(birch) }
+  expect refusal(:booster(none, booster)) is not none and refusal(:booster(red, booster)) is none
+  expect refusal(:booster(none, Booster { ..booster, name: "blue booster" })) is none
 }
 
 test "two families can each have a van" {
