@@ -78,6 +78,21 @@ test "a backup opens in another browser, and any other file is refused" {
   expect other.texts(css(".own_parent .kid")) == ["Orla"]
 }
 
+test "a backup that was edited to break a rule of the forms is refused" {
+  (original, edited) = each(
+    (`"Kofi"`, `"zuri"`),
+    (`"Emeka"`, `"Marco"`),
+    (`"Blue booster"`, `"Spare booster"`),
+    (`"from":920`, `"from":899`),  // Soccer starts in the last minute of school.
+  )
+  tab = open_tab("/")
+  from_pool_menu(tab, "Backup")
+  tab.click("Download")
+  tab.add_file("pool.json", "application/json", tab.downloads()[0].body.replace(original, edited))
+  tab.type(css("input[type=file]"), "pool.json")
+  expect tab.is_visible("That file isn't a backup of a car pool.")
+}
+
 test "saved text that can't be read is owned up to" {
   tab = open_tab("/")
   tab.store(:unsent, "car-pool", "nonsense")

@@ -105,9 +105,11 @@ pub fn load_sample() { keep(@fresh_sample) }
 
 pub fn backup() -> Text { json.encode(@saved.value) }
 
-// Returns false if the text isn't a backup.
+// Returns false if the text isn't a backup, or was edited into something that the forms refuse.
 pub fn restore(text: Str) -> Bool {
-  keep(read_saved(text) else return false)
+  found = read_saved(text) else return false
+  if not entries.keeps_the_rules(found.pool.roster) { return false }
+  keep(found)
   true
 }
 

@@ -106,6 +106,25 @@ pub fn save(take roster: Roster, entry: Entry) -> Roster {
   roster
 }
 
+// The rules that save keeps, for a roster that didn't come through the forms.
+pub fn keeps_the_rules(roster: Roster) -> Bool {
+  claim result == (names_differ(roster) and has_no_overlaps(roster))
+
+  not any_two(roster.drivers, (one, other) => is_same_name(one.name, other.name))
+    and not any_two(roster.children, (one, other) => is_same_name(one.name, other.name))
+    and not any_two(roster.boosters, (one, other) => is_same_name(one.name, other.name))
+    and not any_two(roster.activities, (one, other) => {
+      one.span.from < other.span.to
+        and other.span.from < one.span.to
+        and one.days.any(day => other.days.has(day))
+        and one.children.any(child => other.children.has(child))
+    })
+}
+
+fn any_two<K: Key + Equal, V>(records: Map<K, V>, clash: fn(V, V) -> Bool) -> Bool {
+  records.any((id, one) => records.any((other_id, other) => id != other_id and clash(one, other)))
+}
+
 pub fn remove(take roster: Roster, record: Record) -> Roster {
   match record {
     :family(id) => roster.remove_family(id)
