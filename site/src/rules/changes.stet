@@ -56,6 +56,7 @@ pub fn apply(take pool: Pool, change: Change) -> Pool {
 pub fn with_roster(take pool: Pool, roster: Roster) -> Pool {
   claim if succeeds { visits.has_no_rides_for_nobody(result) }
   claim if succeeds { trips.all_ways_suit(result) }
+  claim if succeeds { identical(result.roster, roster) }
 
   for id, ride in copy pool.rides {
     has_crew = roster.drivers.has(ride.driver) and roster.cars.has(ride.car)
@@ -73,6 +74,7 @@ pub fn with_roster(take pool: Pool, roster: Roster) -> Pool {
 
 fn drop_rides_for_nobody(edit pool: Pool) {
   claim visits.has_no_rides_for_nobody(pool)
+  claim identical(pool.roster, old pool.roster)
 
   // Every other ride is kept.
   claim every id, ride in old pool.rides {

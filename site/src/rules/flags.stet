@@ -344,6 +344,13 @@ pub fn verdict(pool: Pool, flags: [Flag], day: Day) -> Verdict {
     every flag in flags { flag.leg.day != day }
   }
 
+  // A stranded child is the first thing that's said.
+  claim every flag in flags {
+    if flag.leg.day == day and flag.kind == :stranded and flag.children.size > 0 {
+      result is :stranded(_)
+    }
+  }
+
   todays = flags.filter(flag => flag.leg.day == day)
   stuck = Set.of(todays.filter(flag => flag.kind == :stranded).flat_map(flag => flag.children))
   if stuck.size > 0 { return :stranded(stuck.size) }

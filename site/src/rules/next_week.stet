@@ -3,13 +3,26 @@ import time
 import ./boosters
 import ./changes
 import ./pool { Pool, Refusal }
-import ./roster { Roster }
+import ./roster { Roster, Spot }
 import ./trips
 import ./turns
 import ./visits
 import ./week { Day }
 
 pub data Choices { monday: time.Date, repeats_rides: Bool, returns_boosters: Bool }
+
+// Each driver keeps their tally. Each booster starts where it was left, unless it's handed back.
+spec fn carries_on(pool: Pool, next: Roster, returns_boosters: Bool) -> Bool {
+  keeps_tallies = every id, _ in pool.roster.drivers {
+    next.drivers.get(id) is some(driver) and driver.earlier_drives == turns.tally(pool, id)
+  }
+
+  keeps_tallies and every id, booster in pool.roster.boosters {
+    start = next.boosters.get(id)?.starts_at
+    start == boosters.at_end_of(pool, id, :sunday)
+      or (returns_boosters and start == Spot.home(booster.family))
+  }
+}
 
 pub fn begin(pool: Pool, choices: Choices) -> Pool {
   // A new week can't wipe out a stranded child's flag.
@@ -19,6 +32,7 @@ pub fn begin(pool: Pool, choices: Choices) -> Pool {
 
   claim if succeeds { visits.has_no_rides_for_nobody(result) }
   claim if succeeds { trips.all_ways_suit(result) }
+  claim if succeeds { carries_on(pool, result.roster, choices.returns_boosters) }
 
   if Day.all.any(day => not visits.strandings(pool, day).is_empty()) { fail Refusal.stranded }
   roster = carried_over(pool, choices.returns_boosters)
@@ -30,6 +44,8 @@ pub fn begin(pool: Pool, choices: Choices) -> Pool {
 }
 
 fn carried_over(pool: Pool, returns_boosters: Bool) -> Roster {
+  claim carries_on(pool, result, returns_boosters)
+
   var roster = copy pool.roster
   for id, edit driver in roster.drivers { driver.earlier_drives = turns.drives(pool, id) }
   for id, edit booster in roster.boosters {

@@ -76,14 +76,24 @@ pub Pool is Json
 
 // Every child takes one seat, whoever is driving.
 fn count_riders(ways: Map<Journey, Way>, ride: RideId) -> Int {
+  claim result == ways.values().count(way => way is :seat(id, _) and id == ride)
+
   ways.values().count(way => way.ride() == ride)
 }
 
-fn seats_in(roster: Roster, car: CarId) -> Int { roster.cars.get(car)?.seats else 0 }
+fn seats_in(roster: Roster, car: CarId) -> Int {
+  claim result == if roster.cars.has(car) { roster.cars[car].seats } else { 0 }
+
+  roster.cars.get(car)?.seats else 0
+}
 
 pub fn Pool.new(take roster: Roster, monday: time.Date) -> Pool { Pool { roster, monday } }
 
 pub fn Pool.free_seats(self, id: RideId) -> Int {
+  claim if @rides.get(id) is some(planned) {
+    result + count_riders(@ways, id) == seats_in(@roster, planned.car)
+  }
+
   ride = @rides.get(id) else return 0
   seats_in(@roster, ride.car) - count_riders(@ways, id)
 }
@@ -92,6 +102,8 @@ pub fn Pool.riders(self, id: RideId) -> List<ChildId> {
   claim every journey, way in @ways {
     if way is :seat(ride, _) and ride == id { result.has(journey.child) }
   }
+
+  claim result.size == count_riders(@ways, id)
 
   @ways.filter_map((journey, way) => if way.ride() == id { journey.child } else { none })
 }

@@ -41,6 +41,10 @@ fn on_leg(pool: Pool, child: ChildId, leg: Leg) -> Stretch {
 }
 
 pub fn ending(pool: Pool, child: ChildId, day: Day) -> Ending {
+  claim (result is :stranded(_)) == any visit in visits.of_child(pool, child, day) {
+    visits.has_way(pool, child, visit.way_in) and not visits.has_way(pool, child, visit.way_out)
+  }
+
   route = visits.of_child(pool, child, day)
   if route.is_empty() { return :stays_in }
   if route.first_where(visit => visits.is_stranded(pool, child, visit)) is some(stuck) {
