@@ -124,3 +124,12 @@ test "a car's only seat goes to the child who can't be left, and a second to the
 test "a driver who takes over a ride takes their own waiting child" {
   expect after([:add_driver(to_school, bob), :swap_driver(first, ann)]).riders(first) == [ben, amy]
 }
+
+test "going after all, or putting an outing back on, leaves the other days off as they are" {
+  (to_soccer, next_day) = (there(:tuesday, soccer), there(:tuesday, school))
+  pool = after([to_school, to_soccer, next_day].map(leg => Change.not_going(journey(amy, leg))))
+  change =
+    each(Change.going_after_all(journey(amy, next_day)), Change.put_back_on(:tuesday, school))
+  expect apply(pool, change).absences
+    == [to_school, to_soccer].map(leg => journey(amy, leg).absence())
+}

@@ -23,3 +23,12 @@ test "handing boosters back moves only those that another family has" {
   expect booster_left_with(bob, true) == :home(ash)
   expect booster_left_with(ann, true) == :car(van)
 }
+
+test "a new week forgets the days off, and keeps the rides only if it's asked to" {
+  repeats_rides = each(true, false)
+  pool = after([:fill_day(:monday), :not_going(journey(ben, there(:friday, school)))])
+  next = begin(pool, Choices { monday: pool.monday, repeats_rides, returns_boosters: false })
+  expect next.absences.is_empty()
+  expect next.rides == pool.rides.filter((_, _) => repeats_rides)
+  expect next.ways == pool.ways.filter((_, _) => repeats_rides)
+}

@@ -143,6 +143,9 @@ pub fn Pool.set_way(edit self, journey: Journey, way: Way) {
   }
 
   claim if fails { identical(self, old self) } else { @ways.get(journey) == way }
+  claim every other: Journey {
+    other == journey or @ways.get(other) == (old @ways).get(other)
+  }
 
   if way.ride() is some(id) {
     if @rides.get(id)?.leg != journey.leg { fail Refusal.gone }
@@ -152,7 +155,14 @@ pub fn Pool.set_way(edit self, journey: Journey, way: Way) {
   @ways[journey] = way
 }
 
-pub fn Pool.clear_way(edit self, journey: Journey) { @ways.retain((other, _) => other != journey) }
+pub fn Pool.clear_way(edit self, journey: Journey) {
+  // Taking away a child's way there along with their way home would hide that they're stranded.
+  claim every other: Journey {
+    @ways.get(other) == if other == journey { none } else { (old @ways).get(other) }
+  }
+
+  @ways.retain((other, _) => other != journey)
+}
 
 // Nobody is put out of a car unasked, so a car can't be made too small for one of its rides.
 pub fn Pool.set_roster(edit self, take roster: Roster) {

@@ -6,7 +6,7 @@ import ./flags { Flag, Kind }
 import ./model
 import ./model_lists
 import ./outings
-import ./pool { Journey, Leg, Loan, Pool }
+import ./pool { Absence, Journey, Leg, Loan, Pool, Ride }
 import ./roster {
   Activity, ActivityId, Booster, BoosterId, Car, CarId, ChildId, DriverId, FamilyId, Roster, Spot,
 }
@@ -37,6 +37,7 @@ type Move =
   | fill_car
   | fill_day
   | call_off
+  | put_back_on
   | edit_roster(Edit)
 
 type Edit =
@@ -128,6 +129,7 @@ fn play(pool: Pool, turn: Turn) -> Pool {
     :fill_car => :fill_car(ride else return pool)
     :fill_day => :fill_day(leg.day)
     :call_off => :call_off(leg.day, leg.activity)
+    :put_back_on => :put_back_on(leg.day, leg.activity)
     :edit_roster(how) => return changes.with_roster(pool, edited(pool.roster, how, turn))
   }
 
@@ -263,6 +265,25 @@ fn check_own_first(before: Pool, pool: Pool) {
   }
 }
 
+// A change to the plan leaves other days' seats alone, and other outings' rides and absences.
+// Only filling in a day may add rides to several outings.
+fn check_rest_is_kept(before: Pool, pool: Pool, move: Move, leg: Leg) {
+  expect pool.ways.filter((it, _) => it.leg.day != leg.day)
+    == before.ways.filter((it, _) => it.leg.day != leg.day)
+  if move == :fill_day {
+    expect pool.absences == before.absences
+    expect pool.rides.filter((id, it) => before.rides.has(id) or it.leg.day != leg.day)
+      == before.rides
+  } else {
+    expect other_outings(pool, leg) == other_outings(before, leg)
+  }
+}
+
+fn other_outings(pool: Pool, leg: Leg) -> (List<Ride>, List<Absence>) {
+  rides = pool.rides.values().filter(it => it.leg.day != leg.day or it.leg.activity != leg.activity)
+  (rides, pool.absences.filter(it => it.day != leg.day or it.activity != leg.activity))
+}
+
 pub fn check(pool: Pool) {
   expect pool.roster.is_whole() and changes.with_roster(pool, pool.roster) == pool
   expect pool.rides.all((id, ride) => pool.riders(id).size <= pool.roster.cars[ride.car].seats)
@@ -281,6 +302,10 @@ fn run_session(people: Roster, turns: [Turn]) {
   for turn in turns {
     before = copy pool
     pool = play(pool, turn) catch _ { continue }
+    if turn.move is not :edit_roster(_) and one_of(all_legs(before), turn.position) is some(leg) {
+      check_rest_is_kept(before, pool, turn.move, leg)
+    }
+
     if turn.move is :add_driver | :swap_driver | :fill_car | :fill_day {
       check_own_first(before, pool)
     }
