@@ -1,6 +1,6 @@
 // A slow, plain account of who goes where, written from README.md. It reads the pool's records and
 // calls none of the rules, so a slip in one of those can't be in both.
-import ./pool { Absence, Direction, Journey, Leg, Pool, Ride }
+import ./pool { Absence, Direction, Journey, Leg, Pool, Ride, RideId }
 import ./roster { Activity, ActivityId, BoosterId, ChildId, DriverId, Spot }
 import ./trips { Trip }
 import ./week { Day }
@@ -138,4 +138,21 @@ pub fn carries(pool: Pool, needed: [Trip], booster: BoosterId) -> List<Carry> {
 pub fn booster_at_night(pool: Pool, booster: BoosterId, carried: [Carry], day: Day) -> Spot {
   carried.last_where(it => Int(it.journey.leg.day) <= Int(day))?.to
     else pool.roster.boosters[booster].starts_at
+}
+
+// Looks minute by minute for a driver who isn't free, or a driver or a car that's on another ride.
+pub fn has_clash(pool: Pool, id: RideId) -> Bool {
+  Ride { leg, driver, car } = pool.rides[id]
+  (first, last) = driving_time(pool, leg)
+  free_times = pool.roster.drivers[driver].free_times.filter(it => it.days.has(leg.day))
+  is_free = every minute in first..last {
+    free_times.any(it => it.span.from <= minute < it.span.to)
+  }
+
+  not is_free or pool.rides.any((other_id, other) => {
+    if other_id == id or other.leg.day != leg.day { return false }
+    (from, to) = driving_time(pool, other.leg)
+    (other.driver == driver or other.car == car)
+      and any minute in first..=last { from <= minute <= to }
+  })
 }

@@ -1,7 +1,7 @@
 // Writes out each family's list from the model's trips, and compares the real list with it.
 import ./flags { Flag }
 import ./model { Carry, driving_time }
-import ./pickup_list { Entry }
+import ./pickup_list { Entry, Section }
 import ./pool { Leg, Pool, RideId }
 import ./roster { FamilyId, Spot }
 import ./trips { Trip }
@@ -15,6 +15,10 @@ type Scene {
   leg: Leg,
   travelers: List<Trip>,
   carried: List<(Text, Carry)>,
+}
+
+fn is_with(pool: Pool, family: FamilyId, spot: Spot) -> Bool {
+  spot == :home(family) or (spot is :car(car) and pool.roster.cars[car].family == family)
 }
 
 fn Scene.names(self, group: [Trip]) -> Text {
@@ -86,8 +90,7 @@ fn Scene.ride(self, id: RideId) -> List<Entry> {
   }
 
   for (name, carry) in @boosters_under(aboard) {
-    is_in_our_car = carry.from is :car(car) and @pool.roster.cars[car].family == @family
-    if carry.from == :home(@family) or is_in_our_car {
+    if is_with(@pool, @family, carry.from) {
       entries.push(Entry { text: "{driver.name} needs {name}, which is {@at(carry.from)}." })
     }
   }
@@ -132,6 +135,23 @@ fn with_details_sorted(entries: [Entry]) -> List<Entry> {
   entries.map(entry => Entry { ..entry, details: entry.details.sorted() })
 }
 
+fn closing_lines(sections: [Section]) -> List<Text> {
+  sections
+    .filter(it => it.title.starts_with("Boosters"))
+    .flat_map(it => it.entries)
+    .map(it => it.text)
+}
+
+// The family's boosters that are somewhere else that night, and other people's that it has.
+fn boosters_away(pool: Pool, needed: [Trip], family: FamilyId, day: Day) -> List<Text> {
+  pool.roster.boosters.filter_map((id, booster) => {
+    spot = model.booster_at_night(pool, id, model.carries(pool, needed, id), day)
+    if is_with(pool, family, spot) == (booster.family == family) { return none }
+    owner = pool.roster.families[booster.family].name
+    "{booster.name} ({owner}) is {wording.at_spot(pool.roster, spot)}."
+  })
+}
+
 // Each list has all its family's drives, pickups, boosters and warnings in order, and no others.
 pub fn check(pool: Pool, needed: [Trip], flagged: [Flag]) {
   carried = pool.roster.boosters.keys().flat_map(id => {
@@ -156,5 +176,13 @@ pub fn check(pool: Pool, needed: [Trip], flagged: [Flag]) {
       listed = sections.filter(it => it.title.starts_with(day.title)).flat_map(it => it.entries)
       expect with_details_sorted(listed) == with_details_sorted(expected)
     }
+
+    expect closing_lines(sections) == boosters_away(pool, needed, family, :sunday)
+
+    // One day's list has the same entries, and says where the boosters are that night.
+    one_day = pickup_list.sections(pool, flagged, family, :tuesday)
+    expect one_day.filter(it => not it.title.starts_with("Boosters"))
+      == sections.filter(it => it.title.starts_with("Tuesday"))
+    expect closing_lines(one_day) == boosters_away(pool, needed, family, :tuesday)
   }
 }

@@ -2,7 +2,7 @@
 import ./boosters
 import ./changes { Change }
 import ./fixture { ash, baby, ben, birch, cal, cat, cedar, hours, small_pool, small_roster, wagon }
-import ./flags { Flag, Kind }
+import ./flags { Flag, Kind, Verdict }
 import ./model
 import ./model_lists
 import ./outings
@@ -12,7 +12,7 @@ import ./roster {
 }
 import ./trips { Trip }
 import ./week { Day }
-import ./whereabouts
+import ./whereabouts { Ending }
 
 // The fixture has up to four of each thing, numbered from 1.
 type Number = Int where 1 <= it <= 4
@@ -182,13 +182,18 @@ fn check_trips(pool: Pool, needed: [Trip]) {
   expect pool.ways.all((journey, _) => needed.any(trip => trip.journey == journey))
 }
 
+fn ending_of(own: [Trip], made: [Trip], missed: [Trip]) -> Ending {
+  if missed.first()?.from is some(:place(name)) { return :stranded(name) }
+  if own.is_empty() { return :stays_in }
+  if made == own { :home } else { :unplanned }
+}
+
 fn check_children(pool: Pool, needed: [Trip], flagged: [Flag]) {
   var stranded = List<Trip>()
   for day in Day.all {
     for child, _ in pool.roster.children {
       missed = model.uncollected(pool, child, day)
       stranded += missed
-      expect (whereabouts.ending(pool, child, day) is :stranded(_)) == not missed.is_empty()
 
       // Counts out and back in: a child whose last trip of the day was outward has to be flagged.
       own = needed.filter(
@@ -199,6 +204,7 @@ fn check_children(pool: Pool, needed: [Trip], flagged: [Flag]) {
         flagged.any(it => it.kind == :stranded and it.leg.day == day and it.children.has(child))
       if made.last()?.journey.leg.direction == :there { expect is_flagged }
       if made.is_empty() or made == own { expect not is_flagged }
+      expect whereabouts.ending(pool, child, day) == ending_of(own, made, missed)
     }
   }
 
@@ -242,6 +248,27 @@ fn check_boosters(pool: Pool, needed: [Trip], flagged: [Flag]) {
 
   expect needed.filter(trip => boosters.is_lacking(pool, trip.journey)) == lacking
   check_flags(flagged, :no_booster, lacking)
+}
+
+// A ride whose driver or car can't make it has one flag, for its driver and all its riders.
+fn check_clashes(pool: Pool, flagged: [Flag]) {
+  clashing = pool.rides.keys().filter(id => model.has_clash(pool, id))
+  found =
+    flagged.filter(flag => flag.kind == :driver_clash).map(it => (it.leg, it.driver, it.children))
+  expect found.size == clashing.size
+  expect clashing.all(
+    id => found.has((pool.rides[id].leg, some(pool.rides[id].driver), pool.riders(id)))
+  )
+}
+
+fn verdict_of(pool: Pool, needed: [Trip], flagged: [Flag], day: Day) -> Verdict {
+  stranded = pool.roster.children.count((child, _) => model.uncollected(pool, child, day).size > 0)
+  to_fix = flagged.count(flag => flag.leg.day == day)
+  to_plan = needed.count(trip => trip.journey.leg.day == day and not pool.ways.has(trip.journey))
+  if stranded > 0 { return :stranded(stranded) }
+  if to_fix > 0 { return :to_fix(to_fix) }
+  if to_plan > 0 { return :to_plan(to_plan) }
+  if model.legs(pool, day).is_empty() { :nothing_on } else { :all_set }
 }
 
 // When the board fills a car, none of the driver's own children is passed over for another child.
@@ -292,7 +319,11 @@ pub fn check(pool: Pool) {
   check_children(pool, needed, flagged)
   check_coming_along(pool, needed, flagged)
   check_boosters(pool, needed, flagged)
+  check_clashes(pool, flagged)
   model_lists.check(pool, needed, flagged)
+  for day in Day.all {
+    expect flags.verdict(pool, flagged, day) == verdict_of(pool, needed, flagged, day)
+  }
 }
 
 fn run_session(people: Roster, turns: [Turn]) {
