@@ -3,7 +3,7 @@ import ./fixture {
   there, van, wagon,
 }
 import ./pool { Leg, Ride }
-import ./roster { CarId, ChildId, DriverId }
+import ./roster { Booster, CarId, ChildId, DriverId }
 import ./trail { Outcome }
 
 const goes_with_child = Loan { booster: red }
@@ -83,4 +83,38 @@ test "a booster that one child brought to school isn't chosen for another's ride
   ride = pool.add_ride(Ride { leg: back(:monday, school), driver: bob, car: coupe })
   pool.set_way(journey(ben, back(:monday, school)), :seat(ride, none))
   expect choose(pool, journey(ben, back(:monday, school))) is none
+}
+
+test "a booster that was left at school on an earlier day may be chosen for another child" {
+  var pool = small_pool()
+  take_amy(edit pool, there(:monday, school), ann, van, goes_with_child)
+  ride = pool.add_ride(Ride { leg: back(:wednesday, school), driver: bob, car: coupe })
+  pool.set_way(journey(ben, back(:wednesday, school)), :seat(ride, none))
+  expect choose(pool, journey(ben, back(:wednesday, school))) == goes_with_child
+}
+
+test "a booster that's waiting with the child is chosen, then her own, and then the driver's" {
+  spare = BoosterId(2)
+  (own_at, spare_at, chosen) = each(
+    (Spot.car(coupe), Spot.home(ash), Loan { booster: spare, stays_in_car: true }),
+    (Spot.car(coupe), Spot.car(coupe), goes_with_child),
+    (Spot.car(van), Spot.home(birch), Loan { booster: spare, stays_in_car: true }),
+  )
+  var pool = small_pool()
+  var moved = copy pool.roster
+  moved.boosters[red].starts_at = own_at
+  moved.boosters[spare] = Booster { name: "spare booster", family: birch, starts_at: spare_at }
+  pool.set_roster(moved)
+  take_amy(edit pool, there(:monday, school), bob, coupe, none)
+  expect choose(pool, journey(amy, there(:monday, school))) == chosen
+}
+
+test "taking a booster out is offered only if that leaves it where it's needed" {
+  var pool = small_pool()
+  take_amy(edit pool, there(:monday, school), bob, coupe, left_in_car)
+  take_amy(edit pool, back(:monday, school), cat, wagon, goes_with_child)
+  take_amy(edit pool, there(:tuesday, school), cat, wagon, goes_with_child)
+  expect forgotten_on(pool, journey(amy, back(:monday, school)))
+    == journey(amy, there(:monday, school))
+  expect forgotten_on(pool, journey(amy, there(:tuesday, school))) is none
 }

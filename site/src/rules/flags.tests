@@ -1,8 +1,9 @@
 import ./changes
 import ./fixture {
-  after, amy, ann, art, baby, back, ben, bob, cat, chess, coupe, hours, journey, school, soccer,
-  swim, there,
+  after, amy, ann, art, baby, back, ben, bob, cat, chess, coupe, hours, journey, red, school,
+  soccer, swim, there,
 }
+import ./pool { Loan }
 
 fn texts(pool: Pool) -> List<Text> { of_week(pool).map(flag => flag.text) }
 
@@ -73,4 +74,13 @@ test "a child who leaves a club at school early is flagged once, when that trip 
     "Ben is left at Town Park with no way home.",
     "Ben is at Chess until 3:10 pm, but leaves for Soccer at 2:59 pm.",
   ]
+}
+
+test "the second child who's given the same booster is told that it's in use" {
+  leg = there(:monday, school)
+  var smaller = copy after([]).roster
+  smaller.children[ben].needs_booster = true
+  pool = changes.with_roster(after([:add_driver(leg, ann), :fill_day(:monday)]), smaller)
+  expect texts(changes.apply(pool, :lend(journey(ben, leg), Loan { booster: red })))[0]
+    == "Ben has no booster in Ann's car. red booster is under another child then."
 }

@@ -1,6 +1,7 @@
 import ./fixture {
-  ann, art, back, bob, cat, coupe, hours, school, small_pool, soccer, there, van, wagon,
+  ann, art, ash, back, bob, cat, coupe, hours, school, small_pool, soccer, there, van, wagon,
 }
+import ./roster { Car }
 import ./week
 
 test "the turn passes on as drives add up, and a tie goes to the family that has done less" {
@@ -37,4 +38,16 @@ test "neither a driver nor a car is on two rides at once" {
   expect standing(pool, art, back(:tuesday, soccer)) == :ready(van)
   expect standing(pool, art, back(:monday, school)) == :ready(van)
   expect standing(pool, art, back(:tuesday, school), replacing: ride) == :ready(van)
+}
+
+test "a driver takes the family's largest car that's spare" {
+  var pool = small_pool()
+  var richer = copy pool.roster
+  bus = CarId(4)
+  richer.cars[bus] = Car { name: "bus", family: ash, seats: 5 }
+  pool.set_roster(richer)
+  leg = there(:monday, school)
+  expect standing(pool, ann, leg) == :ready(bus)
+  _ = pool.add_ride(Ride { leg, driver: ann, car: bus })
+  expect standing(pool, art, leg) == :ready(van)
 }
