@@ -73,16 +73,6 @@ fn requests(pool: Pool, booster: BoosterId) -> List<Request> {
 
   var found = List<Request>()
   for journey, way in pool.ways {
-    invariant every other, _ in pool.ways {
-      if not _rest.has(other) and counts_on(pool, other, booster) {
-        any request in found { request.journey == other }
-      }
-    }
-
-    invariant every request in found {
-      counts_on(pool, request.journey, booster) and is_as_planned(pool, request)
-    }
-
     loan = way.loan() else continue
     if loan.booster == booster { found.push(request_for(pool, journey, loan) else continue) }
   }

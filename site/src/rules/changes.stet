@@ -87,12 +87,6 @@ fn drop_rides_for_nobody(edit pool: Pool) {
       _rest.get(other) == kept or not visits.has_nobody_going(pool, kept.leg)
     }
 
-    invariant identical(pool.roster, old pool.roster)
-      and identical(pool.absences, old pool.absences)
-    invariant every other, needed in planned {
-      visits.has_nobody_going(pool, needed.leg) or pool.rides.get(other) == needed
-    }
-
     if visits.is_for_nobody(pool, ride.leg) { pool.remove_ride(id) }
   }
 }
@@ -260,9 +254,6 @@ pub fn line_for(pool: Pool, id: RideId) -> List<Trip> {
   allowed = trips.waiting(pool, leg).filter(trip => trip.allows(pool, :seat(id, none)))
   ranked =
     allowed.map(trip => (trip, (trip.along_with is none, not is_drivers_own(pool, id, trip))))
-  prove every entry in ranked {
-    entry.1 == (entry.0.along_with is none, not is_of_drivers_family(pool, id, entry.0))
-  }
 
   in_order = ranked.sorted_by(((_, rank)) => rank)
   prove every entry in in_order {

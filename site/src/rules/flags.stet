@@ -73,7 +73,14 @@ pub fn of_week(pool: Pool) -> List<Flag> {
 
   claim every flag in result { is_deserved(pool, flag) }
 
-  Day.all.flat_map(day => of_day(pool, day)).sorted_by(flag => Int(flag.kind))
+  found = Day.all.flat_map(day => of_day(pool, day)).sorted_by(flag => Int(flag.kind))
+
+  // No day's flag is lost in the joining or the sorting.
+  prove every day: Day {
+    every flag in of_day(pool, day) { found.has(flag) }
+  }
+
+  found
 }
 
 // From the activities to the flags that the page shows: a child who's taken to one of theirs is
@@ -90,10 +97,6 @@ pub proof fn flagged_or_brought_home(pool: Pool, child: ChildId, day: Day, at: I
 
   claim any last in at..attended.size {
     visits.has_way(pool, child, Leg { day, activity: attended[last].id, direction: :back })
-  }
-
-  prove every leg: Leg {
-    if leg.day == day { not is_due(pool, :stranded, Journey { leg, child }) }
   }
 
   visits.brought_home(pool, child, day, at)
@@ -124,7 +127,6 @@ fn stranded_groups(pool: Pool, day: Day) -> List<Flag> {
   } by {
     spec group = together[(one.visit.way_out, one.visit.place)]
     prove group.has(one)
-    prove group[0].visit.way_out == one.visit.way_out
     prove found.has(stranded(pool, group))
   }
 

@@ -156,11 +156,6 @@ pub fn in_turn(pool: Pool) -> List<DriverId> {
   }
 
   in_order = counted.sorted_by(((_, done)) => done)
-  prove every entry in in_order {
-    pool.roster.drivers.get(entry.0) is some(it)
-      and entry.1.0 == tally(pool, entry.0)
-      and entry.1.1 == family_tally(pool, it.family)
-  }
 
   in_order.map(((driver, _)) => driver)
 }

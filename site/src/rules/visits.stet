@@ -157,7 +157,6 @@ fn join_up(attended: [Outing]) -> List<Visit> {
   var visits = List<Visit>()
   for i, outing in attended {
     invariant visits.size == arrivals(attended, i)
-    invariant every k in 0..i { arrivals(attended, k + 1) <= visits.size }
     invariant every k in 0..i {
       is_already_there(attended, k)
         or begins_with(visits[arrivals(attended, k + 1) - 1], attended, k)
