@@ -1,3 +1,4 @@
+import ./changes
 import ./fixture {
   after, amy, ash, back, ben, birch, bob, cal, cat, cedar, journey, red, school, there, wagon,
 }
@@ -88,4 +89,17 @@ test "a driver is warned that another family's child has no booster" {
   pool = after([:add_driver(from_school, bob), :fill_car(RideId(1))])
   list = as_text("Birch", sections(pool, flags.of_week(pool), birch, :monday))
   expect list.contains("⚠ 3:00 pm: Amy has no booster in Bob's car.\n")
+}
+
+test "a driver who's no longer free is on their own list, and on their riders'" {
+  planned = after([:add_driver(to_school, bob), :seat(journey(cal, to_school), RideId(1))])
+  var busier = copy planned.roster
+  busier.drivers[bob].free_times.clear()
+  pool = changes.with_roster(planned, busier)
+  told = [ash, birch, cedar].filter(family => {
+    list = as_text("", sections(pool, flags.of_week(pool), family, :monday))
+    list.contains("⚠ 8:15 am: Bob isn't free to drive then.\n")
+  })
+
+  expect told == [birch, cedar]
 }

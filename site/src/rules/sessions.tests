@@ -43,6 +43,7 @@ type Move =
 type Edit =
   | seats
   | later
+  | busier
   | outgrow
   | join
   | comes_with
@@ -144,6 +145,9 @@ fn edited(take people: Roster, how: Edit, turn: Turn) -> Roster {
     }
     :later => if edit people.activities.get(ActivityId(number)) is some(activity) {
       activity.span.from = min(activity.span.from + turn.position, activity.span.to - 1)
+    }
+    :busier => if edit people.drivers.get(DriverId(number)) is some(driver) {
+      driver.free_times[0].span.to = 15 * 60 + turn.position
     }
     :outgrow => if edit people.children.get(ChildId(number)) is some(child) {
       child.needs_booster = false
