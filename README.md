@@ -21,23 +21,53 @@ It opens on a sample whose Monday has two mistakes to mend. **Start your own** c
 
 ## The rules, and what's proved
 
-The rules are in site/src/rules, which has no vars or views.
+The rules are in site/src/rules, which has no vars or views. "The flags" below are what `flags.of_week` returns, which is the list that the page shows.
 
-**A child who's taken somewhere stays flagged until a ride or a parent's own pickup gets them home** (visits.stet). It's proved that a child who has a way to one of their day's stops, and isn't among that day's stranded children, has a seat or a parent's pickup home from there or from a later stop. It's also proved that the next week can't begin while anyone is stranded (next_week.stet). Finding a child's stops from their activities, and showing the flags, are only tested.
+**A child who's taken somewhere stays flagged until a ride or a parent's own pickup gets them home** (visits.stet, flags.stet).
+- Proved: a child's stops are those of the activities that they go to, in order. The flags call a child stranded just when they have a way to a stop and none away from it. So a child who's taken to a stop, and isn't flagged that day, has a seat or a parent's pickup home from there or from a later one.
+- Proved: the day's verdict and the child's ending both say that they're stranded, and the next week can't begin while anyone is.
+- Only tested: how many children the verdict counts, and the place that's named.
 
-**A booster can only leave from where it was last left** (trail.stet). Given the seats that count on a booster, it's proved that each finds it where the one before left it, and that it goes on a ride just when the ride can reach that spot and the booster's earlier rides are over. Otherwise it doesn't move. Putting those seats in time order, working out which spots a ride reaches and where it leaves the booster, and flagging the child who has none are only tested.
+**A booster can only leave from where it was last left** (boosters.stet, trail.stet).
+- Proved: its trail has each trip that counts on it and no other, in time order. Each finds it where the one before left it. It goes just when the trip reaches that spot or is to fetch it from there, and its earlier rides are over. It's then left in the car or at the drop-off, as planned, and otherwise doesn't move.
+- Proved: a child who needs a booster, and has a seat that none goes with, is flagged for that. A new week starts each booster where its trail ended, or else at its owner's home if boosters are handed back.
+- Only tested: that nobody else gets that flag, which booster is chosen for a seat, which of two seats that leave together gets it, and which boosters are handed back.
 
-**Riders are counted exactly against seats, including the driver's own children** (pool.stet). It's proved that no change leaves a car with more riders than seats, and that `Pool.set_way` gives a seat on the child's leg whenever one is free. A saved pool is checked for this as it's read. Working out which of a driver's children have to come along is only tested.
+**Riders are counted exactly against seats, including the driver's own children** (pool.stet, trips.stet).
+- Proved: no change leaves a car with more riders than seats, its riders and free seats add up to its seats, and `Pool.set_way` gives a seat on the child's leg whenever one is free.
+- Proved: a child has to come along just when the parent that they come with drives a leg that isn't their own, and they're home as it leaves. They're flagged until they're in that parent's car or are staying home, and no change leaves them in another car.
+- Proved: a car's line has the children who must come along first, then the driver's others, and then the rest.
+- Only tested: who's in that line, and that cars are filled in its order.
+- Checked at run time: a saved pool or a backup with an overfull car isn't opened.
 
-**The driver who has done the least is proposed** (turns.stet). It's proved that if anyone can drive, someone is proposed, and nobody who could drive has done fewer. The proof takes for granted that its lookups don't panic. Counting the drives, and deciding who's free and has a car, are only tested.
+**The driver who has done the least is proposed** (turns.stet).
+- Proved: whoever is proposed is free for the whole ride, isn't driving another then, and has a spare car in the family. If there's such a driver, one is proposed, and no other has done fewer, counting earlier weeks and each of this week's rides. A tie goes to the family that has done less. A new week keeps each driver's count.
+- Only tested: that they take their largest spare car, and that "Fill in" adds the drivers who are proposed.
 
-**A child who's down for their own parent is flagged while all their family's drivers are driving for the pool** (flags.stet). It's proved that the week's flags have one for that child on that trip, if the family has a driver and each of them has a ride during some of the trip, or touching it. Finding a family's drivers and a trip's times, what the flag says, and that nobody else gets it are only tested.
+**A child who's down for their own parent is flagged while all their family's drivers are driving for the pool** (flags.stet).
+- Proved: the flags have one of that kind for that child on that trip, if the family has a driver and each of them has a ride during some of the trip, or touching it.
+- Only tested: that nobody else gets it.
 
-**Nobody is told to drive, or credited with driving, for an outing that the board says nobody is going to** (changes.stet). It's proved that no change to the plan or the roster, and no new week, leaves a ride there or back for such an outing. Working out that nobody is going, keeping the other rides, and opening a saved pool or a backup without such rides are only tested.
+**Nobody is told to drive, or credited with driving, for an outing that the board says nobody is going to** (changes.stet).
+- Proved: an outing counts as that just when it has children, and each is marked as not going. No change to the plan or the roster, and no new week, leaves a ride there or back for one. Dropping those rides drops no others.
+- Only tested: that a change leaves the rest of the plan alone, and that a saved pool or a backup opens without such rides.
 
-**A day isn't "All set" while a child is due to leave an activity before it ends** (flags.stet). It's proved that the week's flags have one for each child whose seat or parent's trip leaves one of their stops before it's over, and that a day with a flag isn't all set. Leaving in the very minute that it ends is fine. Finding the stops and the times, what the flag says, and that nobody else gets it are only tested. So is a child with nothing planned for that trip, who has no such flag, but keeps the day from being all set by waiting.
+**A day isn't "All set" while a child is due to leave an activity before it ends** (flags.stet).
+- Proved: the flags have one of that kind for each child whose seat or parent's trip leaves one of their stops before it's over, and a day with a flag isn't all set.
+- Only tested: that nobody else gets it, so leaving in the very minute that it ends is fine. So is a child with nothing planned for that trip, who has no such flag, but keeps the day from being all set by waiting.
 
-Everything else is only tested, including the pickup lists, the forms, saving and all that's drawn. One test makes random changes, and checks children and boosters against plain models after each (sessions.tests). Another does that for the plans that can't happen, on timetables drawn at random (afternoons.tests).
+**Names differ, and a child's activities don't overlap** (entries.stet).
+- Proved: no form that's saved makes two drivers, two children or two boosters share a name, or puts a child at two activities at once, in a pool that kept those rules before.
+- Only tested: that a good entry is saved.
+- Checked at run time: a backup that breaks either rule is refused, by a check that's proved exact. A pool that's already in the browser isn't checked, since refusing it would lose it.
+
+### Where the proofs stop
+
+They cover calls that return. The rules look records up by id, and that those lookups don't panic is only tested. That the roster's own ids all stand for something is checked as a form is saved, and as a pool is opened. The claims share a few one-line helpers with the code, such as `outings.has_leg`, `Outing.leg`, `Way.ride` and `Step.is_carried`.
+
+Everything else is only tested. That includes what each flag says, the flag for a driver or a car that can't make its ride, the pickup lists, the rest of the forms, saving, that the page makes its changes through these rules, and all that's drawn.
+
+sessions.tests makes random changes to two pools, one of which borrows boosters. After each, it compares the trips, who comes along, each booster's moves, the flags, the verdicts and every family's list with plain models (model.tests, model_lists.tests). Those find the trips and follow the boosters by themselves. The lists' model takes its flags and small phrases from the code. afternoons.tests makes the same comparisons on timetables drawn at random, and has models for the plans that can't happen.
 
 ## What was decided, where the brief is silent
 
@@ -46,6 +76,7 @@ Everything else is only tested, including the pickup lists, the forms, saving an
 - A child can be marked as not going only on the way there. That cancels their being taken, so it clears their flag, as does calling off or removing the activity.
 - The board says that nobody is going once all of an activity's children are marked as not going. An activity with no children at all still shows its cars, and keeps them.
 - A driver's own children get in first. One who "comes along with" a parent is flagged until they have a seat in that car, or are marked as staying home.
+- A child comes along if they're home as their parent's ride leaves. There's no flag if a trip of their own leaves before that ride is over.
 - A ride can take a booster from its own car, the driver's home, or where that child is picked up. From anywhere else the driver has to fetch it, which goes on the lists. The time that takes isn't checked.
 - A missing booster is flagged, and the seat isn't refused. On a parent's own trip a booster is followed, but its lack isn't flagged.
 - Each direction of a planned ride counts as one drive, and a parent's own trip as none. A tie goes to the driver whose family has done less.
