@@ -1,0 +1,30 @@
+import test_tabs { css, open_tab }
+import ./page_steps { choose, flags, from_school, show, show_lists, verdicts, warnings }
+
+with test_tabs
+
+test "a toddler whose own ride leaves while he's out in his parent's car is flagged" {
+  set_time_limit(2m)
+  tab = open_tab("/")
+  choose(tab, from_school, "Lily", "Take it out at the drop-off")
+  show(tab, "Activities")
+  tab.click("Add an activity")
+  tab.type("Name", "Playgroup")
+  tab.type("Place", "Town Hall")
+  tab.type("Who goes", "pi")
+  tab.click(css("[role=option]", text: "Pip"))
+  tab.type("From", "15:25")
+  for button in ["Mon", "Save", "Board", "Fill in Monday"] { tab.click(button) }
+  pip = "Pip is in Freja's car until 3:20 pm, but has a trip to Playgroup at 3:10 pm."
+  expect verdicts(tab)[0] == "1 to fix" and flags(tab) == [pip]
+
+  // Sean Murphy is the one who comes for him.
+  show_lists(tab, "Monday")
+  for family in ["Lind", "Murphy"] { expect warnings(tab, family) == ["3:00 pm: {pip}"] }
+  expect warnings(tab, "Okafor").is_empty()
+
+  show(tab, "Board")
+  tab.click(css(".flag", showing: "Pip"))
+  tab.click("Stays home this time")
+  expect verdicts(tab)[0] == "All set"
+}
