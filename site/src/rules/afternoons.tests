@@ -10,6 +10,7 @@ import ./pool { Absence, Journey, Leg, Pool }
 import ./roster { Activity, ChildId, DriverId, FamilyId, Roster }
 import ./sessions
 import ./week { Span }
+import ./wording
 
 // The fixture has up to four of each thing, numbered from 1.
 type Number = Int where 1 <= it <= 4
@@ -161,6 +162,40 @@ fn early_pickups(pool: Pool) -> List<Warning> {
   })
 }
 
+// Each two trips of one child where the second leaves while the first is on the road.
+fn overlapping_trips(pool: Pool) -> List<(Journey, Leg)> {
+  made = pool.ways.filter((_, way) => way != :stays_home).keys()
+  made.flat_map(one => {
+    (first, last) = driving_time(pool, one.leg)
+    during = model.legs(pool, one.leg.day).filter(leg => first <= driving_time(pool, leg).0 <= last)
+    during.filter(leg => leg != one.leg and made.has(Journey { ..one, leg })).map(leg => (one, leg))
+  })
+}
+
+// However a child comes to be in two cars for the same minute, one of the trips is flagged for it.
+fn check_one_car_at_a_time(pool: Pool, flagged: [Flag]) {
+  about_time = flagged.filter(flag => flag.kind is :two_cars | :leaves_early)
+  for (one, leg) in overlapping_trips(pool) {
+    if driving_time(pool, leg).0 == driving_time(pool, one.leg).1 { continue }
+    expect about_time.any(flag => [one.leg, leg].has(flag.leg) and flag.children.has(one.child))
+  }
+}
+
+fn missed_while_coming_along(pool: Pool) -> List<Warning> {
+  overlaps = overlapping_trips(pool)
+  model.week_trips(pool).filter_map(trip => {
+    parent = pool.roster.drivers[try trip.along_with].name
+    (journey, leg) = try overlaps.first_where(((one, _)) => one == trip.journey)
+    child = pool.roster.children[journey.child]
+    ends = week.clock(driving_time(pool, journey.leg).1)
+    next = "{wording.heading(pool.roster, leg)} at {week.clock(driving_time(pool, leg).0)}"
+    text = "{child.name} is in {parent}'s car until {ends}, but has a trip {next}."
+    ride = model.ride_taken(pool, Journey { ..journey, leg })
+    calls_for_them = ride.map(it => pool.roster.drivers[it.driver].family) else child.family
+    Warning { leg: journey.leg, text, families: [child.family, calls_for_them] }
+  })
+}
+
 fn has_all_dropped_out(pool: Pool, leg: Leg) -> Bool {
   children = pool.roster.activities[leg.activity].children
   absent = children.count(child => pool.absences.has(Absence {
@@ -183,6 +218,8 @@ fn check(pool: Pool) {
   flagged = flags.of_week(pool)
   check_warnings(pool, flagged, "own parent", trips_without_a_parent(pool))
   check_warnings(pool, flagged, "but leaves", early_pickups(pool))
+  check_one_car_at_a_time(pool, flagged)
+  check_warnings(pool, flagged, "but has a trip", missed_while_coming_along(pool))
   expect hurried(pool).is_empty() or flags.verdict(pool, flagged, :tuesday) != :all_set
 }
 

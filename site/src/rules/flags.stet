@@ -10,7 +10,14 @@ import ./week { Day }
 import ./wording
 
 // The gravest comes first.
-pub type Kind = stranded | left_alone | no_booster | driver_clash | parent_driving | leaves_early
+pub type Kind =
+  | stranded
+  | left_alone
+  | no_booster
+  | driver_clash
+  | parent_driving
+  | leaves_early
+  | two_cars
 
 pub data Flag {
   kind: Kind,
@@ -38,6 +45,22 @@ spec fn is_taken_away_early(pool: Pool, journey: Journey) -> Bool {
     }
 }
 
+// The child comes along on this ride, and another of their trips leaves before it's over.
+spec fn is_wanted_meanwhile(pool: Pool, journey: Journey) -> Bool {
+  (first, last) = outings.first_and_last_minute(pool.roster, journey.leg) else return false
+  trips.has_to_come_along(pool, journey)
+    and visits.has_way(pool, journey.child, journey.leg)
+    and any other, _ in pool.ways {
+      other.child == journey.child
+        and other.leg != journey.leg
+        and other.leg.day == journey.leg.day
+        and outings.has_leg(pool.roster, other.leg)
+        and visits.has_way(pool, other.child, other.leg)
+        and outings.first_and_last_minute(pool.roster, other.leg) is some((leaves, _))
+        and first <= leaves <= last
+    }
+}
+
 // A flag of one kind never stands in for one of another.
 spec fn is_due(pool: Pool, kind: Kind, journey: Journey) -> Bool {
   match kind {
@@ -47,6 +70,7 @@ spec fn is_due(pool: Pool, kind: Kind, journey: Journey) -> Bool {
       outings.has_leg(pool.roster, journey.leg) and boosters.rides_without(pool, journey)
     :parent_driving => is_left_to_busy_parents(pool, journey)
     :leaves_early => is_taken_away_early(pool, journey)
+    :two_cars => is_wanted_meanwhile(pool, journey)
     else => false
   }
 }
