@@ -56,6 +56,10 @@ The rules are in site/src/rules, which has no vars or views. "The flags" below a
 - Proved: the flags have one of that kind for each child whose seat or parent's trip leaves one of their stops before it's over, and a day with a flag isn't all set.
 - Only tested: that nobody else gets it, so leaving in the very minute that it ends is fine. So is a child with nothing planned for that trip, who has no such flag, but keeps the day from being all set by waiting.
 
+**A child isn't down for two cars at once without a flag** (flags.stet).
+- Proved: the flags have one of that kind for each child who comes along on a parent's ride, if another trip that's planned for them leaves during that ride, or as it ends.
+- Only tested: that nobody else gets it, and that when a child's trips overlap in any other way, they're flagged for leaving early.
+
 **Names differ, and a child's activities don't overlap** (entries.stet).
 - Proved: no form that's saved makes two drivers, two children or two boosters share a name, or puts a child at two activities at once, in a pool that kept those rules before.
 - Only tested: that a good entry is saved.
@@ -76,14 +80,14 @@ sessions.tests makes random changes to two pools, one of which borrows boosters.
 - A child can be marked as not going only on the way there. That cancels their being taken, so it clears their flag, as does calling off or removing the activity.
 - The board says that nobody is going once all of an activity's children are marked as not going. An activity with no children at all still shows its cars, and keeps them.
 - A driver's own children get in first. One who "comes along with" a parent is flagged until they have a seat in that car, or are marked as staying home.
-- A child comes along if they're home as their parent's ride leaves. There's no flag if a trip of their own leaves before that ride is over.
+- A child comes along if they're home as their parent's ride leaves.
 - A ride can take a booster from its own car, the driver's home, or where that child is picked up. From anywhere else the driver has to fetch it, which goes on the lists. The time that takes isn't checked.
 - A missing booster is flagged, and the seat isn't refused. On a parent's own trip a booster is followed, but its lack isn't flagged.
 - Each direction of a planned ride counts as one drive, and a parent's own trip as none. A tie goes to the driver whose family has done less.
 - A driver is busy only for the ride's own minutes, and not for getting to its start or home again.
 - Free times and cars play no part in flagging a parent's own trip. So there's no flag if the parent who isn't driving for the pool isn't free then, or has no car left, or if the family has no drivers.
 - If a child leaves early from several activities in a row at one place, they get one flag, which names the last of them.
-- A parent who's driving for the pool, and a child who leaves early, count as "to fix". Neither plan is refused, or stops the next week.
+- A parent who's driving for the pool, a child who leaves early, and one who's down for two cars count as "to fix". None of those plans is refused, or stops the next week.
 - Drivers, children and boosters each need names that differ, since the board shows only those.
 
 ## Stet's parts

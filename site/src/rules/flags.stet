@@ -136,7 +136,10 @@ fn of_day(pool: Pool, day: Day) -> List<Flag> {
   claim every kind: Kind { has_all(result, pool, kind, day) }
   claim every flag in result { is_deserved(pool, flag) }
 
-  stranded_groups(pool, day) + faulty_rides(pool, day) + impossible_trips(pool, day)
+  stranded_groups(pool, day)
+    + faulty_rides(pool, day)
+    + impossible_trips(pool, day)
+    + double_bookings(pool, day)
 }
 
 fn stranded_groups(pool: Pool, day: Day) -> List<Flag> {
@@ -360,6 +363,43 @@ fn leaving_early(pool: Pool, leg: Leg) -> List<Flag> {
       text: "{child.name} is at {stay}, but leaves for {next}.",
     }
   })
+}
+
+fn double_bookings(pool: Pool, day: Day) -> List<Flag> {
+  claim has_all(result, pool, :two_cars, day)
+  claim every flag in result { flag.kind == :two_cars }
+
+  pool.ways.filter_map((journey, _) => {
+    if journey.leg.day == day { in_two_cars(pool, journey) } else { none }
+  })
+}
+
+// The flag is on the parent's ride, where the child can be kept home. Its driver is the other one,
+// who'd be left waiting at the door.
+fn in_two_cars(pool: Pool, journey: Journey) -> Flag? {
+  claim (result is not none) == is_wanted_meanwhile(pool, journey)
+  claim if result is some(flag) {
+    flag.kind == :two_cars and flag.leg == journey.leg and flag.children == [journey.child]
+  }
+
+  Journey { leg, child } = journey
+  if not visits.is_arranged(pool, child, leg) { return none }
+  parent = try trips.find(pool, journey)?.along_with
+  out = outings.on_the_road(pool.roster, leg)
+  missed = try outings.legs(pool.roster, leg.day).first_where(other => {
+    leaves = outings.on_the_road(pool.roster, other).from
+    other != leg and out.from <= leaves <= out.to and visits.is_arranged(pool, child, other)
+  })
+
+  ride = "{pool.roster.drivers[parent].name}'s car until {week.clock(out.to)}"
+  next = "{wording.heading(pool.roster, missed)} at {wording.leaves(pool.roster, missed)}"
+  Flag {
+    kind: :two_cars,
+    leg,
+    children: [child],
+    driver: pool.ride_of(Journey { leg: missed, child })?.driver,
+    text: "{pool.roster.children[child].name} is in {ride}, but has a trip {next}.",
+  }
 }
 
 pub type Verdict = nothing_on | stranded(Int) | to_fix(Int) | to_plan(Int) | all_set

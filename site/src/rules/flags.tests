@@ -84,3 +84,13 @@ test "the second child who's given the same booster is told that it's in use" {
   expect texts(changes.apply(pool, :lend(journey(ben, leg), Loan { booster: red })))[0]
     == "Ben has no booster in Ann's car. red booster is under another child then."
 }
+
+test "a baby's own trip is flagged if it leaves by the minute that her parent's ride ends" {
+  (swim_starts, touches) = each((1530, true), (1531, false))
+  var moved = copy after([]).roster
+  moved.activities[swim].children = [baby]
+  moved.activities[swim].span = hours(swim_starts, 1900)
+  driving = changes.with_roster(after([:add_driver(back(:wednesday, school), cat)]), moved)
+  pool = changes.apply(driving, :own_parent(journey(baby, there(:wednesday, swim))))
+  expect of_week(pool).any(flag => flag.kind == :two_cars) == touches
+}

@@ -51,6 +51,8 @@ pub fn legs(roster: Roster, day: Day) -> List<Leg> {
     if leg.day == day and has_leg(roster, leg) { result.has(leg) }
   }
 
+  claim every leg in result { leg.day == day and has_leg(roster, leg) }
+
   both_ways = on_day(roster, day).flat_map(outing => [outing.leg(:there), outing.leg(:back)])
   both_ways.sorted_by(leg => on_the_road(roster, leg).from)
 }
