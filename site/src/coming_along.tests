@@ -1,5 +1,7 @@
 import test_tabs { css, open_tab }
-import ./page_steps { choose, flags, from_school, show, show_lists, verdicts, warnings }
+import ./page_steps {
+  choose, flags, from_pool_menu, from_school, show, show_lists, verdicts, warnings,
+}
 
 with test_tabs
 
@@ -27,4 +29,13 @@ test "a toddler whose own ride leaves while he's out in his parent's car is flag
   tab.click(css(".flag", showing: "Pip"))
   tab.click("Stays home this time")
   expect verdicts(tab)[0] == "All set"
+}
+
+test "a toddler who stays home this time isn't left there when the week's rides repeat" {
+  tab = open_tab("/")
+  choose(tab, from_school, "Pip", "Stays home this time")
+  choose(tab, from_school, "Orla", "Ride with Freja")
+  from_pool_menu(tab, "Start the next week")
+  for control in ["Repeat this week's rides", "Start the week"] { tab.click(control) }
+  expect flags(tab)[0] == "Pip has to come along with Freja, and has no seat."
 }
