@@ -30,6 +30,12 @@ pub fn begin(pool: Pool, choices: Choices) -> Pool {
     every day: Day { visits.strandings(pool, day).is_empty() }
   }
 
+  // Only trips repeat. No child is let off one because they were let off last week.
+  claim if succeeds {
+    result.absences.is_empty()
+      and every _, way in result.ways { way is :seat(_, _) | :own_parent(_) }
+  }
+
   claim if succeeds { visits.has_no_rides_for_nobody(result) }
   claim if succeeds { trips.all_ways_suit(result) }
   claim if succeeds { carries_on(pool, result.roster, choices.returns_boosters) }
