@@ -35,7 +35,7 @@ The rules are in site/src/rules, which has no vars or views. "The flags" below a
 
 **Riders are counted exactly against seats, including the driver's own children** (pool.stet, trips.stet).
 - Proved: no change leaves a car with more riders than seats, its riders and free seats add up to its seats, and `Pool.set_way` gives a seat on the child's leg whenever one is free.
-- Proved: a child has to come along just when the parent that they come with drives a leg that isn't their own, and they're home as it leaves. They're flagged until they're in that parent's car or are staying home, and no change leaves them in another car.
+- Proved: a child has to come along just when the parent that they come with drives a leg that isn't their own, and they're home as it leaves. They're flagged until they're in that parent's car or are staying home, and no change leaves them in another car. Staying home is for that once: a new week repeats neither that nor a day off.
 - Proved: a car's line has the children who must come along first, then the driver's others, and then the rest.
 - Only tested: who's in that line, and that cars are filled in its order.
 - Checked at run time: a saved pool or a backup with an overfull car isn't opened.

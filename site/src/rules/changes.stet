@@ -57,6 +57,7 @@ pub fn with_roster(take pool: Pool, roster: Roster) -> Pool {
   claim if succeeds { visits.has_no_rides_for_nobody(result) }
   claim if succeeds { trips.all_ways_suit(result) }
   claim if succeeds { identical(result.roster, roster) }
+  claim if succeeds { result.absences.size <= (old pool).absences.size }
 
   for id, ride in copy pool.rides {
     has_crew = roster.drivers.has(ride.driver) and roster.cars.has(ride.car)

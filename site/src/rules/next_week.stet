@@ -46,7 +46,9 @@ pub fn begin(pool: Pool, choices: Choices) -> Pool {
   var next = copy pool
   next.monday = choices.monday
   next.absences.clear()
-  changes.with_roster(next, roster)
+  next = changes.with_roster(next, roster)
+  next.clear_stays_at_home()
+  next
 }
 
 fn carried_over(pool: Pool, returns_boosters: Bool) -> Roster {

@@ -164,6 +164,8 @@ pub fn Pool.clear_way(edit self, journey: Journey) {
   @ways.retain((other, _) => other != journey)
 }
 
+pub fn Pool.clear_stays_at_home(edit self) { @ways.retain((_, way) => way != :stays_home) }
+
 // Nobody is put out of a car unasked, so a car can't be made too small for one of its rides.
 pub fn Pool.set_roster(edit self, take roster: Roster) {
   claim if fails { identical(self, old self) }
