@@ -1,6 +1,7 @@
 import test_tabs { css, open_tab }
 import ./page_steps {
-  choose, flags, from_pool_menu, from_school, show, show_lists, verdicts, warnings,
+  add_member, choose, drivers, flags, from_pool_menu, from_school, show, show_lists, verdicts,
+  warnings,
 }
 
 with test_tabs
@@ -38,4 +39,13 @@ test "a toddler who stays home this time isn't left there when the week's rides 
   from_pool_menu(tab, "Start the next week")
   for control in ["Repeat this week's rides", "Start the week"] { tab.click(control) }
   expect flags(tab)[0] == "Pip has to come along with Freja, and has no seat."
+}
+
+test "filling in a day adds no car for a baby who can only ride with her own parent" {
+  tab = open_tab("/")
+  add_member(tab, "Chen", "Child", "Mei")
+  tab.type("Comes along with", "Wei")
+  for button in ["Save", "Board", "Fill in Monday"] { tab.click(button) }
+  expect drivers(tab, `[aria-label="Rides home from Swimming"]`) == ["Wei"]
+  expect tab.is_visible("A child has to come along in a car that's full.")
 }

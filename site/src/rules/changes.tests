@@ -1,5 +1,5 @@
 import ./fixture {
-  after, amy, ann, baby, back, ben, bob, cal, cat, chess, journey, red, school, soccer, there,
+  after, amy, ann, ash, baby, back, ben, bob, cal, cat, chess, journey, red, school, soccer, there,
   wagon,
 }
 
@@ -132,4 +132,16 @@ test "going after all, or putting an outing back on, leaves the other days off a
     each(Change.going_after_all(journey(amy, next_day)), Change.put_back_on(:tuesday, school))
   expect apply(pool, change).absences
     == [to_school, to_soccer].map(leg => journey(amy, leg).absence())
+}
+
+test "filling a day doesn't send a driver whose riders all go with the next driver" {
+  var one_family = copy after([]).roster
+  for child in [ben, cal] { one_family.children[child].family = ash }
+  pool = apply(with_roster(after([]), one_family), :fill_day(:monday))
+
+  // Bob and Cat have done less than Ann, and between them they have room.
+  expect pool.rides_on(to_school).map(id => pool.rides[id].driver) == [bob, cat]
+  one_family.remove_driver(cat)
+  without_cat = apply(with_roster(after([]), one_family), :fill_day(:monday))
+  expect without_cat.rides.values().map(ride => ride.driver) == [ann, ann]
 }
