@@ -228,7 +228,9 @@ test "no plan that can't happen goes out without a warning" (clubs: [Club; 3], t
   var pool = changes.with_roster(small_pool(), timetable(clubs))
 
   // Monday's rides are there to be mistaken for Tuesday's.
-  pool = changes.apply(changes.apply(pool, :fill_day(:monday)), :fill_day(:tuesday))
+  monday_only = changes.apply(pool, :fill_day(:monday))
+  pool = changes.apply(monday_only, :fill_day(:tuesday))
+  sessions.check_filled(monday_only, pool, :tuesday)
   check(pool)
   for turn in turns {
     before = copy pool
@@ -237,6 +239,7 @@ test "no plan that can't happen goes out without a warning" (clubs: [Club; 3], t
       check_rides_kept(before, pool)
     }
 
+    if turn.move == :fill_day { sessions.check_filled(before, pool, :tuesday) }
     check(pool)
   }
 }

@@ -296,6 +296,20 @@ fn check_own_first(before: Pool, pool: Pool) {
   }
 }
 
+// Each car that's added by filling in a day takes somebody who's going there, and nobody is left
+// waiting beside a free seat that they could have.
+pub fn check_filled(before: Pool, pool: Pool, day: Day) {
+  needed = model.week_trips(pool).filter(trip => trip.journey.leg.day == day)
+  for id, ride in pool.rides {
+    aboard = needed.filter(trip => pool.ways.get(trip.journey)?.ride() == id)
+    expect before.rides.has(id) or aboard.any(trip => trip.along_with is none)
+    if aboard.size == pool.roster.cars[ride.car].seats { continue }
+    for trip in needed.filter(it => it.journey.leg == ride.leg) {
+      expect pool.ways.has(trip.journey) or (trip.along_with else ride.driver) != ride.driver
+    }
+  }
+}
+
 // A change to the plan leaves other days' seats alone, and other outings' rides and absences.
 // Only filling in a day may add rides to several outings.
 fn check_rest_is_kept(before: Pool, pool: Pool, move: Move, leg: Leg) {
@@ -339,6 +353,7 @@ fn run_session(people: Roster, turns: [Turn]) {
     pool = play(pool, turn) catch _ { continue }
     if turn.move is not :edit_roster(_) and one_of(all_legs(before), turn.position) is some(leg) {
       check_rest_is_kept(before, pool, turn.move, leg)
+      if turn.move == :fill_day { check_filled(before, pool, leg.day) }
     }
 
     if turn.move is :add_driver | :swap_driver | :fill_car | :fill_day {
@@ -363,4 +378,19 @@ test "the borrowing pool does lend a booster to another family" {
   pool = changes.apply(changes.with_roster(small_pool(), borrowing_roster()), :fill_day(:tuesday))
   carried = model.carries(pool, model.week_trips(pool), BoosterId(3))
   expect carried.any(it => it.journey.child == ben)
+}
+
+type FamilyNumber = Int where 1 <= it <= 3
+
+test "a day is filled well, whoever's children and cars they are" (
+  families: [FamilyNumber; 3],
+  seats: [Number; 3],
+  earlier_drives: [Number; 4],
+) {
+  var people = small_roster()
+  for i, family in families { people.children[ChildId(i + 1)].family = FamilyId(family) }
+  for i, count in seats { people.cars[CarId(i + 1)].seats = count }
+  for i, count in earlier_drives { people.drivers[DriverId(i + 1)].earlier_drives = count }
+  empty = changes.with_roster(small_pool(), people)
+  check_filled(empty, changes.apply(empty, :fill_day(:tuesday)), :tuesday)
 }
