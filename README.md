@@ -42,7 +42,7 @@ The rules are in site/src/rules, which has no vars or views. "The flags" below a
 
 **The driver who has done the least is proposed** (turns.stet).
 - Proved: whoever is proposed is free for the whole ride, isn't driving another then, and has a spare car in the family. If there's such a driver, one is proposed, and no other has done fewer, counting earlier weeks and each of this week's rides. A tie goes to the family that has done less. A new week keeps each driver's count.
-- Only tested: that they take their largest spare car, and that "Fill in" adds the drivers who are proposed.
+- Only tested: that they take their largest spare car, and that "Fill in" adds the drivers who are proposed, apart from any who'd have nobody to take.
 
 **A child who's down for their own parent is flagged while all their family's drivers are driving for the pool** (flags.stet).
 - Proved: the flags have one of that kind for that child on that trip, if the family has a driver and each of them has a ride during some of the trip, or touching it.

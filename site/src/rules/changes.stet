@@ -287,6 +287,7 @@ fn seat_those_who_fit(edit pool: Pool, id: RideId, line: [Trip]) {
 
 // All the drivers are found before any car is filled, so that each takes their own children.
 fn fill_leg(edit pool: Pool, leg: Leg) {
+  planned = pool.rides_on(leg)
   while seats_short(pool, leg) > 0 {
     driver = turns.propose(pool, leg) else break
     add_driver(edit pool, leg, driver)
@@ -294,6 +295,13 @@ fn fill_leg(edit pool: Pool, leg: Leg) {
 
   for id in pool.rides_on(leg) { seat_own_children(edit pool, id) }
   for id in pool.rides_on(leg) { fill_car(edit pool, id) }
+
+  // A driver who turns out to have nobody to take isn't sent, or credited with the drive.
+  going = trips.on_leg(pool, leg).filter(trip => trip.along_with is none)
+  in_use = going.filter_map(trip => pool.ways.get(trip.journey)?.ride())
+  for id in pool.rides_on(leg) {
+    if not planned.has(id) and not in_use.has(id) { pool.remove_ride(id) }
+  }
 }
 
 // How many more seats a leg needs, for everyone who's waiting to have one.

@@ -76,10 +76,13 @@ view DayTools() {
 
 fn fill_day() {
   focus.settle(:fill_day(focus.day))
-  left = trips.count_waiting(plan.pool, focus.day)
+  waiting = outings.legs(plan.roster, focus.day).flat_map(leg => trips.waiting(plan.pool, leg))
+  left = waiting.count(trip => trip.along_with is none)
   if left > 0 {
     toasts.show("The free drivers ran out, with {left.with_noun("seat", "seats")} still to find.")
   }
+
+  if left < waiting.size { toasts.show("A child has to come along in a car that's full.") }
 }
 
 view OutingCard(outing: Outing) {
