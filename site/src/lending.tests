@@ -59,3 +59,24 @@ test "a parent's own pickup brings the booster home too, unless they leave it" {
   tab.click("None yet")
   expect tab.texts(css(".tonight li"))[0] == "Blue booster at Maple Elementary"
 }
+
+test "a booster that a parent's own pickup counts on is flagged if it's left in another car" {
+  tab = open_tab("/")
+  choose(tab, from_school, "Orla", "Ride with Priya")
+  choose(tab, from_school, "Lily", "Take it out at the drop-off")
+  tab.click("Own parent picks up")
+  choose(tab, to_school, "Lily", "Stays in the car")
+  expect tab.texts(css(".verdict"))[0] == "1 to fix"
+  expect flags(tab)
+    == ["Lily has no booster with their own parent. Purple booster was left in the Okafor minivan."]
+
+  tab.click(css(".flag"))
+  if each(true, false) {
+    tab.click("Lily's parent fetches it first")
+  } else {
+    tab.click(css(".booster-select"))
+    tab.click("None yet")
+  }
+
+  expect flags(tab).is_empty()
+}
