@@ -123,11 +123,13 @@ pub fn step_for(pool: Pool, journey: Journey) -> Step? {
   steps(pool, loan.booster).first_where(step => step.request.journey == journey)
 }
 
-// The child needs a booster, and none goes with their seat in one of the pool's rides.
+// The child needs a booster, and none goes with them, in one of the pool's rides or on any trip that
+// counts on one.
 pub spec fn rides_without(pool: Pool, journey: Journey) -> Bool {
-  some(:seat(_, lent)) = pool.ways.get(journey) else return false
+  way = pool.ways.get(journey) else return false
+  :seat(_, lent) | :own_parent(lent) = way else return false
   if pool.roster.children.get(journey.child)?.needs_booster != true { return false }
-  loan = lent else return true
+  loan = lent else return way is :seat(_, _)
   every step in steps(pool, loan.booster) {
     step.request.journey != journey or not step.is_carried()
   }

@@ -246,7 +246,7 @@ fn check_boosters(pool: Pool, needed: [Trip], flagged: [Flag]) {
 
   lacking = needed.filter(trip => {
     pool.roster.children[trip.journey.child].needs_booster
-      and model.ride_taken(pool, trip.journey) is not none
+      and pool.ways.get(trip.journey) is some(:seat(_, _) | :own_parent(some(_)))
       and not served.has(trip.journey)
   })
 
