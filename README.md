@@ -30,7 +30,7 @@ The rules are in site/src/rules, which has no vars or views. "The flags" below a
 
 **A booster can only leave from where it was last left** (boosters.stet, trail.stet).
 - Proved: its trail has each trip that counts on it and no other, in time order. Each finds it where the one before left it. It goes just when the trip reaches that spot or is to fetch it from there, and its earlier rides are over. It's then left in the car or at the drop-off, as planned, and otherwise doesn't move.
-- Proved: a child who needs a booster, and has a seat that none goes with, is flagged for that. A new week starts each booster where its trail ended, or else at its owner's home if boosters are handed back.
+- Proved: a child who needs a booster is flagged if none goes with their seat, or if their own parent's trip counts on one that doesn't go. A new week starts each booster where its trail ended, or else at its owner's home if boosters are handed back.
 - Only tested: that nobody else gets that flag, which booster is chosen for a seat, which of two seats that leave together gets it, and which boosters are handed back.
 
 **Riders are counted exactly against seats, including the driver's own children** (pool.stet, trips.stet).
@@ -82,7 +82,7 @@ sessions.tests makes random changes to two pools, one of which borrows boosters.
 - A driver's own children get in first. One who "comes along with" a parent is flagged until they have a seat in that car, or are marked as staying home.
 - A child comes along if they're home as their parent's ride leaves.
 - A ride can take a booster from its own car, the driver's home, or where that child is picked up. From anywhere else the driver has to fetch it, which goes on the lists. The time that takes isn't checked.
-- A missing booster is flagged, and the seat isn't refused. On a parent's own trip a booster is followed, but its lack isn't flagged.
+- A missing booster is flagged, and the seat isn't refused. A parent's own trip is given a booster if one is at hand. If it's given none, that isn't flagged.
 - Each direction of a planned ride counts as one drive, and a parent's own trip as none. A tie goes to the driver whose family has done less.
 - A driver is busy only for the ride's own minutes, and not for getting to its start or home again.
 - Free times and cars play no part in flagging a parent's own trip. So there's no flag if the parent who isn't driving for the pool isn't free then, or has no car left, or if the family has no drivers.

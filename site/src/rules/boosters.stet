@@ -123,8 +123,8 @@ pub fn step_for(pool: Pool, journey: Journey) -> Step? {
   steps(pool, loan.booster).first_where(step => step.request.journey == journey)
 }
 
-// The child needs a booster, and none goes with them, in one of the pool's rides or on any trip that
-// counts on one.
+// The child needs a booster, and none goes with them, in one of the pool's rides or on any trip
+// that counts on one.
 pub spec fn rides_without(pool: Pool, journey: Journey) -> Bool {
   way = pool.ways.get(journey) else return false
   :seat(_, lent) | :own_parent(lent) = way else return false
@@ -135,13 +135,14 @@ pub spec fn rides_without(pool: Pool, journey: Journey) -> Bool {
   }
 }
 
-// Whether a child is in one of the pool's rides without the booster that they need.
+// A parent whose own trip counts on no booster may have one that the pool doesn't know about.
 pub fn is_lacking(pool: Pool, journey: Journey) -> Bool {
-  claim if rides_without(pool, journey) { result }
+  claim result == rides_without(pool, journey)
 
-  pool.ways.get(journey) is some(:seat(_, _))
-    and pool.roster.children[journey.child].needs_booster
-    and not (step_for(pool, journey)?.is_carried() else false)
+  way = pool.ways.get(journey) else return false
+  if not pool.roster.children[journey.child].needs_booster { return false }
+  loan = way.loan() else return way.ride() is not none
+  not served(steps(pool, loan.booster)).has(journey)
 }
 
 // What would happen if a seat were given a booster.

@@ -138,6 +138,7 @@ fn of_day(pool: Pool, day: Day) -> List<Flag> {
 
   stranded_groups(pool, day)
     + faulty_rides(pool, day)
+    + without_boosters(pool, day)
     + impossible_trips(pool, day)
     + double_bookings(pool, day)
 }
@@ -182,14 +183,13 @@ fn stranded(pool: Pool, group: [Stranding]) -> Flag {
 
 fn faulty_rides(pool: Pool, day: Day) -> List<Flag> {
   claim has_all(result, pool, :left_alone, day)
-  claim has_all(result, pool, :no_booster, day)
   claim every flag in result { flag.kind != :stranded }
 
   rides = outings.legs(pool.roster, day).flat_map(leg => pool.rides_on(leg))
   found = rides.flat_map(id => of_ride(pool, id))
   prove every id, ride in pool.rides {
     if ride.leg.day == day and outings.has_leg(pool.roster, ride.leg) {
-      covers_ride(found, pool, id)
+      covers_left_alone(found, pool, ride)
     }
   } by {
     prove rides.has(id)
@@ -209,23 +209,11 @@ spec fn covers_left_alone(flags: [Flag], pool: Pool, ride: Ride) -> Bool {
   }
 }
 
-spec fn covers_boosters(flags: [Flag], pool: Pool, id: RideId) -> Bool {
-  every journey, way in pool.ways {
-    if way.ride() == id and is_due(pool, :no_booster, journey) {
-      is_flagged(flags, :no_booster, journey)
-    }
-  }
-}
-
-spec fn covers_ride(flags: [Flag], pool: Pool, id: RideId) -> Bool {
-  covers_left_alone(flags, pool, pool.rides[id]) and covers_boosters(flags, pool, id)
-}
-
 fn of_ride(pool: Pool, id: RideId) -> List<Flag> {
-  claim covers_ride(result, pool, id)
+  claim covers_left_alone(result, pool, pool.rides[id])
   claim every flag in result { flag.kind != :stranded }
 
-  left_alone(pool, id) + without_boosters(pool, id) + clashes(pool, id)
+  left_alone(pool, id) + clashes(pool, id)
 }
 
 fn left_alone(pool: Pool, id: RideId) -> List<Flag> {
@@ -249,17 +237,24 @@ fn left_alone(pool: Pool, id: RideId) -> List<Flag> {
   found
 }
 
-fn without_boosters(pool: Pool, id: RideId) -> List<Flag> {
-  claim covers_boosters(result, pool, id)
+fn without_boosters(pool: Pool, day: Day) -> List<Flag> {
+  claim has_all(result, pool, :no_booster, day)
   claim every flag in result { flag.kind == :no_booster }
 
-  ride = pool.rides[id]
-  journeys = pool.riders(id).map(child => Journey { leg: ride.leg, child })
-  journeys.filter(journey => boosters.is_lacking(pool, journey)).map(journey => {
-    child = pool.roster.children[journey.child].name
-    text = "{child} has no booster in {pool.roster.drivers[ride.driver].name}'s car."
-    about_ride(pool, id, :no_booster, [journey.child], text + why_missing(pool, journey))
-  })
+  lacking = pool.ways.keys().filter(it => it.leg.day == day and boosters.is_lacking(pool, it))
+  in_order = lacking.sorted_by(it => outings.on_the_road(pool.roster, it.leg).from)
+  in_order.map(journey => without_booster(pool, journey))
+}
+
+fn without_booster(pool: Pool, journey: Journey) -> Flag {
+  claim result.kind == :no_booster and result.leg == journey.leg
+  claim result.children == [journey.child]
+
+  child = pool.roster.children[journey.child].name
+  driver = pool.ride_of(journey)?.driver
+  trip = driver.map(id => "in {pool.roster.drivers[id].name}'s car") else "with their own parent"
+  text = "{child} has no booster {trip}.{why_missing(pool, journey)}"
+  Flag { kind: :no_booster, leg: journey.leg, children: [journey.child], driver, text }
 }
 
 fn why_missing(pool: Pool, journey: Journey) -> Text {
