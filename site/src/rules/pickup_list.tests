@@ -1,6 +1,7 @@
 import ./changes
 import ./fixture {
-  after, amy, ash, back, ben, birch, bob, cal, cat, cedar, journey, red, school, there, wagon,
+  after, amy, ash, back, ben, birch, bob, cal, cat, cedar, coupe, journey, red, school, there,
+  wagon,
 }
 import ./pool { Loan }
 
@@ -102,4 +103,15 @@ test "a driver who's no longer free is on their own list, and on their riders'" 
   })
 
   expect told == [birch, cedar]
+}
+
+test "a family is told when another parent is coming for a booster, for a trip of their own" {
+  pool = after([
+    :fill_day(:monday),
+    :lend(journey(amy, to_school), Loan { booster: red, stays_in_car: true }),
+    :own_parent(journey(amy, from_school)),
+    :lend(journey(amy, from_school), Loan { booster: red, fetched_from: :car(coupe) }),
+  ])
+  list = as_text("Birch", sections(pool, flags.of_week(pool), birch, :monday))
+  expect list.contains("• 3:00 pm: Amy's parent needs red booster, which is in the Birch coupe.\n")
 }
