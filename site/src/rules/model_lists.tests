@@ -89,19 +89,23 @@ fn Scene.ride(self, id: RideId) -> List<Entry> {
     entries.push(Entry { text: "{who} {verb} {@names(ours)} {@heading()}." })
   }
 
-  for (name, carry) in @boosters_under(aboard) {
-    if is_with(@pool, @family, carry.from) {
-      entries.push(Entry { text: "{driver.name} needs {name}, which is {@at(carry.from)}." })
-    }
-  }
+  entries + @handovers(driver.name, aboard)
+}
 
-  entries
+// Whoever comes for a booster that the family has, the family is told.
+fn Scene.handovers(self, who: Str, group: [Trip]) -> List<Entry> {
+  held = @boosters_under(group).filter(((_, carry)) => is_with(@pool, @family, carry.from))
+  held.map(((name, carry)) => Entry { text: "{who} needs {name}, which is {@at(carry.from)}." })
 }
 
 fn Scene.own_trips(self) -> List<Entry> {
-  taken = @ours(@travelers).filter(trip => @pool.ways.get(trip.journey) is some(:own_parent(_)))
-  if taken.is_empty() { return [] }
-  [Entry { text: "You take {@names(taken)} {@heading()}.", details: @booster_notes(taken) }]
+  with_parents = @travelers.filter(trip => @pool.ways.get(trip.journey) is some(:own_parent(_)))
+  taken = @ours(with_parents)
+  others = with_parents.filter(trip => not taken.has(trip))
+  asked = others.flat_map(trip => @handovers("{@names([trip])}'s parent", [trip]))
+  if taken.is_empty() { return asked }
+  text = "You take {@names(taken)} {@heading()}."
+  asked + [Entry { text, details: @booster_notes(taken) }]
 }
 
 // A child with no ride is named once: by a flag if they have one, and otherwise by a reminder.
