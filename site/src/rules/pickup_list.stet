@@ -46,6 +46,7 @@ fn Reader.day(self, day: Day, flagged: [Flag]) -> Section {
 fn Reader.leg(self, leg: Leg, flagged: [Flag]) -> List<Entry> {
   warnings = flagged.filter(flag => flag.leg == leg and @is_concerned(flag))
   entries = @pool.rides_on(leg).flat_map(id => @ride(id))
+    + @handovers(leg, @with_own_parents(leg).filter(child => not @is_ours(child)))
     + @outside_the_pool(leg, warnings)
     + warnings.map(flag => Entry { text: flag.text, is_warning: true })
   entries.map(it => Entry { ..it, text: "{wording.leaves(@pool.roster, leg)}: {it.text}" })
@@ -60,7 +61,7 @@ fn Reader.is_concerned(self, flag: Flag) -> Bool {
 
 fn Reader.ride(self, id: RideId) -> List<Entry> {
   if @pool.roster.drivers[@pool.rides[id].driver].family == @family { return [@our_drive(id)] }
-  @lift(id) + @handovers(id)
+  @lift(id) + @handovers(@pool.rides[id].leg, @pool.riders(id))
 }
 
 fn Reader.our_drive(self, id: RideId) -> Entry {
@@ -137,22 +138,26 @@ fn Reader.lift(self, id: RideId) -> List<Entry> {
   ]
 }
 
-// The boosters that the family has, and that another family's driver is coming for.
-fn Reader.handovers(self, id: RideId) -> List<Entry> {
-  driver = @pool.roster.drivers[@pool.rides[id].driver].name
-  aboard = @boosters_with(@pool.rides[id].leg, @pool.riders(id))
+// The boosters that the family has, and that some children's drivers are coming for.
+fn Reader.handovers(self, leg: Leg, children: [ChildId]) -> List<Entry> {
+  aboard = @boosters_with(leg, children)
   held = aboard.filter(((_, step)) => @pool.roster.keeper(step.found_at) == @family)
   held.map(((name, step)) => {
+    driver = wording.driver_of(@pool, step.request.journey)
     Entry {
       text: "{driver} needs {name}, which is {wording.at_spot(@pool.roster, step.found_at)}.",
     }
   })
 }
 
+fn Reader.with_own_parents(self, leg: Leg) -> List<ChildId> {
+  trips.excused(@pool, leg, :own_parent)
+}
+
 // The family's children who travel with their own parent, or who have no ride yet.
 fn Reader.outside_the_pool(self, leg: Leg, warnings: [Flag]) -> List<Entry> {
   ours = trips.on_leg(@pool, leg).map(trip => trip.journey.child).filter(child => @is_ours(child))
-  with_us = ours.filter(child => @pool.ways.get(Journey { leg, child }) is some(:own_parent(_)))
+  with_us = @with_own_parents(leg).filter(child => @is_ours(child))
   unplanned = ours.filter(child => {
     not @pool.ways.has(Journey { leg, child }) and not warnings.any(it => it.children.has(child))
   })
