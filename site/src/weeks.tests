@@ -55,3 +55,13 @@ test "any day of a week can date it, and its flags stay" {
   expect tab.texts(css(".day-name")) == ["Mon 29", "Tue 30", "Wed 31", "Thu 1", "Fri 2"]
   expect flags(tab).size == 2
 }
+
+test "a week that another tab has started can't be started again" {
+  first = ready_for_next_week()
+  second = open_tab("/")
+  from_pool_menu(second, "Start the next week")
+  for button in ["Start the week", "Fill in Monday"] { second.click(button) }
+  first.click("Start the week")
+  expect waiting(second, to_school).is_empty()
+  expect form_problems(first) == ["The board is on the week of Mar 8. Choose a later one."]
+}
