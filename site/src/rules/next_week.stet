@@ -30,6 +30,11 @@ pub fn begin(pool: Pool, choices: Choices) -> Pool {
     every day: Day { visits.strandings(pool, day).is_empty() }
   }
 
+  // No week's drives are counted twice.
+  claim if succeeds {
+    result.monday == choices.monday and result.monday > pool.monday
+  }
+
   // Only trips repeat. No child is let off one because they were let off last week.
   claim if succeeds {
     result.absences.is_empty()

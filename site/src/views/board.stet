@@ -82,7 +82,9 @@ fn fill_day() {
     toasts.show("The free drivers ran out, with {left.with_noun("seat", "seats")} still to find.")
   }
 
-  if left < waiting.size { toasts.show("A child has to come along in a car that's full.") }
+  if left < waiting.size {
+    toasts.show("A child has to come along in a car that's full.")
+  }
 }
 
 view OutingCard(outing: Outing) {
