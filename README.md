@@ -41,7 +41,7 @@ The rules are in site/src/rules, which has no vars or views. "The flags" below a
 - Checked at run time: a saved pool or a backup with an overfull car isn't opened.
 
 **The driver who has done the least is proposed** (turns.stet).
-- Proved: whoever is proposed is free for the whole ride, isn't driving another then, and has a spare car in the family. If there's such a driver, one is proposed, and no other has done fewer, counting earlier weeks and each of this week's rides. A tie goes to the family that has done less. A new week keeps each driver's count.
+- Proved: whoever is proposed is free for the whole ride, isn't driving another then, and has a spare car in the family. If there's such a driver, one is proposed, and no other has done fewer, counting earlier weeks and each of this week's rides. A tie goes to the family that has done less. A new week keeps each driver's count, and has a later date, so it can't be started twice.
 - Only tested: that they take their largest spare car, and that "Fill in" adds the drivers who are proposed, apart from any who'd have nobody to take.
 
 **A child who's down for their own parent is flagged while all their family's drivers are driving for the pool** (flags.stet).

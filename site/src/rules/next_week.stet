@@ -45,6 +45,7 @@ pub fn begin(pool: Pool, choices: Choices) -> Pool {
   claim if succeeds { trips.all_ways_suit(result) }
   claim if succeeds { carries_on(pool, result.roster, choices.returns_boosters) }
 
+  if choices.monday <= pool.monday { fail Refusal.not_later }
   if Day.all.any(day => not visits.strandings(pool, day).is_empty()) { fail Refusal.stranded }
   roster = carried_over(pool, choices.returns_boosters)
   if not choices.repeats_rides { return Pool(roster, choices.monday) }

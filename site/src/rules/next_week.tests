@@ -2,6 +2,8 @@ import ./fixture { after, amy, ann, ash, back, ben, bob, coupe, journey, red, sc
 import ./pool { Loan, RideId }
 import ./roster { DriverId, Spot }
 
+const monday = time.Date { year: 2027, month: 1, day: 11 }
+
 fn booster_left_with(driver: DriverId, returns_boosters: Bool) -> Spot {
   leg = there(:friday, school)
   pool = after([
@@ -11,7 +13,7 @@ fn booster_left_with(driver: DriverId, returns_boosters: Bool) -> Spot {
     :lend(journey(amy, leg), Loan { booster: red, stays_in_car: true }),
     :own_parent(journey(amy, back(:friday, school))),
   ])
-  next = begin(pool, Choices { monday: pool.monday, repeats_rides: false, returns_boosters })
+  next = begin(pool, Choices { monday, repeats_rides: false, returns_boosters })
   next.roster.boosters[red].starts_at
 }
 
@@ -27,7 +29,7 @@ test "handing boosters back moves only those that another family has" {
 test "a new week forgets the days off, and keeps the rides only if it's asked to" {
   repeats_rides = each(true, false)
   pool = after([:fill_day(:monday), :not_going(journey(ben, there(:friday, school)))])
-  next = begin(pool, Choices { monday: pool.monday, repeats_rides, returns_boosters: false })
+  next = begin(pool, Choices { monday, repeats_rides, returns_boosters: false })
   expect next.absences.is_empty()
   expect next.rides == pool.rides.filter((_, _) => repeats_rides)
   expect next.ways == pool.ways.filter((_, _) => repeats_rides)

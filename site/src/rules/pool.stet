@@ -52,7 +52,14 @@ pub fn Journey.absence(self) -> Absence {
   Absence { day: @leg.day, activity: @leg.activity, child: @child }
 }
 
-pub type Refusal = gone | full | too_small(ride: RideId) | not_own_parent | cannot_drive | stranded
+pub type Refusal =
+  | gone
+  | full
+  | too_small(ride: RideId)
+  | not_own_parent
+  | cannot_drive
+  | stranded
+  | not_later
 
 // A journey has one way at most, so no child is ever in two cars on the same leg.
 pub type Pool {

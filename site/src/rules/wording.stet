@@ -53,6 +53,7 @@ pub fn refusal(pool: Pool, why: Refusal) -> Text {
     :not_own_parent => "A child who's only coming along rides with their own parent."
     :cannot_drive => "That driver or car isn't free then."
     :stranded => "A child still has no way home this week. Give them a ride or a pickup first."
+    :not_later => "The board is on the week of {week.date_text(pool.monday)}. Choose a later one."
     :too_small(id) => {
       leg = pool.rides[id].leg
       riders = pool.riders(id).size.with_noun("rider", "riders")
