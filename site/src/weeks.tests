@@ -1,6 +1,7 @@
 import test_tabs { BrowserTab, css, open_tab }
 import ./page_steps {
-  choose, drivers, flags, form_problems, from_pool_menu, from_school, show, to_school, waiting,
+  choose, drivers, edit_member, flags, form_problems, from_pool_menu, from_school, show, to_school,
+  waiting,
 }
 
 with test_tabs
@@ -64,4 +65,16 @@ test "a week that another tab has started can't be started again" {
   first.click("Start the week")
   expect waiting(second, to_school).is_empty()
   expect form_problems(first) == ["The board is on the week of Mar 8. Choose a later one."]
+}
+
+test "a form that was open as another tab started the week doesn't put the old week back" {
+  set_time_limit(2m)
+  (first, second) = (open_tab("/"), ready_for_next_week())
+  edit_member(first, each("Ada", "Purple booster"))
+  second.click("Start the week")
+  first.click("Save")
+  expect second.texts(css(".tonight li"))[2] == "Purple booster in the Okafor minivan"
+  show(second, "Turns")
+  expect second.texts(css(".total")) == ["5", "6", "6", "6", "6", "7", "7", "7"]
+  expect form_problems(first) == ["Another tab has changed this. Cancel, and open it again."]
 }
