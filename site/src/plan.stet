@@ -77,8 +77,8 @@ pub fn apply(change: Change) -> ignorable Bool {
 }
 
 // Returns what's wrong with the entry, if it can't be saved.
-pub fn save(entry: Entry) -> Text? {
-  try_to(before => changes.with_roster(before, entries.save(before.roster, entry)))
+pub fn save(opened: Entry, entry: Entry) -> Text? {
+  try_to(before => changes.with_roster(before, entries.save_form(before.roster, opened, entry)))
 }
 
 pub fn remove(record: Record) {

@@ -2,6 +2,7 @@
 import widgets/dialog
 import ../plan
 import ../rules/entries { Entry, Record }
+import ./open_form
 
 // What a form's fields add up to: an entry to save, or the reason that they aren't one yet.
 pub type Filled = ready(Entry) | unfinished(Text)
@@ -13,7 +14,7 @@ pub view EntryForm(noun: Str, filled: Filled, existing: Record?, on.close, child
 
   fn save() {
     @problem = match filled {
-      :ready(entry) => plan.save(entry)
+      :ready(entry) => open_form.save(entry)
       :unfinished(reason) => reason
     }
 

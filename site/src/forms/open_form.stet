@@ -1,4 +1,5 @@
 // Which form is open. Each has the id of what it edits, if that isn't new, and its first values.
+import ../plan
 import ../rules/entries { Entry }
 import ./activity_form { ActivityForm }
 import ./booster_form { BoosterForm }
@@ -10,6 +11,9 @@ import ./family_form { FamilyForm }
 var current: Entry? = none
 
 pub fn open(entry: Entry) { @current = entry }
+
+// Returns what's wrong with the entry, if it can't be saved.
+pub fn save(entry: Entry) -> Text? { plan.save(@current else panic("a form is open"), entry) }
 
 fn close() { @current = none }
 

@@ -66,7 +66,10 @@ spec fn has_no_overlaps(roster: Roster) -> Bool {
   }
 }
 
-pub fn save(take roster: Roster, entry: Entry) -> Roster {
+// Saves a form, which was opened with its record as that was then.
+pub fn save_form(take roster: Roster, opened: Entry, entry: Entry) -> Roster { save(roster, entry) }
+
+fn save(take roster: Roster, entry: Entry) -> Roster {
   claim if succeeds and names_differ(old roster) { names_differ(result) }
   claim if succeeds and has_no_overlaps(old roster) { has_no_overlaps(result) }
 

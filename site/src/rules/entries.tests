@@ -1,4 +1,4 @@
-import ./fixture { amy, ann, ash, ben, birch, bob, hours, red, small_roster }
+import ./fixture { amy, ann, ash, ben, birch, bob, hours, red, school, small_roster, van }
 
 fn refusal(entry: Entry) -> Text? {
   _ = save(small_roster(), entry) catch invalid { return invalid.reason }
@@ -54,4 +54,29 @@ test "a form for something that has gone is refused" {
   expect refusal(:family(FamilyId(99), Family { name: "Dale" })) == removed_meanwhile.reason
   expect refusal(:child(none, Child { name: "Di", family: FamilyId(99) }))
     == removed_meanwhile.reason
+}
+
+// A form of each kind, with an ending added to the name in it.
+fn forms(ending: Str) -> List<Entry> {
+  Roster { families, drivers, cars, children, boosters, activities, .. } = small_roster()
+  [
+    :family(ash, Family { ..families[ash], name: "Ash{ending}" }),
+    :driver(ann, Driver { ..drivers[ann], name: "Ann{ending}" }),
+    :car(van, Car { ..cars[van], name: "van{ending}" }),
+    :child(amy, Child { ..children[amy], name: "Amy{ending}" }),
+    :booster(red, Booster { ..boosters[red], name: "red booster{ending}" }),
+    :activity(school, Activity { ..activities[school], name: "School{ending}" }),
+  ]
+}
+
+test "of two forms that are open at once, the second is saved unless it would undo the first" {
+  (opened, theirs, ours) = (forms(""), forms(" A"), forms(" B"))
+  (first, second) = (each(0..opened.size), each(0..opened.size))
+  meanwhile = save_form(small_roster(), opened[first], theirs[first])
+  if first == second {
+    expect save_form(meanwhile, opened[second], ours[second]) fails Invalid { .. }
+  } else {
+    both = save_form(meanwhile, opened[second], ours[second])
+    expect both != meanwhile and both == save(save(small_roster(), ours[second]), theirs[first])
+  }
 }
