@@ -67,7 +67,28 @@ spec fn has_no_overlaps(roster: Roster) -> Bool {
 }
 
 // Saves a form, which was opened with its record as that was then.
-pub fn save_form(take roster: Roster, opened: Entry, entry: Entry) -> Roster { save(roster, entry) }
+pub fn save_form(take roster: Roster, opened: Entry, entry: Entry) -> Roster {
+  if has_changed(roster, opened) {
+    fail Invalid { reason: "Another tab has changed this. Cancel, and open it again." }
+  }
+
+  save(roster, entry)
+}
+
+fn has_changed(roster: Roster, opened: Entry) -> Bool {
+  match opened {
+    :family(id, family) => differs(roster.families, id, family)
+    :driver(id, driver) => differs(roster.drivers, id, driver)
+    :car(id, car) => differs(roster.cars, id, car)
+    :child(id, child) => differs(roster.children, id, child)
+    :booster(id, booster) => differs(roster.boosters, id, booster)
+    :activity(id, activity) => differs(roster.activities, id, activity)
+  }
+}
+
+fn differs<K: Key + Equal, V: Equal>(records: Map<K, V>, edited: K?, before: V) -> Bool {
+  edited is some(id) and records.get(id) is some(now) and now != before
+}
 
 fn save(take roster: Roster, entry: Entry) -> Roster {
   claim if succeeds and names_differ(old roster) { names_differ(result) }
