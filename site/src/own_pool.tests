@@ -78,6 +78,17 @@ test "a backup opens in another browser, and any other file is refused" {
   expect other.texts(css(".own_parent .kid")) == ["Orla"]
 }
 
+fn with_edited_backup(original: Str, edited: Str) -> BrowserTab {
+  tab = open_tab("/")
+  from_pool_menu(tab, "Backup")
+  tab.click("Download")
+  backup = tab.downloads()[0].body
+  expect backup.contains(original)
+  tab.add_file("pool.json", "application/json", backup.replace(original, edited))
+  tab.type(css("input[type=file]"), "pool.json")
+  tab
+}
+
 test "a backup that was edited to break a rule of the forms is refused" {
   (original, edited) = each(
     (`"Kofi"`, `"zuri"`),
@@ -85,12 +96,17 @@ test "a backup that was edited to break a rule of the forms is refused" {
     (`"Blue booster"`, `"Spare booster"`),
     (`"from":920`, `"from":899`),  // Soccer starts in the last minute of school.
   )
-  tab = open_tab("/")
-  from_pool_menu(tab, "Backup")
-  tab.click("Download")
-  tab.add_file("pool.json", "application/json", tab.downloads()[0].body.replace(original, edited))
-  tab.type(css("input[type=file]"), "pool.json")
+  tab = with_edited_backup(original, edited)
   expect tab.is_visible("That file isn't a backup of a car pool.")
+}
+
+test "a new family doesn't replace an old one, after a backup whose last id was lowered" {
+  tab = with_edited_backup(`"last_id":37`, `"last_id":0`)
+  for button in ["Families", "Add a family"] { tab.click(button) }
+  tab.type("Family name", "Novak")
+  tab.click("Save")
+  expect tab.texts(css("article h3"))
+    == ["Okafor", "Lind", "Reyes", "Chen", "Patel", "Murphy", "Novak"]
 }
 
 test "saved text that can't be read is owned up to" {
