@@ -66,6 +66,16 @@ spec fn has_no_overlaps(roster: Roster) -> Bool {
   }
 }
 
+spec fn count_records(roster: Roster) -> Int {
+  people = roster.families.size + roster.drivers.size + roster.children.size
+  people + roster.cars.size + roster.boosters.size + roster.activities.size
+}
+
+spec fn is_new(entry: Entry) -> Bool {
+  entry is :family(none, _) | :driver(none, _) | :child(none, _)
+    or entry is :car(none, _) | :booster(none, _) | :activity(none, _)
+}
+
 // Saves a form, which was opened with its record as that was then.
 pub fn save_form(take roster: Roster, opened: Entry, entry: Entry) -> Roster {
   if has_changed(roster, opened) {
@@ -93,6 +103,11 @@ fn differs<K: Key + Equal, V: Equal>(records: Map<K, V>, edited: K?, before: V) 
 fn save(take roster: Roster, entry: Entry) -> Roster {
   claim if succeeds and names_differ(old roster) { names_differ(result) }
   claim if succeeds and has_no_overlaps(old roster) { has_no_overlaps(result) }
+
+  // A new record never takes an old one's place.
+  claim if succeeds {
+    count_records(result) == count_records(old roster) + if is_new(entry) { 1 } else { 0 }
+  }
 
   match entry {
     :family(id, family) => {
