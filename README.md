@@ -61,7 +61,7 @@ The rules are in site/src/rules, which has no vars or views. "The flags" below a
 - Only tested: that nobody else gets it, and that when a child's trips overlap in any other way, they're flagged for leaving early.
 
 **Names differ, and a child's activities don't overlap** (entries.stet).
-- Proved: no form that's saved makes two drivers, two children or two boosters share a name, or puts a child at two activities at once, in a pool that kept those rules before.
+- Proved: no form that's saved makes two drivers, two children or two boosters share a name, or puts a child at two activities at once, in a pool that kept those rules before. Saving something new adds one record, so it never takes an old one's place.
 - Only tested: that a good entry is saved, and that a form is refused if another tab has changed or removed its record.
 - Checked at run time: a backup that breaks either rule is refused, by a check that's proved exact. A pool that's already in the browser isn't checked, since refusing it would lose it.
 

@@ -204,6 +204,10 @@ fn save_activity(edit roster: Roster, id: ActivityId?, take activity: Activity) 
     has_no_overlaps(roster)
   }
 
+  claim if succeeds {
+    count_records(roster) == count_records(old roster) + if id is none { 1 } else { 0 }
+  }
+
   rest = others(roster.activities, id)
   same_days = rest.filter(other => other.days.any(day => activity.days.has(day)))
   check_name(activity.name, same_days.map(it => it.name))

@@ -69,8 +69,22 @@ pub data Roster is Json {
 
 // No number is given twice, so a new record never inherits the plans of one that was removed.
 pub fn Roster.new_id(edit self) -> Int {
+  claim not @has_id(result) and identical(self, Roster { ..old self, last_id: result })
+
   @last_id += 1
+
+  // A backup that was edited by hand may have records beyond its last id.
+  while @has_id(@last_id) { @last_id += 1 }
   @last_id
+}
+
+fn Roster.has_id(self, number: Int) -> Bool {
+  @families.has(FamilyId(number))
+    or @drivers.has(DriverId(number))
+    or @cars.has(CarId(number))
+    or @children.has(ChildId(number))
+    or @boosters.has(BoosterId(number))
+    or @activities.has(ActivityId(number))
 }
 
 pub fn Driver.is_free(self, day: Day, span: Span) -> Bool {
