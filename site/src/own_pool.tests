@@ -100,6 +100,11 @@ test "a backup that was edited to break a rule of the forms is refused" {
   expect tab.is_visible("That file isn't a backup of a car pool.")
 }
 
+test "a backup with a tally that's too large to add to is refused" {
+  tab = with_edited_backup(`"earlier_drives":4`, `"earlier_drives":9223372036854775807`)
+  expect tab.is_visible("That file isn't a backup of a car pool.")
+}
+
 test "a new family doesn't replace an old one, after a backup whose last id was lowered" {
   tab = with_edited_backup(`"last_id":37`, `"last_id":0`)
   for button in ["Families", "Add a family"] { tab.click(button) }
