@@ -105,11 +105,14 @@ pub fn load_sample() { keep(@fresh_sample) }
 
 pub fn backup() -> Text { json.encode(@saved.value) }
 
+fn read_backup(text: Str) -> Saved? {
+  found = try read_saved(text)
+  if entries.keeps_the_rules(found.pool.roster) { found } else { none }
+}
+
 // Returns false if the text isn't a backup, or was edited into something that the forms refuse.
 pub fn restore(text: Str) -> Bool {
-  found = read_saved(text) else return false
-  if not entries.keeps_the_rules(found.pool.roster) { return false }
-  keep(found)
+  keep(read_backup(text) else return false)
   true
 }
 
