@@ -88,6 +88,7 @@ sessions.tests makes random changes to two pools, one of which borrows boosters.
 - Free times and cars play no part in flagging a parent's own trip. So there's no flag if the parent who isn't driving for the pool isn't free then, or has no car left, or if the family has no drivers.
 - If a child leaves early from several activities in a row at one place, they get one flag, which names the last of them.
 - A parent who's driving for the pool, a child who leaves early, and one who's down for two cars count as "to fix". None of those plans is refused, or stops the next week.
+- A backup is refused if a tally or a counter in it is over a billion.
 - Drivers, children and boosters each need names that differ, since the board shows only those.
 
 ## Stet's parts

@@ -107,7 +107,11 @@ pub fn backup() -> Text { json.encode(@saved.value) }
 
 fn read_backup(text: Str) -> Saved? {
   found = try read_saved(text)
-  if entries.keeps_the_rules(found.pool.roster) { found } else { none }
+  if entries.keeps_the_rules(found.pool.roster) and found.pool.has_room_to_count() {
+    found
+  } else {
+    none
+  }
 }
 
 // Returns false if the text isn't a backup, or was edited into something that the forms refuse.

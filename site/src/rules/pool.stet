@@ -96,6 +96,14 @@ fn seats_in(roster: Roster, car: CarId) -> Int {
 
 pub fn Pool.new(take roster: Roster, monday: time.Date) -> Pool { Pool { roster, monday } }
 
+// No real pool gets near this, and counts that are under it can be added up without overflow.
+const largest_count = 1_000_000_000
+
+pub fn Pool.has_room_to_count(self) -> Bool {
+  max(@last_ride, @roster.last_id) <= largest_count
+    and @roster.drivers.all((_, driver) => driver.earlier_drives <= largest_count)
+}
+
 pub fn Pool.free_seats(self, id: RideId) -> Int {
   claim if @rides.get(id) is some(planned) {
     result + count_riders(@ways, id) == seats_in(@roster, planned.car)
