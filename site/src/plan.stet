@@ -114,7 +114,7 @@ fn read_backup(text: Str) -> Saved? {
   }
 }
 
-// Returns false if the text isn't a backup, or was edited into something that the forms refuse.
+// Returns false if the text isn't a backup, or was edited into something that can't be used.
 pub fn restore(text: Str) -> Bool {
   keep(read_backup(text) else return false)
   true

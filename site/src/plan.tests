@@ -21,6 +21,7 @@ fn use_for_a_week(take opened: Pool) {
 test "a backup with any one number at a limit is refused, or else can be used" {
   set_time_limit(2m)
   text = json.encode(Saved { pool: fixture.after([:fill_day(:monday)]) })
+  expect read_backup(text) is not none
   starts = List
     .filled_by(text.size - 1, i => i + 1)
     .filter(i => text[i].is_digit() and not text[i - 1].is_digit())

@@ -45,7 +45,7 @@ spec fn is_taken_away_early(pool: Pool, journey: Journey) -> Bool {
     }
 }
 
-// The child comes along on this ride, and another of their trips leaves before it's over.
+// The child comes along on this ride, and another of their trips leaves by the time that it ends.
 spec fn is_wanted_meanwhile(pool: Pool, journey: Journey) -> Bool {
   (first, last) = outings.first_and_last_minute(pool.roster, journey.leg) else return false
   trips.has_to_come_along(pool, journey)

@@ -30,7 +30,7 @@ pub fn begin(pool: Pool, choices: Choices) -> Pool {
     every day: Day { visits.strandings(pool, day).is_empty() }
   }
 
-  // No week's drives are counted twice.
+  // The week that's on the board can't be started again, which would count its drives twice.
   claim if succeeds {
     result.monday == choices.monday and result.monday > pool.monday
   }
