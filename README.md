@@ -41,7 +41,7 @@ The rules are in site/src/rules, which has no vars or views. "The flags" below a
 - Checked at run time: a saved pool or a backup with an overfull car isn't opened.
 
 **The driver who has done the least is proposed** (turns.stet).
-- Proved: whoever is proposed is free for the whole ride, isn't driving another then, and has a spare car in the family. If there's such a driver, one is proposed, and no other has done fewer, counting earlier weeks and each of this week's rides. A tie goes to the family that has done less. A new week keeps each driver's count, and has a later date, so it can't be started twice.
+- Proved: whoever is proposed is free for the whole ride, isn't driving another then, and has a spare car in the family. If there's such a driver, one is proposed, and no other has done fewer, counting earlier weeks and each of this week's rides. A tie goes to the family that has done less. A new week keeps each driver's count, and is later than the one on the board.
 - Only tested: that they take their largest spare car, and that "Fill in" adds the drivers who are proposed, apart from any who'd have nobody to take.
 
 **A child who's down for their own parent is flagged while all their family's drivers are driving for the pool** (flags.stet).
@@ -56,7 +56,7 @@ The rules are in site/src/rules, which has no vars or views. "The flags" below a
 - Proved: the flags have one of that kind for each child whose seat or parent's trip leaves one of their stops before it's over, and a day with a flag isn't all set.
 - Only tested: that nobody else gets it, so leaving in the very minute that it ends is fine. So is a child with nothing planned for that trip, who has no such flag, but keeps the day from being all set by waiting.
 
-**A child isn't down for two cars at once without a flag** (flags.stet).
+**A child who's down for two cars at once is flagged** (flags.stet).
 - Proved: the flags have one of that kind for each child who comes along on a parent's ride, if another trip that's planned for them leaves during that ride, or as it ends.
 - Only tested: that nobody else gets it, and that when a child's trips overlap in any other way, they're flagged for leaving early.
 
@@ -67,11 +67,22 @@ The rules are in site/src/rules, which has no vars or views. "The flags" below a
 
 ### Where the proofs stop
 
-They cover calls that return. The rules look records up by id, and that those lookups don't panic is only tested. That the roster's own ids all stand for something is checked as a form is saved, and as a pool is opened. The claims share a few one-line helpers with the code, such as `outings.has_leg`, `Outing.leg`, `Way.ride` and `Step.is_carried`.
+They cover calls that return. Those about a change, a form or a new week say what holds if it's accepted, and that a good one is accepted is only tested. So is that a change keeps a child's way there, without which they aren't stranded. The rules look records up by id, and that those lookups don't panic is only tested. That the roster's own ids all stand for something is checked as a form is saved, and as a pool is opened. The claims share a few one-line helpers with the code, such as `outings.has_leg`, `Outing.leg`, `Way.ride` and `Step.is_carried`.
 
 Everything else is only tested. That includes what each flag says, the flag for a driver or a car that can't make its ride, the pickup lists, the rest of the forms, saving, that the page makes its changes through these rules, and all that's drawn.
 
-sessions.tests makes random changes to two pools, one of which borrows boosters. After each, it compares the trips, who comes along, each booster's moves, the flags, the verdicts and every family's list with plain models (model.tests, model_lists.tests). Those find the trips and follow the boosters by themselves. The lists' model takes its flags and small phrases from the code. afternoons.tests makes the same comparisons on timetables drawn at random, and has models for the plans that can't happen.
+sessions.tests makes random changes to two pools, one of which borrows boosters. After each, it compares the trips, who comes along, each booster's moves, the flags, the verdicts and every family's list with plain models (model.tests, model_lists.tests). Those find the trips and follow the boosters by themselves. The lists' model takes its flags and small phrases from the code. afternoons.tests makes the same comparisons on timetables drawn at random, and has models for the plans that can't happen. plan.tests tries each number in a backup at its limits.
+
+## Questions for the owner
+
+The brief doesn't settle these. In the first five, the day can say "All set".
+
+1. **Should a child who can't be left at home be flagged if they're brought home while that parent is out driving?** They aren't. A flag would need a way to say that someone else is in.
+2. **Should one parent be flagged for two trips of their own at once?** A list can tell a family's only driver to collect children from two places at 3:00 pm. Only pool rides make a parent busy.
+3. **Should a parent's own trip be flagged when it's given no booster?** It isn't, since they may have one that was never entered. So in the sample, "Own parent picks up" clears Lily's flag, though her booster is still in the Okafor minivan.
+4. **Should drivers be allowed time between rides, and to fetch a booster?** One minute is enough now. The board would need distances, or a fixed margin.
+5. **Should an activity lose its rides when its last child is taken off it?** It keeps them, so those drivers are still sent and credited.
+6. **Should rides that have already been made be fixed?** The board doesn't know which have. Calling off School at noon clears the flags of the children who are there. Removing a car on Friday takes its week's drives off the tally, and puts a booster that it carried back where it was before.
 
 ## What was decided, where the brief is silent
 
