@@ -216,7 +216,7 @@ fn check(pool: Pool) {
   sessions.check(pool)
   expect not pool.rides.any((_, ride) => has_all_dropped_out(pool, ride.leg))
   flagged = flags.of_week(pool)
-  check_warnings(pool, flagged, "own parent", trips_without_a_parent(pool))
+  check_warnings(pool, flagged, "driving for the pool", trips_without_a_parent(pool))
   check_warnings(pool, flagged, "but leaves", early_pickups(pool))
   check_one_car_at_a_time(pool, flagged)
   check_warnings(pool, flagged, "but has a trip", missed_while_coming_along(pool))
