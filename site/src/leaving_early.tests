@@ -1,17 +1,11 @@
 import test_tabs { BrowserTab, open_tab }
 import ./page_steps {
-  choose, flags, from_pool_menu, from_school, show, show_day, show_lists, verdicts, warnings,
+  choose, edit_activity, flags, from_pool_menu, from_school, show_day, show_lists, verdicts, warnings,
 }
 
 with test_tabs
 
-fn start_soccer_at(tab: BrowserTab, time: Str) {
-  show(tab, "Activities")
-  tab.click("Edit Soccer")
-  tab.type("From", time)
-  tab.click("Save")
-  show(tab, "Board")
-}
+fn start_soccer_at(tab: BrowserTab, time: Str) { edit_activity(tab, "Soccer", "From", time) }
 
 fn tuesday_with_early_soccer() -> BrowserTab {
   tab = open_tab("/")

@@ -28,12 +28,28 @@ pub fn choose(tab: BrowserTab, lane: Str, child: Str, choice: Str) {
 
 pub fn menu_item(words: Str) -> Text { css("[role=menuitem]", showing: words) }
 
+pub fn add_car(tab: BrowserTab, lane: Str, driver: Str) {
+  tab.click(css("{lane} .add-car [aria-haspopup]"))
+  tab.click(menu_item(driver))
+}
+
 pub fn change_ride(tab: BrowserTab, lane: Str, driver: Str, choice: Str) {
   tab.click(css("{car_of(lane, driver)} [aria-haspopup]"))
   tab.click(menu_item(choice))
 }
 
 pub fn flags(tab: BrowserTab) -> List<Text> { tab.texts(css(".flag .what")) }
+
+// Takes the day's short name.
+pub fn flags_on(tab: BrowserTab, day: Str) -> List<Text> {
+  times = tab.texts(css(".flag small"))
+  var found = List<Text>()
+  for i, flag in flags(tab) {
+    if times[i].starts_with(day) { found.push(flag) }
+  }
+
+  found
+}
 
 pub fn verdicts(tab: BrowserTab) -> List<Text> { tab.texts(css(".verdict")) }
 
@@ -49,6 +65,22 @@ pub fn warnings(tab: BrowserTab, family: Str) -> List<Text> {
 pub fn show_lists(tab: BrowserTab, day: Str) {
   show(tab, "Lists")
   tab.type("Days to list", day)
+}
+
+// The families whose lists for the week have some words. It leaves the board showing.
+pub fn lists_with(tab: BrowserTab, words: Str) -> List<Text> {
+  show(tab, "Lists")
+  found = tab.texts(css("article h3")).filter(family => tab.has_text(css(card(family)), words))
+  show(tab, "Board")
+  found
+}
+
+pub fn edit_activity(tab: BrowserTab, name: Str, field: Str, value: Str) {
+  show(tab, "Activities")
+  tab.click("Edit {name}")
+  tab.type(field, value)
+  tab.click("Save")
+  show(tab, "Board")
 }
 
 pub fn edit_member(tab: BrowserTab, name: Str) {
