@@ -1,7 +1,9 @@
 // Draws a crowded Tuesday afternoon and plans it at random. After each change, it asks plain models
 // whether the families could do what their lists say.
 import ./changes { Change }
-import ./fixture { chess, school, small_pool, small_roster, soccer, swim, there }
+import ./fixture {
+  ann, art, ash, cat, cedar, chess, school, small_pool, small_roster, soccer, swim, there,
+}
 import ./flags { Flag }
 import ./model { driving_time }
 import ./outings
@@ -196,6 +198,27 @@ fn missed_while_coming_along(pool: Pool) -> List<Warning> {
   })
 }
 
+// Asks, at each drop-off at a child's home, where the parent that they come with is.
+fn empty_houses(pool: Pool) -> List<Warning> {
+  model.week_trips(pool).filter_map(trip => {
+    (leg, child) = (trip.journey.leg, pool.roster.children[trip.journey.child])
+    parent = try child.comes_with
+    brought_by = pool.roster.drivers[try model.ride_taken(pool, trip.journey)?.driver].family
+    if trip.to != :home(child.family) or brought_by == child.family { return none }
+    minute = driving_time(pool, leg).1
+    is_out = pool.rides.any((_, ride) => {
+      (first, last) = driving_time(pool, ride.leg)
+      is_theirs = ride.driver == parent and ride.leg.day == leg.day and ride.leg != leg
+      is_theirs and any out in first + 1..=last { out == minute }
+    })
+
+    if not is_out { return none }
+    who = pool.roster.drivers[parent].name
+    text = "{child.name} gets home at {week.clock(minute)}, while {who} is out driving."
+    Warning { leg, text, families: [child.family, brought_by] }
+  })
+}
+
 fn has_all_dropped_out(pool: Pool, leg: Leg) -> Bool {
   children = pool.roster.activities[leg.activity].children
   absent = children.count(child => pool.absences.has(Absence {
@@ -220,17 +243,11 @@ fn check(pool: Pool) {
   check_warnings(pool, flagged, "but leaves", early_pickups(pool))
   check_one_car_at_a_time(pool, flagged)
   check_warnings(pool, flagged, "but has a trip", missed_while_coming_along(pool))
+  check_warnings(pool, flagged, "is out driving", empty_houses(pool))
   expect hurried(pool).is_empty() or flags.verdict(pool, flagged, :tuesday) != :all_set
 }
 
-test "no plan that can't happen goes out without a warning" (clubs: [Club; 3], turns: List<Turn>) {
-  set_time_limit(2m)
-  var pool = changes.with_roster(small_pool(), timetable(clubs))
-
-  // Monday's rides are there to be mistaken for Tuesday's.
-  monday_only = changes.apply(pool, :fill_day(:monday))
-  pool = changes.apply(monday_only, :fill_day(:tuesday))
-  sessions.check_filled(monday_only, pool, :tuesday)
+fn check_each_turn(take pool: Pool, turns: [Turn]) {
   check(pool)
   for turn in turns {
     before = copy pool
@@ -242,4 +259,69 @@ test "no plan that can't happen goes out without a warning" (clubs: [Club; 3], t
     if turn.move == :fill_day { sessions.check_filled(before, pool, :tuesday) }
     check(pool)
   }
+}
+
+test "no plan that can't happen goes out without a warning" (clubs: [Club; 3], turns: List<Turn>) {
+  set_time_limit(2m)
+  var pool = changes.with_roster(small_pool(), timetable(clubs))
+
+  // Monday's rides are there to be mistaken for Tuesday's.
+  monday_only = changes.apply(pool, :fill_day(:monday))
+  pool = changes.apply(monday_only, :fill_day(:tuesday))
+  sessions.check_filled(monday_only, pool, :tuesday)
+  check_each_turn(pool, turns)
+}
+
+// Each child has an activity of their own, and they're all on at about the same time.
+type Near = Int where 0 <= it < 7
+type Household = ash | with_ann | with_art | with_cat
+data Errand { household: Household, start: Near, length: Near, drive: Near, is_at_school: Bool }
+type Booking = own_parent | driver(Number)
+
+fn side_by_side(errands: [Errand; 4]) -> Roster {
+  var people = small_roster()
+  for i, id in [school, soccer, swim, chess] {
+    errand = errands[i]
+    from = 15 * 60 + minutes[errand.start]
+    people.activities[id] = Activity {
+      name: people.activities[id].name,
+      place: if errand.is_at_school { "Elm School" } else { "Town Park" },
+      days: [:tuesday],
+      span: Span { from, to: from + minutes[errand.length] },
+      drive: minutes[errand.drive],
+      children: [ChildId(Int(id))],
+    }
+
+    edit child = people.children[ChildId(Int(id))]
+    child.family = if errand.household == :with_cat { cedar } else { ash }
+    child.comes_with = match errand.household {
+      :ash => none
+      :with_ann => ann
+      :with_art => art
+      :with_cat => cat
+    }
+  }
+
+  people
+}
+
+fn book(pool: Pool, leg: Leg, booking: Booking) -> Pool {
+  journey = Journey { leg, child: ChildId(Int(leg.activity)) }
+  :driver(number) = booking else return changes.apply(pool, :own_parent(journey))
+  with_car = changes.apply(pool, :add_driver(leg, DriverId(number)))
+  changes.apply(with_car, :seat(journey, with_car.rides_on(leg)[0]))
+}
+
+test "the warnings are right when a family's children are at different activities at once" (
+  errands: [Errand; 4],
+  bookings: [Booking; 8],
+  turns: [Turn; 3],
+) {
+  set_time_limit(2m)
+  var pool = changes.with_roster(small_pool(), side_by_side(errands))
+  for i, leg in outings.legs(pool.roster, :tuesday) {
+    pool = book(pool, leg, bookings[i]) catch _ { continue }
+  }
+
+  check_each_turn(pool, turns)
 }

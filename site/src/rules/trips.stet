@@ -37,6 +37,24 @@ pub spec fn has_to_come_along(pool: Pool, journey: Journey) -> Bool {
   }
 }
 
+// Another family's driver brings the child home, when the parent that they come with has left on
+// a ride and hasn't finished it. A parent who's driving back from the same activity is as good as
+// home.
+pub spec fn gets_home_while_parent_drives(pool: Pool, journey: Journey) -> Bool {
+  child = pool.roster.children.get(journey.child) else return false
+  lift = pool.ride_of(journey) else return false
+  (_, gets_home) = outings.first_and_last_minute(pool.roster, journey.leg) else return false
+  journey.leg.direction == :back
+    and pool.roster.drivers.get(lift.driver)?.family != child.family
+    and any _, ride in pool.rides {
+      ride.driver == child.comes_with
+        and ride.leg.day == journey.leg.day
+        and ride.leg != journey.leg
+        and outings.first_and_last_minute(pool.roster, ride.leg) is some((first, last))
+        and first < gets_home <= last
+    }
+}
+
 pub spec fn is_needed(pool: Pool, journey: Journey) -> Bool {
   pool.roster.children.has(journey.child)
     and outings.has_leg(pool.roster, journey.leg)

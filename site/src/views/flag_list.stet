@@ -42,7 +42,7 @@ pub view FlagSummary() {
 
 view FlagIcon(flag: Flag) {
   match flag.kind {
-    :stranded | :left_alone => <Icon name={icons.triangle_alert}/>
+    :stranded | :left_alone | :empty_house => <Icon name={icons.triangle_alert}/>
     :no_booster => <Icon name={icons.armchair}/>
     :driver_clash | :parent_driving | :leaves_early | :two_cars => <Icon name={icons.clock}/>
   }
