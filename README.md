@@ -60,6 +60,10 @@ The rules are in site/src/rules, which has no vars or views. "The flags" below a
 - Proved: the flags have one of that kind for each child who comes along on a parent's ride, if another trip that's planned for them leaves during that ride, or as it ends.
 - Only tested: that nobody else gets it, and that when a child's trips overlap in any other way, they're flagged for leaving early.
 
+**A child who can't be left is flagged if they're brought home while their parent is out driving** (trips.stet, flags.stet).
+- Proved: the flags have one of that kind for each child whom another family's driver brings home during a ride of the parent that they come with. That ride's last minute counts, and its first doesn't. Nor does a ride back from the same activity.
+- Only tested: that nobody else gets it, and that it's on both families' lists.
+
 **Names differ, and a child's activities don't overlap** (entries.stet).
 - Proved: no form that's saved makes two drivers, two children or two boosters share a name, or puts a child at two activities at once, in a pool that kept those rules before. Saving something new adds one record, so it never takes an old one's place.
 - Only tested: that a good entry is saved, and that a form is refused if another tab has changed or removed its record.
@@ -75,14 +79,13 @@ sessions.tests makes random changes to two pools, one of which borrows boosters.
 
 ## Questions for the owner
 
-The brief doesn't settle these. In the first five, the day can say "All set".
+The brief doesn't settle these. In all but the last, the day can say "All set".
 
-1. **Should a child who can't be left at home be flagged if they're brought home while that parent is out driving?** They aren't. A flag would need a way to say that someone else is in.
-2. **Should one parent be flagged for two trips of their own at once?** A list can tell a family's only driver to collect children from two places at 3:00 pm. Only pool rides make a parent busy.
-3. **Should a parent's own trip be flagged when it's given no booster?** It isn't, since they may have one that was never entered. So in the sample, "Own parent picks up" clears Lily's flag, though her booster is still in the Okafor minivan.
-4. **Should drivers be allowed time between rides, and to fetch a booster?** One minute is enough now. The board would need distances, or a fixed margin.
-5. **Should an activity lose its rides when its last child is taken off it?** It keeps them, so those drivers are still sent and credited.
-6. **Should rides that have already been made be fixed?** The board doesn't know which have. Calling off School at noon clears the flags of the children who are there. Removing a car on Friday takes its week's drives off the tally, and puts a booster that it carried back where it was before.
+1. **Should one parent be flagged for two trips of their own at once?** A list can tell a family's only driver to collect children from two places at 3:00 pm. Only pool rides make a parent busy.
+2. **Should a parent's own trip be flagged when it's given no booster?** It isn't, since they may have one that was never entered. So in the sample, "Own parent picks up" clears Lily's flag, though her booster is still in the Okafor minivan.
+3. **Should drivers be allowed time between rides, and to fetch a booster?** One minute is enough now. The board would need distances, or a fixed margin.
+4. **Should an activity lose its rides when its last child is taken off it?** It keeps them, so those drivers are still sent and credited.
+5. **Should rides that have already been made be fixed?** The board doesn't know which have. Calling off School at noon clears the flags of the children who are there. Removing a car on Friday takes its week's drives off the tally, and puts a booster that it carried back where it was before.
 
 ## What was decided, where the brief is silent
 

@@ -140,6 +140,7 @@ fn of_day(pool: Pool, day: Day) -> List<Flag> {
 
   stranded_groups(pool, day)
     + faulty_rides(pool, day)
+    + empty_houses(pool, day)
     + without_boosters(pool, day)
     + impossible_trips(pool, day)
     + double_bookings(pool, day)
@@ -237,6 +238,31 @@ fn left_alone(pool: Pool, id: RideId) -> List<Flag> {
   }
 
   found
+}
+
+fn empty_houses(pool: Pool, day: Day) -> List<Flag> {
+  claim has_all(result, pool, :empty_house, day)
+  claim every flag in result { flag.kind == :empty_house }
+
+  alone = pool.ways.keys().filter(it => it.leg.day == day and trips.gets_home_first(pool, it))
+  alone.map(journey => empty_house(pool, journey))
+}
+
+// The flag's driver is the one who brings the child, so that both families are told.
+fn empty_house(pool: Pool, journey: Journey) -> Flag {
+  claim result.kind == :empty_house and result.leg == journey.leg
+  claim result.children == [journey.child]
+
+  child = pool.roster.children[journey.child]
+  parent = pool.roster.drivers[child.comes_with else panic("the child comes with a parent")]
+  gets_home = week.clock(outings.on_the_road(pool.roster, journey.leg).to)
+  Flag {
+    kind: :empty_house,
+    leg: journey.leg,
+    children: [journey.child],
+    driver: pool.ride_of(journey)?.driver,
+    text: "{child.name} gets home at {gets_home}, while {parent.name} is out driving.",
+  }
 }
 
 fn without_boosters(pool: Pool, day: Day) -> List<Flag> {

@@ -111,6 +111,22 @@ fn is_away_for(pool: Pool, visit: Visit, leg: Leg) -> Bool {
   sets_off <= outings.on_the_road(pool.roster, leg).from < returns
 }
 
+pub fn gets_home_first(pool: Pool, journey: Journey) -> Bool {
+  claim result == gets_home_while_parent_drives(pool, journey)
+
+  lift = pool.ride_of(journey) else return false
+  child = pool.roster.children[journey.child]
+  parent = child.comes_with else return false
+  if journey.leg.direction == :there { return false }
+  if pool.roster.drivers[lift.driver].family == child.family { return false }
+  gets_home = outings.on_the_road(pool.roster, journey.leg).to
+  pool.rides.any((_, ride) => {
+    if ride.driver != parent or ride.leg.day != journey.leg.day { return false }
+    out = outings.on_the_road(pool.roster, ride.leg)
+    ride.leg != journey.leg and out.from < gets_home <= out.to
+  })
+}
+
 pub fn on_leg(pool: Pool, leg: Leg) -> List<Trip> {
   pool.roster.children.filter_map((child, _) => find(pool, Journey { leg, child }))
 }
