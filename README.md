@@ -14,7 +14,7 @@ It's a web page with no server, written in Stet, whose pages are experimental. T
 It opens on a sample whose Monday has two mistakes to mend. **Start your own** clears that.
 
 1. Under **Families**, enter the drivers and their free times, the cars, the children and the boosters. Under **Activities**, enter school and the practices.
-2. On the **Board**, add the driver that it proposes, tap a child, and tap a free seat. Or press **Fill in Monday**. Tapping a child also offers a parent's own pickup, a day off, and their booster.
+2. On the **Board**, add the driver that it proposes, tap a child, and tap a free seat. Or press **Fill in Monday**. Tapping a child also offers a parent's own pickup, a day off, and their booster. For one who'd get home to an empty house, it offers "Someone's home this time".
 3. Tap a flag to go to what's wrong. **Boosters** shows each booster's trail, and **Turns** who has driven how much.
 4. Under **Lists**, copy each family's pickup list.
 5. The week's menu, at the top, starts the next week and downloads a backup. Undo is beside it.
@@ -61,8 +61,8 @@ The rules are in site/src/rules, which has no vars or views. "The flags" below a
 - Only tested: that nobody else gets it, and that when a child's trips overlap in any other way, they're flagged for leaving early.
 
 **A child who can't be left is flagged if they're brought home while their parent is out driving** (trips.stet, flags.stet).
-- Proved: the flags have one of that kind for each child whom another family's driver brings home during a ride of the parent that they come with. That ride's last minute counts, and its first doesn't. Nor does a ride back from the same activity.
-- Only tested: that nobody else gets it, and that it's on both families' lists.
+- Proved: the flags have one of that kind for each child whom another family's driver brings home during a ride of the parent that they come with. That ride's last minute counts, and its first doesn't. Nor does a ride back from the same activity. The flag stays until someone is said to be home for that trip, and a new week begins with nobody said to be.
+- Only tested: that nobody else gets it, that only "Someone's home this time" says so, and that both families' lists have the flag or else say that someone will be home.
 
 **Names differ, and a child's activities don't overlap** (entries.stet).
 - Proved: no form that's saved makes two drivers, two children or two boosters share a name, or puts a child at two activities at once, in a pool that kept those rules before. Saving something new adds one record, so it never takes an old one's place.
@@ -95,6 +95,7 @@ The brief doesn't settle these. In all but the last, the day can say "All set".
 - The board says that nobody is going once all of an activity's children are marked as not going. An activity with no children at all still shows its cars, and keeps them.
 - A driver's own children get in first. One who "comes along with" a parent is flagged until they have a seat in that car, or are marked as staying home.
 - A child comes along if they're home as their parent's ride leaves.
+- "Someone's home this time" lasts while the child has that trip, even if its car or its time changes, and is on the lists while they have a seat. "Nobody's home after all" takes it back. It goes if the trip does, as with a day off.
 - A ride can take a booster from its own car, the driver's home, or where that child is picked up. From anywhere else the driver has to fetch it, which goes on the lists. The time that takes isn't checked.
 - A missing booster is flagged, and the seat isn't refused. A parent's own trip is given a booster if one is at hand. If it's given none, that isn't flagged.
 - Each direction of a planned ride counts as one drive, and a parent's own trip as none. A tie goes to the driver whose family has done less.

@@ -1,12 +1,14 @@
-import test_tabs { BrowserTab, open_tab }
+import test_tabs { BrowserTab, css, open_tab }
 import ./page_steps {
-  add_car, choose, edit_activity, edit_member, flags_on, from_school, lists_with, riders, show,
-  show_day, to_soccer, verdicts,
+  add_car, change_ride, choose, edit_activity, edit_member, flags_on, from_pool_menu, from_school,
+  lists_with, pick, riders, show, show_day, to_school, to_soccer, verdicts,
 }
 
 with test_tabs
 
 const nils = "Nils gets home at 3:20 pm, while Freja is out driving."
+const someones_home = "Someone's home this time"
+const note = "Someone will be home for Nils."
 
 fn nils_comes_along() -> BrowserTab {
   tab = open_tab("/")
@@ -33,6 +35,7 @@ test "a child who's brought home while his parent is out driving is flagged, to 
 }
 
 test "a child who's home in the minute that his parent leaves comes along instead" {
+  set_time_limit(2m)
   tab = nils_gets_home_while_freja_drives()
   edit_activity(tab, "Soccer", "From", "15:34")
   expect flags_on(tab, "Tue") == [nils]
@@ -45,4 +48,58 @@ test "a child isn't flagged if his parent is driving back from the same activity
   choose(tab, from_school, "Nils", "Ride with Priya")
   expect riders(tab, from_school, "Priya").has("Nils")
   expect not flags_on(tab, "Mon").any(flag => flag.contains("Nils"))
+}
+
+fn someone_is_home_for_nils() -> BrowserTab {
+  tab = nils_gets_home_while_freja_drives()
+  tab.click(css(".flag", showing: "Nils"))
+  tab.click(someones_home)
+  tab
+}
+
+test "saying that someone's home clears the flag, is saved, and goes on both lists" {
+  tab = someone_is_home_for_nils()
+  expect flags_on(tab, "Tue").is_empty()
+  tab.reload()
+  expect flags_on(tab, "Tue").is_empty() and lists_with(tab, note) == ["Lind", "Patel"]
+}
+
+test "saying that someone's home can be taken back" {
+  tab = someone_is_home_for_nils()
+  choose(tab, from_school, "Nils", "Nobody's home after all")
+  expect flags_on(tab, "Tue") == [nils] and lists_with(tab, note).is_empty()
+}
+
+test "the next week begins with the flag, whether or not someone was home in this one" {
+  set_time_limit(2m)
+  tab = nils_gets_home_while_freja_drives()
+  if each(true, false) { choose(tab, from_school, "Nils", someones_home) }
+  show_day(tab, "Mon")
+  choose(tab, from_school, "Orla", "Ride with Priya")
+  from_pool_menu(tab, "Start the next week")
+  for control in ["Repeat this week's rides", "Start the week"] { tab.click(control) }
+  expect tab.is_visible("Week of Mar 8")
+  expect flags_on(tab, "Tue") == [nils] and lists_with(tab, note).is_empty()
+}
+
+test "someone is still home when the child's ride is removed, and he's given another" {
+  tab = someone_is_home_for_nils()
+  change_ride(tab, from_school, "Priya", "Remove this ride")
+  add_car(tab, from_school, "Sean")
+  choose(tab, from_school, "Nils", "Ride with Sean")
+  expect flags_on(tab, "Tue").is_empty() and lists_with(tab, note) == ["Lind", "Murphy"]
+}
+
+test "nobody is taken to be home for a trip that was canceled, and then planned again" {
+  tab = someone_is_home_for_nils()
+  for choice in ["Not going today", "Going after all"] { choose(tab, to_school, "Nils", choice) }
+  choose(tab, from_school, "Nils", "Ride with Priya")
+  expect flags_on(tab, "Tue") == [nils]
+}
+
+test "the choice isn't offered for a child whose parent will be in" {
+  tab = nils_gets_home_while_freja_drives()
+  change_ride(tab, to_soccer, "Freja", "Remove this ride")
+  pick(tab, from_school, "Nils")
+  expect tab.is_visible("Back to waiting") and not tab.is_visible(someones_home)
 }

@@ -32,3 +32,10 @@ test "a backup with any one number at a limit is refused, or else can be used" {
     use_for_a_week(found.pool)
   }
 }
+
+test "a pool that was saved before anyone could be said to be home still opens" {
+  current = Saved { pool: fixture.after([:fill_day(:monday)]) }
+  older = json.encode(current).replace(`"met_at_home":[],`, "")
+  expect not older.contains("met_at_home")
+  expect read_saved(older) == current and read_backup(older) == current
+}

@@ -35,6 +35,8 @@ type Move =
   | own_parent
   | not_going
   | start_over
+  | someone_home
+  | nobody_home
   | fill_day
   | put_back_on
   | leave_activity
@@ -72,6 +74,8 @@ fn play(pool: Pool, turn: Turn) -> Pool {
     :own_parent => :own_parent(journey)
     :not_going => :not_going(journey)
     :start_over => :start_over(journey)
+    :someone_home => :someone_home(first_alone(pool) else journey)
+    :nobody_home => :nobody_home(pool.met_at_home.first() else journey)
     :fill_day => :fill_day(:tuesday)
     :put_back_on => :put_back_on(:tuesday, leg.activity)
     :leave_activity => return edited(pool, people => {
@@ -82,6 +86,11 @@ fn play(pool: Pool, turn: Turn) -> Pool {
   }
 
   changes.apply(pool, change)
+}
+
+fn first_alone(pool: Pool) -> Journey? {
+  flag = try flags.of_week(pool).first_where(it => it.kind == :empty_house)
+  Journey { leg: flag.leg, child: flag.children[0] }
 }
 
 fn edited(pool: Pool, change: fn(edit Roster)) -> Pool {
@@ -212,7 +221,7 @@ fn empty_houses(pool: Pool) -> List<Warning> {
       is_theirs and any out in first + 1..=last { out == minute }
     })
 
-    if not is_out { return none }
+    if not is_out or pool.met_at_home.has(trip.journey) { return none }
     who = pool.roster.drivers[parent].name
     text = "{child.name} gets home at {week.clock(minute)}, while {who} is out driving."
     Warning { leg, text, families: [child.family, brought_by] }
@@ -233,6 +242,12 @@ fn has_all_dropped_out(pool: Pool, leg: Leg) -> Bool {
 // A change to who's going takes away the rides that are for nobody, and no others.
 fn check_rides_kept(before: Pool, pool: Pool) {
   expect pool.rides == before.rides.filter((_, ride) => not has_all_dropped_out(pool, ride.leg))
+}
+
+// Only being told so puts someone at home, or takes them away while the child still has that trip.
+fn check_meetings_kept(before: Pool, pool: Pool) {
+  own = model.week_trips(pool).filter(trip => trip.along_with is none).map(trip => trip.journey)
+  expect pool.met_at_home == before.met_at_home.filter(journey => own.has(journey))
 }
 
 fn check(pool: Pool) {
@@ -256,6 +271,7 @@ fn check_each_turn(take pool: Pool, turns: [Turn]) {
       check_rides_kept(before, pool)
     }
 
+    if turn.move is not :someone_home | :nobody_home { check_meetings_kept(before, pool) }
     if turn.move == :fill_day { sessions.check_filled(before, pool, :tuesday) }
     check(pool)
   }

@@ -18,6 +18,8 @@ pub type Change =
   | not_going(journey: Journey)
   | going_after_all(journey: Journey)
   | start_over(journey: Journey)
+  | someone_home(journey: Journey)
+  | nobody_home(journey: Journey)
   | lend(journey: Journey, loan: Loan?)
   | fill_car(ride: RideId)
   | fill_day(day: Day)
@@ -39,6 +41,8 @@ pub fn apply(take pool: Pool, change: Change) -> Pool {
     :not_going(journey) => keep_back(edit pool, journey)
     :going_after_all(journey) => pool.absences.retain(it => it != journey.absence())
     :start_over(journey) => pool.clear_way(journey)
+    :someone_home(journey) => meet_at_home(edit pool, journey)
+    :nobody_home(journey) => pool.met_at_home.retain(it => it != journey)
     :lend(journey, loan) => lend(edit pool, journey, loan)
     :fill_car(ride) => fill_car(edit pool, ride)
     :fill_day(day) => for leg in outings.legs(pool.roster, day) { fill_leg(edit pool, leg) }
@@ -48,6 +52,7 @@ pub fn apply(take pool: Pool, change: Change) -> Pool {
   }
 
   drop_rides_for_nobody(edit pool)
+  drop_stale_meetings(edit pool)
   drop_stale_ways(edit pool)
   pool
 }
@@ -68,6 +73,7 @@ pub fn with_roster(take pool: Pool, roster: Roster) -> Pool {
   pool.absences.retain(absence => is_expected(roster, absence))
 
   drop_rides_for_nobody(edit pool)
+  drop_stale_meetings(edit pool)
   drop_stale_ways(edit pool)
   drop_stale_loans(edit pool)
   pool
@@ -96,6 +102,15 @@ spec fn has_same_outings(one: Pool, other: Pool) -> Bool {
   identical(one.roster, other.roster)
     and identical(one.rides, other.rides)
     and identical(one.absences, other.absences)
+}
+
+// Someone is home for one trip. That outlasts a change of car, but not the trip itself.
+fn drop_stale_meetings(edit pool: Pool) {
+  claim has_same_outings(pool, old pool)
+
+  pool.met_at_home = pool.met_at_home.filter(journey => {
+    trips.find(pool, journey) is some(trip) and trip.along_with is none
+  })
 }
 
 // A child who no longer travels on a leg mustn't go on holding a seat in it.
@@ -199,6 +214,11 @@ fn lend(edit pool: Pool, journey: Journey, loan: Loan?) {
   way = pool.ways.get(journey)?.with_loan(loan) else fail Refusal.gone
   if loan is some(lent) and not can_lend(pool.roster, journey, lent) { fail Refusal.gone }
   pool.set_way(journey, way)
+}
+
+fn meet_at_home(edit pool: Pool, journey: Journey) {
+  if not trips.gets_home_first(pool, journey) { fail Refusal.gone }
+  pool.met_at_home.push_unique(journey)
 }
 
 // A child can only drop out on the way there. Once they've been taken, they have to be collected.

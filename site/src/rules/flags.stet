@@ -67,7 +67,8 @@ spec fn is_due(pool: Pool, kind: Kind, journey: Journey) -> Bool {
   match kind {
     :stranded => visits.is_uncollected(pool, journey)
     :left_alone => trips.has_to_come_along(pool, journey) and not pool.ways.has(journey)
-    :empty_house => trips.gets_home_while_parent_drives(pool, journey)
+    :empty_house =>
+      trips.gets_home_while_parent_drives(pool, journey) and not pool.met_at_home.has(journey)
     :no_booster =>
       outings.has_leg(pool.roster, journey.leg) and boosters.rides_without(pool, journey)
     :parent_driving => is_left_to_busy_parents(pool, journey)
@@ -244,7 +245,10 @@ fn empty_houses(pool: Pool, day: Day) -> List<Flag> {
   claim has_all(result, pool, :empty_house, day)
   claim every flag in result { flag.kind == :empty_house }
 
-  alone = pool.ways.keys().filter(it => it.leg.day == day and trips.gets_home_first(pool, it))
+  alone = pool.ways.keys().filter(it => {
+    it.leg.day == day and trips.gets_home_first(pool, it) and not pool.met_at_home.has(it)
+  })
+
   alone.map(journey => empty_house(pool, journey))
 }
 

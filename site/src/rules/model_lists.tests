@@ -78,10 +78,10 @@ fn Scene.ride(self, id: RideId) -> List<Entry> {
   driver = @pool.roster.drivers[@pool.rides[id].driver]
   aboard =
     @travelers.filter(it => @pool.ways.get(it.journey) is some(:seat(ride, _)) and ride == id)
-  if driver.family == @family { return [@drive(id, aboard)] }
+  if driver.family == @family { return [@drive(id, aboard)] + @welcomes(aboard) }
 
   var entries = List<Entry>()
-  ours = @ours(aboard).sorted_by(trip => @pool.ways.keys().find(trip.journey) else 0)
+  ours = @as_seated(@ours(aboard))
   if not ours.is_empty() {
     phone = @pool.roster.families[driver.family].phone
     who = if phone == "" { driver.name } else { "{driver.name} ({phone})" }
@@ -89,7 +89,16 @@ fn Scene.ride(self, id: RideId) -> List<Entry> {
     entries.push(Entry { text: "{who} {verb} {@names(ours)} {@heading()}." })
   }
 
-  entries + @handovers(driver.name, aboard)
+  entries + @handovers(driver.name, aboard) + @welcomes(ours)
+}
+
+fn Scene.as_seated(self, group: [Trip]) -> List<Trip> {
+  group.sorted_by(trip => @pool.ways.keys().find(trip.journey) else 0)
+}
+
+fn Scene.welcomes(self, group: [Trip]) -> List<Entry> {
+  met = @as_seated(group.filter(trip => @pool.met_at_home.has(trip.journey)))
+  met.map(trip => Entry { text: "Someone will be home for {@names([trip])}." })
 }
 
 // Whoever comes for a booster that the family has, the family is told.

@@ -41,6 +41,9 @@ pub fn begin(pool: Pool, choices: Choices) -> Pool {
       and every _, way in result.ways { way is :seat(_, _) | :own_parent(_) }
   }
 
+  // Nor is anyone taken to be home because they were last week.
+  claim if succeeds { result.met_at_home.is_empty() }
+
   claim if succeeds { visits.has_no_rides_for_nobody(result) }
   claim if succeeds { trips.all_ways_suit(result) }
   claim if succeeds { carries_on(pool, result.roster, choices.returns_boosters) }
@@ -54,6 +57,7 @@ pub fn begin(pool: Pool, choices: Choices) -> Pool {
   next.absences.clear()
   next = changes.with_roster(next, roster)
   next.clear_stays_at_home()
+  next.met_at_home.clear()
   next
 }
 

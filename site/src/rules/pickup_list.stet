@@ -2,7 +2,7 @@
 import ./boosters
 import ./flags { Flag }
 import ./outings
-import ./pool { Journey, Leg, Pool, RideId }
+import ./pool { Journey, Leg, Pool, Ride, RideId }
 import ./roster { ChildId, FamilyId, Spot }
 import ./trail { Step }
 import ./trips { Trip }
@@ -45,7 +45,7 @@ fn Reader.day(self, day: Day, flagged: [Flag]) -> Section {
 
 fn Reader.leg(self, leg: Leg, flagged: [Flag]) -> List<Entry> {
   warnings = flagged.filter(flag => flag.leg == leg and @is_concerned(flag))
-  entries = @pool.rides_on(leg).flat_map(id => @ride(id))
+  entries = @pool.rides_on(leg).flat_map(id => @ride(id) + @met_at_home(id))
     + @handovers(leg, @with_own_parents(leg).filter(child => not @is_ours(child)))
     + @outside_the_pool(leg, warnings)
     + warnings.map(flag => Entry { text: flag.text, is_warning: true })
@@ -62,6 +62,14 @@ fn Reader.is_concerned(self, flag: Flag) -> Bool {
 fn Reader.ride(self, id: RideId) -> List<Entry> {
   if @pool.roster.drivers[@pool.rides[id].driver].family == @family { return [@our_drive(id)] }
   @lift(id) + @handovers(@pool.rides[id].leg, @pool.riders(id))
+}
+
+// The child's family is told, and so is the driver's.
+fn Reader.met_at_home(self, id: RideId) -> List<Entry> {
+  Ride { leg, driver, .. } = @pool.rides[id]
+  met = @pool.riders(id).filter(child => @pool.met_at_home.has(Journey { leg, child }))
+  told = met.filter(child => @is_ours(child) or @pool.roster.drivers[driver].family == @family)
+  told.map(child => Entry { text: "Someone will be home for {@pool.roster.children[child].name}." })
 }
 
 fn Reader.our_drive(self, id: RideId) -> Entry {

@@ -68,6 +68,8 @@ pub type Pool {
   pub readonly rides: Map<RideId, Ride> = Map(),
   pub readonly ways: Map<Journey, Way> = Map(),
   pub absences: List<Absence> = [],
+  // The trips home at whose end someone will be in, for a child who can't be left.
+  pub met_at_home: List<Journey> = [],
   last_ride: Int = 0,
 }
   // No car has more riders than seats.

@@ -82,6 +82,11 @@ view Ways(trip: Trip) {
       <button on.click={focus.settle(:not_going(journey))}>"Not going today"</button>
     }
   }
+  if plan.pool.met_at_home.has(journey) {
+    <button on.click={focus.settle(:nobody_home(journey))}>"Nobody's home after all"</button>
+  } else if trips.gets_home_first(plan.pool, journey) {
+    <button on.click={focus.settle(:someone_home(journey))}>"Someone's home this time"</button>
+  }
   if way is not none {
     <button on.click={focus.settle(:start_over(journey))}>"Back to waiting"</button>
   }
