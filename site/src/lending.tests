@@ -1,5 +1,8 @@
-import test_tabs { css, open_tab }
-import ./page_steps { card, choose, flags, from_school, pick, show, to_school }
+import test_tabs { BrowserTab, css, open_tab }
+import ./page_steps {
+  card, choose, edit_member, flags, flags_on, from_school, lists_with, pick, show, show_day,
+  to_school, verdicts,
+}
 
 with test_tabs
 
@@ -79,4 +82,36 @@ test "a booster that a parent's own pickup counts on is flagged if it's left in 
   }
 
   expect flags(tab).is_empty()
+}
+
+fn choose_booster(tab: BrowserTab, name: Str) {
+  tab.click(css(".booster-select"))
+  tab.click(css("[role=option]", showing: name))
+}
+
+test "choosing a parent's own pickup doesn't hide that the family's booster is in another car" {
+  tab = open_tab("/")
+  choose(tab, from_school, "Orla", "Ride with Priya")
+  choose(tab, from_school, "Lily", "Own parent picks up")
+  lily = "Lily has no booster with their own parent."
+  expect flags(tab) == [lily] and verdicts(tab)[0] == "1 to fix"
+  expect lists_with(tab, lily) == ["Chen"]
+
+  tab.click(css(".flag"))
+  choose_booster(tab, "Purple booster")
+  expect flags(tab) == ["{lily} Purple booster was left in the Okafor minivan."]
+  tab.click("Take it out at the drop-off")
+  expect verdicts(tab)[0] == "All set"
+}
+
+test "only a family that has entered no booster is taken to have its own" {
+  tab = open_tab("/")
+  edit_member(tab, "Nils")
+  for control in ["Needs a booster", "Save", "Board"] { tab.click(control) }
+  show_day(tab, "Fri")
+  for child in ["Nils", "Zuri"] { choose(tab, from_school, child, "Own parent picks up") }
+  pick(tab, from_school, "Zuri")
+  expect flags_on(tab, "Fri").is_empty() and tab.has_text(css(".booster-select"), "Blue booster")
+  choose_booster(tab, "None yet")
+  expect flags_on(tab, "Fri") == ["Zuri has no booster with their own parent."]
 }
