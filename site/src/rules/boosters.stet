@@ -123,13 +123,15 @@ pub fn step_for(pool: Pool, journey: Journey) -> Step? {
   steps(pool, loan.booster).first_where(step => step.request.journey == journey)
 }
 
-// The child needs a booster, and none goes with them, in one of the pool's rides or on any trip
-// that counts on one.
+// The child needs a booster, and none goes with them. That's let off only on a parent's own trip
+// that counts on none, in a family that has entered none.
 pub spec fn rides_without(pool: Pool, journey: Journey) -> Bool {
   way = pool.ways.get(journey) else return false
   :seat(_, lent) | :own_parent(lent) = way else return false
-  if pool.roster.children.get(journey.child)?.needs_booster != true { return false }
-  loan = lent else return way is :seat(_, _)
+  child = pool.roster.children.get(journey.child) else return false
+  if not child.needs_booster { return false }
+  has_entered_one = any _, booster in pool.roster.boosters { booster.family == child.family }
+  loan = lent else return way is :seat(_, _) or has_entered_one
   every step in steps(pool, loan.booster) {
     step.request.journey != journey or not step.is_carried()
   }

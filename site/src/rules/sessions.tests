@@ -245,9 +245,11 @@ fn check_boosters(pool: Pool, needed: [Trip], flagged: [Flag]) {
   }
 
   lacking = needed.filter(trip => {
-    pool.roster.children[trip.journey.child].needs_booster
-      and pool.ways.get(trip.journey) is some(:seat(_, _) | :own_parent(some(_)))
-      and not served.has(trip.journey)
+    child = pool.roster.children[trip.journey.child]
+    way = pool.ways.get(trip.journey) else return false
+    owners = pool.roster.boosters.values().map(booster => booster.family)
+    if way == :own_parent(none) and not owners.has(child.family) { return false }
+    child.needs_booster and way != :stays_home and not served.has(trip.journey)
   })
 
   expect needed.filter(trip => boosters.is_lacking(pool, trip.journey)) == lacking
