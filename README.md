@@ -30,7 +30,7 @@ The rules are in site/src/rules, which has no vars or views. "The flags" below a
 
 **A booster can only leave from where it was last left** (boosters.stet, trail.stet).
 - Proved: its trail has each trip that counts on it and no other, in time order. Each finds it where the one before left it. It goes just when the trip reaches that spot or is to fetch it from there, and its earlier rides are over. It's then left in the car or at the drop-off, as planned, and otherwise doesn't move.
-- Proved: a child who needs a booster is flagged if none goes with their seat, or if their own parent's trip counts on one that doesn't go. A new week starts each booster where its trail ended, or else at its owner's home if boosters are handed back.
+- Proved: a child who needs a booster is flagged on any trip where none goes with them. The one exception is their own parent's trip, if it counts on none and their family has entered none. A new week starts each booster where its trail ended, or else at its owner's home if boosters are handed back.
 - Only tested: that nobody else gets that flag, which booster is chosen for a seat, which of two seats that leave together gets it, and which boosters are handed back.
 
 **Riders are counted exactly against seats, including the driver's own children** (pool.stet, trips.stet).
@@ -82,10 +82,9 @@ sessions.tests makes random changes to two pools, one of which borrows boosters.
 The brief doesn't settle these. In all but the last, the day can say "All set".
 
 1. **Should one parent be flagged for two trips of their own at once?** A list can tell a family's only driver to collect children from two places at 3:00 pm. Only pool rides make a parent busy.
-2. **Should a parent's own trip be flagged when it's given no booster?** It isn't, since they may have one that was never entered. So in the sample, "Own parent picks up" clears Lily's flag, though her booster is still in the Okafor minivan.
-3. **Should drivers be allowed time between rides, and to fetch a booster?** One minute is enough now. The board would need distances, or a fixed margin.
-4. **Should an activity lose its rides when its last child is taken off it?** It keeps them, so those drivers are still sent and credited.
-5. **Should rides that have already been made be fixed?** The board doesn't know which have. Calling off School at noon clears the flags of the children who are there. Removing a car on Friday takes its week's drives off the tally, and puts a booster that it carried back where it was before.
+2. **Should drivers be allowed time between rides, and to fetch a booster?** One minute is enough now. The board would need distances, or a fixed margin.
+3. **Should an activity lose its rides when its last child is taken off it?** It keeps them, so those drivers are still sent and credited.
+4. **Should rides that have already been made be fixed?** The board doesn't know which have. Calling off School at noon clears the flags of the children who are there. Removing a car on Friday takes its week's drives off the tally, and puts a booster that it carried back where it was before.
 
 ## What was decided, where the brief is silent
 
@@ -97,7 +96,7 @@ The brief doesn't settle these. In all but the last, the day can say "All set".
 - A child comes along if they're home as their parent's ride leaves.
 - "Someone's home this time" lasts while the child has that trip, even if its car or its time changes, and is on the lists while they have a seat. "Nobody's home after all" takes it back. It goes if the trip does, as with a day off.
 - A ride can take a booster from its own car, the driver's home, or where that child is picked up. From anywhere else the driver has to fetch it, which goes on the lists. The time that takes isn't checked.
-- A missing booster is flagged, and the seat isn't refused. A parent's own trip is given a booster if one is at hand. If it's given none, that isn't flagged.
+- A missing booster is flagged, and the seat isn't refused. A parent's own trip is given a booster if one is at hand. A family that has entered none is taken to have its own.
 - Each direction of a planned ride counts as one drive, and a parent's own trip as none. A tie goes to the driver whose family has done less.
 - A driver is busy only for the ride's own minutes, and not for getting to its start or home again.
 - Free times and cars play no part in flagging a parent's own trip. So there's no flag if the parent who isn't driving for the pool isn't free then, or has no car left, or if the family has no drivers.

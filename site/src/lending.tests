@@ -76,12 +76,11 @@ test "a booster that a parent's own pickup counts on is flagged if it's left in 
   tab.click(css(".flag"))
   if each(true, false) {
     tab.click("Lily's parent fetches it first")
+    expect flags(tab).is_empty()
   } else {
-    tab.click(css(".booster-select"))
-    tab.click("None yet")
+    choose_booster(tab, "None yet")
+    expect flags(tab) == ["Lily has no booster with their own parent."]
   }
-
-  expect flags(tab).is_empty()
 }
 
 fn choose_booster(tab: BrowserTab, name: Str) {

@@ -137,14 +137,15 @@ pub spec fn rides_without(pool: Pool, journey: Journey) -> Bool {
   }
 }
 
-// A parent whose own trip counts on no booster may have one that the pool doesn't know about.
+// A family that has entered no booster is taken to have one that the pool doesn't know about.
 pub fn is_lacking(pool: Pool, journey: Journey) -> Bool {
   claim result == rides_without(pool, journey)
 
   way = pool.ways.get(journey) else return false
-  if not pool.roster.children[journey.child].needs_booster { return false }
-  loan = way.loan() else return way.ride() is not none
-  not served(steps(pool, loan.booster)).has(journey)
+  child = pool.roster.children[journey.child]
+  if not child.needs_booster or way == :stays_home { return false }
+  if way.loan() is some(loan) { return not served(steps(pool, loan.booster)).has(journey) }
+  way.ride() is not none or pool.roster.boosters.any((_, it) => it.family == child.family)
 }
 
 // What would happen if a seat were given a booster.
