@@ -1,0 +1,83 @@
+import test_tabs { BrowserTab, css, open_tab }
+import ./page_steps {
+  add_car, choose, edit_activity, flags_on, from_pool_menu, from_school, lists_with, show, show_day,
+  verdicts,
+}
+
+with test_tabs
+
+fn home_from(activity: Str) -> Text { "[aria-label=\"Rides home from {activity}\"]" }
+
+fn needed_elsewhere(children: [Str]) -> List<Text> {
+  children.map(it => "{it} is down to go with their own parent, who is needed somewhere else then.")
+}
+
+fn enroll(tab: BrowserTab, child: Str) {
+  tab.type("Who goes", child)
+  tab.click(css("[role=option]", text: child))
+}
+
+// It's 15 minutes away, as the form starts out.
+fn add_activity(tab: BrowserTab, name: Str, place: Str, child: Str, day: Str, hours: (Str, Str)) {
+  show(tab, "Activities")
+  tab.click("Add an activity")
+  tab.type("Name", name)
+  tab.type("Place", place)
+  enroll(tab, child)
+  tab.type("From", hours.0)
+  tab.type("Until", hours.1)
+  for button in [day, "Save", "Board"] { tab.click(button) }
+}
+
+fn freja_collects_from_two_schools() -> BrowserTab {
+  tab = open_tab("/")
+  add_activity(tab, "Preschool", "Acorns", "Pip", "Tue", ("13:00", "15:00"))
+  show_day(tab, "Tue")
+  choose(tab, from_school, "Nils", "Own parent picks up")
+  choose(tab, home_from("Preschool"), "Pip", "Own parent picks up")
+  tab
+}
+
+test "a family's only driver is warned of two pickups at once, which don't hold up the next week" {
+  set_time_limit(2m)
+  tab = freja_collects_from_two_schools()
+  expect flags_on(tab, "Tue") == needed_elsewhere(["Nils", "Pip"])
+  expect verdicts(tab)[1] == "2 to fix"
+  for flag in needed_elsewhere(["Nils", "Pip"]) { expect lists_with(tab, flag) == ["Lind"] }
+
+  show_day(tab, "Mon")
+  choose(tab, from_school, "Orla", "Ride with Priya")
+  from_pool_menu(tab, "Start the next week")
+  tab.click("Start the week")
+  expect tab.is_visible("Week of Mar 8")
+}
+
+test "two pickups are flagged if they share a minute, unless they're at one place" {
+  set_time_limit(2m)
+  tab = freja_collects_from_two_schools()
+  edit_activity(tab, "Preschool", "Until", "14:45")
+  expect flags_on(tab, "Tue") == needed_elsewhere(["Nils", "Pip"])
+  edit_activity(tab, "Preschool", "Until", "14:44")
+  expect flags_on(tab, "Tue").is_empty()
+  edit_activity(tab, "Preschool", "Until", "15:00")
+  edit_activity(tab, "Preschool", "Place", "Maple Elementary")
+  expect flags_on(tab, "Tue").is_empty()
+}
+
+test "two parents can make two pickups, until one of them drives for the pool" {
+  set_time_limit(2m)
+  tab = open_tab("/")
+  show(tab, "Activities")
+  tab.click("Edit Swimming")
+  enroll(tab, "Zuri")
+  tab.click("Save")
+  add_activity(tab, "Chess", "Library", "Kofi", "Wed", ("17:00", "18:15"))
+  show_day(tab, "Wed")
+  choose(tab, home_from("Swimming"), "Zuri", "Own parent picks up")
+  choose(tab, home_from("Chess"), "Kofi", "Own parent picks up")
+  expect flags_on(tab, "Wed").is_empty()
+  add_car(tab, home_from("Swimming"), "Ada")
+  expect flags_on(tab, "Wed") == needed_elsewhere(["Zuri", "Kofi"])
+  choose(tab, home_from("Swimming"), "Zuri", "Ride with Ada")
+  expect flags_on(tab, "Wed").is_empty()
+}
