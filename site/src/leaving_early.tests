@@ -1,6 +1,7 @@
 import test_tabs { BrowserTab, open_tab }
 import ./page_steps {
-  choose, edit_activity, flags, from_pool_menu, from_school, show_day, show_lists, verdicts, warnings,
+  choose, edit_activity, flags, from_pool_menu, from_school, show_day, show_lists, verdicts,
+  warnings,
 }
 
 with test_tabs

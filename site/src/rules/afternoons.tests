@@ -142,6 +142,47 @@ fn trips_without_a_parent(pool: Pool) -> List<Warning> {
   found
 }
 
+// Hands each own trip that's under way to a parent who's going that way already, or else to one
+// who's doing nothing. Returns them all if any is left over.
+fn trips_in_trouble(pool: Pool, own: [Journey], parents: [DriverId], minute: Int) -> List<Journey> {
+  under_way =
+    own.filter(it => driving_time(pool, it.leg).0 <= minute <= driving_time(pool, it.leg).1)
+  var idle = parents.filter(parent => not is_at_the_wheel(pool, parent, minute)), sent = List<Leg>()
+  for Journey { leg, .. } in under_way {
+    place = pool.roster.activities[leg.activity].place
+    same_way = sent.filter(other => other.direction == leg.direction)
+    if same_way.any(other => pool.roster.activities[other.activity].place == place) { continue }
+    if idle.pop() is none { return under_way }
+    sent.push(leg)
+  }
+
+  []
+}
+
+fn trips_with_too_few_parents(pool: Pool) -> List<Warning> {
+  var found = List<Warning>()
+  all_driving = trips_without_a_parent(pool)
+  for family, _ in pool.roster.families {
+    parents = pool.roster.drivers.filter((_, driver) => driver.family == family).keys()
+    if parents.is_empty() { continue }
+    ours = pool.ways.keys().filter(it => pool.roster.children[it.child].family == family)
+    own = ours.filter(journey => pool.ways[journey] is :own_parent(_))
+    for one in own {
+      (first, last) = driving_time(pool, one.leg)
+      for minute in first..=last {
+        for Journey { leg, child } in trips_in_trouble(pool, own, parents, minute) {
+          start = "{pool.roster.children[child].name} is down to go with their own parent"
+          if all_driving.any(it => it.leg == leg and it.text.starts_with(start)) { continue }
+          text = "{start}, who is needed somewhere else then."
+          found.push_unique(Warning { leg, text, families: [family] })
+        }
+      }
+    }
+  }
+
+  found
+}
+
 // Each time that a child has to leave one activity early, to be at the next on time.
 fn hurried(pool: Pool) -> List<(Journey, Activity)> {
   var found = List<(Journey, Activity)>()
@@ -255,6 +296,7 @@ fn check(pool: Pool) {
   expect not pool.rides.any((_, ride) => has_all_dropped_out(pool, ride.leg))
   flagged = flags.of_week(pool)
   check_warnings(pool, flagged, "driving for the pool", trips_without_a_parent(pool))
+  check_warnings(pool, flagged, "needed somewhere else", trips_with_too_few_parents(pool))
   check_warnings(pool, flagged, "but leaves", early_pickups(pool))
   check_one_car_at_a_time(pool, flagged)
   check_warnings(pool, flagged, "but has a trip", missed_while_coming_along(pool))

@@ -1,8 +1,9 @@
 // Everything in the plan that somebody has to put right, in words.
 import ./boosters
 import ./outings { Outing }
+import ./parents
 import ./pool { Journey, Leg, Pool, Ride, RideId }
-import ./roster { ChildId, DriverId }
+import ./roster { ChildId, DriverId, FamilyId }
 import ./trips
 import ./turns
 import ./visits { Stranding }
@@ -17,6 +18,7 @@ pub type Kind =
   | no_booster
   | driver_clash
   | parent_driving
+  | parent_elsewhere
   | leaves_early
   | two_cars
 
@@ -30,10 +32,10 @@ pub data Flag {
 
 spec fn is_left_to_busy_parents(pool: Pool, journey: Journey) -> Bool {
   child = pool.roster.children.get(journey.child) else return false
-  parents = pool.roster.drivers_of(child.family)
+  drivers = pool.roster.drivers_of(child.family)
   pool.ways.get(journey) is some(:own_parent(_))
-    and not parents.is_empty()
-    and every parent in parents { turns.drives_during(pool, parent, journey.leg) }
+    and not drivers.is_empty()
+    and every parent in drivers { turns.drives_during(pool, parent, journey.leg) }
 }
 
 spec fn is_taken_away_early(pool: Pool, journey: Journey) -> Bool {
@@ -127,6 +129,27 @@ pub proof fn flagged_or_brought_home(pool: Pool, child: ChildId, day: Day, at: I
   }
 
   visits.brought_home(pool, child, day, at)
+}
+
+// While a family has more trips of its own than it can make, each child who's on one is flagged,
+// and the day isn't all set.
+pub proof fn flagged_while_short_of_drivers(
+  pool: Pool,
+  family: FamilyId,
+  at_once: [Journey],
+  day: Day,
+  minute: Int,
+) {
+  require parents.are_too_many(pool, family, at_once, day, minute)
+
+  claim every journey: Journey {
+    if parents.is_taking(pool, family, journey, day, minute) {
+      is_flagged(of_week(pool), :parent_driving, journey)
+        or is_flagged(of_week(pool), :parent_elsewhere, journey)
+    }
+  }
+
+  claim verdict(pool, of_week(pool), day) != :all_set
 }
 
 spec fn has_all(flags: [Flag], pool: Pool, kind: Kind, day: Day) -> Bool {
