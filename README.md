@@ -48,6 +48,10 @@ The rules are in site/src/rules, which has no vars or views. "The flags" below a
 - Proved: the flags have one of that kind for that child on that trip, if the family has a driver and each of them has a ride during some of the trip, or touching it.
 - Only tested: that nobody else gets it.
 
+**A day isn't "All set" while a family with drivers has more own trips at once than they can make** (parents.stet, flags.stet).
+- Proved: in any minute when a family that has drivers has more own trips under way than drivers who aren't on a pool ride, each of its children who's on one has a flag for that trip. It's the one above if that's due, and otherwise says that their parent is needed somewhere else. Trips in the same direction, for activities at the same place, count as one. A trip or a ride includes its first and last minutes.
+- Only tested: that nobody else gets it, that a trip gets just one of the two flags, and that it's on that family's list alone.
+
 **Nobody is told to drive, or credited with driving, for an outing that the board says nobody is going to** (changes.stet).
 - Proved: an outing counts as that just when it has children, and each is marked as not going. No change to the plan or the roster, and no new week, leaves a ride there or back for one. Dropping those rides drops no others.
 - Only tested: that a change leaves the rest of the plan alone, and that a saved pool or a backup opens without such rides.
@@ -81,10 +85,9 @@ sessions.tests makes random changes to two pools, one of which borrows boosters.
 
 The brief doesn't settle these. In all but the last, the day can say "All set".
 
-1. **Should one parent be flagged for two trips of their own at once?** A list can tell a family's only driver to collect children from two places at 3:00 pm. Only pool rides make a parent busy.
-2. **Should drivers be allowed time between rides, and to fetch a booster?** One minute is enough now. The board would need distances, or a fixed margin.
-3. **Should an activity lose its rides when its last child is taken off it?** It keeps them, so those drivers are still sent and credited.
-4. **Should rides that have already been made be fixed?** The board doesn't know which have. Calling off School at noon clears the flags of the children who are there. Removing a car on Friday takes its week's drives off the tally, and puts a booster that it carried back where it was before.
+1. **Should drivers be allowed time between rides, and to fetch a booster?** One minute is enough now. The board would need distances, or a fixed margin.
+2. **Should an activity lose its rides when its last child is taken off it?** It keeps them, so those drivers are still sent and credited.
+3. **Should rides that have already been made be fixed?** The board doesn't know which have. Calling off School at noon clears the flags of the children who are there. Removing a car on Friday takes its week's drives off the tally, and puts a booster that it carried back where it was before.
 
 ## What was decided, where the brief is silent
 

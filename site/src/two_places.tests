@@ -56,7 +56,7 @@ test "two pickups are flagged if they share a minute, unless they're at one plac
   set_time_limit(2m)
   tab = freja_collects_from_two_schools()
   edit_activity(tab, "Preschool", "Until", "14:45")
-  expect flags_on(tab, "Tue") == needed_elsewhere(["Nils", "Pip"])
+  expect flags_on(tab, "Tue") == needed_elsewhere(["Pip", "Nils"])
   edit_activity(tab, "Preschool", "Until", "14:44")
   expect flags_on(tab, "Tue").is_empty()
   edit_activity(tab, "Preschool", "Until", "15:00")
@@ -77,7 +77,7 @@ test "two parents can make two pickups, until one of them drives for the pool" {
   choose(tab, home_from("Chess"), "Kofi", "Own parent picks up")
   expect flags_on(tab, "Wed").is_empty()
   add_car(tab, home_from("Swimming"), "Ada")
-  expect flags_on(tab, "Wed") == needed_elsewhere(["Zuri", "Kofi"])
+  expect flags_on(tab, "Wed") == needed_elsewhere(["Kofi", "Zuri"])
   choose(tab, home_from("Swimming"), "Zuri", "Ride with Ada")
   expect flags_on(tab, "Wed").is_empty()
 }

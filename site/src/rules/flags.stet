@@ -38,6 +38,15 @@ spec fn is_left_to_busy_parents(pool: Pool, journey: Journey) -> Bool {
     and every parent in drivers { turns.drives_during(pool, parent, journey.leg) }
 }
 
+spec fn is_one_trip_too_many(pool: Pool, journey: Journey) -> Bool {
+  family = pool.roster.children.get(journey.child)?.family else return false
+  (first, last) = outings.first_and_last_minute(pool.roster, journey.leg) else return false
+  not is_left_to_busy_parents(pool, journey) and any minute in first..=last {
+    parents.is_taking(pool, family, journey, journey.leg.day, minute)
+      and parents.has_too_many(pool, family, journey.leg.day, minute)
+  }
+}
+
 spec fn is_taken_away_early(pool: Pool, journey: Journey) -> Bool {
   (leaves, _) = outings.first_and_last_minute(pool.roster, journey.leg) else return false
   pool.roster.children.has(journey.child)
@@ -74,6 +83,7 @@ spec fn is_due(pool: Pool, kind: Kind, journey: Journey) -> Bool {
     :no_booster =>
       outings.has_leg(pool.roster, journey.leg) and boosters.rides_without(pool, journey)
     :parent_driving => is_left_to_busy_parents(pool, journey)
+    :parent_elsewhere => is_one_trip_too_many(pool, journey)
     :leaves_early => is_taken_away_early(pool, journey)
     :two_cars => is_wanted_meanwhile(pool, journey)
     else => false
@@ -135,21 +145,25 @@ pub proof fn flagged_or_brought_home(pool: Pool, child: ChildId, day: Day, at: I
 // and the day isn't all set.
 pub proof fn flagged_while_short_of_drivers(
   pool: Pool,
+  flags: List<Flag>,
   family: FamilyId,
-  at_once: [Journey],
+  at_once: List<Journey>,
   day: Day,
   minute: Int,
 ) {
+  require flags == of_week(pool)
   require parents.are_too_many(pool, family, at_once, day, minute)
 
   claim every journey: Journey {
     if parents.is_taking(pool, family, journey, day, minute) {
-      is_flagged(of_week(pool), :parent_driving, journey)
-        or is_flagged(of_week(pool), :parent_elsewhere, journey)
+      is_flagged(flags, :parent_driving, journey) or is_flagged(flags, :parent_elsewhere, journey)
     }
   }
 
-  claim verdict(pool, of_week(pool), day) != :all_set
+  claim verdict(pool, flags, day) != :all_set
+
+  prove parents.has_too_many(pool, family, day, minute)
+  prove parents.is_taking(pool, family, at_once[0], day, minute)
 }
 
 spec fn has_all(flags: [Flag], pool: Pool, kind: Kind, day: Day) -> Bool {
@@ -346,6 +360,7 @@ fn about_ride(pool: Pool, id: RideId, kind: Kind, children: [ChildId], text: Str
 
 fn impossible_trips(pool: Pool, day: Day) -> List<Flag> {
   claim has_all(result, pool, :parent_driving, day)
+  claim has_all(result, pool, :parent_elsewhere, day)
   claim has_all(result, pool, :leaves_early, day)
   claim every flag in result { flag.kind != :stranded }
 
@@ -364,7 +379,9 @@ fn impossible_trips(pool: Pool, day: Day) -> List<Flag> {
 
   prove every journey: Journey {
     if journey.leg.day == day
-        and (is_left_to_busy_parents(pool, journey) or is_taken_away_early(pool, journey)) {
+        and (is_left_to_busy_parents(pool, journey)
+          or is_one_trip_too_many(pool, journey)
+          or is_taken_away_early(pool, journey)) {
       legs.has(journey.leg)
     }
   }
@@ -379,13 +396,26 @@ fn without_parents(pool: Pool, leg: Leg) -> List<Flag> {
     }
   }
 
-  claim every flag in result { flag.kind == :parent_driving }
+  claim every journey: Journey {
+    if journey.leg == leg and is_one_trip_too_many(pool, journey) {
+      is_flagged(result, :parent_elsewhere, journey)
+    }
+  }
+
+  claim every flag in result { flag.kind is :parent_driving | :parent_elsewhere }
 
   pool.roster.children.filter_map((id, child) => {
     if pool.ways.get(Journey { leg, child: id }) is not some(:own_parent(_)) { return none }
-    if not turns.are_all_driving(pool, child.family, leg) { return none }
-    text = "{child.name} is down to go with their own parent, who is driving for the pool then."
-    Flag { kind: :parent_driving, leg, children: [id], text }
+    (kind, doing) = if turns.are_all_driving(pool, child.family, leg) {
+      (Kind.parent_driving, "driving for the pool")
+    } else if parents.are_too_few(pool, child.family, leg) {
+      (Kind.parent_elsewhere, "needed somewhere else")
+    } else {
+      return none
+    }
+
+    text = "{child.name} is down to go with their own parent, who is {doing} then."
+    Flag { kind, leg, children: [id], text }
   })
 }
 

@@ -1,9 +1,11 @@
 import ./changes
 import ./fixture {
-  after, amy, ann, art, baby, back, ben, bob, cat, chess, coupe, hours, journey, red, school,
-  soccer, swim, there,
+  after, amy, ann, art, ash, baby, back, ben, bob, cal, cat, chess, coupe, hours, journey, red,
+  school, soccer, swim, there,
 }
 import ./pool { Loan }
+import ./roster { Activity }
+import ./week { Span }
 
 fn texts(pool: Pool) -> List<Text> { of_week(pool).map(flag => flag.text) }
 
@@ -93,4 +95,48 @@ test "a baby's own trip is flagged if it leaves by the minute that her parent's 
   driving = changes.with_roster(after([:add_driver(back(:wednesday, school), cat)]), moved)
   pool = changes.apply(driving, :own_parent(journey(baby, there(:wednesday, swim))))
   expect of_week(pool).any(flag => flag.kind == :two_cars) == touches
+}
+
+// The Ashes have Amy at Swim and Ben at Chess on Wednesday, and take both of them themselves.
+fn two_own_trips(chess_at: Str, chess_time: Span, chess_leg: Leg, drivers: [DriverId]) -> Pool {
+  var people = copy after([]).roster
+  people.children[ben].family = ash
+  people.activities[swim].children = [amy, cal]
+  people.activities[chess] = Activity {
+    ..people.activities[chess],
+    place: chess_at,
+    days: [:wednesday],
+    span: chess_time,
+  }
+
+  for driver in [ann, art] {
+    if not drivers.has(driver) { people.remove_driver(driver) }
+  }
+
+  var pool = changes.with_roster(after([]), people)
+  for own in [journey(amy, back(:wednesday, swim)), journey(ben, chess_leg)] {
+    pool = changes.apply(pool, :own_parent(own))
+  }
+
+  pool
+}
+
+fn named(pool: Pool, kind: Kind) -> List<ChildId> {
+  of_week(pool).filter(flag => flag.kind == kind).flat_map(flag => flag.children)
+}
+
+test "own trips to and from one place need two drivers, unless the family has entered none" {
+  to_chess = there(:wednesday, chess)
+  count = each(0, 1, 2)
+  pool = two_own_trips("City Pool", hours(1920, 1940), to_chess, [ann, art][..count])
+  expect named(pool, :parent_elsewhere) == [amy, ben].filter(_ => count == 1)
+}
+
+test "a trip that's flagged for a pool ride gets no second flag, but still takes a parent" {
+  // Ann's ride ends as Ben's trip leaves, and that ends as Amy's does.
+  var pool = two_own_trips("Library", hours(1800, 1845), back(:wednesday, chess), [ann])
+  var moved = copy pool.roster
+  moved.activities[swim].span = hours(1845, 1900)
+  pool = changes.apply(changes.with_roster(pool, moved), :add_driver(there(:wednesday, swim), ann))
+  expect named(pool, :parent_driving) == [ben] and named(pool, :parent_elsewhere) == [amy]
 }

@@ -1,8 +1,15 @@
 // Whether a family has enough drivers for the trips that it makes itself.
 import ./outings
-import ./pool { Journey, Leg, Pool }
+import ./pool { Direction, Journey, Leg, Pool }
 import ./roster { DriverId, FamilyId }
 import ./week { Day }
+
+// Own trips that go the same way, for activities at the same place, need one driver between them.
+type Errand = (Direction, Text)
+
+spec fn errand_of(pool: Pool, leg: Leg) -> Errand {
+  (leg.direction, pool.roster.activities[leg.activity].place)
+}
 
 spec fn takes_in(pool: Pool, leg: Leg, day: Day, minute: Int) -> Bool {
   (first, last) = outings.first_and_last_minute(pool.roster, leg) else return false
@@ -38,9 +45,78 @@ pub spec fn are_too_many(
 ) -> Bool {
   drivers = pool.roster.drivers_of(family)
   (every journey in at_once { is_taking(pool, family, journey, day, minute) })
-    and at_once.all_distinct(
-      it => (it.leg.direction, pool.roster.activities.get(it.leg.activity)?.place)
-    )
+    and at_once.all_distinct(it => errand_of(pool, it.leg))
     and not drivers.is_empty()
     and at_once.size > drivers.count(driver => not is_at_the_wheel(pool, driver, day, minute))
+}
+
+pub spec fn has_too_many(pool: Pool, family: FamilyId, day: Day, minute: Int) -> Bool {
+  any at_once: List<Journey> { are_too_many(pool, family, at_once, day, minute) }
+}
+
+fn is_under_way(pool: Pool, leg: Leg, day: Day, minute: Int) -> Bool {
+  claim result == takes_in(pool, leg, day, minute)
+
+  if leg.day != day or not outings.has_leg(pool.roster, leg) { return false }
+  span = outings.on_the_road(pool.roster, leg)
+  span.from <= minute <= span.to
+}
+
+fn errands(pool: Pool, family: FamilyId, day: Day, minute: Int) -> Set<Errand> {
+  claim every journey, _ in pool.ways {
+    if is_taking(pool, family, journey, day, minute) { result.has(errand_of(pool, journey.leg)) }
+  }
+
+  var found = Set<Errand>()
+  for journey, way in pool.ways {
+    if way is not :own_parent(_) or not is_under_way(pool, journey.leg, day, minute) { continue }
+    if pool.roster.children.get(journey.child)?.family != family { continue }
+    found.add((journey.leg.direction, pool.roster.activities[journey.leg.activity].place))
+  }
+
+  found
+}
+
+fn is_driving(pool: Pool, driver: DriverId, day: Day, minute: Int) -> Bool {
+  claim result == is_at_the_wheel(pool, driver, day, minute)
+
+  pool.rides.any((_, ride) => ride.driver == driver and is_under_way(pool, ride.leg, day, minute))
+}
+
+// Trips that can't share a car are different errands, so counting errands misses none of them.
+proof fn each_is_an_errand(
+  pool: Pool,
+  family: FamilyId,
+  at_once: [Journey],
+  day: Day,
+  minute: Int,
+  needed: Set<Errand>,
+) {
+  require are_too_many(pool, family, at_once, day, minute)
+  require every journey in at_once { needed.has(errand_of(pool, journey.leg)) }
+
+  claim at_once.size <= needed.size
+
+  pigeonhole(at_once, it => errand_of(pool, it.leg), needed.keys())
+}
+
+fn is_short_at(pool: Pool, family: FamilyId, day: Day, minute: Int) -> Bool {
+  claim if has_too_many(pool, family, day, minute) { result }
+
+  drivers = pool.roster.drivers_of(family)
+  spare = drivers.count(driver => not is_driving(pool, driver, day, minute))
+  needed = errands(pool, family, day, minute)
+  prove every at_once: List<Journey> {
+    if are_too_many(pool, family, at_once, day, minute) { at_once.size <= needed.size }
+  } by {
+    each_is_an_errand(pool, family, at_once, day, minute, needed)
+  }
+
+  not drivers.is_empty() and needed.size > spare
+}
+
+// Whether a family that has drivers needs more than it has, in any minute of a leg.
+pub fn are_too_few(pool: Pool, family: FamilyId, leg: Leg) -> Bool {
+  span = outings.on_the_road(pool.roster, leg)
+  any minute in span.from..=span.to { is_short_at(pool, family, leg.day, minute) }
 }

@@ -68,9 +68,8 @@ pub spec fn drives_during(pool: Pool, driver: DriverId, leg: Leg) -> Bool {
 // A family that has entered no drivers makes its trips in ways that the pool knows nothing about.
 pub fn are_all_driving(pool: Pool, family: FamilyId, leg: Leg) -> Bool {
   spec parents = pool.roster.drivers_of(family)
-  claim if not parents.is_empty() and every parent in parents { drives_during(pool, parent, leg) } {
-    result
-  }
+  spec are_busy = every parent in parents { drives_during(pool, parent, leg) }
+  claim if outings.has_leg(pool.roster, leg) { result == (are_busy and not parents.is_empty()) }
 
   drivers = pool.roster.drivers_of(family)
   rides = rides_during(pool, leg, none)
