@@ -1,8 +1,8 @@
 import json
 import test_tabs { BrowserTab, css, open_tab }
 import time
-import ./page_steps { choose, from_pool_menu, riders, show, show_lists, waiting }
-import ./rules/pool { Absence }
+import ./page_steps { choose, from_pool_menu, lists_with, riders, show, show_lists, waiting }
+import ./rules/pool { Absence, Pool }
 import ./rules/sample
 
 with test_tabs
@@ -58,27 +58,59 @@ test "the rides go when the last child who's going is taken out of the activity"
   }
 }
 
-fn saved_with_rides_for_nobody() -> Text {
-  var pool = sample.half_planned(time.Date { year: 2027, month: 3, day: 1 })
+fn sample_pool() -> Pool {
+  sample.half_planned(time.Date { year: 2027, month: 3, day: 1 })
+}
+
+fn open_pool(pool: Pool, is_backup: Bool) -> BrowserTab {
+  saved = "\{\"pool\":{json.encode(pool)},\"is_sample\":true}"
+  tab = open_tab("/")
+  if is_backup {
+    tab.add_file("pool.json", "application/json", saved.bytes)
+    from_pool_menu(tab, "Backup")
+    tab.type(css("input[type=file]"), "pool.json")
+  } else {
+    tab.store(:unsent, "car-pool", saved)
+    tab.reload()
+  }
+
+  tab
+}
+
+test "a saved pool or a backup with rides for nobody opens without them" {
+  var pool = sample_pool()
   swimming = pool.roster.activities.key_at(2)
   pool.absences = pool.roster.activities[swimming].children.map(child => {
     Absence { day: :monday, activity: swimming, child }
   })
 
-  "\{\"pool\":{json.encode(pool)},\"is_sample\":true}"
+  tab = open_pool(pool, each(true, false))
+  expect tab.is_visible("Nobody is going this Monday.")
+  expect drives_of_ada_and_wei(tab) == ["5", "6"] and not lists_mention_swimming(tab)
 }
 
-test "a saved pool or a backup with rides for nobody opens without them" {
+test "an activity loses its rides with its last child, and one Undo brings back both" {
   tab = open_tab("/")
-  if each(true, false) {
-    tab.store(:unsent, "car-pool", saved_with_rides_for_nobody())
-    tab.reload()
-  } else {
-    tab.add_file("pool.json", "application/json", saved_with_rides_for_nobody().bytes)
-    from_pool_menu(tab, "Backup")
-    tab.type(css("input[type=file]"), "pool.json")
-  }
+  show(tab, "Activities")
+  tab.click("Edit Swimming")
+  for child in ["Nils", "Sofia", "Arjun"] { tab.click("Remove: {child}") }
+  tab.click("Save")
+  expect drives_of_ada_and_wei(tab) == ["5", "6"] and lists_with(tab, "Swimming").is_empty()
+  expect tab.texts(css(".outing h2")) == ["School", "Swimming"]
+  for lane in [to_swimming, from_swimming] { expect tab.count(css(lane)) == 0 }
+  expect not tab.is_visible("Put it back on") and not tab.is_visible("Call off Swimming")
 
-  expect tab.is_visible("Nobody is going this Monday.")
+  tab.click("Undo")
+  expect riders(tab, to_swimming, "Ada") == ["Nils", "Sofia", "Arjun"]
+  expect riders(tab, from_swimming, "Wei") == ["Nils", "Sofia", "Arjun"]
+  expect drives_of_ada_and_wei(tab) == ["6", "7"]
+}
+
+test "a saved pool or a backup opens without its rides to an activity that has no children" {
+  var pool = sample_pool()
+  var emptied = copy pool.roster
+  emptied.activities[pool.roster.activities.key_at(2)].children.clear()
+  pool.set_roster(emptied)
+  tab = open_pool(pool, each(true, false))
   expect drives_of_ada_and_wei(tab) == ["5", "6"] and not lists_mention_swimming(tab)
 }
