@@ -269,7 +269,7 @@ fn empty_houses(pool: Pool) -> List<Warning> {
   })
 }
 
-fn has_all_dropped_out(pool: Pool, leg: Leg) -> Bool {
+fn is_unattended(pool: Pool, leg: Leg) -> Bool {
   children = pool.roster.activities[leg.activity].children
   absent = children.count(child => pool.absences.has(Absence {
     day: leg.day,
@@ -277,12 +277,12 @@ fn has_all_dropped_out(pool: Pool, leg: Leg) -> Bool {
     child,
   }))
 
-  absent > 0 and absent == children.size
+  absent == children.size
 }
 
 // A change to who's going takes away the rides that are for nobody, and no others.
 fn check_rides_kept(before: Pool, pool: Pool) {
-  expect pool.rides == before.rides.filter((_, ride) => not has_all_dropped_out(pool, ride.leg))
+  expect pool.rides == before.rides.filter((_, ride) => not is_unattended(pool, ride.leg))
 }
 
 // Only being told so puts someone at home, or takes them away while the child still has that trip.
@@ -293,7 +293,7 @@ fn check_meetings_kept(before: Pool, pool: Pool) {
 
 fn check(pool: Pool) {
   sessions.check(pool)
-  expect not pool.rides.any((_, ride) => has_all_dropped_out(pool, ride.leg))
+  expect not pool.rides.any((_, ride) => is_unattended(pool, ride.leg))
   flagged = flags.of_week(pool)
   check_warnings(pool, flagged, "driving for the pool", trips_without_a_parent(pool))
   check_warnings(pool, flagged, "needed somewhere else", trips_with_too_few_parents(pool))

@@ -110,9 +110,12 @@ spec fn have_all_dropped_out(pool: Pool, day: Day, id: ActivityId, activity: Act
     and every child in activity.children { pool.absences.has(Absence { day, activity: id, child }) }
 }
 
+// No child attends, whatever the reason.
 pub spec fn has_nobody_going(pool: Pool, leg: Leg) -> Bool {
-  pool.roster.activities.get(leg.activity) is some(activity)
-    and have_all_dropped_out(pool, leg.day, leg.activity, activity)
+  activity = pool.roster.activities.get(leg.activity) else return false
+  every child in activity.children {
+    pool.absences.has(Absence { day: leg.day, activity: leg.activity, child })
+  }
 }
 
 // Whether the board says that nobody is going.
