@@ -53,7 +53,7 @@ The rules are in site/src/rules, which has no vars or views. "The flags" below a
 - Only tested: that nobody else gets it, that a trip gets just one of the two flags, and that it's on that family's list alone.
 
 **Nobody is told to drive, or credited with driving, for an outing that the board says nobody is going to** (changes.stet).
-- Proved: an outing counts as that just when it has children, and each is marked as not going. No change to the plan or the roster, and no new week, leaves a ride there or back for one. Dropping those rides drops no others.
+- Proved: an outing counts as that just when it has no children, or each is marked as not going. No change to the plan or the roster, and no new week, leaves a ride there or back for one. Dropping those rides drops no others.
 - Only tested: that a change leaves the rest of the plan alone, and that a saved pool or a backup opens without such rides.
 
 **A day isn't "All set" while a child is due to leave an activity before it ends** (flags.stet).
@@ -86,15 +86,14 @@ sessions.tests makes random changes to two pools, one of which borrows boosters.
 The brief doesn't settle these. In all but the last, the day can say "All set".
 
 1. **Should drivers be allowed time between rides, and to fetch a booster?** One minute is enough now. The board would need distances, or a fixed margin.
-2. **Should an activity lose its rides when its last child is taken off it?** It keeps them, so those drivers are still sent and credited.
-3. **Should rides that have already been made be fixed?** The board doesn't know which have. Calling off School at noon clears the flags of the children who are there. Removing a car on Friday takes its week's drives off the tally, and puts a booster that it carried back where it was before.
+2. **Should rides that have already been made be fixed?** The board doesn't know which have. Calling off School at noon clears the flags of the children who are there. Removing a car on Friday takes its week's drives off the tally, and puts a booster that it carried back where it was before.
 
 ## What was decided, where the brief is silent
 
 - The board holds one week. The next one replaces it, and keeps the tally and where each booster was left.
 - A child who'd have under 15 minutes at home goes straight on to their next activity, and needs no ride if that's at the same place. A child's activities can't overlap.
 - A child can be marked as not going only on the way there. That cancels their being taken, so it clears their flag, as does calling off or removing the activity.
-- The board says that nobody is going once all of an activity's children are marked as not going. An activity with no children at all still shows its cars, and keeps them.
+- The board says that nobody is going once all of an activity's children are marked as not going. An activity with no children at all stays on the board, with no rides and no way to add one.
 - A driver's own children get in first. One who "comes along with" a parent is flagged until they have a seat in that car, or are marked as staying home.
 - A child comes along if they're home as their parent's ride leaves.
 - "Someone's home this time" lasts while the child has that trip, even if its car or its time changes, and is on the lists while they have a seat. "Nobody's home after all" takes it back. It goes if the trip does, as with a day off.

@@ -231,12 +231,8 @@ fn keep_back(edit pool: Pool, journey: Journey) {
   pool.absences.push_unique(journey.absence())
 }
 
-// The rides go too, so that nobody is credited with a drive that didn't happen.
+// Its rides are then for nobody, so they go too.
 fn call_off(edit pool: Pool, day: Day, activity: ActivityId) {
-  for id, ride in copy pool.rides {
-    if ride.leg.day == day and ride.leg.activity == activity { pool.remove_ride(id) }
-  }
-
   for child in pool.roster.children.keys() {
     absence = Absence { day, activity, child }
     if is_expected(pool.roster, absence) { pool.absences.push_unique(absence) }

@@ -102,12 +102,14 @@ test "a baby who's only coming along doesn't keep a ride for nobody, or its driv
   expect turns.standing(off, cat, back(:thursday, school)) is :ready(_)
 }
 
-test "an activity that has no children keeps its cars on the board, until it's called off" {
+test "an activity that has no children loses its rides, and can't be given any" {
   pool = after([:add_driver(to_school, bob)])
   var emptied = copy pool.roster
   emptied.activities[school].children.clear()
-  kept = with_roster(pool, emptied)
-  expect kept.rides == pool.rides and apply(kept, :call_off(:monday, school)).rides.is_empty()
+  left = with_roster(pool, emptied)
+  expect left.rides.is_empty()
+  change = each(Change.add_driver(to_school, cat), Change.fill_day(:monday))
+  expect apply(left, change).rides.is_empty() and apply(left, change).ways.is_empty()
 }
 
 test "a car's only seat goes to the child who can't be left, and a second to the driver's other" {

@@ -130,7 +130,8 @@ pub fn is_for_nobody(pool: Pool, leg: Leg) -> Bool {
   claim result == has_nobody_going(pool, leg)
 
   activity = pool.roster.activities.get(leg.activity) else return false
-  is_called_off(pool, Outing { day: leg.day, id: leg.activity, activity })
+  activity.children.is_empty()
+    or is_called_off(pool, Outing { day: leg.day, id: leg.activity, activity })
 }
 
 // The lists, the tally and who's busy all go by the pool's rides, even those that the board hides.

@@ -89,6 +89,7 @@ fn fill_day() {
 
 view OutingCard(outing: Outing) {
   live is_off = visits.is_called_off(plan.pool, outing)
+  live has_children = not outing.activity.children.is_empty()
 
   <section class="outing panel">
     <header>
@@ -99,7 +100,7 @@ view OutingCard(outing: Outing) {
         <button class="small" on.click={focus.settle(:put_back_on(outing.day, outing.id))}>
           "Put it back on"
         </button>
-      } else {
+      } else if @has_children {
         <button
           class="ghost small"
           aria-label="Call off {outing.activity.name}"
@@ -111,6 +112,8 @@ view OutingCard(outing: Outing) {
     </header>
     if @is_off {
       <p class="muted">"Nobody is going this {outing.day.title}."</p>
+    } else if not @has_children {
+      <p class="muted">"Nobody goes yet. Add its children under Activities."</p>
     } else {
       <div class="lanes">
         <Lane leg={outing.leg(:there)}/>
