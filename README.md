@@ -65,8 +65,9 @@ The rules are in site/src/rules, which has no vars or views. "The flags" below a
 - Only tested: that nobody else gets it, and that when a child's trips overlap in any other way, they're flagged for leaving early.
 
 **A child who can't be left is flagged if they're brought home while their parent is out driving** (trips.stet, flags.stet).
-- Proved: the flags have one of that kind for each child whom another family's driver brings home during a ride of the parent that they come with. That ride's last minute counts, and its first doesn't. Nor does a ride back from the same activity. The flag stays until someone is said to be home for that trip, and a new week begins with nobody said to be.
-- Only tested: that nobody else gets it, that only "Someone's home this time" says so, and that both families' lists have the flag or else say that someone will be home.
+- Proved: the flags have one of that kind for each child whom another family's driver brings home during a ride of the parent that they come with. That ride's last minute counts, and its first doesn't. Nor does a ride back from the same activity.
+- Proved: the flag stays until someone is said to be home for that trip. No change to the plan or the roster says so but "Someone's home this time", and a new week begins with nobody said to be.
+- Only tested: that nobody else gets it, that saying so clears it and can be taken back, and that both families' lists have the flag or else say that someone will be home.
 
 **Names differ, and a child's activities don't overlap** (entries.stet).
 - Proved: no form that's saved makes two drivers, two children or two boosters share a name, or puts a child at two activities at once, in a pool that kept those rules before. Saving something new adds one record, so it never takes an old one's place.

@@ -31,6 +31,13 @@ pub fn apply(take pool: Pool, change: Change) -> Pool {
   claim if succeeds { visits.has_no_rides_for_nobody(result) }
   claim if succeeds { trips.all_ways_suit(result) }
 
+  // Nobody is taken to be home unless a parent has said so, for that very trip.
+  claim if succeeds {
+    every journey in result.met_at_home {
+      (old pool).met_at_home.has(journey) or change == :someone_home(journey)
+    }
+  }
+
   match change {
     :add_driver(leg, driver) => add_driver(edit pool, leg, driver)
     :swap_driver(ride, driver) => swap_driver(edit pool, ride, driver)
@@ -63,6 +70,9 @@ pub fn with_roster(take pool: Pool, roster: Roster) -> Pool {
   claim if succeeds { trips.all_ways_suit(result) }
   claim if succeeds { identical(result.roster, roster) }
   claim if succeeds { result.absences.size <= (old pool).absences.size }
+  claim if succeeds {
+    every journey in result.met_at_home { (old pool).met_at_home.has(journey) }
+  }
 
   for id, ride in copy pool.rides {
     has_crew = roster.drivers.has(ride.driver) and roster.cars.has(ride.car)
@@ -107,6 +117,7 @@ spec fn has_same_outings(one: Pool, other: Pool) -> Bool {
 // Someone is home for one trip. That outlasts a change of car, but not the trip itself.
 fn drop_stale_meetings(edit pool: Pool) {
   claim has_same_outings(pool, old pool)
+  claim every journey in pool.met_at_home { (old pool).met_at_home.has(journey) }
 
   pool.met_at_home = pool.met_at_home.filter(journey => {
     trips.find(pool, journey) is some(trip) and trip.along_with is none

@@ -286,7 +286,16 @@ fn empty_houses(pool: Pool, day: Day) -> List<Flag> {
     it.leg.day == day and trips.gets_home_first(pool, it) and not pool.met_at_home.has(it)
   })
 
-  alone.map(journey => empty_house(pool, journey))
+  found = alone.map(journey => empty_house(pool, journey))
+
+  // These steps aren't needed, but they keep the search short.
+  prove every journey: Journey {
+    if journey.leg.day == day and is_due(pool, :empty_house, journey) { alone.has(journey) }
+  }
+
+  prove every journey in alone { is_flagged(found, :empty_house, journey) }
+
+  found
 }
 
 // The flag's driver is the one who brings the child, so that both families are told.
