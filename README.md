@@ -76,18 +76,17 @@ The rules are in site/src/rules, which has no vars or views. "The flags" below a
 
 ### Where the proofs stop
 
-They cover calls that return. Those about a change, a form or a new week say what holds if it's accepted, and that a good one is accepted is only tested. So is that a change keeps a child's way there, without which they aren't stranded. The rules look records up by id, and that those lookups don't panic is only tested. That the roster's own ids all stand for something is checked as a form is saved, and as a pool is opened. The claims share a few one-line helpers with the code, such as `outings.has_leg`, `Outing.leg`, `Way.ride` and `Step.is_carried`.
+They cover calls that return. Those about a change, a form or a new week say what holds if it's accepted, and that a good one is accepted is only tested. So is that a change keeps a child's way there, without which they aren't stranded. The rules look records up by id, and that those lookups don't panic is only tested. That the roster's own ids all stand for something is checked as a form is saved, and as a pool is opened. The claims share a few one-line helpers with the code, such as `outings.has_leg`, `Outing.leg`, `Way.ride`, `Pool.ride_of` and `Step.is_carried`.
 
 Everything else is only tested. That includes what each flag says, the flag for a driver or a car that can't make its ride, the pickup lists, the rest of the forms, saving, that the page makes its changes through these rules, and all that's drawn.
 
-sessions.tests makes random changes to two pools, one of which borrows boosters. After each, it compares the trips, who comes along, each booster's moves, the flags, the verdicts and every family's list with plain models (model.tests, model_lists.tests). Those find the trips and follow the boosters by themselves. The lists' model takes its flags and small phrases from the code. afternoons.tests makes the same comparisons on timetables drawn at random, and has models for the plans that can't happen. plan.tests tries each number in a backup at its limits.
+sessions.tests makes random changes to two pools, one of which borrows boosters. After each, it compares the trips, who comes along, each booster's moves, the flags, the verdicts and every family's list with plain models (model.tests, model_lists.tests). Those find the trips and follow the boosters by themselves. The lists' model takes its flags and small phrases from the code. afternoons.tests makes the same comparisons on timetables drawn at random, with activities in a row or side by side, and has models for the plans that can't happen. plan.tests tries each number in a backup at its limits.
 
-## Questions for the owner
+## Limits
 
-The brief doesn't settle these. In all but the last, the day can say "All set".
-
-1. **Should drivers be allowed time between rides, and to fetch a booster?** One minute is enough now. The board would need distances, or a fixed margin.
-2. **Should rides that have already been made be fixed?** The board doesn't know which have. Calling off School at noon clears the flags of the children who are there. Removing a car on Friday takes its week's drives off the tally, and puts a booster that it carried back where it was before.
+- **No time is allowed between rides, or to fetch a booster.** A driver is busy only for a ride's own minutes, and not for getting to its start or home again. So one minute between two rides is enough.
+- **The board doesn't know which rides have been made.** Calling off School at noon clears the flags of the children who are there. Removing a car on Friday takes its week's drives off the tally, and puts a booster that it carried back where it was before. So does taking the last child off an activity.
+- **Free times and cars play no part in a parent's own trip.** So there's no flag if the parent who's left to make it isn't free then, or has no car left, or if the family has no drivers.
 
 ## What was decided, where the brief is silent
 
@@ -98,13 +97,13 @@ The brief doesn't settle these. In all but the last, the day can say "All set".
 - A driver's own children get in first. One who "comes along with" a parent is flagged until they have a seat in that car, or are marked as staying home.
 - A child comes along if they're home as their parent's ride leaves.
 - "Someone's home this time" lasts while the child has that trip, even if its car or its time changes, and is on the lists while they have a seat. "Nobody's home after all" takes it back. It goes if the trip does, as with a day off.
-- A ride can take a booster from its own car, the driver's home, or where that child is picked up. From anywhere else the driver has to fetch it, which goes on the lists. The time that takes isn't checked.
+- A ride can take a booster from its own car, the driver's home, or where that child is picked up. From anywhere else the driver has to fetch it, which goes on the lists.
 - A missing booster is flagged, and the seat isn't refused. A parent's own trip is given a booster if one is at hand. A family that has entered none is taken to have its own.
 - Each direction of a planned ride counts as one drive, and a parent's own trip as none. A tie goes to the driver whose family has done less.
-- A driver is busy only for the ride's own minutes, and not for getting to its start or home again.
-- Free times and cars play no part in flagging a parent's own trip. So there's no flag if the parent who isn't driving for the pool isn't free then, or has no car left, or if the family has no drivers.
+- A family's own trips are counted against its drivers a minute at a time, and aren't given to one parent or the other. A parent who's down for two pool rides at once counts as one busy driver.
+- Only a pool ride leaves a house empty. A parent's own trip doesn't, and it makes no difference whether the family has another driver.
 - If a child leaves early from several activities in a row at one place, they get one flag, which names the last of them.
-- A parent who's driving for the pool, a child who leaves early, and one who's down for two cars count as "to fix". None of those plans is refused, or stops the next week.
+- An empty house, a parent who's driving for the pool or needed somewhere else, a child who leaves early, and one who's down for two cars count as "to fix". None of those plans is refused, or stops the next week.
 - A backup is refused if a tally or a counter in it is over a billion.
 - Drivers, children and boosters each need names that differ, since the board shows only those.
 
