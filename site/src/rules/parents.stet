@@ -62,16 +62,35 @@ fn is_under_way(pool: Pool, leg: Leg, day: Day, minute: Int) -> Bool {
   span.from <= minute <= span.to
 }
 
-fn errands(pool: Pool, family: FamilyId, day: Day, minute: Int) -> Set<Errand> {
-  claim every journey, _ in pool.ways {
-    if is_taking(pool, family, journey, day, minute) { result.has(errand_of(pool, journey.leg)) }
+spec fn has_own_legs(legs: [Leg], pool: Pool, family: FamilyId, day: Day) -> Bool {
+  every journey, way in pool.ways {
+    is_ours = pool.roster.children.get(journey.child)?.family == family
+    if way is :own_parent(_) and journey.leg.day == day and is_ours { legs.has(journey.leg) }
+  }
+}
+
+fn own_legs(pool: Pool, family: FamilyId, day: Day) -> List<Leg> {
+  claim has_own_legs(result, pool, family, day)
+
+  var found = List<Leg>()
+  for journey, way in pool.ways {
+    if journey.leg.day != day or way is not :own_parent(_) { continue }
+    if pool.roster.children[journey.child].family == family { found.push_unique(journey.leg) }
+  }
+
+  found
+}
+
+fn errands(pool: Pool, legs: [Leg], day: Day, minute: Int) -> Set<Errand> {
+  claim every leg in legs {
+    if takes_in(pool, leg, day, minute) { result.has(errand_of(pool, leg)) }
   }
 
   var found = Set<Errand>()
-  for journey, way in pool.ways {
-    if way is not :own_parent(_) or not is_under_way(pool, journey.leg, day, minute) { continue }
-    if pool.roster.children.get(journey.child)?.family != family { continue }
-    found.add((journey.leg.direction, pool.roster.activities[journey.leg.activity].place))
+  for leg in legs {
+    if is_under_way(pool, leg, day, minute) {
+      found.add((leg.direction, pool.roster.activities[leg.activity].place))
+    }
   }
 
   found
@@ -100,12 +119,13 @@ proof fn each_is_an_errand(
   pigeonhole(at_once, it => errand_of(pool, it.leg), needed.keys())
 }
 
-fn is_short_at(pool: Pool, family: FamilyId, day: Day, minute: Int) -> Bool {
+fn is_short_at(pool: Pool, family: FamilyId, own: [Leg], day: Day, minute: Int) -> Bool {
+  proved require has_own_legs(own, pool, family, day)
   claim if has_too_many(pool, family, day, minute) { result }
 
   drivers = pool.roster.drivers_of(family)
   spare = drivers.count(driver => not is_driving(pool, driver, day, minute))
-  needed = errands(pool, family, day, minute)
+  needed = errands(pool, own, day, minute)
   prove every at_once: List<Journey> {
     if are_too_many(pool, family, at_once, day, minute) { at_once.size <= needed.size }
   } by {
@@ -118,5 +138,6 @@ fn is_short_at(pool: Pool, family: FamilyId, day: Day, minute: Int) -> Bool {
 // Whether a family that has drivers needs more than it has, in any minute of a leg.
 pub fn are_too_few(pool: Pool, family: FamilyId, leg: Leg) -> Bool {
   span = outings.on_the_road(pool.roster, leg)
-  any minute in span.from..=span.to { is_short_at(pool, family, leg.day, minute) }
+  own = own_legs(pool, family, leg.day)
+  any minute in span.from..=span.to { is_short_at(pool, family, own, leg.day, minute) }
 }
