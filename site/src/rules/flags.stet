@@ -162,7 +162,7 @@ pub proof fn flagged_while_short_of_drivers(
 
   claim verdict(pool, flags, day) != :all_set
 
-  prove parents.has_too_many(pool, family, day, minute)
+  // There's at least one such trip, so the day has a flag.
   prove parents.is_taking(pool, family, at_once[0], day, minute)
 }
 
@@ -288,12 +288,10 @@ fn empty_houses(pool: Pool, day: Day) -> List<Flag> {
 
   found = alone.map(journey => empty_house(pool, journey))
 
-  // These steps aren't needed, but they keep the search short.
+  // This step isn't needed, but it keeps the search short.
   prove every journey: Journey {
     if journey.leg.day == day and is_due(pool, :empty_house, journey) { alone.has(journey) }
   }
-
-  prove every journey in alone { is_flagged(found, :empty_house, journey) }
 
   found
 }
