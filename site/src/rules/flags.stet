@@ -162,6 +162,9 @@ pub proof fn flagged_while_short_of_drivers(
 
   claim verdict(pool, flags, day) != :all_set
 
+  // So each own trip in that minute is due one of the two flags.
+  prove parents.has_too_many(pool, family, day, minute)
+
   // There's at least one such trip, so the day has a flag.
   prove parents.is_taking(pool, family, at_once[0], day, minute)
 }
