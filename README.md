@@ -19,6 +19,14 @@ It opens on a sample whose Monday has two mistakes to mend. **Start your own** c
 4. Under **Lists**, copy each family's pickup list.
 5. The week's menu, at the top, starts the next week and downloads a backup. Undo is beside it.
 
+## Changes for one day only
+
+- **Change this day** gives an activity another start, end, place or drive on one day. Everything on that day goes by it. Its rides stay, and children keep their seats on the trips that they still make. Each family with a child going, or a driver driving for it, gets a "Changed" line first under that day.
+- No change, **Back to usual** or edit under Activities may put a child at two activities at once, in this week or in a usual one. Such an edit leaves a changed day's four values alone, unless it removes that day.
+- **Who's out?** marks a driver or a car as out, all day or between two times, both of which count. They get no new ride that shares a minute with that. A ride that they already have stays, and is flagged as "to fix". A driver who's out can't make their family's own trips either.
+- **Find cover** removes a day's rides whose driver or car is out, or whose driver isn't free. It then fills in just the ways there or back that lost one.
+- None of these alters the times, the places or who can drive on another day. A new week has no changed days and nobody out, and its boosters start where the changed week left them.
+
 ## The rules, and what's proved
 
 The rules are in site/src/rules, which has no vars or views. "The flags" below are what `flags.of_week` returns, which is the list that the page shows.
