@@ -39,3 +39,10 @@ test "a pool that was saved before anyone could be said to be home still opens" 
   expect not older.contains("met_at_home")
   expect read_saved(older) == current and read_backup(older) == current
 }
+
+test "a pool that was saved before one day could be changed still opens" {
+  current = Saved { pool: fixture.after([:fill_day(:monday)]) }
+  older = json.encode(current).replace(`,"changed_days":[]`, "")
+  expect not older.contains("changed_days")
+  expect read_saved(older) == current and read_backup(older) == current
+}

@@ -5,13 +5,13 @@ import ./fixture {
   ann, art, ash, cat, cedar, chess, school, small_pool, small_roster, soccer, swim, there,
 }
 import ./flags { Flag }
-import ./model { driving_time }
+import ./model { driving_time, held_on }
 import ./outings
 import ./pickup_list
 import ./pool { Absence, Journey, Leg, Pool }
 import ./roster { Activity, ChildId, DriverId, FamilyId, Roster }
 import ./sessions
-import ./week { Span }
+import ./week { Day, Span }
 import ./wording
 
 // The fixture has up to four of each thing, numbered from 1.
@@ -22,6 +22,7 @@ type Position = Int where 0 <= it < 8
 const minutes = [1, 5, 10, 14, 15, 16, 30, 60]
 
 data Club {
+  is_changed: Bool,
   gap: Position?,
   length: Position,
   drive: Position,
@@ -45,6 +46,13 @@ type Move =
 
 data Turn { move: Move, number: Number, position: Position }
 
+// Gives an activity these values on Tuesday alone, and usually holds it somewhere else at dawn.
+fn for_one_day(activity: Activity, number: Int) -> Activity {
+  changed_days = Map.of_pairs([(Day.tuesday, activity.usual())])
+  span = Span { from: 5 * 60 + number * 30, to: 5 * 60 + number * 30 + 20 }
+  Activity { ..activity, place: "Hall {number}", span, drive: 7, changed_days }
+}
+
 // The clubs follow school, one after another.
 fn timetable(clubs: [Club; 3]) -> Roster {
   var people = small_roster(), now = 15 * 60
@@ -59,6 +67,10 @@ fn timetable(clubs: [Club; 3]) -> Roster {
       span: Span { from, to: now },
       drive: minutes[club.drive],
       children: people.children.keys().filter(child => not club.left_out.has(Int(child))),
+    }
+
+    if club.is_changed {
+      people.activities[id] = for_one_day(people.activities[id], i)
     }
   }
 
@@ -149,9 +161,9 @@ fn trips_in_trouble(pool: Pool, own: [Journey], parents: [DriverId], minute: Int
     own.filter(it => driving_time(pool, it.leg).0 <= minute <= driving_time(pool, it.leg).1)
   var idle = parents.filter(parent => not is_at_the_wheel(pool, parent, minute)), sent = List<Leg>()
   for Journey { leg, .. } in under_way {
-    place = pool.roster.activities[leg.activity].place
+    place = held_on(pool, leg.activity, :tuesday).place
     same_way = sent.filter(other => other.direction == leg.direction)
-    if same_way.any(other => pool.roster.activities[other.activity].place == place) { continue }
+    if same_way.any(other => held_on(pool, other.activity, :tuesday).place == place) { continue }
     if idle.pop() is none { return under_way }
     sent.push(leg)
   }
@@ -193,7 +205,7 @@ fn hurried(pool: Pool) -> List<(Journey, Activity)> {
     })
 
     for i in 1..attended.size {
-      (at, next) = (pool.roster.activities[attended[i - 1]], pool.roster.activities[attended[i]])
+      (at, next) = (held_on(pool, attended[i - 1], :tuesday), held_on(pool, attended[i], :tuesday))
       if at.place != next.place and next.span.from - at.span.to < next.drive {
         found.push((Journey { leg: there(:tuesday, attended[i]), child }, at))
       }
@@ -206,7 +218,7 @@ fn hurried(pool: Pool) -> List<(Journey, Activity)> {
 fn early_pickups(pool: Pool) -> List<Warning> {
   hurried(pool).filter(((journey, _)) => pool.ways.has(journey)).map(((journey, at)) => {
     (child, next) =
-      (pool.roster.children[journey.child], pool.roster.activities[journey.leg.activity])
+      (pool.roster.children[journey.child], held_on(pool, journey.leg.activity, :tuesday))
     (ends, leaves) = (week.clock(at.span.to), week.clock(next.span.from - next.drive))
     text = "{child.name} is at {at.name} until {ends}, but leaves for {next.name} at {leaves}."
     drivers_family = pool.ride_of(journey).map(ride => pool.roster.drivers[ride.driver].family)
@@ -333,7 +345,16 @@ test "no plan that can't happen goes out without a warning" (clubs: [Club; 3], t
 // Each child has an activity of their own, and they're all on at about the same time.
 type Near = Int where 0 <= it < 7
 type Household = ash | with_ann | with_art | with_cat
-data Errand { household: Household, start: Near, length: Near, drive: Near, is_at_school: Bool }
+
+data Errand {
+  household: Household,
+  start: Near,
+  length: Near,
+  drive: Near,
+  is_at_school: Bool,
+  is_changed: Bool,
+}
+
 type Booking = own_parent | driver(Number)
 
 fn side_by_side(errands: [Errand; 4]) -> Roster {
@@ -348,6 +369,10 @@ fn side_by_side(errands: [Errand; 4]) -> Roster {
       span: Span { from, to: from + minutes[errand.length] },
       drive: minutes[errand.drive],
       children: [ChildId(Int(id))],
+    }
+
+    if errand.is_changed {
+      people.activities[id] = for_one_day(people.activities[id], i)
     }
 
     edit child = people.children[ChildId(Int(id))]

@@ -4,7 +4,7 @@ import ./changes { Change }
 import ./pool { Journey, Leg, Pool }
 import ./roster {
   Activity, ActivityId, Booster, BoosterId, Car, CarId, Child, ChildId, Driver, DriverId, Family,
-  FamilyId, FreeTime, Roster,
+  FamilyId, FreeTime, Roster, TimeAndPlace,
 }
 import ./week { Day, Span }
 
@@ -83,4 +83,11 @@ pub fn after(steps: [Change]) -> Pool {
   var pool = small_pool()
   for change in steps { pool = changes.apply(pool, change) }
   pool
+}
+
+// Holds an activity at another time or place on one day, without the form's checks.
+pub fn moved(pool: Pool, day: Day, id: ActivityId, place: Str, span: Span) -> Pool {
+  var people = copy pool.roster
+  people.activities[id].changed_days[day] = TimeAndPlace { place, span, drive: 15 }
+  changes.with_roster(pool, people)
 }

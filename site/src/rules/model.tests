@@ -5,9 +5,17 @@ import ./roster { Activity, ActivityId, BoosterId, ChildId, DriverId, Spot }
 import ./trips { Trip }
 import ./week { Day }
 
+// An activity, with any change for that day written over its usual values.
+pub fn held_on(pool: Pool, id: ActivityId, day: Day) -> Activity {
+  usual = pool.roster.activities[id]
+  if not usual.changed_days.has(day) { return usual }
+  change = usual.changed_days[day]
+  Activity { ..usual, place: change.place, span: change.span, drive: change.drive }
+}
+
 // The first and the last minute of a leg.
 pub fn driving_time(pool: Pool, leg: Leg) -> (Int, Int) {
-  Activity { span, drive, .. } = pool.roster.activities[leg.activity]
+  Activity { span, drive, .. } = held_on(pool, leg.activity, leg.day)
   if leg.direction == :there { (span.from - drive, span.from) } else { (span.to, span.to + drive) }
 }
 
@@ -18,7 +26,9 @@ pub fn legs(pool: Pool, day: Day) -> List<Leg> {
     Direction.all.map(direction => Leg { day, activity, direction })
   })
 
-  both_ways.sorted_by(leg => (driving_time(pool, leg).0, all[leg.activity].span.from))
+  both_ways.sorted_by(
+    leg => (driving_time(pool, leg).0, held_on(pool, leg.activity, day).span.from)
+  )
 }
 
 pub fn ride_taken(pool: Pool, journey: Journey) -> Ride? {
@@ -33,7 +43,7 @@ fn attended(pool: Pool, child: ChildId, day: Day) -> List<ActivityId> {
       and not pool.absences.has(Absence { day, activity, child })
   })
 
-  going.sorted_by(activity => all[activity].span.from)
+  going.sorted_by(activity => held_on(pool, activity, day).span.from)
 }
 
 // Walks a child through their day, from home and back to it.
@@ -42,7 +52,7 @@ fn own_trips(pool: Pool, child: ChildId, day: Day) -> List<Trip> {
   ids = attended(pool, child, day)
   var walked = List<Trip>()
   for i, id in ids {
-    activity = pool.roster.activities[id]
+    activity = held_on(pool, id, day)
     (from, place) = (walked.last()?.to else home, Spot.place(activity.place))
     leg = Leg { day, activity: id, direction: :there }
     if from != place {
@@ -50,7 +60,7 @@ fn own_trips(pool: Pool, child: ChildId, day: Day) -> List<Trip> {
     }
 
     gets_home = activity.span.to + activity.drive
-    next = ids.get(i + 1).map(it => pool.roster.activities[it])
+    next = ids.get(i + 1).map(it => held_on(pool, it, day))
     if next is some(later) and later.span.from - later.drive < gets_home + 15 { continue }
     journey = Journey { leg: Leg { ..leg, direction: :back }, child }
     walked.push(Trip { journey, from: place, to: home })

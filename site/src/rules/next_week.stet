@@ -24,6 +24,15 @@ spec fn carries_on(pool: Pool, next: Roster, returns_boosters: Bool) -> Bool {
   }
 }
 
+// Each activity has its usual times and place, on every day.
+spec fn is_as_usual(roster: Roster, next: Roster) -> Bool {
+  every id, activity in roster.activities {
+    next.activities.get(id) is some(it)
+      and it.usual() == activity.usual()
+      and it.changed_days.is_empty()
+  }
+}
+
 pub fn begin(pool: Pool, choices: Choices) -> Pool {
   // A new week can't wipe out a stranded child's flag.
   claim if succeeds {
@@ -44,6 +53,9 @@ pub fn begin(pool: Pool, choices: Choices) -> Pool {
   // Nor is anyone taken to be home because they were last week.
   claim if succeeds { result.met_at_home.is_empty() }
 
+  // A change for one day ends with its week.
+  claim if succeeds { is_as_usual(pool.roster, result.roster) }
+
   claim if succeeds { visits.has_no_rides_for_nobody(result) }
   claim if succeeds { trips.all_ways_suit(result) }
   claim if succeeds { carries_on(pool, result.roster, choices.returns_boosters) }
@@ -63,8 +75,10 @@ pub fn begin(pool: Pool, choices: Choices) -> Pool {
 
 fn carried_over(pool: Pool, returns_boosters: Bool) -> Roster {
   claim carries_on(pool, result, returns_boosters)
+  claim is_as_usual(pool.roster, result)
 
   var roster = copy pool.roster
+  for _, edit activity in roster.activities { activity.changed_days.clear() }
   for id, edit driver in roster.drivers { driver.earlier_drives = turns.drives(pool, id) }
   for id, edit booster in roster.boosters {
     left = boosters.at_end_of(pool, id, :sunday)

@@ -1,4 +1,7 @@
-import ./fixture { after, amy, ann, ash, back, ben, bob, coupe, journey, red, school, there, van }
+import ./fixture {
+  after, amy, ann, ash, back, ben, bob, coupe, hours, journey, moved, red, school, small_pool,
+  small_roster, soccer, there, van,
+}
 import ./pool { Loan, RideId }
 import ./roster { DriverId, Spot }
 
@@ -33,4 +36,25 @@ test "a new week forgets the days off, and keeps the rides only if it's asked to
   expect next.absences.is_empty()
   expect next.rides == pool.rides.filter((_, _) => repeats_rides)
   expect next.ways == pool.ways.filter((_, _) => repeats_rides)
+}
+
+test "a new week has no changed days, and its boosters start where the changed week left them" {
+  away = moved(small_pool(), :friday, school, "Museum", hours(900, 1400))
+  (going, coming) = (journey(amy, there(:friday, school)), journey(amy, back(:friday, school)))
+  var pool = changes.apply(changes.apply(away, :own_parent(going)), :own_parent(coming))
+  pool = changes.apply(pool, :lend(coming, none))
+  next = begin(pool, Choices { monday, repeats_rides: each(true, false), returns_boosters: false })
+  expect next.roster.activities == small_roster().activities
+  expect next.roster.boosters[red].starts_at == :place("Museum")
+}
+
+test "repeated rides go by the usual timetable" {
+  early = moved(small_pool(), :tuesday, school, "Elm School", hours(830, 1200))
+  pool = changes.apply(early, :fill_day(:tuesday))
+  next = begin(pool, Choices { monday, repeats_rides: true, returns_boosters: false })
+
+  // Amy went home at noon, but usually goes straight on to Soccer.
+  home = journey(amy, back(:tuesday, school))
+  expect pool.ways.has(home) and not next.ways.has(home)
+  expect next.rides == pool.rides and next.ways.has(journey(amy, there(:tuesday, soccer)))
 }

@@ -3,17 +3,19 @@ import ./pool { Direction, Leg }
 import ./roster { Activity, ActivityId, Roster }
 import ./week { Day, Span }
 
-// An activity on one of its days.
+// An activity on one of its days, with the times and the place that it has on that day.
 pub data Outing { day: Day, key id: ActivityId, activity: Activity }
 
 pub fn Outing.leg(self, direction: Direction) -> Leg { Leg { day: @day, activity: @id, direction } }
 
 pub fn on_day(roster: Roster, day: Day) -> List<Outing> {
   claim every id, activity in roster.activities {
-    if activity.days.has(day) { result.has(Outing { day, id, activity }) }
+    if activity.days.has(day) {
+      result.has(Outing { day, id, activity: activity.as_on(day) })
+    }
   }
 
-  all = roster.activities.map((id, activity) => Outing { day, id, activity })
+  all = roster.activities.map((id, activity) => Outing { day, id, activity: activity.as_on(day) })
   all.filter(outing => outing.activity.days.has(day)).sorted_by(outing => outing.activity.span.from)
 }
 
@@ -23,7 +25,7 @@ pub fn has_leg(roster: Roster, leg: Leg) -> Bool {
 
 // A ride there arrives as the activity starts, and a ride back leaves as it ends.
 pub spec fn first_and_last_minute(roster: Roster, leg: Leg) -> (Int, Int)? {
-  activity = try roster.activities.get(leg.activity)
+  activity = try roster.activities.get(leg.activity)?.time_and_place(leg.day)
   first: Int = if leg.direction == :back {
     activity.span.to
   } else {
@@ -38,7 +40,7 @@ pub fn on_the_road(roster: Roster, leg: Leg) -> Span {
     and result.from == first
     and result.to == last
 
-  activity = roster.activities[leg.activity]
+  activity = roster.activities[leg.activity].time_and_place(leg.day)
   match leg.direction {
     :there => Span { from: activity.span.from - activity.drive, to: activity.span.from }
     :back => Span { from: activity.span.to, to: activity.span.to + activity.drive }

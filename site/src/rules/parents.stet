@@ -8,7 +8,7 @@ import ./week { Day }
 type Errand = (Direction, Text)
 
 spec fn errand_of(pool: Pool, leg: Leg) -> Errand {
-  (leg.direction, pool.roster.activities[leg.activity].place)
+  (leg.direction, pool.roster.activities[leg.activity].time_and_place(leg.day).place)
 }
 
 spec fn takes_in(pool: Pool, leg: Leg, day: Day, minute: Int) -> Bool {
@@ -89,7 +89,8 @@ fn errands(pool: Pool, legs: [Leg], day: Day, minute: Int) -> Set<Errand> {
   var found = Set<Errand>()
   for leg in legs {
     if is_under_way(pool, leg, day, minute) {
-      found.add((leg.direction, pool.roster.activities[leg.activity].place))
+      place = pool.roster.activities[leg.activity].time_and_place(leg.day).place
+      found.add((leg.direction, place))
     }
   }
 

@@ -77,8 +77,8 @@ fn Reader.our_drive(self, id: RideId) -> Entry {
   aboard = trips.on_leg(@pool, ride.leg).filter(trip => @pool.ways.get(trip.journey)?.ride() == id)
   car = "{people.cars[ride.car].name}, {aboard.size} of {wording.seats(people, ride.car)}"
   driver = people.drivers[ride.driver].name
-  starts = week.clock(people.activities[ride.leg.activity].span.from)
-  due = if ride.leg.direction == :there { " for {starts}" } else { "" }
+  arrives = week.clock(outings.on_the_road(people, ride.leg).to)
+  due = if ride.leg.direction == :there { " for {arrives}" } else { "" }
   Entry {
     text: "{driver} drives {wording.heading(people, ride.leg)}{due} ({car}).",
     details: @stops(aboard) + @booster_notes(ride.leg, @pool.riders(id)),

@@ -44,6 +44,11 @@ pub data Child is Json {
 
 pub data Booster is Json { name: Text, family: FamilyId, starts_at: Spot }
 
+// What can be different about an activity on one day.
+pub data TimeAndPlace is Json { place: Text, span: Span, drive: DriveMinutes }
+  where fits_in_day(span, drive)
+
+// Its own place, span and drive are the usual ones.
 pub data Activity is Json {
   name: Text,
   place: Text,
@@ -51,7 +56,26 @@ pub data Activity is Json {
   span: Span,
   drive: DriveMinutes,
   children: List<ChildId>,
+  // These are for this week only.
+  changed_days: Map<Day, TimeAndPlace> = Map(),
 } where fits_in_day(span, drive)
+
+pub fn Activity.usual(self) -> TimeAndPlace {
+  TimeAndPlace { place: @place, span: @span, drive: @drive }
+}
+
+pub fn Activity.time_and_place(self, day: Day) -> TimeAndPlace {
+  @changed_days.get(day) else @usual()
+}
+
+// The activity as it is on one day of this week.
+pub fn Activity.as_on(self, day: Day) -> Activity {
+  claim result.usual() == @time_and_place(day)
+  claim result.days == @days and result.children == @children
+
+  TimeAndPlace { place, span, drive } = @changed_days.get(day) else return self
+  Activity { ..self, place, span, drive }
+}
 
 pub fn fits_in_day(span: Span, drive: DriveMinutes) -> Bool {
   span.from - drive >= 0 and span.to + drive < minutes_in_day

@@ -22,7 +22,7 @@ pub data Stranding { child: ChildId, day: Day, visit: Visit }
 
 // The activity is on that day, the child is down for it, and they aren't marked as not going.
 pub spec fn attends(pool: Pool, child: ChildId, outing: Outing) -> Bool {
-  pool.roster.activities.get(outing.id) == outing.activity
+  pool.roster.activities.get(outing.id)?.as_on(outing.day) == outing.activity
     and outing.activity.days.has(outing.day)
     and outing.activity.children.has(child)
     and not pool.absences.has(Absence { day: outing.day, activity: outing.id, child })
@@ -130,8 +130,11 @@ pub fn is_for_nobody(pool: Pool, leg: Leg) -> Bool {
   claim result == has_nobody_going(pool, leg)
 
   activity = pool.roster.activities.get(leg.activity) else return false
-  activity.children.is_empty()
-    or is_called_off(pool, Outing { day: leg.day, id: leg.activity, activity })
+  activity.children.is_empty() or is_called_off(pool, Outing {
+    day: leg.day,
+    id: leg.activity,
+    activity: activity.as_on(leg.day),
+  })
 }
 
 // The lists, the tally and who's busy all go by the pool's rides, even those that the board hides.
