@@ -1,8 +1,9 @@
 // What the page's tests share. They start from the sample, which is in rules/sample.stet.
-import test_tabs { BrowserTab, css }
+import test_tabs { BrowserTab, css, open_tab }
 
 pub const to_school = `[aria-label="Rides to School"]`
 pub const from_school = `[aria-label="Rides home from School"]`
+pub const to_swimming = `[aria-label="Rides to Swimming"]`
 pub const to_soccer = `[aria-label="Rides to Soccer"]`
 
 pub fn car_of(lane: Str, driver: Str) -> Text { "{lane} [aria-label=\"{driver}'s car\"]" }
@@ -100,3 +101,32 @@ pub fn from_pool_menu(tab: BrowserTab, words: Str) {
   tab.click(css("#pool-menu"))
   tab.click(menu_item(words))
 }
+
+// The sample, with both of Monday's mistakes put right.
+pub fn mended() -> BrowserTab {
+  tab = open_tab("/")
+  choose(tab, from_school, "Orla", "Ride with Priya")
+  choose(tab, from_school, "Lily", "Take it out at the drop-off")
+  expect verdicts(tab)[0] == "All set"
+  tab
+}
+
+// Changes an activity on the day that's showing.
+pub fn change_day(tab: BrowserTab, activity: Str, fields: [(Str, Str)]) {
+  tab.click("Change this day for {activity}")
+  for (field, value) in fields { tab.type(field, value) }
+  tab.click("Save")
+}
+
+pub fn swim_at_eastgate(tab: BrowserTab) {
+  change_day(tab, "Swimming", [("Place", "Eastgate Pool"), ("Minutes each way, with pickups", "30")])
+}
+
+pub fn end_tuesday_at_noon(tab: BrowserTab) {
+  show_day(tab, "Tue")
+  tab.click("Fill in Tuesday")
+  change_day(tab, "School", [("Until", "12:00")])
+}
+
+// Each card's place and times, on the day that's showing.
+pub fn timetable(tab: BrowserTab) -> List<Text> { tab.texts(css(".outing > header > span")) }

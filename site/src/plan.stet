@@ -10,8 +10,9 @@ import ./rules/entries { Entry, Invalid, Record }
 import ./rules/flags
 import ./rules/next_week
 import ./rules/pool { Pool, Refusal }
-import ./rules/roster { Roster }
+import ./rules/roster { ActivityId, Roster }
 import ./rules/sample
+import ./rules/week { Day }
 import ./rules/wording
 
 data Saved is Json { pool: Pool, is_sample: Bool = false }
@@ -79,6 +80,11 @@ pub fn apply(change: Change) -> ignorable Bool {
 // Returns what's wrong with the entry, if it can't be saved.
 pub fn save(opened: Entry, entry: Entry) -> Text? {
   try_to(before => changes.with_roster(before, entries.save_form(before.roster, opened, entry)))
+}
+
+pub fn back_to_usual(day: Day, id: ActivityId) {
+  reason = try_to(before => changes.with_roster(before, entries.back_to_usual(before.roster, day, id))) else return
+  toasts.show(reason, kind: :warning)
 }
 
 pub fn remove(record: Record) {

@@ -1,8 +1,8 @@
 import text_search
 import widgets/combobox { Option }
 import ../plan
-import ../rules/entries { Record }
-import ../rules/roster { Activity, ActivityId, ChildId, DriveMinutes }
+import ../rules/entries { Invalid, Record }
+import ../rules/roster { Activity, ActivityId, ChildId, DriveMinutes, TimeAndPlace }
 import ../rules/week { Span }
 import ./entry_form { EntryForm, Filled }
 import ./when_fields { When, WhenFields }
@@ -24,19 +24,14 @@ pub view ActivityForm(id: ActivityId?, activity: Activity, on.close) {
   var going = copy activity.children
 
   fn filled() -> Filled {
-    span = @when.span() else return :unfinished("It has to end after it starts.")
-    drive = @minutes else return :unfinished("Enter how long the drive takes.")
-    if not roster.fits_in_day(span, drive) {
-      return :unfinished("Neither drive can run past midnight.")
-    }
-
+    held = time_and_place(@place, @when, @minutes) catch it { return :unfinished(it.reason) }
     children = @going.filter(child => plan.roster.children.has(child))
     :ready(:activity(id, Activity {
       name: @name.trim(),
-      place: @place.trim(),
+      place: held.place,
       days: @when.days,
-      span,
-      drive,
+      span: held.span,
+      drive: held.drive,
       children,
     }))
   }
@@ -50,15 +45,30 @@ pub view ActivityForm(id: ActivityId?, activity: Activity, on.close) {
     <label>"Name" <input autofocus maxlength="30" placeholder="Soccer" value={edit @name}/></label>
     <PlaceField place={edit @place}/>
     <WhenFields when={edit @when}/>
-    <label>
-      "Minutes each way, with pickups" <input inputmode="numeric" value={edit @minutes}/>
-    </label>
+    <DriveField minutes={edit @minutes}/>
     <ChildrenField going={edit @going}/>
   </EntryForm>
 }
 
-view PlaceField(edit place: Text) {
-  live known = plan.roster.activities.values().group_by(it => it.place).keys()
+// What the fields for a place, a time and a drive add up to.
+pub fn time_and_place(place: Str, when: When, minutes: DriveMinutes?) -> TimeAndPlace {
+  span = when.span() else fail Invalid { reason: "It has to end after it starts." }
+  drive = minutes else fail Invalid { reason: "Enter how long the drive takes." }
+  if not roster.fits_in_day(span, drive) {
+    fail Invalid { reason: "Neither drive can run past midnight." }
+  }
+
+  TimeAndPlace { place: place.trim(), span, drive }
+}
+
+pub view DriveField(edit minutes: DriveMinutes?) {
+  <label>
+    "Minutes each way, with pickups" <input inputmode="numeric" value={edit @minutes}/>
+  </label>
+}
+
+pub view PlaceField(edit place: Text) {
+  live known = roster.places_of(plan.roster.activities.values()).group_by(it => it).keys()
 
   <label>
     "Place"

@@ -5,6 +5,7 @@ import ./activity_form { ActivityForm }
 import ./booster_form { BoosterForm }
 import ./car_form { CarForm }
 import ./child_form { ChildForm }
+import ./day_form { DayForm }
 import ./driver_form { DriverForm }
 import ./family_form { FamilyForm }
 
@@ -27,5 +28,6 @@ pub view OpenForm() {
     :child(id, child) => <ChildForm id={id} child={child} on.close={close()}/>
     :booster(id, booster) => <BoosterForm id={id} booster={booster} on.close={close()}/>
     :activity(id, activity) => <ActivityForm id={id} activity={activity} on.close={close()}/>
+    :one_day(day, id, held) => <DayForm day={day} id={id} held={held} on.close={close()}/>
   }
 }

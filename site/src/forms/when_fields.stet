@@ -30,6 +30,10 @@ pub view WhenFields(edit when: When) {
       </button>
     }
   </div>
+  <TimeFields when={edit @when}/>
+}
+
+pub view TimeFields(edit when: When) {
   <div class="times">
     <label>"From" <input type="time" value={edit @when.from}/></label>
     <label>"Until" <input type="time" value={edit @when.to}/></label>

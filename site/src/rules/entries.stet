@@ -2,8 +2,9 @@
 import unicode
 import ./roster {
   Activity, ActivityId, Booster, BoosterId, Car, CarId, Child, ChildId, Driver, DriverId, Family,
-  FamilyId, Roster,
+  FamilyId, Roster, TimeAndPlace, places_of,
 }
+import ./week { Day, Span }
 
 // The id is none for something new.
 pub type Entry =
@@ -13,6 +14,7 @@ pub type Entry =
   | child(ChildId?, Child)
   | booster(BoosterId?, Booster)
   | activity(ActivityId?, Activity)
+  | one_day(Day, ActivityId, TimeAndPlace)
 
 pub type Record =
   | family(FamilyId)
@@ -52,10 +54,17 @@ spec fn names_differ(roster: Roster) -> Bool {
   for_drivers and for_children and for_boosters
 }
 
+spec fn share_some_time(one: Span, other: Span) -> Bool {
+  max(one.from, other.from) < min(one.to, other.to)
+}
+
+// In a usual week, or in this one.
 spec fn need_a_child_at_once(one: Activity, other: Activity) -> Bool {
-  max(one.span.from, other.span.from) < min(one.span.to, other.span.to)
-    and (any day in one.days { other.days.has(day) })
-    and (any child in one.children { other.children.has(child) })
+  (any child in one.children { other.children.has(child) }) and any day in one.days {
+    other.days.has(day)
+      and (share_some_time(one.span, other.span)
+        or share_some_time(one.time_and_place(day).span, other.time_and_place(day).span))
+  }
 }
 
 spec fn has_no_overlaps(roster: Roster) -> Bool {
@@ -76,6 +85,28 @@ spec fn is_new(entry: Entry) -> Bool {
     or entry is :car(none, _) | :booster(none, _) | :activity(none, _)
 }
 
+// Each activity is as it was in a usual week, and on each other day of this one.
+spec fn differs_on_one_day(before: Roster, after: Roster, changed: Day) -> Bool {
+  identical(after, Roster { ..before, activities: after.activities })
+    and after.activities.size == before.activities.size
+    and every id, was in before.activities {
+      after.activities.get(id) is some(now)
+        and now.usual() == was.usual()
+        and now.days == was.days
+        and now.children == was.children
+        and every day: Day {
+          day == changed or now.time_and_place(day) == was.time_and_place(day)
+        }
+    }
+}
+
+// The days that an activity is still on are changed just as they were.
+spec fn keeps_changed_days(was: Activity, now: Activity) -> Bool {
+  every day: Day {
+    now.changed_days.get(day) == if now.days.has(day) { was.changed_days.get(day) } else { none }
+  }
+}
+
 // Saves a form, which was opened with its record as that was then.
 pub fn save_form(take roster: Roster, opened: Entry, entry: Entry) -> Roster {
   if has_changed(roster, opened) {
@@ -83,6 +114,11 @@ pub fn save_form(take roster: Roster, opened: Entry, entry: Entry) -> Roster {
   }
 
   save(roster, entry)
+}
+
+pub fn back_to_usual(take roster: Roster, day: Day, id: ActivityId) -> Roster {
+  usual = roster.activities.get(id)?.usual() else fail removed_meanwhile
+  save(roster, :one_day(day, id, usual))
 }
 
 fn has_changed(roster: Roster, opened: Entry) -> Bool {
@@ -93,6 +129,8 @@ fn has_changed(roster: Roster, opened: Entry) -> Bool {
     :child(id, child) => differs(roster.children, id, child)
     :booster(id, booster) => differs(roster.boosters, id, booster)
     :activity(id, activity) => differs(roster.activities, id, activity)
+    :one_day(day, id, held) =>
+      roster.activities.get(id) is some(now) and now.time_and_place(day) != held
   }
 }
 
@@ -107,6 +145,11 @@ fn save(take roster: Roster, entry: Entry) -> Roster {
   // A new record never takes an old one's place.
   claim if succeeds {
     count_records(result) == count_records(old roster) + if is_new(entry) { 1 } else { 0 }
+  }
+
+  claim if succeeds and entry is :one_day(day, _, _) { differs_on_one_day(old roster, result, day) }
+  claim if succeeds and entry is :activity(some(id), _) {
+    keeps_changed_days((old roster).activities[id], result.activities[id])
   }
 
   match entry {
@@ -139,6 +182,7 @@ fn save(take roster: Roster, entry: Entry) -> Roster {
       roster.boosters[key] = booster
     }
     :activity(id, activity) => save_activity(edit roster, id, activity)
+    :one_day(day, id, held) => save_one_day(edit roster, day, id, held)
   }
 
   if not roster.is_whole() { fail removed_meanwhile }
@@ -153,15 +197,14 @@ pub fn keeps_the_rules(roster: Roster) -> Bool {
     and not any_two(roster.children, (one, other) => is_same_name(one.name, other.name))
     and not any_two(roster.boosters, (one, other) => is_same_name(one.name, other.name))
     and not any_two(roster.activities, (one, other) => {
-      one.span.from < other.span.to
-        and other.span.from < one.span.to
-        and one.days.any(day => other.days.has(day))
-        and one.children.any(child => other.children.has(child))
+      clash(one, other) is not none and one.children.any(child => other.children.has(child))
     })
 }
 
-fn any_two<K: Key + Equal, V>(records: Map<K, V>, clash: fn(V, V) -> Bool) -> Bool {
-  records.any((id, one) => records.any((other_id, other) => id != other_id and clash(one, other)))
+fn any_two<K: Key + Equal, V>(records: Map<K, V>, do_clash: fn(V, V) -> Bool) -> Bool {
+  records.any(
+    (id, one) => records.any((other_id, other) => id != other_id and do_clash(one, other))
+  )
 }
 
 pub fn remove(take roster: Roster, record: Record) -> Roster {
@@ -208,41 +251,85 @@ fn save_activity(edit roster: Roster, id: ActivityId?, take activity: Activity) 
     count_records(roster) == count_records(old roster) + if id is none { 1 } else { 0 }
   }
 
+  claim if succeeds and id is some(edited) {
+    keeps_changed_days((old roster).activities[edited], roster.activities[edited])
+  }
+
   rest = others(roster.activities, id)
   same_days = rest.filter(other => other.days.any(day => activity.days.has(day)))
   check_name(activity.name, same_days.map(it => it.name))
-  if unicode.trim(activity.place).is_empty() { fail Invalid { reason: "Enter a place." } }
+  changed = id.map(it => roster.activities[it].changed_days) else Map()
+  activity.changed_days = changed.filter((day, _) => activity.days.has(day))
+  known = places_of(rest) + activity.changed_days.values().map(it => it.place)
+  activity.place = checked_place(activity.place, known)
   if activity.days.is_empty() { fail Invalid { reason: "Choose at least one day." } }
-  for other in same_days { check_apart(roster, activity, other) }
-  prove every other_id, other in roster.activities {
-    if other_id != id and need_a_child_at_once(activity, other) { same_days.has(other) }
-  } by {
-    prove rest.has(other)
-  }
-
-  // Places are compared exactly, so one that's known keeps its spelling.
-  if rest.first_where(other => is_same_name(other.place, activity.place)) is some(neighbor) {
-    activity.place = neighbor.place
-  }
-
   key = id else ActivityId(roster.new_id())
-  roster.activities[key] = activity
+  schedule(edit roster, key, activity)
+}
+
+// A day that's given its usual values is no longer a changed one.
+fn save_one_day(edit roster: Roster, day: Day, id: ActivityId, take held: TimeAndPlace) {
+  claim if succeeds and has_no_overlaps(old roster) and lists_known_children(roster) {
+    has_no_overlaps(roster)
+  }
+
+  claim if succeeds { differs_on_one_day(old roster, roster, day) }
+
+  rest = others(roster.activities, id)
+  var activity = copy roster.activities[id]
+  if not activity.days.has(day) { fail removed_meanwhile }
+  activity.changed_days.retain((other, _) => other != day)
+  held.place = checked_place(held.place, places_of([activity] + rest))
+  if held != activity.usual() { activity.changed_days[day] = held }
+  schedule(edit roster, id, activity)
+}
+
+// Places are compared exactly, so one that's known keeps its spelling.
+fn checked_place(place: Str, known: [Text]) -> Text {
+  if unicode.trim(place).is_empty() { fail Invalid { reason: "Enter a place." } }
+  known.first_where(other => is_same_name(other, place)) else place
+}
+
+// Puts an activity in the roster, unless one of its children would be at two at once.
+fn schedule(edit roster: Roster, id: ActivityId, take activity: Activity) {
+  claim if succeeds and has_no_overlaps(old roster) and lists_known_children(roster) {
+    has_no_overlaps(roster)
+  }
+
+  for other_id, other in roster.activities {
+    if other_id != id { check_apart(roster, activity, other) }
+  }
+
+  roster.activities[id] = activity
 }
 
 fn check_apart(roster: Roster, activity: Activity, other: Activity) {
-  proved require any day in activity.days { other.days.has(day) }
   claim if every child in activity.children { roster.children.has(child) } {
     fails == need_a_child_at_once(activity, other)
   }
 
-  if activity.span.to <= other.span.from or other.span.to <= activity.span.from { return }
+  when = clash(activity, other) else return
   for id, child in roster.children {
     invariant every both in activity.children {
       if roster.children.has(both) and other.children.has(both) { _rest.has(both) }
     }
 
     if activity.children.has(id) and other.children.has(id) {
-      fail Invalid { reason: "{child.name} is at {other.name} then ({other.span.text()})." }
+      fail Invalid { reason: "{child.name} is at {other.name} then ({when})." }
     }
   }
 }
+
+// When the other activity is on, if the two overlap in a usual week or in this one.
+fn clash(activity: Activity, other: Activity) -> Text? {
+  shared = activity.days.filter(day => other.days.has(day))
+  if not shared.is_empty() and overlap(activity.span, other.span) { return other.span.text() }
+  day = try shared.first_where(it => {
+    overlap(activity.time_and_place(it).span, other.time_and_place(it).span)
+  })
+
+  "{other.time_and_place(day).span.text()} this {day.title}"
+}
+
+// One activity may start in the minute that another ends.
+fn overlap(one: Span, other: Span) -> Bool { one.from < other.to and other.from < one.to }

@@ -1,4 +1,6 @@
-import ./fixture { amy, ann, ash, ben, birch, bob, hours, red, school, small_roster, van }
+import ./fixture {
+  amy, ann, ash, ben, birch, bob, hours, red, school, small_roster, soccer, swim, van,
+}
 
 fn refusal(entry: Entry) -> Text? {
   _ = save(small_roster(), entry) catch invalid { return invalid.reason }
@@ -79,4 +81,92 @@ test "of two forms that are open at once, the second is saved unless it would un
     both = save_form(meanwhile, opened[second], ours[second])
     expect both != meanwhile and both == save(save(small_roster(), ours[second]), theirs[first])
   }
+}
+
+fn tuesdays(id: ActivityId, from: Int, to: Int, place: Str = "Elm School") -> Entry {
+  :one_day(:tuesday, id, TimeAndPlace { place, span: hours(from, to), drive: 15 })
+}
+
+// On Tuesday, School ends at noon and Soccer is from one to two.
+fn half_day() -> Roster {
+  save(save(small_roster(), tuesdays(school, 830, 1200)), tuesdays(soccer, 1300, 1400))
+}
+
+fn edited(roster: Roster, id: ActivityId, change: fn(edit Activity)) -> Roster {
+  var activity = Activity { ..roster.activities[id], changed_days: Map() }
+  change(edit activity)
+  save(roster, :activity(id, activity))
+}
+
+test "one day's change is refused for what an activity would be" {
+  expect refusal(tuesdays(soccer, 1459, 1600))
+    == "Amy is at School then (8:30 am – 3:00 pm this Tuesday)."
+  expect refusal(tuesdays(soccer, 1500, 1600)) is none
+  expect refusal(tuesdays(soccer, 1500, 1600, place: " ")) == "Enter a place."
+  expect refusal(tuesdays(each(swim, ActivityId(99)), 1800, 1900)) == removed_meanwhile.reason
+}
+
+test "a day goes back to usual only if its children are free then" {
+  expect back_to_usual(half_day(), :tuesday, school) fails Invalid {
+    reason: "Amy is at Soccer then (1:00 pm – 2:00 pm this Tuesday).",
+  }
+
+  expect back_to_usual(back_to_usual(half_day(), :tuesday, soccer), :tuesday, school)
+    == small_roster()
+}
+
+test "an edit has to fit both this week and a usual one" {
+  expect edited(half_day(), soccer, it => it.span = hours(1300, 1400)) fails Invalid {
+    reason: "Amy is at School then (8:30 am – 3:00 pm).",
+  }
+
+  late = save(small_roster(), tuesdays(soccer, 1730, 1830))
+  expect edited(late, swim, it => it.days.push(:tuesday)) fails Invalid {
+    reason: "Amy is at Soccer then (5:30 pm – 6:30 pm this Tuesday).",
+  }
+}
+
+test "a child can't join an activity whose changed day overlaps one of theirs" {
+  only_ben = edited(small_roster(), soccer, it => it.children = [ben])
+  without_ben = edited(only_ben, school, it => it.children = [amy])
+  early = save(without_ben, tuesdays(soccer, 1300, 1400))
+  expect edited(early, soccer, it => it.children.push(amy)) fails Invalid { .. }
+  expect edited(early, school, it => it.children.push(ben)) fails Invalid { .. }
+}
+
+test "an edit leaves a changed day alone, unless it removes that day" {
+  moved = edited(half_day(), school, it => {
+    it.place = "Oak School"
+    it.span = hours(900, 1430)
+    it.drive = 5
+  })
+
+  expect moved.activities[school].changed_days == half_day().activities[school].changed_days
+  expect moved.activities[school].time_and_place(:monday).place == "Oak School"
+  expect edited(moved, school, it => it.days = [:monday]).activities[school].changed_days.is_empty()
+}
+
+test "a changed day's place is the same place in other capitals" {
+  expect save(small_roster(), tuesdays(school, 830, 1500, place: "ELM school")) == small_roster()
+  at_pool = save(small_roster(), tuesdays(soccer, 1530, 1700, place: "city pool"))
+  expect at_pool.activities[soccer].time_and_place(:tuesday).place == "City Pool"
+
+  away = save(small_roster(), tuesdays(soccer, 1530, 1700, place: "Oak Field"))
+  id = each(soccer, swim)
+  expect edited(away, id, it => it.place = "oak field").activities[id].place == "Oak Field"
+}
+
+test "a day's form is refused if another tab has changed that day, and not for another day" {
+  (opened, ours) = (tuesdays(school, 830, 1500), tuesdays(school, 830, 1100))
+  expect save_form(half_day(), opened, ours) fails Invalid { .. }
+  monday = TimeAndPlace { place: "Museum", span: hours(900, 1400), drive: 30 }
+  meanwhile = save(small_roster(), :one_day(:monday, school, monday))
+  expect save_form(meanwhile, opened, ours).activities[school].changed_days.size == 2
+}
+
+test "a roster whose changed day puts a child at two activities doesn't keep the rules" {
+  var roster = half_day()
+  expect keeps_the_rules(roster)
+  roster.activities[school].changed_days.clear()
+  expect not keeps_the_rules(roster)
 }

@@ -81,6 +81,12 @@ pub fn fits_in_day(span: Span, drive: DriveMinutes) -> Bool {
   span.from - drive >= 0 and span.to + drive < minutes_in_day
 }
 
+// The usual places come first, and then those of the changed days.
+pub fn places_of(activities: [Activity]) -> List<Text> {
+  changed = activities.flat_map(activity => activity.changed_days.values())
+  activities.map(it => it.place) + changed.map(it => it.place)
+}
+
 pub data Roster is Json {
   families: Map<FamilyId, Family> = Map(),
   drivers: Map<DriverId, Driver> = Map(),

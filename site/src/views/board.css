@@ -26,8 +26,11 @@
 .outing > header { display: flex; flex-wrap: wrap; align-items: center; gap: 0.2rem 1rem; margin-bottom: 0.75rem }
 .outing > header h2 { font-size: 1.25rem }
 .outing > header span { display: inline-flex; align-items: center; gap: 0.3rem }
-.outing > header button { margin-inline-start: auto }
+.outing > header .row { --gap: 0.25rem; margin-inline-start: auto }
 .outing > p { margin: 0 }
+.changed { display: flex; flex-wrap: wrap; align-items: center; gap: 0.4rem 1rem; margin-bottom: 0.75rem; padding: 0.5rem 0.75rem; border-radius: 10px; background: var(--selected) }
+.changed p { flex: 1 1 14rem; margin: 0 }
+.changed button { background: var(--card) }
 .lanes { display: grid; grid-template-columns: repeat(auto-fit, minmax(min(20rem, 100%), 1fr)); gap: 0.75rem }
 
 @media (max-width: 68rem) {

@@ -4,9 +4,11 @@ import widgets/dialog
 import widgets/tabs
 import widgets/toasts
 import ../focus
+import ../forms/open_form
 import ../plan
 import ../rules/flags
 import ../rules/outings { Outing }
+import ../rules/roster { ActivityId }
 import ../rules/trips
 import ../rules/visits
 import ../rules/week { Day }
@@ -96,20 +98,30 @@ view OutingCard(outing: Outing) {
       <h2>{outing.activity.name}</h2>
       <span class="muted"><Icon name={icons.map_pin}/>{outing.activity.place}</span>
       <span class="muted"><Icon name={icons.clock}/>{outing.activity.span.text()}</span>
-      if @is_off {
-        <button class="small" on.click={focus.settle(:put_back_on(outing.day, outing.id))}>
-          "Put it back on"
-        </button>
-      } else if @has_children {
+      <div class="row">
         <button
           class="ghost small"
-          aria-label="Call off {outing.activity.name}"
-          on.click={call_off(outing)}
+          aria-label="Change this day for {outing.activity.name}"
+          on.click={change_day(outing)}
         >
-          "Call off"
+          "Change this day"
         </button>
-      }
+        if @is_off {
+          <button class="small" on.click={focus.settle(:put_back_on(outing.day, outing.id))}>
+            "Put it back on"
+          </button>
+        } else if @has_children {
+          <button
+            class="ghost small"
+            aria-label="Call off {outing.activity.name}"
+            on.click={call_off(outing)}
+          >
+            "Call off"
+          </button>
+        }
+      </div>
     </header>
+    <ChangedNote day={outing.day} id={outing.id}/>
     if @is_off {
       <p class="muted">"Nobody is going this {outing.day.title}."</p>
     } else if not @has_children {
@@ -121,6 +133,30 @@ view OutingCard(outing: Outing) {
       </div>
     }
   </section>
+}
+
+fn change_day(outing: Outing) {
+  focus.put_down()
+  open_form.open(:one_day(outing.day, outing.id, outing.activity.time_and_place(outing.day)))
+}
+
+view ChangedNote(day: Day, id: ActivityId) {
+  usual = plan.roster.activities.get(id) else return
+  if not usual.changed_days.has(day) { return }
+
+  <div class="changed">
+    <p>
+      <strong>"Changed this {day.title}."</strong>
+      " Usually {usual.span.text()} at {usual.place}, {usual.drive} min each way."
+    </p>
+    <button
+      class="small"
+      aria-label="Back to usual for {usual.name}"
+      on.click={plan.back_to_usual(day, id)}
+    >
+      "Back to usual"
+    </button>
+  </div>
 }
 
 action call_off(outing: Outing) {
