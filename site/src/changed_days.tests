@@ -1,7 +1,7 @@
 import test_tabs { css, open_tab }
 import ./page_steps {
-  card, change_day, edit_activity, end_tuesday_at_noon, flags, form_problems, mended, show,
-  show_day, swim_at_eastgate, timetable, to_swimming, verdicts,
+  card, change_day, edit_activity, end_tuesday_at_noon, flags, form_problems, lists_with, mended,
+  show_lists, show, show_day, swim_at_eastgate, timetable, to_swimming, verdicts,
 }
 
 with test_tabs
@@ -100,4 +100,20 @@ test "a day's form isn't saved once another tab has removed its activity" {
   for button in ["Activities", "Edit Swimming", "Remove…", "Remove"] { second.click(button) }
   first.click("Save")
   expect form_problems(first) == ["Something that this form is about has been removed."]
+}
+
+test "the families who go or drive are told of a change first, and their lists go by it" {
+  set_time_limit(2m)
+  tab = mended()
+  swim_at_eastgate(tab)
+  line = "Changed: Swimming is 5:30 pm – 6:15 pm at Eastgate Pool."
+  expect lists_with(tab, line) == ["Okafor", "Lind", "Reyes", "Chen", "Patel"]
+  show_lists(tab, "Monday")
+  expect tab.texts(css("{card("Chen")} .entry"))[0] == line
+  expect tab.has_text(css(card("Okafor")), "5:00 pm: Ada drives to Swimming for 5:30 pm")
+  expect tab.has_text(css(card("Chen")), "6:15 pm: Wei drives home from Swimming")
+  expect tab.has_text(css(card("Chen")), "Pick up Nils, Sofia and Arjun at Eastgate Pool.")
+  expect tab.has_text(css(card("Chen")), "Orange booster for Sofia: it's at Eastgate Pool.")
+  tab.type("Days to list", "Wednesday")
+  expect not tab.has_text(css("main"), "Changed")
 }

@@ -2,7 +2,7 @@
 import ./flags { Flag }
 import ./model { Carry, driving_time }
 import ./pickup_list { Entry, Section }
-import ./pool { Leg, Pool, RideId }
+import ./pool { Absence, Leg, Pool, RideId }
 import ./roster { FamilyId, Spot }
 import ./trips { Trip }
 import ./week { Day }
@@ -165,6 +165,21 @@ fn boosters_away(pool: Pool, needed: [Trip], family: FamilyId, day: Day) -> List
   })
 }
 
+// The day's changed activities that one of the family goes to or drives for, earliest first.
+fn changes_for(pool: Pool, family: FamilyId, day: Day) -> List<Entry> {
+  ids = pool.roster.activities.filter((_, it) => it.changed_days.has(day)).keys()
+  ids.sorted_by(id => model.held_on(pool, id, day).span.from).filter_map(activity => {
+    held = model.held_on(pool, activity, day)
+    going = held.children.filter(child => not pool.absences.has(Absence { day, activity, child }))
+    rides = pool.rides.values().filter(it => it.leg.day == day and it.leg.activity == activity)
+    told = going.map(child => pool.roster.children[child].family)
+      + rides.map(ride => pool.roster.drivers[ride.driver].family)
+    if not told.has(family) { return none }
+    times = "{week.clock(held.span.from)} – {week.clock(held.span.to)}"
+    Entry { text: "Changed: {held.name} is {times} at {held.place}." }
+  })
+}
+
 // Each list has all its family's drives, pickups, boosters and warnings in order, and no others.
 pub fn check(pool: Pool, needed: [Trip], flagged: [Flag]) {
   carried = pool.roster.boosters.keys().flat_map(id => {
@@ -174,7 +189,7 @@ pub fn check(pool: Pool, needed: [Trip], flagged: [Flag]) {
   for family, _ in pool.roster.families {
     sections = pickup_list.sections(pool, flagged, family, none)
     for day in Day.all {
-      expected = model.legs(pool, day).flat_map(leg => {
+      expected = changes_for(pool, family, day) + model.legs(pool, day).flat_map(leg => {
         scene = Scene {
           pool,
           family,

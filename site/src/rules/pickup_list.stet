@@ -1,11 +1,12 @@
 // What one family needs to know, in words that can be pasted into a message.
 import ./boosters
 import ./flags { Flag }
-import ./outings
+import ./outings { Outing }
 import ./pool { Journey, Leg, Pool, Ride, RideId }
-import ./roster { ChildId, FamilyId, Spot }
+import ./roster { Activity, ChildId, FamilyId, Spot }
 import ./trail { Step }
 import ./trips { Trip }
+import ./visits
 import ./week { Day }
 import ./wording
 
@@ -40,7 +41,22 @@ pub fn as_text(family_name: Str, list: [Section]) -> Text {
 fn Reader.day(self, day: Day, flagged: [Flag]) -> Section {
   date = day.date(@pool.monday).map(it => ", {week.date_text(it)}") else ""
   entries = outings.legs(@pool.roster, day).flat_map(leg => @leg(leg, flagged))
-  Section { title: "{day.title}{date}", entries }
+  Section { title: "{day.title}{date}", entries: @changed(day) + entries }
+}
+
+fn Reader.changed(self, day: Day) -> List<Entry> {
+  changed = outings.on_day(@pool.roster, day).filter(it => it.activity.changed_days.has(day))
+  changed.filter(outing => @takes_part(outing)).map(outing => {
+    Activity { name, span, place, .. } = outing.activity
+    Entry { text: "Changed: {name} is {span.text()} at {place}." }
+  })
+}
+
+// One of the family's children is going, or one of its drivers has a ride there or back.
+fn Reader.takes_part(self, outing: Outing) -> Bool {
+  rides = @pool.rides_on(outing.leg(:there)) + @pool.rides_on(outing.leg(:back))
+  @pool.roster.children_of(@family).any(child => visits.goes_to(@pool, child, outing))
+    or rides.any(id => @pool.roster.drivers[@pool.rides[id].driver].family == @family)
 }
 
 fn Reader.leg(self, leg: Leg, flagged: [Flag]) -> List<Entry> {

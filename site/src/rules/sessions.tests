@@ -1,6 +1,7 @@
 // Makes changes at random, and after each one compares the rules with plain models of them.
 import ./boosters
 import ./changes { Change }
+import ./entries
 import ./fixture { ash, baby, ben, birch, cal, cat, cedar, hours, small_pool, small_roster, wagon }
 import ./flags { Flag, Kind, Verdict }
 import ./model
@@ -9,9 +10,10 @@ import ./outings
 import ./pool { Absence, Journey, Leg, Loan, Pool, Ride }
 import ./roster {
   Activity, ActivityId, Booster, BoosterId, Car, CarId, ChildId, DriverId, FamilyId, Roster, Spot,
+  TimeAndPlace,
 }
 import ./trips { Trip }
-import ./week { Day }
+import ./week { Day, Span }
 import ./whereabouts { Ending }
 
 // The fixture has up to four of each thing, numbered from 1.
@@ -38,6 +40,8 @@ type Move =
   | fill_day
   | call_off
   | put_back_on
+  | change_day
+  | back_to_usual
   | edit_roster(Edit)
 
 type Edit =
@@ -131,10 +135,27 @@ fn play(pool: Pool, turn: Turn) -> Pool {
     :fill_day => :fill_day(leg.day)
     :call_off => :call_off(leg.day, leg.activity)
     :put_back_on => :put_back_on(leg.day, leg.activity)
+    :change_day => return changes.with_roster(pool, with_day_changed(pool.roster, leg, turn))
+    :back_to_usual =>
+      return changes.with_roster(pool, entries.back_to_usual(pool.roster, leg.day, leg.activity))
     :edit_roster(how) => return changes.with_roster(pool, edited(pool.roster, how, turn))
   }
 
   changes.apply(pool, change)
+}
+
+// Moves an activity by up to three hours, so that children start or stop going straight on.
+fn with_day_changed(people: Roster, leg: Leg, turn: Turn) -> Roster {
+  activity = people.activities[leg.activity]
+  shift = [-180, -20, 0, 25][turn.number - 1]
+  held = TimeAndPlace {
+    place: ["Elm School", "Town Park", "Museum"][turn.booster],
+    span: Span { from: activity.span.from + shift, to: activity.span.to + shift },
+    drive: 5 + turn.position,
+  }
+
+  opened = entries.Entry.one_day(leg.day, leg.activity, activity.time_and_place(leg.day))
+  entries.save_form(people, opened, :one_day(leg.day, leg.activity, held))
 }
 
 fn edited(take people: Roster, how: Edit, turn: Turn) -> Roster {
@@ -331,6 +352,22 @@ fn other_outings(pool: Pool, leg: Leg) -> (List<Ride>, List<Absence>) {
   (rides, pool.absences.filter(it => it.day != leg.day or it.activity != leg.activity))
 }
 
+// Changing a day keeps every ride and each seat that's still needed, and other days' trips and
+// times.
+fn check_day_changed(before: Pool, pool: Pool, day: Day) {
+  (was, now) = (model.week_trips(before), model.week_trips(pool))
+  expect pool.rides == before.rides
+  expect pool.ways == before.ways.filter((journey, _) => {
+    trip = now.first_where(it => it.journey == journey) else return false
+    trip.allows(before, before.ways[journey])
+  })
+
+  expect now.filter(it => it.journey.leg.day != day) == was.filter(it => it.journey.leg.day != day)
+  for leg in all_legs(before).filter(it => it.day != day) {
+    expect outings.on_the_road(pool.roster, leg) == outings.on_the_road(before.roster, leg)
+  }
+}
+
 pub fn check(pool: Pool) {
   expect pool.roster.is_whole() and changes.with_roster(pool, pool.roster) == pool
   expect pool.rides.all((id, ride) => pool.riders(id).size <= pool.roster.cars[ride.car].seats)
@@ -356,6 +393,7 @@ fn run_session(people: Roster, turns: [Turn]) {
     if turn.move is not :edit_roster(_) and one_of(all_legs(before), turn.position) is some(leg) {
       check_rest_is_kept(before, pool, turn.move, leg)
       if turn.move == :fill_day { check_filled(before, pool, leg.day) }
+      if turn.move is :change_day | :back_to_usual { check_day_changed(before, pool, leg.day) }
     }
 
     if turn.move is :add_driver | :swap_driver | :fill_car | :fill_day {

@@ -99,7 +99,7 @@ pub fn agenda(pool: Pool, child: ChildId, day: Day) -> List<Outing> {
   outings.on_day(pool.roster, day).filter(outing => goes_to(pool, child, outing))
 }
 
-fn goes_to(pool: Pool, child: ChildId, outing: Outing) -> Bool {
+pub fn goes_to(pool: Pool, child: ChildId, outing: Outing) -> Bool {
   absence = Absence { day: outing.day, activity: outing.id, child }
   outing.activity.children.has(child) and not pool.absences.has(absence)
 }
