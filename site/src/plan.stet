@@ -83,7 +83,9 @@ pub fn save(opened: Entry, entry: Entry) -> Text? {
 }
 
 pub fn back_to_usual(day: Day, id: ActivityId) {
-  reason = try_to(before => changes.with_roster(before, entries.back_to_usual(before.roster, day, id))) else return
+  reason = try_to(
+    before => changes.with_roster(before, entries.back_to_usual(before.roster, day, id))
+  ) else return
   toasts.show(reason, kind: :warning)
 }
 

@@ -42,7 +42,7 @@ test "a pool that was saved before anyone could be said to be home still opens" 
 
 test "a pool that was saved before one day could be changed still opens" {
   current = Saved { pool: fixture.after([:fill_day(:monday)]) }
-  older = json.encode(current).replace(`,"changed_days":[]`, "")
-  expect not older.contains("changed_days")
+  older = json.encode(current).replace(`,"changed_days":[]`, "").replace(`"outages":[],`, "")
+  expect not older.contains("changed_days") and not older.contains("outages")
   expect read_saved(older) == current and read_backup(older) == current
 }

@@ -9,7 +9,7 @@ import ./model { driving_time, held_on }
 import ./outings
 import ./pickup_list
 import ./pool { Absence, Journey, Leg, Pool }
-import ./roster { Activity, ChildId, DriverId, FamilyId, Roster }
+import ./roster { Activity, CarId, ChildId, DriverId, FamilyId, Roster }
 import ./sessions
 import ./week { Day, Span }
 import ./wording
@@ -43,6 +43,8 @@ type Move =
   | leave_activity
   | drop_child
   | drop_driver
+  | driver_out
+  | car_out
 
 data Turn { move: Move, number: Number, position: Position }
 
@@ -90,6 +92,10 @@ fn play(pool: Pool, turn: Turn) -> Pool {
     :nobody_home => :nobody_home(pool.met_at_home.first() else journey)
     :fill_day => :fill_day(:tuesday)
     :put_back_on => :put_back_on(:tuesday, leg.activity)
+    :driver_out =>
+      sessions.out_around(pool, :driver(DriverId(turn.number)), leg, turn.position + turn.number)
+    :car_out =>
+      sessions.out_around(pool, :car(CarId(turn.number)), leg, turn.position + turn.number)
     :leave_activity => return edited(pool, people => {
       people.activities[leg.activity].children.retain(child => child != journey.child)
     })
@@ -159,7 +165,8 @@ fn trips_without_a_parent(pool: Pool) -> List<Warning> {
 fn trips_in_trouble(pool: Pool, own: [Journey], parents: [DriverId], minute: Int) -> List<Journey> {
   under_way =
     own.filter(it => driving_time(pool, it.leg).0 <= minute <= driving_time(pool, it.leg).1)
-  var idle = parents.filter(parent => not is_at_the_wheel(pool, parent, minute)), sent = List<Leg>()
+  around = parents.filter(parent => not model.is_out(pool, :driver(parent), :tuesday, minute))
+  var idle = around.filter(parent => not is_at_the_wheel(pool, parent, minute)), sent = List<Leg>()
   for Journey { leg, .. } in under_way {
     place = held_on(pool, leg.activity, :tuesday).place
     same_way = sent.filter(other => other.direction == leg.direction)
@@ -327,6 +334,7 @@ fn check_each_turn(take pool: Pool, turns: [Turn]) {
 
     if turn.move is not :someone_home | :nobody_home { check_meetings_kept(before, pool) }
     if turn.move == :fill_day { sessions.check_filled(before, pool, :tuesday) }
+    sessions.check_none_out_is_given(before, pool)
     check(pool)
   }
 }

@@ -1,12 +1,13 @@
 // Everything that a parent can do to the week's plan.
 import ./boosters
+import ./outages
 import ./outings
-import ./pool { Absence, Journey, Leg, Loan, Pool, Refusal, Ride, RideId, Way }
+import ./pool { Absence, Journey, Leg, Loan, Outage, Pool, Refusal, Ride, RideId, Way }
 import ./roster { ActivityId, CarId, DriverId, Roster }
 import ./trips { Trip }
 import ./turns
 import ./visits
-import ./week { Day }
+import ./week { Day, Span }
 
 pub type Change =
   | add_driver(leg: Leg, driver: DriverId)
@@ -25,6 +26,8 @@ pub type Change =
   | fill_day(day: Day)
   | call_off(day: Day, activity: ActivityId)
   | put_back_on(day: Day, activity: ActivityId)
+  | mark_out(outage: Outage, span: Span)
+  | back_in(outage: Outage)
 
 // Returns a new pool, so a change that's refused partway leaves nothing half done.
 pub fn apply(take pool: Pool, change: Change) -> Pool {
@@ -56,6 +59,8 @@ pub fn apply(take pool: Pool, change: Change) -> Pool {
     :call_off(day, activity) => call_off(edit pool, day, activity)
     :put_back_on(day, activity) =>
       pool.absences.retain(it => it.day != day or it.activity != activity)
+    :mark_out(outage, span) => mark_out(edit pool, outage, span)
+    :back_in(outage) => pool.outages.retain((other, _) => other != outage)
   }
 
   drop_rides_for_nobody(edit pool)
@@ -81,6 +86,7 @@ pub fn with_roster(take pool: Pool, roster: Roster) -> Pool {
 
   pool.set_roster(roster)
   pool.absences.retain(absence => is_expected(roster, absence))
+  pool.outages.retain((outage, _) => outages.is_in_roster(roster, outage.who))
 
   drop_rides_for_nobody(edit pool)
   drop_stale_meetings(edit pool)
@@ -250,6 +256,12 @@ fn call_off(edit pool: Pool, day: Day, activity: ActivityId) {
   }
 }
 
+// Each is out once a day at most, so new times take the place of the old.
+fn mark_out(edit pool: Pool, outage: Outage, span: Span) {
+  if not outages.is_in_roster(pool.roster, outage.who) { fail Refusal.gone }
+  pool.outages[outage] = span
+}
+
 // The cars that a child could move to.
 pub fn open_rides(pool: Pool, journey: Journey) -> List<RideId> {
   trip = trips.find(pool, journey) else return []
@@ -320,8 +332,8 @@ fn fill_leg(edit pool: Pool, leg: Leg) {
     add_driver(edit pool, leg, driver)
   }
 
-  for id in pool.rides_on(leg) { seat_own_children(edit pool, id) }
-  for id in pool.rides_on(leg) { fill_car(edit pool, id) }
+  for id in usable_rides(pool, leg) { seat_own_children(edit pool, id) }
+  for id in usable_rides(pool, leg) { fill_car(edit pool, id) }
 
   // A driver who turns out to have nobody to take isn't sent, or credited with the drive.
   going = trips.on_leg(pool, leg).filter(trip => trip.along_with is none)
@@ -331,7 +343,18 @@ fn fill_leg(edit pool: Pool, leg: Leg) {
   }
 }
 
+// A ride whose driver or car is out stays, but the board doesn't count on its free seats.
+fn usable_rides(pool: Pool, leg: Leg) -> List<RideId> {
+  pool.rides_on(leg).filter(id => not outages.is_grounded(pool, pool.rides[id]))
+}
+
+// Those who are waiting, but for any who could only come along on a ride that isn't usable.
+pub fn to_seat(pool: Pool, leg: Leg) -> List<Trip> {
+  drivers = usable_rides(pool, leg).map(id => pool.rides[id].driver)
+  trips.waiting(pool, leg).filter(trip => trip.along_with.map(it => drivers.has(it)) else true)
+}
+
 // How many more seats a leg needs, for everyone who's waiting to have one.
 pub fn seats_short(pool: Pool, leg: Leg) -> Int {
-  max(0, trips.waiting(pool, leg).size - pool.rides_on(leg).sum(id => pool.free_seats(id)))
+  max(0, to_seat(pool, leg).size - usable_rides(pool, leg).sum(id => pool.free_seats(id)))
 }

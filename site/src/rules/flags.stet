@@ -1,5 +1,6 @@
 // Everything in the plan that somebody has to put right, in words.
 import ./boosters
+import ./outages
 import ./outings { Outing }
 import ./parents
 import ./pool { Journey, Leg, Pool, Ride, RideId }
@@ -344,14 +345,19 @@ fn why_missing(pool: Pool, journey: Journey) -> Text {
   " {name} was left {wording.at_spot(pool.roster, step.found_at)}."
 }
 
-// A ride can't be made with a clash, but gets one if its times or its driver's change afterward.
+// A ride can't be made with a clash, but gets one if its times or its driver's change afterward, or
+// if its driver or car is marked as out.
 fn clashes(pool: Pool, id: RideId) -> List<Flag> {
   claim every flag in result { flag.kind == :driver_clash }
 
   ride = pool.rides[id]
   name = pool.roster.drivers[ride.driver].name
   others = turns.rides_during(pool, ride.leg, id)
-  text = if not turns.is_free(pool, ride.driver, ride.leg) {
+  text = if outages.is_out_during(pool, :driver(ride.driver), ride.leg) {
+    "{name} is out then, and can't drive."
+  } else if outages.is_out_during(pool, :car(ride.car), ride.leg) {
+    "The {wording.car(pool.roster, ride.car)} is out then."
+  } else if not turns.is_free(pool, ride.driver, ride.leg) {
     "{name} isn't free to drive then."
   } else if others.any(other => other.driver == ride.driver) {
     "{name} is down for another ride at the same time."

@@ -1,6 +1,6 @@
 // A slow, plain account of who goes where, written from README.md. It reads the pool's records and
 // calls none of the rules, so a slip in one of those can't be in both.
-import ./pool { Absence, Direction, Journey, Leg, Pool, Ride, RideId }
+import ./pool { Absence, Direction, DriverOrCar, Journey, Leg, Pool, Ride, RideId }
 import ./roster { Activity, ActivityId, BoosterId, ChildId, DriverId, Spot }
 import ./trips { Trip }
 import ./week { Day }
@@ -148,6 +148,19 @@ pub fn carries(pool: Pool, needed: [Trip], booster: BoosterId) -> List<Carry> {
 pub fn booster_at_night(pool: Pool, booster: BoosterId, carried: [Carry], day: Day) -> Spot {
   carried.last_where(it => Int(it.journey.leg.day) <= Int(day))?.to
     else pool.roster.boosters[booster].starts_at
+}
+
+pub fn is_out(pool: Pool, who: DriverOrCar, day: Day, minute: Int) -> Bool {
+  pool.outages.any((it, span) => it.who == who and it.day == day and span.from <= minute <= span.to)
+}
+
+pub fn is_out_for(pool: Pool, who: DriverOrCar, leg: Leg) -> Bool {
+  (first, last) = driving_time(pool, leg)
+  any minute in first..=last { is_out(pool, who, leg.day, minute) }
+}
+
+pub fn is_grounded(pool: Pool, ride: Ride) -> Bool {
+  is_out_for(pool, :driver(ride.driver), ride.leg) or is_out_for(pool, :car(ride.car), ride.leg)
 }
 
 // Looks minute by minute for a driver who isn't free, or a driver or a car that's on another ride.

@@ -54,7 +54,7 @@ pub fn begin(pool: Pool, choices: Choices) -> Pool {
   claim if succeeds { result.met_at_home.is_empty() }
 
   // A change for one day ends with its week.
-  claim if succeeds { is_as_usual(pool.roster, result.roster) }
+  claim if succeeds { is_as_usual(pool.roster, result.roster) and result.outages.is_empty() }
 
   claim if succeeds { visits.has_no_rides_for_nobody(result) }
   claim if succeeds { trips.all_ways_suit(result) }
@@ -70,6 +70,7 @@ pub fn begin(pool: Pool, choices: Choices) -> Pool {
   next = changes.with_roster(next, roster)
   next.clear_stays_at_home()
   next.met_at_home.clear()
+  next.outages.clear()
   next
 }
 

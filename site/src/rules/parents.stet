@@ -1,4 +1,5 @@
 // Whether a family has enough drivers for the trips that it makes itself.
+import ./outages
 import ./outings
 import ./pool { Direction, Journey, Leg, Pool }
 import ./roster { DriverId, FamilyId }
@@ -34,8 +35,13 @@ spec fn is_at_the_wheel(pool: Pool, driver: DriverId, day: Day, minute: Int) -> 
   }
 }
 
+spec fn is_at_hand(pool: Pool, driver: DriverId, day: Day, minute: Int) -> Bool {
+  not is_at_the_wheel(pool, driver, day, minute)
+    and not outages.is_out_at(pool, :driver(driver), day, minute)
+}
+
 // The family is making all these trips in one minute, and no two of them could share a car. It has
-// drivers, but too few who aren't on a pool ride then.
+// drivers, but too few who are neither on a pool ride nor out then.
 pub spec fn are_too_many(
   pool: Pool,
   family: FamilyId,
@@ -47,7 +53,7 @@ pub spec fn are_too_many(
   (every journey in at_once { is_taking(pool, family, journey, day, minute) })
     and at_once.all_distinct(it => errand_of(pool, it.leg))
     and not drivers.is_empty()
-    and at_once.size > drivers.count(driver => not is_at_the_wheel(pool, driver, day, minute))
+    and at_once.size > drivers.count(driver => is_at_hand(pool, driver, day, minute))
 }
 
 pub spec fn has_too_many(pool: Pool, family: FamilyId, day: Day, minute: Int) -> Bool {
@@ -97,10 +103,11 @@ fn errands(pool: Pool, legs: [Leg], day: Day, minute: Int) -> Set<Errand> {
   found
 }
 
-fn is_driving(pool: Pool, driver: DriverId, day: Day, minute: Int) -> Bool {
-  claim result == is_at_the_wheel(pool, driver, day, minute)
+fn is_spare(pool: Pool, driver: DriverId, day: Day, minute: Int) -> Bool {
+  claim result == is_at_hand(pool, driver, day, minute)
 
-  pool.rides.any((_, ride) => ride.driver == driver and is_under_way(pool, ride.leg, day, minute))
+  if outages.is_out_at(pool, :driver(driver), day, minute) { return false }
+  not pool.rides.any((_, ride) => ride.driver == driver and is_under_way(pool, ride.leg, day, minute))
 }
 
 // Trips that can't share a car are different errands, so counting errands misses none of them.
@@ -125,7 +132,7 @@ fn is_short_at(pool: Pool, family: FamilyId, own: [Leg], day: Day, minute: Int) 
   claim if has_too_many(pool, family, day, minute) { result }
 
   drivers = pool.roster.drivers_of(family)
-  spare = drivers.count(driver => not is_driving(pool, driver, day, minute))
+  spare = drivers.count(driver => is_spare(pool, driver, day, minute))
   needed = errands(pool, own, day, minute)
   prove every at_once: List<Journey> {
     if are_too_many(pool, family, at_once, day, minute) { at_once.size <= needed.size }

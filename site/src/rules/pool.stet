@@ -2,7 +2,7 @@
 import json { Json }
 import time
 import ./roster { ActivityId, BoosterId, CarId, ChildId, DriverId, Roster, Spot }
-import ./week { Day }
+import ./week { Day, Span }
 
 pub type Direction = there | back
 pub Direction is Json
@@ -52,6 +52,12 @@ pub fn Journey.absence(self) -> Absence {
   Absence { day: @leg.day, activity: @leg.activity, child: @child }
 }
 
+pub type DriverOrCar = driver(DriverId) | car(CarId)
+pub DriverOrCar is Json
+
+// A driver or a car that can't be used for some of one day, or for all of it.
+pub data Outage is Json { day: Day, who: DriverOrCar }
+
 pub type Refusal =
   | gone
   | full
@@ -70,6 +76,8 @@ pub type Pool {
   pub absences: List<Absence> = [],
   // The trips home at whose end someone will be in, for a child who can't be left.
   pub met_at_home: List<Journey> = [],
+  // Who's out, from the first minute to the last.
+  pub outages: Map<Outage, Span> = Map(),
   last_ride: Int = 0,
 }
   // No car has more riders than seats.

@@ -7,7 +7,7 @@ import ./flags { Flag, Kind, Verdict }
 import ./model
 import ./model_lists
 import ./outings
-import ./pool { Absence, Journey, Leg, Loan, Pool, Ride }
+import ./pool { Absence, DriverOrCar, Journey, Leg, Loan, Outage, Pool, Ride }
 import ./roster {
   Activity, ActivityId, Booster, BoosterId, Car, CarId, ChildId, DriverId, FamilyId, Roster, Spot,
   TimeAndPlace,
@@ -42,6 +42,9 @@ type Move =
   | put_back_on
   | change_day
   | back_to_usual
+  | driver_out
+  | car_out
+  | back_in
   | edit_roster(Edit)
 
 type Edit =
@@ -135,6 +138,10 @@ fn play(pool: Pool, turn: Turn) -> Pool {
     :fill_day => :fill_day(leg.day)
     :call_off => :call_off(leg.day, leg.activity)
     :put_back_on => :put_back_on(leg.day, leg.activity)
+    :driver_out =>
+      out_around(pool, :driver(DriverId(turn.number)), leg, turn.position + turn.booster)
+    :car_out => out_around(pool, :car(CarId(turn.number)), leg, turn.position + turn.booster)
+    :back_in => :back_in(one_of(pool.outages.keys(), turn.number) else return pool)
     :change_day => return changes.with_roster(pool, with_day_changed(pool.roster, leg, turn))
     :back_to_usual =>
       return changes.with_roster(pool, entries.back_to_usual(pool.roster, leg.day, leg.activity))
@@ -142,6 +149,19 @@ fn play(pool: Pool, turn: Turn) -> Pool {
   }
 
   changes.apply(pool, change)
+}
+
+// Marks someone as out all day, or for a time that just touches a leg or just misses it.
+pub fn out_around(pool: Pool, who: DriverOrCar, leg: Leg, choice: Int) -> Change {
+  (first, last) = model.driving_time(pool, leg)
+  spans = [
+    week.all_day,
+    Span { from: first - 30, to: first },
+    Span { from: first - 30, to: first - 1 },
+    Span { from: last, to: last + 30 },
+    Span { from: last + 1, to: last + 30 },
+  ]
+  :mark_out(Outage { day: leg.day, who }, spans[choice % spans.size])
 }
 
 // Moves an activity by up to three hours, so that children start or stop going straight on.
@@ -279,13 +299,36 @@ fn check_boosters(pool: Pool, needed: [Trip], flagged: [Flag]) {
 
 // A ride whose driver or car can't make it has one flag, for its driver and all its riders.
 fn check_clashes(pool: Pool, flagged: [Flag]) {
-  clashing = pool.rides.keys().filter(id => model.has_clash(pool, id))
+  clashing = pool.rides.keys()
+    .filter(id => model.has_clash(pool, id) or model.is_grounded(pool, pool.rides[id]))
   found =
     flagged.filter(flag => flag.kind == :driver_clash).map(it => (it.leg, it.driver, it.children))
   expect found.size == clashing.size
   expect clashing.all(
     id => found.has((pool.rides[id].leg, some(pool.rides[id].driver), pool.riders(id)))
   )
+
+  // Being out is what's said, and the driver comes before the car.
+  said = flagged.filter(flag => flag.text.contains("is out then")).map(it => (it.leg, it.text))
+  due = pool.rides.values().filter(ride => model.is_grounded(pool, ride)).map(ride => {
+    (driver, car) = (pool.roster.drivers[ride.driver], pool.roster.cars[ride.car])
+    if model.is_out_for(pool, :driver(ride.driver), ride.leg) {
+      return (ride.leg, "{driver.name} is out then, and can't drive.")
+    }
+
+    (ride.leg, "The {pool.roster.families[car.family].name} {car.name} is out then.")
+  })
+
+  expect said.size == due.size and due.all(it => said.has(it))
+}
+
+// Whatever the change was, it gave no ride to a driver or a car that's out.
+pub fn check_none_out_is_given(before: Pool, pool: Pool) {
+  for id, ride in pool.rides {
+    was = before.rides.get(id)
+    expect was?.driver == ride.driver or not model.is_out_for(pool, :driver(ride.driver), ride.leg)
+    expect was?.car == ride.car or not model.is_out_for(pool, :car(ride.car), ride.leg)
+  }
 }
 
 fn verdict_of(pool: Pool, needed: [Trip], flagged: [Flag], day: Day) -> Verdict {
@@ -320,12 +363,17 @@ fn check_own_first(before: Pool, pool: Pool) {
 }
 
 // Each car that's added by filling in a day takes somebody who's going there, and nobody is left
-// waiting beside a free seat that they could have.
+// waiting beside a free seat that they could have. A ride whose driver or car is out isn't used.
 pub fn check_filled(before: Pool, pool: Pool, day: Day) {
   needed = model.week_trips(pool).filter(trip => trip.journey.leg.day == day)
   for id, ride in pool.rides {
     aboard = needed.filter(trip => pool.ways.get(trip.journey)?.ride() == id)
     expect before.rides.has(id) or aboard.any(trip => trip.along_with is none)
+    if model.is_grounded(pool, ride) {
+      expect pool.riders(id) == before.riders(id)
+      continue
+    }
+
     if aboard.size == pool.roster.cars[ride.car].seats { continue }
     for trip in needed.filter(it => it.journey.leg == ride.leg) {
       expect pool.ways.has(trip.journey) or (trip.along_with else ride.driver) != ride.driver
@@ -400,6 +448,7 @@ fn run_session(people: Roster, turns: [Turn]) {
       check_own_first(before, pool)
     }
 
+    check_none_out_is_given(before, pool)
     check(pool)
   }
 }

@@ -1,9 +1,10 @@
 // Who can drive a leg, and whose turn it is.
+import ./outages
 import ./outings
 import ./pool { Leg, Pool, Ride, RideId }
 import ./roster { CarId, DriverId, FamilyId, Roster }
 
-pub type Standing = ready(CarId) | not_free | driving | no_car
+pub type Standing = ready(CarId) | out | not_free | driving | no_car
 
 // Each direction counts as one drive, on top of those from earlier weeks.
 pub spec fn tally(pool: Pool, driver: DriverId) -> Int {
@@ -87,15 +88,17 @@ spec fn has_the_time(roster: Roster, driver: DriverId, leg: Leg) -> Bool {
   }
 }
 
-// The car is the driver's family's, and no other ride has it then.
+// The car is the driver's family's, it isn't out, and no other ride has it then.
 spec fn is_spare(pool: Pool, car: CarId, driver: DriverId, leg: Leg, replacing: RideId?) -> Bool {
   owner = pool.roster.cars.get(car)?.family else return false
+  if outages.misses_a_minute(pool, :car(car), leg) { return false }
   pool.roster.drivers.get(driver)?.family == owner and every id, ride in pool.rides {
     id == replacing or ride.car != car or not share_a_minute(pool.roster, ride.leg, leg)
   }
 }
 
 spec fn can_drive(pool: Pool, driver: DriverId, leg: Leg, replacing: RideId?) -> Bool {
+  if outages.misses_a_minute(pool, :driver(driver), leg) { return false }
   has_a_car = any car, _ in pool.roster.cars { is_spare(pool, car, driver, leg, replacing) }
   has_a_car and has_the_time(pool.roster, driver, leg) and every id, ride in pool.rides {
     id == replacing or ride.driver != driver or not share_a_minute(pool.roster, ride.leg, leg)
@@ -115,14 +118,18 @@ pub fn spare_cars(pool: Pool, driver: DriverId, leg: Leg, replacing: RideId?) ->
 
   others = rides_during(pool, leg, replacing)
   cars = pool.roster.cars_of(pool.roster.drivers[driver].family)
-  cars.filter(car => others.all(ride => ride.car != car))
+  cars.filter(car => {
+    others.all(ride => ride.car != car) and not outages.is_out_during(pool, :car(car), leg)
+  })
 }
 
 // A driver who's ready takes the largest of their family's cars that's spare.
 pub fn standing(pool: Pool, driver: DriverId, leg: Leg, replacing: RideId? = none) -> Standing {
   claim (result is :ready(_)) == can_drive(pool, driver, leg, replacing)
   claim if result is :ready(car) { is_spare(pool, car, driver, leg, replacing) }
+  claim (result == :out) == outages.misses_a_minute(pool, :driver(driver), leg)
 
+  if outages.is_out_during(pool, :driver(driver), leg) { return :out }
   if rides_during(pool, leg, replacing).any(ride => ride.driver == driver) { return :driving }
   if not is_free(pool, driver, leg) { return :not_free }
   cars = spare_cars(pool, driver, leg, replacing)
@@ -167,7 +174,7 @@ pub fn propose(pool: Pool, leg: Leg) -> DriverId? {
     }
   }
 
-  // Nobody is asked to drive when they aren't free or have no car, or to be in two cars at once.
+  // Nobody is asked to drive when they're out, aren't free or have no car, or to be in two cars at once.
   claim if result is some(driver) { can_drive(pool, driver, leg, none) }
 
   in_turn(pool).first_where(driver => standing(pool, driver, leg) is :ready(_))

@@ -22,6 +22,8 @@ pub type Minute = Int where 0 <= it < minutes_in_day
 
 pub data Span is Json { from: Minute, to: Minute } where from < to
 
+pub const all_day = Span { from: 0, to: minutes_in_day - 1 }
+
 // Spans that only touch count too, since nobody ends one drive and starts another in one minute.
 pub fn Span.meets(self, other: Span) -> Bool { @from <= other.to and other.from <= @to }
 

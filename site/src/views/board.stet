@@ -6,6 +6,7 @@ import widgets/toasts
 import ../focus
 import ../forms/open_form
 import ../plan
+import ../rules/changes
 import ../rules/flags
 import ../rules/outings { Outing }
 import ../rules/roster { ActivityId }
@@ -78,7 +79,7 @@ view DayTools() {
 
 fn fill_day() {
   focus.settle(:fill_day(focus.day))
-  waiting = outings.legs(plan.roster, focus.day).flat_map(leg => trips.waiting(plan.pool, leg))
+  waiting = outings.legs(plan.roster, focus.day).flat_map(leg => changes.to_seat(plan.pool, leg))
   left = waiting.count(trip => trip.along_with is none)
   if left > 0 {
     toasts.show("The free drivers ran out, with {left.with_noun("seat", "seats")} still to find.")

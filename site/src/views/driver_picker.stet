@@ -53,6 +53,7 @@ view DriverItems(leg: Leg, replacing: RideId? = none, on.pick: DriverId) {
       <small class="muted note">
         match standing {
           :ready(car) => "{drives_text(driver)} · {wording.seats(plan.roster, car)}"
+          :out => "out then"
           :not_free => "not free then"
           :driving => "already driving"
           :no_car => "no car free"
