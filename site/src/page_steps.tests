@@ -130,3 +130,18 @@ pub fn end_tuesday_at_noon(tab: BrowserTab) {
 
 // Each card's place and times, on the day that's showing.
 pub fn timetable(tab: BrowserTab) -> List<Text> { tab.texts(css(".outing > header > span")) }
+
+// Marks a driver or a car as out on the day that's showing, all day unless there are times.
+pub fn mark_out(tab: BrowserTab, who: Str, times: (Str, Str)? = none) {
+  tab.click("Who's out?")
+  tab.type("Driver or car", who)
+  if times is some((from, until)) {
+    tab.click("All day")
+    tab.type("From", from)
+    tab.type("Until", until)
+  }
+
+  tab.click("Save")
+}
+
+pub fn whos_out(tab: BrowserTab) -> List<Text> { tab.texts(css(".outages .out")) }

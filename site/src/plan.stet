@@ -70,9 +70,12 @@ fn try_to(make: fn(Pool) -> Pool fails Refusal | Invalid) -> Text? {
   none
 }
 
+// Returns why the change is refused, for a form to show.
+pub fn try_change(change: Change) -> Text? { try_to(before => changes.apply(before, change)) }
+
 // Returns false, and tells the person why, if the change is refused.
 pub fn apply(change: Change) -> ignorable Bool {
-  reason = try_to(before => changes.apply(before, change)) else return true
+  reason = try_change(change) else return true
   toasts.show(reason, kind: :warning)
   false
 }

@@ -1,8 +1,8 @@
 // Phrases that the board and the pickup lists share.
 import ./outings
-import ./pool { Journey, Leg, Pool, Refusal }
+import ./pool { DriverOrCar, Journey, Leg, Pool, Refusal }
 import ./roster { CarId, ChildId, Roster, Spot }
-import ./week
+import ./week { Span }
 
 pub fn list(items: [Text]) -> Text {
   last = items.last() else return ""
@@ -20,6 +20,17 @@ pub fn driver_of(pool: Pool, journey: Journey) -> Text {
 
 pub fn car(roster: Roster, id: CarId) -> Text {
   "{roster.families[roster.cars[id].family].name} {roster.cars[id].name}"
+}
+
+pub fn driver_or_car(roster: Roster, who: DriverOrCar) -> Text {
+  match who {
+    :driver(id) => roster.drivers[id].name
+    :car(id) => "The {car(roster, id)}"
+  }
+}
+
+pub fn is_out(roster: Roster, who: DriverOrCar, span: Span) -> Text {
+  "{driver_or_car(roster, who)} is out {if span == week.all_day { "all day" } else { span.text() }}."
 }
 
 pub fn seats(roster: Roster, id: CarId) -> Text { roster.cars[id].seats.with_noun("seat", "seats") }

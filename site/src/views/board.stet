@@ -16,6 +16,7 @@ import ../rules/week { Day }
 import ./ends_up { BoostersEndUp, ChildrenEndUp }
 import ./flag_list { FlagList, FlagSummary }
 import ./lane { Lane }
+import ./whos_out { WhosOut, WhosOutButton }
 
 pub view Board() {
   live todays = outings.on_day(plan.roster, focus.day)
@@ -34,11 +35,9 @@ pub view Board() {
         view label(day) { <DayLabel day={day}/> }
       </tabs.Tabs>
       <tabs.Panel id="days" class="stack outings">
-        if @todays.is_empty() {
-          <p class="empty">"Nothing is on this {focus.day.title}."</p>
-        } else {
-          <DayTools/>
-        }
+        <DayTools is_empty={@todays.is_empty()}/>
+        <WhosOut/>
+        if @todays.is_empty() { <p class="empty">"Nothing is on this {focus.day.title}."</p> }
         for outing in @todays key (outing.day, outing.id) { <OutingCard outing={outing}/> }
       </tabs.Panel>
     </div>
@@ -64,16 +63,21 @@ view DayLabel(day: Day) {
   }
 }
 
-view DayTools() {
+view DayTools(is_empty: Bool) {
   <div class="row">
-    <span class="muted">"Tap a child, and then a free seat."</span>
-    <button
-      class="primary end"
-      disabled={trips.count_waiting(plan.pool, focus.day) == 0}
-      on.click={fill_day()}
-    >
-      <Icon name={icons.wand_sparkles}/>"Fill in {focus.day.title}"
-    </button>
+    if not is_empty { <span class="muted">"Tap a child, and then a free seat."</span> }
+    <div class="row end">
+      <WhosOutButton/>
+      if not is_empty {
+        <button
+          class="primary"
+          disabled={trips.count_waiting(plan.pool, focus.day) == 0}
+          on.click={fill_day()}
+        >
+          <Icon name={icons.wand_sparkles}/>"Fill in {focus.day.title}"
+        </button>
+      }
+    </div>
   </div>
 }
 
