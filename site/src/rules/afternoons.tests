@@ -45,6 +45,7 @@ type Move =
   | drop_driver
   | driver_out
   | car_out
+  | find_cover
 
 data Turn { move: Move, number: Number, position: Position }
 
@@ -96,6 +97,7 @@ fn play(pool: Pool, turn: Turn) -> Pool {
       sessions.out_around(pool, :driver(DriverId(turn.number)), leg, turn.position + turn.number)
     :car_out =>
       sessions.out_around(pool, :car(CarId(turn.number)), leg, turn.position + turn.number)
+    :find_cover => :find_cover(:tuesday)
     :leave_activity => return edited(pool, people => {
       people.activities[leg.activity].children.retain(child => child != journey.child)
     })
@@ -334,6 +336,7 @@ fn check_each_turn(take pool: Pool, turns: [Turn]) {
 
     if turn.move is not :someone_home | :nobody_home { check_meetings_kept(before, pool) }
     if turn.move == :fill_day { sessions.check_filled(before, pool, :tuesday) }
+    if turn.move == :find_cover { sessions.check_covered(before, pool, :tuesday) }
     sessions.check_none_out_is_given(before, pool)
     check(pool)
   }

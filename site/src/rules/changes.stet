@@ -28,6 +28,7 @@ pub type Change =
   | put_back_on(day: Day, activity: ActivityId)
   | mark_out(outage: Outage, span: Span)
   | back_in(outage: Outage)
+  | find_cover(day: Day)
 
 // Returns a new pool, so a change that's refused partway leaves nothing half done.
 pub fn apply(take pool: Pool, change: Change) -> Pool {
@@ -61,6 +62,7 @@ pub fn apply(take pool: Pool, change: Change) -> Pool {
       pool.absences.retain(it => it.day != day or it.activity != activity)
     :mark_out(outage, span) => mark_out(edit pool, outage, span)
     :back_in(outage) => pool.outages.retain((other, _) => other != outage)
+    :find_cover(day) => find_cover(edit pool, day)
   }
 
   drop_rides_for_nobody(edit pool)
@@ -341,6 +343,27 @@ fn fill_leg(edit pool: Pool, leg: Leg) {
   for id in pool.rides_on(leg) {
     if not planned.has(id) and not in_use.has(id) { pool.remove_ride(id) }
   }
+}
+
+fn needs_cover(pool: Pool, ride: Ride) -> Bool {
+  outages.is_grounded(pool, ride) or not turns.is_free(pool, ride.driver, ride.leg)
+}
+
+// The legs that have a ride whose driver or car is out, or whose driver isn't free.
+pub fn legs_to_cover(pool: Pool, day: Day) -> List<Leg> {
+  outings.legs(pool.roster, day).filter(leg => {
+    pool.rides_on(leg).any(id => needs_cover(pool, pool.rides[id]))
+  })
+}
+
+// All the rides go before any leg is filled, so that none of them keeps a driver or a car busy.
+fn find_cover(edit pool: Pool, day: Day) {
+  legs = legs_to_cover(pool, day)
+  for id, ride in copy pool.rides {
+    if ride.leg.day == day and needs_cover(pool, ride) { pool.remove_ride(id) }
+  }
+
+  for leg in legs { fill_leg(edit pool, leg) }
 }
 
 // A ride whose driver or car is out stays, but the board doesn't count on its free seats.

@@ -163,16 +163,17 @@ pub fn is_grounded(pool: Pool, ride: Ride) -> Bool {
   is_out_for(pool, :driver(ride.driver), ride.leg) or is_out_for(pool, :car(ride.car), ride.leg)
 }
 
+pub fn is_free(pool: Pool, ride: Ride) -> Bool {
+  (first, last) = driving_time(pool, ride.leg)
+  free_times = pool.roster.drivers[ride.driver].free_times.filter(it => it.days.has(ride.leg.day))
+  every minute in first..last { free_times.any(it => it.span.from <= minute < it.span.to) }
+}
+
 // Looks minute by minute for a driver who isn't free, or a driver or a car that's on another ride.
 pub fn has_clash(pool: Pool, id: RideId) -> Bool {
   Ride { leg, driver, car } = pool.rides[id]
   (first, last) = driving_time(pool, leg)
-  free_times = pool.roster.drivers[driver].free_times.filter(it => it.days.has(leg.day))
-  is_free = every minute in first..last {
-    free_times.any(it => it.span.from <= minute < it.span.to)
-  }
-
-  not is_free or pool.rides.any((other_id, other) => {
+  not is_free(pool, pool.rides[id]) or pool.rides.any((other_id, other) => {
     if other_id == id or other.leg.day != leg.day { return false }
     (from, to) = driving_time(pool, other.leg)
     (other.driver == driver or other.car == car)

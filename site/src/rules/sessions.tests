@@ -45,6 +45,7 @@ type Move =
   | driver_out
   | car_out
   | back_in
+  | find_cover
   | edit_roster(Edit)
 
 type Edit =
@@ -142,6 +143,7 @@ fn play(pool: Pool, turn: Turn) -> Pool {
       out_around(pool, :driver(DriverId(turn.number)), leg, turn.position + turn.booster)
     :car_out => out_around(pool, :car(CarId(turn.number)), leg, turn.position + turn.booster)
     :back_in => :back_in(one_of(pool.outages.keys(), turn.number) else return pool)
+    :find_cover => :find_cover(leg.day)
     :change_day => return changes.with_roster(pool, with_day_changed(pool.roster, leg, turn))
     :back_to_usual =>
       return changes.with_roster(pool, entries.back_to_usual(pool.roster, leg.day, leg.activity))
@@ -365,7 +367,11 @@ fn check_own_first(before: Pool, pool: Pool) {
 // Each car that's added by filling in a day takes somebody who's going there, and nobody is left
 // waiting beside a free seat that they could have. A ride whose driver or car is out isn't used.
 pub fn check_filled(before: Pool, pool: Pool, day: Day) {
-  needed = model.week_trips(pool).filter(trip => trip.journey.leg.day == day)
+  check_legs_filled(before, pool, model.legs(pool, day))
+}
+
+fn check_legs_filled(before: Pool, pool: Pool, legs: [Leg]) {
+  needed = model.week_trips(pool).filter(trip => legs.has(trip.journey.leg))
   for id, ride in pool.rides {
     aboard = needed.filter(trip => pool.ways.get(trip.journey)?.ride() == id)
     expect before.rides.has(id) or aboard.any(trip => trip.along_with is none)
@@ -381,8 +387,28 @@ pub fn check_filled(before: Pool, pool: Pool, day: Day) {
   }
 }
 
+// Finding cover removes just the rides that can't go, and plans only the legs that they were on.
+pub fn check_covered(before: Pool, pool: Pool, day: Day) {
+  lost = before.rides.filter((_, ride) => {
+    ride.leg.day == day and (model.is_grounded(before, ride) or not model.is_free(before, ride))
+  })
+
+  legs = lost.values().map(ride => ride.leg)
+  expect Set.of(changes.legs_to_cover(before, day)) == Set.of(legs)
+  expect changes.legs_to_cover(pool, day).is_empty()
+  expect pool.rides.filter((id, it) => before.rides.has(id) or not legs.has(it.leg))
+    == before.rides.filter((id, _) => not lost.has(id))
+  for journey, way in before.ways {
+    if way is :seat(id, _) and not lost.has(id) { expect pool.ways.get(journey)?.ride() == id }
+    if way is :own_parent(_) { expect pool.ways.get(journey) is some(:own_parent(_)) }
+  }
+
+  expect pool.ways.all((journey, _) => before.ways.has(journey) or legs.has(journey.leg))
+  check_legs_filled(before, pool, legs)
+}
+
 // A change to the plan leaves other days' seats alone, and other outings' rides and absences.
-// Only filling in a day may add rides to several outings.
+// Only filling in a day, or finding cover, may add rides to several outings.
 fn check_rest_is_kept(before: Pool, pool: Pool, move: Move, leg: Leg) {
   expect pool.ways.filter((it, _) => it.leg.day != leg.day)
     == before.ways.filter((it, _) => it.leg.day != leg.day)
@@ -390,6 +416,9 @@ fn check_rest_is_kept(before: Pool, pool: Pool, move: Move, leg: Leg) {
     expect pool.absences == before.absences
     expect pool.rides.filter((id, it) => before.rides.has(id) or it.leg.day != leg.day)
       == before.rides
+  } else if move == :find_cover {
+    expect pool.absences == before.absences
+    check_covered(before, pool, leg.day)
   } else {
     expect other_outings(pool, leg) == other_outings(before, leg)
   }
@@ -444,7 +473,7 @@ fn run_session(people: Roster, turns: [Turn]) {
       if turn.move is :change_day | :back_to_usual { check_day_changed(before, pool, leg.day) }
     }
 
-    if turn.move is :add_driver | :swap_driver | :fill_car | :fill_day {
+    if turn.move is :add_driver | :swap_driver | :fill_car | :fill_day | :find_cover {
       check_own_first(before, pool)
     }
 
@@ -482,4 +511,24 @@ test "a day is filled well, whoever's children and cars they are" (
   for i, count in earlier_drives { people.drivers[DriverId(i + 1)].earlier_drives = count }
   empty = changes.with_roster(small_pool(), people)
   check_filled(empty, changes.apply(empty, :fill_day(:tuesday)), :tuesday)
+}
+
+test "cover is found well, whoever is out" (outs: [Turn; 3]) {
+  var pool =
+    changes.apply(changes.with_roster(small_pool(), borrowing_roster()), :fill_day(:tuesday))
+  for turn in outs {
+    who: DriverOrCar = if turn.booster == 0 {
+      :car(CarId(turn.number))
+    } else {
+      :driver(DriverId(turn.number))
+    }
+
+    leg = model.legs(pool, :tuesday)[turn.position % 4]
+    pool = changes.apply(pool, out_around(pool, who, leg, turn.position))
+  }
+
+  covered = changes.apply(pool, :find_cover(:tuesday))
+  check_covered(pool, covered, :tuesday)
+  check_none_out_is_given(pool, covered)
+  check(covered)
 }

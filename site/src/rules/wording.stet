@@ -57,6 +57,13 @@ pub fn leaves(roster: Roster, leg: Leg) -> Text {
   week.clock(outings.on_the_road(roster, leg).from)
 }
 
+// Such as "Priya and Sean are now driving home from School."
+pub fn now_driving(pool: Pool, leg: Leg) -> Text {
+  names = pool.rides_on(leg).map(id => pool.roster.drivers[pool.rides[id].driver].name)
+  who = if names.is_empty() { "Nobody" } else { list(names) }
+  "{who} {if names.size > 1 { "are" } else { "is" }} now driving {heading(pool.roster, leg)}."
+}
+
 pub fn refusal(pool: Pool, why: Refusal) -> Text {
   match why {
     :gone => "That's no longer on the board."

@@ -37,3 +37,8 @@
   .board { grid-template-columns: minmax(0, 1fr) }
   .days { gap: 0.3rem }
 }
+
+@media (max-width: 40rem) {
+  .day-tools { flex-basis: 100% }
+  .day-tools > :global(button) { flex: 1 1 auto }
+}

@@ -13,10 +13,13 @@ import ../rules/roster { ActivityId }
 import ../rules/trips
 import ../rules/visits
 import ../rules/week { Day }
+import ../rules/wording
 import ./ends_up { BoostersEndUp, ChildrenEndUp }
 import ./flag_list { FlagList, FlagSummary }
 import ./lane { Lane }
 import ./whos_out { WhosOut, WhosOutButton }
+
+const no_room_to_come_along = "A child has to come along in a car that's full."
 
 pub view Board() {
   live todays = outings.on_day(plan.roster, focus.day)
@@ -66,8 +69,11 @@ view DayLabel(day: Day) {
 view DayTools(is_empty: Bool) {
   <div class="row">
     if not is_empty { <span class="muted">"Tap a child, and then a free seat."</span> }
-    <div class="row end">
+    <div class="row end day-tools">
       <WhosOutButton/>
+      if not changes.legs_to_cover(plan.pool, focus.day).is_empty() {
+        <button on.click={find_cover()}><Icon name={icons.life_buoy}/>"Find cover"</button>
+      }
       if not is_empty {
         <button
           class="primary"
@@ -89,9 +95,24 @@ fn fill_day() {
     toasts.show("The free drivers ran out, with {left.with_noun("seat", "seats")} still to find.")
   }
 
-  if left < waiting.size {
-    toasts.show("A child has to come along in a car that's full.")
-  }
+  if left < waiting.size { toasts.show(no_room_to_come_along) }
+}
+
+fn find_cover() {
+  legs = changes.legs_to_cover(plan.pool, focus.day)
+  if not plan.apply(:find_cover(focus.day)) { return }
+  focus.put_down()
+  waiting = legs.flat_map(leg => changes.to_seat(plan.pool, leg))
+  left = waiting.count(trip => trip.along_with is none)
+  driving = legs.map(leg => wording.now_driving(plan.pool, leg)).join(" ")
+  seats = if left == 0 { "No seats are" } else { left.with_noun("seat is", "seats are") }
+  toasts.show(
+    "{driving} {seats} still to find.",
+    kind: if waiting.is_empty() { :success } else { :warning },
+    duration: 10s,
+  )
+
+  if left < waiting.size { toasts.show(no_room_to_come_along) }
 }
 
 view OutingCard(outing: Outing) {
