@@ -119,7 +119,10 @@ pub fn change_day(tab: BrowserTab, activity: Str, fields: [(Str, Str)]) {
 }
 
 pub fn swim_at_eastgate(tab: BrowserTab) {
-  change_day(tab, "Swimming", [("Place", "Eastgate Pool"), ("Minutes each way, with pickups", "30")])
+  change_day(tab, "Swimming", [
+    ("Place", "Eastgate Pool"),
+    ("Minutes each way, with pickups", "30"),
+  ])
 }
 
 pub fn end_tuesday_at_noon(tab: BrowserTab) {

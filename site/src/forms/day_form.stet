@@ -29,6 +29,8 @@ pub view DayForm(day: Day, id: ActivityId, held: TimeAndPlace, on.close) {
     <TimeFields when={edit @when}/>
     <PlaceField place={edit @place}/>
     <DriveField minutes={edit @minutes}/>
-    <small class="muted">"This is for one day only. Other days and later weeks stay as usual."</small>
+    <small class="muted">
+      "This is for one day only. Other days and later weeks stay as usual."
+    </small>
   </EntryForm>
 }

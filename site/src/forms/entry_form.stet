@@ -8,7 +8,14 @@ import ./open_form
 pub type Filled = ready(Entry) | unfinished(Text)
 
 // A stray click outside doesn't close it, so a half-filled form isn't lost.
-pub view EntryForm(noun: Str, filled: Filled, existing: Record?, heading: Text? = none, on.close, children: view()) {
+pub view EntryForm(
+  noun: Str,
+  filled: Filled,
+  existing: Record?,
+  heading: Text? = none,
+  on.close,
+  children: view(),
+) {
   var problem: Text? = none
   live title = heading else "{if existing is none { "New" } else { "Edit" }} {noun}"
 

@@ -49,7 +49,9 @@ pub view OutForm(day: Day, first: DriverOrCar?, on.close) {
         </select>
       </label>
       if @outage is some(outage) and plan.pool.outages.get(outage) is some(span) {
-        <small class="muted">"{wording.is_out(plan.roster, outage.who, span)} Saving replaces that."</small>
+        <small class="muted">
+          "{wording.is_out(plan.roster, outage.who, span)} Saving replaces that."
+        </small>
       }
       <label><input type="checkbox" checked={edit @is_all_day}/>"All day"</label>
       if not @is_all_day { <TimeFields when={edit @when}/> }
@@ -63,7 +65,8 @@ pub view OutForm(day: Day, first: DriverOrCar?, on.close) {
 }
 
 fn everyone(people: Roster) -> List<DriverOrCar> {
-  people.drivers.map((id, _) => DriverOrCar.driver(id)) + people.cars.map((id, _) => DriverOrCar.car(id))
+  people.drivers.map((id, _) => DriverOrCar.driver(id))
+    + people.cars.map((id, _) => DriverOrCar.car(id))
 }
 
 fn first_span(day: Day, first: DriverOrCar?) -> Span {

@@ -54,7 +54,9 @@ pub fn begin(pool: Pool, choices: Choices) -> Pool {
   claim if succeeds { result.met_at_home.is_empty() }
 
   // A change for one day ends with its week.
-  claim if succeeds { is_as_usual(pool.roster, result.roster) and result.outages.is_empty() }
+  claim if succeeds {
+    is_as_usual(pool.roster, result.roster) and result.outages.is_empty()
+  }
 
   claim if succeeds { visits.has_no_rides_for_nobody(result) }
   claim if succeeds { trips.all_ways_suit(result) }

@@ -107,7 +107,9 @@ fn is_spare(pool: Pool, driver: DriverId, day: Day, minute: Int) -> Bool {
   claim result == is_at_hand(pool, driver, day, minute)
 
   if outages.is_out_at(pool, :driver(driver), day, minute) { return false }
-  not pool.rides.any((_, ride) => ride.driver == driver and is_under_way(pool, ride.leg, day, minute))
+  not pool.rides.any(
+    (_, ride) => ride.driver == driver and is_under_way(pool, ride.leg, day, minute)
+  )
 }
 
 // Trips that can't share a car are different errands, so counting errands misses none of them.

@@ -174,7 +174,8 @@ pub fn propose(pool: Pool, leg: Leg) -> DriverId? {
     }
   }
 
-  // Nobody is asked to drive when they're out, aren't free or have no car, or to be in two cars at once.
+  // Nobody is asked to drive when they're out, aren't free or have no car, or to be in two cars at
+  // once.
   claim if result is some(driver) { can_drive(pool, driver, leg, none) }
 
   in_turn(pool).first_where(driver => standing(pool, driver, leg) is :ready(_))

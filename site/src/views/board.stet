@@ -68,7 +68,9 @@ view DayLabel(day: Day) {
 
 view DayTools(is_empty: Bool) {
   <div class="row">
-    if not is_empty { <span class="muted">"Tap a child, and then a free seat."</span> }
+    if not is_empty {
+      <span class="muted">"Tap a child, and then a free seat."</span>
+    }
     <div class="row end day-tools">
       <WhosOutButton/>
       if not changes.legs_to_cover(plan.pool, focus.day).is_empty() {
@@ -168,6 +170,7 @@ fn change_day(outing: Outing) {
 
 view ChangedNote(day: Day, id: ActivityId) {
   usual = plan.roster.activities.get(id) else return
+
   if not usual.changed_days.has(day) { return }
 
   <div class="changed">

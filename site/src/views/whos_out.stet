@@ -29,13 +29,21 @@ pub view WhosOut() {
         name = wording.driver_or_car(plan.roster, outage.who)
         <li>
           <span class="out">{wording.is_out(plan.roster, outage.who, span)}</span>
-          <button class="ghost small" aria-label="Change: {name}" on.click={ask(outage.who)}>"Change"</button>
-          <button class="small" aria-label="Take back: {name}" on.click={plan.apply(:back_in(outage))}>
+          <button class="ghost small" aria-label="Change: {name}" on.click={ask(outage.who)}>
+            "Change"
+          </button>
+          <button
+            class="small"
+            aria-label="Take back: {name}"
+            on.click={plan.apply(:back_in(outage))}
+          >
             "Take back"
           </button>
         </li>
       }
     </ul>
   }
-  if @asking is some(it) { <OutForm day={it.day} first={it.first} on.close={@asking = none}/> }
+  if @asking is some(it) {
+    <OutForm day={it.day} first={it.first} on.close={@asking = none}/>
+  }
 }
