@@ -59,12 +59,16 @@ spec fn share_some_time(one: Span, other: Span) -> Bool {
 }
 
 // In a usual week, or in this one.
-spec fn need_a_child_at_once(one: Activity, other: Activity) -> Bool {
-  (any child in one.children { other.children.has(child) }) and any day in one.days {
+spec fn are_on_at_once(one: Activity, other: Activity) -> Bool {
+  any day in one.days {
     other.days.has(day)
       and (share_some_time(one.span, other.span)
         or share_some_time(one.time_and_place(day).span, other.time_and_place(day).span))
   }
+}
+
+spec fn need_a_child_at_once(one: Activity, other: Activity) -> Bool {
+  are_on_at_once(one, other) and any child in one.children { other.children.has(child) }
 }
 
 spec fn has_no_overlaps(roster: Roster) -> Bool {
@@ -297,6 +301,12 @@ fn schedule(edit roster: Roster, id: ActivityId, take activity: Activity) {
   }
 
   for other_id, other in roster.activities {
+    invariant if every child in activity.children { roster.children.has(child) } {
+      every seen_id, seen in roster.activities {
+        seen_id == id or _rest.has(seen_id) or not need_a_child_at_once(activity, seen)
+      }
+    }
+
     if other_id != id { check_apart(roster, activity, other) }
   }
 
@@ -322,6 +332,9 @@ fn check_apart(roster: Roster, activity: Activity, other: Activity) {
 
 // When the other activity is on, if the two overlap in a usual week or in this one.
 fn clash(activity: Activity, other: Activity) -> Text? {
+  claim (result is not none) == are_on_at_once(activity, other)
+  claim (result is not none) == are_on_at_once(other, activity)
+
   shared = activity.days.filter(day => other.days.has(day))
   if not shared.is_empty() and overlap(activity.span, other.span) { return other.span.text() }
   day = try shared.first_where(it => {

@@ -15,6 +15,13 @@ pub fn on_day(roster: Roster, day: Day) -> List<Outing> {
     }
   }
 
+  claim every outing in result {
+    outing.day == day
+      and roster.activities.get(outing.id) is some(usual)
+      and identical(outing.activity, usual.as_on(day))
+      and outing.activity.days.has(day)
+  }
+
   all = roster.activities.map((id, activity) => Outing { day, id, activity: activity.as_on(day) })
   all.filter(outing => outing.activity.days.has(day)).sorted_by(outing => outing.activity.span.from)
 }
