@@ -30,14 +30,69 @@ pub type Change =
   | back_in(outage: Outage)
   | find_cover(day: Day)
 
+// Each ride has the driver that it had, or else one who isn't out, and likewise for its car.
+spec fn gives_no_ride_while_out(before: Pool, after: Pool) -> Bool {
+  every id, ride in after.rides {
+    was = before.rides.get(id)
+    had_driver = was?.leg == ride.leg and was?.driver == ride.driver
+    had_car = was?.leg == ride.leg and was?.car == ride.car
+    (had_driver or not outages.misses_a_minute(after, :driver(ride.driver), ride.leg))
+      and (had_car or not outages.misses_a_minute(after, :car(ride.car), ride.leg))
+  }
+}
+
+spec fn is_for_one_day(change: Change, day: Day) -> Bool {
+  match change {
+    :mark_out(outage, _) | :back_in(outage) => outage.day == day
+    :find_cover(covered) => covered == day
+    else => false
+  }
+}
+
 // Returns a new pool, so a change that's refused partway leaves nothing half done.
 pub fn apply(take pool: Pool, change: Change) -> Pool {
   claim if succeeds { visits.has_no_rides_for_nobody(result) }
   claim if succeeds { trips.all_ways_suit(result) }
 
+  claim if succeeds { gives_no_ride_while_out(old pool, result) }
+
+  // Who's out on one day, and the cover that's found, make no difference to another.
+  claim if succeeds and visits.has_no_rides_for_nobody(old pool) {
+    every day: Day {
+      every other: Day {
+        if is_for_one_day(change, day) and other != day { turns.agree_on(old pool, result, other) }
+      }
+    }
+  }
+
   // Nobody is taken to be home unless a parent has said so, for that very trip.
   claim if succeeds {
     every journey in result.met_at_home {
+      (old pool).met_at_home.has(journey) or change == :someone_home(journey)
+    }
+  }
+
+  make(edit pool, change)
+  drop_rides_for_nobody(edit pool)
+  drop_stale_meetings(edit pool)
+  drop_stale_ways(edit pool)
+  pool
+}
+
+fn make(edit pool: Pool, change: Change) {
+  claim if succeeds { gives_no_ride_while_out(old pool, pool) }
+  claim identical(pool.roster, old pool.roster)
+  claim if succeeds {
+    every day: Day {
+      if is_for_one_day(change, day) {
+        identical(pool.absences, old pool.absences)
+          and every other: Day { other == day or turns.agree_on(old pool, pool, other) }
+      }
+    }
+  }
+
+  claim if succeeds {
+    every journey in pool.met_at_home {
       (old pool).met_at_home.has(journey) or change == :someone_home(journey)
     }
   }
@@ -56,7 +111,7 @@ pub fn apply(take pool: Pool, change: Change) -> Pool {
     :nobody_home(journey) => pool.met_at_home.retain(it => it != journey)
     :lend(journey, loan) => lend(edit pool, journey, loan)
     :fill_car(ride) => fill_car(edit pool, ride)
-    :fill_day(day) => for leg in outings.legs(pool.roster, day) { fill_leg(edit pool, leg) }
+    :fill_day(day) => fill_legs(edit pool, outings.legs(pool.roster, day))
     :call_off(day, activity) => call_off(edit pool, day, activity)
     :put_back_on(day, activity) =>
       pool.absences.retain(it => it.day != day or it.activity != activity)
@@ -64,11 +119,6 @@ pub fn apply(take pool: Pool, change: Change) -> Pool {
     :back_in(outage) => pool.outages.retain((other, _) => other != outage)
     :find_cover(day) => find_cover(edit pool, day)
   }
-
-  drop_rides_for_nobody(edit pool)
-  drop_stale_meetings(edit pool)
-  drop_stale_ways(edit pool)
-  pool
 }
 
 // Brings in an edited roster, and drops the plans that were for whatever has gone from it.
@@ -79,6 +129,22 @@ pub fn with_roster(take pool: Pool, roster: Roster) -> Pool {
   claim if succeeds { result.absences.size <= (old pool).absences.size }
   claim if succeeds {
     every journey in result.met_at_home { (old pool).met_at_home.has(journey) }
+  }
+
+  // It gives nobody a ride, and those who are still in the pool are out just when they were.
+  claim if succeeds {
+    every id, ride in result.rides { (old pool).rides.get(id) == ride }
+  }
+
+  claim if succeeds {
+    every outage: Outage {
+      result.outages.get(outage)
+        == if outages.is_in_roster(roster, outage.who) {
+          (old pool).outages.get(outage)
+        } else {
+          none
+        }
+    }
   }
 
   for id, ride in copy pool.rides {
@@ -100,6 +166,8 @@ pub fn with_roster(take pool: Pool, roster: Roster) -> Pool {
 fn drop_rides_for_nobody(edit pool: Pool) {
   claim visits.has_no_rides_for_nobody(pool)
   claim identical(pool.roster, old pool.roster)
+
+  claim every id, ride in pool.rides { (old pool).rides.get(id) == ride }
 
   // Every other ride is kept.
   claim every id, ride in old pool.rides {
@@ -186,13 +254,30 @@ fn car_for(pool: Pool, driver: DriverId, leg: Leg, replacing: RideId?) -> CarId 
   car
 }
 
+// Every ride stays as it was. Any new one is on one of these legs, and its driver and car can go.
+spec fn only_adds_rides(before: Pool, after: Pool, legs: [Leg]) -> Bool {
+  (every id, ride in before.rides { after.rides.get(id) == ride })
+    and every id, ride in after.rides {
+      before.rides.has(id) or (legs.has(ride.leg) and can_go(before, ride))
+    }
+}
+
+spec fn can_go(pool: Pool, ride: Ride) -> Bool {
+  not outages.lacks_driver_or_car(pool, ride)
+    and turns.has_the_time(pool.roster, ride.driver, ride.leg)
+}
+
 fn add_driver(edit pool: Pool, leg: Leg, driver: DriverId) {
+  claim if succeeds { only_adds_rides(old pool, pool, [leg]) }
+
   car = car_for(pool, driver, leg, none)
   id = pool.add_ride(Ride { leg, driver, car })
   seat_own_children(edit pool, id)
 }
 
 fn swap_driver(edit pool: Pool, id: RideId, driver: DriverId) {
+  claim if succeeds { gives_no_ride_while_out(old pool, pool) }
+
   ride = ride_at(pool, id)
   car = car_for(pool, driver, ride.leg, id)
   for trip in trips.on_leg(pool, ride.leg) {
@@ -204,6 +289,8 @@ fn swap_driver(edit pool: Pool, id: RideId, driver: DriverId) {
 }
 
 fn swap_car(edit pool: Pool, id: RideId, car: CarId) {
+  claim if succeeds { gives_no_ride_while_out(old pool, pool) }
+
   ride = ride_at(pool, id)
   if not turns.spare_cars(pool, ride.driver, ride.leg, id).has(car) { fail Refusal.cannot_drive }
   pool.hand_over(id, ride.driver, car)
@@ -326,10 +413,20 @@ fn seat_those_who_fit(edit pool: Pool, id: RideId, line: [Trip]) {
   }
 }
 
+fn fill_legs(edit pool: Pool, legs: [Leg]) {
+  claim if succeeds { only_adds_rides(old pool, pool, legs) }
+
+  for leg in legs { fill_leg(edit pool, leg) }
+}
+
 // All the drivers are found before any car is filled, so that each takes their own children.
 fn fill_leg(edit pool: Pool, leg: Leg) {
+  claim if succeeds { only_adds_rides(old pool, pool, [leg]) }
+
   planned = pool.rides_on(leg)
   while seats_short(pool, leg) > 0 {
+    invariant only_adds_rides(old pool, pool, [leg])
+
     driver = turns.propose(pool, leg) else break
     add_driver(edit pool, leg, driver)
   }
@@ -341,16 +438,26 @@ fn fill_leg(edit pool: Pool, leg: Leg) {
   going = trips.on_leg(pool, leg).filter(trip => trip.along_with is none)
   in_use = going.filter_map(trip => pool.ways.get(trip.journey)?.ride())
   for id in pool.rides_on(leg) {
+    invariant only_adds_rides(old pool, pool, [leg])
+
     if not planned.has(id) and not in_use.has(id) { pool.remove_ride(id) }
   }
 }
 
 fn needs_cover(pool: Pool, ride: Ride) -> Bool {
+  claim result == not can_go(pool, ride)
+
   outages.is_grounded(pool, ride) or not turns.is_free(pool, ride.driver, ride.leg)
+}
+
+spec fn has_one_to_cover(pool: Pool, leg: Leg) -> Bool {
+  any _, ride in pool.rides { ride.leg == leg and not can_go(pool, ride) }
 }
 
 // The legs that have a ride whose driver or car is out, or whose driver isn't free.
 pub fn legs_to_cover(pool: Pool, day: Day) -> List<Leg> {
+  claim every leg in result { leg.day == day and has_one_to_cover(pool, leg) }
+
   outings.legs(pool.roster, day).filter(leg => {
     pool.rides_on(leg).any(id => needs_cover(pool, pool.rides[id]))
   })
@@ -358,12 +465,41 @@ pub fn legs_to_cover(pool: Pool, day: Day) -> List<Leg> {
 
 // All the rides go before any leg is filled, so that none of them keeps a driver or a car busy.
 fn find_cover(edit pool: Pool, day: Day) {
+  // Each of the day's rides can then go, and every other ride keeps its driver and its car.
+  claim if succeeds {
+    every _, ride in pool.rides { ride.leg.day != day or can_go(pool, ride) }
+  }
+
+  claim if succeeds {
+    every id, ride in old pool.rides {
+      if ride.leg.day != day or can_go(old pool, ride) { pool.rides.get(id) == ride }
+    }
+  }
+
+  // A driver is added only to a leg that lost one.
+  claim if succeeds {
+    every id, ride in pool.rides {
+      (old pool).rides.get(id) == ride
+        or (ride.leg.day == day and has_one_to_cover(old pool, ride.leg))
+    }
+  }
+
   legs = legs_to_cover(pool, day)
-  for id, ride in copy pool.rides {
+  planned = copy pool.rides
+  for id, ride in planned {
+    invariant every other, kept in pool.rides {
+      (old pool).rides.get(other) == kept
+        and (_rest.has(other) or kept.leg.day != day or can_go(old pool, kept))
+    }
+
+    invariant every other, kept in old pool.rides {
+      if kept.leg.day != day or can_go(old pool, kept) { pool.rides.get(other) == kept }
+    }
+
     if ride.leg.day == day and needs_cover(pool, ride) { pool.remove_ride(id) }
   }
 
-  for leg in legs { fill_leg(edit pool, leg) }
+  fill_legs(edit pool, legs)
 }
 
 // A ride whose driver or car is out stays, but the board doesn't count on its free seats.

@@ -3,7 +3,7 @@ import ./boosters
 import ./outages
 import ./outings { Outing }
 import ./parents
-import ./pool { Journey, Leg, Pool, Ride, RideId }
+import ./pool { DriverOrCar, Journey, Leg, Pool, Ride, RideId }
 import ./roster { ChildId, DriverId, FamilyId }
 import ./trips
 import ./turns
@@ -103,6 +103,26 @@ spec fn is_deserved(pool: Pool, flag: Flag) -> Bool {
     or every child in flag.children { is_due(pool, flag.kind, Journey { leg: flag.leg, child }) }
 }
 
+// The flag names the ride's driver and each of its riders, so it's on all their lists.
+spec fn is_ride_flagged(flags: [Flag], pool: Pool, id: RideId, ride: Ride) -> Bool {
+  any flag in flags {
+    flag.kind == :driver_clash
+      and flag.leg == ride.leg
+      and flag.driver == ride.driver
+      and flag.children == pool.riders(id)
+  }
+}
+
+spec fn has_all_that_are_out(flags: [Flag], pool: Pool, day: Day) -> Bool {
+  every id, ride in pool.rides {
+    if ride.leg.day == day
+        and outings.has_leg(pool.roster, ride.leg)
+        and outages.lacks_driver_or_car(pool, ride) {
+      is_ride_flagged(flags, pool, id, ride)
+    }
+  }
+}
+
 pub fn of_week(pool: Pool) -> List<Flag> {
   // Whatever is wrong with a child's trip, it has a flag of that kind, which names the child.
   claim every kind: Kind {
@@ -112,6 +132,7 @@ pub fn of_week(pool: Pool) -> List<Flag> {
   }
 
   claim every flag in result { is_deserved(pool, flag) }
+  claim every day: Day { has_all_that_are_out(result, pool, day) }
 
   found = Day.all.flat_map(day => of_day(pool, day)).sorted_by(flag => Int(flag.kind))
 
@@ -170,6 +191,25 @@ pub proof fn flagged_while_short_of_drivers(
   prove parents.is_taking(pool, family, at_once[0], day, minute)
 }
 
+// A day isn't all set while it has a ride whose driver or car is out, in any of its minutes.
+pub proof fn unsettled_while_out(
+  pool: Pool,
+  flags: List<Flag>,
+  id: RideId,
+  who: DriverOrCar,
+  minute: Int,
+) {
+  require flags == of_week(pool)
+  require pool.rides.get(id) is some(ride)
+    and (who == :driver(ride.driver) or who == :car(ride.car))
+    and outings.has_leg(pool.roster, ride.leg)
+    and outings.first_and_last_minute(pool.roster, ride.leg) is some((first, last))
+    and first <= minute <= last
+    and outages.is_out_at(pool, who, ride.leg.day, minute)
+
+  claim verdict(pool, flags, pool.rides[id].leg.day) != :all_set
+}
+
 spec fn has_all(flags: [Flag], pool: Pool, kind: Kind, day: Day) -> Bool {
   every journey: Journey {
     if journey.leg.day == day and is_due(pool, kind, journey) { is_flagged(flags, kind, journey) }
@@ -178,6 +218,7 @@ spec fn has_all(flags: [Flag], pool: Pool, kind: Kind, day: Day) -> Bool {
 
 fn of_day(pool: Pool, day: Day) -> List<Flag> {
   claim every kind: Kind { has_all(result, pool, kind, day) }
+  claim has_all_that_are_out(result, pool, day)
   claim every flag in result { is_deserved(pool, flag) }
 
   stranded_groups(pool, day)
@@ -228,6 +269,7 @@ fn stranded(pool: Pool, group: [Stranding]) -> Flag {
 
 fn faulty_rides(pool: Pool, day: Day) -> List<Flag> {
   claim has_all(result, pool, :left_alone, day)
+  claim has_all_that_are_out(result, pool, day)
   claim every flag in result { flag.kind != :stranded }
 
   rides = outings.legs(pool.roster, day).flat_map(leg => pool.rides_on(leg))
@@ -235,6 +277,7 @@ fn faulty_rides(pool: Pool, day: Day) -> List<Flag> {
   prove every id, ride in pool.rides {
     if ride.leg.day == day and outings.has_leg(pool.roster, ride.leg) {
       covers_left_alone(found, pool, ride)
+        and (not outages.lacks_driver_or_car(pool, ride) or is_ride_flagged(found, pool, id, ride))
     }
   } by {
     prove rides.has(id)
@@ -257,6 +300,9 @@ spec fn covers_left_alone(flags: [Flag], pool: Pool, ride: Ride) -> Bool {
 fn of_ride(pool: Pool, id: RideId) -> List<Flag> {
   claim covers_left_alone(result, pool, pool.rides[id])
   claim every flag in result { flag.kind != :stranded }
+  claim if outages.lacks_driver_or_car(pool, pool.rides[id]) {
+    is_ride_flagged(result, pool, id, pool.rides[id])
+  }
 
   left_alone(pool, id) + clashes(pool, id)
 }
@@ -349,6 +395,9 @@ fn why_missing(pool: Pool, journey: Journey) -> Text {
 // if its driver or car is marked as out.
 fn clashes(pool: Pool, id: RideId) -> List<Flag> {
   claim every flag in result { flag.kind == :driver_clash }
+  claim if outages.lacks_driver_or_car(pool, pool.rides[id]) {
+    is_ride_flagged(result, pool, id, pool.rides[id])
+  }
 
   ride = pool.rides[id]
   name = pool.roster.drivers[ride.driver].name

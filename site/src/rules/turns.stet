@@ -1,8 +1,9 @@
 // Who can drive a leg, and whose turn it is.
 import ./outages
 import ./outings
-import ./pool { Leg, Pool, Ride, RideId }
-import ./roster { CarId, DriverId, FamilyId, Roster }
+import ./pool { DriverOrCar, Leg, Outage, Pool, Ride, RideId }
+import ./roster { ActivityId, CarId, DriverId, FamilyId, Roster }
+import ./week { Day }
 
 pub type Standing = ready(CarId) | out | not_free | driving | no_car
 
@@ -78,7 +79,7 @@ pub fn are_all_driving(pool: Pool, family: FamilyId, leg: Leg) -> Bool {
 }
 
 // Each minute of the drive is in one of the driver's free times.
-spec fn has_the_time(roster: Roster, driver: DriverId, leg: Leg) -> Bool {
+pub spec fn has_the_time(roster: Roster, driver: DriverId, leg: Leg) -> Bool {
   free_times = roster.drivers.get(driver)?.free_times else return false
   (first, last) = outings.first_and_last_minute(roster, leg) else return false
   every minute in first..last {
@@ -103,6 +104,36 @@ spec fn can_drive(pool: Pool, driver: DriverId, leg: Leg, replacing: RideId?) ->
   has_a_car and has_the_time(pool.roster, driver, leg) and every id, ride in pool.rides {
     id == replacing or ride.driver != driver or not share_a_minute(pool.roster, ride.leg, leg)
   }
+}
+
+// Two pools have the same drivers and cars, and on one day the same times, rides and outages.
+pub spec fn agree_on(one: Pool, other: Pool, day: Day) -> Bool {
+  identical(one.roster.drivers, other.roster.drivers)
+    and identical(one.roster.cars, other.roster.cars)
+    and (every id: ActivityId {
+      one.roster.activities.get(id)?.time_and_place(day)
+        == other.roster.activities.get(id)?.time_and_place(day)
+    })
+    and (every id, ride in one.rides { ride.leg.day != day or other.rides.get(id) == ride })
+    and (every id, ride in other.rides { ride.leg.day != day or one.rides.get(id) == ride })
+    and every who: DriverOrCar {
+      one.outages.get(Outage { day, who }) == other.outages.get(Outage { day, who })
+    }
+}
+
+// Nothing about another day has a say in when a leg is, or in who can drive it.
+pub proof fn goes_by_its_own_day(
+  one: Pool,
+  other: Pool,
+  leg: Leg,
+  driver: DriverId,
+  replacing: RideId?,
+) {
+  require agree_on(one, other, leg.day)
+
+  claim outings.first_and_last_minute(one.roster, leg)
+    == outings.first_and_last_minute(other.roster, leg)
+  claim can_drive(one, driver, leg, replacing) == can_drive(other, driver, leg, replacing)
 }
 
 pub fn is_free(pool: Pool, driver: DriverId, leg: Leg) -> Bool {
