@@ -1,5 +1,6 @@
 import ./rules/fixture
 import ./rules/pickup_list
+import ./rules/pool { Outage }
 import ./rules/roster { Family }
 import ./rules/week { Day }
 
@@ -20,7 +21,10 @@ fn use_for_a_week(take opened: Pool) {
 
 test "a backup with any one number at a limit is refused, or else can be used" {
   set_time_limit(2m)
-  text = json.encode(Saved { pool: fixture.after([:fill_day(:monday)]) })
+  outage = Outage { day: :tuesday, who: :driver(fixture.bob) }
+  planned = fixture.after([:fill_day(:monday), :mark_out(outage, fixture.hours(800, 900))])
+  changed = fixture.moved(planned, :tuesday, fixture.school, "Museum", fixture.hours(900, 1200))
+  text = json.encode(Saved { pool: changed })
   expect read_backup(text) is not none
   starts = List
     .filled_by(text.size - 1, i => i + 1)
