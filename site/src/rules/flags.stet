@@ -221,12 +221,19 @@ fn of_day(pool: Pool, day: Day) -> List<Flag> {
   claim has_all_that_are_out(result, pool, day)
   claim every flag in result { is_deserved(pool, flag) }
 
-  stranded_groups(pool, day)
+  found = stranded_groups(pool, day)
     + faulty_rides(pool, day)
     + empty_houses(pool, day)
     + without_boosters(pool, day)
     + impossible_trips(pool, day)
     + double_bookings(pool, day)
+
+  // These steps aren't needed, but they keep the search short.
+  prove has_all(found, pool, :stranded, day) and has_all(found, pool, :left_alone, day)
+  prove has_all(found, pool, :empty_house, day) and has_all(found, pool, :no_booster, day)
+  prove has_all(found, pool, :parent_driving, day) and has_all(found, pool, :parent_elsewhere, day)
+  prove has_all(found, pool, :leaves_early, day) and has_all(found, pool, :two_cars, day)
+  found
 }
 
 fn stranded_groups(pool: Pool, day: Day) -> List<Flag> {

@@ -3,7 +3,7 @@ import time
 import ./boosters
 import ./changes
 import ./pool { Pool, Refusal }
-import ./roster { Roster, Spot }
+import ./roster { Activity, ActivityId, Roster, Spot }
 import ./trips
 import ./turns
 import ./visits
@@ -25,11 +25,12 @@ spec fn carries_on(pool: Pool, next: Roster, returns_boosters: Bool) -> Bool {
 }
 
 // Each activity has its usual times and place, on every day.
-spec fn is_as_usual(roster: Roster, next: Roster) -> Bool {
-  every id, activity in roster.activities {
-    next.activities.get(id) is some(it)
-      and it.usual() == activity.usual()
-      and it.changed_days.is_empty()
+spec fn are_as_usual(
+  activities: Map<ActivityId, Activity>,
+  next: Map<ActivityId, Activity>,
+) -> Bool {
+  every id, activity in activities {
+    next.get(id) is some(it) and it.usual() == activity.usual() and it.changed_days.is_empty()
   }
 }
 
@@ -55,7 +56,7 @@ pub fn begin(pool: Pool, choices: Choices) -> Pool {
 
   // A change for one day ends with its week.
   claim if succeeds {
-    is_as_usual(pool.roster, result.roster) and result.outages.is_empty()
+    are_as_usual(pool.roster.activities, result.roster.activities) and result.outages.is_empty()
   }
 
   claim if succeeds { visits.has_no_rides_for_nobody(result) }
@@ -78,10 +79,10 @@ pub fn begin(pool: Pool, choices: Choices) -> Pool {
 
 fn carried_over(pool: Pool, returns_boosters: Bool) -> Roster {
   claim carries_on(pool, result, returns_boosters)
-  claim is_as_usual(pool.roster, result)
+  claim are_as_usual(pool.roster.activities, result.activities)
 
   var roster = copy pool.roster
-  for _, edit activity in roster.activities { activity.changed_days.clear() }
+  roster.activities = as_usual(roster.activities)
   for id, edit driver in roster.drivers { driver.earlier_drives = turns.drives(pool, id) }
   for id, edit booster in roster.boosters {
     left = boosters.at_end_of(pool, id, :sunday)
@@ -90,4 +91,11 @@ fn carried_over(pool: Pool, returns_boosters: Bool) -> Roster {
   }
 
   roster
+}
+
+fn as_usual(take activities: Map<ActivityId, Activity>) -> Map<ActivityId, Activity> {
+  claim are_as_usual(old activities, result)
+
+  for _, edit activity in activities { activity.changed_days.clear() }
+  activities
 }
