@@ -15,9 +15,10 @@ It opens on a sample whose Monday has two mistakes to mend. **Start your own** c
 
 1. Under **Families**, enter the drivers and their free times, the cars, the children and the boosters. Under **Activities**, enter school and the practices.
 2. On the **Board**, add the driver that it proposes, tap a child, and tap a free seat. Or press **Fill in Monday**. Tapping a child also offers a parent's own pickup, a day off, and their booster. For one who'd get home to an empty house, it offers "Someone's home this time".
-3. Tap a flag to go to what's wrong. **Boosters** shows each booster's trail, and **Turns** who has driven how much.
-4. Under **Lists**, copy each family's pickup list.
-5. The week's menu, at the top, starts the next week and downloads a backup. Undo is beside it.
+3. If one day is different, press **Change this day** on the activity, or **Who's out?**. Then press **Find cover**, if it's offered.
+4. Tap a flag to go to what's wrong. **Boosters** shows each booster's trail, and **Turns** who has driven how much.
+5. Under **Lists**, copy each family's pickup list.
+6. The week's menu, at the top, starts the next week and downloads a backup. Undo is beside it.
 
 ## Changes for one day only
 
@@ -49,7 +50,7 @@ The rules are in site/src/rules, which has no vars or views. "The flags" below a
 - Checked at run time: a saved pool or a backup with an overfull car isn't opened.
 
 **The driver who has done the least is proposed** (turns.stet).
-- Proved: whoever is proposed is free for the whole ride, isn't driving another then, and has a spare car in the family. If there's such a driver, one is proposed, and no other has done fewer, counting earlier weeks and each of this week's rides. A tie goes to the family that has done less. A new week keeps each driver's count, and is later than the one on the board.
+- Proved: whoever is proposed is free for the whole ride, isn't out or driving another then, and has a spare car in the family that isn't out. If there's such a driver, one is proposed, and no other has done fewer, counting earlier weeks and each of this week's rides. A tie goes to the family that has done less. A new week keeps each driver's count, and is later than the one on the board.
 - Only tested: that they take their largest spare car, and that "Fill in" adds the drivers who are proposed, apart from any who'd have nobody to take.
 
 **A child who's down for their own parent is flagged while all their family's drivers are driving for the pool** (flags.stet).
@@ -57,7 +58,7 @@ The rules are in site/src/rules, which has no vars or views. "The flags" below a
 - Only tested: that nobody else gets it.
 
 **A day isn't "All set" while a family with drivers has more own trips at once than they can make** (parents.stet, flags.stet).
-- Proved: in any minute when a family that has drivers has more own trips under way than drivers who aren't on a pool ride, each of its children who's on one has a flag for that trip. It's the one above if that's due, and otherwise says that their parent is needed somewhere else. Trips in the same direction, for activities at the same place, count as one. A trip or a ride includes its first and last minutes.
+- Proved: in any minute when a family that has drivers has more own trips under way than drivers who are neither out nor on a pool ride, each of its children who's on one has a flag for that trip. It's the one above if that's due, and otherwise says that their parent is needed somewhere else. Trips in the same direction, for activities at the same place, count as one. A trip or a ride includes its first and last minutes.
 - Only tested: that nobody else gets it, that a trip gets just one of the two flags, and that it's on that family's list alone.
 
 **Nobody is told to drive, or credited with driving, for an outing that the board says nobody is going to** (changes.stet).
@@ -78,23 +79,40 @@ The rules are in site/src/rules, which has no vars or views. "The flags" below a
 - Only tested: that nobody else gets it, that saying so clears it and can be taken back, and that both families' lists have the flag or else say that someone will be home.
 
 **Names differ, and a child's activities don't overlap** (entries.stet).
-- Proved: no form that's saved makes two drivers, two children or two boosters share a name, or puts a child at two activities at once, in a pool that kept those rules before. Saving something new adds one record, so it never takes an old one's place.
+- Proved: no form that's saved makes two drivers, two children or two boosters share a name, or puts a child at two activities at once, in this week or a usual one, in a pool that kept those rules before. That goes for a day's change and "Back to usual" too. Saving something new adds one record, so it never takes an old one's place.
 - Only tested: that a good entry is saved, and that a form is refused if another tab has changed or removed its record.
 - Checked at run time: a backup that breaks either rule is refused, by a check that's proved exact. A pool that's already in the browser isn't checked, since refusing it would lose it.
 
+**A change for one day never alters the times, the places or who can drive on another day, or in the next week** (entries.stet, changes.stet, turns.stet, next_week.stet).
+- Proved: changing a day, or putting it back, leaves every activity's usual values and its other days as they were, and the rest of the roster too. An edit under Activities keeps the changed days that the activity is still on, and no others.
+- Proved: marking someone as out, taking that back and finding cover leave each other day's times, places, rides and who's out as they were. Who can drive a leg depends on those for its own day, and on nothing of another's.
+- Proved: a new week has the usual times and places, with no changed day and nobody out.
+- Only tested: that the values that were entered are the ones that are saved, that changing a day keeps the rides and each seat that's still needed, and the lists' "Changed" line.
+
+The other rules here go by each day's own times and places, and so do their proofs.
+
+**No driver or car is given a ride while out, and a day that has such a ride isn't "All set"** (outages.stet, changes.stet, flags.stet).
+- Proved: after any change to the plan, each ride has the driver that it had, or one who isn't out in any of its minutes. So it is with its car. An edit to the roster or to a day gives nobody a ride.
+- Proved: a ride whose driver or car is out has a flag that names its driver and its riders, and its day isn't all set.
+- Only tested: that marking someone records the times that were given and keeps their rides, the flag's words, that it takes the place of the ride's other flag, and that "Fill in" seats nobody in such a ride.
+
+**Finding cover replaces just the rides that can't go** (changes.stet).
+- Proved: it leaves the day no ride whose driver or car is out, or whose driver isn't free. Every other ride keeps its driver and its car, and drivers are added only to a leg that lost one.
+- Only tested: that the other rides keep their riders, that the legs are filled as "Fill in" does, when it's offered, and what it says.
+
 ### Where the proofs stop
 
-They cover calls that return. Those about a change, a form or a new week say what holds if it's accepted, and that a good one is accepted is only tested. So is that a change keeps a child's way there, without which they aren't stranded. The rules look records up by id, and that those lookups don't panic is only tested. That the roster's own ids all stand for something is checked as a form is saved, and as a pool is opened. The claims share a few one-line helpers with the code, such as `outings.has_leg`, `Outing.leg`, `Way.ride`, `Pool.ride_of` and `Step.is_carried`.
+They cover calls that return. Those about a change, a form or a new week say what holds if it's accepted, and that a good one is accepted is only tested. So is that a change keeps a child's way there, without which they aren't stranded. The rules look records up by id, and that those lookups don't panic is only tested. That the roster's own ids all stand for something is checked as a form is saved, and as a pool is opened. The claims share a few one-line helpers with the code, such as `outings.has_leg`, `Outing.leg`, `Activity.time_and_place`, `outages.is_out_at`, `Way.ride`, `Pool.ride_of` and `Step.is_carried`.
 
-Everything else is only tested. That includes what each flag says, the flag for a driver or a car that can't make its ride, the pickup lists, the rest of the forms, saving, that the page makes its changes through these rules, and all that's drawn.
+Everything else is only tested. That includes what each flag says, the flag for a driver who isn't free, or for a driver or a car that's down for two rides, the pickup lists, the rest of the forms, saving, that the page makes its changes through these rules, and all that's drawn.
 
-sessions.tests makes random changes to two pools, one of which borrows boosters. After each, it compares the trips, who comes along, each booster's moves, the flags, the verdicts and every family's list with plain models (model.tests, model_lists.tests). Those find the trips and follow the boosters by themselves. The lists' model takes its flags and small phrases from the code. afternoons.tests makes the same comparisons on timetables drawn at random, with activities in a row or side by side, and has models for the plans that can't happen. plan.tests tries each number in a backup at its limits.
+sessions.tests makes random changes to two pools, one of which borrows boosters. They include changed days, outages and cover. After each, it compares the trips, who comes along, each booster's moves, the flags, the verdicts and every family's list with plain models (model.tests, model_lists.tests). Those find the trips and follow the boosters by themselves. The lists' model takes its flags and small phrases from the code. afternoons.tests makes the same comparisons on timetables drawn at random, with activities in a row or side by side, and has models for the plans that can't happen. plan.tests tries each number in a backup at its limits.
 
 ## Limits
 
 - **No time is allowed between rides, or to fetch a booster.** A driver is busy only for a ride's own minutes, and not for getting to its start or home again. So one minute between two rides is enough.
-- **The board doesn't know which rides have been made.** Calling off School at noon clears the flags of the children who are there. Removing a car on Friday takes its week's drives off the tally, and puts a booster that it carried back where it was before. So does taking the last child off an activity.
-- **Free times and cars play no part in a parent's own trip.** So there's no flag if the parent who's left to make it isn't free then, or has no car left, or if the family has no drivers.
+- **The board doesn't know which rides have been made.** Calling off School at noon clears the flags of the children who are there. Removing a car on Friday takes its week's drives off the tally, and puts a booster that it carried back where it was before. So does taking the last child off an activity. And "Find cover" replaces the morning's ride of a driver who's marked as out all day at noon, so give the times.
+- **Free times and cars play no part in a parent's own trip.** So there's no flag if the parent who's left to make it isn't free then, or has no car left or only one that's out, or if the family has no drivers.
 
 ## What was decided, where the brief is silent
 
@@ -112,6 +130,12 @@ sessions.tests makes random changes to two pools, one of which borrows boosters.
 - Only a pool ride leaves a house empty. A parent's own trip doesn't, and it makes no difference whether the family has another driver.
 - If a child leaves early from several activities in a row at one place, they get one flag, which names the last of them.
 - An empty house, a parent who's driving for the pool or needed somewhere else, a child who leaves early, and one who's down for two cars count as "to fix". None of those plans is refused, or stops the next week.
+- A day that's saved with its usual four values is back to usual. One that's changed stays so, even if the usual values are later edited to match.
+- A child who's marked as not going still counts as being at that activity when overlaps are refused, since the mark can be taken back.
+- A changed day's place counts as a known one, so the same name in other capitals takes its spelling.
+- Marking a driver or a car as out again on the same day replaces its times.
+- "Fill in" and the count of seats needed leave out the free seats of a ride whose driver or car is out. A child can still be put in it by hand, as with a driver who isn't free, and is then named by its flag.
+- "Find cover" may put waiting children in the free seats of the rides that it keeps. It names every driver on the legs that it filled, and counts the seats still to find on those legs alone.
 - A backup is refused if a tally or a counter in it is over a billion.
 - Drivers, children and boosters each need names that differ, since the board shows only those.
 
