@@ -229,10 +229,12 @@ fn of_day(pool: Pool, day: Day) -> List<Flag> {
     + double_bookings(pool, day)
 
   // These steps aren't needed, but they keep the search short.
-  prove has_all(found, pool, :stranded, day) and has_all(found, pool, :left_alone, day)
-  prove has_all(found, pool, :empty_house, day) and has_all(found, pool, :no_booster, day)
-  prove has_all(found, pool, :parent_driving, day) and has_all(found, pool, :parent_elsewhere, day)
-  prove has_all(found, pool, :leaves_early, day) and has_all(found, pool, :two_cars, day)
+  prove every flag in stranded_groups(pool, day) { found.has(flag) }
+  prove every flag in faulty_rides(pool, day) { found.has(flag) }
+  prove every flag in empty_houses(pool, day) { found.has(flag) }
+  prove every flag in without_boosters(pool, day) { found.has(flag) }
+  prove every flag in impossible_trips(pool, day) { found.has(flag) }
+  prove every flag in double_bookings(pool, day) { found.has(flag) }
   found
 }
 
