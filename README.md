@@ -14,11 +14,22 @@ It's a web page with no server, written in Stet, whose pages are experimental. T
 It opens on a sample whose Monday has two mistakes to mend. **Start your own** clears that.
 
 1. Under **Families**, enter the drivers and their free times, the cars, the children and the boosters. Under **Activities**, enter school and the practices.
-2. On the **Board**, add the driver that it proposes, tap a child, and tap a free seat. Or press **Fill in Monday**. Tapping a child also offers a parent's own pickup, a day off, and their booster. For one who'd get home to an empty house, it offers "Someone's home this time".
+2. On the **Board**, add the driver that it proposes, tap a child, and tap a free seat. Or press **Fill in Monday**, or **Copy from…** another day. Tapping a child also offers a parent's own pickup, a day off, and their booster. For one who'd get home to an empty house, it offers "Someone's home this time".
 3. If one day is different, press **Change this day** on the activity, or **Who's out?**. Then press **Find cover**, if it's offered.
 4. Tap a flag to go to what's wrong. **Boosters** shows each booster's trail, and **Turns** who has driven how much.
 5. Under **Lists**, copy each family's pickup list.
 6. The week's menu, at the top, starts the next week and downloads a backup. Undo is beside it.
+
+## Copying another day
+
+**Copy from…** lists the week's other days that have a ride or a parent's own trip. Choosing one copies its rides, with the same driver, car and riders, and its own-parent trips, for the activities that are on both days. They go by this day's times and places.
+
+- A way there or back that already has a car is left as it is.
+- A child is copied only for a trip that they make on this day, and have nothing planned for yet. One who comes along with the driver keeps their seat too.
+- A ride is left out if it would have nobody to take, apart from such a child. So is one whose driver or car is out then, since nobody who's out is ever given a ride.
+- Boosters are given as when each child is seated by hand, through the day in order.
+- Days off, staying home, "Someone's home this time" and changes for one day only aren't copied.
+- A copy never removes or changes a ride, a seat or a parent's own trip that's already planned, on any day, apart from giving a child a booster that they lacked. Copying the same day again straight away changes nothing.
 
 ## Changes for one day only
 
@@ -136,6 +147,8 @@ sessions.tests makes random changes to two pools, one of which borrows boosters.
 - Marking a driver or a car as out again on the same day replaces its times.
 - "Fill in" and the count of seats needed leave out the free seats of a ride whose driver or car is out. A child can still be put in it by hand, as with a driver who isn't free, and is then named by its flag.
 - "Find cover" may put waiting children in the free seats of the rides that it keeps. It names every driver on the legs that it filled, and counts the seats still to find on those legs alone.
+- A copied ride whose driver isn't free, or whose driver or car is down for another ride then, is flagged and isn't left out. A parent's own trip that the family can't make is copied and flagged too.
+- A copy seats the children of one way there or back in the order in which they were planned on the other day, which settles who gets a booster that two could use. Which booster a child had, and whether it was fetched or left in the car, isn't copied.
 - A backup is refused if a tally or a counter in it is over a billion.
 - Drivers, children and boosters each need names that differ, since the board shows only those.
 
