@@ -29,6 +29,7 @@ pub type Change =
   | mark_out(outage: Outage, span: Span)
   | back_in(outage: Outage)
   | find_cover(day: Day)
+  | copy_day(from: Day, to: Day)
 
 // Each ride has the driver that it had, or else one who isn't out, and likewise for its car.
 spec fn gives_no_ride_while_out(before: Pool, after: Pool) -> Bool {
@@ -118,6 +119,7 @@ fn make(edit pool: Pool, change: Change) {
     :mark_out(outage, span) => mark_out(edit pool, outage, span)
     :back_in(outage) => pool.outages.retain((other, _) => other != outage)
     :find_cover(day) => find_cover(edit pool, day)
+    :copy_day(from, to) => copy_day(edit pool, from, to)
   }
 }
 
@@ -500,6 +502,52 @@ fn find_cover(edit pool: Pool, day: Day) {
   }
 
   fill_legs(edit pool, legs)
+}
+
+// The other days that have a ride or a parent's own trip.
+pub fn days_to_copy(pool: Pool, to: Day) -> List<Day> {
+  Day.all.filter(day => {
+    has_own_trip = pool.ways.any((journey, way) => journey.leg.day == day and way is :own_parent(_))
+    day != to and (count_rides(pool, day) > 0 or has_own_trip)
+  })
+}
+
+pub fn count_rides(pool: Pool, day: Day) -> Int {
+  pool.rides.count((_, ride) => ride.leg.day == day)
+}
+
+// The legs are taken in this day's order, so each booster is looked for where it has got to.
+fn copy_day(edit pool: Pool, from: Day, to: Day) {
+  for leg in outings.legs(pool.roster, to) {
+    if pool.rides_on(leg).is_empty() { copy_leg(edit pool, Leg { ..leg, day: from }, leg) }
+  }
+}
+
+// The cars come first, since a child has no trip to come along on until their parent is driving.
+fn copy_leg(edit pool: Pool, from: Leg, to: Leg) {
+  var copies = Map<RideId, RideId>()
+  for id in pool.rides_on(from) {
+    ride = Ride { ..pool.rides[id], leg: to }
+    has_someone = pool.riders(id).any(child => is_waiting_to_go(pool, Journey { leg: to, child }))
+    if has_someone and not outages.is_grounded(pool, ride) { copies[id] = pool.add_ride(ride) }
+  }
+
+  for planned, way in pool.ways.filter((journey, _) => journey.leg == from) {
+    journey = Journey { ..planned, leg: to }
+    copied: Way = match way {
+      :seat(id, _) => :seat(copies.get(id) else continue, none)
+      :own_parent(_) => :own_parent(none)
+      :stays_home => continue
+    }
+
+    trip = trips.find(pool, journey) else continue
+    if not pool.ways.has(journey) and trip.allows(pool, copied) { send(edit pool, journey, copied) }
+  }
+}
+
+// The child has this trip to make, not just to come along on, and nothing is planned for it.
+fn is_waiting_to_go(pool: Pool, journey: Journey) -> Bool {
+  trips.find(pool, journey) is some(trip) and trip.along_with is none and not pool.ways.has(journey)
 }
 
 // A ride whose driver or car is out stays, but the board doesn't count on its free seats.

@@ -400,8 +400,8 @@ fn why_missing(pool: Pool, journey: Journey) -> Text {
   " {name} was left {wording.at_spot(pool.roster, step.found_at)}."
 }
 
-// A ride can't be made with a clash, but gets one if its times or its driver's change afterward, or
-// if its driver or car is marked as out.
+// A driver can't be chosen with a clash. A ride gets one if it's copied from another day, if its
+// times or its driver's change afterward, or if its driver or car is marked as out.
 fn clashes(pool: Pool, id: RideId) -> List<Flag> {
   claim every flag in result { flag.kind == :driver_clash }
   claim if outages.lacks_driver_or_car(pool, pool.rides[id]) {

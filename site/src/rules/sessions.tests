@@ -46,6 +46,7 @@ type Move =
   | car_out
   | back_in
   | find_cover
+  | copy_day
   | edit_roster(Edit)
 
 type Edit =
@@ -144,6 +145,7 @@ fn play(pool: Pool, turn: Turn) -> Pool {
     :car_out => out_around(pool, :car(CarId(turn.number)), leg, turn.position + turn.booster)
     :back_in => :back_in(one_of(pool.outages.keys(), turn.number) else return pool)
     :find_cover => :find_cover(leg.day)
+    :copy_day => :copy_day(days[turn.booster], leg.day)
     :change_day => return changes.with_roster(pool, with_day_changed(pool.roster, leg, turn))
     :back_to_usual =>
       return changes.with_roster(pool, entries.back_to_usual(pool.roster, leg.day, leg.activity))
@@ -407,12 +409,57 @@ pub fn check_covered(before: Pool, pool: Pool, day: Day) {
   check_legs_filled(before, pool, legs)
 }
 
+// Sets a day up as a parent would, one tap at a time. The board refuses a tap for a trip that the
+// child doesn't make, or can't make in that way.
+fn copied_by_hand(before: Pool, from: Day, to: Day) -> Pool {
+  var pool = copy before
+  to_plan = model.week_trips(before).filter(trip => not before.ways.has(trip.journey))
+  for leg in model.legs(before, to) {
+    if before.rides.any((_, ride) => ride.leg == leg) { continue }
+    source = Leg { ..leg, day: from }
+    going = to_plan.filter(trip => trip.journey.leg == leg and trip.along_with is none)
+    wanted = going.map(trip => model.ride_taken(before, Journey { ..trip.journey, leg: source }))
+    for _, ride in before.rides {
+      if wanted.has(ride) and not model.is_grounded(before, Ride { ..ride, leg }) {
+        _ = pool.add_ride(Ride { ..ride, leg })
+      }
+    }
+
+    for planned, way in before.ways {
+      journey = Journey { ..planned, leg }
+      if planned.leg != source or way == :stays_home or before.ways.has(journey) { continue }
+      tap: Change = if model.ride_taken(before, planned) is some(ride) {
+        same = pool.rides.filter((_, it) => it == Ride { ..ride, leg }).keys()
+        :seat(journey, same.first() else continue)
+      } else {
+        :own_parent(journey)
+      }
+
+      pool = changes.apply(pool, tap) catch _ { continue }
+    }
+  }
+
+  pool
+}
+
+// A copy keeps all that was planned, and a second one finds nothing to do.
+fn check_copied(before: Pool, pool: Pool, from: Day, to: Day) {
+  expect pool == copied_by_hand(before, from, to)
+  expect before.rides.all((id, ride) => pool.rides.get(id) == ride)
+  for journey, way in before.ways {
+    now = pool.ways[journey]
+    expect now == way or (way.loan() is none and now.with_loan(none) == way)
+  }
+
+  expect changes.apply(pool, :copy_day(from, to)) == pool
+}
+
 // A change to the plan leaves other days' seats alone, and other outings' rides and absences.
-// Only filling in a day, or finding cover, may add rides to several outings.
+// Only filling in a day, copying one or finding cover may add rides to several outings.
 fn check_rest_is_kept(before: Pool, pool: Pool, move: Move, leg: Leg) {
   expect pool.ways.filter((it, _) => it.leg.day != leg.day)
     == before.ways.filter((it, _) => it.leg.day != leg.day)
-  if move == :fill_day {
+  if move is :fill_day | :copy_day {
     expect pool.absences == before.absences
     expect pool.rides.filter((id, it) => before.rides.has(id) or it.leg.day != leg.day)
       == before.rides
@@ -470,6 +517,7 @@ fn run_session(people: Roster, turns: [Turn]) {
     if turn.move is not :edit_roster(_) and one_of(all_legs(before), turn.position) is some(leg) {
       check_rest_is_kept(before, pool, turn.move, leg)
       if turn.move == :fill_day { check_filled(before, pool, leg.day) }
+      if turn.move == :copy_day { check_copied(before, pool, days[turn.booster], leg.day) }
       if turn.move is :change_day | :back_to_usual { check_day_changed(before, pool, leg.day) }
     }
 
@@ -531,4 +579,29 @@ test "cover is found well, whoever is out" (outs: [Turn; 3]) {
   check_covered(pool, covered, :tuesday)
   check_none_out_is_given(pool, covered)
   check(covered)
+}
+
+type DayNumber = Int where 0 <= it < 3
+
+// A session's days are mostly full, which leaves a copy little to do. Here one starts out empty.
+test "a day is copied as it would be by hand, whatever was done to the two days" (
+  to: DayNumber,
+  turns: [Turn; 8],
+) {
+  set_time_limit(2m)
+  var pool = changes.with_roster(small_pool(), borrowing_roster())
+  others = days.filter(day => day != days[to])
+  for day in others { pool = changes.apply(pool, :fill_day(day)) }
+  for turn in turns {
+    pool = play(pool, turn) catch _ { continue }
+  }
+
+  for from in others {
+    before = copy pool
+    pool = changes.apply(pool, :copy_day(from, days[to]))
+    check_copied(before, pool, from, days[to])
+    check_none_out_is_given(before, pool)
+  }
+
+  check(pool)
 }
