@@ -1,18 +1,11 @@
-import test_tabs { BrowserTab, css, open_tab }
+import test_tabs { css, open_tab }
 import ./page_steps {
-  change_day, drivers, end_tuesday_at_noon, flags, form_problems, from_pool_menu, from_school,
-  mark_out, mended, riders, show, show_day, timetable, to_school, to_swimming, verdicts, waiting,
+  change_day, drivers, drives, end_tuesday_at_noon, flags, form_problems, from_pool_menu,
+  from_school, mark_out, mended, riders, show_day, timetable, to_school, to_swimming, verdicts,
+  waiting,
 }
 
 with test_tabs
-
-// It leaves the board showing.
-fn drives(tab: BrowserTab, names: [Str]) -> List<Text> {
-  show(tab, "Turns")
-  (listed, totals) = (tab.texts(css("tbody tr > :nth-child(1)")), tab.texts(css(".total")))
-  show(tab, "Board")
-  names.map(name => totals[listed.find(name) else panic("every driver is in the tally")])
-}
 
 test "cover is found for a driver who isn't free at the changed time, in one Undo" {
   set_time_limit(2m)

@@ -76,6 +76,14 @@ pub fn lists_with(tab: BrowserTab, words: Str) -> List<Text> {
   found
 }
 
+// It leaves the board showing.
+pub fn drives(tab: BrowserTab, names: [Str]) -> List<Text> {
+  show(tab, "Turns")
+  (listed, totals) = (tab.texts(css("tbody tr > :nth-child(1)")), tab.texts(css(".total")))
+  show(tab, "Board")
+  names.map(name => totals[listed.find(name) else panic("every driver is in the tally")])
+}
+
 pub fn edit_activity(tab: BrowserTab, name: Str, field: Str, value: Str) {
   show(tab, "Activities")
   tab.click("Edit {name}")

@@ -80,6 +80,15 @@ pub fn apply(change: Change) -> ignorable Bool {
   false
 }
 
+// The rides are counted in the pool that's copied, which another tab may only just have changed.
+pub fn copy_day(from: Day, to: Day) {
+  @saved.read_again()
+  had = changes.count_rides(@pool, to)
+  if not apply(:copy_day(from, to)) { return }
+  offered = changes.count_rides(@pool, from).with_noun("ride", "rides")
+  toasts.show("Copied {changes.count_rides(@pool, to) - had} of {from.title}'s {offered}.")
+}
+
 // Returns what's wrong with the entry, if it can't be saved.
 pub fn save(opened: Entry, entry: Entry) -> Text? {
   try_to(before => changes.with_roster(before, entries.save_form(before.roster, opened, entry)))

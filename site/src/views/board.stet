@@ -1,6 +1,7 @@
 // One day's outings, each with its way there and its way back.
 import icons { Icon }
 import widgets/dialog
+import widgets/menus
 import widgets/tabs
 import widgets/toasts
 import ../focus
@@ -77,6 +78,7 @@ view DayTools(is_empty: Bool) {
         <button on.click={find_cover()}><Icon name={icons.life_buoy}/>"Find cover"</button>
       }
       if not is_empty {
+        <CopyFrom/>
         <button
           class="primary"
           disabled={trips.count_waiting(plan.pool, focus.day) == 0}
@@ -87,6 +89,22 @@ view DayTools(is_empty: Bool) {
       }
     </div>
   </div>
+}
+
+view CopyFrom() {
+  live days = changes.days_to_copy(plan.pool, focus.day)
+
+  <menus.Menu popup_label="Days to copy" disabled={@days.is_empty()}>
+    view label() { <Icon name={icons.calendar_plus}/>"Copy from…" }
+    for day in @days {
+      <menus.MenuItem on.click={copy_from(day)}>{day.title}</menus.MenuItem>
+    }
+  </menus.Menu>
+}
+
+fn copy_from(day: Day) {
+  focus.put_down()
+  plan.copy_day(day, focus.day)
 }
 
 fn fill_day() {
