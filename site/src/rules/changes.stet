@@ -45,9 +45,22 @@ spec fn gives_no_ride_while_out(before: Pool, after: Pool) -> Bool {
 spec fn is_for_one_day(change: Change, day: Day) -> Bool {
   match change {
     :mark_out(outage, _) | :back_in(outage) => outage.day == day
-    :find_cover(covered) => covered == day
+    :find_cover(planned) | :copy_day(_, planned) => planned == day
     else => false
   }
+}
+
+// Every change leaves a pool like this, and so does opening one.
+spec fn is_tidy(pool: Pool) -> Bool {
+  visits.has_no_rides_for_nobody(pool) and trips.all_ways_suit(pool)
+}
+
+// Each ride, seat and own trip is as it was, except that one with no booster may have got one.
+spec fn keeps_the_plan(before: Pool, after: Pool) -> Bool {
+  (every id, ride in before.rides { after.rides.get(id) == ride })
+    and every journey, way in before.ways {
+      after.ways.get(journey) is some(now) and (now == way or now.with_loan(none) == way)
+    }
 }
 
 // Returns a new pool, so a change that's refused partway leaves nothing half done.
@@ -57,7 +70,13 @@ pub fn apply(take pool: Pool, change: Change) -> Pool {
 
   claim if succeeds { gives_no_ride_while_out(old pool, result) }
 
-  // Who's out on one day, and the cover that's found, make no difference to another.
+  // A copy undoes no plan, on any day.
+  claim if succeeds and change is :copy_day(_, _) and is_tidy(old pool) {
+    keeps_the_plan(old pool, result)
+  }
+
+  // Who's out on one day, and the rides that it's given by cover or by a copy, make no difference
+  // to another.
   claim if succeeds and visits.has_no_rides_for_nobody(old pool) {
     every day: Day {
       every other: Day {
@@ -83,6 +102,7 @@ pub fn apply(take pool: Pool, change: Change) -> Pool {
 fn make(edit pool: Pool, change: Change) {
   claim if succeeds { gives_no_ride_while_out(old pool, pool) }
   claim identical(pool.roster, old pool.roster)
+  claim if succeeds and change is :copy_day(_, _) { keeps_the_plan(old pool, pool) }
   claim if succeeds {
     every day: Day {
       if is_for_one_day(change, day) {
@@ -176,6 +196,10 @@ fn drop_rides_for_nobody(edit pool: Pool) {
     visits.has_nobody_going(old pool, ride.leg) or pool.rides.get(id) == ride
   }
 
+  claim every journey, way in old pool.ways {
+    (way is :seat(id, _) and not pool.rides.has(id)) or pool.ways.get(journey) == way
+  }
+
   planned = copy pool.rides
   for id, ride in planned {
     invariant every other, kept in pool.rides {
@@ -206,6 +230,9 @@ fn drop_stale_meetings(edit pool: Pool) {
 fn drop_stale_ways(edit pool: Pool) {
   claim trips.all_ways_suit(pool)
   claim has_same_outings(pool, old pool)
+  claim every journey, way in old pool.ways {
+    if trips.suits(old pool, journey, way) { pool.ways.get(journey) == way }
+  }
 
   planned = copy pool.ways
   for journey, way in planned {
@@ -299,6 +326,8 @@ fn swap_car(edit pool: Pool, id: RideId, car: CarId) {
 }
 
 fn send(edit pool: Pool, journey: Journey, way: Way) {
+  claim if succeeds and not (old pool).ways.has(journey) { keeps_the_plan(old pool, pool) }
+
   trip = trips.find(pool, journey) else fail Refusal.gone
   if not trip.allows(pool, way) { fail Refusal.not_own_parent }
   pool.set_way(journey, way)
@@ -307,6 +336,8 @@ fn send(edit pool: Pool, journey: Journey, way: Way) {
 
 // The ride home may have been planned first, and can only now get the booster that this one brings.
 fn find_boosters_from(edit pool: Pool, start: Journey) {
+  claim if succeeds { keeps_the_plan(old pool, pool) }
+
   legs = outings.legs(pool.roster, start.leg.day)
   position = legs.find(start.leg) else panic("the child has a trip on this leg")
   for leg in legs[position..] {
@@ -516,24 +547,65 @@ pub fn count_rides(pool: Pool, day: Day) -> Int {
   pool.rides.count((_, ride) => ride.leg.day == day)
 }
 
+// The other day has a ride with this driver and car, neither is out, and this leg has no car.
+spec fn is_a_copy(pool: Pool, ride: Ride, from: Day) -> Bool {
+  (any _, other in pool.rides { other == Ride { ..ride, leg: Leg { ..ride.leg, day: from } } })
+    and not has_a_car(pool, ride.leg)
+    and not outages.lacks_driver_or_car(pool, ride)
+}
+
+spec fn has_a_car(pool: Pool, leg: Leg) -> Bool {
+  any _, ride in pool.rides { ride.leg == leg }
+}
+
 // The legs are taken in this day's order, so each booster is looked for where it has got to.
 fn copy_day(edit pool: Pool, from: Day, to: Day) {
+  claim if succeeds { keeps_the_plan(old pool, pool) }
+  claim if succeeds {
+    every id, ride in pool.rides {
+      (old pool).rides.has(id) or (ride.leg.day == to and is_a_copy(old pool, ride, from))
+    }
+  }
+
   for leg in outings.legs(pool.roster, to) {
-    if pool.rides_on(leg).is_empty() { copy_leg(edit pool, Leg { ..leg, day: from }, leg) }
+    if not pool.rides_on(leg).is_empty() { continue }
+
+    // A child has no trip to come along on until their parent is driving, so the cars come first.
+    copies = copy_cars(edit pool, from, leg)
+    copy_ways(edit pool, from, leg, copies)
   }
 }
 
-// The cars come first, since a child has no trip to come along on until their parent is driving.
-fn copy_leg(edit pool: Pool, from: Leg, to: Leg) {
+// Returns the new ride for each one that was copied.
+fn copy_cars(edit pool: Pool, from: Day, leg: Leg) -> Map<RideId, RideId> {
+  proved require not has_a_car(pool, leg)
+  claim every id, ride in old pool.rides { pool.rides.get(id) == ride }
+  claim every id, ride in pool.rides {
+    (old pool).rides.has(id) or (ride.leg == leg and is_a_copy(old pool, ride, from))
+  }
+
   var copies = Map<RideId, RideId>()
-  for id in pool.rides_on(from) {
-    ride = Ride { ..pool.rides[id], leg: to }
-    has_someone = pool.riders(id).any(child => is_waiting_to_go(pool, Journey { leg: to, child }))
+  for id in pool.rides_on(Leg { ..leg, day: from }) {
+    invariant every other, kept in old pool.rides { pool.rides.get(other) == kept }
+    invariant every other, added in pool.rides {
+      (old pool).rides.has(other) or (added.leg == leg and is_a_copy(old pool, added, from))
+    }
+
+    ride = Ride { ..pool.rides[id], leg }
+    has_someone = pool.riders(id).any(child => is_waiting_to_go(pool, Journey { leg, child }))
     if has_someone and not outages.is_grounded(pool, ride) { copies[id] = pool.add_ride(ride) }
   }
 
-  for planned, way in pool.ways.filter((journey, _) => journey.leg == from) {
-    journey = Journey { ..planned, leg: to }
+  copies
+}
+
+fn copy_ways(edit pool: Pool, from: Day, leg: Leg, copies: Map<RideId, RideId>) {
+  claim if succeeds { keeps_the_plan(old pool, pool) }
+
+  for planned, way in pool.ways.filter((it, _) => it.leg == Leg { ..leg, day: from }) {
+    invariant keeps_the_plan(old pool, pool)
+
+    journey = Journey { ..planned, leg }
     copied: Way = match way {
       :seat(id, _) => :seat(copies.get(id) else continue, none)
       :own_parent(_) => :own_parent(none)
