@@ -6,6 +6,7 @@ import time
 import extra/undo
 import widgets/toasts
 import ./rules/changes { Change }
+import ./rules/copying
 import ./rules/entries { Entry, Invalid, Record }
 import ./rules/flags
 import ./rules/next_week
@@ -83,10 +84,10 @@ pub fn apply(change: Change) -> ignorable Bool {
 // The rides are counted in the pool that's copied, which another tab may only just have changed.
 pub fn copy_day(from: Day, to: Day) {
   @saved.read_again()
-  had = changes.count_rides(@pool, to)
+  had = copying.count_rides(@pool, to)
   if not apply(:copy_day(from, to)) { return }
-  offered = changes.count_rides(@pool, from).with_noun("ride", "rides")
-  toasts.show("Copied {changes.count_rides(@pool, to) - had} of {from.title}'s {offered}.")
+  offered = copying.count_rides(@pool, from).with_noun("ride", "rides")
+  toasts.show("Copied {copying.count_rides(@pool, to) - had} of {from.title}'s {offered}.")
 }
 
 // Returns what's wrong with the entry, if it can't be saved.

@@ -1,5 +1,6 @@
 // Everything that a parent can do to the week's plan.
 import ./boosters
+import ./copying
 import ./outages
 import ./outings
 import ./pool { Absence, Journey, Leg, Loan, Outage, Pool, Refusal, Ride, RideId, Way }
@@ -51,12 +52,12 @@ spec fn is_for_one_day(change: Change, day: Day) -> Bool {
 }
 
 // Every change leaves a pool like this, and so does opening one.
-spec fn is_tidy(pool: Pool) -> Bool {
+pub spec fn is_tidy(pool: Pool) -> Bool {
   visits.has_no_rides_for_nobody(pool) and trips.all_ways_suit(pool)
 }
 
 // Each ride, seat and own trip is as it was, except that one with no booster may have got one.
-spec fn keeps_the_plan(before: Pool, after: Pool) -> Bool {
+pub spec fn keeps_the_plan(before: Pool, after: Pool) -> Bool {
   (every id, ride in before.rides { after.rides.get(id) == ride })
     and every journey, way in before.ways {
       after.ways.get(journey) is some(now) and (now == way or now.with_loan(none) == way)
@@ -73,6 +74,18 @@ pub fn apply(take pool: Pool, change: Change) -> Pool {
   // A copy undoes no plan, on any day.
   claim if succeeds and change is :copy_day(_, _) and is_tidy(old pool) {
     keeps_the_plan(old pool, result)
+  }
+
+  // It leaves nothing to copy, and with nothing to copy it changes nothing. So a second is
+  // harmless.
+  claim if succeeds and change is :copy_day(from, to) and is_tidy(old pool) {
+    copying.is_all_copied(result, from, to)
+  }
+
+  claim if change is :copy_day(from, to)
+      and is_tidy(old pool)
+      and copying.is_all_copied(old pool, from, to) {
+    succeeds and has_same_outings(result, old pool) and identical(result.ways, (old pool).ways)
   }
 
   // Who's out on one day, and the rides that it's given by cover or by a copy, make no difference
@@ -103,6 +116,14 @@ fn make(edit pool: Pool, change: Change) {
   claim if succeeds { gives_no_ride_while_out(old pool, pool) }
   claim identical(pool.roster, old pool.roster)
   claim if succeeds and change is :copy_day(_, _) { keeps_the_plan(old pool, pool) }
+  claim if succeeds and change is :copy_day(from, to) {
+    copying.is_all_copied(pool, from, to) and (not is_tidy(old pool) or is_tidy(pool))
+  }
+
+  claim if change is :copy_day(from, to) and copying.is_all_copied(old pool, from, to) {
+    succeeds and identical(pool, old pool)
+  }
+
   claim if succeeds {
     every day: Day {
       if is_for_one_day(change, day) {
@@ -139,7 +160,7 @@ fn make(edit pool: Pool, change: Change) {
     :mark_out(outage, span) => mark_out(edit pool, outage, span)
     :back_in(outage) => pool.outages.retain((other, _) => other != outage)
     :find_cover(day) => find_cover(edit pool, day)
-    :copy_day(from, to) => copy_day(edit pool, from, to)
+    :copy_day(from, to) => copying.copy_day(edit pool, from, to)
   }
 }
 
@@ -189,15 +210,12 @@ fn drop_rides_for_nobody(edit pool: Pool) {
   claim visits.has_no_rides_for_nobody(pool)
   claim identical(pool.roster, old pool.roster)
 
+  claim if visits.has_no_rides_for_nobody(old pool) { identical(pool, old pool) }
   claim every id, ride in pool.rides { (old pool).rides.get(id) == ride }
 
   // Every other ride is kept.
   claim every id, ride in old pool.rides {
     visits.has_nobody_going(old pool, ride.leg) or pool.rides.get(id) == ride
-  }
-
-  claim every journey, way in old pool.ways {
-    (way is :seat(id, _) and not pool.rides.has(id)) or pool.ways.get(journey) == way
   }
 
   planned = copy pool.rides
@@ -230,9 +248,7 @@ fn drop_stale_meetings(edit pool: Pool) {
 fn drop_stale_ways(edit pool: Pool) {
   claim trips.all_ways_suit(pool)
   claim has_same_outings(pool, old pool)
-  claim every journey, way in old pool.ways {
-    if trips.suits(old pool, journey, way) { pool.ways.get(journey) == way }
-  }
+  claim if trips.all_ways_suit(old pool) { identical(pool, old pool) }
 
   planned = copy pool.ways
   for journey, way in planned {
@@ -325,8 +341,19 @@ fn swap_car(edit pool: Pool, id: RideId, car: CarId) {
   pool.hand_over(id, ride.driver, car)
 }
 
-fn send(edit pool: Pool, journey: Journey, way: Way) {
-  claim if succeeds and not (old pool).ways.has(journey) { keeps_the_plan(old pool, pool) }
+// Whatever has been added is on this leg.
+pub spec fn adds_only_to(before: Pool, after: Pool, leg: Leg) -> Bool {
+  keeps_the_plan(before, after)
+    and (every id, ride in after.rides { before.rides.has(id) or ride.leg == leg })
+    and every journey, _ in after.ways { before.ways.has(journey) or journey.leg == leg }
+}
+
+pub fn send(edit pool: Pool, journey: Journey, way: Way) {
+  claim if succeeds and not (old pool).ways.has(journey) {
+    adds_only_to(old pool, pool, journey.leg) and pool.ways.has(journey)
+  }
+
+  claim if succeeds and trips.all_ways_suit(old pool) { trips.all_ways_suit(pool) }
 
   trip = trips.find(pool, journey) else fail Refusal.gone
   if not trip.allows(pool, way) { fail Refusal.not_own_parent }
@@ -337,6 +364,9 @@ fn send(edit pool: Pool, journey: Journey, way: Way) {
 // The ride home may have been planned first, and can only now get the booster that this one brings.
 fn find_boosters_from(edit pool: Pool, start: Journey) {
   claim if succeeds { keeps_the_plan(old pool, pool) }
+  claim if succeeds {
+    every journey, _ in pool.ways { (old pool).ways.has(journey) }
+  }
 
   legs = outings.legs(pool.roster, start.leg.day)
   position = legs.find(start.leg) else panic("the child has a trip on this leg")
@@ -533,93 +563,6 @@ fn find_cover(edit pool: Pool, day: Day) {
   }
 
   fill_legs(edit pool, legs)
-}
-
-// The other days that have a ride or a parent's own trip.
-pub fn days_to_copy(pool: Pool, to: Day) -> List<Day> {
-  Day.all.filter(day => {
-    has_own_trip = pool.ways.any((journey, way) => journey.leg.day == day and way is :own_parent(_))
-    day != to and (count_rides(pool, day) > 0 or has_own_trip)
-  })
-}
-
-pub fn count_rides(pool: Pool, day: Day) -> Int {
-  pool.rides.count((_, ride) => ride.leg.day == day)
-}
-
-// The other day has a ride with this driver and car, neither is out, and this leg has no car.
-spec fn is_a_copy(pool: Pool, ride: Ride, from: Day) -> Bool {
-  (any _, other in pool.rides { other == Ride { ..ride, leg: Leg { ..ride.leg, day: from } } })
-    and not has_a_car(pool, ride.leg)
-    and not outages.lacks_driver_or_car(pool, ride)
-}
-
-spec fn has_a_car(pool: Pool, leg: Leg) -> Bool {
-  any _, ride in pool.rides { ride.leg == leg }
-}
-
-// The legs are taken in this day's order, so each booster is looked for where it has got to.
-fn copy_day(edit pool: Pool, from: Day, to: Day) {
-  claim if succeeds { keeps_the_plan(old pool, pool) }
-  claim if succeeds {
-    every id, ride in pool.rides {
-      (old pool).rides.has(id) or (ride.leg.day == to and is_a_copy(old pool, ride, from))
-    }
-  }
-
-  for leg in outings.legs(pool.roster, to) {
-    if not pool.rides_on(leg).is_empty() { continue }
-
-    // A child has no trip to come along on until their parent is driving, so the cars come first.
-    copies = copy_cars(edit pool, from, leg)
-    copy_ways(edit pool, from, leg, copies)
-  }
-}
-
-// Returns the new ride for each one that was copied.
-fn copy_cars(edit pool: Pool, from: Day, leg: Leg) -> Map<RideId, RideId> {
-  proved require not has_a_car(pool, leg)
-  claim every id, ride in old pool.rides { pool.rides.get(id) == ride }
-  claim every id, ride in pool.rides {
-    (old pool).rides.has(id) or (ride.leg == leg and is_a_copy(old pool, ride, from))
-  }
-
-  var copies = Map<RideId, RideId>()
-  for id in pool.rides_on(Leg { ..leg, day: from }) {
-    invariant every other, kept in old pool.rides { pool.rides.get(other) == kept }
-    invariant every other, added in pool.rides {
-      (old pool).rides.has(other) or (added.leg == leg and is_a_copy(old pool, added, from))
-    }
-
-    ride = Ride { ..pool.rides[id], leg }
-    has_someone = pool.riders(id).any(child => is_waiting_to_go(pool, Journey { leg, child }))
-    if has_someone and not outages.is_grounded(pool, ride) { copies[id] = pool.add_ride(ride) }
-  }
-
-  copies
-}
-
-fn copy_ways(edit pool: Pool, from: Day, leg: Leg, copies: Map<RideId, RideId>) {
-  claim if succeeds { keeps_the_plan(old pool, pool) }
-
-  for planned, way in pool.ways.filter((it, _) => it.leg == Leg { ..leg, day: from }) {
-    invariant keeps_the_plan(old pool, pool)
-
-    journey = Journey { ..planned, leg }
-    copied: Way = match way {
-      :seat(id, _) => :seat(copies.get(id) else continue, none)
-      :own_parent(_) => :own_parent(none)
-      :stays_home => continue
-    }
-
-    trip = trips.find(pool, journey) else continue
-    if not pool.ways.has(journey) and trip.allows(pool, copied) { send(edit pool, journey, copied) }
-  }
-}
-
-// The child has this trip to make, not just to come along on, and nothing is planned for it.
-fn is_waiting_to_go(pool: Pool, journey: Journey) -> Bool {
-  trips.find(pool, journey) is some(trip) and trip.along_with is none and not pool.ways.has(journey)
 }
 
 // A ride whose driver or car is out stays, but the board doesn't count on its free seats.

@@ -14,7 +14,7 @@ pub data Trip {
 }
 
 // The leg takes the child to one of their own stops, or away from one.
-spec fn is_own_trip(pool: Pool, journey: Journey) -> Bool {
+pub spec fn is_own_trip(pool: Pool, journey: Journey) -> Bool {
   any visit in visits.of_child(pool, journey.child, journey.leg.day) {
     visit.way_in == journey.leg or visit.way_out == journey.leg
   }

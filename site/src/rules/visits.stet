@@ -142,6 +142,17 @@ pub spec fn has_no_rides_for_nobody(pool: Pool) -> Bool {
   every _, ride in pool.rides { not has_nobody_going(pool, ride.leg) }
 }
 
+// A leg that takes a child to one of their stops, or away from one, isn't for nobody.
+pub proof fn has_someone_going(pool: Pool, child: ChildId, leg: Leg) {
+  require any visit in of_child(pool, child, leg.day) {
+    visit.way_in == leg or visit.way_out == leg
+  }
+
+  claim not has_nobody_going(pool, leg)
+
+  prove is_for_one_of(agenda(pool, child, leg.day), leg)
+}
+
 fn follows_straight_on(earlier: Activity, later: Activity) -> Bool {
   (later.span.from - later.drive) - (earlier.span.to + earlier.drive) < shortest_stop_at_home
 }
@@ -154,11 +165,19 @@ spec fn is_joined_up(visits: [Visit]) -> Bool {
   }
 }
 
+spec fn is_for_one_of(attended: [Outing], leg: Leg) -> Bool {
+  any outing in attended { leg.day == outing.day and leg.activity == outing.id }
+}
+
 fn join_up(attended: [Outing]) -> List<Visit> {
   claim is_joined_up(result)
   claim are_stops_of(result, attended)
   claim every visit in result {
     any outing in attended { visit.way_out.day == outing.day }
+  }
+
+  claim every visit in result {
+    is_for_one_of(attended, visit.way_in) and is_for_one_of(attended, visit.way_out)
   }
 
   var visits = List<Visit>()

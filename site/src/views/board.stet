@@ -8,6 +8,7 @@ import ../focus
 import ../forms/open_form
 import ../plan
 import ../rules/changes
+import ../rules/copying
 import ../rules/flags
 import ../rules/outings { Outing }
 import ../rules/roster { ActivityId }
@@ -92,7 +93,7 @@ view DayTools(is_empty: Bool) {
 }
 
 view CopyFrom() {
-  live days = changes.days_to_copy(plan.pool, focus.day)
+  live days = copying.days_to_copy(plan.pool, focus.day)
 
   <menus.Menu popup_label="Days to copy" disabled={@days.is_empty()}>
     view label() { <Icon name={icons.calendar_plus}/>"Copy from…" }

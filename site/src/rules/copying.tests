@@ -1,5 +1,5 @@
 // Copying another day, in the cases that the ticket's own don't reach.
-import ./changes { Change, apply, days_to_copy, with_roster }
+import ./changes { Change, apply, with_roster }
 import ./fixture {
   after, amy, ann, ash, baby, back, ben, bob, cal, cat, cedar, chess, coupe, hours, journey, moved,
   red, school, soccer, there,
