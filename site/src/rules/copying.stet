@@ -46,6 +46,7 @@ spec fn has_yet_to_go(pool: Pool, journey: Journey) -> Bool {
   is_going(pool, journey) and not pool.ways.has(journey)
 }
 
+// The child has this trip to make, and isn't just coming along on it.
 spec fn is_going(pool: Pool, journey: Journey) -> Bool {
   opaque
 
@@ -69,6 +70,7 @@ spec fn has_same_people(one: Pool, other: Pool) -> Bool {
     and identical(one.outages, other.outages)
 }
 
+// Copying one leg gives none of the day's others anything more to copy.
 proof fn stays_copied(before: Pool, after: Pool, from: Day, done: Leg, next: Leg) {
   require has_same_people(before, after) and adds_only_to(before, after, next)
   require done.day == next.day and done != next and is_copied(before, from, done)
@@ -150,6 +152,8 @@ fn rides_to_copy(pool: Pool, from: Day, leg: Leg) -> List<RideId> {
   claim result.is_empty() == has_only_own_trips_to_copy(pool, from, leg)
 
   found = pool.rides_on(Leg { ..leg, day: from }).filter(id => is_worth_copying(pool, id, leg))
+
+  // A seat that's to be copied has its ride on the list.
   prove every planned, way in pool.ways {
     if planned.leg == source
         and way is :seat(id, _)
@@ -158,6 +162,7 @@ fn rides_to_copy(pool: Pool, from: Day, leg: Leg) -> List<RideId> {
     }
   }
 
+  // And each ride on the list has such a seat.
   prove every id in found {
     any planned, way in pool.ways {
       planned.leg == source
@@ -170,6 +175,7 @@ fn rides_to_copy(pool: Pool, from: Day, leg: Leg) -> List<RideId> {
   found
 }
 
+// The ride would have someone to take on this leg, and nobody is given a ride while they're out.
 fn is_worth_copying(pool: Pool, id: RideId, leg: Leg) -> Bool {
   claim result
     == (not outages.lacks_driver_or_car(pool, Ride { ..pool.rides[id], leg })
@@ -204,6 +210,7 @@ fn copy_cars(edit pool: Pool, originals: [RideId], leg: Leg) -> Map<RideId, Ride
   copies
 }
 
+// A booster's plan is for its own day, so each child is given one afresh, as when seated by hand.
 fn copy_ways(edit pool: Pool, from: Day, leg: Leg, copies: Map<RideId, RideId>) {
   claim if succeeds { adds_only_to(old pool, pool, leg) }
   claim if succeeds and is_tidy(old pool) { is_tidy(pool) }
@@ -235,6 +242,7 @@ fn copy_ways(edit pool: Pool, from: Day, leg: Leg, copies: Map<RideId, RideId>) 
     if not pool.ways.has(journey) and trip.allows(pool, copied) { send(edit pool, journey, copied) }
   }
 
+  // The own trips are done, so anything that's still to copy is a seat.
   prove every child: ChildId {
     if is_to_copy(pool, from, Journey { leg, child }) {
       (old pool).ways.get(Journey { leg: Leg { ..leg, day: from }, child }) is some(:seat(_, _))
@@ -243,7 +251,6 @@ fn copy_ways(edit pool: Pool, from: Day, leg: Leg, copies: Map<RideId, RideId>) 
   }
 }
 
-// The child has this trip to make, not just to come along on, and nothing is planned for it.
 fn is_waiting_to_go(pool: Pool, journey: Journey) -> Bool {
   claim result == has_yet_to_go(pool, journey)
   claim if result { not visits.has_nobody_going(pool, journey.leg) }

@@ -116,3 +116,14 @@ test "a booster is chosen afresh, and a ride home that lacked one gets it" {
   expect pool.ways[journey(amy, on_friday)].loan() == Loan { booster: red }
   expect pool.ways[homeward] == :seat(RideId(2), Loan { booster: red })
 }
+
+test "a later day keeps its plan, and is flagged, if a copy leaves its booster at school" {
+  before = after([:add_driver(to_school, ann), amy_home, :add_driver(on_friday, ann)])
+  expect flags_on(before, on_friday).is_empty()
+
+  // Amy goes on to soccer on Tuesday, so her way home from school isn't copied.
+  pool = apply(before, :copy_day(:monday, :tuesday))
+  expect pool.ways[journey(amy, on_friday)] == before.ways[journey(amy, on_friday)]
+  expect flags_on(pool, on_friday)
+    == ["Amy has no booster in Ann's car. red booster was left at Elm School."]
+}
