@@ -96,7 +96,7 @@ The rules are in site/src/rules, which has no vars or views. "The flags" below a
 
 **A change for one day never alters the times, the places or who can drive on another day, or in the next week** (entries.stet, changes.stet, turns.stet, next_week.stet).
 - Proved: changing a day, or putting it back, leaves every activity's usual values and its other days as they were, and the rest of the roster too. An edit under Activities keeps the changed days that the activity is still on, and no others.
-- Proved: marking someone as out, taking that back and finding cover leave each other day's times, places, rides and who's out as they were. Who can drive a leg depends on those for its own day, and on nothing of another's.
+- Proved: marking someone as out, taking that back, finding cover and copying to a day leave each other day's times, places, rides and who's out as they were. Who can drive a leg depends on those for its own day, and on nothing of another's.
 - Proved: a new week has the usual times and places, with no changed day and nobody out.
 - Only tested: that the values that were entered are the ones that are saved, that changing a day keeps the rides and each seat that's still needed, and the lists' "Changed" line.
 
@@ -111,18 +111,28 @@ The other rules here go by each day's own times and places, and so do their proo
 - Proved: it leaves the day no ride whose driver or car is out, or whose driver isn't free. Every other ride keeps its driver and its car, and drivers are added only to a leg that lost one.
 - Only tested: that the other rides keep their riders, that the legs are filled as "Fill in" does, when it's offered, and what it says.
 
+**A copy never removes or changes what's already planned, apart from giving a child a booster that they lacked** (copying.stet, changes.stet).
+- Proved: on every day, each ride keeps its driver and its car, and each child keeps their seat, their parent's trip or their stay at home. One who's down for a booster stays down for it, on the same terms.
+- Proved: each ride that it adds has the driver and the car of one on the same leg of the other day, and is on a leg that had no car.
+- Only tested: which rides and riders are copied and which are left out, the boosters that they're given, that what's for one day only isn't copied, the days that are offered, and what it says.
+
+**Copying the same day again straight away changes nothing** (copying.stet, changes.stet).
+- Proved: a copy leaves nothing to copy, and a copy that has nothing to copy leaves every ride, seat, own trip and booster as it is.
+- Only tested: that the rest of the pool stays the same too, so that it takes no Undo.
+
 ### Where the proofs stop
 
-They cover calls that return. Those about a change, a form or a new week say what holds if it's accepted, and that a good one is accepted is only tested. So is that a change keeps a child's way there, without which they aren't stranded. The rules look records up by id, and that those lookups don't panic is only tested. That the roster's own ids all stand for something is checked as a form is saved, and as a pool is opened. The claims share a few one-line helpers with the code, such as `outings.has_leg`, `Outing.leg`, `Activity.time_and_place`, `outages.is_out_at`, `Way.ride`, `Pool.ride_of` and `Step.is_carried`.
+They cover calls that return. Those about a change, a form or a new week say what holds if it's accepted, and that a good one is accepted is only tested. So is that a change keeps a child's way there, without which they aren't stranded. Those about a copy start from a pool that has no ride for nobody and no seat for a trip that isn't made, as every change is proved to leave it. The rules look records up by id, and that those lookups don't panic is only tested. That the roster's own ids all stand for something is checked as a form is saved, and as a pool is opened. The claims share a few one-line helpers with the code, such as `outings.has_leg`, `Outing.leg`, `Activity.time_and_place`, `outages.is_out_at`, `Way.ride`, `Pool.ride_of` and `Step.is_carried`.
 
 Everything else is only tested. That includes what each flag says, the flag for a driver who isn't free, or for a driver or a car that's down for two rides, the pickup lists, the rest of the forms, saving, that the page makes its changes through these rules, and all that's drawn.
 
-sessions.tests makes random changes to two pools, one of which borrows boosters. They include changed days, outages and cover. After each, it compares the trips, who comes along, each booster's moves, the flags, the verdicts and every family's list with plain models (model.tests, model_lists.tests). Those find the trips and follow the boosters by themselves. The lists' model takes its flags and small phrases from the code. afternoons.tests makes the same comparisons on timetables drawn at random, with activities in a row or side by side, and has models for the plans that can't happen. plan.tests tries each number in a backup at its limits.
+sessions.tests makes random changes to two pools, one of which borrows boosters. They include changed days, outages, cover and copies. After each, it compares the trips, who comes along, each booster's moves, the flags, the verdicts and every family's list with plain models (model.tests, model_lists.tests). Those find the trips and follow the boosters by themselves. The lists' model takes its flags and small phrases from the code. A copy is compared with seating each child by hand. afternoons.tests makes the same comparisons on timetables drawn at random, with activities in a row or side by side, and has models for the plans that can't happen. plan.tests tries each number in a backup at its limits.
 
 ## Limits
 
 - **No time is allowed between rides, or to fetch a booster.** A driver is busy only for a ride's own minutes, and not for getting to its start or home again. So one minute between two rides is enough.
 - **The board doesn't know which rides have been made.** Calling off School at noon clears the flags of the children who are there. Removing a car on Friday takes its week's drives off the tally, and puts a booster that it carried back where it was before. So does taking the last child off an activity. And "Find cover" replaces the morning's ride of a driver who's marked as out all day at noon, so give the times.
+- **A copy can leave a booster where a later day won't find it,** just as seating a child by hand can. That later seat keeps its plan, and is flagged.
 - **Free times and cars play no part in a parent's own trip.** So there's no flag if the parent who's left to make it isn't free then, or has no car left or only one that's out, or if the family has no drivers.
 
 ## What was decided, where the brief is silent
