@@ -41,88 +41,104 @@ It opens on a sample whose Monday has two mistakes to mend. **Start your own** c
 
 ## The rules, and what's proved
 
-The rules are in site/src/rules, which has no vars or views. "The flags" below are what `flags.of_week` returns, which is the list that the page shows.
+The rules are in site/src/rules, which has no vars or views. A *leg* is one way, there or back, of one day's activity. A *ride* is a pool car on a leg, and an *own trip* is one that a child makes with their own parent.
+
+These hold for all the rules below:
+- Proved: a day that has a flag isn't "All set".
+- Only tested: that it isn't "All set" while a child is still waiting.
+- Only tested: that nobody is flagged without cause. That's proved for stranded children alone.
 
 **A child who's taken somewhere stays flagged until a ride or a parent's own pickup gets them home** (visits.stet, flags.stet).
-- Proved: a child's stops are those of the activities that they go to, in order. The flags call a child stranded just when they have a way to a stop and none away from it. So a child who's taken to a stop, and isn't flagged that day, has a seat or a parent's pickup home from there or from a later one.
-- Proved: the day's verdict and the child's ending both say that they're stranded, and the next week can't begin while anyone is.
+- Proved: a child's stops are those of the activities that they go to, in order. They're flagged as stranded just when they have a way to a stop and none away from it. So a child who's taken to a stop, and isn't flagged that day, has a seat or a parent's pickup home from there or from a later one. Any seat or pickup counts here. Whether its driver can make it is left to the other flags.
+- Proved: while a child is stranded, the day's verdict says so, as does "Where each child ends up", and the next week can't begin.
 - Only tested: how many children the verdict counts, and the place that's named.
 
 **A booster can only leave from where it was last left** (boosters.stet, trail.stet).
 - Proved: its trail has each trip that counts on it and no other, in time order. Each finds it where the one before left it. It goes just when the trip reaches that spot or is to fetch it from there, and its earlier rides are over. It's then left in the car or at the drop-off, as planned, and otherwise doesn't move.
-- Proved: a child who needs a booster is flagged on any trip where none goes with them. The one exception is their own parent's trip, if it counts on none and their family has entered none. A new week starts each booster where its trail ended, or else at its owner's home if boosters are handed back.
-- Only tested: that nobody else gets that flag, which booster is chosen for a seat, which of two seats that leave together gets it, and which boosters are handed back.
+- Proved: a child who needs a booster is flagged on any planned trip where none goes with them. The one exception is an own trip that counts on no booster, in a family that has entered none.
+- Proved: a new week starts each booster where its trail ended, or else at its owner's home if boosters are handed back.
+- Only tested: which booster is chosen for a seat, which of two seats that leave together gets it, and which boosters are handed back.
 
 **Riders are counted exactly against seats, including the driver's own children** (pool.stet, trips.stet).
-- Proved: no change leaves a car with more riders than seats, its riders and free seats add up to its seats, and `Pool.set_way` gives a seat on the child's leg whenever one is free.
-- Proved: a child has to come along just when the parent that they come with drives a leg that isn't their own, and they're home as it leaves. They're flagged until they're in that parent's car or are staying home, and no change leaves them in another car. Staying home is for that once: a new week repeats neither that nor a day off.
-- Proved: a car's line has the children who must come along first, then the driver's others, and then the rest.
+- Proved: no change leaves a car with more riders than seats. Its riders and free seats add up to its seats, and the count never refuses a seat that's free.
+- Proved: a child has to come along just when the parent that they come with drives a leg that the child has no trip on, and they're home as it leaves. They're flagged until they're in that parent's car or are staying home, and no change leaves them in another car. A new week repeats neither staying home nor a day off.
+- Proved: among those in line for a car, children who must come along are first, then the driver's other children, and then the rest.
 - Only tested: who's in that line, and that cars are filled in its order.
 - Checked at run time: a saved pool or a backup with an overfull car isn't opened.
 
 **The driver who has done the least is proposed** (turns.stet).
-- Proved: whoever is proposed is free for the whole ride, isn't out or driving another then, and has a spare car in the family that isn't out. If there's such a driver, one is proposed, and no other has done fewer, counting earlier weeks and each of this week's rides. A tie goes to the family that has done less. A new week keeps each driver's count, and is later than the one on the board.
+- Proved: whoever is proposed is free for the whole ride, isn't out or on another ride then, and has a spare car in the family that isn't out. Own trips aren't looked at, so a parent who's down for one can still be proposed.
+- Proved: if there's such a driver, one is proposed, and no other such driver has fewer drives, counting earlier weeks and this one. A tie goes to the family that has done less.
+- Proved: a new week keeps each driver's count, and is later than the one on the board.
 - Only tested: that they take their largest spare car, and that "Fill in" adds the drivers who are proposed, apart from any who'd have nobody to take.
 
 **A child who's down for their own parent is flagged while all their family's drivers are driving for the pool** (flags.stet).
-- Proved: the flags have one of that kind for that child on that trip, if the family has a driver and each of them has a ride during some of the trip, or touching it.
-- Only tested: that nobody else gets it.
+- Proved: the child is flagged if the family has a driver, and each of its drivers has a ride that shares a minute with that trip.
 
 **A day isn't "All set" while a family with drivers has more own trips at once than they can make** (parents.stet, flags.stet).
-- Proved: in any minute when a family that has drivers has more own trips under way than drivers who are neither out nor on a pool ride, each of its children who's on one has a flag for that trip. It's the one above if that's due, and otherwise says that their parent is needed somewhere else. Trips in the same direction, for activities at the same place, count as one. A trip or a ride includes its first and last minutes.
-- Only tested: that nobody else gets it, that a trip gets just one of the two flags, and that it's on that family's list alone.
+- Proved: if in any minute the family has more own trips under way than drivers who are neither out nor on a ride, each of its children who's on one is flagged. It's the flag above if that's due, and otherwise says that their parent is needed somewhere else. Trips in the same direction, for activities at the same place, count as one. A trip or a ride includes its first and last minutes.
+- Not covered: that one parent can make the whole trip. If one is out for its start and the other for its end, with no minute in common, there's no flag.
+- Only tested: that a trip gets just one of the two flags, and that it's on that family's list alone.
 
 **Nobody is told to drive, or credited with driving, for an outing that the board says nobody is going to** (changes.stet).
-- Proved: an outing counts as that just when it has no children, or each is marked as not going. No change to the plan or the roster, and no new week, leaves a ride there or back for one. Dropping those rides drops no others.
+- Proved: nobody is going just when the activity has no children, or each is marked as not going. No change to the plan or the roster, and no new week, leaves a ride there or back for it. Dropping those rides drops no others.
+- Not covered: an empty car, while any child is still going. It stays on the lists and counts as a drive.
 - Only tested: that a change leaves the rest of the plan alone, and that a saved pool or a backup opens without such rides.
 
 **A day isn't "All set" while a child is due to leave an activity before it ends** (flags.stet).
-- Proved: the flags have one of that kind for each child whose seat or parent's trip leaves one of their stops before it's over, and a day with a flag isn't all set.
-- Only tested: that nobody else gets it, so leaving in the very minute that it ends is fine. So is a child with nothing planned for that trip, who has no such flag, but keeps the day from being all set by waiting.
+- Proved: a child is flagged if their seat or own trip leaves one of their stops before it's over.
+- Only tested: that there's no flag for leaving in the very minute that it ends, or for a trip with nothing planned yet.
 
 **A child who's down for two cars at once is flagged** (flags.stet).
-- Proved: the flags have one of that kind for each child who comes along on a parent's ride, if another trip that's planned for them leaves during that ride, or as it ends.
-- Only tested: that nobody else gets it, and that when a child's trips overlap in any other way, they're flagged for leaving early.
+- Proved: a child who comes along on a parent's ride is flagged if another of their planned trips leaves during that ride, or as it ends.
+- Only tested: that when a child's trips overlap in any other way, they're flagged for leaving early.
 
 **A child who can't be left is flagged if they're brought home while their parent is out driving** (trips.stet, flags.stet).
-- Proved: the flags have one of that kind for each child whom another family's driver brings home during a ride of the parent that they come with. That ride's last minute counts, and its first doesn't. Nor does a ride back from the same activity.
-- Proved: the flag stays until someone is said to be home for that trip. No change to the plan or the roster says so but "Someone's home this time", and a new week begins with nobody said to be.
-- Only tested: that nobody else gets it, that saying so clears it and can be taken back, and that both families' lists have the flag or else say that someone will be home.
+- Proved: the child is flagged if another family's driver brings them home during a ride of the parent that they come with. That ride's last minute counts, and its first doesn't. Nor does a ride back from the same activity.
+- Proved: only "Someone's home this time", for that very trip, lets such a plan go unflagged. It never carries into a new week.
+- Not covered: a parent who's away on an own trip, or is marked as out. There's no flag then.
+- Only tested: that saying so clears the flag and can be taken back, and that both families' lists have the flag or else say that someone will be home.
 
 **Names differ, and a child's activities don't overlap** (entries.stet).
-- Proved: no form that's saved makes two drivers, two children or two boosters share a name, or puts a child at two activities at once, in this week or a usual one, in a pool that kept those rules before. That goes for a day's change and "Back to usual" too. Saving something new adds one record, so it never takes an old one's place.
-- Only tested: that a good entry is saved, and that a form is refused if another tab has changed or removed its record.
+- Proved: in a pool that keeps these rules, no form that's saved makes two drivers, two children or two boosters share a name. Nor does it put a child at two activities at once, in this week or a usual one. That goes for a day's change and "Back to usual" too.
+- Proved: saving something new adds one record, so it never takes an old one's place.
+- Only tested: that a form is refused if another tab has changed or removed its record.
 - Checked at run time: a backup that breaks either rule is refused, by a check that's proved exact. A pool that's already in the browser isn't checked, since refusing it would lose it.
 
 **A change for one day never alters the times, the places or who can drive on another day, or in the next week** (entries.stet, changes.stet, turns.stet, next_week.stet).
 - Proved: changing a day, or putting it back, leaves every activity's usual values and its other days as they were, and the rest of the roster too. An edit under Activities keeps the changed days that the activity is still on, and no others.
-- Proved: marking someone as out, taking that back, finding cover and copying to a day leave each other day's times, places, rides and who's out as they were. Who can drive a leg depends on those for its own day, and on nothing of another's.
+- Proved: marking someone as out, taking that back, finding cover and copying to a day leave every other day with the same times, places, drivers and cars, and the same ones out. Who can drive a leg depends on nothing about another day.
 - Proved: a new week has the usual times and places, with no changed day and nobody out.
-- Only tested: that the values that were entered are the ones that are saved, that changing a day keeps the rides and each seat that's still needed, and the lists' "Changed" line.
+- Not covered: boosters. A change can leave one where a later day won't find it, and that day is then flagged.
+- Only tested: that other days keep their riders, that the values that were entered are the ones that are saved, that a changed day keeps its rides and each seat that's still needed, and the lists' "Changed" line.
 
 The other rules here go by each day's own times and places, and so do their proofs.
 
 **No driver or car is given a ride while out, and a day that has such a ride isn't "All set"** (outages.stet, changes.stet, flags.stet).
-- Proved: after any change to the plan, each ride has the driver that it had, or one who isn't out in any of its minutes. So it is with its car. An edit to the roster or to a day gives nobody a ride.
-- Proved: a ride whose driver or car is out has a flag that names its driver and its riders, and its day isn't all set.
-- Only tested: that marking someone records the times that were given and keeps their rides, the flag's words, that it takes the place of the ride's other flag, and that "Fill in" seats nobody in such a ride.
+- Proved: after any change to the plan, each ride has the driver that it had, or one who isn't out in any of its minutes. The same goes for its car. An edit to the roster or to a day gives nobody a ride.
+- Proved: a ride whose driver or car is out has a flag, which is for its driver and all its riders.
+- Only tested: that marking someone records the times that were given and keeps their rides, that this flag takes the place of the ride's other one, and that "Fill in" seats nobody in such a ride.
 
 **Finding cover replaces just the rides that can't go** (changes.stet).
 - Proved: it leaves the day no ride whose driver or car is out, or whose driver isn't free. Every other ride keeps its driver and its car, and drivers are added only to a leg that lost one.
-- Only tested: that the other rides keep their riders, that the legs are filled as "Fill in" does, when it's offered, and what it says.
+- Only tested: that anyone is found to take over, as "Fill in" would, that the other rides keep their riders, when it's offered, and what it says.
 
 **A copy never removes or changes what's already planned, apart from giving a child a booster that they lacked** (copying.stet, changes.stet).
-- Proved: on every day, each ride keeps its driver and its car, and each child keeps their seat, their parent's trip or their stay at home. One who's down for a booster stays down for it, on the same terms.
+- Proved: on every day, each ride keeps its driver and its car, and each child keeps their seat, their own trip or their stay at home. A child who's down for a booster stays down for it, though it may no longer be at hand (see Limits).
 - Proved: each ride that it adds has the driver and the car of one on the same leg of the other day, and is on a leg that had no car.
 - Only tested: which rides and riders are copied and which are left out, the boosters that they're given, that what's for one day only isn't copied, the days that are offered, and what it says.
 
 **Copying the same day again straight away changes nothing** (copying.stet, changes.stet).
-- Proved: a copy leaves nothing to copy, and a copy that has nothing to copy leaves every ride, seat, own trip and booster as it is.
+- Proved: the second copy leaves every ride, seat, own trip and booster as the first left it.
 - Only tested: that the rest of the pool stays the same too, so that it takes no Undo.
 
 ### Where the proofs stop
 
-They cover calls that return. Those about a change, a form or a new week say what holds if it's accepted, and that a good one is accepted is only tested. So is that a change keeps a child's way there, without which they aren't stranded. Those about a copy start from a pool that has no ride for nobody and no seat for a trip that isn't made, as every change is proved to leave it. The rules look records up by id, and that those lookups don't panic is only tested. That the roster's own ids all stand for something is checked as a form is saved, and as a pool is opened. The claims share a few one-line helpers with the code, such as `outings.has_leg`, `Outing.leg`, `Activity.time_and_place`, `outages.is_out_at`, `Way.ride`, `Pool.ride_of` and `Step.is_carried`.
+- They say what holds if a change, a form or a new week is accepted. That a good one is accepted is only tested.
+- A child is stranded only if they have a way there. That a change doesn't lose their way there, and so their flag, is only tested.
+- The proofs about a copy assume that the pool has no ride for an outing that nobody goes to, and no seat for a trip that isn't made. Every change is proved to leave it so.
+- They cover calls that return. The rules look records up by id, and that those lookups don't panic is only tested. That the roster's own ids all stand for something is checked as a form is saved, and as a pool is opened.
+- The claims share a few one-line helpers with the code, so a slip in one could get past the proofs. Among them are `outings.has_leg`, `Outing.leg`, `Activity.time_and_place`, `outages.is_out_at`, `Way.ride`, `Way.with_loan`, `Pool.ride_of` and `Step.is_carried`.
 
 Everything else is only tested. That includes what each flag says, the flag for a driver who isn't free, or for a driver or a car that's down for two rides, the pickup lists, the rest of the forms, saving, that the page makes its changes through these rules, and all that's drawn.
 
