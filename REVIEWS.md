@@ -29,3 +29,43 @@ Two smaller things, which are flagged or harmless:
 
 - A parent who's down for their own trip can be proposed for that same time. With Nils down for his own parent from School on Wednesday, the board offers "Add Freja", "Fill in" takes her, and Nils is then flagged.
 - Copying a day that has only own trips says "Copied 0 of Friday's 0 rides.", though the trips are copied.
+
+## 2027-01-08, at b58c8e4
+
+**One small bug was found.** It loses no data, and the board itself stays right.
+
+### The bug
+
+**The lists say "No rides." for a week that has rides, once the chosen day has left the week.**
+
+- **Input:** start from the sample with Monday mended. Under Activities, add Sat to Swimming. Under Lists, choose Saturday, and press Undo. Opening a backup that has nothing on Saturday does the same as Undo.
+- **The right answer:** the whole week's lists, or else lists that say which day they're for. Each family has rides on Monday, and Saturday can no longer be chosen.
+- **What it did:** the choice of day went blank, and all six lists said "No rides." Copying the Okafor list gave "Car pool: Okafor family" and "No rides.", though Ada drives twice on Monday. Choosing "The whole week" brings the lists back.
+
+### What was tried
+
+I used the built page in Chromium, on what the last review left out.
+
+- **Two tabs:** changes in each by turns, a form left open, a frozen tab, and one brought back by the Back button. Undo never erased the other tab's work. When a script pressed "Fill in" in both at the same instant, one of the two was lost, as Stet's guide to storage warns.
+- **Stale screens:** 4,711 random steps on all six screens, with Undo, Redo and backups. After its 1,139 changes, that tab and a second open one were compared with a freshly loaded one, unless a child was picked. They differed only by an open menu or form, or a sorted table. Nothing panicked, and every saved pool opened again.
+- **Older data:** a pool that was saved by the first finished version (ba824a6) opens with the same lists.
+- **Input and layout:** forms by keyboard, double clicks, dates from year 1 to 20270, far time zones, the print layout, and touch at 360 px with seven days, 14 seats and 30-letter names.
+- **Size:** with 20 families, 60 children and 60 boosters, "Fill in" took up to 2.3 s, a new week 0.6 s, and Lists 4.4 s. With six families, each took under 0.5 s.
+
+### For the owner to decide
+
+Each was seen, and neither SPEC.md nor README.md rules it out. The worst is first. Each starts from the sample with Monday mended.
+
+1. **A child who can't be left is brought to an empty house, if their parent is marked as out.** Have Nils come along with Freja, mark her as out all Friday, and fill in Friday. It's "All set", and Sean brings Nils home, though Freja is the Linds' only driver. README.md names this gap. Does "out" mean away from home, or only unable to drive?
+2. **A driver whose riders have all dropped out is still sent, and credited.** On Monday, mark Nils, Zuri and Kofi as not going to School. It's "All set", and the Lind list has Freja drive "home from School" only to pick up Pip at home and drop him there. It counts as a drive. With Sofia and Mateo off, Marco is likewise sent with "0 of 4 seats". README.md names this gap. Should such a ride be flagged?
+3. **A child whose driver is out is shown as "Home".** Mark Priya as out all Monday. The day is "1 to fix", but "Where each child ends up" says "Home" for her five riders, who have no way back from School, and the next week can begin. README.md leaves this to the ride's flag. Should they count as stranded?
+4. **A list doesn't say that an activity is called off.** Call off Monday's Swimming. Its lines just go from the Lind list, whereas another time or place gets a "Changed" line. Should a family that was sent the earlier list be told?
+5. **A copy doesn't match two activities of the same name.** Give Wednesday a "Swimming" of its own, at 5:45 pm with the same place and children, which is the only way to have another time every week. Copying Monday there says "Copied 4 of Monday's 6 rides.", and the swimmers wait. Are these "on both days", in the ticket's sense?
+6. **A sample that's been edited into a real pool stays a sample.** Rename all six families, and date the week in December 2026. It still says "This is a sample pool.", and never "This week is over." The notice's one button replaces the pool. Should there be a way to keep it?
+
+Smaller things:
+
+- A list for one day doesn't name that day if the family has nothing on, so a pasted "No rides." could be taken for the whole week.
+- "Put it back on" also brings back a child who was marked as not going before the activity was called off. They show as waiting.
+- If "Change this week's dates" is open while another tab starts the next week, saving it gives the new week the old dates.
+- Tap Pip on Monday's way back, and remove Freja's ride. His choices close, but that leg's free seats can't be tapped while he's still picked, which nothing shows.
