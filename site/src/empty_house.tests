@@ -1,7 +1,8 @@
 import test_tabs { BrowserTab, css, open_tab }
 import ./page_steps {
-  add_car, change_ride, choose, edit_activity, edit_member, flags_on, from_pool_menu, from_school,
-  lists_with, pick, riders, show, show_day, to_school, to_soccer, verdicts,
+  add_activity, add_car, add_member, change_ride, choose, edit_activity, edit_member, flags_on,
+  from_pool_menu, from_school, home_from, lists_with, mark_out, mended, pick, riders, show,
+  show_day, to_school, to_soccer, verdicts,
 }
 
 with test_tabs
@@ -10,8 +11,7 @@ const nils = "Nils gets home at 3:20 pm, while Freja is out driving."
 const someones_home = "Someone's home this time"
 const note = "Someone will be home for Nils."
 
-fn nils_comes_along() -> BrowserTab {
-  tab = open_tab("/")
+fn nils_comes_along(take tab: BrowserTab) -> BrowserTab {
   edit_member(tab, "Nils")
   tab.type("Comes along with", "Freja")
   tab.click("Save")
@@ -20,7 +20,7 @@ fn nils_comes_along() -> BrowserTab {
 }
 
 fn nils_gets_home_while_freja_drives() -> BrowserTab {
-  tab = nils_comes_along()
+  tab = nils_comes_along(open_tab("/"))
   show_day(tab, "Tue")
   add_car(tab, from_school, "Priya")
   choose(tab, from_school, "Nils", "Ride with Priya")
@@ -44,7 +44,7 @@ test "a child who's home in the minute that his parent leaves comes along instea
 }
 
 test "a child isn't flagged if his parent is driving back from the same activity" {
-  tab = nils_comes_along()
+  tab = nils_comes_along(open_tab("/"))
   choose(tab, from_school, "Nils", "Ride with Priya")
   expect riders(tab, from_school, "Priya").has("Nils")
   expect not flags_on(tab, "Mon").any(flag => flag.contains("Nils"))
@@ -102,4 +102,61 @@ test "the choice isn't offered for a child whose parent will be in" {
   change_ride(tab, to_soccer, "Freja", "Remove this ride")
   pick(tab, from_school, "Nils")
   expect tab.is_visible("Back to waiting") and not tab.is_visible(someones_home)
+}
+
+test "a child who's brought home while his parent is marked as out is flagged, to both families" {
+  set_time_limit(2m)
+  flag = "Nils gets home at 3:20 pm, while Freja is out."
+  tab = nils_comes_along(mended())
+  show_day(tab, "Fri")
+  mark_out(tab, "Freja")
+  tab.click("Fill in Friday")
+  expect flags_on(tab, "Fri") == [flag] and verdicts(tab)[4] == "1 to fix"
+  expect lists_with(tab, flag) == ["Lind", "Murphy"]
+
+  mark_out(tab, "Freja", times: ("07:00", "15:20"))
+  expect flags_on(tab, "Fri") == [flag]
+  mark_out(tab, "Freja", times: ("07:00", "15:19"))
+  expect flags_on(tab, "Fri").is_empty()
+
+  mark_out(tab, "Freja")
+  choose(tab, from_school, "Nils", someones_home)
+  expect verdicts(tab)[4] == "All set" and lists_with(tab, note) == ["Lind", "Murphy"]
+}
+
+fn nils_gets_home_while_freja_collects_pip() -> BrowserTab {
+  tab = nils_comes_along(mended())
+  add_activity(tab, "Preschool", "Acorns", "Pip", "Fri", ("13:00", "15:10"))
+  edit_activity(tab, "Preschool", "Minutes each way, with pickups", "30")
+  show_day(tab, "Fri")
+  choose(tab, `[aria-label="Rides to Preschool"]`, "Pip", "Own parent takes them")
+  choose(tab, home_from("Preschool"), "Pip", "Own parent picks up")
+  add_car(tab, from_school, "Priya")
+  choose(tab, from_school, "Nils", "Ride with Priya")
+  tab
+}
+
+test "an only driver's own trip leaves the house empty in its last minute, but not its first" {
+  set_time_limit(2m)
+  tab = nils_gets_home_while_freja_collects_pip()
+  expect flags_on(tab, "Fri") == [nils]
+  for (ends, is_flagged) in [("14:50", true), ("15:19", true), ("14:49", false), ("15:20", false)] {
+    edit_activity(tab, "Preschool", "Until", ends)
+    expect flags_on(tab, "Fri") == List<Text>.filled(if is_flagged { 1 } else { 0 }, nils)
+  }
+}
+
+test "an own trip leaves no house empty in a family with two drivers" {
+  set_time_limit(2m)
+  tab = nils_gets_home_while_freja_collects_pip()
+  add_member(tab, "Lind", "Driver", "Olof")
+  for button in ["Save", "Board"] { tab.click(button) }
+  expect flags_on(tab, "Fri").is_empty()
+}
+
+test "a parent who's both out and driving gets one flag, which says that she's driving" {
+  set_time_limit(2m)
+  tab = nils_gets_home_while_freja_collects_pip()
+  mark_out(tab, "Freja")
+  expect flags_on(tab, "Fri").filter(flag => flag.starts_with("Nils")) == [nils]
 }

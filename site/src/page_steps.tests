@@ -6,6 +6,8 @@ pub const from_school = `[aria-label="Rides home from School"]`
 pub const to_swimming = `[aria-label="Rides to Swimming"]`
 pub const to_soccer = `[aria-label="Rides to Soccer"]`
 
+pub fn home_from(activity: Str) -> Text { "[aria-label=\"Rides home from {activity}\"]" }
+
 pub fn car_of(lane: Str, driver: Str) -> Text { "{lane} [aria-label=\"{driver}'s car\"]" }
 
 pub fn drivers(tab: BrowserTab, lane: Str) -> List<Text> {
@@ -82,6 +84,23 @@ pub fn drives(tab: BrowserTab, names: [Str]) -> List<Text> {
   (listed, totals) = (tab.texts(css("tbody tr > :nth-child(1)")), tab.texts(css(".total")))
   show(tab, "Board")
   names.map(name => totals[listed.find(name) else panic("every driver is in the tally")])
+}
+
+pub fn enroll(tab: BrowserTab, child: Str) {
+  tab.type("Who goes", child)
+  tab.click(css("[role=option]", text: child))
+}
+
+// It's 15 minutes away, as the form starts out.
+pub fn add_activity(tab: BrowserTab, name: Str, place: Str, child: Str, day: Str, hours: (Str, Str)) {
+  show(tab, "Activities")
+  tab.click("Add an activity")
+  tab.type("Name", name)
+  tab.type("Place", place)
+  enroll(tab, child)
+  tab.type("From", hours.0)
+  tab.type("Until", hours.1)
+  for button in [day, "Save", "Board"] { tab.click(button) }
 }
 
 pub fn edit_activity(tab: BrowserTab, name: Str, field: Str, value: Str) {

@@ -1,32 +1,13 @@
 import test_tabs { BrowserTab, css, open_tab }
 import ./page_steps {
-  add_car, choose, edit_activity, flags_on, from_pool_menu, from_school, lists_with, show, show_day,
-  verdicts,
+  add_activity, add_car, choose, edit_activity, enroll, flags_on, from_pool_menu, from_school,
+  home_from, lists_with, show, show_day, verdicts,
 }
 
 with test_tabs
 
-fn home_from(activity: Str) -> Text { "[aria-label=\"Rides home from {activity}\"]" }
-
 fn needed_elsewhere(children: [Str]) -> List<Text> {
   children.map(it => "{it} is down to go with their own parent, who is needed somewhere else then.")
-}
-
-fn enroll(tab: BrowserTab, child: Str) {
-  tab.type("Who goes", child)
-  tab.click(css("[role=option]", text: child))
-}
-
-// It's 15 minutes away, as the form starts out.
-fn add_activity(tab: BrowserTab, name: Str, place: Str, child: Str, day: Str, hours: (Str, Str)) {
-  show(tab, "Activities")
-  tab.click("Add an activity")
-  tab.type("Name", name)
-  tab.type("Place", place)
-  enroll(tab, child)
-  tab.type("From", hours.0)
-  tab.type("Until", hours.1)
-  for button in [day, "Save", "Board"] { tab.click(button) }
 }
 
 fn freja_collects_from_two_schools() -> BrowserTab {
