@@ -92,7 +92,14 @@ pub fn enroll(tab: BrowserTab, child: Str) {
 }
 
 // It's 15 minutes away, as the form starts out.
-pub fn add_activity(tab: BrowserTab, name: Str, place: Str, child: Str, day: Str, hours: (Str, Str)) {
+pub fn add_activity(
+  tab: BrowserTab,
+  name: Str,
+  place: Str,
+  child: Str,
+  day: Str,
+  hours: (Str, Str),
+) {
   show(tab, "Activities")
   tab.click("Add an activity")
   tab.type("Name", name)

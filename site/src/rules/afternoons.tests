@@ -269,6 +269,16 @@ fn missed_while_coming_along(pool: Pool) -> List<Warning> {
   })
 }
 
+// The legs that a parent is known to drive: their rides, and all the family's own trips if there's
+// nobody else to make them.
+fn legs_driven_by(pool: Pool, parent: DriverId) -> List<Leg> {
+  family = pool.roster.drivers[parent].family
+  for_the_pool = pool.rides.values().filter(ride => ride.driver == parent).map(ride => ride.leg)
+  if pool.roster.drivers.count((_, driver) => driver.family == family) > 1 { return for_the_pool }
+  own = pool.ways.filter((_, way) => way is :own_parent(_)).keys()
+  for_the_pool + own.filter(it => pool.roster.children[it.child].family == family).map(it => it.leg)
+}
+
 // Asks, at each drop-off at a child's home, where the parent that they come with is.
 fn empty_houses(pool: Pool) -> List<Warning> {
   model.week_trips(pool).filter_map(trip => {
@@ -277,15 +287,15 @@ fn empty_houses(pool: Pool) -> List<Warning> {
     brought_by = pool.roster.drivers[try model.ride_taken(pool, trip.journey)?.driver].family
     if trip.to != :home(child.family) or brought_by == child.family { return none }
     minute = driving_time(pool, leg).1
-    is_out = pool.rides.any((_, ride) => {
-      (first, last) = driving_time(pool, ride.leg)
-      is_theirs = ride.driver == parent and ride.leg.day == leg.day and ride.leg != leg
-      is_theirs and any out in first + 1..=last { out == minute }
+    is_driving = legs_driven_by(pool, parent).any(driven => {
+      (first, last) = driving_time(pool, driven)
+      driven.day == leg.day and driven != leg and any out in first + 1..=last { out == minute }
     })
 
-    if not is_out or pool.met_at_home.has(trip.journey) { return none }
-    who = pool.roster.drivers[parent].name
-    text = "{child.name} gets home at {week.clock(minute)}, while {who} is out driving."
+    is_away = is_driving or model.is_out(pool, :driver(parent), leg.day, minute)
+    if not is_away or pool.met_at_home.has(trip.journey) { return none }
+    who = "{pool.roster.drivers[parent].name} is {if is_driving { "out driving" } else { "out" }}"
+    text = "{child.name} gets home at {week.clock(minute)}, while {who}."
     Warning { leg, text, families: [child.family, brought_by] }
   })
 }
@@ -321,7 +331,7 @@ fn check(pool: Pool) {
   check_warnings(pool, flagged, "but leaves", early_pickups(pool))
   check_one_car_at_a_time(pool, flagged)
   check_warnings(pool, flagged, "but has a trip", missed_while_coming_along(pool))
-  check_warnings(pool, flagged, "is out driving", empty_houses(pool))
+  check_warnings(pool, flagged, "gets home at", empty_houses(pool))
   expect hurried(pool).is_empty() or flags.verdict(pool, flagged, :tuesday) != :all_set
 }
 

@@ -79,8 +79,7 @@ spec fn is_due(pool: Pool, kind: Kind, journey: Journey) -> Bool {
   match kind {
     :stranded => visits.is_uncollected(pool, journey)
     :left_alone => trips.has_to_come_along(pool, journey) and not pool.ways.has(journey)
-    :empty_house =>
-      trips.gets_home_while_parent_drives(pool, journey) and not pool.met_at_home.has(journey)
+    :empty_house => trips.gets_home_to_nobody(pool, journey) and not pool.met_at_home.has(journey)
     :no_booster =>
       outings.has_leg(pool.roster, journey.leg) and boosters.rides_without(pool, journey)
     :parent_driving => is_left_to_busy_parents(pool, journey)

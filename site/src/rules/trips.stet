@@ -1,7 +1,8 @@
 // Who has to travel on a leg, and from where to where.
+import ./outages
 import ./outings
 import ./pool { Journey, Leg, Pool, Way }
-import ./roster { ChildId, DriverId, Spot }
+import ./roster { ChildId, DriverId, FamilyId, Spot }
 import ./visits { Visit }
 import ./week { Day }
 
@@ -37,22 +38,41 @@ pub spec fn has_to_come_along(pool: Pool, journey: Journey) -> Bool {
   }
 }
 
-// Another family's driver brings the child home, when the parent that they come with has left on
-// a ride and hasn't finished it. A parent who's driving back from the same activity is as good as
-// home.
-pub spec fn gets_home_while_parent_drives(pool: Pool, journey: Journey) -> Bool {
+// The leg has left by the time that the one home ends, and isn't over before it. A parent who's
+// driving back from the same activity is as good as home.
+spec fn outlasts(pool: Pool, leg: Leg, homeward: Leg) -> Bool {
+  (first, last) = outings.first_and_last_minute(pool.roster, leg) else return false
+  (_, gets_home) = outings.first_and_last_minute(pool.roster, homeward) else return false
+  leg.day == homeward.day and leg != homeward and first < gets_home <= last
+}
+
+// The parent has a pool ride then, or the family has an own trip that nobody else could be making.
+spec fn is_out_driving(pool: Pool, parent: DriverId, family: FamilyId, homeward: Leg) -> Bool {
+  has_a_ride = any _, ride in pool.rides {
+    ride.driver == parent and outlasts(pool, ride.leg, homeward)
+  }
+
+  has_an_own_trip = any journey, way in pool.ways {
+    way is :own_parent(_)
+      and pool.roster.children.get(journey.child)?.family == family
+      and outlasts(pool, journey.leg, homeward)
+  }
+
+  is_only_driver = every driver in pool.roster.drivers_of(family) { driver == parent }
+  has_a_ride or (has_an_own_trip and is_only_driver)
+}
+
+// Another family's driver brings the child home, in a minute when the board knows that the parent
+// they come with is somewhere else.
+pub spec fn gets_home_to_nobody(pool: Pool, journey: Journey) -> Bool {
   child = pool.roster.children.get(journey.child) else return false
+  parent = child.comes_with else return false
   lift = pool.ride_of(journey) else return false
   (_, gets_home) = outings.first_and_last_minute(pool.roster, journey.leg) else return false
   journey.leg.direction == :back
     and pool.roster.drivers.get(lift.driver)?.family != child.family
-    and any _, ride in pool.rides {
-      ride.driver == child.comes_with
-        and ride.leg.day == journey.leg.day
-        and ride.leg != journey.leg
-        and outings.first_and_last_minute(pool.roster, ride.leg) is some((first, last))
-        and first < gets_home <= last
-    }
+    and (is_out_driving(pool, parent, child.family, journey.leg)
+      or outages.is_out_at(pool, :driver(parent), journey.leg.day, gets_home))
 }
 
 pub spec fn is_needed(pool: Pool, journey: Journey) -> Bool {
@@ -112,7 +132,7 @@ fn is_away_for(pool: Pool, visit: Visit, leg: Leg) -> Bool {
 }
 
 pub fn gets_home_first(pool: Pool, journey: Journey) -> Bool {
-  claim result == gets_home_while_parent_drives(pool, journey)
+  claim result == gets_home_to_nobody(pool, journey)
 
   lift = pool.ride_of(journey) else return false
   child = pool.roster.children[journey.child]
