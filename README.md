@@ -93,11 +93,11 @@ These hold for all the rules below:
 - Proved: a child who comes along on a parent's ride is flagged if another of their planned trips leaves during that ride, or as it ends.
 - Only tested: that when a child's trips overlap in any other way, they're flagged for leaving early.
 
-**A child who can't be left is flagged if they're brought home while their parent is out driving** (trips.stet, flags.stet).
-- Proved: the child is flagged if another family's driver brings them home during a ride of the parent that they come with. That ride's last minute counts, and its first doesn't. Nor does a ride back from the same activity.
+**A child who can't be left is flagged if they're brought home while their parent is out** (trips.stet, flags.stet).
+- Proved: the child is flagged if another family's driver brings them home in a minute when the parent that they come with is marked as out, is on a ride, or is the family's only driver while one of its own trips is under way. A ride's or a trip's last minute counts, and its first doesn't. Nor does one back from the same activity.
 - Proved: only "Someone's home this time", for that very trip, lets such a plan go unflagged. It never carries into a new week.
-- Not covered: a parent who's away on an own trip, or is marked as out. There's no flag then.
-- Only tested: that saying so clears the flag and can be taken back, and that both families' lists have the flag or else say that someone will be home.
+- Not covered: an own trip in a family with two or more drivers (see Limits).
+- Only tested: that a trip gets one such flag, which says "out driving" if the parent is both out and driving, that saying that someone's home clears the flag and can be taken back, and that both families' lists have the flag or else say that someone will be home.
 
 **Names differ, and a child's activities don't overlap** (entries.stet).
 - Proved: in a pool that keeps these rules, no form that's saved makes two drivers, two children or two boosters share a name. Nor does it put a child at two activities at once, in this week or a usual one. That goes for a day's change and "Back to usual" too.
@@ -149,6 +149,7 @@ sessions.tests makes random changes to two pools, one of which borrows boosters.
 - **No time is allowed between rides, or to fetch a booster.** A driver is busy only for a ride's own minutes, and not for getting to its start or home again. So one minute between two rides is enough.
 - **The board doesn't know which rides have been made.** Calling off School at noon clears the flags of the children who are there. Removing a car on Friday takes its week's drives off the tally, and puts a booster that it carried back where it was before. So does taking the last child off an activity. And "Find cover" replaces the morning's ride of a driver who's marked as out all day at noon, so give the times.
 - **A copy can leave a booster where a later day won't find it,** just as seating a child by hand can. That later seat keeps its plan, and is flagged.
+- **With two drivers, an own trip doesn't count as leaving the house empty.** The board doesn't know which of them makes it, so a child who's brought home then isn't flagged.
 - **Free times and cars play no part in a parent's own trip.** So there's no flag if the parent who's left to make it isn't free then, or has no car left or only one that's out, or if the family has no drivers.
 
 ## What was decided, where the brief is silent
@@ -164,7 +165,7 @@ sessions.tests makes random changes to two pools, one of which borrows boosters.
 - A missing booster is flagged, and the seat isn't refused. A parent's own trip is given a booster if one is at hand. A family that has entered none is taken to have its own.
 - Each direction of a planned ride counts as one drive, and a parent's own trip as none. A tie goes to the driver whose family has done less.
 - A family's own trips are counted against its drivers a minute at a time, and aren't given to one parent or the other. A parent who's down for two pool rides at once counts as one busy driver.
-- Only a pool ride leaves a house empty. A parent's own trip doesn't, and it makes no difference whether the family has another driver.
+- A parent who's on a pool ride or is marked as out leaves the house empty, even if the family has another driver.
 - If a child leaves early from several activities in a row at one place, they get one flag, which names the last of them.
 - An empty house, a parent who's driving for the pool or needed somewhere else, a child who leaves early, and one who's down for two cars count as "to fix". None of those plans is refused, or stops the next week.
 - A day that's saved with its usual four values is back to usual. One that's changed stays so, even if the usual values are later edited to match.

@@ -360,14 +360,16 @@ fn empty_house(pool: Pool, journey: Journey) -> Flag {
   claim result.children == [journey.child]
 
   child = pool.roster.children[journey.child]
-  parent = pool.roster.drivers[child.comes_with else panic("the child comes with a parent")]
+  parent = child.comes_with else panic("the child comes with a parent")
+  is_driving = trips.is_driving_as_it_ends(pool, parent, child.family, journey.leg)
+  away = "{pool.roster.drivers[parent].name} is {if is_driving { "out driving" } else { "out" }}"
   gets_home = week.clock(outings.on_the_road(pool.roster, journey.leg).to)
   Flag {
     kind: :empty_house,
     leg: journey.leg,
     children: [journey.child],
     driver: pool.ride_of(journey)?.driver,
-    text: "{child.name} gets home at {gets_home}, while {parent.name} is out driving.",
+    text: "{child.name} gets home at {gets_home}, while {away}.",
   }
 }
 

@@ -1,7 +1,7 @@
 import ./changes
 import ./fixture {
-  after, amy, ann, art, ash, baby, back, ben, bob, cal, cat, chess, coupe, hours, journey, red,
-  school, soccer, swim, there,
+  after, amy, ann, art, ash, baby, back, ben, bob, cal, cat, cedar, chess, coupe, hours, journey,
+  red, school, soccer, swim, there,
 }
 import ./pool { Loan }
 import ./roster { Activity }
@@ -139,4 +139,17 @@ test "a trip that's flagged for a pool ride gets no second flag, but still takes
   moved.activities[swim].span = hours(1845, 1900)
   pool = changes.apply(changes.with_roster(pool, moved), :add_driver(there(:wednesday, swim), ann))
   expect named(pool, :parent_driving) == [ben] and named(pool, :parent_elsewhere) == [amy]
+}
+
+test "an only driver who's fetching another child from the same activity is as good as home" {
+  leg = back(:monday, school)
+  var people = copy after([]).roster
+  people.children[ben].family = cedar
+  people.children[cal].comes_with = cat
+  planned = after([
+    :add_driver(leg, ann),
+    :seat(journey(cal, leg), RideId(1)),
+    :own_parent(journey(ben, leg)),
+  ])
+  expect texts(changes.with_roster(planned, people)).is_empty()
 }

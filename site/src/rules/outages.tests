@@ -87,7 +87,7 @@ test "a driver who's both out and on a pool ride counts once" {
     .has("Amy is down to go with their own parent, who is needed somewhere else then.")
 }
 
-test "being out leaves no house empty, and a car that's out stops no own trip" {
+test "being out leaves the house empty, but a car that's out stops no own trip" {
   var people = copy small_pool().roster
   people.children[cal].comes_with = cat
   leg = back(:monday, school)
@@ -98,7 +98,8 @@ test "being out leaves no house empty, and a car that's out stops no own trip" {
     out(:driver(cat)),
     out(:car(coupe)),
   ])
-  expect flag_texts(changes.with_roster(pool, people)).is_empty()
+  expect flag_texts(changes.with_roster(pool, people))
+    == ["Cal gets home at 3:15 pm, while Cat is out."]
 }
 
 test "each is out once a day, until that's taken back or they leave the pool" {

@@ -140,11 +140,33 @@ pub fn gets_home_first(pool: Pool, journey: Journey) -> Bool {
   if journey.leg.direction == :there { return false }
   if pool.roster.drivers[lift.driver].family == child.family { return false }
   gets_home = outings.on_the_road(pool.roster, journey.leg).to
-  pool.rides.any((_, ride) => {
-    if ride.driver != parent or ride.leg.day != journey.leg.day { return false }
-    out = outings.on_the_road(pool.roster, ride.leg)
-    ride.leg != journey.leg and out.from < gets_home <= out.to
+  is_driving_as_it_ends(pool, parent, child.family, journey.leg)
+    or outages.is_out_at(pool, :driver(parent), journey.leg.day, gets_home)
+}
+
+pub fn is_driving_as_it_ends(
+  pool: Pool,
+  parent: DriverId,
+  family: FamilyId,
+  homeward: Leg,
+) -> Bool {
+  claim result == is_out_driving(pool, parent, family, homeward)
+
+  if pool.rides.any((_, ride) => ride.driver == parent and is_on_as_it_ends(pool, ride.leg, homeward)) {
+    return true
+  }
+
+  pool.roster.drivers_of(family).all(driver => driver == parent) and pool.ways.any((journey, way) => {
+    way is :own_parent(_)
+      and pool.roster.children[journey.child].family == family
+      and is_on_as_it_ends(pool, journey.leg, homeward)
   })
+}
+
+fn is_on_as_it_ends(pool: Pool, leg: Leg, homeward: Leg) -> Bool {
+  if leg.day != homeward.day or leg == homeward { return false }
+  out = outings.on_the_road(pool.roster, leg)
+  out.from < outings.on_the_road(pool.roster, homeward).to <= out.to
 }
 
 pub fn on_leg(pool: Pool, leg: Leg) -> List<Trip> {
