@@ -1,7 +1,7 @@
 import test_tabs { BrowserTab, css, open_tab }
 import ./page_steps {
   add_activity, add_car, choose, edit_activity, enroll, flags_on, from_pool_menu, from_school,
-  home_from, lists_with, show, show_day, verdicts,
+  home_from, lists_with, mark_out, mended, show, show_day, to_soccer, verdicts,
 }
 
 with test_tabs
@@ -61,4 +61,34 @@ test "two parents can make two pickups, until one of them drives for the pool" {
   expect flags_on(tab, "Wed") == needed_elsewhere(["Kofi", "Zuri"])
   choose(tab, home_from("Swimming"), "Zuri", "Ride with Ada")
   expect flags_on(tab, "Wed").is_empty()
+}
+
+test "a pickup is flagged when one parent is out for its start, and the other for its end" {
+  set_time_limit(2m)
+  tab = mended()
+  show_day(tab, "Fri")
+  choose(tab, from_school, "Kofi", "Own parent picks up")
+  mark_out(tab, "Ada", times: ("12:00", "15:05"))
+  mark_out(tab, "Emeka", times: ("15:10", "18:00"))
+  tab.click("Fill in Friday")
+  kofi = needed_elsewhere(["Kofi"])
+  expect flags_on(tab, "Fri") == kofi and verdicts(tab)[4] == "1 to fix"
+  expect lists_with(tab, kofi[0]) == ["Okafor"]
+
+  mark_out(tab, "Emeka", times: ("15:20", "18:00"))
+  expect flags_on(tab, "Fri") == kofi
+  mark_out(tab, "Emeka", times: ("15:21", "18:00"))
+  expect verdicts(tab)[4] == "All set"
+}
+
+test "a pickup is flagged when one parent is out for its start, and the other leaves on a ride" {
+  set_time_limit(2m)
+  tab = mended()
+  show_day(tab, "Tue")
+  choose(tab, from_school, "Sofia", "Own parent picks up")
+  mark_out(tab, "Marco", times: ("12:00", "15:02"))
+  expect flags_on(tab, "Tue").is_empty()
+  add_car(tab, to_soccer, "Lucia")
+  mateo = "Mateo is left at Riverside Park with no way home."
+  expect flags_on(tab, "Tue") == [mateo] + needed_elsewhere(["Sofia"])
 }
