@@ -8,7 +8,7 @@ import ./flags { Flag }
 import ./model { driving_time, held_on }
 import ./outings
 import ./pickup_list
-import ./pool { Absence, Journey, Leg, Pool }
+import ./pool { Absence, Journey, Leg, Outage, Pool }
 import ./roster { Activity, CarId, ChildId, DriverId, FamilyId, Roster }
 import ./sessions
 import ./week { Day, Span }
@@ -180,6 +180,13 @@ fn trips_in_trouble(pool: Pool, own: [Journey], parents: [DriverId], minute: Int
   []
 }
 
+// Nobody takes over from another parent on the road.
+fn can_make_all_of(pool: Pool, parent: DriverId, leg: Leg) -> Bool {
+  (first, last) = driving_time(pool, leg)
+  not model.is_out_for(pool, :driver(parent), leg)
+    and every minute in first..=last { not is_at_the_wheel(pool, parent, minute) }
+}
+
 fn trips_with_too_few_parents(pool: Pool) -> List<Warning> {
   var found = List<Warning>()
   all_driving = trips_without_a_parent(pool)
@@ -188,16 +195,17 @@ fn trips_with_too_few_parents(pool: Pool) -> List<Warning> {
     if parents.is_empty() { continue }
     ours = pool.ways.keys().filter(it => pool.roster.children[it.child].family == family)
     own = ours.filter(journey => pool.ways[journey] is :own_parent(_))
+    var unmade = own.filter(it => not parents.any(parent => can_make_all_of(pool, parent, it.leg)))
     for one in own {
       (first, last) = driving_time(pool, one.leg)
-      for minute in first..=last {
-        for Journey { leg, child } in trips_in_trouble(pool, own, parents, minute) {
-          start = "{pool.roster.children[child].name} is down to go with their own parent"
-          if all_driving.any(it => it.leg == leg and it.text.starts_with(start)) { continue }
-          text = "{start}, who is needed somewhere else then."
-          found.push_unique(Warning { leg, text, families: [family] })
-        }
-      }
+      for minute in first..=last { unmade += trips_in_trouble(pool, own, parents, minute) }
+    }
+
+    for Journey { leg, child } in unmade {
+      start = "{pool.roster.children[child].name} is down to go with their own parent"
+      if all_driving.any(it => it.leg == leg and it.text.starts_with(start)) { continue }
+      text = "{start}, who is needed somewhere else then."
+      found.push_unique(Warning { leg, text, families: [family] })
     }
   }
 
@@ -416,16 +424,40 @@ fn book(pool: Pool, leg: Leg, booking: Booking) -> Pool {
   changes.apply(with_car, :seat(journey, with_car.rides_on(leg)[0]))
 }
 
+fn booked(errands: [Errand; 4], bookings: [Booking; 8]) -> Pool {
+  var pool = changes.with_roster(small_pool(), side_by_side(errands))
+  for i, leg in outings.legs(pool.roster, :tuesday) {
+    pool = book(pool, leg, bookings[i]) catch _ { continue }
+  }
+
+  pool
+}
+
 test "the warnings are right when a family's children are at different activities at once" (
   errands: [Errand; 4],
   bookings: [Booking; 8],
   turns: [Turn; 3],
 ) {
   set_time_limit(2m)
-  var pool = changes.with_roster(small_pool(), side_by_side(errands))
-  for i, leg in outings.legs(pool.roster, :tuesday) {
-    pool = book(pool, leg, bookings[i]) catch _ { continue }
+  check_each_turn(booked(errands, bookings), turns)
+}
+
+// A few minutes out, which may begin or end partway through a trip.
+data TimeOut { start: Near, length: Near }
+
+test "the warnings are right when each parent is out for a different part of the afternoon" (
+  errands: [Errand; 4],
+  bookings: [Booking; 8],
+  times_out: [TimeOut?; 3],
+) {
+  set_time_limit(2m)
+  var pool = booked(errands, bookings)
+  for i, parent in [ann, art, cat] {
+    out = times_out[i] else continue
+    from = 15 * 60 + minutes[out.start]
+    span = Span { from, to: from + minutes[out.length] }
+    pool = changes.apply(pool, :mark_out(Outage { day: :tuesday, who: :driver(parent) }, span))
   }
 
-  check_each_turn(pool, turns)
+  check(pool)
 }

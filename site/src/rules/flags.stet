@@ -48,6 +48,13 @@ spec fn is_one_trip_too_many(pool: Pool, journey: Journey) -> Bool {
   }
 }
 
+spec fn is_left_to_nobody(pool: Pool, journey: Journey) -> Bool {
+  family = pool.roster.children.get(journey.child)?.family else return false
+  pool.ways.get(journey) is some(:own_parent(_))
+    and not is_left_to_busy_parents(pool, journey)
+    and parents.has_nobody_for(pool, family, journey.leg)
+}
+
 spec fn is_taken_away_early(pool: Pool, journey: Journey) -> Bool {
   (leaves, _) = outings.first_and_last_minute(pool.roster, journey.leg) else return false
   pool.roster.children.has(journey.child)
@@ -83,7 +90,7 @@ spec fn is_due(pool: Pool, kind: Kind, journey: Journey) -> Bool {
     :no_booster =>
       outings.has_leg(pool.roster, journey.leg) and boosters.rides_without(pool, journey)
     :parent_driving => is_left_to_busy_parents(pool, journey)
-    :parent_elsewhere => is_one_trip_too_many(pool, journey)
+    :parent_elsewhere => is_one_trip_too_many(pool, journey) or is_left_to_nobody(pool, journey)
     :leaves_early => is_taken_away_early(pool, journey)
     :two_cars => is_wanted_meanwhile(pool, journey)
     else => false
@@ -188,6 +195,19 @@ pub proof fn flagged_while_short_of_drivers(
 
   // There's at least one such trip, so the day has a flag.
   prove parents.is_taking(pool, family, at_once[0], day, minute)
+}
+
+// On a day that's all set, each own trip has one parent who can make the whole of it.
+pub proof fn one_parent_can_make_it(pool: Pool, flags: List<Flag>, family: FamilyId, journey: Journey) {
+  require flags == of_week(pool) and verdict(pool, flags, journey.leg.day) == :all_set
+  require pool.ways.get(journey) is some(:own_parent(_)) and outings.has_leg(pool.roster, journey.leg)
+  require pool.roster.children.get(journey.child)?.family == family
+  require not pool.roster.drivers_of(family).is_empty()
+
+  claim outings.first_and_last_minute(pool.roster, journey.leg) is some((first, last))
+    and any parent in pool.roster.drivers_of(family) {
+      every minute in first..=last { parents.is_at_hand(pool, parent, journey.leg.day, minute) }
+    }
 }
 
 // A day isn't all set while it has a ride whose driver or car is out, in any of its minutes.
@@ -456,6 +476,7 @@ fn impossible_trips(pool: Pool, day: Day) -> List<Flag> {
     if journey.leg.day == day
         and (is_left_to_busy_parents(pool, journey)
           or is_one_trip_too_many(pool, journey)
+          or is_left_to_nobody(pool, journey)
           or is_taken_away_early(pool, journey)) {
       legs.has(journey.leg)
     }
@@ -472,7 +493,7 @@ fn without_parents(pool: Pool, leg: Leg) -> List<Flag> {
   }
 
   claim every journey: Journey {
-    if journey.leg == leg and is_one_trip_too_many(pool, journey) {
+    if journey.leg == leg and is_due(pool, :parent_elsewhere, journey) {
       is_flagged(result, :parent_elsewhere, journey)
     }
   }
