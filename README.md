@@ -75,9 +75,10 @@ These hold for all the rules below:
 **A child who's down for their own parent is flagged while all their family's drivers are driving for the pool** (flags.stet).
 - Proved: the child is flagged if the family has a driver, and each of its drivers has a ride that shares a minute with that trip.
 
-**A day isn't "All set" while a family with drivers has more own trips at once than they can make** (parents.stet, flags.stet).
+**A day isn't "All set" while a family with drivers has own trips that they can't make** (parents.stet, flags.stet).
 - Proved: if in any minute the family has more own trips under way than drivers who are neither out nor on a ride, each of its children who's on one is flagged. It's the flag above if that's due, and otherwise says that their parent is needed somewhere else. Trips in the same direction, for activities at the same place, count as one. A trip or a ride includes its first and last minutes.
-- Not covered: that one parent can make the whole trip. If one is out for its start and the other for its end, with no minute in common, there's no flag.
+- Proved: a child is flagged in the same way if each of the family's drivers is out, or on a ride, in some minute of their own trip. So on a day that's "All set", each own trip has one parent who's neither, from its first minute to its last.
+- Not covered: that the trips can all be shared out. Each is checked by itself, so two that overlap may both be counting on the same parent, if the other is at hand while they overlap.
 - Only tested: that a trip gets just one of the two flags, and that it's on that family's list alone.
 
 **Nobody is told to drive, or credited with driving, for an outing that the board says nobody is going to** (changes.stet).
@@ -164,7 +165,7 @@ sessions.tests makes random changes to two pools, one of which borrows boosters.
 - A ride can take a booster from its own car, the driver's home, or where that child is picked up. From anywhere else the driver has to fetch it, which goes on the lists.
 - A missing booster is flagged, and the seat isn't refused. A parent's own trip is given a booster if one is at hand. A family that has entered none is taken to have its own.
 - Each direction of a planned ride counts as one drive, and a parent's own trip as none. A tie goes to the driver whose family has done less.
-- A family's own trips are counted against its drivers a minute at a time, and aren't given to one parent or the other. A parent who's down for two pool rides at once counts as one busy driver.
+- A family's own trips aren't given to one parent or the other. A parent who's down for two pool rides at once counts as one busy driver.
 - A parent who's on a pool ride or is marked as out leaves the house empty, even if the family has another driver.
 - If a child leaves early from several activities in a row at one place, they get one flag, which names the last of them.
 - An empty house, a parent who's driving for the pool or needed somewhere else, a child who leaves early, and one who's down for two cars count as "to fix". None of those plans is refused, or stops the next week.

@@ -198,9 +198,15 @@ pub proof fn flagged_while_short_of_drivers(
 }
 
 // On a day that's all set, each own trip has one parent who can make the whole of it.
-pub proof fn one_parent_can_make_it(pool: Pool, flags: List<Flag>, family: FamilyId, journey: Journey) {
+pub proof fn one_parent_can_make_it(
+  pool: Pool,
+  flags: List<Flag>,
+  family: FamilyId,
+  journey: Journey,
+) {
   require flags == of_week(pool) and verdict(pool, flags, journey.leg.day) == :all_set
-  require pool.ways.get(journey) is some(:own_parent(_)) and outings.has_leg(pool.roster, journey.leg)
+  require pool.ways.get(journey) is some(:own_parent(_))
+    and outings.has_leg(pool.roster, journey.leg)
   require pool.roster.children.get(journey.child)?.family == family
   require not pool.roster.drivers_of(family).is_empty()
 
@@ -504,7 +510,8 @@ fn without_parents(pool: Pool, leg: Leg) -> List<Flag> {
     if pool.ways.get(Journey { leg, child: id }) is not some(:own_parent(_)) { return none }
     (kind, doing) = if turns.are_all_driving(pool, child.family, leg) {
       (Kind.parent_driving, "driving for the pool")
-    } else if parents.are_too_few(pool, child.family, leg) {
+    } else if parents.are_all_held_up(pool, child.family, leg)
+        or parents.are_too_few(pool, child.family, leg) {
       (Kind.parent_elsewhere, "needed somewhere else")
     } else {
       return none

@@ -3,6 +3,7 @@ import ./outages
 import ./outings
 import ./pool { Direction, Journey, Leg, Pool }
 import ./roster { DriverId, FamilyId }
+import ./turns
 import ./week { Day }
 
 // Own trips that go the same way, for activities at the same place, need one driver between them.
@@ -161,4 +162,15 @@ pub fn are_too_few(pool: Pool, family: FamilyId, leg: Leg) -> Bool {
   span = outings.on_the_road(pool.roster, leg)
   own = own_legs(pool, family, leg.day)
   any minute in span.from..=span.to { is_short_at(pool, family, own, leg.day, minute) }
+}
+
+// Whether a family has drivers, and each of them is out or on a pool ride for some of a leg.
+pub fn are_all_held_up(pool: Pool, family: FamilyId, leg: Leg) -> Bool {
+  claim if has_nobody_for(pool, family, leg) { result }
+
+  drivers = pool.roster.drivers_of(family)
+  rides = turns.rides_during(pool, leg, none)
+  not drivers.is_empty() and drivers.all(driver => {
+    outages.is_out_during(pool, :driver(driver), leg) or rides.any(ride => ride.driver == driver)
+  })
 }
