@@ -45,11 +45,9 @@ pub spec fn is_at_hand(pool: Pool, driver: DriverId, day: Day, minute: Int) -> B
 pub spec fn has_nobody_for(pool: Pool, family: FamilyId, leg: Leg) -> Bool {
   (first, last) = outings.first_and_last_minute(pool.roster, leg) else return false
   drivers = pool.roster.drivers_of(family)
-  outings.has_leg(pool.roster, leg)
-    and not drivers.is_empty()
-    and every driver in drivers {
-      any minute in first..=last { not is_at_hand(pool, driver, leg.day, minute) }
-    }
+  outings.has_leg(pool.roster, leg) and not drivers.is_empty() and every driver in drivers {
+    any minute in first..=last { not is_at_hand(pool, driver, leg.day, minute) }
+  }
 }
 
 // The family is making all these trips in one minute, and no two of them could share a car. It has

@@ -152,15 +152,18 @@ pub fn is_driving_as_it_ends(
 ) -> Bool {
   claim result == is_out_driving(pool, parent, family, homeward)
 
-  if pool.rides.any((_, ride) => ride.driver == parent and is_on_as_it_ends(pool, ride.leg, homeward)) {
+  if pool.rides.any(
+    (_, ride) => ride.driver == parent and is_on_as_it_ends(pool, ride.leg, homeward)
+  ) {
     return true
   }
 
-  pool.roster.drivers_of(family).all(driver => driver == parent) and pool.ways.any((journey, way) => {
-    way is :own_parent(_)
-      and pool.roster.children[journey.child].family == family
-      and is_on_as_it_ends(pool, journey.leg, homeward)
-  })
+  pool.roster.drivers_of(family).all(driver => driver == parent)
+    and pool.ways.any((journey, way) => {
+      way is :own_parent(_)
+        and pool.roster.children[journey.child].family == family
+        and is_on_as_it_ends(pool, journey.leg, homeward)
+    })
 }
 
 fn is_on_as_it_ends(pool: Pool, leg: Leg, homeward: Leg) -> Bool {
