@@ -1,5 +1,6 @@
 import test_tabs { BrowserTab, css, open_tab }
 import ./page_steps { card, from_pool_menu, mended, show, show_lists }
+import ./rules/week { Day }
 
 with test_tabs
 
@@ -68,4 +69,54 @@ test "a day with no rides is named above the boosters" {
   expect shown(tab, "Okafor") == ["No rides on Saturday.", title, booster]
   expect copied(tab, "Okafor")
     == "Car pool: Okafor family\n\nNo rides on Saturday.\n\n{title}\n• {booster}\n"
+}
+
+type Loss = undo | redo | backup | sample | other_tab
+
+test "however the chosen day goes, the week's lists come back, and stay when the day returns" {
+  set_time_limit(2m)
+  (loss, day) = each(
+    (Loss.undo, Day.sunday),
+    (Loss.redo, Day.saturday),
+    (Loss.backup, Day.sunday),
+    (Loss.sample, Day.saturday),
+    (Loss.other_tab, Day.sunday),
+  )
+  tab = open_tab("/")
+  show(tab, "Lists")
+  whole_week = shown(tab, "Okafor")
+  if loss == :backup { save_backup(tab) }
+  toggle_swimming_on(tab, day.short)
+  if loss == :redo {
+    toggle_swimming_on(tab, day.short)
+    tab.click("Undo")
+  }
+
+  show_lists(tab, day.title)
+  expect chosen_day(tab) == ["{day.title}"]
+  other = if loss == :other_tab { open_tab("/") } else { tab }
+  match loss {
+    :undo => tab.click("Undo")
+    :redo => tab.click("Redo")
+    :backup => open_backup(tab)
+    :sample => {
+      from_pool_menu(tab, "Load the sample")
+      tab.click("Replace")
+    }
+    :other_tab => toggle_swimming_on(other, day.short)
+  }
+
+  expect chosen_day(tab) == ["The whole week"] and shown(tab, "Okafor") == whole_week
+  other.click(if loss == :undo { "Redo" } else { "Undo" })
+  expect tab.texts(css("select option")).has(day.title)
+  expect chosen_day(tab) == ["The whole week"] and shown(tab, "Okafor") == whole_week
+}
+
+test "a chosen day that's still offered outlasts a change to the pool" {
+  set_time_limit(2m)
+  tab = open_tab("/")
+  toggle_swimming_on(tab, "Sat")
+  show_lists(tab, "Monday")
+  tab.click("Undo")
+  expect chosen_day(tab) == ["Monday"] and tab.count(css("{card("Murphy")} h4")) == 1
 }

@@ -8,7 +8,7 @@ import ./rules/week { Day }
 fn use_for_a_week(take opened: Pool) {
   for day in Day.all { opened = changes.apply(opened, :fill_day(day)) }
   found = flags.of_week(opened)
-  for family, _ in opened.roster.families { _ = pickup_list.sections(opened, found, family, none) }
+  for family, _ in opened.roster.families { _ = pickup_list.sheet(opened, found, family, none) }
 
   newcomers = Entry.family(none, Family { name: "Dale" })
   larger = entries.save_form(opened.roster, newcomers, newcomers)

@@ -127,7 +127,7 @@ fn check_warnings(pool: Pool, flagged: [Flag], words: Str, expected: [Warning]) 
   on_board = flagged.filter(flag => flag.text.contains(words)).map(flag => (flag.leg, flag.text))
   expect on_board.size == expected.size and expected.all(it => on_board.has((it.leg, it.text)))
   for family, _ in pool.roster.families {
-    entries = pickup_list.sections(pool, flagged, family, :tuesday).flat_map(it => it.entries)
+    entries = pickup_list.sheet(pool, flagged, family, :tuesday).sections.flat_map(it => it.entries)
     listed = entries.filter(it => it.is_warning and it.text.contains(words)).map(it => it.text)
     due = expected.filter(it => it.families.has(family))
     expect listed.sorted()

@@ -1,7 +1,7 @@
 // Writes out each family's list from the model's trips, and compares the real list with it.
 import ./flags { Flag }
 import ./model { Carry, driving_time }
-import ./pickup_list { Entry, Section }
+import ./pickup_list { Entry, Section, Sheet }
 import ./pool { Absence, Leg, Pool, RideId }
 import ./roster { FamilyId, Spot }
 import ./trips { Trip }
@@ -187,7 +187,8 @@ pub fn check(pool: Pool, needed: [Trip], flagged: [Flag]) {
   })
 
   for family, _ in pool.roster.families {
-    sections = pickup_list.sections(pool, flagged, family, none)
+    Sheet { no_rides, sections } = pickup_list.sheet(pool, flagged, family, none)
+    expect no_rides == if sections.is_empty() { some("No rides.") } else { none }
     for day in Day.all {
       expected = changes_for(pool, family, day) + model.legs(pool, day).flat_map(leg => {
         scene = Scene {
@@ -208,9 +209,13 @@ pub fn check(pool: Pool, needed: [Trip], flagged: [Flag]) {
     expect closing_lines(sections) == boosters_away(pool, needed, family, :sunday)
 
     // One day's list has the same entries, and says where the boosters are that night.
-    one_day = pickup_list.sections(pool, flagged, family, :tuesday)
-    expect one_day.filter(it => not it.title.starts_with("Boosters"))
-      == sections.filter(it => it.title.starts_with("Tuesday"))
-    expect closing_lines(one_day) == boosters_away(pool, needed, family, :tuesday)
+    for day in [Day.tuesday, :saturday] {
+      one_day = pickup_list.sheet(pool, flagged, family, day)
+      listed = sections.filter(it => it.title.starts_with(day.title))
+      expect one_day.sections.filter(it => not it.title.starts_with("Boosters")) == listed
+      expect one_day.no_rides
+        == if listed.is_empty() { some("No rides on {day.title}.") } else { none }
+      expect closing_lines(one_day.sections) == boosters_away(pool, needed, family, day)
+    }
   }
 }

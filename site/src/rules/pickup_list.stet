@@ -13,21 +13,49 @@ import ./wording
 pub data Entry { text: Text, details: List<Text> = [], is_warning: Bool = false }
 pub data Section { key title: Text, entries: List<Entry> }
 
+// One family's list, as it's shown and copied. Any `no_rides` is said above its sections.
+pub data Sheet { no_rides: Text?, sections: List<Section> }
+
 // The plan, as one family sees it.
 type Reader { pool: read Pool, family: FamilyId }
 
+// One of the family drives on this leg, or one of its children has a seat or an own trip.
+spec fn travels_on(pool: Pool, family: FamilyId, leg: Leg) -> Bool {
+  drives = any _, ride in pool.rides {
+    ride.leg == leg and pool.roster.drivers.get(ride.driver)?.family == family
+  }
+
+  drives or any id, child in pool.roster.children {
+    child.family == family and visits.has_way(pool, id, leg)
+  }
+}
+
+spec fn has_rides(pool: Pool, family: FamilyId, day: Day) -> Bool {
+  any leg: Leg {
+    leg.day == day and outings.has_leg(pool.roster, leg) and travels_on(pool, family, leg)
+  }
+}
+
 // Covers one day, or else the whole week.
-pub fn sections(pool: Pool, flagged: [Flag], family: FamilyId, only: Day?) -> List<Section> {
+pub fn sheet(pool: Pool, flagged: [Flag], family: FamilyId, only: Day?) -> Sheet {
+  // A message that names no day is taken to be about the whole week.
+  claim if result.no_rides == "No rides." {
+    every day: Day { not has_rides(pool, family, day) }
+  }
+
+  claim if only is some(day) and has_rides(pool, family, day) { result.no_rides is none }
+
   reader = Reader { pool, family }
   days = Day.all.filter(day => only is none or only == day)
   all = days.map(day => reader.day(day, flagged)) + [reader.borrowed(only)]
-  all.filter(section => not section.entries.is_empty())
+  sections = all.filter(section => not section.entries.is_empty())
+  Sheet { no_rides: if sections.is_empty() { "No rides." } else { none }, sections }
 }
 
-pub fn as_text(family_name: Str, list: [Section]) -> Text {
+pub fn as_text(family_name: Str, list: Sheet) -> Text {
   var text = "Car pool: {family_name} family\n"
-  if list.is_empty() { text += "\nNo rides.\n" }
-  for section in list {
+  if list.no_rides is some(line) { text += "\n{line}\n" }
+  for section in list.sections {
     text += "\n{section.title}\n"
     for entry in section.entries {
       text += "{if entry.is_warning { "⚠" } else { "•" }} {entry.text}\n"
@@ -39,6 +67,8 @@ pub fn as_text(family_name: Str, list: [Section]) -> Text {
 }
 
 fn Reader.day(self, day: Day, flagged: [Flag]) -> Section {
+  claim if has_rides(@pool, @family, day) { not result.entries.is_empty() }
+
   date = day.date(@pool.monday).map(it => ", {week.date_text(it)}") else ""
   entries = outings.legs(@pool.roster, day).flat_map(leg => @leg(leg, flagged))
   Section { title: "{day.title}{date}", entries: @changed(day) + entries }
@@ -60,8 +90,19 @@ fn Reader.takes_part(self, outing: Outing) -> Bool {
 }
 
 fn Reader.leg(self, leg: Leg, flagged: [Flag]) -> List<Entry> {
+  claim if travels_on(@pool, @family, leg) { not result.is_empty() }
+
   warnings = flagged.filter(flag => flag.leg == leg and @is_concerned(flag))
-  entries = @pool.rides_on(leg).flat_map(id => @ride(id) + @met_at_home(id))
+  in_cars = @pool.rides_on(leg).flat_map(id => @ride(id) + @met_at_home(id))
+  prove every id in @pool.rides_on(leg) { @ride(id).is_empty() or not in_cars.is_empty() }
+  prove every id, child in @pool.roster.children {
+    if child.family == @family
+        and @pool.ways.get(Journey { leg, child: id }) is some(:seat(ride, _)) {
+      @pool.riders(ride).has(id) and not @ride(ride).is_empty()
+    }
+  }
+
+  entries = in_cars
     + @handovers(leg, @with_own_parents(leg).filter(child => not @is_ours(child)))
     + @outside_the_pool(leg, warnings)
     + warnings.map(flag => Entry { text: flag.text, is_warning: true })
@@ -76,6 +117,11 @@ fn Reader.is_concerned(self, flag: Flag) -> Bool {
 }
 
 fn Reader.ride(self, id: RideId) -> List<Entry> {
+  claim if @pool.roster.drivers[@pool.rides[id].driver].family == @family
+      or @pool.riders(id).any(child => @pool.roster.children.get(child)?.family == @family) {
+    not result.is_empty()
+  }
+
   if @pool.roster.drivers[@pool.rides[id].driver].family == @family { return [@our_drive(id)] }
   @lift(id) + @handovers(@pool.rides[id].leg, @pool.riders(id))
 }
@@ -180,6 +226,11 @@ fn Reader.with_own_parents(self, leg: Leg) -> List<ChildId> {
 
 // The family's children who travel with their own parent, or who have no ride yet.
 fn Reader.outside_the_pool(self, leg: Leg, warnings: [Flag]) -> List<Entry> {
+  claim every id, child in @pool.roster.children {
+    is_own_trip = @pool.ways.get(Journey { leg, child: id }) is some(:own_parent(_))
+    if child.family == @family and is_own_trip { not result.is_empty() }
+  }
+
   ours = trips.on_leg(@pool, leg).map(trip => trip.journey.child).filter(child => @is_ours(child))
   with_us = @with_own_parents(leg).filter(child => @is_ours(child))
   unplanned = ours.filter(child => {

@@ -23,7 +23,7 @@ fn monday_for(family: FamilyId) -> Text {
       fetched_from: :car(wagon),
     }),
   ])
-  as_text(pool.roster.families[family].name, sections(pool, flags.of_week(pool), family, :monday))
+  as_text(pool.roster.families[family].name, sheet(pool, flags.of_week(pool), family, :monday))
 }
 
 test "a driver's list has their stops, their stranded child and the booster to hand over" {
@@ -77,7 +77,7 @@ test "a family that isn't driving is told who has its child and its booster" {
 }
 
 test "a week's list leaves out the days with nothing on, and says what isn't planned" {
-  list = sections(after([]), [], ash, none)
+  list = sheet(after([]), [], ash, none).sections
   expect list.size == 5 and list[4].title == "Friday, Jan 8"
   expect list[1].entries.map(entry => entry.text) == [
     "8:15 am: No ride yet to School for Amy.",
@@ -88,7 +88,7 @@ test "a week's list leaves out the days with nothing on, and says what isn't pla
 
 test "a driver is warned that another family's child has no booster" {
   pool = after([:add_driver(from_school, bob), :fill_car(RideId(1))])
-  list = as_text("Birch", sections(pool, flags.of_week(pool), birch, :monday))
+  list = as_text("Birch", sheet(pool, flags.of_week(pool), birch, :monday))
   expect list.contains("⚠ 3:00 pm: Amy has no booster in Bob's car.\n")
 }
 
@@ -98,7 +98,7 @@ test "a driver who's no longer free is on their own list, and on their riders'" 
   busier.drivers[bob].free_times.clear()
   pool = changes.with_roster(planned, busier)
   told = [ash, birch, cedar].filter(family => {
-    list = as_text("", sections(pool, flags.of_week(pool), family, :monday))
+    list = as_text("", sheet(pool, flags.of_week(pool), family, :monday))
     list.contains("⚠ 8:15 am: Bob isn't free to drive then.\n")
   })
 
@@ -112,6 +112,6 @@ test "a family is told when another parent is coming for a booster, for a trip o
     :own_parent(journey(amy, from_school)),
     :lend(journey(amy, from_school), Loan { booster: red, fetched_from: :car(coupe) }),
   ])
-  list = as_text("Birch", sections(pool, flags.of_week(pool), birch, :monday))
+  list = as_text("Birch", sheet(pool, flags.of_week(pool), birch, :monday))
   expect list.contains("• 3:00 pm: Amy's parent needs red booster, which is in the Birch coupe.\n")
 }

@@ -34,12 +34,12 @@ pub view PickupLists() {
 }
 
 view FamilyList(id: FamilyId, name: Str, only: Day?) {
-  live sections = pickup_list.sections(plan.pool, plan.flagged, id, only)
+  live sheet = pickup_list.sheet(plan.pool, plan.flagged, id, only)
 
   action copy_list() {
     skip if running
 
-    if await Clipboard.write(pickup_list.as_text(name, @sections)) {
+    if await Clipboard.write(pickup_list.as_text(name, @sheet)) {
       toasts.show("Copied the {name} family's list.", kind: :success)
     } else {
       toasts.show(
@@ -57,8 +57,8 @@ view FamilyList(id: FamilyId, name: Str, only: Day?) {
       </button>
     </header>
     <div class="sheet" tabindex="0">
-      if @sections.is_empty() { <p class="muted">"No rides."</p> }
-      for section in @sections {
+      if @sheet.no_rides is some(line) { <p class="muted">{line}</p> }
+      for section in @sheet.sections {
         <h4>{section.title}</h4>
         <ul>
           for i, entry in section.entries key i { <Line entry={entry}/> }
