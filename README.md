@@ -133,6 +133,10 @@ The other rules here go by each day's own times and places, and so do their proo
 - Proved: the second copy leaves every ride, seat, own trip and booster as the first left it.
 - Only tested: that the rest of the pool stays the same too, so that it takes no Undo.
 
+**A list says "No rides." only if the family has none all week** (pickup_list.stet).
+- Proved: if it says so, none of the family's drivers has a ride that week, and none of its children has a seat or an own trip. A list for one day has no such line if the family has any of those on that day.
+- Only tested: that a day with nothing on is named, as in "No rides on Saturday.", above any boosters, that the line is shown and copied, and that the choice goes back to "The whole week" when its day is no longer offered.
+
 ### Where the proofs stop
 
 - They say what holds if a change, a form or a new week is accepted. That a good one is accepted is only tested.
@@ -141,7 +145,7 @@ The other rules here go by each day's own times and places, and so do their proo
 - They cover calls that return. The rules look records up by id, and that those lookups don't panic is only tested. That the roster's own ids all stand for something is checked as a form is saved, and as a pool is opened.
 - The claims share a few one-line helpers with the code, so a slip in one could get past the proofs. Among them are `outings.has_leg`, `Outing.leg`, `Activity.time_and_place`, `outages.is_out_at`, `Way.ride`, `Way.with_loan`, `Pool.ride_of` and `Step.is_carried`.
 
-Everything else is only tested. That includes what each flag says, the flag for a driver who isn't free, or for a driver or a car that's down for two rides, the pickup lists, the rest of the forms, saving, that the page makes its changes through these rules, and all that's drawn.
+Everything else is only tested. That includes what each flag says, the flag for a driver who isn't free, or for a driver or a car that's down for two rides, the rest of the pickup lists and of the forms, saving, that the page makes its changes through these rules, and all that's drawn.
 
 sessions.tests makes random changes to two pools, one of which borrows boosters. They include changed days, outages, cover and copies. After each, it compares the trips, who comes along, each booster's moves, the flags, the verdicts and every family's list with plain models (model.tests, model_lists.tests). Those find the trips and follow the boosters by themselves. The lists' model takes its flags and small phrases from the code. A copy is compared with seating each child by hand. afternoons.tests makes the same comparisons on timetables drawn at random, with activities in a row or side by side, and has models for the plans that can't happen. plan.tests tries each number in a backup at its limits.
 
@@ -177,6 +181,7 @@ sessions.tests makes random changes to two pools, one of which borrows boosters.
 - "Find cover" may put waiting children in the free seats of the rides that it keeps. It names every driver on the legs that it filled, and counts the seats still to find on those legs alone.
 - A copied ride whose driver isn't free, or whose driver or car is down for another ride then, is flagged and isn't left out. A parent's own trip that the family can't make is copied and flagged too.
 - A copy seats the children of one way there or back in the order in which they were planned on the other day, which settles who gets a booster that two could use. Which booster a child had, and whether it was fetched or left in the car, isn't copied.
+- Once the lists have gone back to "The whole week", they stay there, even if Redo brings back the day that was chosen.
 - A backup is refused if a tally or a counter in it is over a billion.
 - Drivers, children and boosters each need names that differ, since the board shows only those.
 

@@ -47,9 +47,15 @@ pub fn sheet(pool: Pool, flagged: [Flag], family: FamilyId, only: Day?) -> Sheet
 
   reader = Reader { pool, family }
   days = Day.all.filter(day => only is none or only == day)
-  all = days.map(day => reader.day(day, flagged)) + [reader.borrowed(only)]
-  sections = all.filter(section => not section.entries.is_empty())
-  Sheet { no_rides: if sections.is_empty() { "No rides." } else { none }, sections }
+  listed = days.map(day => reader.day(day, flagged)).filter(it => not it.entries.is_empty())
+  sections = listed + [reader.borrowed(only)].filter(it => not it.entries.is_empty())
+  no_rides: Text? = match only {
+    some(day) if listed.is_empty() => "No rides on {day.title}."
+    none if sections.is_empty() => "No rides."
+    else => none
+  }
+
+  Sheet { no_rides, sections }
 }
 
 pub fn as_text(family_name: Str, list: Sheet) -> Text {

@@ -11,6 +11,13 @@ import ./colors
 pub view PickupLists() {
   var only: Day? = none
 
+  // The choice is forgotten, so it doesn't come back by itself if the day does.
+  task drop_lost_day {
+    run while @only is some(day) and not focus.days.has(day)
+
+    @only = none
+  }
+
   <div class="stack">
     <header class="screen-title">
       <hgroup>
