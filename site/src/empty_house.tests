@@ -1,8 +1,8 @@
 import test_tabs { BrowserTab, css, open_tab }
 import ./page_steps {
-  add_activity, add_car, add_member, change_ride, choose, edit_activity, edit_member, flags_on,
-  from_pool_menu, from_school, home_from, lists_with, mark_out, mended, pick, riders, show,
-  show_day, to_school, to_soccer, verdicts,
+  add_activity, add_car, add_member, change_ride, choose, edit_activity, edit_member, ending_up,
+  flags_on, from_pool_menu, from_school, home_from, lists_with, mark_out, mended, pick, riders,
+  show, show_day, to_school, to_soccer, verdicts,
 }
 
 with test_tabs
@@ -112,7 +112,7 @@ test "a child who's brought home while his parent is marked as out is flagged, t
   mark_out(tab, "Freja")
   tab.click("Fill in Friday")
   expect flags_on(tab, "Fri") == [flag] and verdicts(tab)[4] == "1 to fix"
-  expect lists_with(tab, flag) == ["Lind", "Murphy"]
+  expect lists_with(tab, flag) == ["Lind", "Murphy"] and ending_up(tab, "To fix") == ["Nils"]
 
   mark_out(tab, "Freja", times: ("07:00", "15:20"))
   expect flags_on(tab, "Fri") == [flag]
@@ -122,6 +122,7 @@ test "a child who's brought home while his parent is marked as out is flagged, t
   mark_out(tab, "Freja")
   choose(tab, from_school, "Nils", someones_home)
   expect verdicts(tab)[4] == "All set" and lists_with(tab, note) == ["Lind", "Murphy"]
+  expect ending_up(tab, "Home").has("Nils")
 }
 
 fn nils_gets_home_while_freja_collects_pip() -> BrowserTab {

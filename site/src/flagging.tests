@@ -1,5 +1,8 @@
 import test_tabs { css, open_tab }
-import ./page_steps { change_ride, choose, flags, from_school, pick, show_day, to_school }
+import ./page_steps {
+  change_ride, choose, ending_up, flags, from_school, mark_out, mended, pick, show_day, to_school,
+  verdicts,
+}
 
 with test_tabs
 
@@ -47,7 +50,9 @@ test "removing a ride home strands everyone who was in it" {
 
 test "the side panels say where each child and booster ends up" {
   tab = open_tab("/")
-  expect tab.texts(css(".ending")) == List<Text>.filled(8, "Home") + ["Maple Elementary"]
+  expect tab.texts(css(".ending"))
+    == List<Text>.filled(6, "Home") + ["To fix", "Home", "Maple Elementary"]
+  expect ending_up(tab, "To fix") == ["Lily"]
   expect tab.texts(css(".tonight li")) == [
     "Blue booster at the Okafor home", "Orange booster at the Reyes home",
     "Purple booster in the Okafor minivan", "Spare booster at the Murphy home",
@@ -63,6 +68,27 @@ test "the side panels say where each child and booster ends up" {
   show_day(tab, "Fri")
   expect tab.texts(css(".ending")).count(ending => ending == "To plan") == 8
   expect tab.count(css("rect.riding")) == 0
+}
+
+test "the children whose driver is out end up to fix, until cover is found" {
+  set_time_limit(2m)
+  tab = mended()
+  mark_out(tab, "Priya")
+  expect verdicts(tab)[0] == "1 to fix"
+  expect ending_up(tab, "To fix") == ["Sofia", "Mateo", "Lily", "Arjun", "Orla"]
+  expect tab.count(css(".ending.warning")) == 5
+  expect ending_up(tab, "Home") == ["Zuri", "Kofi", "Nils", "Pip"]
+  tab.click("Find cover")
+  expect ending_up(tab, "Home").size == 9
+}
+
+test "a child who only comes along ends up to fix too, on the flag's day alone" {
+  set_time_limit(2m)
+  tab = mended()
+  mark_out(tab, "Freja")
+  expect ending_up(tab, "To fix") == ["Zuri", "Kofi", "Nils", "Pip"]
+  show_day(tab, "Tue")
+  expect ending_up(tab, "Home") == ["Pip"]
 }
 
 test "calling off soccer strands its players at school, and removes its rides" {

@@ -56,6 +56,17 @@ pub fn flags_on(tab: BrowserTab, day: Str) -> List<Text> {
 
 pub fn verdicts(tab: BrowserTab) -> List<Text> { tab.texts(css(".verdict")) }
 
+// The children for whom "Where each child ends up" has these words, on the day that's showing.
+pub fn ending_up(tab: BrowserTab, words: Str) -> List<Text> {
+  (names, endings) = (tab.texts(css(".timeline .who")), tab.texts(css(".ending")))
+  var found = List<Text>()
+  for i, name in names {
+    if endings[i] == words { found.push(name) }
+  }
+
+  found
+}
+
 pub fn show(tab: BrowserTab, screen: Str) { tab.click(css(".screens [role=tab]", text: screen)) }
 
 pub fn card(name: Str) -> Text { "article[aria-label=\"{name}\"]" }
