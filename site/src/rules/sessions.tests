@@ -231,10 +231,11 @@ fn check_trips(pool: Pool, needed: [Trip]) {
   expect pool.ways.all((journey, _) => needed.any(trip => trip.journey == journey))
 }
 
-fn ending_of(own: [Trip], made: [Trip], missed: [Trip]) -> Ending {
+fn ending_of(own: [Trip], made: [Trip], missed: [Trip], has_a_flag: Bool) -> Ending {
   if missed.first()?.from is some(:place(name)) { return :stranded(name) }
-  if own.is_empty() { return :stays_in }
-  if made == own { :home } else { :unplanned }
+  if made != own { return :unplanned }
+  if has_a_flag { return :to_fix }
+  if own.is_empty() { :stays_in } else { :home }
 }
 
 fn check_children(pool: Pool, needed: [Trip], flagged: [Flag]) {
@@ -249,11 +250,12 @@ fn check_children(pool: Pool, needed: [Trip], flagged: [Flag]) {
         it => it.journey.child == child and it.journey.leg.day == day and it.along_with is none
       )
       made = own.filter(trip => pool.ways.has(trip.journey))
-      is_flagged =
-        flagged.any(it => it.kind == :stranded and it.leg.day == day and it.children.has(child))
+      theirs = flagged.filter(flag => flag.leg.day == day and flag.children.has(child))
+      is_flagged = theirs.any(flag => flag.kind == :stranded)
       if made.last()?.journey.leg.direction == :there { expect is_flagged }
       if made.is_empty() or made == own { expect not is_flagged }
-      expect whereabouts.ending(pool, child, day) == ending_of(own, made, missed)
+      expect whereabouts.ending(pool, flagged, child, day)
+        == ending_of(own, made, missed, not theirs.is_empty())
     }
   }
 

@@ -1,13 +1,15 @@
 // A child's day as stretches of time, for drawing.
+import ./flags { Flag }
+import ./outages
 import ./outings
-import ./pool { Leg, Pool }
+import ./pool { Journey, Leg, Pool }
 import ./roster { ChildId, Roster }
 import ./visits
 import ./week { Day }
 
 pub type Doing = riding | visiting | unplanned | stranded
 pub data Stretch { doing: Doing, from: Int, to: Int }
-pub type Ending = stays_in | home | unplanned | stranded(place: Text)
+pub type Ending = stays_in | home | to_fix | unplanned | stranded(place: Text)
 
 // The whole hours that a day's rides fall in, as minutes.
 pub fn hours_shown(roster: Roster, day: Day) -> (Int, Int)? {
@@ -40,7 +42,12 @@ fn on_leg(pool: Pool, child: ChildId, leg: Leg) -> Stretch {
   Stretch { doing, from: span.from, to: span.to }
 }
 
-pub fn ending(pool: Pool, child: ChildId, day: Day) -> Ending {
+pub fn ending(pool: Pool, flagged: [Flag], child: ChildId, day: Day) -> Ending {
+  spec has_a_flag = any flag in flagged { flag.leg.day == day and flag.children.has(child) }
+
+  // Both of these are shown as "Home".
+  claim if result is :home | :stays_in { not has_a_flag }
+  claim if result == :to_fix { has_a_flag }
   claim (result is :stranded(_)) == any visit in visits.of_child(pool, child, day) {
     visits.has_way(pool, child, visit.way_in) and not visits.has_way(pool, child, visit.way_out)
   }
@@ -52,4 +59,12 @@ pub fn ending(pool: Pool, child: ChildId, day: Day) -> Ending {
   }
 
   if route.all(visit => visits.is_arranged(pool, child, visit.way_in)) { :home } else { :unplanned }
+}
+
+// Nobody is said to be home who's counting on a ride whose driver or car is out.
+pub proof fn not_home_by_a_ride_that_is_out(pool: Pool, flagged: List<Flag>, journey: Journey) {
+  require flagged == flags.of_week(pool) and outings.has_leg(pool.roster, journey.leg)
+  require pool.ride_of(journey) is some(ride) and outages.lacks_driver_or_car(pool, ride)
+
+  claim ending(pool, flagged, journey.child, journey.leg.day) is not :home | :stays_in
 }

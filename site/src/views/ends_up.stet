@@ -22,9 +22,10 @@ pub view ChildrenEndUp() {
       for id, child in plan.roster.children {
         <span class="who">{child.name}</span>
         <Track child={id} start={start} end={end}/>
-        match whereabouts.ending(plan.pool, id, focus.day) {
+        match whereabouts.ending(plan.pool, plan.flagged, id, focus.day) {
           :home => <span class="ending success">"Home"</span>
           :stays_in => <span class="ending muted">"Home"</span>
+          :to_fix => <span class="ending warning">"To fix"</span>
           :unplanned => <span class="ending muted">"To plan"</span>
           :stranded(place) => <strong class="ending danger">{place}</strong>
         }
