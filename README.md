@@ -133,6 +133,10 @@ The other rules here go by each day's own times and places, and so do their proo
 - Proved: the second copy leaves every ride, seat, own trip and booster as the first left it.
 - Only tested: that the rest of the pool stays the same too, so that it takes no Undo.
 
+**No child is shown as "Home" on a day when a flag is about them** (whereabouts.stet).
+- Proved: "Where each child ends up" never gives "Home" for a child whom one of that day's flags is about, and gives "To fix" for no other child. So nobody in a ride whose driver or car is out is "Home".
+- Only tested: that a child who'd be "To plan" stays so, and that the flag for a driver who isn't free, or for a driver or a car that's down for two rides, is about all the riders.
+
 **A list says "No rides." only if the family has none all week** (pickup_list.stet).
 - Proved: if it says so, none of the family's drivers has a ride that week, and none of its children has a seat or an own trip. A list for one day has no such line if the family has any of those on that day.
 - Only tested: that a day with nothing on is named, as in "No rides on Saturday.", above any boosters, that the line is shown and copied, and that the choice goes back to "The whole week" when its day is no longer offered.

@@ -53,12 +53,13 @@ pub fn ending(pool: Pool, flagged: [Flag], child: ChildId, day: Day) -> Ending {
   }
 
   route = visits.of_child(pool, child, day)
-  if route.is_empty() { return :stays_in }
   if route.first_where(visit => visits.is_stranded(pool, child, visit)) is some(stuck) {
     return :stranded(stuck.place)
   }
 
-  if route.all(visit => visits.is_arranged(pool, child, visit.way_in)) { :home } else { :unplanned }
+  if not route.all(visit => visits.is_arranged(pool, child, visit.way_in)) { return :unplanned }
+  if flagged.any(flag => flag.leg.day == day and flag.children.has(child)) { return :to_fix }
+  if route.is_empty() { :stays_in } else { :home }
 }
 
 // Nobody is said to be home who's counting on a ride whose driver or car is out.
