@@ -22,6 +22,7 @@ pub type Kind =
   | parent_elsewhere
   | leaves_early
   | two_cars
+  | empty_car
 
 pub data Flag {
   kind: Kind,
@@ -119,12 +120,21 @@ spec fn is_ride_flagged(flags: [Flag], pool: Pool, id: RideId, ride: Ride) -> Bo
   }
 }
 
-spec fn has_all_that_are_out(flags: [Flag], pool: Pool, day: Day) -> Bool {
+spec fn is_driver_told(flags: [Flag], ride: Ride) -> Bool {
+  any flag in flags {
+    flag.kind is :empty_car | :driver_clash and flag.leg == ride.leg and flag.driver == ride.driver
+  }
+}
+
+spec fn covers_ride(flags: [Flag], pool: Pool, id: RideId, ride: Ride) -> Bool {
+  (not outages.lacks_driver_or_car(pool, ride) or is_ride_flagged(flags, pool, id, ride))
+    and (not trips.is_not_wanted(pool, id, ride.leg) or is_driver_told(flags, ride))
+}
+
+spec fn covers_rides(flags: [Flag], pool: Pool, day: Day) -> Bool {
   every id, ride in pool.rides {
-    if ride.leg.day == day
-        and outings.has_leg(pool.roster, ride.leg)
-        and outages.lacks_driver_or_car(pool, ride) {
-      is_ride_flagged(flags, pool, id, ride)
+    if ride.leg.day == day and outings.has_leg(pool.roster, ride.leg) {
+      covers_ride(flags, pool, id, ride)
     }
   }
 }
@@ -138,7 +148,7 @@ pub fn of_week(pool: Pool) -> List<Flag> {
   }
 
   claim every flag in result { is_deserved(pool, flag) }
-  claim every day: Day { has_all_that_are_out(result, pool, day) }
+  claim every day: Day { covers_rides(result, pool, day) }
 
   found = Day.all.flat_map(day => of_day(pool, day)).sorted_by(flag => Int(flag.kind))
 
@@ -235,6 +245,19 @@ pub proof fn unsettled_while_out(
   claim verdict(pool, flags, pool.rides[id].leg.day) != :all_set
 }
 
+// On a day that's all set, each car has a child in it who isn't just coming along.
+pub proof fn nobody_drives_for_nothing(pool: Pool, flags: List<Flag>, id: RideId, leg: Leg) {
+  require flags == of_week(pool) and verdict(pool, flags, leg.day) == :all_set
+  require pool.rides.get(id)?.leg == leg and outings.has_leg(pool.roster, leg)
+
+  claim any child, _ in pool.roster.children {
+    journey = Journey { leg, child }
+    trips.is_own_trip(pool, journey)
+      and pool.ways.get(journey) is some(:seat(ride, _))
+      and ride == id
+  }
+}
+
 spec fn has_all(flags: [Flag], pool: Pool, kind: Kind, day: Day) -> Bool {
   every journey: Journey {
     if journey.leg.day == day and is_due(pool, kind, journey) { is_flagged(flags, kind, journey) }
@@ -243,7 +266,7 @@ spec fn has_all(flags: [Flag], pool: Pool, kind: Kind, day: Day) -> Bool {
 
 fn of_day(pool: Pool, day: Day) -> List<Flag> {
   claim every kind: Kind { has_all(result, pool, kind, day) }
-  claim has_all_that_are_out(result, pool, day)
+  claim covers_rides(result, pool, day)
   claim every flag in result { is_deserved(pool, flag) }
 
   found = stranded_groups(pool, day)
@@ -303,15 +326,14 @@ fn stranded(pool: Pool, group: [Stranding]) -> Flag {
 
 fn faulty_rides(pool: Pool, day: Day) -> List<Flag> {
   claim has_all(result, pool, :left_alone, day)
-  claim has_all_that_are_out(result, pool, day)
+  claim covers_rides(result, pool, day)
   claim every flag in result { flag.kind != :stranded }
 
   rides = outings.legs(pool.roster, day).flat_map(leg => pool.rides_on(leg))
   found = rides.flat_map(id => of_ride(pool, id))
   prove every id, ride in pool.rides {
     if ride.leg.day == day and outings.has_leg(pool.roster, ride.leg) {
-      covers_left_alone(found, pool, ride)
-        and (not outages.lacks_driver_or_car(pool, ride) or is_ride_flagged(found, pool, id, ride))
+      covers_left_alone(found, pool, ride) and covers_ride(found, pool, id, ride)
     }
   } by {
     prove rides.has(id)
@@ -334,8 +356,8 @@ spec fn covers_left_alone(flags: [Flag], pool: Pool, ride: Ride) -> Bool {
 fn of_ride(pool: Pool, id: RideId) -> List<Flag> {
   claim covers_left_alone(result, pool, pool.rides[id])
   claim every flag in result { flag.kind != :stranded }
-  claim if outages.lacks_driver_or_car(pool, pool.rides[id]) {
-    is_ride_flagged(result, pool, id, pool.rides[id])
+  claim if outings.has_leg(pool.roster, pool.rides[id].leg) {
+    covers_ride(result, pool, id, pool.rides[id])
   }
 
   left_alone(pool, id) + clashes(pool, id)
@@ -591,6 +613,12 @@ pub type Verdict = nothing_on | stranded(Int) | to_fix(Int) | to_plan(Int) | all
 pub fn verdict(pool: Pool, flags: [Flag], day: Day) -> Verdict {
   claim if result == :all_set {
     every flag in flags { flag.leg.day != day }
+  }
+
+  claim if result == :all_set {
+    every journey: Journey {
+      if journey.leg.day == day and trips.is_needed(pool, journey) { pool.ways.has(journey) }
+    }
   }
 
   // A stranded child is the first thing that's said.

@@ -328,6 +328,21 @@ fn check_clashes(pool: Pool, flagged: [Flag]) {
   expect said.size == due.size and due.all(it => said.has(it))
 }
 
+// A car that no child needs has a flag for its driver alone, unless it has one for a clash.
+fn check_empty_cars(pool: Pool, needed: [Trip], flagged: [Flag]) {
+  due = pool.rides.filter_map((id, ride) => {
+    if model.has_clash(pool, id) or model.is_grounded(pool, ride) { return none }
+    going = needed.filter(trip => trip.journey.leg == ride.leg and trip.along_with is none)
+    elsewhere = going.filter_map(trip => pool.ways.get(trip.journey)).filter(it => it.ride() != id)
+    if elsewhere.size < going.size { return none }
+    text = "{pool.roster.drivers[ride.driver].name} has nobody to take."
+    Flag { kind: :empty_car, leg: ride.leg, children: [], driver: ride.driver, text }
+  })
+
+  found = flagged.filter(flag => flag.kind == :empty_car)
+  expect found.size == due.size and due.all(flag => found.has(flag))
+}
+
 // Whatever the change was, it gave no ride to a driver or a car that's out.
 pub fn check_none_out_is_given(before: Pool, pool: Pool) {
   for id, ride in pool.rides {
@@ -503,6 +518,7 @@ pub fn check(pool: Pool) {
   check_coming_along(pool, needed, flagged)
   check_boosters(pool, needed, flagged)
   check_clashes(pool, flagged)
+  check_empty_cars(pool, needed, flagged)
   model_lists.check(pool, needed, flagged)
   for day in Day.all {
     expect flags.verdict(pool, flagged, day) == verdict_of(pool, needed, flagged, day)

@@ -1,7 +1,7 @@
 // Who has to travel on a leg, and from where to where.
 import ./outages
 import ./outings
-import ./pool { Journey, Leg, Pool, Way }
+import ./pool { Journey, Leg, Pool, RideId, Way }
 import ./roster { ChildId, DriverId, FamilyId, Spot }
 import ./visits { Visit }
 import ./week { Day }
@@ -188,7 +188,33 @@ pub fn waiting(pool: Pool, leg: Leg) -> List<Trip> {
 }
 
 pub fn count_waiting(pool: Pool, day: Day) -> Int {
-  outings.legs(pool.roster, day).sum(leg => waiting(pool, leg).size)
+  claim every journey: Journey {
+    if journey.leg.day == day and is_needed(pool, journey) and not pool.ways.has(journey) {
+      result > 0
+    }
+  }
+
+  legs = outings.legs(pool.roster, day)
+  var count = 0
+  for at, leg in legs {
+    invariant count >= 0 and every journey: Journey {
+      if legs[..at].has(journey.leg) and is_needed(pool, journey) and not pool.ways.has(journey) {
+        count > 0
+      }
+    }
+
+    count += waiting(pool, leg).size
+  }
+
+  count
+}
+
+// Each child who has a trip of their own on the leg is down to make it some other way.
+pub spec fn is_not_wanted(pool: Pool, id: RideId, leg: Leg) -> Bool {
+  every child, _ in pool.roster.children {
+    journey = Journey { leg, child }
+    if is_own_trip(pool, journey) { pool.ways.get(journey) is some(way) and way.ride() != id }
+  }
 }
 
 // The child does travel on that leg. One who's only coming along is in their own parent's car or

@@ -44,6 +44,7 @@ view FlagIcon(flag: Flag) {
   match flag.kind {
     :stranded | :left_alone | :empty_house => <Icon name={icons.triangle_alert}/>
     :no_booster => <Icon name={icons.armchair}/>
+    :empty_car => <Icon name={icons.car}/>
     :driver_clash | :parent_driving | :parent_elsewhere | :leaves_early | :two_cars => <Icon
       name={icons.clock}
     />
