@@ -44,8 +44,7 @@ It opens on a sample whose Monday has two mistakes to mend. **Start your own** c
 The rules are in site/src/rules, which has no vars or views. A *leg* is one way, there or back, of one day's activity. A *ride* is a pool car on a leg, and an *own trip* is one that a child makes with their own parent.
 
 These hold for all the rules below:
-- Proved: a day that has a flag isn't "All set".
-- Only tested: that it isn't "All set" while a child is still waiting.
+- Proved: a day isn't "All set" while it has a flag, or a child who's still waiting.
 - Only tested: that nobody is flagged without cause. That's proved for stranded children alone.
 
 **A child who's taken somewhere stays flagged until a ride or a parent's own pickup gets them home** (visits.stet, flags.stet).
@@ -83,8 +82,11 @@ These hold for all the rules below:
 
 **Nobody is told to drive, or credited with driving, for an outing that the board says nobody is going to** (changes.stet).
 - Proved: nobody is going just when the activity has no children, or each is marked as not going. No change to the plan or the roster, and no new week, leaves a ride there or back for it. Dropping those rides drops no others.
-- Not covered: an empty car, while any child is still going. It stays on the lists and counts as a drive.
 - Only tested: that a change leaves the rest of the plan alone, and that a saved pool or a backup opens without such rides.
+
+**A day isn't "All set" while a driver has nobody to take** (trips.stet, flags.stet).
+- Proved: a ride has a flag for its driver if it has no riders and nobody is waiting on its leg, leaving out children who only come along. So on a day that's "All set", each car has a child in it who isn't just coming along.
+- Only tested: that the flag is about no child, is on the driver's family's list alone, and gives way to any flag for that driver or car. Also that the ride stays, and counts as a drive, until it's removed.
 
 **A day isn't "All set" while a child is due to leave an activity before it ends** (flags.stet).
 - Proved: a child is flagged if their seat or own trip leaves one of their stops before it's over.
@@ -176,7 +178,7 @@ sessions.tests makes random changes to two pools, one of which borrows boosters.
 - A family's own trips aren't given to one parent or the other. A parent who's down for two pool rides at once counts as one busy driver.
 - A parent who's on a pool ride or is marked as out leaves the house empty, even if the family has another driver.
 - If a child leaves early from several activities in a row at one place, they get one flag, which names the last of them.
-- An empty house, a parent who's driving for the pool or needed somewhere else, a child who leaves early, and one who's down for two cars count as "to fix". None of those plans is refused, or stops the next week.
+- An empty house, a parent who's driving for the pool or needed somewhere else, a child who leaves early, one who's down for two cars, and a driver with nobody to take count as "to fix". None of those plans is refused, or stops the next week.
 - A day that's saved with its usual four values is back to usual. One that's changed stays so, even if the usual values are later edited to match.
 - A child who's marked as not going still counts as being at that activity when overlaps are refused, since the mark can be taken back.
 - A changed day's place counts as a known one, so the same name in other capitals takes its spelling.

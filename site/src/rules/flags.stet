@@ -360,7 +360,15 @@ fn of_ride(pool: Pool, id: RideId) -> List<Flag> {
     covers_ride(result, pool, id, pool.rides[id])
   }
 
-  left_alone(pool, id) + clashes(pool, id)
+  clashing = clashes(pool, id)
+  left_alone(pool, id) + if clashing.is_empty() { empty_car(pool, id) } else { clashing }
+}
+
+// It names no child, so only the driver's family is told.
+fn empty_car(pool: Pool, id: RideId) -> List<Flag> {
+  if trips.is_wanted(pool, id) { return [] }
+  text = "{pool.roster.drivers[pool.rides[id].driver].name} has nobody to take."
+  [about_ride(pool, id, :empty_car, [], text)]
 }
 
 fn left_alone(pool: Pool, id: RideId) -> List<Flag> {
@@ -452,7 +460,12 @@ fn why_missing(pool: Pool, journey: Journey) -> Text {
 // A driver can't be chosen with a clash. A ride gets one if it's copied from another day, if its
 // times or its driver's change afterward, or if its driver or car is marked as out.
 fn clashes(pool: Pool, id: RideId) -> List<Flag> {
-  claim every flag in result { flag.kind == :driver_clash }
+  claim every flag in result {
+    flag.kind == :driver_clash
+      and flag.leg == pool.rides[id].leg
+      and flag.driver == pool.rides[id].driver
+  }
+
   claim if outages.lacks_driver_or_car(pool, pool.rides[id]) {
     is_ride_flagged(result, pool, id, pool.rides[id])
   }

@@ -217,6 +217,21 @@ pub spec fn is_not_wanted(pool: Pool, id: RideId, leg: Leg) -> Bool {
   }
 }
 
+// Whether a child is in the car or is waiting on its leg, other than one who only comes along.
+pub fn is_wanted(pool: Pool, id: RideId) -> Bool {
+  claim if outings.has_leg(pool.roster, pool.rides[id].leg)
+      and is_not_wanted(pool, id, pool.rides[id].leg) {
+    not result
+  }
+
+  leg = pool.rides[id].leg
+  pool.roster.children.any((child, _) => {
+    journey = Journey { leg, child }
+    if pool.ways.get(journey) is some(way) and way.ride() != id { return false }
+    find(pool, journey) is some(trip) and trip.along_with is none
+  })
+}
+
 // The child does travel on that leg. One who's only coming along is in their own parent's car or
 // stays home, and nobody else is said to stay home.
 pub spec fn suits(pool: Pool, journey: Journey, way: Way) -> Bool {
