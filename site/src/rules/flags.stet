@@ -356,9 +356,7 @@ spec fn covers_left_alone(flags: [Flag], pool: Pool, ride: Ride) -> Bool {
 fn of_ride(pool: Pool, id: RideId) -> List<Flag> {
   claim covers_left_alone(result, pool, pool.rides[id])
   claim every flag in result { flag.kind != :stranded }
-  claim if outings.has_leg(pool.roster, pool.rides[id].leg) {
-    covers_ride(result, pool, id, pool.rides[id])
-  }
+  claim covers_ride(result, pool, id, pool.rides[id])
 
   clashing = clashes(pool, id)
   left_alone(pool, id) + if clashing.is_empty() { empty_car(pool, id) } else { clashing }

@@ -219,10 +219,7 @@ pub spec fn is_not_wanted(pool: Pool, id: RideId, leg: Leg) -> Bool {
 
 // Whether a child is in the car or is waiting on its leg, other than one who only comes along.
 pub fn is_wanted(pool: Pool, id: RideId) -> Bool {
-  claim if outings.has_leg(pool.roster, pool.rides[id].leg)
-      and is_not_wanted(pool, id, pool.rides[id].leg) {
-    not result
-  }
+  claim if is_not_wanted(pool, id, pool.rides[id].leg) { not result }
 
   leg = pool.rides[id].leg
   pool.roster.children.any((child, _) => {
