@@ -74,10 +74,10 @@ These hold for all the rules below:
 **A child who's down for their own parent is flagged while all their family's drivers are driving for the pool** (flags.stet).
 - Proved: the child is flagged if the family has a driver, and each of its drivers has a ride that shares a minute with that trip.
 
-**A day isn't "All set" while a family with drivers has own trips that they can't make** (parents.stet, flags.stet).
+**A day isn't "All set" while a family with drivers has more own trips at once than they can make, or one that no parent can make all of** (parents.stet, flags.stet).
 - Proved: if in any minute the family has more own trips under way than drivers who are neither out nor on a ride, each of its children who's on one is flagged. It's the flag above if that's due, and otherwise says that their parent is needed somewhere else. Trips in the same direction, for activities at the same place, count as one. A trip or a ride includes its first and last minutes.
 - Proved: a child is flagged in the same way if each of the family's drivers is out, or on a ride, in some minute of their own trip. So on a day that's "All set", each own trip has one parent who's neither, from its first minute to its last.
-- Not covered: that the trips can all be shared out. Each is checked by itself, so two that overlap may both be counting on the same parent, if the other is at hand while they overlap.
+- Not covered: that the trips can all be shared out. Two that overlap may both be counting on the same parent, if the other one is at hand only while they overlap.
 - Only tested: that a trip gets just one of the two flags, and that it's on that family's list alone.
 
 **Nobody is told to drive, or credited with driving, for an outing that the board says nobody is going to** (changes.stet).

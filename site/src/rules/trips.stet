@@ -38,7 +38,7 @@ pub spec fn has_to_come_along(pool: Pool, journey: Journey) -> Bool {
   }
 }
 
-// The leg has left by the time that the one home ends, and isn't over before it. A parent who's
+// The leg leaves before the one home ends, and is still on the road as it does. A parent who's
 // driving back from the same activity is as good as home.
 spec fn outlasts(pool: Pool, leg: Leg, homeward: Leg) -> Bool {
   (first, last) = outings.first_and_last_minute(pool.roster, leg) else return false
@@ -152,18 +152,16 @@ pub fn is_driving_as_it_ends(
 ) -> Bool {
   claim result == is_out_driving(pool, parent, family, homeward)
 
-  if pool.rides.any(
-    (_, ride) => ride.driver == parent and is_on_as_it_ends(pool, ride.leg, homeward)
-  ) {
-    return true
-  }
+  rides = pool.rides.filter((_, ride) => ride.driver == parent)
+  if rides.any((_, ride) => is_on_as_it_ends(pool, ride.leg, homeward)) { return true }
 
-  pool.roster.drivers_of(family).all(driver => driver == parent)
-    and pool.ways.any((journey, way) => {
-      way is :own_parent(_)
-        and pool.roster.children[journey.child].family == family
-        and is_on_as_it_ends(pool, journey.leg, homeward)
-    })
+  // The board doesn't know which of two drivers makes an own trip.
+  if pool.roster.drivers_of(family).any(driver => driver != parent) { return false }
+  pool.ways.any((journey, way) => {
+    way is :own_parent(_)
+      and pool.roster.children[journey.child].family == family
+      and is_on_as_it_ends(pool, journey.leg, homeward)
+  })
 }
 
 fn is_on_as_it_ends(pool: Pool, leg: Leg, homeward: Leg) -> Bool {
