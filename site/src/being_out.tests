@@ -58,6 +58,20 @@ test "a family has one driver fewer for its own trips while one is out" {
   expect whos_out(tab) == ["Freja is out 3:21 pm – 5:00 pm.", "Ada is out 3:20 pm – 5:00 pm."]
 }
 
+test "marking a driver as out again says that it replaces her times, and is one Undo" {
+  set_time_limit(2m)
+  tab = mended()
+  mark_out(tab, "Freja", times: ("12:00", "15:00"))
+  tab.click("Who's out?")
+  tab.type("Driver or car", "Freja")
+  expect tab.is_visible("Freja is out 12:00 pm – 3:00 pm. Saving replaces that.")
+  expect tab.is_checked("All day")
+  tab.click("Save")
+  expect whos_out(tab) == ["Freja is out all day."]
+  tab.click("Undo")
+  expect whos_out(tab) == ["Freja is out 12:00 pm – 3:00 pm."]
+}
+
 test "the form asks who's out, if nobody is chosen" {
   tab = open_tab("/")
   for button in ["Who's out?", "Save"] { tab.click(button) }

@@ -1,6 +1,7 @@
 import test_tabs { css, open_tab }
 import ./page_steps {
-  change_ride, choose, drivers, from_school, menu_item, riders, show_day, to_school, waiting,
+  card, change_ride, choose, drivers, edit_member, from_school, mark_out, mended, menu_item, riders,
+  seats_needed, show, show_day, to_school, verdicts, waiting,
 }
 
 with test_tabs
@@ -9,7 +10,7 @@ with test_tabs
 test "the driver who has done the least is proposed, until there are enough seats" {
   tab = open_tab("/")
   show_day(tab, "Fri")
-  expect tab.texts(css("{to_school} .add-car p"))
+  expect seats_needed(tab, to_school)
     == ["8 more seats needed. Marco has done 5 drives, and nobody free has done fewer."]
   tab.click(css("{to_school} .proposal"))
   expect riders(tab, to_school, "Marco") == ["Sofia", "Mateo"]
@@ -82,4 +83,44 @@ test "a whole week can be filled in any order, with nothing left to fix" {
   }
 
   expect tab.texts(css(".verdict")) == List<Text>.filled(5, "All set")
+}
+
+test "filling in a day says how many seats are still to find, once the free drivers run out" {
+  set_time_limit(2m)
+  tab = mended()
+  show_day(tab, "Fri")
+  for driver in ["Freja", "Sean", "Emeka", "Lucia"] { mark_out(tab, driver) }
+  tab.click("Fill in Friday")
+  expect tab.is_visible("The free drivers ran out, with 3 seats still to find.")
+  expect riders(tab, from_school, "Priya") == ["Arjun", "Zuri", "Kofi", "Nils", "Sofia"]
+  expect verdicts(tab)[4] == "3 stranded" and waiting(tab, from_school) == ["Mateo", "Lily", "Orla"]
+  expect seats_needed(tab, from_school)
+    == ["3 more seats needed. No other driver is free with a car."]
+}
+
+test "a driver is proposed for a way that a new free time covers" {
+  set_time_limit(2m)
+  tab = mended()
+  show_day(tab, "Fri")
+  expect tab.texts(css("{from_school} .proposal")) == ["Add Freja"]
+  edit_member(tab, "Marco")
+  for button in ["Add a free time", "Save"] { tab.click(button) }
+  expect tab.texts(css("{card("Reyes")} .member"))[0]
+    == "Marco Mon–Fri 7:00 am – 9:00 am Mon–Fri 7:00 am – 7:00 pm"
+  show(tab, "Board")
+  expect seats_needed(tab, from_school)
+    == ["8 more seats needed. Marco has done 5 drives, and nobody free has done fewer."]
+}
+
+test "the drives that were entered for earlier weeks count toward whose turn it is" {
+  set_time_limit(2m)
+  tab = mended()
+  edit_member(tab, "Marco")
+  tab.type("Drives before this week", "20")
+  for button in ["Save", "Board"] { tab.click(button) }
+  show_day(tab, "Fri")
+  expect seats_needed(tab, to_school)
+    == ["8 more seats needed. Freja has done 6 drives, and nobody free has done fewer."]
+  show(tab, "Turns")
+  expect tab.texts(css("tbody tr:last-child > *")) == ["Marco", "Reyes", "20", "1", "21"]
 }

@@ -1,6 +1,6 @@
 import test_tabs { css, open_tab }
 import ./page_steps {
-  add_member, card, choose, drivers, edit_member, flags, form_problems, from_school, show,
+  add_member, card, choose, drivers, edit_member, flags, form_problems, from_school, mended, show,
   to_school, waiting,
 }
 
@@ -87,6 +87,18 @@ test "deleting the first free time keeps the second" {
   tab.click("Tue")
   tab.click("Save")
   expect tab.texts(css("{card("Okafor")} .member"))[0] == "Ada Mon, Wed, Thu, Fri 4:30 pm – 8:00 pm"
+}
+
+test "a free time needs a day, but a driver may have no free time at all" {
+  set_time_limit(2m)
+  tab = mended()
+  edit_member(tab, "Marco")
+  for button in ["Mon", "Tue", "Wed", "Thu", "Fri", "Save"] { tab.click(button) }
+  expect form_problems(tab) == ["Choose a day for each free time."]
+  for button in ["Delete free time 1", "Save"] { tab.click(button) }
+  expect tab.texts(css("{card("Reyes")} .member"))[0] == "Marco Never free to drive"
+  show(tab, "Board")
+  expect flags(tab) == ["Marco isn't free to drive then."]
 }
 
 test "a booster that starts the week in the wrong car misses its rides" {

@@ -50,6 +50,15 @@ test "cover is found for a driver who's out, until the drivers run out" {
     == ["A child still has no way home this week. Give them a ride or a pickup first."]
 }
 
+test "a way is left with no car if nobody can cover it" {
+  set_time_limit(2m)
+  tab = mended()
+  for driver in ["Freja", "Priya", "Sean", "Emeka", "Lucia"] { mark_out(tab, driver) }
+  tab.click("Find cover")
+  expect tab.is_visible("Nobody is now driving home from School. 8 seats are still to find.")
+  expect drivers(tab, from_school).is_empty() and verdicts(tab)[0] == "8 stranded"
+}
+
 test "cover is found for a car that's out, and its other ride is left as it was" {
   set_time_limit(2m)
   tab = mended()

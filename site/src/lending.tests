@@ -1,7 +1,7 @@
 import test_tabs { BrowserTab, css, open_tab }
 import ./page_steps {
-  card, choose, edit_member, flags, flags_on, from_school, lists_with, pick, show, show_day,
-  to_school, verdicts,
+  card, choose, edit_member, ending_up, flags, flags_on, from_school, lists_with, mended, pick,
+  show, show_day, to_school, trail, verdicts,
 }
 
 with test_tabs
@@ -113,4 +113,27 @@ test "only a family that has entered no booster is taken to have its own" {
   expect flags_on(tab, "Fri").is_empty() and tab.has_text(css(".booster-select"), "Blue booster")
   choose_booster(tab, "None yet")
   expect flags_on(tab, "Fri") == ["Zuri has no booster with their own parent."]
+}
+
+test "a booster that's under another child misses the ride, and her own is left at school" {
+  set_time_limit(2m)
+  tab = mended()
+  choose_booster(tab, "Blue booster")
+  expect tab.texts(outcome) == ["Another child is on it then."]
+  expect flags(tab)
+    == ["Lily has no booster in Priya's car. Blue booster is under another child then."]
+  expect trail(tab, "Blue booster")
+    .has("Mon 3:00 pm, Lily with Priya Misses the ride, as another child is on it")
+  expect trail(tab, "Purple booster").last()
+    == "Ends the week at Maple Elementary Not with its owner"
+}
+
+test "a booster that's fetched first goes home with the child, and its trail says so" {
+  tab = open_tab("/")
+  choose(tab, from_school, "Lily", "Priya fetches it first")
+  expect ending_up(tab, "Home").has("Lily")
+  expect trail(tab, "Purple booster")[2..] == [
+    "Mon 3:00 pm, Lily with Priya Fetched first, and left at the Chen home",
+    "Ends the week at the Chen home",
+  ]
 }

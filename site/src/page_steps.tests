@@ -193,3 +193,14 @@ pub fn mark_out(tab: BrowserTab, who: Str, times: (Str, Str)? = none) {
 }
 
 pub fn whos_out(tab: BrowserTab) -> List<Text> { tab.texts(css(".outages .out")) }
+
+// What a way there or back says about the seats that it still needs.
+pub fn seats_needed(tab: BrowserTab, lane: Str) -> List<Text> {
+  tab.texts(css("{lane} .add-car p"))
+}
+
+// A booster's stops, from the start of the week to its end. It leaves the Boosters screen showing.
+pub fn trail(tab: BrowserTab, booster: Str) -> List<Text> {
+  show(tab, "Boosters")
+  tab.texts(css("{card(booster)} li"))
+}

@@ -1,5 +1,5 @@
 import test_tabs { css, open_tab }
-import ./page_steps { card, choose, from_school, show }
+import ./page_steps { card, choose, from_school, show, trail }
 
 with test_tabs
 
@@ -29,8 +29,7 @@ test "the lists follow the board" {
 
 test "a booster's trail shows where it breaks, and leads back to that seat" {
   tab = open_tab("/")
-  show(tab, "Boosters")
-  expect tab.texts(css("{card("Purple booster")} li")) == [
+  expect trail(tab, "Purple booster") == [
     "Starts the week at the Chen home",
     "Mon 7:55 am, Lily with Ada Left in the Okafor minivan",
     "Mon 3:00 pm, Lily with Priya Misses the ride, as it's in the Okafor minivan",
