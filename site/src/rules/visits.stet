@@ -283,23 +283,6 @@ pub fn strandings(pool: Pool, day: Day) -> List<Stranding> {
   found
 }
 
-// A child who's taken somewhere and isn't flagged is brought home, from there or a later stop.
-pub proof fn flagged_until_home(pool: Pool, child: ChildId, day: Day, stop: Int) {
-  spec route = of_child(pool, child, day)
-
-  require pool.roster.children.has(child) and 0 <= stop < route.size
-  require is_arranged(pool, child, route[stop].way_in)
-  require every flagged in strandings(pool, day) { flagged.child != child }
-
-  claim any last in stop..route.size {
-    route[last].way_out.direction == :back and is_arranged(pool, child, route[last].way_out)
-  }
-
-  decreases route.size - stop
-
-  if route[stop].way_out.direction != :back { flagged_until_home(pool, child, day, stop + 1) }
-}
-
 // Follows a child who's never left uncollected from one activity to the next, until they go home.
 pub proof fn brought_home(pool: Pool, child: ChildId, day: Day, at: Int) {
   spec attended = agenda(pool, child, day)
