@@ -6,7 +6,7 @@ import ./page_steps {
 
 with test_tabs
 
-test "a toddler whose own ride leaves while he's out in his parent's car is flagged" {
+test "a toddler whose ride to playgroup leaves while he's out in his parent's car is flagged" {
   set_time_limit(2m)
   tab = open_tab("/")
   choose(tab, from_school, "Lily", "Take it out at the drop-off")

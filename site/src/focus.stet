@@ -70,5 +70,5 @@ pub action show_leg(leg: Leg, child: ChildId?) {
 }
 
 pub fn show_flag(flag: Flag) {
-  show_leg(flag.leg, if flag.kind == :driver_clash { none } else { flag.children.first() })
+  show_leg(flag.leg, if flag.kind == :no_driver_or_car { none } else { flag.children.first() })
 }

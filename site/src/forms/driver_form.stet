@@ -4,9 +4,14 @@ import ../rules/week { Span }
 import ./entry_form { EntryForm, Filled }
 import ./when_fields { When, WhenFields }
 
-const all_day = FreeTime { days: week.school_days, span: Span { from: 7 * 60, to: 19 * 60 } }
+const default_free_time = FreeTime {
+  days: week.school_days,
+  span: Span { from: 7 * 60, to: 19 * 60 },
+}
 
-pub fn blank(family: FamilyId) -> Driver { Driver { name: "", family, free_times: [all_day] } }
+pub fn blank(family: FamilyId) -> Driver {
+  Driver { name: "", family, free_times: [default_free_time] }
+}
 
 pub view DriverForm(id: DriverId?, driver: Driver, on.close) {
   var name = copy driver.name
@@ -55,7 +60,10 @@ pub view DriverForm(id: DriverId?, driver: Driver, on.close) {
         <WhenFields when={edit @times[i]}/>
       </div>
     }
-    <button type="button" on.click={@times.push(When(all_day.days, all_day.span))}>
+    <button
+      type="button"
+      on.click={@times.push(When(default_free_time.days, default_free_time.span))}
+    >
       "Add a free time"
     </button>
     <label>

@@ -326,8 +326,8 @@ fn check_rides_kept(before: Pool, pool: Pool) {
 
 // Only being told so puts someone at home, or takes them away while the child still has that trip.
 fn check_meetings_kept(before: Pool, pool: Pool) {
-  own = model.week_trips(pool).filter(trip => trip.along_with is none).map(trip => trip.journey)
-  expect pool.met_at_home == before.met_at_home.filter(journey => own.has(journey))
+  kept = model.week_trips(pool).filter(trip => trip.along_with is none).map(trip => trip.journey)
+  expect pool.met_at_home == before.met_at_home.filter(journey => kept.has(journey))
 }
 
 fn check(pool: Pool) {

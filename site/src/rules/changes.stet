@@ -386,7 +386,7 @@ fn lend(edit pool: Pool, journey: Journey, loan: Loan?) {
 }
 
 fn meet_at_home(edit pool: Pool, journey: Journey) {
-  if not trips.gets_home_first(pool, journey) { fail Refusal.gone }
+  if not trips.finds_nobody_home(pool, journey) { fail Refusal.gone }
   pool.met_at_home.push_unique(journey)
 }
 

@@ -31,8 +31,8 @@ spec fn has_a_car(pool: Pool, leg: Leg) -> Bool {
   any _, ride in pool.rides { ride.leg == leg }
 }
 
-// The child is waiting for a trip of their own, which on the other day they make with their own
-// parent, or in a ride whose driver and car aren't out on this one.
+// The child is waiting for a trip to or from an activity, which on the other day they make with
+// their own parent, or in a ride whose driver and car aren't out on this one.
 spec fn is_to_copy(pool: Pool, from: Day, journey: Journey) -> Bool {
   way = pool.ways.get(Journey { ..journey, leg: Leg { ..journey.leg, day: from } })
     else return false
@@ -52,7 +52,7 @@ spec fn is_going(pool: Pool, journey: Journey) -> Bool {
 
   pool.roster.children.has(journey.child)
     and outings.has_leg(pool.roster, journey.leg)
-    and trips.is_own_trip(pool, journey)
+    and trips.is_activity_trip(pool, journey)
 }
 
 spec fn is_copied(pool: Pool, from: Day, leg: Leg) -> Bool {

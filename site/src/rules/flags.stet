@@ -17,7 +17,7 @@ pub type Kind =
   | left_alone
   | empty_house
   | no_booster
-  | driver_clash
+  | no_driver_or_car
   | parent_driving
   | parent_elsewhere
   | leaves_early
@@ -67,7 +67,7 @@ spec fn is_taken_away_early(pool: Pool, journey: Journey) -> Bool {
 }
 
 // The child comes along on this ride, and another of their trips leaves by the time that it ends.
-spec fn is_wanted_meanwhile(pool: Pool, journey: Journey) -> Bool {
+spec fn is_down_for_two_cars(pool: Pool, journey: Journey) -> Bool {
   (first, last) = outings.first_and_last_minute(pool.roster, journey.leg) else return false
   trips.has_to_come_along(pool, journey)
     and visits.has_way(pool, journey.child, journey.leg)
@@ -93,7 +93,7 @@ spec fn is_due(pool: Pool, kind: Kind, journey: Journey) -> Bool {
     :parent_driving => is_left_to_busy_parents(pool, journey)
     :parent_elsewhere => is_one_trip_too_many(pool, journey) or is_left_to_nobody(pool, journey)
     :leaves_early => is_taken_away_early(pool, journey)
-    :two_cars => is_wanted_meanwhile(pool, journey)
+    :two_cars => is_down_for_two_cars(pool, journey)
     else => false
   }
 }
@@ -113,7 +113,7 @@ spec fn is_deserved(pool: Pool, flag: Flag) -> Bool {
 // The flag names the ride's driver and each of its riders, so it's on all their lists.
 spec fn is_ride_flagged(flags: [Flag], pool: Pool, id: RideId, ride: Ride) -> Bool {
   any flag in flags {
-    flag.kind == :driver_clash
+    flag.kind == :no_driver_or_car
       and flag.leg == ride.leg
       and flag.driver == ride.driver
       and flag.children == pool.riders(id)
@@ -122,13 +122,15 @@ spec fn is_ride_flagged(flags: [Flag], pool: Pool, id: RideId, ride: Ride) -> Bo
 
 spec fn is_driver_told(flags: [Flag], ride: Ride) -> Bool {
   any flag in flags {
-    flag.kind is :empty_car | :driver_clash and flag.leg == ride.leg and flag.driver == ride.driver
+    flag.kind is :empty_car | :no_driver_or_car
+      and flag.leg == ride.leg
+      and flag.driver == ride.driver
   }
 }
 
 spec fn covers_ride(flags: [Flag], pool: Pool, id: RideId, ride: Ride) -> Bool {
   (not outages.lacks_driver_or_car(pool, ride) or is_ride_flagged(flags, pool, id, ride))
-    and (not trips.is_not_wanted(pool, id, ride.leg) or is_driver_told(flags, ride))
+    and (not trips.has_nobody_to_take(pool, id, ride.leg) or is_driver_told(flags, ride))
 }
 
 spec fn covers_rides(flags: [Flag], pool: Pool, day: Day) -> Bool {
@@ -252,7 +254,7 @@ pub proof fn nobody_drives_for_nothing(pool: Pool, flags: List<Flag>, id: RideId
 
   claim any child, _ in pool.roster.children {
     journey = Journey { leg, child }
-    trips.is_own_trip(pool, journey)
+    trips.is_activity_trip(pool, journey)
       and pool.ways.get(journey) is some(:seat(ride, _))
       and ride == id
   }
@@ -364,7 +366,7 @@ fn of_ride(pool: Pool, id: RideId) -> List<Flag> {
 
 // It names no child, so only the driver's family is told.
 fn empty_car(pool: Pool, id: RideId) -> List<Flag> {
-  if trips.is_wanted(pool, id) { return [] }
+  if trips.has_someone_to_take(pool, id) { return [] }
   text = "{pool.roster.drivers[pool.rides[id].driver].name} has nobody to take."
   [about_ride(pool, id, :empty_car, [], text)]
 }
@@ -395,7 +397,7 @@ fn empty_houses(pool: Pool, day: Day) -> List<Flag> {
   claim every flag in result { flag.kind == :empty_house }
 
   alone = pool.ways.keys().filter(it => {
-    it.leg.day == day and trips.gets_home_first(pool, it) and not pool.met_at_home.has(it)
+    it.leg.day == day and trips.finds_nobody_home(pool, it) and not pool.met_at_home.has(it)
   })
 
   found = alone.map(journey => empty_house(pool, journey))
@@ -459,7 +461,7 @@ fn why_missing(pool: Pool, journey: Journey) -> Text {
 // times or its driver's change afterward, or if its driver or car is marked as out.
 fn clashes(pool: Pool, id: RideId) -> List<Flag> {
   claim every flag in result {
-    flag.kind == :driver_clash
+    flag.kind == :no_driver_or_car
       and flag.leg == pool.rides[id].leg
       and flag.driver == pool.rides[id].driver
   }
@@ -485,7 +487,7 @@ fn clashes(pool: Pool, id: RideId) -> List<Flag> {
     return []
   }
 
-  [about_ride(pool, id, :driver_clash, pool.riders(id), text)]
+  [about_ride(pool, id, :no_driver_or_car, pool.riders(id), text)]
 }
 
 fn about_ride(pool: Pool, id: RideId, kind: Kind, children: [ChildId], text: Str) -> Flag {
@@ -593,7 +595,7 @@ fn double_bookings(pool: Pool, day: Day) -> List<Flag> {
 // The flag is on the parent's ride, where the child can be kept home. Its driver is the other one,
 // who'd be left waiting at the door.
 fn in_two_cars(pool: Pool, journey: Journey) -> Flag? {
-  claim (result is not none) == is_wanted_meanwhile(pool, journey)
+  claim (result is not none) == is_down_for_two_cars(pool, journey)
   claim if result is some(flag) {
     flag.kind == :two_cars and flag.leg == journey.leg and flag.children == [journey.child]
   }

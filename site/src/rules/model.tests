@@ -47,7 +47,7 @@ fn attended(pool: Pool, child: ChildId, day: Day) -> List<ActivityId> {
 }
 
 // Walks a child through their day, from home and back to it.
-fn own_trips(pool: Pool, child: ChildId, day: Day) -> List<Trip> {
+fn activity_trips(pool: Pool, child: ChildId, day: Day) -> List<Trip> {
   home = Spot.home(pool.roster.children[child].family)
   ids = attended(pool, child, day)
   var walked = List<Trip>()
@@ -84,14 +84,14 @@ fn trips_along(pool: Pool, child: ChildId) -> List<Trip> {
   parent = pool.roster.children[child].comes_with else return []
   home = Spot.home(pool.roster.children[child].family)
   pool.rides.filter_map((_, ride) => {
-    walked = own_trips(pool, child, ride.leg.day)
+    walked = activity_trips(pool, child, ride.leg.day)
     if ride.driver != parent or walked.any(trip => trip.journey.leg == ride.leg) { return none }
     (leaves, _) = driving_time(pool, ride.leg)
-    is_out = stays(walked).any(((out, away)) => {
+    is_away = stays(walked).any(((out, away)) => {
       driving_time(pool, out.journey.leg).0 <= leaves < driving_time(pool, away.journey.leg).1
     })
 
-    if is_out { return none }
+    if is_away { return none }
     Trip { journey: Journey { leg: ride.leg, child }, from: home, to: home, along_with: parent }
   })
 }
@@ -99,13 +99,13 @@ fn trips_along(pool: Pool, child: ChildId) -> List<Trip> {
 // Every trip that has to be made in the week, child by child.
 pub fn week_trips(pool: Pool) -> List<Trip> {
   pool.roster.children.keys().flat_map(child => {
-    Day.all.flat_map(day => own_trips(pool, child, day)) + trips_along(pool, child)
+    Day.all.flat_map(day => activity_trips(pool, child, day)) + trips_along(pool, child)
   })
 }
 
 // The trips that nobody is making, for a child who's been taken to where they start.
 pub fn uncollected(pool: Pool, child: ChildId, day: Day) -> List<Trip> {
-  stays(own_trips(pool, child, day)).filter_map(((out, away)) => {
+  stays(activity_trips(pool, child, day)).filter_map(((out, away)) => {
     if is_made(pool, out) and not is_made(pool, away) { away } else { none }
   })
 }

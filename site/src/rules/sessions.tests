@@ -231,11 +231,11 @@ fn check_trips(pool: Pool, needed: [Trip]) {
   expect pool.ways.all((journey, _) => needed.any(trip => trip.journey == journey))
 }
 
-fn ending_of(own: [Trip], made: [Trip], missed: [Trip], has_a_flag: Bool) -> Ending {
+fn ending_of(due: [Trip], made: [Trip], missed: [Trip], has_a_flag: Bool) -> Ending {
   if missed.first()?.from is some(:place(name)) { return :stranded(name) }
-  if made != own { return :unplanned }
+  if made != due { return :unplanned }
   if has_a_flag { return :to_fix }
-  if own.is_empty() { :stays_in } else { :home }
+  if due.is_empty() { :stays_in } else { :home }
 }
 
 fn check_children(pool: Pool, needed: [Trip], flagged: [Flag]) {
@@ -246,16 +246,16 @@ fn check_children(pool: Pool, needed: [Trip], flagged: [Flag]) {
       stranded += missed
 
       // Counts out and back in: a child whose last trip of the day was outward has to be flagged.
-      own = needed.filter(
+      due = needed.filter(
         it => it.journey.child == child and it.journey.leg.day == day and it.along_with is none
       )
-      made = own.filter(trip => pool.ways.has(trip.journey))
+      made = due.filter(trip => pool.ways.has(trip.journey))
       theirs = flagged.filter(flag => flag.leg.day == day and flag.children.has(child))
       is_flagged = theirs.any(flag => flag.kind == :stranded)
       if made.last()?.journey.leg.direction == :there { expect is_flagged }
-      if made.is_empty() or made == own { expect not is_flagged }
+      if made.is_empty() or made == due { expect not is_flagged }
       expect whereabouts.ending(pool, flagged, child, day)
-        == ending_of(own, made, missed, not theirs.is_empty())
+        == ending_of(due, made, missed, not theirs.is_empty())
     }
   }
 
@@ -307,8 +307,9 @@ fn check_boosters(pool: Pool, needed: [Trip], flagged: [Flag]) {
 fn check_clashes(pool: Pool, flagged: [Flag]) {
   clashing = pool.rides.keys()
     .filter(id => model.has_clash(pool, id) or model.is_grounded(pool, pool.rides[id]))
-  found =
-    flagged.filter(flag => flag.kind == :driver_clash).map(it => (it.leg, it.driver, it.children))
+  found = flagged
+    .filter(flag => flag.kind == :no_driver_or_car)
+    .map(it => (it.leg, it.driver, it.children))
   expect found.size == clashing.size
   expect clashing.all(
     id => found.has((pool.rides[id].leg, some(pool.rides[id].driver), pool.riders(id)))

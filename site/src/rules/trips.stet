@@ -14,14 +14,14 @@ pub data Trip {
   along_with: DriverId? = none,
 }
 
-// The leg takes the child to one of their own stops, or away from one.
-pub spec fn is_own_trip(pool: Pool, journey: Journey) -> Bool {
+// The leg takes the child to one of their stops, or away from one.
+pub spec fn is_activity_trip(pool: Pool, journey: Journey) -> Bool {
   any visit in visits.of_child(pool, journey.child, journey.leg.day) {
     visit.way_in == journey.leg or visit.way_out == journey.leg
   }
 }
 
-spec fn is_out_at(pool: Pool, visit: Visit, minute: Int) -> Bool {
+spec fn is_away_at(pool: Pool, visit: Visit, minute: Int) -> Bool {
   (sets_off, _) = outings.first_and_last_minute(pool.roster, visit.way_in) else return false
   (_, gets_back) = outings.first_and_last_minute(pool.roster, visit.way_out) else return false
   sets_off <= minute < gets_back
@@ -30,11 +30,14 @@ spec fn is_out_at(pool: Pool, visit: Visit, minute: Int) -> Bool {
 // The parent that the child comes with is driving this leg, and the child is home as it leaves.
 pub spec fn has_to_come_along(pool: Pool, journey: Journey) -> Bool {
   parent = pool.roster.children.get(journey.child)?.comes_with else return false
-  if not outings.has_leg(pool.roster, journey.leg) or is_own_trip(pool, journey) { return false }
+  if not outings.has_leg(pool.roster, journey.leg) or is_activity_trip(pool, journey) {
+    return false
+  }
+
   (leaves, _) = outings.first_and_last_minute(pool.roster, journey.leg) else return false
   is_driving = any _, ride in pool.rides { ride.leg == journey.leg and ride.driver == parent }
   is_driving and every visit in visits.of_child(pool, journey.child, journey.leg.day) {
-    not is_out_at(pool, visit, leaves)
+    not is_away_at(pool, visit, leaves)
   }
 }
 
@@ -78,7 +81,7 @@ pub spec fn gets_home_to_nobody(pool: Pool, journey: Journey) -> Bool {
 pub spec fn is_needed(pool: Pool, journey: Journey) -> Bool {
   pool.roster.children.has(journey.child)
     and outings.has_leg(pool.roster, journey.leg)
-    and (is_own_trip(pool, journey) or has_to_come_along(pool, journey))
+    and (is_activity_trip(pool, journey) or has_to_come_along(pool, journey))
 }
 
 // A trip starts at the stop that it leaves and ends at the one that it reaches, or else at home.
@@ -131,7 +134,7 @@ fn is_away_for(pool: Pool, visit: Visit, leg: Leg) -> Bool {
   sets_off <= outings.on_the_road(pool.roster, leg).from < returns
 }
 
-pub fn gets_home_first(pool: Pool, journey: Journey) -> Bool {
+pub fn finds_nobody_home(pool: Pool, journey: Journey) -> Bool {
   claim result == gets_home_to_nobody(pool, journey)
 
   lift = pool.ride_of(journey) else return false
@@ -207,17 +210,17 @@ pub fn count_waiting(pool: Pool, day: Day) -> Int {
   count
 }
 
-// Each child who has a trip of their own on the leg is down to make it some other way.
-pub spec fn is_not_wanted(pool: Pool, id: RideId, leg: Leg) -> Bool {
+// Each child who needs the leg for one of their activities is down to make it some other way.
+pub spec fn has_nobody_to_take(pool: Pool, id: RideId, leg: Leg) -> Bool {
   every child, _ in pool.roster.children {
     journey = Journey { leg, child }
-    if is_own_trip(pool, journey) { pool.ways.get(journey) is some(way) and way.ride() != id }
+    if is_activity_trip(pool, journey) { pool.ways.get(journey) is some(way) and way.ride() != id }
   }
 }
 
 // Whether a child is in the car or is waiting on its leg, other than one who only comes along.
-pub fn is_wanted(pool: Pool, id: RideId) -> Bool {
-  claim if is_not_wanted(pool, id, pool.rides[id].leg) { not result }
+pub fn has_someone_to_take(pool: Pool, id: RideId) -> Bool {
+  claim if has_nobody_to_take(pool, id, pool.rides[id].leg) { not result }
 
   leg = pool.rides[id].leg
   pool.roster.children.any((child, _) => {

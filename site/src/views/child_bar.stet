@@ -84,7 +84,7 @@ view Ways(trip: Trip) {
   }
   if plan.pool.met_at_home.has(journey) {
     <button on.click={focus.settle(:nobody_home(journey))}>"Nobody's home after all"</button>
-  } else if trips.gets_home_first(plan.pool, journey) {
+  } else if trips.finds_nobody_home(plan.pool, journey) {
     <button on.click={focus.settle(:someone_home(journey))}>"Someone's home this time"</button>
   }
   if way is not none {

@@ -15,7 +15,7 @@
 
 .flags :global(svg), .summary :global(svg) { margin-top: 0.15rem }
 .all-clear { color: var(--success); background: var(--success-soft) }
-.no_booster, .driver_clash, .parent_driving, .parent_elsewhere, .leaves_early, .two_cars, .empty_car { color: var(--warning); background: var(--warning-soft) }
+.no_booster, .no_driver_or_car, .parent_driving, .parent_elsewhere, .leaves_early, .two_cars, .empty_car { color: var(--warning); background: var(--warning-soft) }
 .stranded, .left_alone, .empty_house { color: var(--destructive); background: var(--destructive-soft) }
 .flag:hover { box-shadow: 0 0 0 1.5px currentColor }
 .what { font-weight: 600 }

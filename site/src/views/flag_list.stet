@@ -45,7 +45,7 @@ view FlagIcon(flag: Flag) {
     :stranded | :left_alone | :empty_house => <Icon name={icons.triangle_alert}/>
     :no_booster => <Icon name={icons.armchair}/>
     :empty_car => <Icon name={icons.car}/>
-    :driver_clash | :parent_driving | :parent_elsewhere | :leaves_early | :two_cars => <Icon
+    :no_driver_or_car | :parent_driving | :parent_elsewhere | :leaves_early | :two_cars => <Icon
       name={icons.clock}
     />
   }
