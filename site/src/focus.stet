@@ -1,7 +1,7 @@
 // What the person is looking at. None of it is saved.
 import ./plan
 import ./rules/changes { Change }
-import ./rules/flags { Flag }
+import ./rules/flags/flag { Flag }
 import ./rules/outings
 import ./rules/pool { Journey, Leg }
 import ./rules/roster { ChildId }

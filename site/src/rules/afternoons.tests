@@ -4,13 +4,15 @@ import ./changes { Change }
 import ./fixture {
   ann, art, ash, cat, cedar, chess, school, small_pool, small_roster, soccer, swim, there,
 }
-import ./flags { Flag }
+import ./flags
+import ./flags/flag { Flag }
 import ./model { driving_time, held_on }
 import ./outings
 import ./pickup_list
 import ./pool { Absence, Journey, Leg, Outage, Pool }
 import ./roster { Activity, CarId, ChildId, DriverId, FamilyId, Roster }
 import ./sessions
+import ./verdicts
 import ./week { Day, Span }
 import ./wording
 
@@ -340,7 +342,7 @@ fn check(pool: Pool) {
   check_one_car_at_a_time(pool, flagged)
   check_warnings(pool, flagged, "but has a trip", missed_while_coming_along(pool))
   check_warnings(pool, flagged, "gets home at", empty_houses(pool))
-  expect hurried(pool).is_empty() or flags.verdict(pool, flagged, :tuesday) != :all_set
+  expect hurried(pool).is_empty() or verdicts.verdict(pool, flagged, :tuesday) != :all_set
 }
 
 fn check_each_turn(take pool: Pool, turns: [Turn]) {

@@ -4,7 +4,8 @@ import ./fixture {
   red, school, soccer, swim, there,
 }
 import ./pool { Loan }
-import ./roster { Activity }
+import ./roster { Activity, DriverId }
+import ./verdicts { verdict }
 import ./week { Span }
 
 fn texts(pool: Pool) -> List<Text> { of_week(pool).map(flag => flag.text) }

@@ -1,5 +1,5 @@
 // Writes out each family's list from the model's trips, and compares the real list with it.
-import ./flags { Flag }
+import ./flags/flag { Flag }
 import ./model { Carry, driving_time }
 import ./pickup_list { Entry, Section, Sheet }
 import ./pool { Absence, Leg, Pool, RideId }

@@ -1,6 +1,6 @@
 // What one family needs to know, in words that can be pasted into a message.
 import ./boosters
-import ./flags { Flag }
+import ./flags/flag { Flag }
 import ./outings { Outing }
 import ./pool { Journey, Leg, Pool, Ride, RideId }
 import ./roster { Activity, ChildId, FamilyId, Spot }

@@ -3,6 +3,7 @@ import ./fixture {
   after, amy, ash, back, ben, birch, bob, cal, cat, cedar, coupe, journey, red, school, there,
   wagon,
 }
+import ./flags
 import ./pool { Loan }
 
 const to_school = there(:monday, school)

@@ -3,7 +3,8 @@ import ./boosters
 import ./changes { Change }
 import ./entries
 import ./fixture { ash, baby, ben, birch, cal, cat, cedar, hours, small_pool, small_roster, wagon }
-import ./flags { Flag, Kind, Verdict }
+import ./flags
+import ./flags/flag { Flag, Kind }
 import ./model
 import ./model_lists
 import ./outings
@@ -13,6 +14,7 @@ import ./roster {
   TimeAndPlace,
 }
 import ./trips { Trip }
+import ./verdicts { Verdict }
 import ./week { Day, Span }
 import ./whereabouts { Ending }
 
@@ -522,7 +524,7 @@ pub fn check(pool: Pool) {
   check_empty_cars(pool, needed, flagged)
   model_lists.check(pool, needed, flagged)
   for day in Day.all {
-    expect flags.verdict(pool, flagged, day) == verdict_of(pool, needed, flagged, day)
+    expect verdicts.verdict(pool, flagged, day) == verdict_of(pool, needed, flagged, day)
   }
 }
 

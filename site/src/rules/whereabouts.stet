@@ -1,5 +1,6 @@
 // A child's day as stretches of time, for drawing.
-import ./flags { Flag }
+import ./flags
+import ./flags/flag { Flag }
 import ./outages
 import ./outings
 import ./pool { Journey, Leg, Pool }

@@ -9,10 +9,10 @@ import ../forms/open_form
 import ../plan
 import ../rules/changes
 import ../rules/copying
-import ../rules/flags
 import ../rules/outings { Outing }
 import ../rules/roster { ActivityId }
 import ../rules/trips
+import ../rules/verdicts
 import ../rules/visits
 import ../rules/week { Day }
 import ../rules/wording
@@ -59,7 +59,7 @@ view DayLabel(day: Day) {
     {day.short}
     if day.date(plan.pool.monday) is some(date) { <span class="date">" {date.day}"</span> }
   </span>
-  match flags.verdict(plan.pool, plan.flagged, day) {
+  match verdicts.verdict(plan.pool, plan.flagged, day) {
     :stranded(count) => <span class="verdict danger">"{count} stranded"</span>
     :to_fix(count) => <span class="verdict warning">"{count} to fix"</span>
     :to_plan(count) => <span class="verdict muted">"{count} to plan"</span>

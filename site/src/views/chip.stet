@@ -2,7 +2,7 @@
 import icons { Icon }
 import ../focus
 import ../plan
-import ../rules/flags { Kind }
+import ../rules/flags/flag { Kind }
 import ../rules/pool { Journey }
 import ./colors
 

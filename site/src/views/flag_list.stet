@@ -2,7 +2,7 @@
 import icons { Icon }
 import ../focus
 import ../plan
-import ../rules/flags { Flag }
+import ../rules/flags/flag { Flag }
 import ../rules/wording
 
 pub view FlagList() {
