@@ -1,9 +1,9 @@
 // Everything in the plan that somebody has to put right, in words.
 import ./boosters
 import ./flags/flag { Flag, Kind, about_ride, is_flagged }
+import ./flags/own_trips
 import ./outages
 import ./outings
-import ./parents
 import ./pool { Journey, Leg, Pool, Ride, RideId }
 import ./roster { ChildId }
 import ./trips
@@ -11,30 +11,6 @@ import ./turns
 import ./visits { Stranding }
 import ./week { Day }
 import ./wording
-
-spec fn is_left_to_busy_parents(pool: Pool, journey: Journey) -> Bool {
-  child = pool.roster.children.get(journey.child) else return false
-  drivers = pool.roster.drivers_of(child.family)
-  pool.ways.get(journey) is some(:own_parent(_))
-    and not drivers.is_empty()
-    and every parent in drivers { turns.drives_during(pool, parent, journey.leg) }
-}
-
-spec fn is_one_trip_too_many(pool: Pool, journey: Journey) -> Bool {
-  family = pool.roster.children.get(journey.child)?.family else return false
-  (first, last) = outings.first_and_last_minute(pool.roster, journey.leg) else return false
-  not is_left_to_busy_parents(pool, journey) and any minute in first..=last {
-    parents.is_taking(pool, family, journey, journey.leg.day, minute)
-      and parents.has_too_many(pool, family, journey.leg.day, minute)
-  }
-}
-
-spec fn is_left_to_nobody(pool: Pool, journey: Journey) -> Bool {
-  family = pool.roster.children.get(journey.child)?.family else return false
-  pool.ways.get(journey) is some(:own_parent(_))
-    and not is_left_to_busy_parents(pool, journey)
-    and parents.has_nobody_for(pool, family, journey.leg)
-}
 
 spec fn is_taken_away_early(pool: Pool, journey: Journey) -> Bool {
   (leaves, _) = outings.first_and_last_minute(pool.roster, journey.leg) else return false
@@ -70,8 +46,8 @@ spec fn is_due(pool: Pool, kind: Kind, journey: Journey) -> Bool {
     :empty_house => trips.gets_home_to_nobody(pool, journey) and not pool.met_at_home.has(journey)
     :no_booster =>
       outings.has_leg(pool.roster, journey.leg) and boosters.rides_without(pool, journey)
-    :parent_driving => is_left_to_busy_parents(pool, journey)
-    :parent_elsewhere => is_one_trip_too_many(pool, journey) or is_left_to_nobody(pool, journey)
+    :parent_driving => own_trips.is_left_to_busy_parents(pool, journey)
+    :parent_elsewhere => own_trips.is_left_to_absent_parents(pool, journey)
     :leaves_early => is_taken_away_early(pool, journey)
     :two_cars => is_down_for_two_cars(pool, journey)
     else => false
@@ -166,11 +142,13 @@ fn of_day(pool: Pool, day: Day) -> List<Flag> {
   claim covers_rides(result, pool, day)
   claim every flag in result { is_deserved(pool, flag) }
 
+  legs = outings.legs(pool.roster, day)
   found = stranded_groups(pool, day)
     + faulty_rides(pool, day)
     + empty_houses(pool, day)
     + without_boosters(pool, day)
-    + impossible_trips(pool, day)
+    + own_trips.on_legs(pool, legs)
+    + early_leavers(pool, legs)
     + double_bookings(pool, day)
 
   // These steps aren't needed, but they keep the search short.
@@ -178,7 +156,8 @@ fn of_day(pool: Pool, day: Day) -> List<Flag> {
   prove every flag in faulty_rides(pool, day) { found.has(flag) }
   prove every flag in empty_houses(pool, day) { found.has(flag) }
   prove every flag in without_boosters(pool, day) { found.has(flag) }
-  prove every flag in impossible_trips(pool, day) { found.has(flag) }
+  prove every flag in own_trips.on_legs(pool, legs) { found.has(flag) }
+  prove every flag in early_leavers(pool, legs) { found.has(flag) }
   prove every flag in double_bookings(pool, day) { found.has(flag) }
   found
 }
@@ -385,67 +364,16 @@ fn clashes(pool: Pool, id: RideId) -> List<Flag> {
   [about_ride(pool, id, :no_driver_or_car, pool.riders(id), text)]
 }
 
-fn impossible_trips(pool: Pool, day: Day) -> List<Flag> {
-  claim has_all(result, pool, :parent_driving, day)
-  claim has_all(result, pool, :parent_elsewhere, day)
-  claim has_all(result, pool, :leaves_early, day)
-  claim every flag in result { flag.kind != :stranded }
-
-  legs = outings.legs(pool.roster, day)
-  found = legs.flat_map(leg => without_parents(pool, leg) + leaving_early(pool, leg))
-  prove every leg in legs {
-    every kind: Kind {
-      every journey: Journey {
-        if is_flagged(without_parents(pool, leg), kind, journey)
-            or is_flagged(leaving_early(pool, leg), kind, journey) {
-          is_flagged(found, kind, journey)
-        }
-      }
-    }
-  }
-
-  prove every journey: Journey {
-    if journey.leg.day == day
-        and (is_left_to_busy_parents(pool, journey)
-          or is_one_trip_too_many(pool, journey)
-          or is_left_to_nobody(pool, journey)
-          or is_taken_away_early(pool, journey)) {
-      legs.has(journey.leg)
-    }
-  }
-
-  found
-}
-
-fn without_parents(pool: Pool, leg: Leg) -> List<Flag> {
+fn early_leavers(pool: Pool, legs: [Leg]) -> List<Flag> {
   claim every journey: Journey {
-    if journey.leg == leg and is_left_to_busy_parents(pool, journey) {
-      is_flagged(result, :parent_driving, journey)
+    if legs.has(journey.leg) and is_taken_away_early(pool, journey) {
+      is_flagged(result, :leaves_early, journey)
     }
   }
 
-  claim every journey: Journey {
-    if journey.leg == leg and is_due(pool, :parent_elsewhere, journey) {
-      is_flagged(result, :parent_elsewhere, journey)
-    }
-  }
+  claim every flag in result { flag.kind == :leaves_early }
 
-  claim every flag in result { flag.kind is :parent_driving | :parent_elsewhere }
-
-  pool.roster.children.filter_map((id, child) => {
-    if pool.ways.get(Journey { leg, child: id }) is not some(:own_parent(_)) { return none }
-    (kind, doing) = if turns.are_all_driving(pool, child.family, leg) {
-      (Kind.parent_driving, "driving for the pool")
-    } else if parents.are_all_held_up(pool, child.family, leg)
-        or parents.are_too_few(pool, child.family, leg) {
-      (Kind.parent_elsewhere, "needed somewhere else")
-    } else {
-      return none
-    }
-
-    text = "{child.name} is down to go with their own parent, who is {doing} then."
-    Flag { kind, leg, children: [id], text }
-  })
+  legs.flat_map(leg => leaving_early(pool, leg))
 }
 
 fn leaving_early(pool: Pool, leg: Leg) -> List<Flag> {

@@ -67,17 +67,6 @@ pub spec fn drives_during(pool: Pool, driver: DriverId, leg: Leg) -> Bool {
   }
 }
 
-// A family that has entered no drivers makes its trips in ways that the pool knows nothing about.
-pub fn are_all_driving(pool: Pool, family: FamilyId, leg: Leg) -> Bool {
-  spec parents = pool.roster.drivers_of(family)
-  spec are_busy = every parent in parents { drives_during(pool, parent, leg) }
-  claim if outings.has_leg(pool.roster, leg) { result == (are_busy and not parents.is_empty()) }
-
-  drivers = pool.roster.drivers_of(family)
-  rides = rides_during(pool, leg, none)
-  not drivers.is_empty() and drivers.all(driver => rides.any(ride => ride.driver == driver))
-}
-
 // Each minute of the drive is in one of the driver's free times.
 pub spec fn has_the_time(roster: Roster, driver: DriverId, leg: Leg) -> Bool {
   free_times = roster.drivers.get(driver)?.free_times else return false

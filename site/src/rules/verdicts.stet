@@ -1,9 +1,9 @@
 // The one thing that's said about a day, and what "All set" promises.
 import ./flags { of_week }
 import ./flags/flag { Flag, is_flagged }
+import ./flags/own_trips
 import ./outages
 import ./outings
-import ./parents
 import ./pool { DriverOrCar, Journey, Leg, Pool, RideId }
 import ./roster { FamilyId }
 import ./trips
@@ -50,10 +50,10 @@ pub proof fn flagged_while_short_of_drivers(
   minute: Int,
 ) {
   require flags == of_week(pool)
-  require parents.are_too_many(pool, family, at_once, day, minute)
+  require own_trips.are_too_many(pool, family, at_once, day, minute)
 
   claim every journey: Journey {
-    if parents.is_taking(pool, family, journey, day, minute) {
+    if own_trips.is_taking(pool, family, journey, day, minute) {
       is_flagged(flags, :parent_driving, journey) or is_flagged(flags, :parent_elsewhere, journey)
     }
   }
@@ -61,10 +61,10 @@ pub proof fn flagged_while_short_of_drivers(
   claim verdict(pool, flags, day) != :all_set
 
   // So each own trip in that minute is due one of the two flags.
-  prove parents.has_too_many(pool, family, day, minute)
+  prove own_trips.has_too_many(pool, family, day, minute)
 
   // There's at least one such trip, so the day has a flag.
-  prove parents.is_taking(pool, family, at_once[0], day, minute)
+  prove own_trips.is_taking(pool, family, at_once[0], day, minute)
 }
 
 // On a day that's all set, each own trip has one parent who can make the whole of it.
@@ -82,7 +82,7 @@ pub proof fn one_parent_can_make_it(
 
   claim outings.first_and_last_minute(pool.roster, journey.leg) is some((first, last))
     and any parent in pool.roster.drivers_of(family) {
-      every minute in first..=last { parents.is_at_hand(pool, parent, journey.leg.day, minute) }
+      every minute in first..=last { own_trips.is_at_hand(pool, parent, journey.leg.day, minute) }
     }
 }
 

@@ -1,10 +1,43 @@
-// Whether a family has enough drivers for the trips that it makes itself.
-import ./outages
-import ./outings
-import ./pool { Direction, Journey, Leg, Pool }
-import ./roster { DriverId, FamilyId }
-import ./turns
-import ./week { Day }
+// Flags a child who's down for their own parent, when the family has no parent to make the trip.
+import ../outages
+import ../outings
+import ../pool { Direction, Journey, Leg, Pool }
+import ../roster { DriverId, FamilyId }
+import ../turns
+import ../week { Day }
+import ./flag { Flag, Kind, is_flagged }
+
+// Each of the family's drivers has a pool ride then.
+pub spec fn is_left_to_busy_parents(pool: Pool, journey: Journey) -> Bool {
+  child = pool.roster.children.get(journey.child) else return false
+  pool.ways.get(journey) is some(:own_parent(_))
+    and are_all_driving(pool, child.family, journey.leg)
+}
+
+// They aren't all driving for the pool, but still none of them can make it.
+pub spec fn is_left_to_absent_parents(pool: Pool, journey: Journey) -> Bool {
+  not is_left_to_busy_parents(pool, journey)
+    and (is_one_trip_too_many(pool, journey) or is_left_to_nobody(pool, journey))
+}
+
+spec fn are_all_driving(pool: Pool, family: FamilyId, leg: Leg) -> Bool {
+  drivers = pool.roster.drivers_of(family)
+  not drivers.is_empty() and every parent in drivers { turns.drives_during(pool, parent, leg) }
+}
+
+spec fn is_one_trip_too_many(pool: Pool, journey: Journey) -> Bool {
+  family = pool.roster.children.get(journey.child)?.family else return false
+  (first, last) = outings.first_and_last_minute(pool.roster, journey.leg) else return false
+  any minute in first..=last {
+    is_taking(pool, family, journey, journey.leg.day, minute)
+      and has_too_many(pool, family, journey.leg.day, minute)
+  }
+}
+
+spec fn is_left_to_nobody(pool: Pool, journey: Journey) -> Bool {
+  family = pool.roster.children.get(journey.child)?.family else return false
+  pool.ways.get(journey) is some(:own_parent(_)) and has_nobody_for(pool, family, journey.leg)
+}
 
 // Own trips that go the same way, for activities at the same place, need one driver between them.
 type Errand = (Direction, Text)
@@ -42,7 +75,7 @@ pub spec fn is_at_hand(pool: Pool, driver: DriverId, day: Day, minute: Int) -> B
 }
 
 // The family has drivers, and none of them is at hand from the leg's first minute to its last.
-pub spec fn has_nobody_for(pool: Pool, family: FamilyId, leg: Leg) -> Bool {
+spec fn has_nobody_for(pool: Pool, family: FamilyId, leg: Leg) -> Bool {
   (first, last) = outings.first_and_last_minute(pool.roster, leg) else return false
   drivers = pool.roster.drivers_of(family)
   outings.has_leg(pool.roster, leg) and not drivers.is_empty() and every driver in drivers {
@@ -68,6 +101,58 @@ pub spec fn are_too_many(
 
 pub spec fn has_too_many(pool: Pool, family: FamilyId, day: Day, minute: Int) -> Bool {
   any at_once: List<Journey> { are_too_many(pool, family, at_once, day, minute) }
+}
+
+spec fn covers(flags: [Flag], pool: Pool, journey: Journey) -> Bool {
+  (not is_left_to_busy_parents(pool, journey) or is_flagged(flags, :parent_driving, journey))
+    and (not is_left_to_absent_parents(pool, journey)
+      or is_flagged(flags, :parent_elsewhere, journey))
+}
+
+pub fn on_legs(pool: Pool, legs: [Leg]) -> List<Flag> {
+  claim every journey: Journey {
+    if legs.has(journey.leg) { covers(result, pool, journey) }
+  }
+
+  claim every flag in result { flag.kind is :parent_driving | :parent_elsewhere }
+
+  legs.flat_map(leg => on_leg(pool, leg))
+}
+
+fn on_leg(pool: Pool, leg: Leg) -> List<Flag> {
+  claim every journey: Journey {
+    if journey.leg == leg { covers(result, pool, journey) }
+  }
+
+  claim every flag in result { flag.kind is :parent_driving | :parent_elsewhere }
+
+  pool.roster.children.filter_map((id, child) => {
+    if pool.ways.get(Journey { leg, child: id }) is not some(:own_parent(_)) { return none }
+    kind = try obstacle(pool, child.family, leg)
+    doing = if kind == :parent_driving { "driving for the pool" } else { "needed somewhere else" }
+    text = "{child.name} is down to go with their own parent, who is {doing} then."
+    Flag { kind, leg, children: [id], text }
+  })
+}
+
+// Why a family can't make an own trip on a leg. Returns none if it can.
+fn obstacle(pool: Pool, family: FamilyId, leg: Leg) -> Kind? {
+  claim result is none | some(:parent_driving | :parent_elsewhere)
+  claim if outings.has_leg(pool.roster, leg) {
+    (result == :parent_driving) == are_all_driving(pool, family, leg)
+  }
+
+  claim if has_nobody_for(pool, family, leg) { result is not none }
+
+  // A family that has entered no drivers makes its trips in ways that the pool knows nothing about.
+  drivers = pool.roster.drivers_of(family)
+  if drivers.is_empty() { return none }
+
+  rides = turns.rides_during(pool, leg, none)
+  not_driving = drivers.filter(driver => not rides.any(ride => ride.driver == driver))
+  if not_driving.is_empty() { return :parent_driving }
+  are_all_out = not_driving.all(driver => outages.is_out_during(pool, :driver(driver), leg))
+  if are_all_out or are_too_few(pool, family, leg) { :parent_elsewhere } else { none }
 }
 
 fn is_under_way(pool: Pool, leg: Leg, day: Day, minute: Int) -> Bool {
@@ -113,7 +198,7 @@ fn errands(pool: Pool, legs: [Leg], day: Day, minute: Int) -> Set<Errand> {
   found
 }
 
-fn is_spare(pool: Pool, driver: DriverId, day: Day, minute: Int) -> Bool {
+fn is_unoccupied(pool: Pool, driver: DriverId, day: Day, minute: Int) -> Bool {
   claim result == is_at_hand(pool, driver, day, minute)
 
   if outages.is_out_at(pool, :driver(driver), day, minute) { return false }
@@ -144,7 +229,7 @@ fn is_short_at(pool: Pool, family: FamilyId, own: [Leg], day: Day, minute: Int) 
   claim if has_too_many(pool, family, day, minute) { result }
 
   drivers = pool.roster.drivers_of(family)
-  spare = drivers.count(driver => is_spare(pool, driver, day, minute))
+  spare = drivers.count(driver => is_unoccupied(pool, driver, day, minute))
   needed = errands(pool, own, day, minute)
   prove every at_once: List<Journey> {
     if are_too_many(pool, family, at_once, day, minute) { at_once.size <= needed.size }
@@ -156,19 +241,8 @@ fn is_short_at(pool: Pool, family: FamilyId, own: [Leg], day: Day, minute: Int) 
 }
 
 // Whether a family that has drivers needs more than it has, in any minute of a leg.
-pub fn are_too_few(pool: Pool, family: FamilyId, leg: Leg) -> Bool {
+fn are_too_few(pool: Pool, family: FamilyId, leg: Leg) -> Bool {
   span = outings.on_the_road(pool.roster, leg)
   own = own_legs(pool, family, leg.day)
   any minute in span.from..=span.to { is_short_at(pool, family, own, leg.day, minute) }
-}
-
-// Whether a family has drivers, and each of them is out or on a pool ride for some of a leg.
-pub fn are_all_held_up(pool: Pool, family: FamilyId, leg: Leg) -> Bool {
-  claim if has_nobody_for(pool, family, leg) { result }
-
-  drivers = pool.roster.drivers_of(family)
-  rides = turns.rides_during(pool, leg, none)
-  not drivers.is_empty() and drivers.all(driver => {
-    outages.is_out_during(pool, :driver(driver), leg) or rides.any(ride => ride.driver == driver)
-  })
 }
