@@ -1,6 +1,7 @@
 // Everything that a parent can do to the week's plan.
 import ./boosters
 import ./copying
+import ./flags/empty_house
 import ./outages
 import ./outings
 import ./pool { Absence, Journey, Leg, Loan, Outage, Pool, Refusal, Ride, RideId, Way }
@@ -386,7 +387,7 @@ fn lend(edit pool: Pool, journey: Journey, loan: Loan?) {
 }
 
 fn meet_at_home(edit pool: Pool, journey: Journey) {
-  if not trips.finds_nobody_home(pool, journey) { fail Refusal.gone }
+  if not empty_house.finds_nobody_home(pool, journey) { fail Refusal.gone }
   pool.met_at_home.push_unique(journey)
 }
 

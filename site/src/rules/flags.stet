@@ -1,5 +1,7 @@
 // Everything in the plan that somebody has to put right, in words.
 import ./boosters
+import ./flags/empty_car
+import ./flags/empty_house
 import ./flags/flag { Flag, Kind, about_ride, is_flagged }
 import ./flags/own_trips
 import ./outages
@@ -43,7 +45,7 @@ spec fn is_due(pool: Pool, kind: Kind, journey: Journey) -> Bool {
   match kind {
     :stranded => visits.is_uncollected(pool, journey)
     :left_alone => trips.has_to_come_along(pool, journey) and not pool.ways.has(journey)
-    :empty_house => trips.gets_home_to_nobody(pool, journey) and not pool.met_at_home.has(journey)
+    :empty_house => empty_house.is_due(pool, journey)
     :no_booster =>
       outings.has_leg(pool.roster, journey.leg) and boosters.rides_without(pool, journey)
     :parent_driving => own_trips.is_left_to_busy_parents(pool, journey)
@@ -80,7 +82,7 @@ spec fn is_driver_told(flags: [Flag], ride: Ride) -> Bool {
 
 spec fn covers_ride(flags: [Flag], pool: Pool, id: RideId, ride: Ride) -> Bool {
   (not outages.lacks_driver_or_car(pool, ride) or is_ride_flagged(flags, pool, id, ride))
-    and (not trips.has_nobody_to_take(pool, id, ride.leg) or is_driver_told(flags, ride))
+    and (not empty_car.is_due(pool, id, ride.leg) or is_driver_told(flags, ride))
 }
 
 spec fn covers_rides(flags: [Flag], pool: Pool, day: Day) -> Bool {
@@ -145,7 +147,7 @@ fn of_day(pool: Pool, day: Day) -> List<Flag> {
   legs = outings.legs(pool.roster, day)
   found = stranded_groups(pool, day)
     + faulty_rides(pool, day)
-    + empty_houses(pool, day)
+    + empty_house.on_day(pool, day)
     + without_boosters(pool, day)
     + own_trips.on_legs(pool, legs)
     + early_leavers(pool, legs)
@@ -154,7 +156,7 @@ fn of_day(pool: Pool, day: Day) -> List<Flag> {
   // These steps aren't needed, but they keep the search short.
   prove every flag in stranded_groups(pool, day) { found.has(flag) }
   prove every flag in faulty_rides(pool, day) { found.has(flag) }
-  prove every flag in empty_houses(pool, day) { found.has(flag) }
+  prove every flag in empty_house.on_day(pool, day) { found.has(flag) }
   prove every flag in without_boosters(pool, day) { found.has(flag) }
   prove every flag in own_trips.on_legs(pool, legs) { found.has(flag) }
   prove every flag in early_leavers(pool, legs) { found.has(flag) }
@@ -235,14 +237,7 @@ fn of_ride(pool: Pool, id: RideId) -> List<Flag> {
   claim covers_ride(result, pool, id, pool.rides[id])
 
   clashing = clashes(pool, id)
-  left_alone(pool, id) + if clashing.is_empty() { empty_car(pool, id) } else { clashing }
-}
-
-// It names no child, so only the driver's family is told.
-fn empty_car(pool: Pool, id: RideId) -> List<Flag> {
-  if trips.has_someone_to_take(pool, id) { return [] }
-  text = "{pool.roster.drivers[pool.rides[id].driver].name} has nobody to take."
-  [about_ride(pool, id, :empty_car, [], text)]
+  left_alone(pool, id) + if clashing.is_empty() { empty_car.on_ride(pool, id) } else { clashing }
 }
 
 fn left_alone(pool: Pool, id: RideId) -> List<Flag> {
@@ -264,43 +259,6 @@ fn left_alone(pool: Pool, id: RideId) -> List<Flag> {
   }
 
   found
-}
-
-fn empty_houses(pool: Pool, day: Day) -> List<Flag> {
-  claim has_all(result, pool, :empty_house, day)
-  claim every flag in result { flag.kind == :empty_house }
-
-  alone = pool.ways.keys().filter(it => {
-    it.leg.day == day and trips.finds_nobody_home(pool, it) and not pool.met_at_home.has(it)
-  })
-
-  found = alone.map(journey => empty_house(pool, journey))
-
-  // This step isn't needed, but it keeps the search short.
-  prove every journey: Journey {
-    if journey.leg.day == day and is_due(pool, :empty_house, journey) { alone.has(journey) }
-  }
-
-  found
-}
-
-// The flag's driver is the one who brings the child, so that both families are told.
-fn empty_house(pool: Pool, journey: Journey) -> Flag {
-  claim result.kind == :empty_house and result.leg == journey.leg
-  claim result.children == [journey.child]
-
-  child = pool.roster.children[journey.child]
-  parent = child.comes_with else panic("the child comes with a parent")
-  is_driving = trips.is_driving_as_it_ends(pool, parent, child.family, journey.leg)
-  away = "{pool.roster.drivers[parent].name} is {if is_driving { "out driving" } else { "out" }}"
-  gets_home = week.clock(outings.on_the_road(pool.roster, journey.leg).to)
-  Flag {
-    kind: :empty_house,
-    leg: journey.leg,
-    children: [journey.child],
-    driver: pool.ride_of(journey)?.driver,
-    text: "{child.name} gets home at {gets_home}, while {away}.",
-  }
 }
 
 fn without_boosters(pool: Pool, day: Day) -> List<Flag> {

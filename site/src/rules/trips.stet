@@ -1,8 +1,7 @@
 // Who has to travel on a leg, and from where to where.
-import ./outages
 import ./outings
-import ./pool { Journey, Leg, Pool, RideId, Way }
-import ./roster { ChildId, DriverId, FamilyId, Spot }
+import ./pool { Journey, Leg, Pool, Way }
+import ./roster { ChildId, DriverId, Spot }
 import ./visits { Visit }
 import ./week { Day }
 
@@ -39,43 +38,6 @@ pub spec fn has_to_come_along(pool: Pool, journey: Journey) -> Bool {
   is_driving and every visit in visits.of_child(pool, journey.child, journey.leg.day) {
     not is_away_at(pool, visit, leaves)
   }
-}
-
-// The leg leaves before the one home ends, and is still on the road as it does. A parent who's
-// driving back from the same activity is as good as home.
-spec fn outlasts(pool: Pool, leg: Leg, homeward: Leg) -> Bool {
-  (first, last) = outings.first_and_last_minute(pool.roster, leg) else return false
-  (_, gets_home) = outings.first_and_last_minute(pool.roster, homeward) else return false
-  leg.day == homeward.day and leg != homeward and first < gets_home <= last
-}
-
-// The parent has a pool ride then, or the family has an own trip that nobody else could be making.
-spec fn is_out_driving(pool: Pool, parent: DriverId, family: FamilyId, homeward: Leg) -> Bool {
-  has_a_ride = any _, ride in pool.rides {
-    ride.driver == parent and outlasts(pool, ride.leg, homeward)
-  }
-
-  has_an_own_trip = any journey, way in pool.ways {
-    way is :own_parent(_)
-      and pool.roster.children.get(journey.child)?.family == family
-      and outlasts(pool, journey.leg, homeward)
-  }
-
-  is_only_driver = every driver in pool.roster.drivers_of(family) { driver == parent }
-  has_a_ride or (has_an_own_trip and is_only_driver)
-}
-
-// Another family's driver brings the child home, in a minute when the board knows that the parent
-// they come with is somewhere else.
-pub spec fn gets_home_to_nobody(pool: Pool, journey: Journey) -> Bool {
-  child = pool.roster.children.get(journey.child) else return false
-  parent = child.comes_with else return false
-  lift = pool.ride_of(journey) else return false
-  (_, gets_home) = outings.first_and_last_minute(pool.roster, journey.leg) else return false
-  journey.leg.direction == :back
-    and pool.roster.drivers.get(lift.driver)?.family != child.family
-    and (is_out_driving(pool, parent, child.family, journey.leg)
-      or outages.is_out_at(pool, :driver(parent), journey.leg.day, gets_home))
 }
 
 pub spec fn is_needed(pool: Pool, journey: Journey) -> Bool {
@@ -134,45 +96,6 @@ fn is_away_for(pool: Pool, visit: Visit, leg: Leg) -> Bool {
   sets_off <= outings.on_the_road(pool.roster, leg).from < returns
 }
 
-pub fn finds_nobody_home(pool: Pool, journey: Journey) -> Bool {
-  claim result == gets_home_to_nobody(pool, journey)
-
-  lift = pool.ride_of(journey) else return false
-  child = pool.roster.children[journey.child]
-  parent = child.comes_with else return false
-  if journey.leg.direction == :there { return false }
-  if pool.roster.drivers[lift.driver].family == child.family { return false }
-  gets_home = outings.on_the_road(pool.roster, journey.leg).to
-  is_driving_as_it_ends(pool, parent, child.family, journey.leg)
-    or outages.is_out_at(pool, :driver(parent), journey.leg.day, gets_home)
-}
-
-pub fn is_driving_as_it_ends(
-  pool: Pool,
-  parent: DriverId,
-  family: FamilyId,
-  homeward: Leg,
-) -> Bool {
-  claim result == is_out_driving(pool, parent, family, homeward)
-
-  rides = pool.rides.filter((_, ride) => ride.driver == parent)
-  if rides.any((_, ride) => is_on_as_it_ends(pool, ride.leg, homeward)) { return true }
-
-  // The board doesn't know which of two drivers makes an own trip.
-  if pool.roster.drivers_of(family).any(driver => driver != parent) { return false }
-  pool.ways.any((journey, way) => {
-    way is :own_parent(_)
-      and pool.roster.children[journey.child].family == family
-      and is_on_as_it_ends(pool, journey.leg, homeward)
-  })
-}
-
-fn is_on_as_it_ends(pool: Pool, leg: Leg, homeward: Leg) -> Bool {
-  if leg.day != homeward.day or leg == homeward { return false }
-  out = outings.on_the_road(pool.roster, leg)
-  out.from < outings.on_the_road(pool.roster, homeward).to <= out.to
-}
-
 pub fn on_leg(pool: Pool, leg: Leg) -> List<Trip> {
   pool.roster.children.filter_map((child, _) => find(pool, Journey { leg, child }))
 }
@@ -208,26 +131,6 @@ pub fn count_waiting(pool: Pool, day: Day) -> Int {
   }
 
   count
-}
-
-// Each child who needs the leg for one of their activities is down to make it some other way.
-pub spec fn has_nobody_to_take(pool: Pool, id: RideId, leg: Leg) -> Bool {
-  every child, _ in pool.roster.children {
-    journey = Journey { leg, child }
-    if is_activity_trip(pool, journey) { pool.ways.get(journey) is some(way) and way.ride() != id }
-  }
-}
-
-// Whether a child is in the car or is waiting on its leg, other than one who only comes along.
-pub fn has_someone_to_take(pool: Pool, id: RideId) -> Bool {
-  claim if has_nobody_to_take(pool, id, pool.rides[id].leg) { not result }
-
-  leg = pool.rides[id].leg
-  pool.roster.children.any((child, _) => {
-    journey = Journey { leg, child }
-    if pool.ways.get(journey) is some(way) and way.ride() != id { return false }
-    find(pool, journey) is some(trip) and trip.along_with is none
-  })
 }
 
 // The child does travel on that leg. One who's only coming along is in their own parent's car or

@@ -3,6 +3,7 @@ import icons { Icon }
 import ../focus
 import ../plan
 import ../rules/changes
+import ../rules/flags/empty_house
 import ../rules/pool { Journey }
 import ../rules/trips { Trip }
 import ../rules/visits
@@ -84,7 +85,7 @@ view Ways(trip: Trip) {
   }
   if plan.pool.met_at_home.has(journey) {
     <button on.click={focus.settle(:nobody_home(journey))}>"Nobody's home after all"</button>
-  } else if trips.finds_nobody_home(plan.pool, journey) {
+  } else if empty_house.finds_nobody_home(plan.pool, journey) {
     <button on.click={focus.settle(:someone_home(journey))}>"Someone's home this time"</button>
   }
   if way is not none {
