@@ -1,9 +1,12 @@
-// Everything in the plan that somebody has to put right, in words.
+// Gathers everything in the plan that somebody has to put right. Each flag's rule and words are in
+// a file of its own, in flags/.
 import ./flags/empty_car
 import ./flags/empty_house
-import ./flags/flag { Flag, Kind, about_ride, is_flagged }
+import ./flags/flag { Flag, Kind, is_flagged }
 import ./flags/leaves_early
+import ./flags/left_alone
 import ./flags/no_booster
+import ./flags/no_driver_or_car
 import ./flags/own_trips
 import ./flags/stranded
 import ./flags/two_cars
@@ -11,34 +14,22 @@ import ./outages
 import ./outings
 import ./pool { Journey, Leg, Pool, Ride, RideId }
 import ./roster { ChildId }
-import ./trips
-import ./turns
 import ./visits
 import ./week { Day }
-import ./wording
 
 // A flag of one kind never stands in for one of another.
 spec fn is_due(pool: Pool, kind: Kind, journey: Journey) -> Bool {
   match kind {
     :stranded => stranded.is_due(pool, journey)
-    :left_alone => trips.has_to_come_along(pool, journey) and not pool.ways.has(journey)
+    :left_alone => left_alone.is_due(pool, journey)
     :empty_house => empty_house.is_due(pool, journey)
     :no_booster => no_booster.is_due(pool, journey)
     :parent_driving => own_trips.is_left_to_busy_parents(pool, journey)
     :parent_elsewhere => own_trips.is_left_to_absent_parents(pool, journey)
     :leaves_early => leaves_early.is_due(pool, journey)
     :two_cars => two_cars.is_due(pool, journey)
-    else => false
-  }
-}
-
-// The flag names the ride's driver and each of its riders, so it's on all their lists.
-spec fn is_ride_flagged(flags: [Flag], pool: Pool, id: RideId, ride: Ride) -> Bool {
-  any flag in flags {
-    flag.kind == :no_driver_or_car
-      and flag.leg == ride.leg
-      and flag.driver == ride.driver
-      and flag.children == pool.riders(id)
+    // These two are about a ride, and covers_ride says when they're due.
+    :no_driver_or_car | :empty_car => false
   }
 }
 
@@ -51,7 +42,8 @@ spec fn is_driver_told(flags: [Flag], ride: Ride) -> Bool {
 }
 
 spec fn covers_ride(flags: [Flag], pool: Pool, id: RideId, ride: Ride) -> Bool {
-  (not outages.lacks_driver_or_car(pool, ride) or is_ride_flagged(flags, pool, id, ride))
+  (not outages.lacks_driver_or_car(pool, ride)
+      or no_driver_or_car.is_ride_flagged(flags, pool, id, ride))
     and (not empty_car.is_due(pool, id, ride.leg) or is_driver_told(flags, ride))
 }
 
@@ -84,6 +76,60 @@ pub fn of_week(pool: Pool) -> List<Flag> {
   found
 }
 
+spec fn has_all(flags: [Flag], pool: Pool, kind: Kind, day: Day) -> Bool {
+  every journey: Journey {
+    if journey.leg.day == day and is_due(pool, kind, journey) { is_flagged(flags, kind, journey) }
+  }
+}
+
+fn of_day(pool: Pool, day: Day) -> List<Flag> {
+  claim every kind: Kind { has_all(result, pool, kind, day) }
+  claim covers_rides(result, pool, day)
+  claim every flag in result { stranded.is_deserved(pool, flag) }
+
+  legs = outings.legs(pool.roster, day)
+  rides = legs.flat_map(leg => pool.rides_on(leg))
+  found = stranded.on_day(pool, day)
+    + left_alone.on_rides(pool, rides)
+    + empty_house.on_day(pool, day)
+    + no_booster.on_day(pool, day)
+    + for_drivers(pool, rides)
+    + own_trips.on_legs(pool, legs)
+    + leaves_early.on_legs(pool, legs)
+    + two_cars.on_day(pool, day)
+
+  // These steps keep the search short.
+  prove every id, ride in pool.rides {
+    if ride.leg.day == day and outings.has_leg(pool.roster, ride.leg) { rides.has(id) }
+  }
+
+  prove every flag in stranded.on_day(pool, day) { found.has(flag) }
+  prove every flag in left_alone.on_rides(pool, rides) { found.has(flag) }
+  prove every flag in empty_house.on_day(pool, day) { found.has(flag) }
+  prove every flag in no_booster.on_day(pool, day) { found.has(flag) }
+  prove every flag in for_drivers(pool, rides) { found.has(flag) }
+  prove every flag in own_trips.on_legs(pool, legs) { found.has(flag) }
+  prove every flag in leaves_early.on_legs(pool, legs) { found.has(flag) }
+  prove every flag in two_cars.on_day(pool, day) { found.has(flag) }
+  found
+}
+
+fn for_drivers(pool: Pool, rides: [RideId]) -> List<Flag> {
+  claim every id in rides { covers_ride(result, pool, id, pool.rides[id]) }
+  claim every flag in result { flag.kind is :no_driver_or_car | :empty_car }
+
+  rides.flat_map(id => for_driver(pool, id))
+}
+
+// A driver gets one flag for a ride at most. If it can't go, it doesn't matter that it's empty.
+fn for_driver(pool: Pool, id: RideId) -> List<Flag> {
+  claim covers_ride(result, pool, id, pool.rides[id])
+  claim every flag in result { flag.kind is :no_driver_or_car | :empty_car }
+
+  found = no_driver_or_car.on_ride(pool, id)
+  if found.is_empty() { empty_car.on_ride(pool, id) } else { found }
+}
+
 // From the activities to the flags that the page shows: a child who's taken to one of theirs is
 // flagged as stranded, or else is brought home from it or from a later one.
 pub proof fn flagged_or_brought_home(pool: Pool, child: ChildId, day: Day, at: Int) {
@@ -101,127 +147,4 @@ pub proof fn flagged_or_brought_home(pool: Pool, child: ChildId, day: Day, at: I
   }
 
   visits.brought_home(pool, child, day, at)
-}
-
-spec fn has_all(flags: [Flag], pool: Pool, kind: Kind, day: Day) -> Bool {
-  every journey: Journey {
-    if journey.leg.day == day and is_due(pool, kind, journey) { is_flagged(flags, kind, journey) }
-  }
-}
-
-fn of_day(pool: Pool, day: Day) -> List<Flag> {
-  claim every kind: Kind { has_all(result, pool, kind, day) }
-  claim covers_rides(result, pool, day)
-  claim every flag in result { stranded.is_deserved(pool, flag) }
-
-  legs = outings.legs(pool.roster, day)
-  found = stranded.on_day(pool, day)
-    + faulty_rides(pool, day)
-    + empty_house.on_day(pool, day)
-    + no_booster.on_day(pool, day)
-    + own_trips.on_legs(pool, legs)
-    + leaves_early.on_legs(pool, legs)
-    + two_cars.on_day(pool, day)
-
-  // These steps aren't needed, but they keep the search short.
-  prove every flag in stranded.on_day(pool, day) { found.has(flag) }
-  prove every flag in faulty_rides(pool, day) { found.has(flag) }
-  prove every flag in empty_house.on_day(pool, day) { found.has(flag) }
-  prove every flag in no_booster.on_day(pool, day) { found.has(flag) }
-  prove every flag in own_trips.on_legs(pool, legs) { found.has(flag) }
-  prove every flag in leaves_early.on_legs(pool, legs) { found.has(flag) }
-  prove every flag in two_cars.on_day(pool, day) { found.has(flag) }
-  found
-}
-
-fn faulty_rides(pool: Pool, day: Day) -> List<Flag> {
-  claim has_all(result, pool, :left_alone, day)
-  claim covers_rides(result, pool, day)
-  claim every flag in result { flag.kind != :stranded }
-
-  rides = outings.legs(pool.roster, day).flat_map(leg => pool.rides_on(leg))
-  found = rides.flat_map(id => of_ride(pool, id))
-  prove every id, ride in pool.rides {
-    if ride.leg.day == day and outings.has_leg(pool.roster, ride.leg) {
-      covers_left_alone(found, pool, ride) and covers_ride(found, pool, id, ride)
-    }
-  } by {
-    prove rides.has(id)
-    prove every flag in of_ride(pool, id) { found.has(flag) }
-  }
-
-  found
-}
-
-// The flags name each child who has to come along on this ride, and has no seat.
-spec fn covers_left_alone(flags: [Flag], pool: Pool, ride: Ride) -> Bool {
-  every id, child in pool.roster.children {
-    journey = Journey { leg: ride.leg, child: id }
-    if child.comes_with == ride.driver and is_due(pool, :left_alone, journey) {
-      is_flagged(flags, :left_alone, journey)
-    }
-  }
-}
-
-fn of_ride(pool: Pool, id: RideId) -> List<Flag> {
-  claim covers_left_alone(result, pool, pool.rides[id])
-  claim every flag in result { flag.kind != :stranded }
-  claim covers_ride(result, pool, id, pool.rides[id])
-
-  clashing = clashes(pool, id)
-  left_alone(pool, id) + if clashing.is_empty() { empty_car.on_ride(pool, id) } else { clashing }
-}
-
-fn left_alone(pool: Pool, id: RideId) -> List<Flag> {
-  claim covers_left_alone(result, pool, pool.rides[id])
-  claim every flag in result { flag.kind == :left_alone }
-
-  ride = pool.rides[id]
-  unseated = trips.waiting(pool, ride.leg).filter(trip => trip.along_with == ride.driver)
-  found = unseated.map(trip => {
-    child = pool.roster.children[trip.journey.child].name
-    text =
-      "{child} has to come along with {pool.roster.drivers[ride.driver].name}, and has no seat."
-    about_ride(pool, id, :left_alone, [trip.journey.child], text)
-  })
-
-  // This step isn't needed, but it keeps the search short.
-  prove every trip in unseated {
-    is_flagged(found, :left_alone, Journey { leg: ride.leg, child: trip.journey.child })
-  }
-
-  found
-}
-
-// A driver can't be chosen with a clash. A ride gets one if it's copied from another day, if its
-// times or its driver's change afterward, or if its driver or car is marked as out.
-fn clashes(pool: Pool, id: RideId) -> List<Flag> {
-  claim every flag in result {
-    flag.kind == :no_driver_or_car
-      and flag.leg == pool.rides[id].leg
-      and flag.driver == pool.rides[id].driver
-  }
-
-  claim if outages.lacks_driver_or_car(pool, pool.rides[id]) {
-    is_ride_flagged(result, pool, id, pool.rides[id])
-  }
-
-  ride = pool.rides[id]
-  name = pool.roster.drivers[ride.driver].name
-  others = turns.rides_during(pool, ride.leg, id)
-  text = if outages.is_out_during(pool, :driver(ride.driver), ride.leg) {
-    "{name} is out then, and can't drive."
-  } else if outages.is_out_during(pool, :car(ride.car), ride.leg) {
-    "The {wording.car(pool.roster, ride.car)} is out then."
-  } else if not turns.is_free(pool, ride.driver, ride.leg) {
-    "{name} isn't free to drive then."
-  } else if others.any(other => other.driver == ride.driver) {
-    "{name} is down for another ride at the same time."
-  } else if others.any(other => other.car == ride.car) {
-    "The {wording.car(pool.roster, ride.car)} is down for another ride at the same time."
-  } else {
-    return []
-  }
-
-  [about_ride(pool, id, :no_driver_or_car, pool.riders(id), text)]
 }
