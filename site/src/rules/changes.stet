@@ -1,11 +1,12 @@
 // Everything that a parent can do to the week's plan.
-import ./boosters
 import ./copying
 import ./flags/empty_house
 import ./outages
 import ./outings
-import ./pool { Absence, Journey, Leg, Loan, Outage, Pool, Refusal, Ride, RideId, Way }
+import ./pool { Absence, Journey, Leg, Loan, Outage, Pool, Refusal, Ride, RideId }
 import ./roster { ActivityId, CarId, DriverId, Roster }
+import ./seating { keeps_the_plan, lend, send }
+import ./tidying { has_same_outings, is_tidy }
 import ./trips { Trip }
 import ./turns
 import ./visits
@@ -52,24 +53,9 @@ spec fn is_for_one_day(change: Change, day: Day) -> Bool {
   }
 }
 
-// Every change leaves a pool like this, and so does opening one.
-pub spec fn is_tidy(pool: Pool) -> Bool {
-  visits.has_no_rides_for_nobody(pool) and trips.all_ways_suit(pool)
-}
-
-// Each ride, seat and own trip is as it was, except that one with no booster may have got one.
-pub spec fn keeps_the_plan(before: Pool, after: Pool) -> Bool {
-  (every id, ride in before.rides { after.rides.get(id) == ride })
-    and every journey, way in before.ways {
-      after.ways.get(journey) is some(now) and (now == way or now.with_loan(none) == way)
-    }
-}
-
 // Returns a new pool, so a change that's refused partway leaves nothing half done.
 pub fn apply(take pool: Pool, change: Change) -> Pool {
-  claim if succeeds { visits.has_no_rides_for_nobody(result) }
-  claim if succeeds { trips.all_ways_suit(result) }
-
+  claim if succeeds { is_tidy(result) }
   claim if succeeds { gives_no_ride_while_out(old pool, result) }
 
   // A copy undoes no plan, on any day.
@@ -107,9 +93,7 @@ pub fn apply(take pool: Pool, change: Change) -> Pool {
   }
 
   make(edit pool, change)
-  drop_rides_for_nobody(edit pool)
-  drop_stale_meetings(edit pool)
-  drop_stale_ways(edit pool)
+  tidying.tidy(edit pool)
   pool
 }
 
@@ -167,8 +151,7 @@ fn make(edit pool: Pool, change: Change) {
 
 // Brings in an edited roster, and drops the plans that were for whatever has gone from it.
 pub fn with_roster(take pool: Pool, roster: Roster) -> Pool {
-  claim if succeeds { visits.has_no_rides_for_nobody(result) }
-  claim if succeeds { trips.all_ways_suit(result) }
+  claim if succeeds { is_tidy(result) }
   claim if succeeds { identical(result.roster, roster) }
   claim if succeeds { result.absences.size <= (old pool).absences.size }
   claim if succeeds {
@@ -200,86 +183,9 @@ pub fn with_roster(take pool: Pool, roster: Roster) -> Pool {
   pool.absences.retain(absence => is_expected(roster, absence))
   pool.outages.retain((outage, _) => outages.is_in_roster(roster, outage.who))
 
-  drop_rides_for_nobody(edit pool)
-  drop_stale_meetings(edit pool)
-  drop_stale_ways(edit pool)
-  drop_stale_loans(edit pool)
+  tidying.tidy(edit pool)
+  tidying.drop_stale_loans(edit pool)
   pool
-}
-
-fn drop_rides_for_nobody(edit pool: Pool) {
-  claim visits.has_no_rides_for_nobody(pool)
-  claim identical(pool.roster, old pool.roster)
-
-  claim if visits.has_no_rides_for_nobody(old pool) { identical(pool, old pool) }
-  claim every id, ride in pool.rides { (old pool).rides.get(id) == ride }
-
-  // Every other ride is kept.
-  claim every id, ride in old pool.rides {
-    visits.has_nobody_going(old pool, ride.leg) or pool.rides.get(id) == ride
-  }
-
-  planned = copy pool.rides
-  for id, ride in planned {
-    invariant every other, kept in pool.rides {
-      _rest.get(other) == kept or not visits.has_nobody_going(pool, kept.leg)
-    }
-
-    if visits.is_for_nobody(pool, ride.leg) { pool.remove_ride(id) }
-  }
-}
-
-spec fn has_same_outings(one: Pool, other: Pool) -> Bool {
-  identical(one.roster, other.roster)
-    and identical(one.rides, other.rides)
-    and identical(one.absences, other.absences)
-}
-
-// Someone is home for one trip. That outlasts a change of car, but not the trip itself.
-fn drop_stale_meetings(edit pool: Pool) {
-  claim has_same_outings(pool, old pool)
-  claim every journey in pool.met_at_home { (old pool).met_at_home.has(journey) }
-
-  pool.met_at_home = pool.met_at_home.filter(journey => {
-    trips.find(pool, journey) is some(trip) and trip.along_with is none
-  })
-}
-
-// A child who no longer travels on a leg mustn't go on holding a seat in it.
-fn drop_stale_ways(edit pool: Pool) {
-  claim trips.all_ways_suit(pool)
-  claim has_same_outings(pool, old pool)
-  claim if trips.all_ways_suit(old pool) { identical(pool, old pool) }
-
-  planned = copy pool.ways
-  for journey, way in planned {
-    invariant has_same_outings(pool, old pool)
-    invariant every other, kept in pool.ways {
-      _rest.get(other) == kept or trips.suits(old pool, other, kept)
-    }
-
-    if not (trips.find(pool, journey)?.allows(pool, way) else false) { pool.clear_way(journey) }
-  }
-}
-
-fn drop_stale_loans(edit pool: Pool) {
-  proved require trips.all_ways_suit(pool)
-  claim if succeeds {
-    trips.all_ways_suit(pool) and has_same_outings(pool, old pool)
-  }
-
-  for journey, way in copy pool.ways {
-    invariant has_same_outings(pool, old pool)
-    invariant every other, kept in pool.ways { trips.suits(old pool, other, kept) }
-
-    if way.loan() is some(loan) and not can_lend(pool.roster, journey, loan) {
-      lend(edit pool, journey, none)
-    }
-  }
-}
-
-fn can_lend(roster: Roster, journey: Journey, loan: Loan) -> Bool {
-  roster.children[journey.child].needs_booster and roster.boosters.has(loan.booster)
 }
 
 // Whether the child would otherwise be going.
@@ -340,50 +246,6 @@ fn swap_car(edit pool: Pool, id: RideId, car: CarId) {
   ride = ride_at(pool, id)
   if not turns.spare_cars(pool, ride.driver, ride.leg, id).has(car) { fail Refusal.cannot_drive }
   pool.hand_over(id, ride.driver, car)
-}
-
-// Whatever has been added is on this leg.
-pub spec fn adds_only_to(before: Pool, after: Pool, leg: Leg) -> Bool {
-  keeps_the_plan(before, after)
-    and (every id, ride in after.rides { before.rides.has(id) or ride.leg == leg })
-    and every journey, _ in after.ways { before.ways.has(journey) or journey.leg == leg }
-}
-
-pub fn send(edit pool: Pool, journey: Journey, way: Way) {
-  claim if succeeds and not (old pool).ways.has(journey) {
-    adds_only_to(old pool, pool, journey.leg) and pool.ways.has(journey)
-  }
-
-  claim if succeeds and trips.all_ways_suit(old pool) { trips.all_ways_suit(pool) }
-
-  trip = trips.find(pool, journey) else fail Refusal.gone
-  if not trip.allows(pool, way) { fail Refusal.not_own_parent }
-  pool.set_way(journey, way)
-  if pool.roster.children[journey.child].needs_booster { find_boosters_from(edit pool, journey) }
-}
-
-// The ride home may have been planned first, and can only now get the booster that this one brings.
-fn find_boosters_from(edit pool: Pool, start: Journey) {
-  claim if succeeds { keeps_the_plan(old pool, pool) }
-  claim if succeeds {
-    every journey, _ in pool.ways { (old pool).ways.has(journey) }
-  }
-
-  legs = outings.legs(pool.roster, start.leg.day)
-  position = legs.find(start.leg) else panic("the child has a trip on this leg")
-  for leg in legs[position..] {
-    next = Journey { leg, child: start.child }
-    if pool.ways.get(next) is some(:seat(_, none) | :own_parent(none)) {
-      loan = boosters.choose(pool, next)
-      lend(edit pool, next, loan)
-    }
-  }
-}
-
-fn lend(edit pool: Pool, journey: Journey, loan: Loan?) {
-  way = pool.ways.get(journey)?.with_loan(loan) else fail Refusal.gone
-  if loan is some(lent) and not can_lend(pool.roster, journey, lent) { fail Refusal.gone }
-  pool.set_way(journey, way)
 }
 
 fn meet_at_home(edit pool: Pool, journey: Journey) {

@@ -1,3 +1,4 @@
+import ./boosters
 import ./fixture {
   after, amy, ann, ash, baby, back, ben, bob, cal, cat, chess, journey, red, school, soccer, there,
   wagon,

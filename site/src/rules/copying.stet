@@ -1,9 +1,10 @@
 // Copies one day's rides and own trips to another. It only ever adds to the plan.
-import ./changes { adds_only_to, is_tidy, keeps_the_plan, send }
 import ./outages
 import ./outings
 import ./pool { Journey, Leg, Pool, Ride, RideId, Way }
 import ./roster { ChildId }
+import ./seating { adds_only_to, keeps_the_plan, send }
+import ./tidying { is_tidy }
 import ./trips
 import ./visits
 import ./week { Day }

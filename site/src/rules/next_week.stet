@@ -4,7 +4,7 @@ import ./boosters
 import ./changes
 import ./pool { Pool, Refusal }
 import ./roster { Activity, ActivityId, Roster, Spot }
-import ./trips
+import ./tidying { is_tidy }
 import ./turns
 import ./visits
 import ./week { Day }
@@ -59,8 +59,7 @@ pub fn begin(pool: Pool, choices: Choices) -> Pool {
     are_as_usual(pool.roster.activities, result.roster.activities) and result.outages.is_empty()
   }
 
-  claim if succeeds { visits.has_no_rides_for_nobody(result) }
-  claim if succeeds { trips.all_ways_suit(result) }
+  claim if succeeds { is_tidy(result) }
   claim if succeeds { carries_on(pool, result.roster, choices.returns_boosters) }
 
   if choices.monday <= pool.monday { fail Refusal.not_later }
