@@ -10,7 +10,7 @@ const first = RideId(1)
 test "a driver's own children get in first, and filling stops at the last seat" {
   expect after([:add_driver(to_school, cat)]).riders(first) == [baby, cal]
   pool = after([:add_driver(to_school, cat), :fill_car(first)])
-  expect pool.riders(first) == [baby, cal, amy] and seats_short(pool, to_school) == 1
+  expect pool.riders(first) == [baby, cal, amy] and filling.seats_short(pool, to_school) == 1
   expect pool.ways[journey(amy, to_school)].loan()?.booster == red
   expect apply(pool, :seat(journey(ben, to_school), first)) fails Refusal.full
 }

@@ -2,6 +2,7 @@
 import ./boosters
 import ./changes { Change }
 import ./entries
+import ./filling
 import ./fixture { ash, baby, ben, birch, cal, cat, cedar, hours, small_pool, small_roster, wagon }
 import ./flags
 import ./flags/flag { Flag, Kind }
@@ -416,8 +417,8 @@ pub fn check_covered(before: Pool, pool: Pool, day: Day) {
   })
 
   legs = lost.values().map(ride => ride.leg)
-  expect Set.of(changes.legs_to_cover(before, day)) == Set.of(legs)
-  expect changes.legs_to_cover(pool, day).is_empty()
+  expect Set.of(filling.legs_to_cover(before, day)) == Set.of(legs)
+  expect filling.legs_to_cover(pool, day).is_empty()
   expect pool.rides.filter((id, it) => before.rides.has(id) or not legs.has(it.leg))
     == before.rides.filter((id, _) => not lost.has(id))
   for journey, way in before.ways {

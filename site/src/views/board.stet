@@ -7,8 +7,8 @@ import widgets/toasts
 import ../focus
 import ../forms/open_form
 import ../plan
-import ../rules/changes
 import ../rules/copying
+import ../rules/filling
 import ../rules/outings { Outing }
 import ../rules/roster { ActivityId }
 import ../rules/trips
@@ -75,7 +75,7 @@ view DayTools(is_empty: Bool) {
     }
     <div class="row end day-tools">
       <WhosOutButton/>
-      if not changes.legs_to_cover(plan.pool, focus.day).is_empty() {
+      if not filling.legs_to_cover(plan.pool, focus.day).is_empty() {
         <button on.click={find_cover()}><Icon name={icons.life_buoy}/>"Find cover"</button>
       }
       if not is_empty {
@@ -110,7 +110,7 @@ fn copy_from(day: Day) {
 
 fn fill_day() {
   focus.settle(:fill_day(focus.day))
-  waiting = outings.legs(plan.roster, focus.day).flat_map(leg => changes.to_seat(plan.pool, leg))
+  waiting = outings.legs(plan.roster, focus.day).flat_map(leg => filling.to_seat(plan.pool, leg))
   left = waiting.count(trip => trip.along_with is none)
   if left > 0 {
     toasts.show("The free drivers ran out, with {left.with_noun("seat", "seats")} still to find.")
@@ -120,10 +120,10 @@ fn fill_day() {
 }
 
 fn find_cover() {
-  legs = changes.legs_to_cover(plan.pool, focus.day)
+  legs = filling.legs_to_cover(plan.pool, focus.day)
   if not plan.apply(:find_cover(focus.day)) { return }
   focus.put_down()
-  waiting = legs.flat_map(leg => changes.to_seat(plan.pool, leg))
+  waiting = legs.flat_map(leg => filling.to_seat(plan.pool, leg))
   left = waiting.count(trip => trip.along_with is none)
   driving = legs.map(leg => wording.now_driving(plan.pool, leg)).join(" ")
   seats = if left == 0 { "No seats are" } else { left.with_noun("seat is", "seats are") }

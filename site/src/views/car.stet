@@ -1,7 +1,7 @@
 // A ride, drawn as a car from above with a place for each of its seats.
 import ../focus
 import ../plan
-import ../rules/changes
+import ../rules/boarding
 import ../rules/pool { Journey, RideId }
 import ../rules/wording
 import ./chip { Chip }
@@ -25,7 +25,7 @@ pub view Car(id: RideId) {
       <strong>{driver}</strong>
       <span class="muted">{wording.car(plan.roster, ride.car)}</span>
       <span class="seat-count end">"{@riders.size} of {wording.seats(plan.roster, ride.car)}"</span>
-      if @riders.size < seats and not changes.line_for(plan.pool, id).is_empty() {
+      if @riders.size < seats and not boarding.line_for(plan.pool, id).is_empty() {
         <button
           class="small fill"
           aria-label="Fill {driver}'s car"
@@ -49,10 +49,10 @@ pub view Car(id: RideId) {
 // A tap on a free seat is for the child who's picked on that leg, or else for the first in line.
 fn next_to_board(id: RideId) -> Journey? {
   if focus.picked is some(picked) and plan.pool.rides.get(id)?.leg == picked.leg {
-    return if changes.open_rides(plan.pool, picked).has(id) { picked } else { none }
+    return if boarding.open_rides(plan.pool, picked).has(id) { picked } else { none }
   }
 
-  changes.line_for(plan.pool, id).first()?.journey
+  boarding.line_for(plan.pool, id).first()?.journey
 }
 
 view FreeSeat(ride: RideId, next: Journey?) {

@@ -2,7 +2,7 @@
 import icons { Icon }
 import ../focus
 import ../plan
-import ../rules/changes
+import ../rules/boarding
 import ../rules/flags/empty_house
 import ../rules/pool { Journey }
 import ../rules/trips { Trip }
@@ -60,7 +60,7 @@ view Ways(trip: Trip) {
   journey = trip.journey
   way = plan.pool.ways.get(journey)
 
-  for id in changes.open_rides(plan.pool, journey) {
+  for id in boarding.open_rides(plan.pool, journey) {
     <button class="primary" on.click={focus.settle(:seat(journey, id))}>
       "Ride with {plan.roster.drivers[plan.pool.rides[id].driver].name}"
     </button>

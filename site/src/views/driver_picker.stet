@@ -2,14 +2,14 @@
 import icons { Icon }
 import widgets/menus
 import ../plan
-import ../rules/changes
+import ../rules/filling
 import ../rules/pool { Leg, Ride, RideId }
 import ../rules/roster { DriverId }
 import ../rules/turns
 import ../rules/wording
 
 pub view AddCar(leg: Leg) {
-  live short = changes.seats_short(plan.pool, leg)
+  live short = filling.seats_short(plan.pool, leg)
   live proposed = if @short > 0 { turns.propose(plan.pool, leg) } else { none }
 
   <div class="add-car">
