@@ -103,7 +103,7 @@ fn usable_rides(pool: Pool, leg: Leg) -> List<RideId> {
 }
 
 // Those who are waiting, but for any who could only come along on a ride that isn't usable.
-pub fn to_seat(pool: Pool, leg: Leg) -> List<Trip> {
+fn to_seat(pool: Pool, leg: Leg) -> List<Trip> {
   drivers = usable_rides(pool, leg).map(id => pool.rides[id].driver)
   trips.waiting(pool, leg).filter(trip => trip.along_with.map(it => drivers.has(it)) else true)
 }
@@ -111,4 +111,14 @@ pub fn to_seat(pool: Pool, leg: Leg) -> List<Trip> {
 // How many more seats a leg needs, for everyone who's waiting to have one.
 pub fn seats_short(pool: Pool, leg: Leg) -> Int {
   max(0, to_seat(pool, leg).size - usable_rides(pool, leg).sum(id => pool.free_seats(id)))
+}
+
+// What some legs still lack, once they've been filled. Another driver would be no help to a child
+// who has to come along, so such a child isn't counted among the seats.
+pub data Shortfall { seats: Int, lacks_room_to_come_along: Bool }
+
+pub fn shortfall(pool: Pool, legs: [Leg]) -> Shortfall {
+  waiting = legs.flat_map(leg => to_seat(pool, leg))
+  seats = waiting.count(trip => trip.along_with is none)
+  Shortfall { seats, lacks_room_to_come_along: seats < waiting.size }
 }

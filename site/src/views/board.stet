@@ -110,30 +110,34 @@ fn copy_from(day: Day) {
 
 fn fill_day() {
   focus.settle(:fill_day(focus.day))
-  waiting = outings.legs(plan.roster, focus.day).flat_map(leg => filling.to_seat(plan.pool, leg))
-  left = waiting.count(trip => trip.along_with is none)
-  if left > 0 {
-    toasts.show("The free drivers ran out, with {left.with_noun("seat", "seats")} still to find.")
+  short = filling.shortfall(plan.pool, outings.legs(plan.roster, focus.day))
+  if short.seats > 0 {
+    seats = short.seats.with_noun("seat", "seats")
+    toasts.show("The free drivers ran out, with {seats} still to find.")
   }
 
-  if left < waiting.size { toasts.show(no_room_to_come_along) }
+  if short.lacks_room_to_come_along { toasts.show(no_room_to_come_along) }
 }
 
 fn find_cover() {
   legs = filling.legs_to_cover(plan.pool, focus.day)
   if not plan.apply(:find_cover(focus.day)) { return }
   focus.put_down()
-  waiting = legs.flat_map(leg => filling.to_seat(plan.pool, leg))
-  left = waiting.count(trip => trip.along_with is none)
+  short = filling.shortfall(plan.pool, legs)
   driving = legs.map(leg => wording.now_driving(plan.pool, leg)).join(" ")
-  seats = if left == 0 { "No seats are" } else { left.with_noun("seat is", "seats are") }
+  seats = if short.seats == 0 {
+    "No seats are"
+  } else {
+    short.seats.with_noun("seat is", "seats are")
+  }
+
   toasts.show(
     "{driving} {seats} still to find.",
-    kind: if waiting.is_empty() { :success } else { :warning },
+    kind: if short.seats > 0 or short.lacks_room_to_come_along { :warning } else { :success },
     duration: 10s,
   )
 
-  if left < waiting.size { toasts.show(no_room_to_come_along) }
+  if short.lacks_room_to_come_along { toasts.show(no_room_to_come_along) }
 }
 
 view OutingCard(outing: Outing) {
