@@ -1,8 +1,8 @@
 import test_tabs { css, open_tab }
 import ./page_steps {
-  add_car, choose, drivers, flags, flags_on, form_problems, from_pool_menu, from_school, lists_with,
-  mark_out, mended, menu_item, show_day, swim_at_eastgate, timetable, to_swimming, verdicts,
-  whos_out,
+  add_car, choose, download_backup, drivers, flags, flags_on, form_problems, from_pool_menu,
+  from_school, lists_with, mark_out, mended, menu_item, open_backup, show_day, start_next_week,
+  swim_at_eastgate, timetable, to_swimming, verdicts, whos_out,
 }
 
 with test_tabs
@@ -96,18 +96,14 @@ test "a new week has none of one day's changes, and a backup has them all" {
   tab = mended()
   swim_at_eastgate(tab)
   mark_out(tab, "Freja")
-  from_pool_menu(tab, "Backup")
-  for button in ["Download", "Close"] { tab.click(button) }
-  from_pool_menu(tab, "Start the next week")
-  for button in ["Repeat this week's rides", "Start the week"] { tab.click(button) }
+  backup = download_backup(tab)
+  start_next_week(tab, repeats_rides: true)
   expect verdicts(tab)[0] == "All set" and whos_out(tab).is_empty()
   expect drivers(tab, from_school) == ["Freja", "Priya"] and drivers(tab, to_swimming) == ["Ada"]
   expect timetable(tab)[2] == "Northside Pool" and lists_with(tab, "Changed").is_empty()
   expect lists_with(tab, "5:15 pm: Ada drives to Swimming") == ["Okafor"]
 
-  tab.add_file("pool.json", "application/json", tab.downloads()[0].body)
-  from_pool_menu(tab, "Backup")
-  tab.type(css("input[type=file]"), "pool.json")
+  open_backup(tab, backup)
   expect whos_out(tab) == ["Freja is out all day."] and timetable(tab)[2] == "Eastgate Pool"
   expect lists_with(tab, "Changed").size == 5
 }

@@ -1,7 +1,7 @@
 import test_tabs { css, open_tab }
 import ./page_steps {
-  add_member, choose, drivers, flags, from_pool_menu, from_school, show, show_lists, verdicts,
-  warnings,
+  add_member, choose, drivers, flags, from_school, from_swimming, show, show_lists, start_next_week,
+  verdicts, warnings,
 }
 
 with test_tabs
@@ -36,8 +36,7 @@ test "a toddler who stays home this time isn't left there when the week's rides 
   tab = open_tab("/")
   choose(tab, from_school, "Pip", "Stays home this time")
   choose(tab, from_school, "Orla", "Ride with Freja")
-  from_pool_menu(tab, "Start the next week")
-  for control in ["Repeat this week's rides", "Start the week"] { tab.click(control) }
+  start_next_week(tab, repeats_rides: true)
   expect flags(tab)[0] == "Pip has to come along with Freja, and has no seat."
 }
 
@@ -46,6 +45,6 @@ test "filling in a day adds no car for a baby who can only ride with her own par
   add_member(tab, "Chen", "Child", "Mei")
   tab.type("Comes along with", "Wei")
   for button in ["Save", "Board", "Fill in Monday"] { tab.click(button) }
-  expect drivers(tab, `[aria-label="Rides home from Swimming"]`) == ["Wei"]
+  expect drivers(tab, from_swimming) == ["Wei"]
   expect tab.is_visible("A child has to come along in a car that's full.")
 }

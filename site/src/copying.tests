@@ -1,13 +1,11 @@
 import test_tabs { BrowserTab, css, open_tab }
 import ./page_steps {
   add_car, car_of, card, change_day, change_ride, choose, drivers, drives, flags_on, from_school,
-  mark_out, mended, menu_item, riders, show, show_day, show_lists, timetable, to_school, to_soccer,
-  to_swimming, verdicts, waiting,
+  from_swimming, mark_out, mended, menu_item, riders, show, show_day, show_lists, timetable,
+  to_school, to_soccer, to_swimming, verdicts, waiting,
 }
 
 with test_tabs
-
-const from_swimming = `[aria-label="Rides home from Swimming"]`
 
 fn copy_from(tab: BrowserTab, day: Str) {
   tab.click("Copy from…")

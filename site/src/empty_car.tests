@@ -1,7 +1,7 @@
 import test_tabs { BrowserTab, css }
 import ./page_steps {
-  change_ride, choose, drives, ending_up, flags, from_pool_menu, from_school, lists_with, mark_out,
-  mended, riders, show_day, to_school, verdicts,
+  change_ride, choose, drives, ending_up, flags, from_school, lists_with, mark_out, mended, riders,
+  show_day, start_next_week, to_school, verdicts,
 }
 
 with test_tabs
@@ -58,7 +58,6 @@ test "an empty car's flag leads to its ride, and doesn't hold up the next week" 
   show_day(tab, "Fri")
   tab.click(css(".flag", showing: marco))
   expect tab.is_focused(css(to_school)) and tab.is_visible("Fill in Monday")
-  from_pool_menu(tab, "Start the next week")
-  tab.click("Start the week")
+  start_next_week(tab)
   expect tab.is_visible("Week of Mar 8")
 }

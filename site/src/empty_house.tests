@@ -1,8 +1,8 @@
 import test_tabs { BrowserTab, css, open_tab }
 import ./page_steps {
   add_activity, add_car, add_member, change_ride, choose, edit_activity, edit_member, ending_up,
-  flags_on, from_pool_menu, from_school, home_from, lists_with, mark_out, mended, pick, riders,
-  show, show_day, to_school, to_soccer, verdicts,
+  flags_on, from_school, home_from, lists_with, mark_out, mended, pick, riders, show, show_day,
+  start_next_week, to_school, to_soccer, verdicts,
 }
 
 with test_tabs
@@ -76,8 +76,7 @@ test "the next week begins with the flag, whether or not someone was home in thi
   if each(true, false) { choose(tab, from_school, "Nils", someones_home) }
   show_day(tab, "Mon")
   choose(tab, from_school, "Orla", "Ride with Priya")
-  from_pool_menu(tab, "Start the next week")
-  for control in ["Repeat this week's rides", "Start the week"] { tab.click(control) }
+  start_next_week(tab, repeats_rides: true)
   expect tab.is_visible("Week of Mar 8")
   expect flags_on(tab, "Tue") == [nils] and lists_with(tab, note).is_empty()
 }

@@ -1,7 +1,7 @@
 import test_tabs { css, open_tab }
 import ./page_steps {
-  add_member, card, choose, drivers, edit_member, flags, form_problems, from_school, mended, show,
-  to_school, waiting,
+  add_member, card, choose, drivers, edit_member, flags, form_problems, from_school, home_from,
+  mended, show, to_school, waiting,
 }
 
 with test_tabs
@@ -134,7 +134,7 @@ test "a club after school takes a child off the ride home, and flags him until h
   show(tab, "Board")
   expect tab.texts(css(".already_there .kid")) == ["Kofi"]
   expect tab.texts(css("{from_school} .seat-count"))[0] == "3 of 4 seats"
-  expect waiting(tab, `[aria-label="Rides home from Chess"]`) == ["Kofi"]
+  expect waiting(tab, home_from("Chess")) == ["Kofi"]
   expect flags(tab).has("Kofi is left at Maple Elementary with no way home.")
 }
 

@@ -1,8 +1,7 @@
 import test_tabs { css, open_tab }
 import ./page_steps {
-  change_day, drivers, drives, end_tuesday_at_noon, flags, form_problems, from_pool_menu,
-  from_school, mark_out, mended, riders, show_day, timetable, to_school, to_swimming, verdicts,
-  waiting,
+  change_day, drivers, drives, end_tuesday_at_noon, flags, form_problems, from_school, mark_out,
+  mended, riders, show_day, start_next_week, timetable, to_school, to_swimming, verdicts, waiting,
 }
 
 with test_tabs
@@ -44,8 +43,7 @@ test "cover is found for a driver who's out, until the drivers run out" {
   tab.click("Find cover")
   expect tab.is_visible("Priya is now driving home from School. 3 seats are still to find.")
   expect verdicts(tab)[0] == "3 stranded" and waiting(tab, from_school) == ["Zuri", "Kofi", "Nils"]
-  from_pool_menu(tab, "Start the next week")
-  tab.click("Start the week")
+  start_next_week(tab)
   expect form_problems(tab)
     == ["A child still has no way home this week. Give them a ride or a pickup first."]
 }

@@ -1,7 +1,6 @@
-import test_tabs { BrowserTab, open_tab }
+import test_tabs { BrowserTab }
 import ./page_steps {
-  choose, edit_activity, flags, from_pool_menu, from_school, show_day, show_lists, verdicts,
-  warnings,
+  edit_activity, flags, mended, show_day, show_lists, start_next_week, verdicts, warnings,
 }
 
 with test_tabs
@@ -9,9 +8,7 @@ with test_tabs
 fn start_soccer_at(tab: BrowserTab, time: Str) { edit_activity(tab, "Soccer", "From", time) }
 
 fn tuesday_with_early_soccer() -> BrowserTab {
-  tab = open_tab("/")
-  choose(tab, from_school, "Orla", "Ride with Priya")
-  choose(tab, from_school, "Lily", "Take it out at the drop-off")
+  tab = mended()
   start_soccer_at(tab, "15:05")
   expect flags(tab).is_empty()
   show_day(tab, "Tue")
@@ -46,7 +43,6 @@ test "leaving a minute before school ends is flagged, and leaving as it ends isn
 test "a child who leaves early doesn't hold up the next week" {
   tab = tuesday_with_early_soccer()
   expect flags(tab).size == 4
-  from_pool_menu(tab, "Start the next week")
-  tab.click("Start the week")
+  start_next_week(tab)
   expect tab.is_visible("Week of Mar 8")
 }

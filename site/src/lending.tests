@@ -64,9 +64,7 @@ test "a parent's own pickup brings the booster home too, unless they leave it" {
 }
 
 test "a booster that a parent's own pickup counts on is flagged if it's left in another car" {
-  tab = open_tab("/")
-  choose(tab, from_school, "Orla", "Ride with Priya")
-  choose(tab, from_school, "Lily", "Take it out at the drop-off")
+  tab = mended()
   tab.click("Own parent picks up")
   choose(tab, to_school, "Lily", "Stays in the car")
   expect tab.texts(css(".verdict"))[0] == "1 to fix"

@@ -1,5 +1,5 @@
 import test_tabs { BrowserTab, css, open_tab }
-import ./page_steps { card, from_pool_menu, mended, show, show_lists }
+import ./page_steps { card, download_backup, from_pool_menu, mended, open_backup, show, show_lists }
 import ./rules/week { Day }
 
 with test_tabs
@@ -12,17 +12,6 @@ const adas_drives = [
 fn toggle_swimming_on(tab: BrowserTab, day: Str) {
   show(tab, "Activities")
   for button in ["Edit Swimming", day, "Save"] { tab.click(button) }
-}
-
-fn save_backup(tab: BrowserTab) {
-  from_pool_menu(tab, "Backup")
-  for button in ["Download", "Close"] { tab.click(button) }
-  tab.add_file("pool.json", "application/json", tab.downloads()[0].body)
-}
-
-fn open_backup(tab: BrowserTab) {
-  from_pool_menu(tab, "Backup")
-  tab.type(css("input[type=file]"), "pool.json")
 }
 
 fn chosen_day(tab: BrowserTab) -> List<Text> { tab.texts(css("select option:checked")) }
@@ -39,10 +28,10 @@ fn copied(tab: BrowserTab, family: Str) -> Text {
 test "the lists go back to the whole week when the chosen day is no longer offered" {
   set_time_limit(2m)
   tab = mended()
-  save_backup(tab)
+  backup = download_backup(tab)
   toggle_swimming_on(tab, "Sat")
   show_lists(tab, "Saturday")
-  if each(true, false) { tab.click("Undo") } else { open_backup(tab) }
+  if each(true, false) { tab.click("Undo") } else { open_backup(tab, backup) }
   expect chosen_day(tab) == ["The whole week"]
   message = copied(tab, "Okafor")
   for drive in adas_drives {
@@ -85,7 +74,7 @@ test "however the chosen day goes, the week's lists come back, and stay when the
   tab = open_tab("/")
   show(tab, "Lists")
   whole_week = shown(tab, "Okafor")
-  if loss == :backup { save_backup(tab) }
+  backup: List<u8> = if loss == :backup { download_backup(tab) } else { [] }
   toggle_swimming_on(tab, day.short)
   if loss == :redo {
     toggle_swimming_on(tab, day.short)
@@ -98,7 +87,7 @@ test "however the chosen day goes, the week's lists come back, and stay when the
   match loss {
     :undo => tab.click("Undo")
     :redo => tab.click("Redo")
-    :backup => open_backup(tab)
+    :backup => open_backup(tab, backup)
     :sample => {
       from_pool_menu(tab, "Load the sample")
       tab.click("Replace")

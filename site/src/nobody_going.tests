@@ -1,26 +1,22 @@
 import json
 import test_tabs { BrowserTab, css, open_tab }
 import time
-import ./page_steps { choose, from_pool_menu, lists_with, riders, show, show_lists, waiting }
+import ./page_steps {
+  choose, drives, from_swimming, lists_with, open_backup, riders, show, show_lists, to_swimming,
+  waiting,
+}
 import ./rules/pool { Absence, Pool }
 import ./rules/sample
 
 with test_tabs
 
-const to_swimming = `[aria-label="Rides to Swimming"]`
-const from_swimming = `[aria-label="Rides home from Swimming"]`
+// Ada drives to Monday's Swimming, and Wei back.
+const swim_drivers: List<Str> = ["Ada", "Wei"]
 
 fn only_arjun_swims() -> BrowserTab {
   tab = open_tab("/")
   for child in ["Nils", "Sofia"] { choose(tab, to_swimming, child, "Not going today") }
   tab
-}
-
-// Ada drives to Monday's Swimming, and Wei back.
-fn drives_of_ada_and_wei(tab: BrowserTab) -> List<Text> {
-  show(tab, "Turns")
-  (names, totals) = (tab.texts(css("tbody tr > :nth-child(1)")), tab.texts(css(".total")))
-  ["Ada", "Wei"].map(name => totals[names.find(name) else panic("every driver has a row")])
 }
 
 fn lists_mention_swimming(tab: BrowserTab) -> Bool {
@@ -30,17 +26,17 @@ fn lists_mention_swimming(tab: BrowserTab) -> Bool {
 
 test "the rides go with the last child who drops out, and one Undo brings back both" {
   tab = only_arjun_swims()
-  expect drives_of_ada_and_wei(tab) == ["6", "7"] and lists_mention_swimming(tab)
+  expect drives(tab, swim_drivers) == ["6", "7"] and lists_mention_swimming(tab)
   show(tab, "Board")
   choose(tab, to_swimming, "Arjun", "Not going today")
   expect tab.is_visible("Nobody is going this Monday.")
-  expect drives_of_ada_and_wei(tab) == ["5", "6"] and not lists_mention_swimming(tab)
+  expect drives(tab, swim_drivers) == ["5", "6"] and not lists_mention_swimming(tab)
 
   show(tab, "Board")
   tab.click("Undo")
   expect riders(tab, to_swimming, "Ada") == ["Arjun"]
   expect riders(tab, from_swimming, "Wei") == ["Arjun"]
-  expect drives_of_ada_and_wei(tab) == ["6", "7"]
+  expect drives(tab, swim_drivers) == ["6", "7"]
 }
 
 test "the rides go when the last child who's going is taken out of the activity" {
@@ -49,9 +45,8 @@ test "the rides go when the last child who's going is taken out of the activity"
   tab.click("Edit Swimming")
   tab.click("Remove: Arjun")
   tab.click("Save")
-  expect drives_of_ada_and_wei(tab) == ["5", "6"]
+  expect drives(tab, swim_drivers) == ["5", "6"]
 
-  show(tab, "Board")
   tab.click("Put it back on")
   for lane in [to_swimming, from_swimming] {
     expect waiting(tab, lane) == ["Nils", "Sofia"] and tab.count(css("{lane} .ride")) == 0
@@ -66,9 +61,7 @@ fn open_pool(pool: Pool, is_backup: Bool) -> BrowserTab {
   saved = "\{\"pool\":{json.encode(pool)},\"is_sample\":true}"
   tab = open_tab("/")
   if is_backup {
-    tab.add_file("pool.json", "application/json", saved.bytes)
-    from_pool_menu(tab, "Backup")
-    tab.type(css("input[type=file]"), "pool.json")
+    open_backup(tab, saved)
   } else {
     tab.store(:unsent, "car-pool", saved)
     tab.reload()
@@ -86,7 +79,7 @@ test "a saved pool or a backup with rides for nobody opens without them" {
 
   tab = open_pool(pool, each(true, false))
   expect tab.is_visible("Nobody is going this Monday.")
-  expect drives_of_ada_and_wei(tab) == ["5", "6"] and not lists_mention_swimming(tab)
+  expect drives(tab, swim_drivers) == ["5", "6"] and not lists_mention_swimming(tab)
 }
 
 test "an activity loses its rides with its last child, and one Undo brings back both" {
@@ -95,7 +88,7 @@ test "an activity loses its rides with its last child, and one Undo brings back 
   tab.click("Edit Swimming")
   for child in ["Nils", "Sofia", "Arjun"] { tab.click("Remove: {child}") }
   tab.click("Save")
-  expect drives_of_ada_and_wei(tab) == ["5", "6"] and lists_with(tab, "Swimming").is_empty()
+  expect drives(tab, swim_drivers) == ["5", "6"] and lists_with(tab, "Swimming").is_empty()
   expect tab.texts(css(".outing h2")) == ["School", "Swimming"]
   for lane in [to_swimming, from_swimming] { expect tab.count(css(lane)) == 0 }
   expect not tab.is_visible("Put it back on") and not tab.is_visible("Call off Swimming")
@@ -103,7 +96,7 @@ test "an activity loses its rides with its last child, and one Undo brings back 
   tab.click("Undo")
   expect riders(tab, to_swimming, "Ada") == ["Nils", "Sofia", "Arjun"]
   expect riders(tab, from_swimming, "Wei") == ["Nils", "Sofia", "Arjun"]
-  expect drives_of_ada_and_wei(tab) == ["6", "7"]
+  expect drives(tab, swim_drivers) == ["6", "7"]
 }
 
 test "a saved pool or a backup opens without its rides to an activity that has no children" {
@@ -112,5 +105,5 @@ test "a saved pool or a backup opens without its rides to an activity that has n
   emptied.activities[pool.roster.activities.key_at(2)].children.clear()
   pool.set_roster(emptied)
   tab = open_pool(pool, each(true, false))
-  expect drives_of_ada_and_wei(tab) == ["5", "6"] and not lists_mention_swimming(tab)
+  expect drives(tab, swim_drivers) == ["5", "6"] and not lists_mention_swimming(tab)
 }

@@ -1,5 +1,8 @@
 import test_tabs { BrowserTab, css, open_tab, wait }
-import ./page_steps { add_member, choose, flags, from_pool_menu, from_school, show, to_school }
+import ./page_steps {
+  add_member, choose, choose_file, download_backup, flags, from_school, open_backup, show,
+  to_school,
+}
 
 with test_tabs
 
@@ -65,27 +68,20 @@ test "the board opens on today, and says when its week is over" {
 test "a backup opens in another browser, and any other file is refused" {
   tab = open_tab("/")
   choose(tab, from_school, "Orla", "Own parent picks up")
-  from_pool_menu(tab, "Backup")
-  tab.click("Download")
+  backup = download_backup(tab)
 
   other = open_tab("/", browser: "phone")
-  other.add_file("pool.json", "application/json", tab.downloads()[0].body)
-  other.add_file("notes.json", "application/json", "[]".bytes)
-  from_pool_menu(other, "Backup")
-  other.type(css("input[type=file]"), "notes.json")
+  open_backup(other, "[]")
   expect other.is_visible("That file isn't a backup of a car pool.")
-  other.type(css("input[type=file]"), "pool.json")
+  choose_file(other, "real.json", backup)
   expect other.texts(css(".own_parent .kid")) == ["Orla"]
 }
 
 fn with_edited_backup(original: Str, edited: Str) -> BrowserTab {
   tab = open_tab("/")
-  from_pool_menu(tab, "Backup")
-  tab.click("Download")
-  backup = tab.downloads()[0].body
+  backup = download_backup(tab)
   expect backup.contains(original)
-  tab.add_file("pool.json", "application/json", backup.replace(original, edited))
-  tab.type(css("input[type=file]"), "pool.json")
+  open_backup(tab, backup.replace(original, edited))
   tab
 }
 

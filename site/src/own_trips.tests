@@ -1,7 +1,7 @@
 import test_tabs { css, open_tab }
 import ./page_steps {
-  car_of, change_ride, choose, drivers, flags, from_pool_menu, from_school, menu_item, show,
-  show_day, show_lists, to_school, to_soccer, verdicts, warnings,
+  car_of, change_ride, choose, drivers, flags, from_school, menu_item, show, show_day, show_lists,
+  start_next_week, to_school, to_soccer, verdicts, warnings,
 }
 
 with test_tabs
@@ -50,7 +50,6 @@ test "a parent who's needed in two places doesn't hold up the next week" {
   choose(tab, from_school, "Nils", "Own parent picks up")
   choose(tab, from_school, "Orla", "Ride with Freja")
   expect flags(tab).has(nils)
-  from_pool_menu(tab, "Start the next week")
-  tab.click("Start the week")
+  start_next_week(tab)
   expect tab.is_visible("Week of Mar 8")
 }

@@ -4,6 +4,7 @@ import test_tabs { BrowserTab, css, open_tab }
 pub const to_school = `[aria-label="Rides to School"]`
 pub const from_school = `[aria-label="Rides home from School"]`
 pub const to_swimming = `[aria-label="Rides to Swimming"]`
+pub const from_swimming = `[aria-label="Rides home from Swimming"]`
 pub const to_soccer = `[aria-label="Rides to Soccer"]`
 
 pub fn home_from(activity: Str) -> Text { "[aria-label=\"Rides home from {activity}\"]" }
@@ -145,6 +146,31 @@ pub fn form_problems(tab: BrowserTab) -> List<Text> { tab.texts(css("form .alert
 pub fn from_pool_menu(tab: BrowserTab, words: Str) {
   tab.click(css("#pool-menu"))
   tab.click(menu_item(words))
+}
+
+pub fn open_next_week_form(tab: BrowserTab) { from_pool_menu(tab, "Start the next week") }
+
+pub fn start_next_week(tab: BrowserTab, repeats_rides: Bool = false) {
+  open_next_week_form(tab)
+  if repeats_rides { tab.click("Repeat this week's rides") }
+  tab.click("Start the week")
+}
+
+pub fn download_backup(tab: BrowserTab) -> List<u8> {
+  from_pool_menu(tab, "Backup")
+  for button in ["Download", "Close"] { tab.click(button) }
+  tab.downloads()[0].body
+}
+
+pub fn open_backup(tab: BrowserTab, contents: [u8]) {
+  from_pool_menu(tab, "Backup")
+  choose_file(tab, "pool.json", contents)
+}
+
+// The Backup dialog has to be open.
+pub fn choose_file(tab: BrowserTab, name: Str, contents: [u8]) {
+  tab.add_file(name, "application/json", contents)
+  tab.type(css("input[type=file]"), name)
 }
 
 // The sample, with both of Monday's mistakes put right.

@@ -1,6 +1,6 @@
 import test_tabs { css, open_tab }
 import ./page_steps {
-  car_of, choose, edit_member, from_school, pick, riders, show_day, to_school, waiting,
+  car_of, choose, edit_member, from_school, pick, riders, show_day, to_school, to_soccer, waiting,
 }
 
 with test_tabs
@@ -41,7 +41,6 @@ test "a toddler can stay home to free a seat, but can't ride with another family
 
 test "a child who skips soccer needs a ride home from school" {
   tab = open_tab("/")
-  to_soccer = `[aria-label="Rides to Soccer"]`
   show_day(tab, "Tue")
   choose(tab, to_soccer, "Kofi", "Not going today")
   expect waiting(tab, from_school).has("Kofi")

@@ -1,7 +1,7 @@
 import test_tabs { BrowserTab, css, open_tab }
 import ./page_steps {
-  add_activity, add_car, choose, edit_activity, enroll, flags_on, from_pool_menu, from_school,
-  home_from, lists_with, mark_out, mended, show, show_day, to_soccer, verdicts,
+  add_activity, add_car, choose, edit_activity, enroll, flags_on, from_school, home_from,
+  lists_with, mark_out, mended, show, show_day, start_next_week, to_soccer, verdicts,
 }
 
 with test_tabs
@@ -28,8 +28,7 @@ test "a family's only driver is warned of two pickups at once, which don't hold 
 
   show_day(tab, "Mon")
   choose(tab, from_school, "Orla", "Ride with Priya")
-  from_pool_menu(tab, "Start the next week")
-  tab.click("Start the week")
+  start_next_week(tab)
   expect tab.is_visible("Week of Mar 8")
 }
 

@@ -1,7 +1,7 @@
 import test_tabs { BrowserTab, css, open_tab }
 import ./page_steps {
-  choose, drivers, edit_member, flags, form_problems, from_pool_menu, from_school, show, to_school,
-  waiting,
+  choose, drivers, edit_member, flags, form_problems, from_pool_menu, from_school,
+  open_next_week_form, show, start_next_week, to_school, waiting,
 }
 
 with test_tabs
@@ -9,14 +9,13 @@ with test_tabs
 fn ready_for_next_week() -> BrowserTab {
   tab = open_tab("/")
   choose(tab, to_school, "Orla", "Not going today")
-  from_pool_menu(tab, "Start the next week")
+  open_next_week_form(tab)
   tab
 }
 
 test "the week can't end while a child is stranded" {
   tab = open_tab("/")
-  from_pool_menu(tab, "Start the next week")
-  tab.click("Start the week")
+  start_next_week(tab)
   expect form_problems(tab)
     == ["A child still has no way home this week. Give them a ride or a pickup first."]
   tab.click("Cancel")
@@ -60,8 +59,8 @@ test "any day of a week can date it, and its flags stay" {
 test "a week that another tab has started can't be started again" {
   first = ready_for_next_week()
   second = open_tab("/")
-  from_pool_menu(second, "Start the next week")
-  for button in ["Start the week", "Fill in Monday"] { second.click(button) }
+  start_next_week(second)
+  second.click("Fill in Monday")
   first.click("Start the week")
   expect waiting(second, to_school).is_empty()
   expect form_problems(first) == ["The board is on the week of Mar 8. Choose a later one."]
