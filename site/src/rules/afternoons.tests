@@ -2,7 +2,7 @@
 // whether the families could do what their lists say.
 import ./changes { Change }
 import ./fixture {
-  ann, art, ash, cat, cedar, chess, school, small_pool, small_roster, soccer, swim, there,
+  ann, art, ash, cat, cedar, chess, edited, school, small_pool, small_roster, soccer, swim, there,
 }
 import ./flags
 import ./flags/flag { Flag }
@@ -113,12 +113,6 @@ fn play(pool: Pool, turn: Turn) -> Pool {
 fn first_alone(pool: Pool) -> Journey? {
   flag = try flags.of_week(pool).first_where(it => it.kind == :empty_house)
   Journey { leg: flag.leg, child: flag.children[0] }
-}
-
-fn edited(pool: Pool, change: fn(edit Roster)) -> Pool {
-  var people = copy pool.roster
-  change(edit people)
-  changes.with_roster(pool, people)
 }
 
 // A flag that a model expects, and the families that are to be told.

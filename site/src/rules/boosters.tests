@@ -1,6 +1,6 @@
 import ./fixture {
-  amy, ann, art, ash, back, ben, birch, bob, cat, coupe, journey, red, school, small_pool, soccer,
-  there, van, wagon,
+  amy, ann, ash, back, ben, birch, bob, cat, coupe, edited, journey, red, school, small_pool,
+  soccer, there, van, wagon,
 }
 import ./pool { Leg, Ride }
 import ./roster { Booster, CarId, ChildId, DriverId }
@@ -51,10 +51,7 @@ test "a booster can be fetched, but only from where it is" {
 
 test "a driver brings a booster from their home, but not from another car" {
   (start, outcome) = each((Spot.home(birch), Outcome.at_hand), (Spot.car(van), Outcome.elsewhere))
-  var pool = small_pool()
-  var moved = copy pool.roster
-  moved.boosters[red].starts_at = start
-  pool.set_roster(moved)
+  var pool = edited(small_pool(), people => people.boosters[red].starts_at = start)
   take_amy(edit pool, back(:monday, school), bob, coupe, goes_with_child)
   expect outcomes(pool) == [outcome]
 }
@@ -100,11 +97,11 @@ test "a booster that's waiting with the child is chosen, then her own, and then 
     (Spot.car(coupe), Spot.car(coupe), goes_with_child),
     (Spot.car(van), Spot.home(birch), Loan { booster: spare, stays_in_car: true }),
   )
-  var pool = small_pool()
-  var moved = copy pool.roster
-  moved.boosters[red].starts_at = own_at
-  moved.boosters[spare] = Booster { name: "spare booster", family: birch, starts_at: spare_at }
-  pool.set_roster(moved)
+  var pool = edited(small_pool(), people => {
+    people.boosters[red].starts_at = own_at
+    people.boosters[spare] = Booster { name: "spare booster", family: birch, starts_at: spare_at }
+  })
+
   take_amy(edit pool, there(:monday, school), bob, coupe, none)
   expect choose(pool, journey(amy, there(:monday, school))) == chosen
 }

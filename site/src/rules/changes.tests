@@ -1,7 +1,7 @@
 import ./boosters
 import ./fixture {
-  after, amy, ann, ash, baby, back, ben, bob, cal, cat, chess, journey, red, school, soccer, there,
-  wagon,
+  after, amy, ann, ash, baby, back, ben, bob, cal, cat, chess, edited, journey, red, school,
+  small_pool, soccer, there, wagon,
 }
 
 const to_school = there(:monday, school)
@@ -45,21 +45,17 @@ test "filling a day leaves what was planned, and gets everyone home" {
 
 test "removing a driver strands the children that they were bringing home" {
   pool = after([:own_parent(journey(amy, to_school)), :add_driver(back(:monday, school), ann)])
-  var fewer = copy pool.roster
-  fewer.remove_driver(ann)
-  expect visits.strandings(with_roster(pool, fewer), :monday).map(it => it.child) == [amy]
+  without_ann = edited(pool, people => people.remove_driver(ann))
+  expect visits.strandings(without_ann, :monday).map(it => it.child) == [amy]
 }
 
 test "a booster that's removed or outgrown is no longer carried about" {
-  pool = after([:fill_day(:monday)])
-  var edited = copy pool.roster
-  if each(true, false) {
-    edited.remove_booster(red)
-  } else {
-    edited.children[amy].needs_booster = false
-  }
+  is_removed = each(true, false)
+  pool = edited(after([:fill_day(:monday)]), people => {
+    if is_removed { people.remove_booster(red) } else { people.children[amy].needs_booster = false }
+  })
 
-  expect with_roster(pool, edited).ways.all((_, way) => way.loan() is none)
+  expect pool.ways.all((_, way) => way.loan() is none)
 }
 
 test "a child can't drop out of an activity that isn't theirs" {
@@ -105,9 +101,7 @@ test "a baby who's only coming along doesn't keep a ride for nobody, or its driv
 
 test "an activity that has no children loses its rides, and can't be given any" {
   pool = after([:add_driver(to_school, bob)])
-  var emptied = copy pool.roster
-  emptied.activities[school].children.clear()
-  left = with_roster(pool, emptied)
+  left = edited(pool, people => people.activities[school].children.clear())
   expect left.rides.is_empty()
   change = each(Change.add_driver(to_school, cat), Change.fill_day(:monday))
   expect apply(left, change).rides.is_empty() and apply(left, change).ways.is_empty()
@@ -115,9 +109,8 @@ test "an activity that has no children loses its rides, and can't be given any" 
 
 test "a car's only seat goes to the child who can't be left, and a second to the driver's other" {
   seats = each(1, 2)
-  var smaller = copy after([]).roster
-  smaller.cars[wagon].seats = seats
-  var pool = apply(with_roster(after([]), smaller), :add_driver(to_school, cat))
+  smaller = edited(small_pool(), people => people.cars[wagon].seats = seats)
+  var pool = apply(smaller, :add_driver(to_school, cat))
   expect pool.riders(first) == [baby, cal][..seats]
   for child in [baby, cal] { pool = apply(pool, :start_over(journey(child, to_school))) }
   expect apply(pool, each(Change.fill_car(first), Change.fill_day(:monday))).riders(first)
@@ -138,13 +131,14 @@ test "going after all, or putting an outing back on, leaves the other days off a
 }
 
 test "filling a day doesn't send a driver whose riders all go with the next driver" {
-  var one_family = copy after([]).roster
-  for child in [ben, cal] { one_family.children[child].family = ash }
-  pool = apply(with_roster(after([]), one_family), :fill_day(:monday))
+  one_family = edited(small_pool(), people => {
+    for child in [ben, cal] { people.children[child].family = ash }
+  })
+
+  pool = apply(one_family, :fill_day(:monday))
 
   // Bob and Cat have done less than Ann, and between them they have room.
   expect pool.rides_on(to_school).map(id => pool.rides[id].driver) == [bob, cat]
-  one_family.remove_driver(cat)
-  without_cat = apply(with_roster(after([]), one_family), :fill_day(:monday))
+  without_cat = apply(edited(one_family, people => people.remove_driver(cat)), :fill_day(:monday))
   expect without_cat.rides.values().map(ride => ride.driver) == [ann, ann]
 }

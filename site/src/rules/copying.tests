@@ -1,8 +1,8 @@
 // Copying another day, in the cases that the ticket's own don't reach.
-import ./changes { Change, apply, with_roster }
+import ./changes { Change, apply }
 import ./fixture {
-  after, amy, ann, ash, baby, back, ben, bob, cal, cat, cedar, chess, coupe, hours, journey, moved,
-  red, school, soccer, there,
+  after, amy, ann, baby, back, ben, bob, cal, cat, cedar, chess, coupe, edited, hours, journey,
+  moved, red, school, soccer, there,
 }
 import ./flags
 import ./pool { DriverOrCar, Leg, Loan, Outage, Pool, RideId }
@@ -78,9 +78,8 @@ test "a ride that would take only a child who's coming along is left out" {
 }
 
 test "a child who's only coming along today isn't put in another car, or down for an own trip" {
-  var people = copy after([]).roster
-  people.children[cal].comes_with = cat
-  var pool = apply(with_roster(two_cars(), people), :seat(journey(amy, to_school), RideId(1)))
+  var pool = edited(two_cars(), people => people.children[cal].comes_with = cat)
+  pool = apply(pool, :seat(journey(amy, to_school), RideId(1)))
   moving = journey(cal, to_school)
   pool = apply(pool, each(Change.seat(moving, RideId(2)), Change.own_parent(moving)))
   pool = apply(apply(pool, :not_going(journey(cal, on_friday))), monday_to_friday)

@@ -85,9 +85,15 @@ pub fn after(steps: [Change]) -> Pool {
   pool
 }
 
-// Holds an activity at another time or place on one day, without the form's checks.
-pub fn moved(pool: Pool, day: Day, id: ActivityId, place: Str, span: Span) -> Pool {
+// Edits the roster without the forms' checks, and brings the plan up to date with it.
+pub fn edited(pool: Pool, change: fn(edit Roster)) -> Pool {
   var people = copy pool.roster
-  people.activities[id].changed_days[day] = TimeAndPlace { place, span, drive: 15 }
+  change(edit people)
   changes.with_roster(pool, people)
+}
+
+// Holds an activity at another time or place on one day.
+pub fn moved(pool: Pool, day: Day, id: ActivityId, place: Str, span: Span) -> Pool {
+  held = TimeAndPlace { place, span, drive: 15 }
+  edited(pool, people => people.activities[id].changed_days[day] = held)
 }

@@ -1,7 +1,7 @@
 import ./changes
 import ./fixture {
-  after, amy, ann, art, ash, baby, back, ben, bob, cal, cat, cedar, chess, coupe, hours, journey,
-  red, school, soccer, swim, there,
+  after, amy, ann, art, ash, baby, back, ben, bob, cal, cat, cedar, chess, coupe, edited, hours,
+  journey, red, school, small_pool, soccer, swim, there,
 }
 import ./pool { Loan }
 import ./roster { Activity, DriverId }
@@ -34,9 +34,7 @@ test "moving an activity shows up the rides that no longer work" {
   pool =
     after([:add_driver(back(:wednesday, school), ann), :add_driver(back(:wednesday, swim), driver)])
   expect texts(pool).is_empty()
-  var moved = copy pool.roster
-  moved.activities[swim].span = span
-  expect texts(changes.with_roster(pool, moved)).has(text)
+  expect texts(edited(pool, people => people.activities[swim].span = span)).has(text)
 }
 
 test "an own trip is flagged once each parent has a ride that at least touches it" {
@@ -48,30 +46,28 @@ test "an own trip is flagged once each parent has a ride that at least touches i
     :add_driver(homeward, ann),
     :add_driver(there(:wednesday, swim), art),
   ])
-  var moved = copy pool.roster
-  moved.activities[swim].span = hours(swim_starts, 1900)
+  moved = edited(pool, people => people.activities[swim].span = hours(swim_starts, 1900))
   flag = "Amy is down to go with their own parent, who is driving for the pool then."
-  expect texts(changes.with_roster(pool, moved)).has(flag) == touches
+  expect texts(moved).has(flag) == touches
 }
 
 test "an own trip isn't flagged for a family with no driver, no free time or no car" {
   pool = after([:own_parent(journey(ben, back(:monday, school)))])
-  var edited = copy pool.roster
-  match each("driver", "free time", "car") {
-    "driver" => edited.remove_driver(bob)
-    "free time" => edited.drivers[bob].free_times.clear()
-    else => edited.remove_car(coupe)
-  }
-
-  expect texts(changes.with_roster(pool, edited)).is_empty()
+  lacking = each(
+    edited(pool, people => people.remove_driver(bob)),
+    edited(pool, people => people.drivers[bob].free_times.clear()),
+    edited(pool, people => people.remove_car(coupe)),
+  )
+  expect texts(lacking).is_empty()
 }
 
 test "a child who leaves a club at school early is flagged once, when that trip is planned" {
-  var crowded = copy after([]).roster
-  crowded.activities[chess].days = [:tuesday]
-  crowded.activities[chess].span = hours(1500, 1510)
-  crowded.activities[soccer].drive = 31
-  pool = changes.with_roster(after([]), crowded)
+  pool = edited(small_pool(), people => {
+    people.activities[chess].days = [:tuesday]
+    people.activities[chess].span = hours(1500, 1510)
+    people.activities[soccer].drive = 31
+  })
+
   expect texts(pool).is_empty()
   expect texts(changes.apply(pool, :own_parent(journey(ben, there(:tuesday, soccer))))) == [
     "Ben is left at Town Park with no way home.",
@@ -81,40 +77,40 @@ test "a child who leaves a club at school early is flagged once, when that trip 
 
 test "the second child who's given the same booster is told that it's in use" {
   leg = there(:monday, school)
-  var smaller = copy after([]).roster
-  smaller.children[ben].needs_booster = true
-  pool = changes.with_roster(after([:add_driver(leg, ann), :fill_day(:monday)]), smaller)
+  planned = after([:add_driver(leg, ann), :fill_day(:monday)])
+  pool = edited(planned, people => people.children[ben].needs_booster = true)
   expect texts(changes.apply(pool, :lend(journey(ben, leg), Loan { booster: red })))[0]
     == "Ben has no booster in Ann's car. red booster is under another child then."
 }
 
 test "a baby's own trip is flagged if it leaves by the minute that her parent's ride ends" {
   (swim_starts, touches) = each((1530, true), (1531, false))
-  var moved = copy after([]).roster
-  moved.activities[swim].children = [baby]
-  moved.activities[swim].span = hours(swim_starts, 1900)
-  driving = changes.with_roster(after([:add_driver(back(:wednesday, school), cat)]), moved)
+  driving = edited(after([:add_driver(back(:wednesday, school), cat)]), people => {
+    people.activities[swim].children = [baby]
+    people.activities[swim].span = hours(swim_starts, 1900)
+  })
+
   pool = changes.apply(driving, :own_parent(journey(baby, there(:wednesday, swim))))
   expect of_week(pool).any(flag => flag.kind == :two_cars) == touches
 }
 
 // The Ashes have Amy at Swim and Ben at Chess on Wednesday, and take both of them themselves.
 fn two_own_trips(chess_at: Str, chess_time: Span, chess_leg: Leg, drivers: [DriverId]) -> Pool {
-  var people = copy after([]).roster
-  people.children[ben].family = ash
-  people.activities[swim].children = [amy, cal]
-  people.activities[chess] = Activity {
-    ..people.activities[chess],
-    place: chess_at,
-    days: [:wednesday],
-    span: chess_time,
-  }
+  var pool = edited(small_pool(), people => {
+    people.children[ben].family = ash
+    people.activities[swim].children = [amy, cal]
+    people.activities[chess] = Activity {
+      ..people.activities[chess],
+      place: chess_at,
+      days: [:wednesday],
+      span: chess_time,
+    }
 
-  for driver in [ann, art] {
-    if not drivers.has(driver) { people.remove_driver(driver) }
-  }
+    for driver in [ann, art] {
+      if not drivers.has(driver) { people.remove_driver(driver) }
+    }
+  })
 
-  var pool = changes.with_roster(after([]), people)
   for own in [journey(amy, back(:wednesday, swim)), journey(ben, chess_leg)] {
     pool = changes.apply(pool, :own_parent(own))
   }
@@ -136,21 +132,22 @@ test "own trips to and from one place need two drivers, unless the family has en
 test "a trip that's flagged for a pool ride gets no second flag, but still takes a parent" {
   // Ann's ride ends as Ben's trip leaves, and that ends as Amy's does.
   var pool = two_own_trips("Library", hours(1800, 1845), back(:wednesday, chess), [ann])
-  var moved = copy pool.roster
-  moved.activities[swim].span = hours(1845, 1900)
-  pool = changes.apply(changes.with_roster(pool, moved), :add_driver(there(:wednesday, swim), ann))
+  pool = edited(pool, people => people.activities[swim].span = hours(1845, 1900))
+  pool = changes.apply(pool, :add_driver(there(:wednesday, swim), ann))
   expect named(pool, :parent_driving) == [ben] and named(pool, :parent_elsewhere) == [amy]
 }
 
 test "an only driver who's fetching another child from the same activity is as good as home" {
   leg = back(:monday, school)
-  var people = copy after([]).roster
-  people.children[ben].family = cedar
-  people.children[cal].comes_with = cat
   planned = after([
     :add_driver(leg, ann),
     :seat(journey(cal, leg), RideId(1)),
     :own_parent(journey(ben, leg)),
   ])
-  expect texts(changes.with_roster(planned, people)).is_empty()
+  pool = edited(planned, people => {
+    people.children[ben].family = cedar
+    people.children[cal].comes_with = cat
+  })
+
+  expect texts(pool).is_empty()
 }

@@ -1,6 +1,6 @@
 import ./changes { Change }
 import ./fixture {
-  after, amy, ann, art, ash, baby, back, ben, bob, cal, cat, coupe, hours, journey, school,
+  after, amy, ann, art, ash, baby, back, ben, bob, cal, cat, coupe, edited, hours, journey, school,
   small_pool, there, van,
 }
 import ./flags
@@ -37,9 +37,8 @@ test "a driver or a car that's out for even the first or last minute of a ride i
 
 test "a family's other car is taken, and a ride can't be moved to the one that's out" {
   mini = CarId(4)
-  var people = copy small_pool().roster
-  people.cars[mini] = Car { name: "mini", family: ash, seats: 2 }
-  var pool = changes.with_roster(after([out(:car(van))]), people)
+  var pool = after([out(:car(van))])
+  pool = edited(pool, people => people.cars[mini] = Car { name: "mini", family: ash, seats: 2 })
   pool = changes.apply(pool, :add_driver(to_school, ann))
   expect pool.rides[RideId(1)].car == mini
   expect changes.apply(pool, :swap_car(RideId(1), van)) fails Refusal.cannot_drive
@@ -69,9 +68,7 @@ test "no driver is added for a child who could only come along on a ride that ca
 }
 
 test "a planned ride has one flag, for its driver before its car, and being out comes first" {
-  var people = copy small_pool().roster
-  people.drivers[bob].free_times = []
-  busy = changes.with_roster(after([:add_driver(to_school, bob)]), people)
+  busy = edited(after([:add_driver(to_school, bob)]), people => people.drivers[bob].free_times = [])
   expect flag_texts(busy) == ["Bob isn't free to drive then."]
   no_car = changes.apply(busy, out(:car(coupe)))
   expect flag_texts(no_car) == ["The Birch coupe is out then."]
@@ -88,8 +85,6 @@ test "a driver who's both out and on a pool ride counts once" {
 }
 
 test "being out leaves the house empty, but a car that's out stops no own trip" {
-  var people = copy small_pool().roster
-  people.children[cal].comes_with = cat
   leg = back(:monday, school)
   pool = after([
     :add_driver(leg, ann),
@@ -98,7 +93,7 @@ test "being out leaves the house empty, but a car that's out stops no own trip" 
     out(:driver(cat)),
     out(:car(coupe)),
   ])
-  expect flag_texts(changes.with_roster(pool, people))
+  expect flag_texts(edited(pool, people => people.children[cal].comes_with = cat))
     == ["Cal gets home at 3:15 pm, while Cat is out."]
 }
 
@@ -108,9 +103,7 @@ test "each is out once a day, until that's taken back or they leave the pool" {
   expect pool.outages == Map.of_pairs([(outage, hours(900, 1000))])
   expect changes.apply(pool, :back_in(outage)) == small_pool()
 
-  var people = copy pool.roster
-  people.remove_driver(bob)
-  without = changes.with_roster(pool, people)
+  without = edited(pool, people => people.remove_driver(bob))
   expect without.outages.is_empty()
   expect changes.apply(without, out(:driver(bob))) fails Refusal.gone
 }

@@ -1,7 +1,6 @@
-import ./changes
 import ./fixture {
-  after, amy, ash, back, ben, birch, bob, cal, cat, cedar, coupe, journey, red, school, there,
-  wagon,
+  after, amy, ash, back, ben, birch, bob, cal, cat, cedar, coupe, edited, journey, red, school,
+  there, wagon,
 }
 import ./flags
 import ./pool { Loan }
@@ -95,9 +94,7 @@ test "a driver is warned that another family's child has no booster" {
 
 test "a driver who's no longer free is on their own list, and on their riders'" {
   planned = after([:add_driver(to_school, bob), :seat(journey(cal, to_school), RideId(1))])
-  var busier = copy planned.roster
-  busier.drivers[bob].free_times.clear()
-  pool = changes.with_roster(planned, busier)
+  pool = edited(planned, people => people.drivers[bob].free_times.clear())
   told = [ash, birch, cedar].filter(family => {
     list = as_text("", sheet(pool, flags.of_week(pool), family, :monday))
     list.contains("⚠ 8:15 am: Bob isn't free to drive then.\n")

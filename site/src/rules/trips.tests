@@ -1,6 +1,6 @@
 import ./fixture {
-  amy, ann, ash, baby, back, ben, cal, cat, cedar, journey, school, small_pool, soccer, there, van,
-  wagon,
+  amy, ann, ash, baby, back, ben, cal, cat, cedar, edited, journey, school, small_pool, soccer,
+  there, van, wagon,
 }
 import ./pool { Ride }
 
@@ -35,11 +35,11 @@ test "a child who's at school can't be said to stay home" {
 }
 
 test "a child who's out doesn't come along, unless they're off that day" {
-  var pool = small_pool()
-  var roster = copy pool.roster
-  roster.activities[soccer].children.push(baby)
-  roster.activities[soccer].span.from = 14 * 60
-  pool.set_roster(roster)
+  var pool = edited(small_pool(), people => {
+    people.activities[soccer].children.push(baby)
+    people.activities[soccer].span.from = 14 * 60
+  })
+
   leg = back(:tuesday, school)
   _ = pool.add_ride(Ride { leg, driver: cat, car: wagon })
   expect not travelers(pool, leg).has(baby)

@@ -1,5 +1,5 @@
 import ./fixture {
-  ann, art, ash, back, bob, cat, coupe, hours, school, small_pool, soccer, there, van, wagon,
+  ann, art, ash, back, bob, cat, edited, hours, school, small_pool, soccer, there, van,
 }
 import ./roster { Car }
 import ./week
@@ -20,10 +20,7 @@ test "the turn passes on as drives add up, and a tie goes to the family that has
 }
 
 test "a driver who isn't free is passed over" {
-  var pool = small_pool()
-  var busier = copy pool.roster
-  busier.drivers[bob].free_times[0].span = hours(816, 2000)
-  pool.set_roster(busier)
+  pool = edited(small_pool(), people => people.drivers[bob].free_times[0].span = hours(816, 2000))
   expect standing(pool, bob, there(:monday, school)) == :not_free
   expect propose(pool, there(:monday, school)) == cat
   expect propose(pool, back(:monday, school)) == bob
@@ -41,11 +38,9 @@ test "neither a driver nor a car is on two rides at once" {
 }
 
 test "a driver takes the family's largest car that's spare" {
-  var pool = small_pool()
-  var richer = copy pool.roster
   bus = CarId(4)
-  richer.cars[bus] = Car { name: "bus", family: ash, seats: 5 }
-  pool.set_roster(richer)
+  var pool =
+    edited(small_pool(), people => people.cars[bus] = Car { name: "bus", family: ash, seats: 5 })
   leg = there(:monday, school)
   expect standing(pool, ann, leg) == :ready(bus)
   _ = pool.add_ride(Ride { leg, driver: ann, car: bus })

@@ -1,5 +1,5 @@
 import ./fixture {
-  amy, ann, back, ben, chess, journey, school, small_pool, soccer, swim, there, van,
+  amy, ann, back, ben, chess, edited, journey, school, small_pool, soccer, swim, there, van,
 }
 import ./pool { Ride }
 
@@ -51,10 +51,7 @@ test "the flag follows a child who goes straight on" {
 test "a child goes home in between only if that leaves a quarter of an hour there" {
   (starts, way_out) =
     each((15 * 60 + 44, there(:tuesday, soccer)), (15 * 60 + 45, back(:tuesday, school)))
-  var pool = small_pool()
-  var later = copy pool.roster
-  later.activities[soccer].span.from = starts
-  pool.set_roster(later)
+  pool = edited(small_pool(), people => people.activities[soccer].span.from = starts)
   expect of_child(pool, amy, :tuesday)[0].way_out == way_out
 }
 
