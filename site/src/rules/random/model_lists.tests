@@ -1,12 +1,12 @@
 // Writes out each family's list from the model's trips, and compares the real list with it.
-import ./flags/flag { Flag }
+import ../flags/flag { Flag }
 import ./model { Carry, driving_time }
-import ./pickup_list { Entry, Section, Sheet }
-import ./pool { Absence, Leg, Pool, RideId }
-import ./roster { FamilyId, Spot }
-import ./trips { Trip }
-import ./week { Day }
-import ./wording
+import ../pickup_list { Entry, Section, Sheet }
+import ../pool { Absence, Leg, Pool, RideId }
+import ../roster { FamilyId, Spot }
+import ../trips { Trip }
+import ../week { Day }
+import ../wording
 
 // What the model says happens on one leg, for one family. Each carry comes with its booster's name.
 type Scene {

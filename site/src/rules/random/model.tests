@@ -1,9 +1,9 @@
 // A slow, plain account of who goes where, written from README.md. It reads the pool's records and
 // calls none of the rules, so a slip in one of those can't be in both.
-import ./pool { Absence, Direction, DriverOrCar, Journey, Leg, Pool, Ride, RideId }
-import ./roster { Activity, ActivityId, BoosterId, ChildId, DriverId, Spot }
-import ./trips { Trip }
-import ./week { Day }
+import ../pool { Absence, Direction, DriverOrCar, Journey, Leg, Pool, Ride, RideId }
+import ../roster { Activity, ActivityId, BoosterId, ChildId, DriverId, Spot }
+import ../trips { Trip }
+import ../week { Day }
 
 // An activity, with any change for that day written over its usual values.
 pub fn held_on(pool: Pool, id: ActivityId, day: Day) -> Activity {
@@ -35,7 +35,8 @@ pub fn ride_taken(pool: Pool, journey: Journey) -> Ride? {
   if pool.ways.get(journey) is some(:seat(id, _)) { pool.rides[id] } else { none }
 }
 
-fn attended(pool: Pool, child: ChildId, day: Day) -> List<ActivityId> {
+// What a child goes to on a day, earliest first.
+pub fn attended(pool: Pool, child: ChildId, day: Day) -> List<ActivityId> {
   all = pool.roster.activities
   going = all.keys().filter(activity => {
     all[activity].days.has(day)
@@ -179,4 +180,16 @@ pub fn has_clash(pool: Pool, id: RideId) -> Bool {
     (other.driver == driver or other.car == car)
       and any minute in first..=last { from <= minute <= to }
   })
+}
+
+// No child goes to the outing that a leg is for.
+pub fn is_unattended(pool: Pool, leg: Leg) -> Bool {
+  children = pool.roster.activities[leg.activity].children
+  absent = children.count(child => pool.absences.has(Absence {
+    day: leg.day,
+    activity: leg.activity,
+    child,
+  }))
+
+  absent == children.size
 }

@@ -1,23 +1,18 @@
 // Makes changes at random, and after each one compares the rules with plain models of them.
-import ./boosters
-import ./changes { Change }
-import ./entries
-import ./filling
-import ./fixture { ash, baby, ben, birch, cal, cat, cedar, hours, small_pool, small_roster, wagon }
-import ./flags
-import ./flags/flag { Flag, Kind }
+import ../boosters
+import ../changes { Change }
+import ../entries
+import ../filling
+import ../fixture { ash, baby, ben, birch, cal, cat, cedar, hours, small_pool, small_roster, wagon }
 import ./model
-import ./model_lists
-import ./outings
-import ./pool { Absence, DriverOrCar, Journey, Leg, Loan, Outage, Pool, Ride }
-import ./roster {
+import ./model_board
+import ../outings
+import ../pool { Absence, DriverOrCar, Journey, Leg, Loan, Outage, Pool, Ride }
+import ../roster {
   Activity, ActivityId, Booster, BoosterId, Car, CarId, ChildId, DriverId, FamilyId, Roster, Spot,
   TimeAndPlace,
 }
-import ./trips { Trip }
-import ./verdicts { Verdict }
-import ./week { Day, Span }
-import ./whereabouts { Ending }
+import ../week { Day, Span }
 
 // The fixture has up to four of each thing, numbered from 1.
 type Number = Int where 1 <= it <= 4
@@ -217,136 +212,6 @@ fn edited(take people: Roster, how: Edit, turn: Turn) -> Roster {
   people
 }
 
-// The board has a flag of this kind for each of these trips, and for no other.
-fn check_flags(flagged: [Flag], kind: Kind, due: [Trip]) {
-  named = flagged
-    .filter(flag => flag.kind == kind)
-    .flat_map(flag => { flag.children.map(child => Journey { leg: flag.leg, child }) })
-
-  expect named.size == due.size and Set.of(named) == Set.of(due.map(trip => trip.journey))
-}
-
-// The board has just the model's trips, and nothing is planned for any other.
-fn check_trips(pool: Pool, needed: [Trip]) {
-  found =
-    Day.all.flat_map(day => outings.legs(pool.roster, day)).flat_map(leg => trips.on_leg(pool, leg))
-  expect found.size == needed.size and needed.all(trip => found.has(trip))
-  expect pool.ways.all((journey, _) => needed.any(trip => trip.journey == journey))
-}
-
-fn ending_of(due: [Trip], made: [Trip], missed: [Trip], has_a_flag: Bool) -> Ending {
-  if missed.first()?.from is some(:place(name)) { return :stranded(name) }
-  if made != due { return :unplanned }
-  if has_a_flag { return :to_fix }
-  if due.is_empty() { :stays_in } else { :home }
-}
-
-fn check_children(pool: Pool, needed: [Trip], flagged: [Flag]) {
-  var stranded = List<Trip>()
-  for day in Day.all {
-    for child, _ in pool.roster.children {
-      missed = model.uncollected(pool, child, day)
-      stranded += missed
-
-      // Counts out and back in: a child whose last trip of the day was outward has to be flagged.
-      due = needed.filter(
-        it => it.journey.child == child and it.journey.leg.day == day and it.along_with is none
-      )
-      made = due.filter(trip => pool.ways.has(trip.journey))
-      theirs = flagged.filter(flag => flag.leg.day == day and flag.children.has(child))
-      is_flagged = theirs.any(flag => flag.kind == :stranded)
-      if made.last()?.journey.leg.direction == :there { expect is_flagged }
-      if made.is_empty() or made == due { expect not is_flagged }
-      expect whereabouts.ending(pool, flagged, child, day)
-        == ending_of(due, made, missed, not theirs.is_empty())
-    }
-  }
-
-  check_flags(flagged, :stranded, stranded)
-}
-
-// A child who has to come along is in their parent's car, is staying home, or is flagged.
-fn check_coming_along(pool: Pool, needed: [Trip], flagged: [Flag]) {
-  along = needed.filter(trip => trip.along_with is not none)
-  check_flags(flagged, :left_alone, along.filter(trip => not pool.ways.has(trip.journey)))
-  for trip in needed {
-    way = pool.ways.get(trip.journey) else continue
-    if trip.along_with is none {
-      expect way != :stays_home
-    } else {
-      expect way == :stays_home or model.ride_taken(pool, trip.journey)?.driver == trip.along_with
-    }
-  }
-}
-
-fn check_boosters(pool: Pool, needed: [Trip], flagged: [Flag]) {
-  var served = List<Journey>()
-  for booster, _ in pool.roster.boosters {
-    carried = model.carries(pool, needed, booster)
-    moves = boosters.steps(pool, booster).filter(step => step.is_carried())
-    expect moves.map(it => (it.request.journey, it.found_at, it.ends_at(), it.outcome == :fetched))
-      == carried.map(it => (it.journey, it.from, it.to, it.is_fetched))
-    for day in Day.all {
-      expect boosters.at_end_of(pool, booster, day)
-        == model.booster_at_night(pool, booster, carried, day)
-    }
-
-    served += carried.map(it => it.journey)
-  }
-
-  lacking = needed.filter(trip => {
-    child = pool.roster.children[trip.journey.child]
-    way = pool.ways.get(trip.journey) else return false
-    owners = pool.roster.boosters.values().map(booster => booster.family)
-    if way == :own_parent(none) and not owners.has(child.family) { return false }
-    child.needs_booster and way != :stays_home and not served.has(trip.journey)
-  })
-
-  expect needed.filter(trip => boosters.is_lacking(pool, trip.journey)) == lacking
-  check_flags(flagged, :no_booster, lacking)
-}
-
-// A ride whose driver or car can't make it has one flag, for its driver and all its riders.
-fn check_clashes(pool: Pool, flagged: [Flag]) {
-  clashing = pool.rides.keys()
-    .filter(id => model.has_clash(pool, id) or model.is_grounded(pool, pool.rides[id]))
-  found = flagged
-    .filter(flag => flag.kind == :no_driver_or_car)
-    .map(it => (it.leg, it.driver, it.children))
-  expect found.size == clashing.size
-  expect clashing.all(
-    id => found.has((pool.rides[id].leg, some(pool.rides[id].driver), pool.riders(id)))
-  )
-
-  // Being out is what's said, and the driver comes before the car.
-  said = flagged.filter(flag => flag.text.contains("is out then")).map(it => (it.leg, it.text))
-  due = pool.rides.values().filter(ride => model.is_grounded(pool, ride)).map(ride => {
-    (driver, car) = (pool.roster.drivers[ride.driver], pool.roster.cars[ride.car])
-    if model.is_out_for(pool, :driver(ride.driver), ride.leg) {
-      return (ride.leg, "{driver.name} is out then, and can't drive.")
-    }
-
-    (ride.leg, "The {pool.roster.families[car.family].name} {car.name} is out then.")
-  })
-
-  expect said.size == due.size and due.all(it => said.has(it))
-}
-
-// A car that no child needs has a flag for its driver alone, unless it has one for a clash.
-fn check_empty_cars(pool: Pool, needed: [Trip], flagged: [Flag]) {
-  due = pool.rides.filter_map((id, ride) => {
-    if model.has_clash(pool, id) or model.is_grounded(pool, ride) { return none }
-    going = needed.filter(trip => trip.journey.leg == ride.leg and trip.along_with is none)
-    elsewhere = going.filter_map(trip => pool.ways.get(trip.journey)).filter(it => it.ride() != id)
-    if elsewhere.size < going.size { return none }
-    text = "{pool.roster.drivers[ride.driver].name} has nobody to take."
-    Flag { kind: :empty_car, leg: ride.leg, children: [], driver: ride.driver, text }
-  })
-
-  found = flagged.filter(flag => flag.kind == :empty_car)
-  expect found.size == due.size and due.all(flag => found.has(flag))
-}
-
 // Whatever the change was, it gave no ride to a driver or a car that's out.
 pub fn check_none_out_is_given(before: Pool, pool: Pool) {
   for id, ride in pool.rides {
@@ -354,16 +219,6 @@ pub fn check_none_out_is_given(before: Pool, pool: Pool) {
     expect was?.driver == ride.driver or not model.is_out_for(pool, :driver(ride.driver), ride.leg)
     expect was?.car == ride.car or not model.is_out_for(pool, :car(ride.car), ride.leg)
   }
-}
-
-fn verdict_of(pool: Pool, needed: [Trip], flagged: [Flag], day: Day) -> Verdict {
-  stranded = pool.roster.children.count((child, _) => model.uncollected(pool, child, day).size > 0)
-  to_fix = flagged.count(flag => flag.leg.day == day)
-  to_plan = needed.count(trip => trip.journey.leg.day == day and not pool.ways.has(trip.journey))
-  if stranded > 0 { return :stranded(stranded) }
-  if to_fix > 0 { return :to_fix(to_fix) }
-  if to_plan > 0 { return :to_plan(to_plan) }
-  if model.legs(pool, day).is_empty() { :nothing_on } else { :all_set }
 }
 
 // When the board fills a car, none of the driver's own children is passed over for another child.
@@ -513,26 +368,10 @@ fn check_day_changed(before: Pool, pool: Pool, day: Day) {
   }
 }
 
-pub fn check(pool: Pool) {
-  expect pool.roster.is_whole() and changes.with_roster(pool, pool.roster) == pool
-  expect pool.rides.all((id, ride) => pool.riders(id).size <= pool.roster.cars[ride.car].seats)
-  (needed, flagged) = (model.week_trips(pool), flags.of_week(pool))
-  check_trips(pool, needed)
-  check_children(pool, needed, flagged)
-  check_coming_along(pool, needed, flagged)
-  check_boosters(pool, needed, flagged)
-  check_clashes(pool, flagged)
-  check_empty_cars(pool, needed, flagged)
-  model_lists.check(pool, needed, flagged)
-  for day in Day.all {
-    expect verdicts.verdict(pool, flagged, day) == verdict_of(pool, needed, flagged, day)
-  }
-}
-
 fn run_session(people: Roster, turns: [Turn]) {
   var pool = changes.with_roster(small_pool(), people)
   for day in days { pool = changes.apply(pool, :fill_day(day)) }
-  check(pool)
+  model_board.check(pool)
   for turn in turns {
     before = copy pool
     pool = play(pool, turn) catch _ { continue }
@@ -548,7 +387,7 @@ fn run_session(people: Roster, turns: [Turn]) {
     }
 
     check_none_out_is_given(before, pool)
-    check(pool)
+    model_board.check(pool)
   }
 }
 
@@ -600,7 +439,7 @@ test "cover is found well, whoever is out" (outs: [Turn; 3]) {
   covered = changes.apply(pool, :find_cover(:tuesday))
   check_covered(pool, covered, :tuesday)
   check_none_out_is_given(pool, covered)
-  check(covered)
+  model_board.check(covered)
 }
 
 type DayNumber = Int where 0 <= it < 3
@@ -625,5 +464,5 @@ test "a day is copied as it would be by hand, whatever was done to the two days"
     check_none_out_is_given(before, pool)
   }
 
-  check(pool)
+  model_board.check(pool)
 }
