@@ -1,24 +1,30 @@
-// Draws a crowded Tuesday afternoon and plans it at random. After each change, it asks plain models
-// whether the families could do what their lists say.
-import ../changes { Change }
+// Draws a crowded Tuesday afternoon and plans it at random, to reach the plans that can't happen.
+import ../changes
 import ../fixture {
-  ann, art, ash, cat, cedar, chess, edited, school, small_pool, small_roster, soccer, swim, there,
+  ann, art, ash, cat, cedar, chess, school, small_pool, small_roster, soccer, swim,
 }
-import ../flags
-import ./model
-import ./model_board
 import ../outings
-import ../pool { Absence, Journey, Leg, Outage, Pool }
-import ../roster { Activity, CarId, ChildId, DriverId, FamilyId, Roster }
-import ./sessions
+import ../pool { Journey, Leg, Outage, Pool }
+import ../roster { Activity, ChildId, DriverId, Roster }
 import ../week { Day, Span }
-
-// The fixture has up to four of each thing, numbered from 1.
-type Number = Int where 1 <= it <= 4
-type Position = Int where 0 <= it < 8
+import ./model_board
+import ./model_changes
+import ./moves { Move, Number, Turn }
 
 // Times are drawn from a few, so that they often touch, or miss by one minute.
 const minutes = [1, 5, 10, 14, 15, 16, 30, 60]
+type Position = Int where 0 <= it < 8
+
+// Only the moves that bear on who's where are drawn, so that each comes up often, and the timetable
+// stays as it was drawn.
+type AfternoonTurn = Turn where is_about_people(it.move)
+
+fn is_about_people(move: Move) -> Bool {
+  move is :add_driver(_) | :remove_ride | :own_parent(_) | :start_over(_) | :fill_day
+    or move is :not_going(_) | :put_back_on | :someone_home(_) | :nobody_home(_)
+    or move is :driver_out(_, _) | :car_out(_, _) | :find_cover
+    or move is :leave_activity(_) | :drop_child(_) | :drop_driver(_)
+}
 
 data Club {
   is_changed: Bool,
@@ -28,25 +34,6 @@ data Club {
   is_at_school: Bool,
   left_out: List<Number>,
 }
-
-type Move =
-  | add_driver
-  | remove_ride
-  | own_parent
-  | not_going
-  | start_over
-  | someone_home
-  | nobody_home
-  | fill_day
-  | put_back_on
-  | leave_activity
-  | drop_child
-  | drop_driver
-  | driver_out
-  | car_out
-  | find_cover
-
-data Turn { move: Move, number: Number, position: Position }
 
 // Gives an activity these values on Tuesday alone, and usually holds it somewhere else at dawn.
 fn for_one_day(activity: Activity, number: Int) -> Activity {
@@ -79,76 +66,18 @@ fn timetable(clubs: [Club; 3]) -> Roster {
   people
 }
 
-fn play(pool: Pool, turn: Turn) -> Pool {
-  leg = outings.legs(pool.roster, :tuesday)[turn.position]
-  journey = Journey { leg, child: ChildId(turn.number) }
-  change: Change = match turn.move {
-    :add_driver => :add_driver(leg, DriverId(turn.number))
-    :remove_ride => :remove_ride(pool.rides_on(leg).last() else return pool)
-    :own_parent => :own_parent(journey)
-    :not_going => :not_going(journey)
-    :start_over => :start_over(journey)
-    :someone_home => :someone_home(first_alone(pool) else journey)
-    :nobody_home => :nobody_home(pool.met_at_home.first() else journey)
-    :fill_day => :fill_day(:tuesday)
-    :put_back_on => :put_back_on(:tuesday, leg.activity)
-    :driver_out =>
-      sessions.out_around(pool, :driver(DriverId(turn.number)), leg, turn.position + turn.number)
-    :car_out =>
-      sessions.out_around(pool, :car(CarId(turn.number)), leg, turn.position + turn.number)
-    :find_cover => :find_cover(:tuesday)
-    :leave_activity => return edited(pool, people => {
-      people.activities[leg.activity].children.retain(child => child != journey.child)
-    })
-    :drop_child => return edited(pool, people => people.remove_child(journey.child))
-    :drop_driver => return edited(pool, people => people.remove_driver(DriverId(turn.number)))
-  }
-
-  changes.apply(pool, change)
-}
-
-fn first_alone(pool: Pool) -> Journey? {
-  flag = try flags.of_week(pool).first_where(it => it.kind == :empty_house)
-  Journey { leg: flag.leg, child: flag.children[0] }
-}
-
-// A change to who's going takes away the rides that are for nobody, and no others.
-fn check_rides_kept(before: Pool, pool: Pool) {
-  expect pool.rides == before.rides.filter((_, ride) => not model.is_unattended(pool, ride.leg))
-}
-
-// Only being told so puts someone at home, or takes them away while the child still has that trip.
-fn check_meetings_kept(before: Pool, pool: Pool) {
-  kept = model.week_trips(pool).filter(trip => trip.along_with is none).map(trip => trip.journey)
-  expect pool.met_at_home == before.met_at_home.filter(journey => kept.has(journey))
-}
-
-fn check_each_turn(take pool: Pool, turns: [Turn]) {
-  model_board.check(pool)
-  for turn in turns {
-    before = copy pool
-    pool = play(pool, turn) catch _ { continue }
-    if turn.move is :not_going | :put_back_on | :leave_activity | :drop_child {
-      check_rides_kept(before, pool)
-    }
-
-    if turn.move is not :someone_home | :nobody_home { check_meetings_kept(before, pool) }
-    if turn.move == :fill_day { sessions.check_filled(before, pool, :tuesday) }
-    if turn.move == :find_cover { sessions.check_covered(before, pool, :tuesday) }
-    sessions.check_none_out_is_given(before, pool)
-    model_board.check(pool)
-  }
-}
-
-test "no plan that can't happen goes out without a warning" (clubs: [Club; 3], turns: List<Turn>) {
+test "no plan that can't happen goes out without a warning" (
+  clubs: [Club; 3],
+  turns: List<AfternoonTurn>,
+) {
   set_time_limit(2m)
   var pool = changes.with_roster(small_pool(), timetable(clubs))
 
   // Monday's rides are there to be mistaken for Tuesday's.
   monday_only = changes.apply(pool, :fill_day(:monday))
   pool = changes.apply(monday_only, :fill_day(:tuesday))
-  sessions.check_filled(monday_only, pool, :tuesday)
-  check_each_turn(pool, turns)
+  model_changes.check_filled(monday_only, pool, :tuesday)
+  model_changes.play_and_check(pool, [:tuesday], turns)
 }
 
 // Each child has an activity of their own, and they're all on at about the same time.
@@ -216,10 +145,10 @@ fn booked(errands: [Errand; 4], bookings: [Booking; 8]) -> Pool {
 test "the warnings are right when a family's children are at different activities at once" (
   errands: [Errand; 4],
   bookings: [Booking; 8],
-  turns: [Turn; 3],
+  turns: [AfternoonTurn; 3],
 ) {
   set_time_limit(2m)
-  check_each_turn(booked(errands, bookings), turns)
+  model_changes.play_and_check(booked(errands, bookings), [:tuesday], turns)
 }
 
 // A few minutes out, which may begin or end partway through a trip.
