@@ -89,28 +89,18 @@ fn of_day(pool: Pool, day: Day) -> List<Flag> {
 
   legs = outings.legs(pool.roster, day)
   rides = legs.flat_map(leg => pool.rides_on(leg))
-  found = stranded.on_day(pool, day)
-    + left_alone.on_rides(pool, rides)
-    + empty_house.on_day(pool, day)
-    + no_booster.on_day(pool, day)
-    + for_drivers(pool, rides)
-    + own_trips.on_legs(pool, legs)
-    + leaves_early.on_legs(pool, legs)
-    + two_cars.on_day(pool, day)
-
-  // These steps keep the search short.
   prove every id, ride in pool.rides {
     if ride.leg.day == day and outings.has_leg(pool.roster, ride.leg) { rides.has(id) }
   }
 
-  prove every flag in stranded.on_day(pool, day) { found.has(flag) }
-  prove every flag in left_alone.on_rides(pool, rides) { found.has(flag) }
-  prove every flag in empty_house.on_day(pool, day) { found.has(flag) }
-  prove every flag in no_booster.on_day(pool, day) { found.has(flag) }
-  prove every flag in for_drivers(pool, rides) { found.has(flag) }
-  prove every flag in own_trips.on_legs(pool, legs) { found.has(flag) }
-  prove every flag in leaves_early.on_legs(pool, legs) { found.has(flag) }
-  prove every flag in two_cars.on_day(pool, day) { found.has(flag) }
+  var found = stranded.on_day(pool, day)
+  found.append(left_alone.on_rides(pool, rides))
+  found.append(empty_house.on_day(pool, day))
+  found.append(no_booster.on_day(pool, day))
+  found.append(for_drivers(pool, rides))
+  found.append(own_trips.on_legs(pool, legs))
+  found.append(leaves_early.on_legs(pool, legs))
+  found.append(two_cars.on_day(pool, day))
   found
 }
 

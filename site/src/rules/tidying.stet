@@ -17,6 +17,8 @@ pub spec fn has_same_outings(one: Pool, other: Pool) -> Bool {
 
 pub fn tidy(edit pool: Pool) {
   claim is_tidy(pool)
+  claim identical(pool.roster, old pool.roster)
+  claim every id, ride in pool.rides { (old pool).rides.get(id) == ride }
 
   drop_rides_for_nobody(edit pool)
   drop_stale_meetings(edit pool)
