@@ -1,5 +1,7 @@
 import test_tabs { css, open_tab }
-import ./page_steps { drivers, from_school, riders, show, show_day, to_school, waiting }
+import ./page_steps {
+  drivers, from_school, riders, show, show_day, show_lists, to_school, verdicts, waiting,
+}
 
 with test_tabs
 
@@ -13,6 +15,30 @@ test "the first screen has the sample's Monday, with each car's riders counted a
   expect tab.texts(css("{from_school} .seat-count")) == ["4 of 4 seats", "4 of 5 seats"]
   expect tab.count(css("{from_school} .free-seat")) == 1
   expect waiting(tab, from_school) == ["Orla"]
+}
+
+test "README.md's example runs as it's shown" {
+  set_time_limit(2m)
+  tab = open_tab("/")
+  tab.click(css(".flag", showing: "Orla is left at Maple Elementary with no way home."))
+  tab.click("Ride with Priya")
+  tab.click(css(".flag", showing: "Lily has no booster in Priya's car."))
+  tab.click("Take it out at the drop-off")
+  expect verdicts(tab)[0] == "All set"
+  show_day(tab, "Tue")
+  tab.click("Fill in Tuesday")
+  expect verdicts(tab)[1] == "All set"
+  show_lists(tab, "Tuesday")
+  tab.click("Copy the Chen list")
+  expect tab.copied() == """
+    Car pool: Chen family
+
+    Tuesday, Mar 2
+    • 7:55 am: Freja (555-0102) takes Lily to School.
+    • 7:55 am: Freja needs Purple booster, which is at the Chen home.
+    • 3:00 pm: Sean (555-0106) brings Lily home from School.
+
+    """
 }
 
 test "on Tuesday, the soccer players aren't waiting for a ride home from school" {
