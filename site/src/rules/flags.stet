@@ -68,6 +68,13 @@ pub fn of_week(pool: Pool) -> List<Flag> {
 
   found = Day.all.flat_map(day => of_day(pool, day)).sorted_by(flag => Int(flag.kind))
 
+  // A trip's flag comes from its own day.
+  prove every kind: Kind {
+    every journey: Journey {
+      if is_due(pool, kind, journey) { is_flagged(of_day(pool, journey.leg.day), kind, journey) }
+    }
+  }
+
   // No day's flag is lost in the joining or the sorting.
   prove every day: Day {
     every flag in of_day(pool, day) { found.has(flag) }

@@ -84,6 +84,10 @@ pub proof fn one_parent_can_make_it(
     and any parent in pool.roster.drivers_of(family) {
       every minute in first..=last { own_trips.is_at_hand(pool, parent, journey.leg.day, minute) }
     }
+
+  // The day has no flag, so the trip is due neither of the two.
+  prove not own_trips.is_left_to_busy_parents(pool, journey)
+  prove not own_trips.is_left_to_absent_parents(pool, journey)
 }
 
 // A day isn't all set while it has a ride whose driver or car is out, in any of its minutes.

@@ -29,6 +29,8 @@ pub fn on_day(pool: Pool, day: Day) -> List<Flag> {
   } by {
     spec group = together[(one.visit.way_out, one.visit.place)]
     prove group.has(one)
+
+    // Each child is in one group, and each group has a flag.
     prove found.has(flag_for(pool, group))
   }
 
